@@ -1,16 +1,35 @@
 // What the screens share.
+import messages { translate }
 import ./sign_in { SignInAgain }
 
 // Goes around every screen.
 pub view Layout(children: view()) {
-  <title>"The Keeper's Handover"</title>
+  <title>{translate("The Keeper's Handover")}</title>
   if Server.session_ended { <SignInAgain/> }
 
   // An invisible screen keeps its typing and its scroll position.
   <div class.signed-out={Server.session_ended}>children()</div>
 
   // The last title wins, and the screen's may be private.
-  if Server.session_ended { <title>"Sign in again"</title> }
+  if Server.session_ended { <title>{translate("Sign in again")}</title> }
+}
+
+// Goes around the screens that need no account.
+pub view VisitorLayout(children: view()) in Layout { <Welcome>children()</Welcome> }
+
+pub view Welcome(children: view()) {
+  <div class="welcome">
+    <header class="stack">
+      <img src="/crossing.svg" alt="" width="560" height="260"/>
+      <p class="app-name">{translate("The Keeper's Handover")}</p>
+      <p class="muted">
+        {translate(
+          "Two keepers check the hut at every change of shift, so each fault is dated and nobody is blamed for one that they inherited."
+        )}
+      </p>
+    </header>
+    <main class="stack">children()</main>
+  </div>
 }
 
 // An input and its label. If what's typed is refused, Stet puts the reason after the label, inside

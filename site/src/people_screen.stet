@@ -1,77 +1,99 @@
-// The staff's list of accounts. For anyone else the query is refused, and they get the error page.
+// The inspectors' list of accounts. For a keeper the query is refused, and they get the error page.
+import avatar { Avatar }
+import icons { Icon }
+import messages { translate }
+import widgets/menus { Menu, MenuItem }
+import widgets/toasts
 import ../../src/account
 import ../../src/people { Person }
 import ../../src/roles { Role }
 import ./layout { Field }
 import ./shell { Shell }
 
+table Say             | text: Literal? {
+  change(email: Text) | `Change {email}`
+  make(role: Text)    | `Make {role}`
+}
+
+Say is translated
+
+fn role_name(role: Role) -> Text {
+  match role {
+    :keeper => translate("keeper")
+    :inspector => translate("inspector")
+    :admin => translate("admin")
+  }
+}
+
 view PeopleScreen() at "/people" in Shell {
   live everyone = await Server.people.list()
   live is_admin = await Server.account.is_admin()
 
-  <title>"People"</title>
-  <h1>"People"</h1>
-  <ul class="list">
-    for person in @everyone { <PersonRow person={person} is_admin={@is_admin}/> }
-  </ul>
-  <h2>"Invite someone"</h2>
+  <title>{translate("People")}</title>
+  <h1>{translate("People")}</h1>
+  <div class="columns">
+    <ul class="list wide">
+      for person in @everyone { <PersonRow person={person} is_admin={@is_admin}/> }
+    </ul>
+    <div><InvitationForm is_admin={@is_admin}/></div>
+  </div>
+}
+
+view InvitationForm(is_admin: Bool) {
   <form
     class="card"
     on.submit={
       await Server.people.invite(form)
       form.reset()
+      toasts.show(translate("The invitation is on its way."), kind: :success)
     }
   >
-    <Field label="Their name" name="name" required autocomplete="off"/>
-    <Field label="Their email" name="email" type="email" required autocomplete="off"/>
+    <h2>{translate("Invite someone")}</h2>
+    <Field label={translate("Their name")} name="name" required autocomplete="off"/>
+    <Field label={translate("Their email")} name="email" type="email" required autocomplete="off"/>
     <label>
-      "Their role"
+      {translate("Their role")}
       <select name="role">
-        for role in Role.all.filter(it => @is_admin or it is :keeper) key role {
-          <option value={role}>{role.name}</option>
+        for role in Role.all.filter(it => is_admin or it is :keeper) key role {
+          <option value={role}>{role_name(role)}</option>
         }
       </select>
     </label>
-    if @is_admin {
-      <p class="muted">"An admin can demote or disable any other admin, including you."</p>
+    if is_admin {
+      <p class="muted">
+        {translate("An admin can demote or disable any other admin, including you.")}
+      </p>
     }
-    <button class="primary">"Invite"</button>
+    <button class="primary">{translate("Invite")}</button>
   </form>
 }
 
 view PersonRow(person: Person, is_admin: Bool) {
   <li tabindex="-1">
-    <div>
-      "{person.name} ({person.email})"
-      <small>
-        {person.role.name}
-        if person.is_invited { ", invited" }
-      </small>
-    </div>
-    if person.may_change {
-      for role in Role.all.filter(it => is_admin and it != person.role) key role {
-        <button
-          aria-label="Make {person.email} {role.name}"
-          on.click={await Server.people.set_role(person.id, role)}
-        >
-          "Make {role.name}"
-        </button>
-      }
-      verb = if person.is_disabled { "Enable" } else { "Disable" }
-      <button
-        aria-label="{verb} {person.email}"
-        on.click={await Server.people.set_disabled(person.id, not person.is_disabled)}
-      >
-        {verb}
-      </button>
-      if person.is_invited {
-        <button
-          aria-label="Delete {person.email}"
-          on.click={await Server.people.withdraw(person.id)}
-        >
-          "Delete"
-        </button>
-      }
-    }
+    <Avatar name={person.name}/>
+    <div>{person.name}<small>{person.email}</small></div>
+    if person.is_invited { <span class="badge warning">{translate("invited")}</span> }
+    if person.is_disabled { <span class="badge danger">{translate("disabled")}</span> }
+    <span class="badge">{role_name(person.role)}</span>
+    if person.may_change { <PersonMenu person={person} is_admin={is_admin}/> }
   </li>
+}
+
+view PersonMenu(person: Person, is_admin: Bool) {
+  <Menu class="ghost icon" aria-label={say(:change(person.email))}>
+    view label() { <Icon name={icons.ellipsis}/> }
+    for role in Role.all.filter(it => is_admin and it != person.role) key role {
+      <MenuItem on.click={await Server.people.set_role(person.id, role)}>
+        {say(:make(role_name(role)))}
+      </MenuItem>
+    }
+    <MenuItem on.click={await Server.people.set_disabled(person.id, not person.is_disabled)}>
+      {if person.is_disabled { translate("Enable") } else { translate("Disable") }}
+    </MenuItem>
+    if person.is_invited {
+      <MenuItem on.click={await Server.people.withdraw(person.id)}>
+        {translate("Withdraw the invitation")}
+      </MenuItem>
+    }
+  </Menu>
 }

@@ -2,6 +2,8 @@
 import icons { Icon }
 import messages { translate }
 import router
+import widgets/dialog
+import widgets/toasts
 import ../../src/account
 import ./layout { Layout }
 
@@ -41,4 +43,6 @@ pub view Shell(children: view()) in Layout {
     </header>
     <main class="flow">children()</main>
   </div>
+  <dialog.ConfirmDialog/>
+  <toasts.ToastList/>
 }

@@ -39,3 +39,15 @@ fieldset[name=code] { display: contents }
 
 .list > li { align-items: center; column-gap: 0.75rem }
 .short-form { max-width: 28rem }
+.tiles {
+  display: grid;
+  grid-template-columns: repeat(auto-fill, minmax(min(100%, 20rem), 1fr));
+  gap: 1rem;
+  padding: 0;
+  list-style: none;
+}
+.tiles > li { margin: 0 }
+main { overflow-wrap: break-word }
+.roomy { gap: 1.5rem }
+.small-pictures { --picture-size: 2.1rem }
+.field-pair { display: grid; grid-template-columns: 1fr 1fr; gap: 1rem; align-items: start }

@@ -1,15 +1,50 @@
 // What an inspector does to set up a crossing.
-import calls
+import calls { Edit }
 import unicode
 import server/backend { Staff, Tx }
+import ./access
 import ./crossing { Crossing, Sign }
+import ./equipment { Item, Kind, Label }
 import ./state { State }
 
 export mutation open_crossing(_: Staff, edit db: State, edit tx: Tx, sign: Sign) -> Text {
   id = tx.new_id()
   check_name_is_free(db, id, sign.name)
-  db.crossings.insert(id, Crossing { sign })
+  db.crossings.insert(id, Crossing { sign, items: equipment.usual_items() })
   id
+}
+
+export mutation change_sign(staff: Staff, edit db: State, id: Text, change: Edit<Sign>) -> Sign {
+  crossing = access.inspected_crossing(db, staff, id)
+  sign = change.over(crossing.sign)
+  check_name_is_free(db, id, sign.name)
+  db.crossings.put(id, Crossing { ..crossing, sign })
+  sign
+}
+
+export mutation add_item(staff: Staff, edit db: State, id: Text, kind: Kind, label: Label) {
+  var crossing = access.inspected_crossing(db, staff, id)
+  if kind == :other and label.is_blank() {
+    fail calls.invalid("Say what the item is.", field: "label")
+  }
+
+  if crossing.items_in_use().any(it => it.kind == kind and name_key(it.label) == name_key(label)) {
+    fail calls.invalid("The hut has one already. Give this one its own label.", field: "label")
+  }
+
+  crossing.items.push(Item { id: crossing.items.size, kind, label })
+  db.crossings.put(id, crossing)
+}
+
+export mutation withdraw_item(staff: Staff, edit db: State, id: Text, item_id: Int) {
+  var crossing = access.inspected_crossing(db, staff, id)
+  if crossing.items.get(item_id) is none { fail calls.not_found("The hut has no such item.") }
+  crossing.items[item_id].is_withdrawn = true
+  if crossing.items_in_use().is_empty() {
+    fail calls.invalid("The hut needs at least one item to check.")
+  }
+
+  db.crossings.put(id, crossing)
 }
 
 fn check_name_is_free(db: State, id: Str, name: Str) {

@@ -1,7 +1,9 @@
 import test_tabs { css }
 import server/scenarios
 import ./account { joined, signed_in }
+import ./helpers { new_crossing }
 import ./main { play }
+import ./crossings
 
 test "an inspector opens a crossing, whose name can't be used twice" with scenarios, test_tabs {
   play(() => {
@@ -30,5 +32,65 @@ test "someone who has only joined sees no crossing, and can't open one" with sce
     tab = stranger.open_tab("/")
     expect tab.is_visible("You aren't posted to a crossing yet.")
     expect not tab.is_visible("Add a crossing")
+  })
+}
+
+test "an inspector adds and withdraws equipment" with scenarios, test_tabs {
+  play(() => {
+    admin = signed_in("admin")
+    tab = admin.open_tab("/crossings/{new_crossing(admin, "Zifta")}/setup")
+    tab.click("Add the item")
+    expect tab.is_visible("The hut has one already. Give this one its own label.")
+    tab.type("Label", "north gate")
+    tab.click("Add the item")
+
+    tab.type("Kind", "other")
+    tab.click("Add the item")
+    expect tab.is_visible("Say what the item is.")
+    tab.type("Label", "Gate key")
+    tab.click("Add the item")
+
+    tab.click("Withdraw Green lamp")
+    tab.click("Withdraw it")
+    tab.click("Hut")
+    expect tab.texts(css(".item-tile h3")) == [
+      "Red lamp",
+      "Red flag",
+      "Green flag",
+      "Whistle",
+      "Telephone",
+      "Red lamp (north gate)",
+      "Gate key",
+    ]
+  })
+}
+
+test "a hut's last item can't be withdrawn, nor one that it never had" with scenarios {
+  play(() => {
+    admin = signed_in("admin")
+    id = new_crossing(admin, "Zifta")
+    for item_id in 0..5 { admin.send(Server.setup.withdraw_item(id, item_id)) }
+    expect admin.send(Server.setup.withdraw_item(id, 5)) fails e
+      and e.message == "The hut needs at least one item to check."
+    for item_id in [-1, 6] {
+      expect admin.send(Server.setup.withdraw_item(id, item_id)) fails e and e.kind is :not_found
+    }
+  })
+}
+
+test "a crossing can be renamed, but not over another inspector's change"
+    with scenarios, test_tabs {
+  play(() => {
+    admin = signed_in("admin")
+    id = new_crossing(admin, "Zifta")
+    old_sign = admin.send(Server.crossings.get(id)).sign
+    tab = admin.open_tab("/crossings/{id}/setup")
+    tab.type("Name", "Zifta North")
+    tab.click("Save")
+    expect tab.texts(css("h1")) == ["Zifta North"]
+
+    late_edit = Edit.of(old_sign, Sign { name: "Zifta South", place: "" })
+    expect admin.send(Server.setup.change_sign(id, late_edit)) fails e
+      and e.code == "changed_elsewhere"
   })
 }

@@ -5,8 +5,10 @@ import site
 import ./layout { Layout, Welcome }
 import ./account_screen
 import ./home_screen
+import ./hut_screen
 import ./people_screen
 import ./reset_screens
+import ./setup_screen
 import ./sign_in { SignInForm }
 
 // The keepers of a hut may share one phone.

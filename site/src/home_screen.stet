@@ -1,6 +1,7 @@
 // The first screen. A keeper sees the crossings that they're posted to, and an inspector sees all.
 import icons { Icon }
 import messages { translate }
+import router
 import ../../src/account
 import ../../src/crossings { Hut }
 import ../../src/setup
@@ -28,7 +29,9 @@ view HomeScreen() at "/" in Shell {
   } else {
     <ul class="crossing-cards">
       for hut in @huts {
-        <li class="card crossing-card"><h3>{hut.sign.name}</h3></li>
+        <li class="card crossing-card">
+          <h3><a href="/crossings/{hut.id}">{hut.sign.name}</a></h3>
+        </li>
       }
     </ul>
   }
@@ -52,8 +55,8 @@ view NewCrossingDialog(on.close) {
   <FormDialog title={translate("Add a crossing")} on.close={on.close()}>
     <form
       on.submit={
-        _ = await Server.setup.open_crossing(form)
-        on.close()
+        id = await Server.setup.open_crossing(form)
+        router.push("/crossings/{id}/setup")
       }
     >
       <Field label={translate("Name")} name="name" required autofocus/>

@@ -2,6 +2,7 @@ import server/access_test { Customer }
 import server/scenarios { anonymous }
 import server/two_worlds
 import ./account { joined, signed_in }
+import ./helpers { new_crossing, posted }
 import ./main { play }
 import ./people { invited }
 
@@ -36,18 +37,21 @@ const only_for_admins = """
   /_calls/people/set_disabled
   """
 
-// This is called for each of two users, on one server. If the test can't make an export work, it
-// prints a line to add here, and a release waits for that.
+// This is called twice on one server, for two keepers who each have a crossing of their own.
 fn set_up_users(name: Str) -> Customer {
-  (user, signed_out, admin) = (joined(name), joined("old-{name}"), signed_in("admin"))
+  (signed_out, admin) = (joined("old-{name}"), signed_in("admin"))
   expect signed_out.post("/_calls/sign_out", "").status() == 204
-  ((clerk, _), (leaver, leaver_id)) =
-    (invited("clerk-{name}", :inspector), invited("left-{name}", :inspector))
+  (inspector, _) = invited("inspector-{name}", :inspector)
+  (leaver, leaver_id) = invited("left-{name}", :inspector)
+
+  id = new_crossing(admin, name)
+  keeper = posted(admin, id, name)
+
   Customer {
-    people: [user],
-    staff: [copy admin, copy clerk],  // They may see every user's data.
-    staff_only: ["/_calls/people/*", "/_calls/setup/*"],
-    refused: [(signed_out, "/_calls/account/my_name"), (clerk, only_for_admins)],
+    people: [keeper.client],
+    staff: [copy admin, copy inspector],
+    staff_only: ["/_calls/people/*", "/_calls/roster/*", "/_calls/setup/*"],
+    refused: [(signed_out, "/_calls/account/my_name"), (inspector, only_for_admins)],
     leavers: [(leaver, admin.new_call(Server.people.set_disabled(leaver_id, true)))],
   }
 }

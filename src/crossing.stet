@@ -1,4 +1,4 @@
-// A level crossing, as the inspector sets it up.
+// A level crossing, as the inspector sets it up, and the shift that's under way there.
 import ./equipment { Item }
 
 pub type CrossingName = Text
@@ -13,3 +13,9 @@ pub data Crossing { sign: Sign, keeper_ids: List<Text> = [], items: List<Item> =
 
 // The items that keepers have to check.
 pub fn Crossing.items_in_use(self) -> List<Item> { @items.filter(item => not item.is_withdrawn) }
+
+// The time between two handovers. `keeper_ids` has whoever has had the hut, and ends with the one
+// who has it now. That's one keeper, unless the inspector has put another on duty.
+pub data Shift { number: Int, began: Moment, keeper_ids: List<Text> = [] }
+
+pub fn Shift.on_duty(self) -> Text? { @keeper_ids.last() }

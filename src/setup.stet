@@ -3,7 +3,7 @@ import calls { Edit }
 import unicode
 import server/backend { Staff, Tx }
 import ./access
-import ./crossing { Crossing, Sign }
+import ./crossing { Crossing, Shift, Sign }
 import ./equipment { Item, Kind, Label }
 import ./state { State }
 
@@ -11,6 +11,7 @@ export mutation open_crossing(_: Staff, edit db: State, edit tx: Tx, sign: Sign)
   id = tx.new_id()
   check_name_is_free(db, id, sign.name)
   db.crossings.insert(id, Crossing { sign, items: equipment.usual_items() })
+  db.shifts.insert(id, Shift { number: 1, began: tx.now })
   id
 }
 

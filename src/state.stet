@@ -2,7 +2,7 @@
 import server/members
 import server/saved_state
 import server/store
-import ./crossing { Crossing }
+import ./crossing { Crossing, Shift }
 import ./roles { Role }
 
 // A form shows the message that follows each `where`.
@@ -13,9 +13,14 @@ pub type State {
   // By user id. Other people are shown these, and not email addresses.
   pub names: store.Table<Text, UserName> = store.Table(),
   pub crossings: store.Table<Text, Crossing> = store.Table(),  // by id
+  pub shifts: store.Table<Text, Shift> = store.Table(),        // each crossing's current one
 }
 
 pub State is store.Tables
+
+pub fn State.shift_at(self, crossing_id: Str) -> Shift {
+  @shifts.get(crossing_id) else panic("a crossing is opened with its first shift")
+}
 
 pub const database = saved_state.Database<State>.new()
 
@@ -35,7 +40,7 @@ pub State is saved_state.Stored {
 
   // This runs after every change. If a rule is broken, nothing is saved.
   fn rules(before: State, after: State, edit tx: saved_state.Tx) {
-    State { names, crossings } = after
+    State { names, crossings, shifts: _ } = after
     is_inspector = tx.role >= Role.inspector.rank()
 
     only_own_name = names.all_changes(before.names, (member_id, _, _) => member_id == tx.user_id)

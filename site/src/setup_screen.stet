@@ -3,13 +3,15 @@ import editing { Draft }
 import messages { translate }
 import widgets/dialog
 import widgets/toasts
-import ../../src/account
 import ../../src/crossings { Hut }
 import ../../src/equipment { Item, Kind }
+import ../../src/people
+import ../../src/roster
 import ../../src/setup
 import ./crossing_layout { CrossingLayout }
 import ./items { Picture, item_name, kind_name }
 import ./layout { Field }
+import ./roster_card { RosterCard }
 
 table Say              | text: Literal? {
   withdraw(item: Text) | `Withdraw {item}`
@@ -19,9 +21,12 @@ Say is translated
 
 view SetupScreen(id: Text) at "/crossings/{id}/setup" in CrossingLayout {
   live hut = await Server.crossings.get(id)
+  live posted = await Server.roster.get(id)
+  live everyone = await Server.people.list()
 
   <div class="columns">
     <div class="stack roomy">
+      <RosterCard id={id} posted={@posted} everyone={@everyone}/>
       <SignForm hut={@hut}/>
     </div>
     <section class="card stack">

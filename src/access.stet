@@ -2,7 +2,7 @@
 // test the user themselves. What only an inspector may do takes a `Staff` in place of a `User`.
 import calls
 import server/backend { Staff, User }
-import ./crossing { Crossing }
+import ./crossing { Crossing, Pair }
 import ./roles { Role }
 import ./state { State }
 
@@ -26,3 +26,11 @@ pub fn visible_crossing(db: State, user: User, id: Str) -> Crossing {
 pub fn inspected_crossing(db: State, _: Staff, id: Str) -> Crossing {
   db.crossings.get(id) else fail calls.not_found("That isn't one of your crossings.")
 }
+
+pub fn check_takes_part(user_id: Str, pair: Pair) {
+  if not pair.has(user_id) {
+    fail calls.forbidden("Only the two keepers of a handover can do that.")
+  }
+}
+
+pub fn may_call_off(user: User, pair: Pair) -> Bool { is_inspector(user) or pair.has(user.id) }

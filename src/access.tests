@@ -2,9 +2,10 @@ import server/access_test { Customer }
 import server/scenarios { anonymous }
 import server/two_worlds
 import ./account { joined, signed_in }
-import ./helpers { new_crossing, posted }
+import ./helpers { begin_handover, new_crossing, posted, put_on_duty }
 import ./main { play }
 import ./people { invited }
+import ./handovers
 
 // This fails if a user can see or change what's another's, or use what's only for staff. It finds
 // each export by itself. What the app is meant to share is listed here.
@@ -37,7 +38,7 @@ const only_for_admins = """
   /_calls/people/set_disabled
   """
 
-// This is called twice on one server, for two keepers who each have a crossing of their own.
+// This is called twice on one server, for two crews who each have a crossing of their own.
 fn set_up_users(name: Str) -> Customer {
   (signed_out, admin) = (joined("old-{name}"), signed_in("admin"))
   expect signed_out.post("/_calls/sign_out", "").status() == 204
@@ -45,10 +46,12 @@ fn set_up_users(name: Str) -> Customer {
   (leaver, leaver_id) = invited("left-{name}", :inspector)
 
   id = new_crossing(admin, name)
-  keeper = posted(admin, id, name)
+  (keeper, relief) = (posted(admin, id, name), posted(admin, id, "relief-{name}"))
+  put_on_duty(admin, id, keeper)
+  keeper.client.send(Server.handovers.call_off(id, begin_handover(id, relief)))
 
   Customer {
-    people: [keeper.client],
+    people: [keeper.client, relief.client],
     staff: [copy admin, copy inspector],
     staff_only: ["/_calls/people/*", "/_calls/roster/*", "/_calls/setup/*"],
     refused: [(signed_out, "/_calls/account/my_name"), (inspector, only_for_admins)],

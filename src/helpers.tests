@@ -3,6 +3,7 @@ import calls { Seen }
 import server/scenarios { TestClient }
 import ./account { joined, signed_in }
 import ./crossing { Sign }
+import ./handovers
 import ./people { id_of }
 import ./roster
 import ./setup
@@ -37,4 +38,11 @@ pub fn Crew.new() -> Crew {
 pub fn put_on_duty(inspector: TestClient, crossing_id: Str, keeper: Person) {
   duty = inspector.send(Server.roster.get(crossing_id)).duty
   inspector.send(Server.roster.put_on_duty(crossing_id, Seen.of(duty), keeper.id))
+}
+
+// Has `incoming` begin to take over from whoever is on duty, and returns the handover's id.
+pub fn begin_handover(crossing_id: Str, incoming: Person) -> Text {
+  duty = incoming.client.send(Server.handovers.status(crossing_id)).duty
+  incoming.client.send(Server.handovers.begin(crossing_id, Seen.of(duty), incoming.id))
+  incoming.client.send(Server.handovers.status(crossing_id)).handover?.id else panic("it has begun")
 }

@@ -4,7 +4,7 @@ import calls { Seen }
 import server/backend { Staff, Tx }
 import ./access
 import ./account
-import ./crossing { Shift }
+import ./crossing { Crossing, Shift }
 import ./roles { Role }
 import ./state { State }
 
@@ -39,6 +39,10 @@ export mutation take_off(staff: Staff, edit db: State, id: Text, keeper_id: Text
     fail calls.invalid("That keeper is on duty. Someone has to take over first.")
   }
 
+  if shift.handover is some(open) and open.pair.has(keeper_id) {
+    fail calls.invalid("That keeper is taking over. Call off the handover first.")
+  }
+
   crossing.keeper_ids.retain(other => other != keeper_id)
   db.crossings.put(id, crossing)
 }
@@ -56,18 +60,23 @@ export mutation put_on_duty(
   crossing = access.inspected_crossing(db, staff, id)
   var shift = db.shift_at(id)
   seen.check_unchanged(Duty(shift))
-  if not crossing.keeper_ids.has(keeper_id) {
-    fail calls.invalid("That keeper isn't posted to this crossing.")
-  }
-
-  check_can_work(tx, keeper_id)
+  shift.check_no_handover()
+  check_can_take_over(tx, crossing, keeper_id)
   if shift.keeper_ids.is_empty() { shift.began = tx.now }
   shift.keeper_ids.retain(other => other != keeper_id)
   shift.keeper_ids.push(keeper_id)
   db.shifts.put(id, shift)
 }
 
-pub fn check_can_work(tx: Tx, keeper_id: Str) {
+pub fn check_can_take_over(tx: Tx, crossing: Crossing, keeper_id: Str) {
+  if not crossing.keeper_ids.has(keeper_id) {
+    fail calls.invalid("That keeper isn't posted to this crossing.")
+  }
+
+  check_can_work(tx, keeper_id)
+}
+
+fn check_can_work(tx: Tx, keeper_id: Str) {
   can_work = tx.members.get(keeper_id) is some(member)
     and member.role == Role.keeper.rank()
     and not (member.disabled or member.invited)

@@ -4,6 +4,7 @@ import server/http
 import ./account
 import ./account_mail
 import ./crossings
+import ./handovers
 import ./people
 import ./reset
 import ./roster
@@ -20,6 +21,7 @@ pub fn config() -> http.Config {
 pub fn add(edit router: backend.Router) {
   account.add_routes(edit router)
   crossings.add_routes(edit router)
+  handovers.add_routes(edit router)
   people.add_routes(edit router)
   reset.add_routes(edit router)
   roster.add_routes(edit router)

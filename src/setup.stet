@@ -25,6 +25,7 @@ export mutation change_sign(staff: Staff, edit db: State, id: Text, change: Edit
 
 export mutation add_item(staff: Staff, edit db: State, id: Text, kind: Kind, label: Label) {
   var crossing = access.inspected_crossing(db, staff, id)
+  db.shift_at(id).check_no_handover()
   if kind == :other and label.is_blank() {
     fail calls.invalid("Say what the item is.", field: "label")
   }
@@ -39,6 +40,7 @@ export mutation add_item(staff: Staff, edit db: State, id: Text, kind: Kind, lab
 
 export mutation withdraw_item(staff: Staff, edit db: State, id: Text, item_id: Int) {
   var crossing = access.inspected_crossing(db, staff, id)
+  db.shift_at(id).check_no_handover()
   if crossing.items.get(item_id) is none { fail calls.not_found("The hut has no such item.") }
   crossing.items[item_id].is_withdrawn = true
   if crossing.items_in_use().is_empty() {

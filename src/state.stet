@@ -4,6 +4,7 @@ import server/saved_state
 import server/store
 import ./crossing { Crossing, Shift }
 import ./roles { Role }
+import ./rules
 
 // A form shows the message that follows each `where`.
 pub type UserName = Text
@@ -40,7 +41,7 @@ pub State is saved_state.Stored {
 
   // This runs after every change. If a rule is broken, nothing is saved.
   fn rules(before: State, after: State, edit tx: saved_state.Tx) {
-    State { names, crossings, shifts: _ } = after
+    State { names, crossings, shifts } = after
     is_inspector = tx.role >= Role.inspector.rank()
 
     only_own_name = names.all_changes(before.names, (member_id, _, _) => member_id == tx.user_id)
@@ -50,5 +51,13 @@ pub State is saved_state.Stored {
     kept_crossings =
       tx.keeps_rule("only an inspector sets up a crossing", is_inspector or same_crossings)
     proved require kept_crossings
+
+    right_keepers = shifts.all_changes(before.shifts, (id, _, shift) => {
+      rules.has_right_keepers(shift, crossings.get(id), tx.user_id)
+    })
+
+    kept_keepers =
+      tx.keeps_rule("the keeper on duty hands over to one who's posted there", right_keepers)
+    proved require kept_keepers
   }
 }

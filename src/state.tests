@@ -1,12 +1,18 @@
 // These tests break each rule in `State.rules` on purpose. The mutations never do, so nothing else
 // would notice if a rule were weakened or removed.
-import ./crossing { Sign }
+import ./crossing { OpenHandover, Pair, Sign }
 
 fn sample_state() -> State {
   var db = State {}
   sign = Sign { name: "Mit Ghamr", place: "" }
   db.crossings.insert("x", Crossing { sign, keeper_ids: ["amr", "badr", "dina"] })
+  db.shifts.insert("x", Shift { number: 2, began: Moment.epoch(), keeper_ids: ["amr"] })
   db
+}
+
+fn begin(edit db: State, outgoing_id: Str, incoming_id: Str) {
+  handover = OpenHandover { id: "h", pair: Pair { outgoing_id, incoming_id } }
+  db.shifts.put("x", Shift { ..db.shift_at("x"), handover })
 }
 
 // Returns the name of the rule that this edit breaks, if any. Nadia is the inspector.
@@ -31,4 +37,12 @@ test "only an inspector sets up a crossing" {
   expect broken_rule("nadia", db => db.crossings.put(id, other)) is none
   expect broken_rule("amr", db => db.crossings.put(id, other))
     == "only an inspector sets up a crossing"
+}
+
+test "the keeper on duty hands over to one who's posted there" {
+  rule = "the keeper on duty hands over to one who's posted there"
+  expect broken_rule(each("amr", "badr"), db => begin(edit db, "amr", "badr")) is none
+  expect broken_rule("dina", db => begin(edit db, "amr", "badr")) == rule
+  expect broken_rule("dina", db => begin(edit db, "dina", "badr")) == rule
+  expect broken_rule("amr", db => begin(edit db, "amr", "stranger")) == rule
 }

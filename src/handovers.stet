@@ -1,0 +1,100 @@
+// Beginning a handover, following it, and calling it off.
+import calls { Seen }
+import server/backend { Tx, User }
+import ./access
+import ./account
+import ./crossing { Crossing, OpenHandover, Pair, Shift }
+import ./roster { Duty, Keeper }
+import ./state { State }
+
+// Who has the hut, and what the user can do about it. `may_begin_with` has the keepers whom they
+// may name as the incoming one.
+pub data Status {
+  duty: Duty,
+  began: Moment,
+  on_duty: Text?,
+  is_my_shift: Bool,
+  may_begin_with: List<Keeper>,
+  handover: Progress?,
+}
+
+pub data Progress { id: Text, outgoing: Side, incoming: Side, may_call_off: Bool }
+pub data Side { name: Text, is_me: Bool }
+
+export query status(user: User, db: State, id: Text) -> Status {
+  crossing = access.visible_crossing(db, user, id)
+  shift = db.shift_at(id)
+  Status {
+    duty: Duty(shift),
+    began: shift.began,
+    on_duty: shift.on_duty().map(keeper_id => account.name_of(db, keeper_id)),
+    is_my_shift: shift.on_duty() == user.id,
+    may_begin_with: incoming_choices(user, crossing, shift).map(keeper_id => Keeper(db, keeper_id)),
+    handover: shift.handover.map(open => progress(user, db, open)),
+  }
+}
+
+fn incoming_choices(user: User, crossing: Crossing, shift: Shift) -> List<Text> {
+  outgoing_id = shift.on_duty() else return []
+  if shift.handover is not none { return [] }
+  crossing.keeper_ids.filter(incoming_id => {
+    incoming_id != outgoing_id and Pair { outgoing_id, incoming_id }.has(user.id)
+  })
+}
+
+fn progress(user: User, db: State, open: OpenHandover) -> Progress {
+  Progress {
+    id: open.id,
+    outgoing: side(user, db, open.pair.outgoing_id),
+    incoming: side(user, db, open.pair.incoming_id),
+    may_call_off: access.may_call_off(user, open.pair),
+  }
+}
+
+fn side(user: User, db: State, keeper_id: Str) -> Side {
+  Side { name: account.name_of(db, keeper_id), is_me: keeper_id == user.id }
+}
+
+export mutation begin(
+  user: User,
+  edit db: State,
+  edit tx: Tx,
+  id: Text,
+  seen: Seen<Duty>,
+  incoming_id: Text,
+) {
+  crossing = access.visible_crossing(db, user, id)
+  var shift = db.shift_at(id)
+  seen.check_unchanged(Duty(shift), message: "The hut has changed hands since you saw this.")
+  outgoing_id =
+    shift.on_duty() else fail calls.invalid("The inspector hasn't put anyone on duty yet.")
+  if incoming_id == outgoing_id {
+    fail calls.invalid("A handover takes two different keepers.")
+  }
+
+  pair = Pair { outgoing_id, incoming_id }
+  access.check_takes_part(tx.user_id, pair)
+  roster.check_can_take_over(tx, crossing, incoming_id)
+
+  // The two stand side by side, so they may well both begin it.
+  if shift.handover?.pair == pair { return }
+  if shift.handover is not none { fail calls.invalid("Another handover is already under way.") }
+  shift.handover = OpenHandover { id: tx.new_id(), pair }
+  db.shifts.put(id, shift)
+}
+
+export mutation call_off(user: User, edit db: State, id: Text, handover_id: Text) {
+  _ = access.visible_crossing(db, user, id)
+  shift = db.shift_at(id)
+  open = still_open(shift, handover_id)
+  if not access.may_call_off(user, open.pair) {
+    fail calls.forbidden("Only the two keepers of a handover can do that.")
+  }
+
+  db.shifts.put(id, Shift { ..shift, handover: none })
+}
+
+pub fn still_open(shift: Shift, handover_id: Str) -> OpenHandover {
+  if shift.handover is some(open) and open.id == handover_id { return open }
+  fail calls.invalid("That handover has been finished or called off, so it can't be changed.")
+}

@@ -1,0 +1,82 @@
+import tasks
+import server/scenarios
+import ./helpers { Crew, begin_handover, put_on_duty }
+import ./main { play }
+import ./setup
+
+with scenarios
+
+test "each person is offered just the handovers that the server lets them begin" {
+  play(() => {
+    Crew { id, inspector, amr, badr, dina } = Crew()
+    var offers = List<Text>()
+    for client in [amr.client, badr.client, inspector] {
+      shown = client.send(Server.handovers.status(id))
+      offers.push(shown.may_begin_with.map(keeper => keeper.name).join(" "))
+      for incoming_id in [amr.id, badr.id, dina.id, "nobody"] {
+        is_refused =
+          client.send(Server.handovers.begin(id, Seen.of(shown.duty), incoming_id)) fails _
+        expect is_refused != shown.may_begin_with.any(keeper => keeper.id == incoming_id)
+        if client.send(Server.handovers.status(id)).handover is some(open) {
+          client.send(Server.handovers.call_off(id, open.id))
+        }
+      }
+    }
+
+    expect offers == ["Badr Dina", "Badr", ""]
+  })
+}
+
+test "when three keepers begin at once, there's one handover" {
+  play(() => {
+    Crew { id, amr, badr, dina, .. } = Crew()
+    seen = Seen.of(Duty { shift: 1, keeper_id: amr.id })
+    presses = [(amr.client, badr.id), (badr.client, badr.id), (dina.client, dina.id)]
+    worked = simulate(only: [], () => {
+      tasks.map_index(
+        3,
+        i => presses[i].0.post_call(Server.handovers.begin(id, seen, presses[i].1)).status() == 200,
+      )
+    })
+
+    incoming = amr.client.send(Server.handovers.status(id)).handover?.incoming.name
+    expect worked == [incoming == "Badr", incoming == "Badr", incoming == "Dina"]
+    expect incoming is not none
+  })
+}
+
+test "a handover isn't begun from a screen that shows an earlier keeper on duty" {
+  play(() => {
+    Crew { id, inspector, amr, badr, dina } = Crew()
+    seen = Seen.of(Duty { shift: 1, keeper_id: amr.id })
+    put_on_duty(inspector, id, dina)
+    expect badr.client.send(Server.handovers.begin(id, seen, badr.id)) fails e
+      and e.message == "The hut has changed hands since you saw this."
+  })
+}
+
+test "a third keeper can't call off a handover, and a late call doesn't end the next one" {
+  play(() => {
+    Crew { id, inspector, badr, dina, .. } = Crew()
+    calling_off = Server.handovers.call_off(id, begin_handover(id, badr))
+    expect dina.client.send(calling_off) fails e and e.kind is :forbidden
+    inspector.send(calling_off)
+    _ = begin_handover(id, badr)
+    expect badr.client.send(calling_off) fails e and e.message.contains("finished or called off")
+  })
+}
+
+test "the hut can't be changed during a handover" {
+  play(() => {
+    Crew { id, inspector, badr, dina, .. } = Crew()
+    _ = begin_handover(id, badr)
+    for change in [Server.setup.add_item(id, :other, "Key"), Server.setup.withdraw_item(id, 0)] {
+      expect inspector.send(change) fails e and e.message.contains("A handover is under way")
+    }
+
+    expect put_on_duty(inspector, id, dina) fails e
+      and e.message.contains("A handover is under way")
+    expect inspector.send(Server.roster.take_off(id, badr.id)) fails e
+      and e.message.contains("is taking over")
+  })
+}

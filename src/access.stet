@@ -1,7 +1,9 @@
 // Who may see and do what. Queries and mutations get their rows from these functions, and don't
 // test the user themselves. What only an inspector may do takes a `Staff` in place of a `User`.
-import calls
+import calls { CallError }
 import server/backend { Staff, User }
+import server/private_rows
+import ./book { Marks }
 import ./crossing { Crossing, Pair }
 import ./roles { Role }
 import ./state { State }
@@ -33,4 +35,23 @@ pub fn check_takes_part(user_id: Str, pair: Pair) {
   }
 }
 
-pub fn may_call_off(user: User, pair: Pair) -> Bool { is_inspector(user) or pair.has(user.id) }
+// A keeper who feared what the other had written mustn't be able to throw it away.
+pub fn call_off_refusal(db: State, user: User, id: Str, pair: Pair) -> CallError? {
+  if is_inspector(user) { return none }
+  check_takes_part(user.id, pair) catch refusal { return refusal }
+  if db.sealed_lists.get(id) is some(sealed) and sealed.owner != user.id {
+    return calls.forbidden(
+      "The other keeper has saved a list, so only an inspector can call this off."
+    )
+  }
+
+  none
+}
+
+// Nobody but its author sees a sealed list, not even an inspector.
+pub fn own_list(db: State, user_id: Str, id: Str) -> Marks? {
+  claim (result is not none) == (db.sealed_lists.row(id)?.owner == user_id)
+
+  sealed = try db.sealed_lists.get(id)
+  sealed.read(private_rows.read_as(user_id))
+}

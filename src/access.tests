@@ -2,7 +2,9 @@ import server/access_test { Customer }
 import server/scenarios { anonymous }
 import server/two_worlds
 import ./account { joined, signed_in }
-import ./helpers { begin_handover, new_crossing, posted, put_on_duty }
+import ./helpers {
+  Crew, begin_handover, hand_over, new_crossing, posted, put_on_duty, save_list, saving,
+}
 import ./main { play }
 import ./people { invited }
 import ./handovers
@@ -32,6 +34,29 @@ test "only staff can tell what a member's email address is" with scenarios {
   })
 }
 
+test "nothing tells anyone what's in a sealed list" with scenarios {
+  set_time_limit(5m)
+  is_outgoing_first = each(true, false)
+
+  // Saving the second list is meant to reveal the first.
+  two_worlds.run(
+    play,
+    worlds => {
+      Crew { id, inspector, amr, badr, dina } = Crew()
+      hand_over(id, amr, "gggggf", badr, "gggggf")
+      _ = begin_handover(id, amr)
+      (author, other) = if is_outgoing_first { (badr, amr) } else { (amr, badr) }
+      _ = worlds.secretly_either(
+        owner: author.client,
+        outsiders: [other.client, dina.client, inspector, anonymous()],
+        () => author.client.post_call(saving(id, author, "gggggg")),
+        () => author.client.post_call(saving(id, author, "fgggmf", note: "I dropped it")),
+      )
+    },
+    except: ["POST /_calls/lists/save"],
+  )
+}
+
 // List what a lower role may use after `except`, so that a route that's added later is refused too.
 const only_for_admins = """
   /_calls/people/* except /_calls/people/list /_calls/people/invite /_calls/people/withdraw
@@ -49,6 +74,9 @@ fn set_up_users(name: Str) -> Customer {
   (keeper, relief) = (posted(admin, id, name), posted(admin, id, "relief-{name}"))
   put_on_duty(admin, id, keeper)
   keeper.client.send(Server.handovers.call_off(id, begin_handover(id, relief)))
+  hand_over(id, keeper, "ffgggm", relief, "ffgggg", note: "Seen by {name}")
+  _ = begin_handover(id, keeper)
+  save_list(id, keeper, "fggggg", note: "Sealed by {name}")
 
   Customer {
     people: [keeper.client, relief.client],

@@ -19,7 +19,7 @@ pub data Status {
 }
 
 pub data Progress { id: Text, outgoing: Side, incoming: Side, may_call_off: Bool }
-pub data Side { name: Text, is_me: Bool }
+pub data Side { name: Text, is_me: Bool, has_saved: Bool }
 
 export query status(user: User, db: State, id: Text) -> Status {
   crossing = access.visible_crossing(db, user, id)
@@ -30,7 +30,7 @@ export query status(user: User, db: State, id: Text) -> Status {
     on_duty: shift.on_duty().map(keeper_id => account.name_of(db, keeper_id)),
     is_my_shift: shift.on_duty() == user.id,
     may_begin_with: incoming_choices(user, crossing, shift).map(keeper_id => Keeper(db, keeper_id)),
-    handover: shift.handover.map(open => progress(user, db, open)),
+    handover: shift.handover.map(open => progress(user, db, id, open)),
   }
 }
 
@@ -42,17 +42,21 @@ fn incoming_choices(user: User, crossing: Crossing, shift: Shift) -> List<Text> 
   })
 }
 
-fn progress(user: User, db: State, open: OpenHandover) -> Progress {
+fn progress(user: User, db: State, id: Str, open: OpenHandover) -> Progress {
   Progress {
     id: open.id,
-    outgoing: side(user, db, open.pair.outgoing_id),
-    incoming: side(user, db, open.pair.incoming_id),
-    may_call_off: access.may_call_off(user, open.pair),
+    outgoing: side(user, db, id, open.pair.outgoing_id),
+    incoming: side(user, db, id, open.pair.incoming_id),
+    may_call_off: access.call_off_refusal(db, user, id, open.pair) is none,
   }
 }
 
-fn side(user: User, db: State, keeper_id: Str) -> Side {
-  Side { name: account.name_of(db, keeper_id), is_me: keeper_id == user.id }
+fn side(user: User, db: State, id: Str, keeper_id: Str) -> Side {
+  Side {
+    name: account.name_of(db, keeper_id),
+    is_me: keeper_id == user.id,
+    has_saved: db.sealed_lists.get(id)?.owner == keeper_id,
+  }
 }
 
 export mutation begin(
@@ -87,10 +91,8 @@ export mutation call_off(user: User, edit db: State, id: Text, handover_id: Text
   _ = access.visible_crossing(db, user, id)
   shift = db.shift_at(id)
   open = still_open(shift, handover_id)
-  if not access.may_call_off(user, open.pair) {
-    fail calls.forbidden("Only the two keepers of a handover can do that.")
-  }
-
+  if access.call_off_refusal(db, user, id, open.pair) is some(refusal) { fail refusal }
+  db.sealed_lists.remove(id)
   db.shifts.put(id, Shift { ..shift, handover: none })
 }
 

@@ -1,12 +1,14 @@
 // What the scenes share.
-import calls { Seen }
+import calls { Edit, ExportCall, Seen }
 import server/scenarios { TestClient }
 import ./account { joined, signed_in }
 import ./crossing { Sign }
 import ./handovers
+import ./lists { Entry }
 import ./people { id_of }
 import ./roster
 import ./setup
+import ./sorting { mark }
 
 pub fn new_crossing(inspector: TestClient, name: Str) -> Text {
   inspector.send(Server.setup.open_crossing(Sign { name, place: "Tanta to Zagazig, km 27" }))
@@ -45,4 +47,39 @@ pub fn begin_handover(crossing_id: Str, incoming: Person) -> Text {
   duty = incoming.client.send(Server.handovers.status(crossing_id)).duty
   incoming.client.send(Server.handovers.begin(crossing_id, Seen.of(duty), incoming.id))
   incoming.client.send(Server.handovers.status(crossing_id)).handover?.id else panic("it has begun")
+}
+
+// The call that saves a keeper's list. `marks` has a g, an f or an m for each item, which at first
+// are the red lamp, the green lamp, the red flag, the green flag, the whistle and the telephone.
+pub fn saving(
+  crossing_id: Str,
+  keeper: Person,
+  marks: Str,
+  note: Str = "",
+) -> ExportCall<List<Entry>> {
+  list = keeper.client.send(Server.lists.mine(crossing_id)) else panic("they have no list to save")
+  var entries = copy list.entries
+  for i, edit entry in entries {
+    entry.condition = mark(marks[i]).condition
+    if marks[i] != 'g' { entry.note = note }
+  }
+
+  Server.lists.save(crossing_id, list.handover_id, Edit.of(list.entries, entries))
+}
+
+pub fn save_list(crossing_id: Str, keeper: Person, marks: Str, note: Str = "") {
+  _ = keeper.client.send(saving(crossing_id, keeper, marks, note))
+}
+
+pub fn hand_over(
+  crossing_id: Str,
+  outgoing: Person,
+  outgoing_marks: Str,
+  incoming: Person,
+  incoming_marks: Str,
+  note: Str = "",
+) {
+  _ = begin_handover(crossing_id, incoming)
+  save_list(crossing_id, outgoing, outgoing_marks)
+  save_list(crossing_id, incoming, incoming_marks, note)
 }

@@ -5,6 +5,7 @@ import ./account
 import ./account_mail
 import ./crossings
 import ./handovers
+import ./lists
 import ./people
 import ./reset
 import ./roster
@@ -22,6 +23,7 @@ pub fn add(edit router: backend.Router) {
   account.add_routes(edit router)
   crossings.add_routes(edit router)
   handovers.add_routes(edit router)
+  lists.add_routes(edit router)
   people.add_routes(edit router)
   reset.add_routes(edit router)
   roster.add_routes(edit router)

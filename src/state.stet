@@ -1,7 +1,9 @@
 // What the server saves, and the rules that every change has to follow.
 import server/members
+import server/private_rows { Private }
 import server/saved_state
 import server/store
+import ./book { Handover, Marks }
 import ./crossing { Crossing, Shift }
 import ./roles { Role }
 import ./rules
@@ -15,6 +17,10 @@ pub type State {
   pub names: store.Table<Text, UserName> = store.Table(),
   pub crossings: store.Table<Text, Crossing> = store.Table(),  // by id
   pub shifts: store.Table<Text, Shift> = store.Table(),        // each crossing's current one
+
+  // The first list of a handover that's under way, by crossing. Its owner is its author.
+  pub sealed_lists: store.Table<Text, Private<Marks>> = store.Table(),
+  pub handovers: store.Table<(Text, Int), Handover> = store.Table(),  // by crossing and number
 }
 
 pub State is store.Tables
@@ -41,7 +47,7 @@ pub State is saved_state.Stored {
 
   // This runs after every change. If a rule is broken, nothing is saved.
   fn rules(before: State, after: State, edit tx: saved_state.Tx) {
-    State { names, crossings, shifts } = after
+    State { names, crossings, shifts, sealed_lists: _, handovers: _ } = after
     is_inspector = tx.role >= Role.inspector.rank()
 
     only_own_name = names.all_changes(before.names, (member_id, _, _) => member_id == tx.user_id)

@@ -1,0 +1,71 @@
+// The book of finished handovers, and how a page is added to it.
+import server/private_rows
+import server/private_rows { Private }
+import ./crossing { Pair, Shift }
+import ./sorting { Line, Mark, Past }
+import ./state { State }
+
+// One keeper's list, by item id.
+pub data Marks { by_item: Map<Int, Mark> }
+
+// A finished handover has the number of the shift that it ended. `keeper_ids` had the hut during
+// that shift, and `lines` is by item id.
+pub data Handover {
+  pair: Pair,
+  keeper_ids: List<Text>,
+  shift_began: Moment,
+  finished: Moment,
+  lines: Map<Int, Line>,
+}
+
+// Opens the sealed list, writes both lists into the book, and gives the incoming keeper the hut.
+pub fn finish_handover(
+  edit db: State,
+  id: Str,
+  pair: Pair,
+  sealed: Private<Marks>,
+  second: Marks,
+  now: Moment,
+) {
+  // The sealed list is never opened without the handover going into the book.
+  claim old db.shifts.row(id) is some(ended) and db.handovers.row((id, ended.number)) is not none
+
+  shift = db.shift_at(id)
+  first: Marks = sealed.read(private_rows.read_as(sealed.owner)) else never
+  (outgoing, incoming) = if sealed.owner == pair.outgoing_id {
+    (first, second)
+  } else {
+    (second, first)
+  }
+
+  lines = compare_lists(db, id, shift.number, outgoing, incoming)
+  handover = Handover {
+    pair,
+    keeper_ids: shift.keeper_ids,
+    shift_began: shift.began,
+    finished: now,
+    lines,
+  }
+
+  db.handovers.insert((id, shift.number), handover)
+  db.sealed_lists.remove(id)
+  db.shifts.put(id, Shift { number: shift.number + 1, began: now, keeper_ids: [pair.incoming_id] })
+}
+
+fn compare_lists(
+  db: State,
+  id: Str,
+  number: Int,
+  outgoing: Marks,
+  incoming: Marks,
+) -> Map<Int, Line> {
+  previous = db.handovers.get((id, number - 1))
+  var lines = Map<Int, Line>()
+  for item_id, outgoing_mark in outgoing.by_item {
+    incoming_mark = incoming.by_item.get(item_id) else panic("the hut is frozen during a handover")
+    past = Past { line: previous?.lines.get(item_id) }
+    lines[item_id] = sorting.compare(outgoing_mark, incoming_mark, past, number)
+  }
+
+  lines
+}

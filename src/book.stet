@@ -2,6 +2,7 @@
 import server/private_rows
 import server/private_rows { Private }
 import ./crossing { Pair, Shift }
+import ./rules
 import ./sorting { Line, Mark, Past }
 import ./state { State }
 
@@ -24,12 +25,13 @@ pub fn finish_handover(
   id: Str,
   pair: Pair,
   sealed: Private<Marks>,
-  second: Marks,
+  take second: Marks,
   now: Moment,
 ) {
   // The sealed list is never opened without the handover going into the book.
   claim old db.shifts.row(id) is some(ended) and db.handovers.row((id, ended.number)) is not none
 
+  if not pair.has(sealed.owner) { panic("a sealed list is removed along with its handover") }
   shift = db.shift_at(id)
   first: Marks = sealed.read(private_rows.read_as(sealed.owner)) else never
   (outgoing, incoming) = if sealed.owner == pair.outgoing_id {
@@ -59,6 +61,23 @@ fn compare_lists(
   outgoing: Marks,
   incoming: Marks,
 ) -> Map<Int, Line> {
+  claim every item_id, line in result {
+    line.verdict != :new or rules.began_good(db, id, number, item_id)
+  }
+
+  // Each line has both keepers' marks, and no mark is left out.
+  claim every item_id, line in result {
+    outgoing.by_item.get(item_id) == line.outgoing
+      and incoming.by_item.get(item_id) == line.incoming
+  }
+
+  claim every item_id, _ in outgoing.by_item { result.has(item_id) }
+  claim every item_id, _ in incoming.by_item { result.has(item_id) }
+
+  if not incoming.by_item.all((item_id, _) => outgoing.by_item.has(item_id)) {
+    panic("the hut is frozen during a handover")
+  }
+
   previous = db.handovers.get((id, number - 1))
   var lines = Map<Int, Line>()
   for item_id, outgoing_mark in outgoing.by_item {

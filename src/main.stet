@@ -18,8 +18,13 @@ import ./people
 import ./routes
 import ./state { database }
 
-// A sealed list is opened only for its author, or to be written into the book.
-claim never uses private_rows.read_as except [access.own_list, book.finish_handover]
+// A sealed list is opened only for its author, to be written into the book, or by the rule that
+// checks that it was copied faithfully.
+claim never uses private_rows.read_as except [
+  access.own_list,
+  book.finish_handover,
+  state.State.rules,
+]
 
 fn main() {
   system.private_file_modes()  // so that this machine's other users can't read what it saves

@@ -1,6 +1,9 @@
 // The tests that `State.rules` makes of a changed row. They state the rules in their own words, and
 // not by calling the code that they check.
+import server/private_rows
+import ./book { Handover }
 import ./crossing { Crossing, Shift }
+import ./state { State }
 
 // A handover is begun by one of its own two keepers: the one on duty, and another who's posted
 // there.
@@ -11,4 +14,53 @@ pub fn has_right_keepers(new_shift: Shift?, crossing: Crossing?, user_id: Str) -
     and shift.keeper_ids.last() == open.pair.outgoing_id
     and crossing is some(there)
     and there.keeper_ids.has(open.pair.incoming_id)
+}
+
+// Either the same shift goes on, or its handover is in the book and the incoming keeper has the
+// next.
+pub fn follows_the_book(after: State, id: Str, old_shift: Shift?, new_shift: Shift?) -> Bool {
+  (some(earlier), some(later)) = (old_shift, new_shift) else return false
+  if later.number == earlier.number { return later.keeper_ids == earlier.keeper_ids }
+  after.handovers.get((id, earlier.number)) is some(handover)
+    and later.number == earlier.number + 1
+    and later.keeper_ids == [handover.pair.incoming_id]
+}
+
+pub fn is_checking(db: State, id: Str, user_id: Str) -> Bool {
+  db.shifts.get(id)?.handover is some(open) and open.pair.has(user_id)
+}
+
+pub fn has_finished(before: State, after: State, id: Str) -> Bool {
+  before.shifts.get(id) is some(shift) and after.handovers.has((id, shift.number))
+}
+
+// One of its keepers finishes a handover, and the other's marks are exactly those that they sealed.
+pub fn has_sealed_list(before: State, id: Str, added: Handover?, user_id: Str) -> Bool {
+  Handover { pair, lines, .. } = added else return true
+  sealed = before.sealed_lists.get(id) else return false
+  marks = sealed.read(private_rows.read_as(sealed.owner)) else return false
+  is_outgoing = sealed.owner == pair.outgoing_id
+
+  pair.has(user_id)
+    and pair.has(sealed.owner)
+    and sealed.owner != user_id
+    and lines.all((item_id, _) => marks.by_item.has(item_id))
+    and marks.by_item.all((item_id, mark) => {
+      lines.get(item_id) is some(line)
+        and mark == (if is_outgoing { line.outgoing } else { line.incoming })
+    })
+}
+
+pub fn blames_fairly(before: State, id: Str, number: Int, added: Handover?) -> Bool {
+  handover = added else return true
+  handover.lines.all(
+    (item_id, line) => line.verdict != :new or began_good(before, id, number, item_id)
+  )
+}
+
+pub fn began_good(db: State, id: Str, number: Int, item_id: Int) -> Bool {
+  db.handovers.get((id, number - 1)) is some(previous)
+    and previous.lines.get(item_id) is some(line)
+    and line.outgoing.condition == :good
+    and line.incoming.condition == :good
 }

@@ -47,7 +47,7 @@ pub State is saved_state.Stored {
 
   // This runs after every change. If a rule is broken, nothing is saved.
   fn rules(before: State, after: State, edit tx: saved_state.Tx) {
-    State { names, crossings, shifts, sealed_lists: _, handovers: _ } = after
+    State { names, crossings, shifts, sealed_lists, handovers } = after
     is_inspector = tx.role >= Role.inspector.rank()
 
     only_own_name = names.all_changes(before.names, (member_id, _, _) => member_id == tx.user_id)
@@ -65,5 +65,50 @@ pub State is saved_state.Stored {
     kept_keepers =
       tx.keeps_rule("the keeper on duty hands over to one who's posted there", right_keepers)
     proved require kept_keepers
+
+    handed_over = shifts.all_changes(before.shifts, (id, old_shift, new_shift) => {
+      rules.follows_the_book(after, id, old_shift, new_shift)
+    })
+
+    kept_duty = tx.keeps_rule(
+      "a keeper takes or leaves the hut only by a handover",
+      is_inspector or handed_over,
+    )
+    proved require kept_duty
+
+    own_lists = sealed_lists.all_changes(before.sealed_lists, (id, _, list) => {
+      list is none or (list?.owner == tx.user_id and rules.is_checking(after, id, tx.user_id))
+    })
+
+    kept_lists =
+      tx.keeps_rule("only the two keepers save lists, and each saves their own", own_lists)
+    proved require kept_lists
+
+    not_thrown_away = sealed_lists.all_changes(before.sealed_lists, (id, list, _) => {
+      list is none or list?.owner == tx.user_id or rules.has_finished(before, after, id)
+    })
+
+    kept_sealed =
+      tx.keeps_rule("a keeper can't throw away the other's list", is_inspector or not_thrown_away)
+    proved require kept_sealed
+
+    book_is_fixed = handovers.all_old_rows(before.handovers, _ => false)
+    kept_book = tx.keeps_rule("a finished handover never changes", book_is_fixed)
+    proved require kept_book
+
+    as_written = handovers.all_changes(before.handovers, (key, _, handover) => {
+      rules.has_sealed_list(before, key.0, handover, tx.user_id)
+    })
+
+    kept_marks = tx.keeps_rule("the sealed list goes into the book as it was written", as_written)
+    proved require kept_marks
+
+    fairly_blamed = handovers.all_changes(before.handovers, (key, _, handover) => {
+      rules.blames_fairly(before, key.0, key.1, handover)
+    })
+
+    kept_blame =
+      tx.keeps_rule("a fault is new only if the item was agreed good or repaired", fairly_blamed)
+    proved require kept_blame
   }
 }

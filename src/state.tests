@@ -1,13 +1,40 @@
 // These tests break each rule in `State.rules` on purpose. The mutations never do, so nothing else
 // would notice if a rule were weakened or removed.
 import ./crossing { OpenHandover, Pair, Sign }
+import ./sorting { Line, Verdict, mark }
 
-fn sample_state() -> State {
+// Amr has the second shift at the crossing "x". `first_marks` is what the first handover said of
+// its one item.
+fn in_shift(first_marks: Str = "gg") -> State {
   var db = State {}
   sign = Sign { name: "Mit Ghamr", place: "" }
   db.crossings.insert("x", Crossing { sign, keeper_ids: ["amr", "badr", "dina"] })
-  db.shifts.insert("x", Shift { number: 2, began: Moment.epoch(), keeper_ids: ["amr"] })
+  db.shifts.insert("x", shift_of("amr", 2))
+  db.handovers.insert(("x", 1), handover_of("dina", "amr", first_marks, :inherited))
   db
+}
+
+// Amr is handing over to Badr, and has sealed a list which says that the item is faulty.
+fn in_handover(first_marks: Str = "gg") -> State {
+  var db = in_shift(first_marks)
+  begin(edit db, "amr", "badr")
+  seal(edit db, "amr", 'f')
+  db
+}
+
+fn shift_of(keeper_id: Str, number: Int) -> Shift {
+  Shift { number, began: Moment.epoch(), keeper_ids: [keeper_id] }
+}
+
+fn handover_of(outgoing_id: Str, incoming_id: Str, marks: Str, verdict: Verdict) -> Handover {
+  line = Line { outgoing: mark(marks[0]), incoming: mark(marks[1]), verdict, since: 1 }
+  Handover {
+    pair: Pair { outgoing_id, incoming_id },
+    keeper_ids: [outgoing_id],
+    shift_began: Moment.epoch(),
+    finished: Moment.epoch(),
+    lines: Map.of([0], item_id => (item_id, copy line)),
+  }
 }
 
 fn begin(edit db: State, outgoing_id: Str, incoming_id: Str) {
@@ -15,9 +42,20 @@ fn begin(edit db: State, outgoing_id: Str, incoming_id: Str) {
   db.shifts.put("x", Shift { ..db.shift_at("x"), handover })
 }
 
+fn seal(edit db: State, owner: Str, letter: u8) {
+  db.sealed_lists.put("x", Private(owner, Marks {
+    by_item: Map.of([0], item_id => (item_id, mark(letter))),
+  }))
+}
+
+fn finish(edit db: State, marks: Str, verdict: Verdict, next_keeper: Str = "badr") {
+  db.handovers.put(("x", 2), handover_of("amr", "badr", marks, verdict))
+  db.sealed_lists.remove("x")
+  db.shifts.put("x", shift_of(next_keeper, 3))
+}
+
 // Returns the name of the rule that this edit breaks, if any. Nadia is the inspector.
-fn broken_rule(user_id: Str, make_edit: fn(edit State)) -> Text? {
-  before = sample_state()
+fn broken_rule(before: State, user_id: Str, make_edit: fn(edit State)) -> Text? {
   role: Role = if user_id == "nadia" { :inspector } else { :keeper }
   var after = copy before, tx = saved_state.fake_tx(user_id, Moment.epoch(), role.rank())
   make_edit(edit after)
@@ -26,23 +64,73 @@ fn broken_rule(user_id: Str, make_edit: fn(edit State)) -> Text? {
 }
 
 test "only an inspector can set someone else's name" {
-  expect broken_rule(each("amr", "nadia"), db => db.names.put("amr", "Amr")) is none
-  expect broken_rule("badr", db => db.names.put("amr", "Amr"))
+  expect broken_rule(in_shift(), each("amr", "nadia"), db => db.names.put("amr", "Amr")) is none
+  expect broken_rule(in_shift(), "badr", db => db.names.put("amr", "Amr"))
     == "only an inspector can set someone else's name"
 }
 
 test "only an inspector sets up a crossing" {
   other = Crossing { sign: Sign { name: "Zifta", place: "" } }
   id = each("x", "y")
-  expect broken_rule("nadia", db => db.crossings.put(id, other)) is none
-  expect broken_rule("amr", db => db.crossings.put(id, other))
+  expect broken_rule(in_shift(), "nadia", db => db.crossings.put(id, other)) is none
+  expect broken_rule(in_shift(), "amr", db => db.crossings.put(id, other))
     == "only an inspector sets up a crossing"
 }
 
 test "the keeper on duty hands over to one who's posted there" {
   rule = "the keeper on duty hands over to one who's posted there"
-  expect broken_rule(each("amr", "badr"), db => begin(edit db, "amr", "badr")) is none
-  expect broken_rule("dina", db => begin(edit db, "amr", "badr")) == rule
-  expect broken_rule("dina", db => begin(edit db, "dina", "badr")) == rule
-  expect broken_rule("amr", db => begin(edit db, "amr", "stranger")) == rule
+  expect broken_rule(in_shift(), each("amr", "badr"), db => begin(edit db, "amr", "badr")) is none
+  expect broken_rule(in_shift(), "dina", db => begin(edit db, "amr", "badr")) == rule
+  expect broken_rule(in_shift(), "dina", db => begin(edit db, "dina", "badr")) == rule
+  expect broken_rule(in_shift(), "amr", db => begin(edit db, "amr", "stranger")) == rule
+}
+
+test "a keeper takes or leaves the hut only by a handover" {
+  rule = "a keeper takes or leaves the hut only by a handover"
+  expect broken_rule(in_shift(), "nadia", db => db.shifts.put("x", shift_of("badr", 2))) is none
+  expect broken_rule(in_shift(), "amr", db => db.shifts.put("x", shift_of("badr", each(2, 3))))
+    == rule
+  expect broken_rule(in_handover(), "badr", db => finish(edit db, "ff", :new, next_keeper: "dina"))
+    == rule
+}
+
+test "only the two keepers save lists, and each saves their own" {
+  rule = "only the two keepers save lists, and each saves their own"
+  expect broken_rule(in_handover(), "amr", db => seal(edit db, "amr", 'g')) is none
+  expect broken_rule(in_handover(), each("badr", "nadia"), db => seal(edit db, "amr", 'g')) == rule
+  expect broken_rule(in_handover(), "dina", db => seal(edit db, "dina", 'g')) == rule
+  expect broken_rule(in_shift(), "amr", db => seal(edit db, "amr", 'g')) == rule
+}
+
+test "a keeper can't throw away the other's list" {
+  rule = "a keeper can't throw away the other's list"
+  expect broken_rule(in_handover(), each("amr", "nadia"), db => db.sealed_lists.remove("x")) is none
+  expect broken_rule(in_handover(), "badr", db => db.sealed_lists.remove("x")) == rule
+  expect broken_rule(in_handover(), "badr", db => seal(edit db, "badr", 'g')) == rule
+}
+
+test "a finished handover never changes" {
+  (rule, user_id) = ("a finished handover never changes", each("amr", "nadia"))
+  rewritten = handover_of("dina", "amr", "gf", :disputed)
+  expect broken_rule(in_shift(), user_id, db => db.handovers.put(("x", 1), rewritten)) == rule
+  expect broken_rule(in_shift(), user_id, db => db.handovers.remove(("x", 1))) == rule
+}
+
+test "the sealed list goes into the book as it was written" {
+  rule = "the sealed list goes into the book as it was written"
+  expect broken_rule(in_handover(), "badr", db => finish(edit db, "fg", :disputed)) is none
+  expect broken_rule(in_handover(), "badr", db => finish(edit db, "gf", :disputed)) == rule
+  expect broken_rule(in_shift(), "badr", db => finish(edit db, "fg", :disputed)) == rule
+  expect broken_rule(
+    in_handover(),
+    each("amr", "dina", "nadia"),
+    db => finish(edit db, "fg", :disputed),
+  ) == rule
+}
+
+test "a fault is new only if the item was agreed good or repaired" {
+  expect broken_rule(in_handover("gg"), "badr", db => finish(edit db, "ff", :new)) is none
+  before = in_handover(each("ff", "gf", "mg"))
+  expect broken_rule(before, "badr", db => finish(edit db, "ff", :new))
+    == "a fault is new only if the item was agreed good or repaired"
 }

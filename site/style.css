@@ -51,3 +51,15 @@ main { overflow-wrap: break-word }
 .roomy { gap: 1.5rem }
 .small-pictures { --picture-size: 2.1rem }
 .field-pair { display: grid; grid-template-columns: 1fr 1fr; gap: 1rem; align-items: start }
+
+.sheet-of-paper { width: 100%; max-width: 50rem; margin-inline: auto }
+.back { display: flex; gap: 0.4rem; align-items: center; width: fit-content; text-decoration: none }
+.back svg:dir(rtl) { scale: -1 1 }
+
+/* Each condition has a color, and a sign of its own for those who can't tell colors apart. */
+.is-good { --tone: light-dark(#1d7044, #6fd19b) }
+.is-faulty { --tone: light-dark(#a84a09, #f5a962) }
+.is-missing { --tone: light-dark(#414f63, #b4c2d6) }
+.condition { display: inline-flex; gap: 0.35rem; align-items: center; color: var(--tone); font-weight: 600 }
+.mark { display: grid; justify-items: start }
+q { color: var(--muted-foreground); font-size: 0.92em; overflow-wrap: anywhere; white-space: normal }

@@ -1,5 +1,6 @@
 // What the scenes share.
 import calls { Edit, ExportCall, Seen }
+import test_tabs { BrowserTab }
 import server/scenarios { TestClient }
 import ./account { joined, signed_in }
 import ./crossing { Sign }
@@ -82,4 +83,12 @@ pub fn hand_over(
   _ = begin_handover(crossing_id, incoming)
   save_list(crossing_id, outgoing, outgoing_marks)
   save_list(crossing_id, incoming, incoming_marks, note)
+}
+
+// Fills in the form for the usual equipment, or for as much of it as `marks` covers.
+pub fn tick(tab: BrowserTab, marks: Str) {
+  names = ["Red lamp", "Green lamp", "Red flag", "Green flag", "Whistle", "Telephone"]
+  for i, letter in marks.bytes {
+    tab.click("{names[i]}: {["Good", "Faulty", "Missing"][Int(mark(letter).condition)]}")
+  }
 }

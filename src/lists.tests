@@ -1,7 +1,8 @@
 import tasks
-import server/scenarios { TestClient, kill, start }
+import test_tabs { css }
+import server/scenarios { TestClient, becomes_true, kill, start, wait }
 import ./account { joined }
-import ./helpers { Crew, Person, begin_handover, save_list, saving }
+import ./helpers { Crew, Person, begin_handover, save_list, saving, tick }
 import ./main { play }
 
 with scenarios
@@ -103,5 +104,76 @@ test "a sealed list outlasts a restart, and a crash doesn't finish the handover 
     _ = simulate(() => same_call.post_call(call))
     _ = same_call.send(call)
     expect shift_and_keeper(amr.client, id) == "2 Badr"
+  })
+}
+
+// ## Through the page
+
+test "a keeper begins a handover, marks every item, and corrects their list" with test_tabs {
+  play(() => {
+    Crew { id, amr, .. } = Crew()
+    tab = amr.client.open_tab("/crossings/{id}")
+    expect tab.is_visible("You're on duty")
+      and tab.is_visible("Shift 1 began Mar 1, 2027, 11:00 AM")
+    tab.click("Hand over to Badr")
+    tick(tab, "fgggm")
+    tab.type("Note on Red lamp", "Cracked glass")
+    tab.click("Save my list")
+    expect tab.is_visible("5 of 6 marked") and tab.is_visible("Mark every item before you save.")
+
+    tab.click("Telephone: Good")
+    tab.click("Save my list")
+    expect tab.texts(css(".sides .badge")) == ["List sealed", "Still checking"]
+
+    tab.click("Correct my list")
+    tab.click("Whistle: Faulty")
+    tab.click("Save my list")
+    expect tab.texts(css(".sealed .condition"))
+      == ["Faulty", "Good", "Good", "Good", "Faulty", "Good"]
+    expect tab.is_visible("Cracked glass")
+  })
+}
+
+test "the second keeper's page is sent nothing of the first list" with test_tabs {
+  play(() => {
+    Crew { id, amr, badr, .. } = Crew()
+    _ = begin_handover(id, badr)
+    save_list(id, amr, "fggggg", note: "Cracked glass")
+    tab = badr.client.open_tab("/crossings/{id}")
+    tab.click("Check the hut")
+    expect tab.is_visible("0 of 6 marked") and not tab.is_visible("Call off")
+    expect not tab.received_text().contains("Cracked")
+  })
+}
+
+test "a list is saved once, whatever the network does" with test_tabs {
+  play(() => {
+    Crew { id, amr, badr, .. } = Crew()
+    tab = badr.client.open_tab("/crossings/{id}")
+    tab.click("Take over from Amr")
+    tick(tab, "ggg")
+    save_list(id, amr, "gggggg")
+    expect becomes_true(15s, () => tab.is_visible("List sealed"))
+      and tab.is_visible("3 of 6 marked")
+
+    tick(tab, "gggggg")
+    tab.set_network(each(:lost_request(1), :lost_reply(1), :repeat(5s)))
+    tab.click("Save my list")
+    wait(45s)
+    expect shift_and_keeper(amr.client, id) == "2 Badr"
+    expect not tab.screen().contains("can't be changed")
+  })
+}
+
+test "a keeper who is still checking is told when the inspector calls it off" with test_tabs {
+  play(() => {
+    Crew { id, inspector, badr, .. } = Crew()
+    tab = badr.client.open_tab("/crossings/{id}")
+    tab.click("Take over from Amr")
+    office = inspector.open_tab("/crossings/{id}")
+    office.click("Call off")
+    office.click("Call it off")
+    expect becomes_true(15s, () => tab.screen().contains("It was called off"))
+    expect tab.is_visible("Amr is on duty")
   })
 }

@@ -1,0 +1,119 @@
+// A keeper's own list: the form, and what they've sealed.
+import editing { Draft }
+import icons { Icon }
+import messages { translate }
+import ../../src/equipment { Item }
+import ../../src/lists { Checklist, Entry }
+import ../../src/sorting { Condition }
+import ./conditions { ConditionText, MarkText, condition_name }
+import ./items { Picture, item_name }
+
+table Say                        | text: Literal? {
+  marked(count: Int, total: Int) | `{count} of {total} marked`
+  note_on(item: Text)            | `Note on {item}`
+}
+
+Say is translated
+
+pub view OwnList(id: Text, list: Checklist, items: List<Item>) {
+  var is_correcting = false
+
+  if list.is_saved and not @is_correcting {
+    <SealedList list={list} items={items} on.correct={@is_correcting = true}/>
+  } else {
+    <ListForm id={id} list={list} items={items} on.close={@is_correcting = false}/>
+  }
+}
+
+// Nothing starts out marked, so that each item has to be looked at. Nor is anything kept on the
+// device, which the other keeper may pick up next.
+view ListForm(id: Text, list: Checklist, items: List<Item>, on.close) {
+  var draft = Draft.of(list.entries)
+  live marked = @draft.count(entry => entry.condition.value() is not none)
+
+  <form
+    data-never-store=""
+    edits={edit @draft}
+    key={list.handover_id}
+    on.submit={
+      await Server.lists.save(id, list.handover_id, form)
+      on.close()
+    }
+  >
+    <p class="muted">
+      {translate(
+        "Look at each item yourself. Nobody sees your list until both are saved, and then neither can be changed."
+      )}
+    </p>
+    <div class="card checks">
+      for i, item in items if i < @draft.size { <CheckRow item={item} entry={edit @draft[i]}/> }
+    </div>
+    <footer>
+      <output>{say(:marked(@marked, @draft.size))}</output>
+      if list.is_saved {
+        <button type="button" on.click={on.close()}>{translate("Cancel")}</button>
+      }
+      <button class="primary"><Icon name={icons.lock}/>{translate("Save my list")}</button>
+    </footer>
+  </form>
+}
+
+view CheckRow(item: Item, edit entry: Draft<Entry>) {
+  live name = item_name(item)
+
+  // A note that has been typed stays in view, since it will be saved.
+  live has_note =
+    @entry.condition.value() is some(:faulty | :missing) or not @entry.note.text().is_empty()
+
+  <div class="check" role="radiogroup" aria-label={@name}>
+    <div class="item"><Picture kind={item.kind}/><strong>{@name}</strong></div>
+    <div class="choices">
+      for condition in Condition.all {
+        <label class="choice is-{condition.name}">
+          <input
+            type="radio"
+            aria-label="{@name}: {condition_name(condition)}"
+            value={condition}
+            checked={edit @entry.condition}
+          />
+          <ConditionText condition={condition}/>
+        </label>
+      }
+    </div>
+    if @has_note {
+      <div class="note">
+        <input
+          aria-label={say(:note_on(@name))}
+          placeholder={translate("What did you find? (optional)")}
+          autocomplete="off"
+          value={edit @entry.note}
+        />
+      </div>
+    }
+  </div>
+}
+
+view SealedList(list: Checklist, items: List<Item>, on.correct) {
+  <section class="card stack">
+    <hgroup role="status">
+      <h2>{translate("Your list is sealed")}</h2>
+      <p>
+        {translate(
+          "Both lists will appear here as soon as the other keeper saves. Until then you can correct yours."
+        )}
+      </p>
+    </hgroup>
+    <ul class="list small-pictures sealed">
+      for i, item in items {
+        entry = list.entries.get(i) else continue
+        condition = entry.condition else continue
+        <li>
+          <Picture kind={item.kind}/>
+          <div>{item_name(item)}</div>
+          <MarkText condition={condition} note={entry.note}/>
+        </li>
+      }
+    </ul>
+    <div><button on.click={on.correct()}>{translate("Correct my list")}</button></div>
+  </section>
+}

@@ -63,3 +63,21 @@ main { overflow-wrap: break-word }
 .condition { display: inline-flex; gap: 0.35rem; align-items: center; color: var(--tone); font-weight: 600 }
 .mark { display: grid; justify-items: start }
 q { color: var(--muted-foreground); font-size: 0.92em; overflow-wrap: anywhere; white-space: normal }
+
+/* So has each verdict. */
+.is-new { --tone: light-dark(#bf2f28, #f58a83) }
+.is-inherited { --tone: light-dark(#946200, #e8bd55) }
+.is-disputed { --tone: light-dark(#6a43b5, #bba1f2) }
+.stamp {
+  display: inline-grid;
+  flex: none;
+  place-items: center;
+  width: 1.6rem;
+  height: 1.6rem;
+  border-radius: 0.4rem;
+  background: var(--tone);
+  color: var(--card);
+  vertical-align: middle;
+  print-color-adjust: exact;
+}
+.stamp.is-good { background: color-mix(in srgb, var(--tone) 14%, transparent); color: var(--tone) }

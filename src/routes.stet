@@ -7,6 +7,7 @@ import ./crossings
 import ./handovers
 import ./lists
 import ./people
+import ./reports
 import ./reset
 import ./roster
 import ./setup
@@ -25,6 +26,7 @@ pub fn add(edit router: backend.Router) {
   handovers.add_routes(edit router)
   lists.add_routes(edit router)
   people.add_routes(edit router)
+  reports.add_routes(edit router)
   reset.add_routes(edit router)
   roster.add_routes(edit router)
   setup.add_routes(edit router)

@@ -1,15 +1,20 @@
-// One handover. While it's under way, this is where each of its keepers checks the hut.
+// One handover. While it's under way, this is where each of its keepers checks the hut, and then it
+// shows how their lists compare.
 import icons { Icon }
 import messages { translate }
 import ../../src/crossings
 import ../../src/handovers
 import ../../src/lists
+import ../../src/reports
 import ./checklist { OwnList }
+import ./comparison { Comparison }
 import ./duty_panel { CallOffButton, DutyPanel, Sides }
 import ./shell { Shell }
+import ./times { day_and_time }
 
 table Say            | text: Literal? {
   title(number: Int) | `Handover {number}`
+  handed_over(outgoing: Text, incoming: Text, time: Text) | `{outgoing} handed over to {incoming} on {time}`
 }
 
 Say is translated
@@ -18,11 +23,20 @@ view HandoverScreen(id: Text, number: Int) at "/crossings/{id}/handovers/{number
   live hut = await Server.crossings.get(id)
   live status = await Server.handovers.status(id)
   live list = await Server.lists.mine(id)
+  live report = await Server.reports.get(id, number)
 
   <title>"{@hut.sign.name}: {say(:title(number))}"</title>
   <div class="stack sheet-of-paper">
     <a class="back" href="/crossings/{id}"><Icon name={icons.arrow_left}/>{@hut.sign.name}</a>
-    if number == @status.duty.shift and @list is some(list) and @status.handover is some(progress) {
+    if @report is some(report) {
+      <hgroup>
+        <h1>{say(:title(number))}</h1>
+        <p>{say(:handed_over(report.outgoing, report.incoming, day_and_time(report.finished)))}</p>
+      </hgroup>
+      <Comparison report={report}/>
+    } else if number == @status.duty.shift
+        and @list is some(list)
+        and @status.handover is some(progress) {
       <div class="row">
         <h1>{say(:title(number))}</h1>
         <div class="end"><CallOffButton id={id} progress={progress}/></div>

@@ -1,0 +1,46 @@
+// The words and signs for how an item was sorted.
+import icons { Icon }
+import locale
+import messages { translate }
+import ../../src/faults { Origin }
+import ../../src/sorting { Verdict }
+
+table Say                                 | text: Literal? {
+  began(shift: Int, keeper: Text)         | `Began in shift {shift}, kept by {keeper}`
+  began_shared(shift: Int, keepers: Text) | `Began in shift {shift}, shared by {keepers}`
+  first_disputed(number: Int)             | `Disputed at handover {number}, so no shift is blamed`
+  already_there(number: Int)              | `Found at its first check, handover {number}, so no shift is blamed`
+}
+
+Say is translated
+
+pub const problems: List<Verdict> = [:new, :disputed, :inherited]
+
+pub fn verdict_name(verdict: Verdict) -> Text {
+  match verdict {
+    :good => translate("Agreed good")
+    :new => translate("New")
+    :inherited => translate("Inherited")
+    :disputed => translate("Disputed")
+  }
+}
+
+pub fn origin_text(origin: Origin) -> Text {
+  match (origin.verdict, origin.keepers) {
+    (:new, [keeper]) => say(:began(origin.number, keeper))
+    (:new, _) => say(:began_shared(origin.number, locale.list(origin.keepers)))
+    (:disputed, _) => say(:first_disputed(origin.number))
+    else => say(:already_there(origin.number))
+  }
+}
+
+pub view Stamp(verdict: Verdict, ...span) {
+  <span class="stamp is-{verdict.name}" ...>
+    match verdict {
+      :good => <Icon name={icons.check}/>
+      :new => <Icon name={icons.asterisk}/>
+      :inherited => <Icon name={icons.history}/>
+      :disputed => <Icon name={icons.equal_not}/>
+    }
+  </span>
+}

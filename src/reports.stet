@@ -1,0 +1,43 @@
+// Finished handovers, as the page shows them.
+import server/backend { User }
+import ./access
+import ./account
+import ./book { Handover }
+import ./crossing { Crossing }
+import ./equipment { Item }
+import ./faults { Origin }
+import ./sorting { Line }
+import ./state { State }
+
+pub data Report {
+  key number: Int,
+  finished: Moment,
+  outgoing: Text,
+  incoming: Text,
+  findings: List<Finding>,
+}
+
+pub data Finding { item: Item, line: Line, origin: Origin? }
+
+// Returns none until both lists are saved.
+export query get(user: User, db: State, id: Text, number: Int) -> Report? {
+  crossing = access.visible_crossing(db, user, id)
+  report(db, id, crossing, number, try db.handovers.get((id, number)))
+}
+
+fn report(db: State, id: Str, crossing: Crossing, number: Int, handover: Handover) -> Report {
+  Report {
+    number,
+    finished: handover.finished,
+    outgoing: account.name_of(db, handover.pair.outgoing_id),
+    incoming: account.name_of(db, handover.pair.incoming_id),
+    findings: crossing.items.filter_map(item => {
+      line = try handover.lines.get(item.id)
+      Finding {
+        item,
+        line,
+        origin: line.since.map(since => faults.origin_of(db, id, item.id, since)),
+      }
+    }),
+  }
+}

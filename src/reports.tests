@@ -1,0 +1,72 @@
+import test_tabs { css }
+import server/scenarios { becomes_true, wait }
+import ./helpers { Crew, hand_over, put_on_duty, tick }
+import ./main { play }
+import ./setup
+
+with scenarios
+
+test "both keepers are shown the two lists as soon as the second is saved" with test_tabs {
+  play(() => {
+    Crew { id, amr, badr, .. } = Crew()
+    outgoing = amr.client.open_tab("/crossings/{id}")
+    outgoing.click("Hand over to Badr")
+    incoming = badr.client.open_tab("/crossings/{id}/handovers/1")
+    tick(outgoing, "ggggfg")
+    tick(incoming, "ggggmg")
+    incoming.type("Note on Whistle", "Not on its hook")
+
+    (first, second) = if each(true, false) { (outgoing, incoming) } else { (incoming, outgoing) }
+    first.click("Save my list")
+    expect amr.client.send(Server.reports.get(id, 1)) is none
+    second.click("Save my list")
+
+    for tab in [outgoing, incoming] {
+      expect becomes_true(15s, () => tab.texts(css(".marks dt")) == ["Amr", "Badr"])
+      expect tab.texts(css(".marks .condition")) == ["Faulty", "Missing"]
+      expect tab.is_visible("Not on its hook") and not tab.is_visible("Correct my list")
+    }
+  })
+}
+
+test "a handover sorts each problem, and says where it began" with test_tabs {
+  play(() => {
+    Crew { id, amr, badr, dina, .. } = Crew()
+    hand_over(id, amr, "fggggg", badr, "fggggg")
+    hand_over(id, badr, "fmgggg", dina, "fmfggg")
+    wait(8h)
+    hand_over(id, dina, "fmfmgf", amr, "fmfmmf")
+
+    tab = badr.client.open_tab("/crossings/{id}/handovers/3")
+    expect tab.is_visible("Dina handed over to Amr on Mar 1, 2027, 7:00 PM")
+    expect tab.texts(css(".tally dt")) == ["New", "Disputed", "Inherited", "Agreed good"]
+    expect tab.texts(css(".tally dd")) == ["2", "1", "3", "0"]
+    expect tab.texts(css(".group.is-new strong")) == ["Green flag", "Telephone"]
+    expect tab.texts(css(".group.is-disputed strong")) == ["Whistle"]
+    expect tab.texts(css(".group.is-inherited strong")) == ["Red lamp", "Green lamp", "Red flag"]
+    expect tab.texts(css(".origin")) == [
+      "Began in shift 3, kept by Dina",
+      "Began in shift 3, kept by Dina",
+      "Disputed at handover 3, so no shift is blamed",
+      "Found at its first check, handover 1, so no shift is blamed",
+      "Began in shift 2, kept by Badr",
+      "Disputed at handover 2, so no shift is blamed",
+    ]
+  })
+}
+
+test "a relief keeper isn't blamed alone, and nobody is for an item that was just added"
+    with test_tabs {
+  play(() => {
+    Crew { id, inspector, amr, badr, dina } = Crew()
+    hand_over(id, amr, "gggggg", badr, "gggggg")
+    put_on_duty(inspector, id, dina)
+    inspector.send(Server.setup.add_item(id, :other, "Gate key"))
+    hand_over(id, dina, "fgggggm", amr, "fgggggm")
+
+    expect amr.client.open_tab("/crossings/{id}/handovers/2").texts(css(".origin")) == [
+      "Began in shift 2, shared by Badr and Dina",
+      "Found at its first check, handover 2, so no shift is blamed",
+    ]
+  })
+}

@@ -81,7 +81,7 @@ fn set_up_users(name: Str) -> Customer {
   Customer {
     people: [keeper.client, relief.client],
     staff: [copy admin, copy inspector],
-    staff_only: ["/_calls/people/*", "/_calls/roster/*", "/_calls/setup/*"],
+    staff_only: ["/_calls/people/*", "/_calls/repairs/*", "/_calls/roster/*", "/_calls/setup/*"],
     refused: [(signed_out, "/_calls/account/my_name"), (inspector, only_for_admins)],
     leavers: [(leaver, admin.new_call(Server.people.set_disabled(leaver_id, true)))],
   }

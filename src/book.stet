@@ -82,7 +82,11 @@ fn compare_lists(
   var lines = Map<Int, Line>()
   for item_id, outgoing_mark in outgoing.by_item {
     incoming_mark = incoming.by_item.get(item_id) else panic("the hut is frozen during a handover")
-    past = Past { line: previous?.lines.get(item_id) }
+    past = Past {
+      line: previous?.lines.get(item_id),
+      is_repaired: db.repairs.has((id, number - 1, item_id)),
+    }
+
     lines[item_id] = sorting.compare(outgoing_mark, incoming_mark, past, number)
   }
 

@@ -7,6 +7,7 @@ import ./crossing { Sign }
 import ./handovers
 import ./lists { Entry }
 import ./people { id_of }
+import ./repairs { Remedy, Sighting }
 import ./roster
 import ./setup
 import ./sorting { mark }
@@ -83,6 +84,20 @@ pub fn hand_over(
   _ = begin_handover(crossing_id, incoming)
   save_list(crossing_id, outgoing, outgoing_marks)
   save_list(crossing_id, incoming, incoming_marks, note)
+}
+
+pub const red_lamp = 0
+pub const whistle = 4
+
+// The call that records the repair of a fault which was last reported at handover `number`.
+pub fn repairing(
+  crossing_id: Str,
+  number: Int,
+  item_id: Int,
+  remedy: Remedy = :repaired,
+  note: Str = "",
+) -> ExportCall<()> {
+  Server.repairs.record(Sighting { crossing_id, number, item_id }, remedy, note)
 }
 
 // Fills in the form for the usual equipment, or for as much of it as `marks` covers.

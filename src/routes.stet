@@ -7,6 +7,7 @@ import ./crossings
 import ./handovers
 import ./lists
 import ./people
+import ./repairs
 import ./reports
 import ./reset
 import ./roster
@@ -26,6 +27,7 @@ pub fn add(edit router: backend.Router) {
   handovers.add_routes(edit router)
   lists.add_routes(edit router)
   people.add_routes(edit router)
+  repairs.add_routes(edit router)
   reports.add_routes(edit router)
   reset.add_routes(edit router)
   roster.add_routes(edit router)

@@ -59,8 +59,15 @@ pub fn blames_fairly(before: State, id: Str, number: Int, added: Handover?) -> B
 }
 
 pub fn began_good(db: State, id: Str, number: Int, item_id: Int) -> Bool {
+  if db.repairs.has((id, number - 1, item_id)) { return true }
   db.handovers.get((id, number - 1)) is some(previous)
     and previous.lines.get(item_id) is some(line)
     and line.outgoing.condition == :good
     and line.incoming.condition == :good
+}
+
+// Only the handover after a repair is sorted by it. That hasn't begun, or it found the item good.
+pub fn changes_no_verdict(db: State, id: Str, number: Int, item_id: Int) -> Bool {
+  (db.shifts.get(id) is some(shift) and shift.number == number + 1 and shift.handover is none)
+    or db.line_at(id, number + 1, item_id)?.verdict == :good
 }

@@ -5,8 +5,10 @@ import server/saved_state
 import server/store
 import ./book { Handover, Marks }
 import ./crossing { Crossing, Shift }
+import ./repairs { Repair }
 import ./roles { Role }
 import ./rules
+import ./sorting { Line }
 
 // A form shows the message that follows each `where`.
 pub type UserName = Text
@@ -21,12 +23,19 @@ pub type State {
   // The first list of a handover that's under way, by crossing. Its owner is its author.
   pub sealed_lists: store.Table<Text, Private<Marks>> = store.Table(),
   pub handovers: store.Table<(Text, Int), Handover> = store.Table(),  // by crossing and number
+
+  // By crossing, the number of the handover that it follows, and item.
+  pub repairs: store.Table<(Text, Int, Int), Repair> = store.Table(),
 }
 
 pub State is store.Tables
 
 pub fn State.shift_at(self, crossing_id: Str) -> Shift {
   @shifts.get(crossing_id) else panic("a crossing is opened with its first shift")
+}
+
+pub fn State.line_at(self, crossing_id: Str, number: Int, item_id: Int) -> Line? {
+  @handovers.get((crossing_id, number))?.lines.get(item_id)
 }
 
 pub const database = saved_state.Database<State>.new()
@@ -47,7 +56,7 @@ pub State is saved_state.Stored {
 
   // This runs after every change. If a rule is broken, nothing is saved.
   fn rules(before: State, after: State, edit tx: saved_state.Tx) {
-    State { names, crossings, shifts, sealed_lists, handovers } = after
+    State { names, crossings, shifts, sealed_lists, handovers, repairs } = after
     is_inspector = tx.role >= Role.inspector.rank()
 
     only_own_name = names.all_changes(before.names, (member_id, _, _) => member_id == tx.user_id)
@@ -110,5 +119,15 @@ pub State is saved_state.Stored {
     kept_blame =
       tx.keeps_rule("a fault is new only if the item was agreed good or repaired", fairly_blamed)
     proved require kept_blame
+
+    timely_repairs = repairs.all_changes(before.repairs, (key, _, _) => {
+      is_inspector and rules.changes_no_verdict(before, key.0, key.1, key.2)
+    })
+
+    kept_repairs = tx.keeps_rule(
+      "only an inspector changes repairs, and none that a verdict rests on",
+      timely_repairs,
+    )
+    proved require kept_repairs
   }
 }

@@ -54,6 +54,18 @@ fn finish(edit db: State, marks: Str, verdict: Verdict, next_keeper: Str = "badr
   db.shifts.put("x", shift_of(next_keeper, 3))
 }
 
+fn repair(edit db: State, number: Int = 1, item_id: Int = 0) {
+  done = Repair {
+    id: "r",
+    remedy: :repaired,
+    note: "",
+    inspector_id: "nadia",
+    recorded: Moment.epoch(),
+  }
+
+  db.repairs.put(("x", number, item_id), done)
+}
+
 // Returns the name of the rule that this edit breaks, if any. Nadia is the inspector.
 fn broken_rule(before: State, user_id: Str, make_edit: fn(edit State)) -> Text? {
   role: Role = if user_id == "nadia" { :inspector } else { :keeper }
@@ -130,7 +142,23 @@ test "the sealed list goes into the book as it was written" {
 
 test "a fault is new only if the item was agreed good or repaired" {
   expect broken_rule(in_handover("gg"), "badr", db => finish(edit db, "ff", :new)) is none
-  before = in_handover(each("ff", "gf", "mg"))
+  var before = in_handover(each("ff", "gf", "mg"))
+  repair(edit before, number: 0)
+  repair(edit before, item_id: 1)
   expect broken_rule(before, "badr", db => finish(edit db, "ff", :new))
     == "a fault is new only if the item was agreed good or repaired"
+  repair(edit before)
+  expect broken_rule(before, "badr", db => finish(edit db, "ff", :new)) is none
+}
+
+test "only an inspector changes repairs, and none that a verdict rests on" {
+  rule = "only an inspector changes repairs, and none that a verdict rests on"
+  expect broken_rule(in_shift("ff"), "nadia", db => repair(edit db)) is none
+  expect broken_rule(in_shift("ff"), "amr", db => repair(edit db)) == rule
+  expect broken_rule(in_handover("ff"), "nadia", db => repair(edit db)) == rule
+
+  var blamed = in_handover("ff")
+  repair(edit blamed)
+  finish(edit blamed, "ff", :new)
+  expect broken_rule(blamed, "nadia", db => db.repairs.remove(("x", 1, 0))) == rule
 }

@@ -81,3 +81,5 @@ q { color: var(--muted-foreground); font-size: 0.92em; overflow-wrap: anywhere; 
   print-color-adjust: exact;
 }
 .stamp.is-good { background: color-mix(in srgb, var(--tone) 14%, transparent); color: var(--tone) }
+.badge.verdict { background: color-mix(in srgb, var(--tone) 10%, transparent); color: var(--tone) }
+.symptom { display: inline-flex; gap: 0.4rem; align-items: center }

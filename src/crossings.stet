@@ -3,9 +3,18 @@ import server/backend { User }
 import ./access
 import ./crossing { Crossing, Sign }
 import ./equipment { Item }
+import ./faults { Fault }
+import ./repairs { Sighting }
+import ./sorting { Verdict }
 import ./state { State }
 
 pub data Hut { key id: Text, sign: Sign, items: List<Item> }
+
+// An item, the fault that the last handover found in it, and its latest verdicts, oldest first.
+pub data Standing { item: Item, fault: Fault?, recent: List<Check> }
+pub data Check { key number: Int, verdict: Verdict }
+
+const recent_handovers = 12
 
 export query list(user: User, db: State) -> List<Hut> {
   access.visible_crossings(db, user).map(((id, crossing)) => hut(id, crossing))
@@ -13,6 +22,26 @@ export query list(user: User, db: State) -> List<Hut> {
 
 export query get(user: User, db: State, id: Text) -> Hut {
   hut(id, access.visible_crossing(db, user, id))
+}
+
+export query standings(user: User, db: State, id: Text) -> List<Standing> {
+  standings_at(user, db, id, access.visible_crossing(db, user, id))
+}
+
+fn standings_at(user: User, db: State, id: Str, crossing: Crossing) -> List<Standing> {
+  number = db.shift_at(id).number - 1
+  pages = db.handovers.all().under(id).reversed().limit(recent_handovers).to_list().reversed()
+  crossing.items_in_use().map(item => Standing {
+    item,
+    fault: faults.fault_at(user, db, crossing, Sighting {
+      crossing_id: id,
+      number,
+      item_id: item.id,
+    }),
+    recent: pages.filter_map(((key, handover)) => {
+      Check { number: key.1, verdict: try handover.lines.get(item.id)?.verdict }
+    }),
+  })
 }
 
 fn hut(id: Str, crossing: Crossing) -> Hut {

@@ -1,7 +1,29 @@
 // Faults aren't saved. Each is read from the book, as a run of handovers that report one item.
+import server/backend { User }
+import ./access
 import ./account
-import ./sorting { Verdict }
+import ./crossing { Crossing }
+import ./equipment { Item }
+import ./repairs { Remedy, Sighting }
+import ./sorting { Line, Verdict }
 import ./state { State }
+
+pub type Outcome = open | repaired | replaced | found_good | withdrawn
+
+// `latest` is the last handover that reported the fault, and `line` is what was said there.
+pub data Fault {
+  item: Item,
+  origin: Origin,
+  latest: Sighting,
+  line: Line,
+  shifts: Int,
+  note: Text,
+  outcome: Outcome,
+  repair: ShownRepair?,
+  may_change_repair: Bool,
+}
+
+pub data ShownRepair { id: Text, note: Text, inspector: Text, recorded: Moment }
 
 // The handover that first reported a fault, and how it was sorted there. Only a new fault names the
 // keepers of that shift.
@@ -13,4 +35,50 @@ pub fn origin_of(db: State, id: Str, item_id: Int, since: Int) -> Origin {
   keeper_ids: List<Text> = if verdict == :new { first.keeper_ids } else { [] }
   keepers = keeper_ids.map(keeper_id => account.name_of(db, keeper_id))
   Origin { number: since, reported: first.finished, verdict, keepers }
+}
+
+// Returns none if that handover has no problem with the item.
+pub fn fault_at(user: User, db: State, crossing: Crossing, latest: Sighting) -> Fault? {
+  Sighting { crossing_id: id, number, item_id } = latest
+  line = try db.line_at(id, number, item_id)
+  since = try line.since
+  item = crossing.items[item_id]
+  repair = db.repairs.get(latest.key())
+  is_found_good = db.line_at(id, number + 1, item_id)?.verdict == :good
+
+  Fault {
+    item,
+    origin: origin_of(db, id, item_id, since),
+    latest,
+    line,
+    shifts: number - since + 1,
+    note: latest_note(db, latest, since),
+    outcome: outcome_of(repair?.remedy, is_found_good, item.is_withdrawn),
+    repair: repair.map(done => ShownRepair {
+      id: done.id,
+      note: done.note,
+      inspector: account.name_of(db, done.inspector_id),
+      recorded: done.recorded,
+    }),
+    may_change_repair: access.is_inspector(user) and repairs.refusal(db, crossing, latest) is none,
+  }
+}
+
+table outcome_of(remedy: Remedy?, is_found_good: Bool, is_withdrawn: Bool) -> Outcome {
+  some(:repaired) | _     | _     => :repaired
+  some(:replaced) | _     | _     => :replaced
+  none            | true  | _     => :found_good
+  none            | false | true  => :withdrawn
+  none            | false | false => :open
+}
+
+// Keepers seldom describe a fault again once it's in the book, so this looks back for a note.
+fn latest_note(db: State, latest: Sighting, since: Int) -> Text {
+  for number in reverse since..=latest.number {
+    line = db.line_at(latest.crossing_id, number, latest.item_id) else continue
+    if not line.incoming.note.is_blank() { return line.incoming.note }
+    if not line.outgoing.note.is_blank() { return line.outgoing.note }
+  }
+
+  ""
 }

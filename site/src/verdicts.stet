@@ -44,3 +44,7 @@ pub view Stamp(verdict: Verdict, ...span) {
     }
   </span>
 }
+
+pub view VerdictBadge(verdict: Verdict) {
+  <span class="badge verdict is-{verdict.name}">{verdict_name(verdict)}</span>
+}

@@ -1,0 +1,44 @@
+// What's said of a fault, wherever it's shown.
+import messages { translate }
+import ../../src/faults { Fault, Outcome, ShownRepair }
+import ./conditions { ConditionText }
+import ./times { day_and_time }
+
+table Say            | text: Literal? {
+  shifts(count: Int) | `{count, plural, one {# shift} other {# shifts}}`
+}
+
+Say is translated
+
+pub fn shifts_text(count: Int) -> Text { say(:shifts(count)) }
+
+pub fn outcome_name(outcome: Outcome) -> Text {
+  match outcome {
+    :open => translate("Open")
+    :repaired => translate("Repaired")
+    :replaced => translate("Replaced")
+    :found_good => translate("Found good")
+    :withdrawn => translate("Withdrawn")
+  }
+}
+
+// What the keepers last said, which is two things if they disagreed.
+pub view Symptom(fault: Fault) {
+  <div class="mark">
+    <span class="symptom">
+      <ConditionText condition={fault.line.outgoing.condition}/>
+      if fault.line.verdict == :disputed {
+        " / "
+        <ConditionText condition={fault.line.incoming.condition}/>
+      }
+    </span>
+    if not fault.note.is_empty() { <q dir="auto">{fault.note}</q> }
+  </div>
+}
+
+pub view RepairText(repair: ShownRepair) {
+  <div class="mark">
+    if not repair.note.is_blank() { <q dir="auto">{repair.note}</q> }
+    <small class="muted"><bdi>{repair.inspector}</bdi>" · {day_and_time(repair.recorded)}"</small>
+  </div>
+}

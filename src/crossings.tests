@@ -1,0 +1,96 @@
+import calls { ExportCall }
+import test_tabs { css }
+import server/scenarios { TestClient, wait }
+import ./helpers { Crew, begin_handover, hand_over, red_lamp, repairing }
+import ./main { play }
+import ./repairs
+
+with scenarios
+
+test "the hut shows each item's state, problems first, and how long each has lasted"
+    with test_tabs {
+  play(() => {
+    Crew { id, amr, badr, dina, .. } = Crew()
+    tab = dina.client.open_tab("/crossings/{id}")
+    expect tab.count(css(".item-tile .badge", text: "Not checked yet")) == 6
+
+    hand_over(id, amr, "fggggg", badr, "fggggg")
+    hand_over(id, badr, "gggggf", dina, "gggggf", note: "No ring")
+    hand_over(id, dina, "gggggf", amr, "gggggf")
+    hand_over(id, amr, "gfgggf", badr, "gfggmf")
+    tab.reload()
+    expect tab.texts(css(".item-tile h3"))[..4]
+      == ["Green lamp", "Whistle", "Telephone", "Red lamp"]
+    expect tab.texts(css(".item-tile .badge"))[..4]
+      == ["New", "Disputed", "Inherited", "Agreed good"]
+    expect tab.texts(css(".symptom")) == ["Faulty", "Good / Missing", "Faulty"]
+    expect tab.texts(css(".lasted")) == ["1 shift", "1 shift", "3 shifts"]
+    expect tab.is_visible("No ring") and tab.is_visible("Began in shift 2, kept by Badr")
+    expect tab.texts(css(".track a"))[8..12] == [
+      "Handover 1: Agreed good",
+      "Handover 2: New",
+      "Handover 3: Inherited",
+      "Handover 4: Inherited",
+    ]
+    expect not tab.is_visible("Record a repair: Telephone")
+  })
+}
+
+test "an inspector records a replacement by mistake, and takes it back" with test_tabs {
+  play(() => {
+    Crew { id, inspector, amr, badr, .. } = Crew()
+    hand_over(id, amr, "fggggg", badr, "fggggg")
+    wait(2h)
+    tab = inspector.open_tab("/crossings/{id}")
+    tab.click("Record a repair: Red lamp")
+    tab.click("It was replaced")
+    tab.type("Note (optional)", "From the Tanta store")
+    tab.click("Record it")
+    expect tab.is_visible("Replaced") and tab.is_visible("From the Tanta store")
+    expect tab.is_visible("Admin · Mar 1, 2027, 1:00 PM")
+
+    tab.click("Take back the repair: Red lamp")
+    tab.click("Take it back")
+    hand_over(id, badr, "fggggg", amr, "fggggg")
+    tab.reload()
+    expect tab.is_visible("Inherited") and tab.is_visible("2 shifts")
+  })
+}
+
+test "an inspector whose dialog was open during a handover is told so" with test_tabs {
+  play(() => {
+    Crew { id, inspector, amr, badr, .. } = Crew()
+    hand_over(id, amr, "fggggg", badr, "fggggg")
+    tab = inspector.open_tab("/crossings/{id}")
+    tab.click("Record a repair: Red lamp")
+    tab.click("It was repaired")
+    hand_over(id, badr, "mggggg", amr, "mggggg")
+    wait(15s)
+    tab.click("Record it")
+    expect tab.has_text(css("dialog"), "The keepers have reported that item again since.")
+  })
+}
+
+test "a repair isn't taken back by a keeper, by a late call, or once a handover has begun" {
+  play(() => {
+    Crew { id, inspector, amr, badr, .. } = Crew()
+    hand_over(id, amr, "fggggg", badr, "fggggg")
+    inspector.send(repairing(id, 1, red_lamp))
+    first = taking_back(inspector, id)
+    expect badr.client.send(first) fails e and e.kind is :forbidden
+    inspector.send(first)
+
+    inspector.send(repairing(id, 1, red_lamp))
+    expect inspector.send(first) fails e and e.message.contains("already been taken back")
+
+    _ = begin_handover(id, amr)
+    expect inspector.send(Server.crossings.standings(id))[red_lamp].fault?.may_change_repair
+      == false
+    expect inspector.send(taking_back(inspector, id)) fails e and e.message.contains("under way")
+  })
+}
+
+fn taking_back(inspector: TestClient, id: Str) -> ExportCall<()> {
+  fault = inspector.send(Server.crossings.standings(id))[red_lamp].fault else panic("it's faulty")
+  Server.repairs.take_back(fault.latest, fault.repair?.id else panic("it has been repaired"))
+}

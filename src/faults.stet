@@ -12,6 +12,7 @@ pub type Outcome = open | repaired | replaced | found_good | withdrawn
 
 // `latest` is the last handover that reported the fault, and `line` is what was said there.
 pub data Fault {
+  crossing: Text,
   item: Item,
   origin: Origin,
   latest: Sighting,
@@ -28,6 +29,24 @@ pub data ShownRepair { id: Text, note: Text, inspector: Text, recorded: Moment }
 // The handover that first reported a fault, and how it was sorted there. Only a new fault names the
 // keepers of that shift.
 pub data Origin { number: Int, reported: Moment, verdict: Verdict, keepers: List<Text> }
+
+// Every fault that the crossing has had, beginning with those that were reported last.
+export query history(user: User, db: State, id: Text) -> List<Fault> {
+  crossing = access.visible_crossing(db, user, id)
+  var latest_sightings = Map<(Int, Int), Sighting>()
+  for row in db.handovers.all().under(id).reversed() {
+    for item_id, line in row.value().lines {
+      since = line.since else continue
+      _ = latest_sightings.get_or_insert((item_id, since), Sighting {
+        crossing_id: id,
+        number: row.key().1,
+        item_id,
+      })
+    }
+  }
+
+  latest_sightings.values().filter_map(latest => fault_at(user, db, crossing, latest))
+}
 
 pub fn origin_of(db: State, id: Str, item_id: Int, since: Int) -> Origin {
   first = db.handovers.get((id, since)) else panic("a finished handover stays in the book")
@@ -47,6 +66,7 @@ pub fn fault_at(user: User, db: State, crossing: Crossing, latest: Sighting) -> 
   is_found_good = db.line_at(id, number + 1, item_id)?.verdict == :good
 
   Fault {
+    crossing: crossing.sign.name,
     item,
     origin: origin_of(db, id, item_id, since),
     latest,

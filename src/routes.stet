@@ -4,6 +4,7 @@ import server/http
 import ./account
 import ./account_mail
 import ./crossings
+import ./faults
 import ./handovers
 import ./lists
 import ./people
@@ -24,6 +25,7 @@ pub fn config() -> http.Config {
 pub fn add(edit router: backend.Router) {
   account.add_routes(edit router)
   crossings.add_routes(edit router)
+  faults.add_routes(edit router)
   handovers.add_routes(edit router)
   lists.add_routes(edit router)
   people.add_routes(edit router)

@@ -6,11 +6,12 @@ import ../../src/account
 import ../../src/crossings
 import ./shell { Shell }
 
-type Section = hut | setup
+type Section = hut | faults | setup
 
 fn Section.title(self) -> Text {
   match self {
     :hut => translate("Hut")
+    :faults => translate("Faults")
     :setup => translate("Set-up")
   }
 }

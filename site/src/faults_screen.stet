@@ -1,0 +1,17 @@
+// Every fault that one crossing has had.
+import messages { translate }
+import extra/data_table { column }
+import ../../src/faults
+import ./crossing_layout { CrossingLayout }
+import ./fault_table { FaultTable }
+
+view FaultsScreen(id: Text) at "/crossings/{id}/faults" in CrossingLayout {
+  live history = await Server.faults.history(id)
+
+  <FaultTable
+    list={@history}
+    filter_by={column("outcome", translate("Outcome"), filter: true, cell_class: "wrap")}
+    label={translate("Faults")}
+    empty={translate("No fault has been reported here.")}
+  />
+}

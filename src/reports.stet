@@ -1,4 +1,6 @@
 // Finished handovers, as the page shows them.
+import fields
+import extra/data_table { Query, ServerPage }
 import server/backend { User }
 import ./access
 import ./account
@@ -6,6 +8,7 @@ import ./book { Handover }
 import ./crossing { Crossing }
 import ./equipment { Item }
 import ./faults { Origin }
+import ./repairs { Remedy }
 import ./sorting { Line }
 import ./state { State }
 
@@ -17,12 +20,24 @@ pub data Report {
   findings: List<Finding>,
 }
 
-pub data Finding { item: Item, line: Line, origin: Origin? }
+pub Report is fields.Fields
+
+// `remedy` is what the inspector did to the item after this handover.
+pub data Finding { item: Item, line: Line, origin: Origin?, remedy: Remedy? }
 
 // Returns none until both lists are saved.
 export query get(user: User, db: State, id: Text, number: Int) -> Report? {
   crossing = access.visible_crossing(db, user, id)
   report(db, id, crossing, number, try db.handovers.get((id, number)))
+}
+
+// One page of the book, newest first.
+export query page(user: User, db: State, id: Text, query: Query) -> ServerPage<Report> {
+  crossing = access.visible_crossing(db, user, id)
+  keys = query.page_of(db.handovers.all().under(id).reversed().keys())
+  rows = db.handovers.get_all(keys.rows)
+    .map(((key, handover)) => report(db, id, crossing, key.1, handover))
+  ServerPage { rows, total: keys.total, query: keys.query }
 }
 
 fn report(db: State, id: Str, crossing: Crossing, number: Int, handover: Handover) -> Report {
@@ -37,6 +52,7 @@ fn report(db: State, id: Str, crossing: Crossing, number: Int, handover: Handove
         item,
         line,
         origin: line.since.map(since => faults.origin_of(db, id, item.id, since)),
+        remedy: db.repairs.get((id, number, item.id))?.remedy,
       }
     }),
   }

@@ -1,6 +1,6 @@
 import test_tabs { css }
 import server/scenarios { becomes_true, wait }
-import ./helpers { Crew, hand_over, put_on_duty, tick }
+import ./helpers { Crew, hand_over, put_on_duty, red_lamp, repairing, tick }
 import ./main { play }
 import ./setup
 
@@ -68,5 +68,50 @@ test "a relief keeper isn't blamed alone, and nobody is for an item that was jus
       "Began in shift 2, shared by Badr and Dina",
       "Found at its first check, handover 2, so no shift is blamed",
     ]
+  })
+}
+
+test "the book has a row for each handover, with a stamp under each item" with test_tabs {
+  play(() => {
+    Crew { id, inspector, amr, badr, dina } = Crew()
+    tab = amr.client.open_tab("/crossings/{id}/book")
+    expect tab.is_visible("The first handover will be written here.")
+
+    hand_over(id, amr, "fggggm", badr, "fggggg")
+    inspector.send(repairing(id, 1, red_lamp))
+    for item_id in 1..5 { inspector.send(Server.setup.withdraw_item(id, item_id)) }
+    hand_over(id, badr, "fm", dina, "fm")
+
+    tab.reload()
+    expect tab.texts(css(".outgoing")) == ["Badr", "Amr"]
+      and tab.texts(css(".incoming")) == ["Dina", "Badr"]
+    expect tab.texts(css(".entry .sr-only")) == [
+      "Red lamp: New", "Telephone: Inherited",
+      "Red lamp: Inherited", "Red lamp: Repaired", "Green lamp: Agreed good",
+      "Red flag: Agreed good",
+      "Green flag: Agreed good", "Whistle: Agreed good", "Telephone: Disputed",
+    ]
+
+    tab.click("Handover 1")
+    expect tab.address() == "/crossings/{id}/handovers/1"
+  })
+}
+
+test "the book's second page starts where the first ends" with test_tabs {
+  play(() => {
+    Crew { id, amr, badr, .. } = Crew()
+    for _ in 0..14 {
+      hand_over(id, amr, "gggggg", badr, "gggggg")
+      hand_over(id, badr, "gggggg", amr, "gggggg")
+    }
+
+    tab = amr.client.open_tab("/crossings/{id}/book")
+    expect tab.texts(css(".row-link")) == List.filled_by(25, i => "Handover {28 - i}")
+    tab.click("Next page")
+    expect tab.texts(css(".row-link")) == ["Handover 3", "Handover 2", "Handover 1"]
+
+    tab.click("Hut")
+    expect tab.texts(css(".track a"))[..12]
+      == List.filled_by(12, i => "Handover {17 + i}: Agreed good")
   })
 }

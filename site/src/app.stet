@@ -4,6 +4,7 @@ import messages { translate }
 import site
 import ./layout { Layout, Welcome }
 import ./account_screen
+import ./book_screen
 import ./faults_screen
 import ./handover_screen
 import ./home_screen

@@ -4,7 +4,7 @@ import ../../src/reports { Finding, Report }
 import ../../src/sorting { Mark, Verdict }
 import ./conditions { MarkText }
 import ./items { Picture, item_name }
-import ./verdicts { Stamp, origin_text, problems, verdict_name }
+import ./verdicts { Stamp, display_order, origin_text, verdict_name }
 
 fn meaning(verdict: Verdict) -> Text {
   match verdict {
@@ -18,17 +18,15 @@ fn meaning(verdict: Verdict) -> Text {
 }
 
 pub view Comparison(report: Report) {
-  live order = problems + [Verdict.good]
-
   <dl class="stats tally">
-    for verdict in @order {
+    for verdict in display_order {
       <div>
         <dt>{verdict_name(verdict)}</dt>
         <dd>"{report.findings.count(finding => finding.line.verdict == verdict)}"</dd>
       </div>
     }
   </dl>
-  for verdict in @order { <Group report={report} verdict={verdict}/> }
+  for verdict in display_order { <Group report={report} verdict={verdict}/> }
 }
 
 view Group(report: Report, verdict: Verdict) {

@@ -6,11 +6,12 @@ import ../../src/account
 import ../../src/crossings
 import ./shell { Shell }
 
-type Section = hut | faults | setup
+type Section = hut | book | faults | setup
 
 fn Section.title(self) -> Text {
   match self {
     :hut => translate("Hut")
+    :book => translate("Book")
     :faults => translate("Faults")
     :setup => translate("Set-up")
   }

@@ -14,7 +14,7 @@ table Say                                 | text: Literal? {
 
 Say is translated
 
-pub const problems: List<Verdict> = [:new, :disputed, :inherited]
+pub const display_order: List<Verdict> = [:new, :disputed, :inherited, :good]
 
 pub fn verdict_name(verdict: Verdict) -> Text {
   match verdict {
@@ -34,8 +34,8 @@ pub fn origin_text(origin: Origin) -> Text {
   }
 }
 
-pub view Stamp(verdict: Verdict, ...span) {
-  <span class="stamp is-{verdict.name}" ...>
+pub view Stamp(verdict: Verdict) {
+  <span class="stamp is-{verdict.name}">
     match verdict {
       :good => <Icon name={icons.check}/>
       :new => <Icon name={icons.asterisk}/>

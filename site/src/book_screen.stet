@@ -1,0 +1,99 @@
+// A crossing's book. Each handover is a row and each item a column, so a fault runs up the page.
+import icons { Icon }
+import messages { translate }
+import extra/data_table { Query, column }
+import ../../src/equipment { Item }
+import ../../src/reports { Finding, Report }
+import ./crossing_layout { CrossingLayout }
+import ./items { item_name }
+import ./times { day_and_time }
+import ./verdicts { Stamp, display_order, verdict_name }
+
+table Say               | text: Literal? {
+  handover(number: Int) | `Handover {number}`
+}
+
+Say is translated
+
+view BookScreen(
+  id: Text,
+  edit page: Int = 1,
+  edit page_size: Int = 25,
+) at "/crossings/{id}/book" in CrossingLayout {
+  live found = await Server.reports.page(id, Query { page: @page, page_size: @page_size })
+  live query = Query { page: @page, page_size: @page_size }
+  live columns = [
+    column("number", translate("Handover"), sortable: false),
+    column("outgoing", translate("Outgoing"), sortable: false),
+    column("incoming", translate("Incoming"), sortable: false),
+  ] + items_in(@found.rows).map(item => column("{item.id}", item_name(item), has_data: false))
+  live table = data_table.table(
+    @found.rows,
+    report => "{report.number}",
+    @columns,
+    @query,
+    server_total: @found.total,
+    on.query: (@page, @page_size) = (value.page, value.page_size),
+  )
+
+  <Legend/>
+  <data_table.Table
+    table={@table}
+    label={translate("Book")}
+    empty={translate("The first handover will be written here.")}
+    class="book"
+  >
+    view cell(report, field) { <Cell id={id} report={report} field={field}/> }
+  </data_table.Table>
+  <data_table.Footer table={@table}/>
+}
+
+// A withdrawn item has a column only on the pages where it was still checked.
+fn items_in(page: [Report]) -> List<Item> {
+  findings = page.flat_map(report => report.findings)
+  Map.of(findings, finding => (finding.item.id, finding.item)).values().sorted_by(item => item.id)
+}
+
+view Cell(id: Text, report: Report, field: Text) {
+  match field {
+    "number" => {
+      <div class="mark">
+        <a class="row-link" href="/crossings/{id}/handovers/{report.number}">
+          {say(:handover(report.number))}
+        </a>
+        <small class="muted">{day_and_time(report.finished)}</small>
+      </div>
+    }
+    "outgoing" => <span class="outgoing">{report.outgoing}</span>
+    "incoming" => <span class="incoming">{report.incoming}</span>
+    else => {
+      if report.findings.first_where(it => "{it.item.id}" == field) is some(finding) {
+        <Entry finding={finding}/>
+      }
+    }
+  }
+}
+
+view Entry(finding: Finding) {
+  live name = item_name(finding.item)
+  live verdict = verdict_name(finding.line.verdict)
+
+  <span class="entry">
+    <Stamp verdict={finding.line.verdict}/>
+    <span class="sr-only">"{@name}: {@verdict}"</span>
+    if finding.remedy is some(remedy) {
+      done = if remedy == :repaired { translate("Repaired") } else { translate("Replaced") }
+      <Icon name={icons.wrench}/>
+      <span class="sr-only">"{@name}: {done}"</span>
+    }
+  </span>
+}
+
+view Legend() {
+  <div class="legend muted">
+    for verdict in display_order {
+      <span><Stamp verdict={verdict}/>{verdict_name(verdict)}</span>
+    }
+    <span><Icon name={icons.wrench}/>{translate("Then repaired or replaced")}</span>
+  </div>
+}

@@ -46,6 +46,7 @@ fieldset[name=code] { display: contents }
   padding: 0;
   list-style: none;
 }
+.crossing-cards { grid-template-columns: repeat(auto-fit, minmax(min(100%, 21rem), 1fr)) }
 .tiles > li { margin: 0 }
 main { overflow-wrap: break-word }
 .roomy { gap: 1.5rem }
@@ -54,7 +55,7 @@ main { overflow-wrap: break-word }
 
 .sheet-of-paper { width: 100%; max-width: 50rem; margin-inline: auto }
 .back { display: flex; gap: 0.4rem; align-items: center; width: fit-content; text-decoration: none }
-.back svg:dir(rtl) { scale: -1 1 }
+.arrow:dir(rtl) { scale: -1 1 }
 
 /* Each condition has a color, and a sign of its own for those who can't tell colors apart. */
 .is-good { --tone: light-dark(#1d7044, #6fd19b) }

@@ -4,6 +4,7 @@ import ./access
 import ./crossing { Crossing, Sign }
 import ./equipment { Item }
 import ./faults { Fault }
+import ./handovers { Status }
 import ./repairs { Sighting }
 import ./sorting { Verdict }
 import ./state { State }
@@ -14,14 +15,22 @@ pub data Hut { key id: Text, sign: Sign, items: List<Item> }
 pub data Standing { item: Item, fault: Fault?, recent: List<Check> }
 pub data Check { key number: Int, verdict: Verdict }
 
+pub data Overview { key id: Text, sign: Sign, status: Status, standings: List<Standing> }
+
 const recent_handovers = 12
 
-export query list(user: User, db: State) -> List<Hut> {
-  access.visible_crossings(db, user).map(((id, crossing)) => hut(id, crossing))
+export query list(user: User, db: State) -> List<Overview> {
+  access.visible_crossings(db, user).map(((id, crossing)) => Overview {
+    id,
+    sign: crossing.sign,
+    status: handovers.status_at(user, db, id, crossing),
+    standings: standings_at(user, db, id, crossing),
+  })
 }
 
 export query get(user: User, db: State, id: Text) -> Hut {
-  hut(id, access.visible_crossing(db, user, id))
+  crossing = access.visible_crossing(db, user, id)
+  Hut { id, sign: crossing.sign, items: crossing.items_in_use() }
 }
 
 export query standings(user: User, db: State, id: Text) -> List<Standing> {
@@ -42,8 +51,4 @@ fn standings_at(user: User, db: State, id: Str, crossing: Crossing) -> List<Stan
       Check { number: key.1, verdict: try handover.lines.get(item.id)?.verdict }
     }),
   })
-}
-
-fn hut(id: Str, crossing: Crossing) -> Hut {
-  Hut { id, sign: crossing.sign, items: crossing.items_in_use() }
 }

@@ -1,9 +1,10 @@
 import calls { ExportCall }
 import test_tabs { css }
 import server/scenarios { TestClient, wait }
-import ./helpers { Crew, begin_handover, hand_over, red_lamp, repairing }
+import ./helpers { Crew, begin_handover, hand_over, new_crossing, put_on_duty, red_lamp, repairing }
 import ./main { play }
 import ./repairs
+import ./roster
 
 with scenarios
 
@@ -87,6 +88,40 @@ test "a repair isn't taken back by a keeper, by a late call, or once a handover 
     expect inspector.send(Server.crossings.standings(id))[red_lamp].fault?.may_change_repair
       == false
     expect inspector.send(taking_back(inspector, id)) fails e and e.message.contains("under way")
+  })
+}
+
+test "the first screen lists the open faults of one's own crossings, longest first" with test_tabs {
+  play(() => {
+    Crew { id, inspector, amr, badr, dina } = Crew()
+    hand_over(id, amr, "fggggg", badr, "fggggg")
+    hand_over(id, badr, "fgggmg", amr, "fgggmg")
+    hand_over(id, amr, "fgggmg", badr, "fgfgmg")
+    inspector.send(repairing(id, 3, red_lamp))
+
+    zifta = new_crossing(inspector, "Zifta")
+    for keeper in [amr, badr] { inspector.send(Server.roster.post(zifta, keeper.id)) }
+    put_on_duty(inspector, zifta, amr)
+    for _ in 0..2 {
+      hand_over(zifta, amr, "gggggf", badr, "gggggf")
+      hand_over(zifta, badr, "gggggf", amr, "gggggf")
+    }
+
+    office = inspector.open_tab("/")
+    expect office.texts(css(".stats dd")) == ["3", "1", "4 shifts"]
+    expect office.texts(css(".item strong")) == ["Telephone", "Whistle", "Red flag"]
+    expect office.texts(css("a.crossing")) == ["Zifta", "Mit Ghamr", "Mit Ghamr"]
+    expect office.texts(css(".lasted")) == ["4 shifts", "2 shifts", "1 shift"]
+    expect office.texts(css(".duty h3")) == ["Badr is on duty", "Amr is on duty"]
+
+    phone = dina.client.open_tab("/")
+    expect phone.texts(css(".item strong")) == ["Whistle", "Red flag"]
+    expect phone.texts(css(".shelf .sr-only")) == [
+      "Red lamp", "Green lamp", "Red flag: Disputed", "Green flag", "Whistle: Inherited",
+      "Telephone",
+    ]
+    phone.click("Take over from Badr")
+    expect phone.address() == "/crossings/{id}/handovers/4"
   })
 }
 

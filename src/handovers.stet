@@ -22,7 +22,10 @@ pub data Progress { id: Text, outgoing: Side, incoming: Side, may_call_off: Bool
 pub data Side { name: Text, is_me: Bool, has_saved: Bool }
 
 export query status(user: User, db: State, id: Text) -> Status {
-  crossing = access.visible_crossing(db, user, id)
+  status_at(user, db, id, access.visible_crossing(db, user, id))
+}
+
+pub fn status_at(user: User, db: State, id: Str, crossing: Crossing) -> Status {
   shift = db.shift_at(id)
   Status {
     duty: Duty(shift),

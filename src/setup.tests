@@ -18,7 +18,7 @@ test "an inspector opens a crossing, whose name can't be used twice" with scenar
 
     expect tab.is_visible("Another crossing has that name.")
     tab.click("Cancel")
-    expect tab.texts(css(".crossing-card h3")) == ["Mit Ghamr"]
+    expect tab.texts(css(".crossing-card h2")) == ["Mit Ghamr"]
   })
 }
 

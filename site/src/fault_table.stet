@@ -41,7 +41,7 @@ fn row_id(row: Row) -> Text {
 }
 
 // `filter_by` is a column for the crossing or the outcome, whichever differs between the rows.
-pub view FaultTable(list: List<Fault>, filter_by: Column, label: Str, empty: Str) {
+pub view FaultTable(list: List<Fault>, filter_by: Column, label: Str, empty: Str = "") {
   live columns = [
     column("item", translate("Item")),
     filter_by,

@@ -27,7 +27,9 @@ view HandoverScreen(id: Text, number: Int) at "/crossings/{id}/handovers/{number
 
   <title>"{@hut.sign.name}: {say(:title(number))}"</title>
   <div class="stack sheet-of-paper">
-    <a class="back" href="/crossings/{id}"><Icon name={icons.arrow_left}/>{@hut.sign.name}</a>
+    <a class="back" href="/crossings/{id}">
+      <Icon name={icons.arrow_left} class="arrow"/>{@hut.sign.name}
+    </a>
     if @report is some(report) {
       <hgroup>
         <h1>{say(:title(number))}</h1>

@@ -2,40 +2,70 @@
 import icons { Icon }
 import messages { translate }
 import router
+import extra/data_table { column }
 import ../../src/account
-import ../../src/crossings { Hut }
+import ../../src/crossings
+import ../../src/faults { Fault }
 import ../../src/setup
+import ./crossing_card { CrossingCard }
+import ./fault_parts { shifts_text }
+import ./fault_table { FaultTable }
 import ./form_dialog { FormButtons, FormDialog }
 import ./layout { Field }
 import ./shell { Shell }
 
 view HomeScreen() at "/" in Shell {
-  live huts = await Server.crossings.list()
+  live overviews = await Server.crossings.list()
   live is_inspector = await Server.account.is_inspector()
+  live open_faults = @overviews
+    .flat_map(overview => overview.standings.filter_map(standing => standing.fault))
+    .filter(fault => fault.outcome == :open)
+    .sorted_by(fault => -fault.shifts)
   var is_adding = false
 
   <title>{translate("Crossings")}</title>
   <header>
     <h1>{translate("Crossings")}</h1>
     if @is_inspector {
-      <button class.primary={@huts.is_empty()} on.click={@is_adding = true}>
+      <button class.primary={@overviews.is_empty()} on.click={@is_adding = true}>
         <Icon name={icons.plus}/>
         {translate("Add a crossing")}
       </button>
     }
   </header>
-  if @huts.is_empty() {
+  if @overviews.is_empty() {
     <NoCrossings is_inspector={@is_inspector}/>
   } else {
-    <ul class="crossing-cards">
-      for hut in @huts {
-        <li class="card crossing-card">
-          <h3><a href="/crossings/{hut.id}">{hut.sign.name}</a></h3>
-        </li>
-      }
+    if @is_inspector { <Totals faults={@open_faults}/> }
+    <ul class="tiles crossing-cards">
+      for overview in @overviews { <CrossingCard overview={overview}/> }
     </ul>
+    <section class="stack">
+      <h2>{translate("Waiting for repair")}</h2>
+      if @open_faults.is_empty() {
+        <p class="empty">{translate("No fault is open.")}</p>
+      } else {
+        <FaultTable
+          list={@open_faults}
+          filter_by={column("crossing", translate("Crossing"), filter: true)}
+          label={translate("Waiting for repair")}
+        />
+      }
+    </section>
   }
   if @is_adding { <NewCrossingDialog on.close={@is_adding = false}/> }
+}
+
+view Totals(faults: List<Fault>) {
+  live disputed = faults.count(fault => fault.line.verdict == :disputed)
+
+  <dl class="stats">
+    <div><dt>{translate("Open faults")}</dt><dd>"{faults.size}"</dd></div>
+    <div><dt>{translate("In dispute")}</dt><dd>"{@disputed}"</dd></div>
+    if faults.map(fault => fault.shifts).max() is some(longest) {
+      <div><dt>{translate("Longest wait")}</dt><dd>{shifts_text(longest)}</dd></div>
+    }
+  </dl>
 }
 
 view NoCrossings(is_inspector: Bool) {

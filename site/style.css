@@ -6,11 +6,10 @@
   --font-size: 0.96rem;
   --spacing: 4.4px;
   --font-heading: "Iowan Old Style", "Palatino Linotype", Georgia, "Noto Naskh Arabic", serif;
-  --paper: light-dark(#fbf7ee, #171512);
+  --background: light-dark(#fbf7ee, #171512);
   --barrier: repeating-linear-gradient(120deg, #c8362f 0 28px, #f6efe2 28px 56px);
 }
 
-html, body { background: var(--paper) }
 .shell > header { border-bottom: 5px solid; border-image: var(--barrier) 5 }
 .brand { font-family: var(--font-heading) }
 
@@ -49,10 +48,14 @@ fieldset[name=code] { display: contents }
 .crossing-cards { grid-template-columns: repeat(auto-fit, minmax(min(100%, 21rem), 1fr)) }
 .tiles > li { margin: 0 }
 main { overflow-wrap: break-word }
+[role=tabpanel] { padding-top: 1.5rem }
+dialog { text-align: start; white-space: normal }
+td { padding-block: 0.55rem }
 .roomy { gap: 1.5rem }
 .small-pictures { --picture-size: 2.1rem }
 .field-pair { display: grid; grid-template-columns: 1fr 1fr; gap: 1rem; align-items: start }
 
+.sheet-of-paper :is(h1, h2) { outline: none; scroll-margin-top: 20rem }
 .sheet-of-paper { width: 100%; max-width: 50rem; margin-inline: auto }
 .back { display: flex; gap: 0.4rem; align-items: center; width: fit-content; text-decoration: none }
 .arrow:dir(rtl) { scale: -1 1 }

@@ -122,6 +122,14 @@ test "the first screen lists the open faults of one's own crossings, longest fir
     ]
     phone.click("Take over from Badr")
     expect phone.address() == "/crossings/{id}/handovers/4"
+
+    office.reload()
+    expect office.count(css("small", text: "Handover under way")) == 2
+    office.click("Record a repair: Telephone")
+    office.click("It was repaired")
+    office.click("Record it")
+    expect office.is_visible("The repair is in the book.")
+    expect office.texts(css(".stats dd")) == ["2", "1", "2 shifts"]
   })
 }
 

@@ -22,6 +22,7 @@ pub data Fault {
   outcome: Outcome,
   repair: ShownRepair?,
   may_change_repair: Bool,
+  why_not: Text?,  // An inspector is told why they may not.
 }
 
 pub data ShownRepair { id: Text, note: Text, inspector: Text, recorded: Moment }
@@ -64,6 +65,7 @@ pub fn fault_at(user: User, db: State, crossing: Crossing, latest: Sighting) -> 
   item = crossing.items[item_id]
   repair = db.repairs.get(latest.key())
   is_found_good = db.line_at(id, number + 1, item_id)?.verdict == :good
+  refusal = repairs.refusal(db, crossing, latest)
 
   Fault {
     crossing: crossing.sign.name,
@@ -80,7 +82,8 @@ pub fn fault_at(user: User, db: State, crossing: Crossing, latest: Sighting) -> 
       inspector: account.name_of(db, done.inspector_id),
       recorded: done.recorded,
     }),
-    may_change_repair: access.is_inspector(user) and repairs.refusal(db, crossing, latest) is none,
+    may_change_repair: access.is_inspector(user) and refusal is none,
+    why_not: if access.is_inspector(user) { refusal?.message } else { none },
   }
 }
 

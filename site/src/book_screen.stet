@@ -23,7 +23,7 @@ view BookScreen(
   live found = await Server.reports.page(id, Query { page: @page, page_size: @page_size })
   live query = Query { page: @page, page_size: @page_size }
   live columns = [
-    column("number", translate("Handover"), sortable: false),
+    column("finished", translate("Handover"), sortable: false),
     column("outgoing", translate("Outgoing"), sortable: false),
     column("incoming", translate("Incoming"), sortable: false),
   ] + items_in(@found.rows).map(item => column("{item.id}", item_name(item), has_data: false))
@@ -56,7 +56,7 @@ fn items_in(page: [Report]) -> List<Item> {
 
 view Cell(id: Text, report: Report, field: Text) {
   match field {
-    "number" => {
+    "finished" => {
       <div class="mark">
         <a class="row-link" href="/crossings/{id}/handovers/{report.number}">
           {say(:handover(report.number))}

@@ -95,8 +95,8 @@ view CheckRow(item: Item, edit entry: Draft<Entry>) {
 
 view SealedList(list: Checklist, items: List<Item>, on.correct) {
   <section class="card stack">
-    <hgroup role="status">
-      <h2>{translate("Your list is sealed")}</h2>
+    <hgroup>
+      <h2 tabindex="-1" autofocus>{translate("Your list is sealed")}</h2>
       <p>
         {translate(
           "Both lists will appear here as soon as the other keeper saves. Until then you can correct yours."

@@ -10,7 +10,8 @@ fn meaning(verdict: Verdict) -> Text {
   match verdict {
     :new =>
       translate("These were good or repaired, and went wrong during the shift that ended here.")
-    :disputed => translate("The two lists differ. These go to the inspector, and nobody is blamed.")
+    :disputed =>
+      translate("The two lists differ. These go to the inspector, and this shift isn't blamed.")
     :inherited =>
       translate("These weren't known to be good when this shift began, so it isn't blamed.")
     :good => translate("Both keepers found these in order.")

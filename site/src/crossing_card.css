@@ -15,7 +15,7 @@
   text-decoration: none;
 }
 .nameboard:is(:hover, :focus-visible) { background: #295783; outline-color: #fff }
-.nameboard h2 { color: inherit; font: 700 1.35rem/1.3 var(--font-heading) }
+.nameboard h2 { margin: 0; color: inherit; font: 700 1.35rem/1.3 var(--font-heading) }
 .nameboard small { color: #d3e0ee }
 
 .shelf { --picture-size: 2.65rem; display: flex; flex-wrap: wrap; gap: 0.7rem; padding: 0; list-style: none }

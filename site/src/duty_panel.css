@@ -1,5 +1,6 @@
 .duty { display: flex; flex-wrap: wrap; gap: 0.75rem; align-items: center }
 .duty > hgroup { flex: 999 1 13rem }
+.duty h3 { font-size: 1.1rem }
 .duty > .primary { flex-grow: 1; min-height: 2.75rem; white-space: normal }
 
 .sides {

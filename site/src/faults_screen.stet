@@ -1,4 +1,4 @@
-// Every fault that one crossing has had.
+// Every fault that one crossing has had, with the open ones first.
 import messages { translate }
 import extra/data_table { column }
 import ../../src/faults
@@ -9,7 +9,7 @@ view FaultsScreen(id: Text) at "/crossings/{id}/faults" in CrossingLayout {
   live history = await Server.faults.history(id)
 
   <FaultTable
-    list={@history}
+    list={@history.sorted_by(fault => fault.outcome != :open)}
     filter_by={column("outcome", translate("Outcome"), filter: true, cell_class: "wrap")}
     label={translate("Faults")}
     empty={translate("No fault has been reported here.")}

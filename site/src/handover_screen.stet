@@ -31,8 +31,9 @@ view HandoverScreen(id: Text, number: Int) at "/crossings/{id}/handovers/{number
       <Icon name={icons.arrow_left} class="arrow"/>{@hut.sign.name}
     </a>
     if @report is some(report) {
+      // The focus brings a keeper back up from the foot of the form that this replaces.
       <hgroup>
-        <h1>{say(:title(number))}</h1>
+        <h1 tabindex="-1" autofocus>{say(:title(number))}</h1>
         <p>{say(:handed_over(report.outgoing, report.incoming, day_and_time(report.finished)))}</p>
       </hgroup>
       <Comparison report={report}/>

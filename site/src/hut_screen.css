@@ -1,7 +1,7 @@
 .item-tile { display: flex; flex-direction: column; gap: 0.65rem }
 .item-tile > :global(button) { align-self: start }
 .title { display: flex; gap: 0.75rem; align-items: center }
-.title h3 { flex: 1; overflow-wrap: anywhere }
+.title h3 { flex: 1; margin: 0; font-size: 1.1rem; overflow-wrap: anywhere }
 .summary { display: flex; gap: 1rem; justify-content: space-between }
 .lasted { white-space: nowrap }
 .history { display: flex; flex-wrap: wrap; gap: 0.5rem; align-items: center; justify-content: space-between; margin-top: auto }

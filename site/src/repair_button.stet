@@ -51,6 +51,8 @@ pub view RepairButton(fault: Fault) {
         {translate("Record a repair")}
       </button>
     }
+  } else if fault.outcome == :open and fault.why_not is some(reason) {
+    <small class="muted" data-tip={translate(reason)}>{translate("Handover under way")}</small>
   }
   if @chosen is some(chosen) { <RepairDialog fault={chosen} on.close={@chosen = none}/> }
 }

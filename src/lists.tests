@@ -177,3 +177,14 @@ test "a keeper who is still checking is told when the inspector calls it off" wi
     expect tab.is_visible("Amr is on duty")
   })
 }
+
+test "a keeper can work in Arabic, refusals and all" with test_tabs {
+  play(() => {
+    tab = Crew().badr.client.open_tab("/")
+    tab.click("العربية")
+    tab.click("استلم من Amr")
+    tab.click("الصفارة: مفقود")
+    tab.click("احفظ كشفي")
+    expect tab.is_visible("تم فحص 1 من 6") and tab.is_visible("حدّد حالة كل صنف قبل الحفظ.")
+  })
+}

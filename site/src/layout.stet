@@ -1,4 +1,5 @@
 // What the screens share.
+import locale
 import messages { translate }
 import ./sign_in { SignInAgain }
 
@@ -27,9 +28,19 @@ pub view Welcome(children: view()) {
           "Two keepers check the hut at every change of shift, so each fault is dated and nobody is blamed for one that they inherited."
         )}
       </p>
+      <div><LanguageLink/></div>
     </header>
     <main class="stack">children()</main>
   </div>
+}
+
+// Each language is named in its own words, for someone who can't read the other.
+pub view LanguageLink() {
+  if locale.language() == "ar" {
+    <a href="?lang=en" lang="en">"English"</a>
+  } else {
+    <a href="?lang=ar" lang="ar">"العربية"</a>
+  }
 }
 
 // An input and its label. If what's typed is refused, Stet puts the reason after the label, inside

@@ -6,7 +6,7 @@ import widgets/dialog
 import widgets/toasts
 import widgets/tooltips
 import ../../src/account
-import ./layout { Layout }
+import ./layout { LanguageLink, Layout }
 
 pub view Shell(children: view()) in Layout {
   live name = await Server.account.my_name()
@@ -39,7 +39,11 @@ pub view Shell(children: view()) in Layout {
         </a>
       </nav>
       <div class="row">
-        <button class="ghost" on.click={Server.sign_out("/")}>{translate("Sign out")}</button>
+        <LanguageLink/>
+        <button class="ghost" aria-label={translate("Sign out")} on.click={Server.sign_out("/")}>
+          <Icon name={icons.log_out} class="arrow"/>
+          <span class="wide-only">{translate("Sign out")}</span>
+        </button>
       </div>
     </header>
     <main class="flow">children()</main>

@@ -50,7 +50,6 @@ fieldset[name=code] { display: contents }
 main { overflow-wrap: break-word }
 [role=tabpanel] { padding-top: 1.5rem }
 dialog { text-align: start; white-space: normal }
-td { padding-block: 0.55rem }
 .roomy { gap: 1.5rem }
 .small-pictures { --picture-size: 2.1rem }
 .field-pair { display: grid; grid-template-columns: 1fr 1fr; gap: 1rem; align-items: start }
@@ -64,9 +63,11 @@ td { padding-block: 0.55rem }
 .is-good { --tone: light-dark(#1d7044, #6fd19b) }
 .is-faulty { --tone: light-dark(#a84a09, #f5a962) }
 .is-missing { --tone: light-dark(#414f63, #b4c2d6) }
-.condition { display: inline-flex; gap: 0.35rem; align-items: center; color: var(--tone); font-weight: 600 }
+.condition { display: inline-flex; gap: 0.35rem; align-items: center; color: var(--tone); font-weight: 600; white-space: nowrap }
 .mark { display: grid; justify-items: start }
-q { color: var(--muted-foreground); font-size: 0.92em; overflow-wrap: anywhere; white-space: normal }
+
+/* A note may be in either language, and straight quotes suit both. */
+q { quotes: '"' '"'; color: var(--muted-foreground); font-size: 0.92em; overflow-wrap: anywhere; white-space: normal }
 
 /* So has each verdict. */
 .is-new { --tone: light-dark(#bf2f28, #f58a83) }
@@ -86,4 +87,4 @@ q { color: var(--muted-foreground); font-size: 0.92em; overflow-wrap: anywhere; 
 }
 .stamp.is-good { background: color-mix(in srgb, var(--tone) 14%, transparent); color: var(--tone) }
 .badge.verdict { background: color-mix(in srgb, var(--tone) 10%, transparent); color: var(--tone) }
-.symptom { display: inline-flex; gap: 0.4rem; align-items: center }
+.symptom { display: inline-flex; flex-wrap: wrap; gap: 0 0.4rem; align-items: center }

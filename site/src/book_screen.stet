@@ -1,11 +1,11 @@
 // A crossing's book. Each handover is a row and each item a column, so a fault runs up the page.
 import icons { Icon }
 import messages { translate }
-import extra/data_table { Query, column }
+import extra/data_table { Column, Query, column }
 import ../../src/equipment { Item }
 import ../../src/reports { Finding, Report }
 import ./crossing_layout { CrossingLayout }
-import ./items { item_name }
+import ./items { Picture, item_name }
 import ./times { day_and_time }
 import ./verdicts { Stamp, display_order, verdict_name }
 
@@ -22,11 +22,12 @@ view BookScreen(
 ) at "/crossings/{id}/book" in CrossingLayout {
   live found = await Server.reports.page(id, Query { page: @page, page_size: @page_size })
   live query = Query { page: @page, page_size: @page_size }
+  live shown_items = items_in(@found.rows)
   live columns = [
     column("finished", translate("Handover"), sortable: false),
-    column("outgoing", translate("Outgoing"), sortable: false),
-    column("incoming", translate("Incoming"), sortable: false),
-  ] + items_in(@found.rows).map(item => column("{item.id}", item_name(item), has_data: false))
+    column("outgoing", translate("Outgoing"), sortable: false, cell_class: "wide-only"),
+    column("incoming", translate("Incoming"), sortable: false, cell_class: "wide-only"),
+  ] + @shown_items.map(item => column("{item.id}", item_name(item), has_data: false))
   live table = data_table.table(
     @found.rows,
     report => "{report.number}",
@@ -41,8 +42,10 @@ view BookScreen(
     table={@table}
     label={translate("Book")}
     empty={translate("The first handover will be written here.")}
+    cards={false}
     class="book"
   >
+    view header(_index, heading) { <Heading heading={heading} items={@shown_items}/> }
     view cell(report, field) { <Cell id={id} report={report} field={field}/> }
   </data_table.Table>
   <data_table.Footer table={@table}/>
@@ -52,6 +55,20 @@ view BookScreen(
 fn items_in(page: [Report]) -> List<Item> {
   findings = page.flat_map(report => report.findings)
   Map.of(findings, finding => (finding.item.id, finding.item)).values().sorted_by(item => item.id)
+}
+
+// A phone has room for an item's picture, so it names only those that have a label.
+view Heading(heading: Column, items: List<Item>) {
+  if items.first_where(item => "{item.id}" == heading.field) is some(item) {
+    <th scope="col" aria-label={heading.label}>
+      <div class="item-heading">
+        <Picture kind={item.kind}/>
+        <span class.wide-only={item.label.is_blank()}>{heading.label}</span>
+      </div>
+    </th>
+  } else {
+    <th scope="col" class={heading.cell_class}>{heading.label}</th>
+  }
 }
 
 view Cell(id: Text, report: Report, field: Text) {

@@ -1,4 +1,5 @@
-.tally { display: grid; grid-template-columns: repeat(4, 1fr); align-items: end }
+.tally { display: grid; grid-template-columns: repeat(4, 1fr) }
+.tally > div { display: grid; align-content: space-between }
 
 .group { display: grid; gap: 0.75rem; border-inline-start: 5px solid var(--tone); break-inside: avoid }
 .group > header { margin: 0; display: flex; flex-wrap: nowrap; gap: 0.75rem; align-items: start; justify-content: start }

@@ -1,7 +1,7 @@
 // A table of faults to sort, search and filter.
 import fields
 import messages { translate }
-import extra/data_table { Column, DataTable, column }
+import extra/data_table { Column, column }
 import ../../src/faults { Fault }
 import ./fault_parts { RepairText, Symptom, outcome_name, shifts_text }
 import ./items { Picture, item_name }
@@ -41,7 +41,13 @@ fn row_id(row: Row) -> Text {
 }
 
 // `filter_by` is a column for the crossing or the outcome, whichever differs between the rows.
-pub view FaultTable(list: List<Fault>, filter_by: Column, label: Str, empty: Str = "") {
+pub view FaultTable(
+  list: List<Fault>,
+  filter_by: Column,
+  label: Str,
+  empty: Str = "",
+  has_toolbar: Bool = true,
+) {
   live columns = [
     column("item", translate("Item")),
     filter_by,
@@ -53,9 +59,11 @@ pub view FaultTable(list: List<Fault>, filter_by: Column, label: Str, empty: Str
   live rows = list.map(fault => Row(fault))
   live table = data_table.table(@rows, row_id, @columns)
 
-  <DataTable table={@table} label={label} empty={empty} class="small-pictures faults">
+  if has_toolbar { <data_table.Toolbar table={@table}/> }
+  <data_table.Table table={@table} label={label} empty={empty} class="small-pictures">
     view cell(row, field) { <Cell row={row} field={field}/> }
-  </DataTable>
+  </data_table.Table>
+  if has_toolbar or @table.page_count > 1 { <data_table.Footer table={@table}/> }
 }
 
 view Cell(row: Row, field: Text) {

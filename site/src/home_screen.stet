@@ -49,6 +49,7 @@ view HomeScreen() at "/" in Shell {
           list={@open_faults}
           filter_by={column("crossing", translate("Crossing"), filter: true)}
           label={translate("Waiting for repair")}
+          has_toolbar={@is_inspector}
         />
       }
     </section>

@@ -17,6 +17,8 @@ pub data Report {
   finished: Moment,
   outgoing: Text,
   incoming: Text,
+  shift_began: Moment,
+  shift_keepers: List<Text>,
   findings: List<Finding>,
 }
 
@@ -46,6 +48,8 @@ fn report(db: State, id: Str, crossing: Crossing, number: Int, handover: Handove
     finished: handover.finished,
     outgoing: account.name_of(db, handover.pair.outgoing_id),
     incoming: account.name_of(db, handover.pair.incoming_id),
+    shift_began: handover.shift_began,
+    shift_keepers: handover.keeper_ids.map(keeper_id => account.name_of(db, keeper_id)),
     findings: crossing.items.filter_map(item => {
       line = try handover.lines.get(item.id)
       Finding {

@@ -39,6 +39,8 @@ test "a handover sorts each problem, and says where it began" with test_tabs {
 
     tab = badr.client.open_tab("/crossings/{id}/handovers/3")
     expect tab.is_visible("Dina handed over to Amr on Mar 1, 2027, 7:00 PM")
+    expect tab.is_visible("It ended shift 3, which began Mar 1, 2027, 11:00 AM")
+    expect not tab.screen().contains("shared")
     expect tab.texts(css(".tally dt")) == ["New", "Disputed", "Inherited", "Agreed good"]
     expect tab.texts(css(".tally dd")) == ["2", "1", "3", "0"]
     expect tab.texts(css(".group.is-new strong")) == ["Green flag", "Telephone"]
@@ -64,7 +66,9 @@ test "a relief keeper isn't blamed alone, and nobody is for an item that was jus
     inspector.send(Server.setup.add_item(id, :other, "Gate key"))
     hand_over(id, dina, "fgggggm", amr, "fgggggm")
 
-    expect amr.client.open_tab("/crossings/{id}/handovers/2").texts(css(".origin")) == [
+    tab = amr.client.open_tab("/crossings/{id}/handovers/2")
+    expect tab.has_text(css(".alert"), "this shift was shared by Badr and Dina.")
+    expect tab.texts(css(".origin")) == [
       "Began in shift 2, shared by Badr and Dina",
       "Found at its first check, handover 2, so no shift is blamed",
     ]

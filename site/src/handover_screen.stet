@@ -1,6 +1,7 @@
 // One handover. While it's under way, this is where each of its keepers checks the hut, and then it
 // shows how their lists compare.
 import icons { Icon }
+import locale
 import messages { translate }
 import ../../src/crossings
 import ../../src/handovers
@@ -12,9 +13,11 @@ import ./duty_panel { CallOffButton, DutyPanel, Sides }
 import ./shell { Shell }
 import ./times { day_and_time }
 
-table Say            | text: Literal? {
-  title(number: Int) | `Handover {number}`
+table Say                        | text: Literal? {
+  title(number: Int)             | `Handover {number}`
   handed_over(outgoing: Text, incoming: Text, time: Text) | `{outgoing} handed over to {incoming} on {time}`
+  ended(number: Int, time: Text) | `It ended shift {number}, which began {time}`
+  shared(keepers: Text)          | `The hut changed hands without a check, so this shift was shared by {keepers}.`
 }
 
 Say is translated
@@ -35,7 +38,11 @@ view HandoverScreen(id: Text, number: Int) at "/crossings/{id}/handovers/{number
       <hgroup>
         <h1 tabindex="-1" autofocus>{say(:title(number))}</h1>
         <p>{say(:handed_over(report.outgoing, report.incoming, day_and_time(report.finished)))}</p>
+        <p>{say(:ended(number, day_and_time(report.shift_began)))}</p>
       </hgroup>
+      if report.shift_keepers.size > 1 {
+        <p class="alert">{say(:shared(locale.list(report.shift_keepers)))}</p>
+      }
       <Comparison report={report}/>
     } else if number == @status.duty.shift
         and @list is some(list)

@@ -1,4 +1,5 @@
 import server/access_test { Customer }
+import server/request_search
 import server/scenarios { anonymous }
 import server/two_worlds
 import ./account { joined, signed_in }
@@ -57,6 +58,11 @@ test "nothing tells anyone what's in a sealed list" with scenarios {
   )
 }
 
+test "no request breaks a rule or panics" (seed: request_search.Seed) with scenarios {
+  set_time_limit(10m)
+  request_search.run(play, seed, set_up_users)
+}
+
 // List what a lower role may use after `except`, so that a route that's added later is refused too.
 const only_for_admins = """
   /_calls/people/* except /_calls/people/list /_calls/people/invite /_calls/people/withdraw
@@ -75,6 +81,7 @@ fn set_up_users(name: Str) -> Customer {
   put_on_duty(admin, id, keeper)
   keeper.client.send(Server.handovers.call_off(id, begin_handover(id, relief)))
   hand_over(id, keeper, "ffgggm", relief, "ffgggg", note: "Seen by {name}")
+  admin.send(helpers.repairing(id, 1, helpers.red_lamp, note: "Mended for {name}"))
   _ = begin_handover(id, keeper)
   save_list(id, keeper, "fggggg", note: "Sealed by {name}")
 

@@ -3,6 +3,7 @@ import server/scenarios
 import ./helpers { Crew, hand_over, red_lamp, repairing }
 import ./main { play }
 import ./setup
+import ./sorting { Condition }
 
 with scenarios
 
@@ -33,5 +34,52 @@ test "each fault is listed once, with how long it lasted and how it ended" with 
     tab.click("It was replaced")
     tab.click("Record it")
     expect tab.texts(css(".outcome")) == ["Open", "Withdrawn", "Repaired", "Replaced"]
+  })
+}
+
+// What happens to the red lamp at one handover, and in the shift after it. With no `incoming`, the
+// keepers agree.
+data Event { outgoing: Condition, incoming: Condition?, is_repaired: Bool }
+type Story = List<Event> where it.size <= 8
+
+// The server reads each fault back from the book. This keeps a running count instead.
+data Tally { first: Int, blamed: Text, shifts: Int = 0, outcome: Outcome = :open }
+
+test "whatever happens to an item, its faults match a running count" (story: Story) {
+  set_time_limit(5m)
+  play(() => {
+    Crew { id, inspector, amr, badr, dina } = Crew()
+    (keepers, names) = ([amr, badr, dina], ["Amr", "Badr", "Dina"])
+    var tallies = List<Tally>()
+
+    for i, event in story {
+      said = [event.outgoing, event.incoming else event.outgoing]
+      marks = said.map(condition => "{condition.name.first_bytes(1)}ggggg")
+      hand_over(id, keepers[i % 3], marks[0], keepers[(i + 1) % 3], marks[1])
+
+      was_open = tallies.last()?.outcome == :open
+      if said.all(condition => condition == :good) {
+        if was_open { tallies[tallies.size - 1].outcome = :found_good }
+        continue
+      }
+
+      blamed = if i > 0 and said[0] == said[1] { names[i % 3] } else { "" }
+      if not was_open { tallies.push(Tally { first: i + 1, blamed }) }
+      edit tally = tallies[tallies.size - 1]
+      tally.shifts += 1
+      if event.is_repaired {
+        inspector.send(repairing(id, i + 1, red_lamp))
+        tally.outcome = :repaired
+      }
+    }
+
+    shown = inspector.send(Server.faults.history(id)).map(fault => Tally {
+      first: fault.origin.number,
+      blamed: fault.origin.keepers.join(" "),
+      shifts: fault.shifts,
+      outcome: fault.outcome,
+    })
+
+    expect shown == tallies.reversed()
   })
 }

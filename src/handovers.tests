@@ -1,7 +1,9 @@
 import tasks
+import test_tabs { css }
 import server/scenarios
 import ./helpers { Crew, begin_handover, put_on_duty }
 import ./main { play }
+import ./people
 import ./setup
 
 with scenarios
@@ -24,6 +26,19 @@ test "each person is offered just the handovers that the server lets them begin"
     }
 
     expect offers == ["Badr Dina", "Badr", ""]
+  })
+}
+
+test "a disabled keeper is marked on the roster, and can't be given the hut" with test_tabs {
+  play(() => {
+    Crew { id, inspector, amr, badr, .. } = Crew()
+    inspector.send(Server.people.set_disabled(badr.id, true))
+    tab = inspector.open_tab("/crossings/{id}/setup")
+    expect tab.texts(css(".roster .badge")) == ["On duty", "disabled"]
+
+    shown = amr.client.send(Server.handovers.status(id))
+    expect amr.client.send(Server.handovers.begin(id, Seen.of(shown.duty), badr.id)) fails e
+      and e.message.contains("no keeper's account")
   })
 }
 

@@ -39,6 +39,15 @@ pub fn compare(outgoing: Mark, incoming: Mark, past: Past, number: Int) -> Line 
   claim (result.verdict == :inherited) == (is_agreed_fault and result.verdict != :new)
   claim (result.verdict == :disputed) == (outgoing.condition != incoming.condition)
 
+  // A problem that goes on keeps the date of its first report, and a new fault gets this one.
+  claim if result.verdict != :good
+      and not (was_agreed_good or past.is_repaired)
+      and past.line?.since is some(first) {
+    result.since == first
+  }
+
+  claim if result.verdict == :new { result.since == number }
+
   // A keeper isn't blamed for what they reported when they took over.
   claim if past.line is some(taking_over) and taking_over.incoming.condition != :good {
     past.is_repaired or result.verdict != :new

@@ -35,14 +35,15 @@ pub view RosterCard(id: Text, posted: Roster, everyone: List<Person>) {
     }
     <ul class="list roster">
       for keeper in posted.keepers {
-        <KeeperRow id={id} keeper={keeper} duty={posted.duty}/>
+        is_disabled = everyone.any(person => person.id == keeper.id and person.is_disabled)
+        <KeeperRow id={id} keeper={keeper} duty={posted.duty} is_disabled={is_disabled}/>
       }
     </ul>
     <KeeperPicker id={id} others={@others}/>
   </section>
 }
 
-view KeeperRow(id: Text, keeper: Keeper, duty: Duty) {
+view KeeperRow(id: Text, keeper: Keeper, duty: Duty, is_disabled: Bool) {
   live decision = calls.deciding_on(duty)
 
   action relieve() {
@@ -63,6 +64,7 @@ view KeeperRow(id: Text, keeper: Keeper, duty: Duty) {
   <li>
     <Avatar name={keeper.name}/>
     <div class="name">{keeper.name}</div>
+    if is_disabled { <span class="badge danger">{translate("disabled")}</span> }
     if duty.keeper_id is none {
       <button
         class="small"

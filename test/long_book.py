@@ -1,0 +1,131 @@
+#!/usr/bin/env python3
+"""Writes a year of handovers through the built server, kills it, and reads the book back."""
+import contextlib
+import http.client
+import json
+import os
+import pathlib
+import re
+import socket
+import subprocess
+import time
+import uuid
+
+PORT = int(os.environ["PORT"])
+LOG = pathlib.Path("server.log")
+HANDOVERS = 3 * 365
+PASSWORD = "a-long-test-password"
+WHISTLE, TELEPHONE = 4, 5
+
+
+def wait_for(find):
+    for _ in range(600):
+        with contextlib.suppress(ConnectionError):
+            if found := find():
+                return found
+        time.sleep(0.05)
+    raise TimeoutError("the server didn't answer")
+
+
+@contextlib.contextmanager
+def serving():
+    settings = {
+        "PORT": str(PORT),
+        "DATA": "data",
+        "SMTP": "log",
+        "ADMIN_EMAIL": "admin@example.com",
+        "ADMIN_PASSWORD": PASSWORD,
+    }
+    with LOG.open("w") as log:
+        server = subprocess.Popen([os.environ["PROGRAM"]], env=settings, stdout=log, stderr=log)
+    try:
+        wait_for(lambda: socket.create_connection(("127.0.0.1", PORT))).close()
+        yield
+    finally:
+        server.kill()
+        server.wait()
+
+
+class Client:
+    def __init__(self):
+        self.cookies = {}
+
+    def call(self, export, /, **arguments):
+        headers = {
+            "content-type": "application/json",
+            "origin": f"http://127.0.0.1:{PORT}",
+            "idempotency-key": uuid.uuid4().hex,
+            "cookie": "; ".join(self.cookies.values()),
+        }
+        link = http.client.HTTPConnection("127.0.0.1", PORT, timeout=30)
+        with contextlib.closing(link):
+            link.request("POST", f"/_calls/{export}", json.dumps(arguments), headers)
+            reply = link.getresponse()
+            body = reply.read()
+        assert reply.status < 300, (export, reply.status, body)
+        for cookie in reply.headers.get_all("set-cookie", []):
+            self.cookies[cookie.split("=")[0]] = cookie.split(";")[0]
+        return json.loads(body or "null")
+
+
+def as_inspector():
+    inspector = Client()
+    inspector.call("account/sign_in", email="admin@example.com", password=PASSWORD)
+    return inspector
+
+
+def joined(name):
+    keeper = Client()
+    details = {"name": name, "email": f"{name}@example.com", "password": PASSWORD}
+    keeper.call("account/join", **details, code=None)
+    mail = wait_for(lambda: re.search(rf'to "{name}@.*\n.*mail: +(\S+)\n', LOG.read_text()))
+    keeper.call("account/join", **details, code=mail[1])
+    return keeper
+
+
+def save_list(keeper, crossing, number):
+    """The telephone fails in the second shift for good, and the whistle strays every tenth."""
+    mine = keeper.call("lists/mine", id=crossing)
+    entries = [{**entry, "condition": "good"} for entry in mine["entries"]]
+    if number >= 2:
+        entries[TELEPHONE]["condition"] = "faulty"
+    if number % 10 == 0:
+        entries[WHISTLE]["condition"] = "missing"
+    change = {"was": mine["entries"], "now": entries}
+    keeper.call("lists/save", id=crossing, handover_id=mine["handover_id"], change=change)
+
+
+def write_book():
+    inspector = as_inspector()
+    crossing = inspector.call("setup/open_crossing", sign={"name": "Mit Ghamr", "place": ""})
+    keepers = [joined("amr"), joined("badr")]
+    ids = {person["name"]: person["id"] for person in inspector.call("people/list")}
+    keeper_ids = [ids["amr"], ids["badr"]]
+    for keeper_id in keeper_ids:
+        inspector.call("roster/post", id=crossing, keeper_id=keeper_id)
+    nobody = {"shift": 1, "keeper_id": None}
+    inspector.call("roster/put_on_duty", id=crossing, seen=nobody, keeper_id=ids["amr"])
+
+    for number in range(1, HANDOVERS + 1):
+        duty = {"shift": number, "keeper_id": keeper_ids[(number - 1) % 2]}
+        incoming_id = keeper_ids[number % 2]
+        keepers[0].call("handovers/begin", id=crossing, seen=duty, incoming_id=incoming_id)
+        for keeper in keepers:
+            save_list(keeper, crossing, number)
+    return crossing
+
+
+def read_book(crossing):
+    inspector = as_inspector()
+    began = time.monotonic()
+    telephone, *whistles = inspector.call("faults/history", id=crossing)
+    print(f"A year's faults were read in {time.monotonic() - began:.3f} s.")
+    assert telephone["shifts"] == HANDOVERS - 1, telephone
+    assert (telephone["origin"]["number"], telephone["origin"]["keepers"]) == (2, ["badr"])
+    assert [whistle["shifts"] for whistle in whistles] == [1] * (HANDOVERS // 10)
+
+
+with serving():
+    crossing_id = write_book()
+with serving():
+    read_book(crossing_id)

@@ -1,6 +1,6 @@
 import test_tabs { css }
-import server/scenarios
-import ./helpers { Crew, hand_over, red_lamp, repairing }
+import server/scenarios { wait }
+import ./helpers { Crew, begin_handover, hand_over, red_lamp, repairing, save_list }
 import ./main { play }
 import ./setup
 import ./sorting { Condition }
@@ -34,6 +34,31 @@ test "each fault is listed once, with how long it lasted and how it ended" with 
     tab.click("It was replaced")
     tab.click("Record it")
     expect tab.texts(css(".outcome")) == ["Open", "Withdrawn", "Repaired", "Replaced"]
+  })
+}
+
+test "a fault shows its own latest note, and leads to the handover that first reported it"
+    with test_tabs {
+  play(() => {
+    Crew { id, inspector, amr, badr, .. } = Crew()
+    hand_over(id, amr, "fggggg", badr, "fggggg", note: "Smokes")
+    _ = begin_handover(id, amr)
+    save_list(id, badr, "fggggg", note: "Won't light")
+    save_list(id, amr, "fggggg")
+    inspector.send(repairing(id, 2, red_lamp))
+    wait(14h)
+    hand_over(id, amr, "mggggg", badr, "mggggg")
+    wait(8h)
+    hand_over(id, badr, "mggggg", amr, "mggggg")
+
+    tab = inspector.open_tab("/crossings/{id}/faults")
+    expect tab.texts(css(".last-report q")) == ["Won't light"]
+
+    // It was past midnight in Cairo, though not in the device's zone.
+    tab.click("Mar 2, 2027, 1:00 AM")
+    expect tab.address() == "/crossings/{id}/handovers/3"
+    tab.click("Mit Ghamr")
+    expect tab.is_visible("Shift 5 began Mar 2, 2027, 9:00 AM")
   })
 }
 

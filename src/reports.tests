@@ -15,6 +15,9 @@ test "both keepers are shown the two lists as soon as the second is saved" with 
     tick(outgoing, "ggggfg")
     tick(incoming, "ggggmg")
     incoming.type("Note on Whistle", "Not on its hook")
+    incoming.click("Red lamp: Faulty")
+    incoming.type("Note on Red lamp", "Low on oil")
+    incoming.click("Red lamp: Good")
 
     (first, second) = if each(true, false) { (outgoing, incoming) } else { (incoming, outgoing) }
     first.click("Save my list")
@@ -22,8 +25,9 @@ test "both keepers are shown the two lists as soon as the second is saved" with 
     second.click("Save my list")
 
     for tab in [outgoing, incoming] {
-      expect becomes_true(15s, () => tab.texts(css(".marks dt")) == ["Amr", "Badr"])
-      expect tab.texts(css(".marks .condition")) == ["Faulty", "Missing"]
+      expect becomes_true(15s, () => tab.texts(css(".is-disputed .marks dt")) == ["Amr", "Badr"])
+      expect tab.texts(css(".marks .condition")) == ["Faulty", "Missing", "Good", "Good"]
+      expect tab.is_visible("Low on oil")
       expect tab.is_visible("Not on its hook") and not tab.is_visible("Correct my list")
     }
   })
@@ -62,7 +66,7 @@ test "a relief keeper isn't blamed alone, and nobody is for an item that was jus
   play(() => {
     Crew { id, inspector, amr, badr, dina } = Crew()
     hand_over(id, amr, "gggggg", badr, "gggggg")
-    put_on_duty(inspector, id, dina)
+    for keeper in [dina, badr, dina] { put_on_duty(inspector, id, keeper) }
     inspector.send(Server.setup.add_item(id, :other, "Gate key"))
     hand_over(id, dina, "fgggggm", amr, "fgggggm")
 

@@ -2,7 +2,7 @@
 // not by calling the code that they check.
 import server/private_rows
 import ./book { Handover }
-import ./crossing { Crossing, Shift }
+import ./crossing { Crossing, Pair, Shift }
 import ./state { State }
 
 // A handover is begun by one of its own two keepers: the one on duty, and another who's posted
@@ -10,7 +10,7 @@ import ./state { State }
 pub fn has_right_keepers(new_shift: Shift?, crossing: Crossing?, user_id: Str) -> Bool {
   shift = new_shift else return false
   open = shift.handover else return true
-  open.pair.has(user_id)
+  takes_part(open.pair, user_id)
     and shift.keeper_ids.last() == open.pair.outgoing_id
     and crossing is some(there)
     and there.keeper_ids.has(open.pair.incoming_id)
@@ -26,8 +26,12 @@ pub fn follows_the_book(after: State, id: Str, old_shift: Shift?, new_shift: Shi
     and later.keeper_ids == [handover.pair.incoming_id]
 }
 
+fn takes_part(pair: Pair, user_id: Str) -> Bool {
+  pair.outgoing_id == user_id or pair.incoming_id == user_id
+}
+
 pub fn is_checking(db: State, id: Str, user_id: Str) -> Bool {
-  db.shifts.get(id)?.handover is some(open) and open.pair.has(user_id)
+  db.shifts.get(id)?.handover is some(open) and takes_part(open.pair, user_id)
 }
 
 pub fn has_finished(before: State, after: State, id: Str) -> Bool {
@@ -41,8 +45,8 @@ pub fn has_sealed_list(before: State, id: Str, added: Handover?, user_id: Str) -
   marks = sealed.read(private_rows.read_as(sealed.owner)) else return false
   is_outgoing = sealed.owner == pair.outgoing_id
 
-  pair.has(user_id)
-    and pair.has(sealed.owner)
+  takes_part(pair, user_id)
+    and takes_part(pair, sealed.owner)
     and sealed.owner != user_id
     and lines.all((item_id, _) => marks.by_item.has(item_id))
     and marks.by_item.all((item_id, mark) => {
@@ -69,5 +73,5 @@ pub fn began_good(db: State, id: Str, number: Int, item_id: Int) -> Bool {
 // Only the handover after a repair is sorted by it. That hasn't begun, or it found the item good.
 pub fn changes_no_verdict(db: State, id: Str, number: Int, item_id: Int) -> Bool {
   (db.shifts.get(id) is some(shift) and shift.number == number + 1 and shift.handover is none)
-    or db.line_at(id, number + 1, item_id)?.verdict == :good
+    or db.handovers.get((id, number + 1))?.lines.get(item_id)?.verdict == :good
 }

@@ -40,4 +40,7 @@ Faults:
 - The keeper on duty, and one who is taking over, can't be taken off the crossing.
 - A repair counts from when it's recorded. One may also be noted later on a fault that the keepers have since found good.
 - An item is never renamed or deleted. A withdrawn one stays in the old pages of the book.
+- Only a keeper who can sign in can be posted, put on duty or handed over to. One who is disabled or promoted stays posted until the inspector takes them off.
+- Two crossings can't share a name, nor two items in one hut. A hut keeps at least one item.
+- A list that hasn't been saved isn't stored on the device, so a reload clears it.
 - Times are Cairo's, whatever the device says.

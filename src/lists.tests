@@ -78,6 +78,21 @@ test "a keeper can't call off the other's list, but an inspector can, and then i
   })
 }
 
+test "a keeper whose relief never comes can call off their own list, and hand over to another" {
+  play(() => {
+    Crew { id, amr, badr, dina, .. } = Crew()
+    handover_id = begin_handover(id, badr)
+    save_list(id, amr, "gggggg")
+    amr.client.send(Server.handovers.call_off(id, handover_id))
+
+    _ = begin_handover(id, dina)
+    save_list(id, dina, "gggggg")
+    expect shift_and_keeper(amr.client, id) == "1 Amr"
+    save_list(id, amr, "gggggg")
+    expect shift_and_keeper(amr.client, id) == "2 Dina"
+  })
+}
+
 test "two lists that are saved at once finish the handover once" {
   play(() => {
     Crew { id, amr, badr, .. } = Crew()

@@ -23,6 +23,8 @@ The admin can make other people inspectors or admins. Any admin can demote or di
 - Only those two save lists, each their own, and a keeper can't throw away the other's. The first list goes into the book exactly as it was sealed, and only by the other keeper's save.
 - Only an inspector sets up a crossing or changes a repair. A repair is fixed once the next handover begins, unless that handover is called off or finds the item good.
 
+That the sealed list is one of those two keepers', and that both lists cover the same items, is checked each time that a handover is finished.
+
 Given two marks and an item's past, it's also proved that the item is sorted just as the brief says, that neither keeper can hide the other's report, and that a lasting fault keeps its date (src/sorting.stet).
 
 The compiler checks that only three functions can open a sealed list: the one that reads it for its author, the one that writes it into the book, and the rule that checks that copy.

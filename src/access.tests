@@ -1,11 +1,13 @@
+import calls { Edit }
 import server/access_test { Customer }
 import server/request_search
-import server/scenarios { anonymous }
+import server/scenarios { TestClient, anonymous }
 import server/two_worlds
 import ./account { joined, signed_in }
 import ./helpers {
   Crew, begin_handover, hand_over, new_crossing, posted, put_on_duty, save_list, saving,
 }
+import ./lists { Entry }
 import ./main { play }
 import ./people { invited }
 import ./handovers
@@ -39,23 +41,56 @@ test "nothing tells anyone what's in a sealed list" with scenarios {
   set_time_limit(5m)
   is_outgoing_first = each(true, false)
 
-  // Saving the second list is meant to reveal the first.
+  // Saving the second list is meant to reveal the first, so two_worlds mustn't make up saves of its
+  // own. The scene sends those that are refused, and their replies are compared too.
   two_worlds.run(
     play,
     worlds => {
       Crew { id, inspector, amr, badr, dina } = Crew()
-      hand_over(id, amr, "gggggf", badr, "gggggf")
+      earlier_id = begin_handover(id, badr)
+      for keeper in [amr, badr] { save_list(id, keeper, "gggggf") }
       _ = begin_handover(id, amr)
+      stranger = joined("mal")
       (author, other) = if is_outgoing_first { (badr, amr) } else { (amr, badr) }
       _ = worlds.secretly_either(
         owner: author.client,
-        outsiders: [other.client, dina.client, inspector, anonymous()],
+        outsiders: [other.client, dina.client, inspector, stranger, anonymous()],
         () => author.client.post_call(saving(id, author, "gggggg")),
         () => author.client.post_call(saving(id, author, "fgggmf", note: "I dropped it")),
       )
+
+      send_refused_saves(id, earlier_id, other.client, [dina.client, inspector, stranger])
     },
     except: ["POST /_calls/lists/save"],
   )
+}
+
+// Each list here is a guess that's right in one of the two worlds, or in neither.
+fn send_refused_saves(id: Str, earlier_id: Str, other: TestClient, bystanders: [TestClient]) {
+  mine = other.send(Server.lists.mine(id)) else panic("the other keeper has a list to save")
+  (open_id, blank) = (mine.handover_id, mine.entries)
+  guess = blank.map(entry => Entry { ..entry, condition: :good })
+
+  for unfinished in [blank, guess[..5] + blank[5..], guess[..5], guess + guess[..1]] {
+    expect other.send(Server.lists.save(id, open_id, Edit.of(blank, unfinished))) fails e
+      and e.kind is :invalid
+  }
+
+  for wrong_id in [earlier_id, "no-such-handover"] {
+    expect other.send(Server.lists.save(id, wrong_id, Edit.of(blank, guess))) fails e
+      and e.kind is :invalid
+  }
+
+  // This passes the guess off as what the form began with.
+  expect other.send(Server.lists.save(id, open_id, Edit.of(guess, guess))) fails e
+    and e.code == "changed_elsewhere"
+
+  for client in bystanders {
+    for began_with in [blank, guess] {
+      expect client.send(Server.lists.save(id, open_id, Edit.of(began_with, guess))) fails e
+        and e.kind is :forbidden | :not_found
+    }
+  }
 }
 
 test "no request breaks a rule or panics" (seed: request_search.Seed) with scenarios {

@@ -62,7 +62,8 @@ fn compare_lists(
   incoming: Marks,
 ) -> Map<Int, Line> {
   claim every item_id, line in result {
-    line.verdict != :new or rules.began_good(db, id, number, item_id)
+    rules.has_right_verdict(db, id, number, item_id, line)
+      and rules.has_right_date(db, id, number, item_id, line)
   }
 
   // Each line has both keepers' marks, and no mark is left out.

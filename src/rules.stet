@@ -3,6 +3,7 @@
 import server/private_rows
 import ./book { Handover }
 import ./crossing { Crossing, Pair, Shift }
+import ./sorting { Line }
 import ./state { State }
 
 // A handover is begun by one of its own two keepers: the one on duty, and another who's posted
@@ -60,6 +61,28 @@ pub fn blames_fairly(before: State, id: Str, number: Int, added: Handover?) -> B
   handover.lines.all(
     (item_id, line) => line.verdict != :new or began_good(before, id, number, item_id)
   )
+}
+
+pub fn has_right_verdict(db: State, id: Str, number: Int, item_id: Int, line: Line) -> Bool {
+  keepers_agree = line.outgoing.condition == line.incoming.condition
+  is_agreed_fault = keepers_agree and line.outgoing.condition != :good
+  match line.verdict {
+    :good => keepers_agree and not is_agreed_fault
+    :new => is_agreed_fault and began_good(db, id, number, item_id)
+    :inherited => is_agreed_fault and not began_good(db, id, number, item_id)
+    :disputed => not keepers_agree
+  }
+}
+
+// A problem keeps the date that the previous handover gave it, unless it has been repaired since.
+// Any other is dated to this handover.
+pub fn has_right_date(db: State, id: Str, number: Int, item_id: Int, line: Line) -> Bool {
+  if line.outgoing.condition == :good and line.incoming.condition == :good {
+    return line.since is none
+  }
+
+  if began_good(db, id, number, item_id) { return line.since == number }
+  line.since == (db.handovers.get((id, number - 1))?.lines.get(item_id)?.since else number)
 }
 
 pub fn began_good(db: State, id: Str, number: Int, item_id: Int) -> Bool {

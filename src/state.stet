@@ -120,6 +120,27 @@ pub State is saved_state.Stored {
       tx.keeps_rule("a fault is new only if the item was agreed good or repaired", fairly_blamed)
     proved require kept_blame
 
+    rightly_sorted = handovers.all_changes(before.handovers, (key, _, added) => {
+      handover = added else return true
+      handover.lines.all(
+        (item_id, line) => rules.has_right_verdict(before, key.0, key.1, item_id, line)
+      )
+    })
+
+    kept_verdicts =
+      tx.keeps_rule("a verdict follows from the two marks and the item's past", rightly_sorted)
+    proved require kept_verdicts
+
+    rightly_dated = handovers.all_changes(before.handovers, (key, _, added) => {
+      handover = added else return true
+      handover.lines.all(
+        (item_id, line) => rules.has_right_date(before, key.0, key.1, item_id, line)
+      )
+    })
+
+    kept_dates = tx.keeps_rule("a problem keeps the date of its first report", rightly_dated)
+    proved require kept_dates
+
     timely_repairs = repairs.all_changes(before.repairs, (key, _, _) => {
       is_inspector and rules.changes_no_verdict(before, key.0, key.1, key.2)
     })

@@ -1,7 +1,7 @@
 // These tests break each rule in `State.rules` on purpose. The mutations never do, so nothing else
 // would notice if a rule were weakened or removed.
 import ./crossing { OpenHandover, Pair, Sign }
-import ./sorting { Line, Verdict, mark }
+import ./sorting { Line, Past, Verdict, mark }
 
 // Amr has the second shift at the crossing "x". `first_marks` is what the first handover said of
 // its one item.
@@ -10,7 +10,8 @@ fn in_shift(first_marks: Str = "gg") -> State {
   sign = Sign { name: "Mit Ghamr", place: "" }
   db.crossings.insert("x", Crossing { sign, keeper_ids: ["amr", "badr", "dina"] })
   db.shifts.insert("x", shift_of("amr", 2))
-  db.handovers.insert(("x", 1), handover_of("dina", "amr", first_marks, :inherited))
+  line = sorting.compare(mark(first_marks[0]), mark(first_marks[1]), Past {}, 1)
+  db.handovers.insert(("x", 1), handover_of("dina", "amr", line))
   db
 }
 
@@ -26,8 +27,11 @@ fn shift_of(keeper_id: Str, number: Int) -> Shift {
   Shift { number, began: Moment.epoch(), keeper_ids: [keeper_id] }
 }
 
-fn handover_of(outgoing_id: Str, incoming_id: Str, marks: Str, verdict: Verdict) -> Handover {
-  line = Line { outgoing: mark(marks[0]), incoming: mark(marks[1]), verdict, since: 1 }
+fn line_of(marks: Str, verdict: Verdict, since: Int?) -> Line {
+  Line { outgoing: mark(marks[0]), incoming: mark(marks[1]), verdict, since }
+}
+
+fn handover_of(outgoing_id: Str, incoming_id: Str, line: Line) -> Handover {
   Handover {
     pair: Pair { outgoing_id, incoming_id },
     keeper_ids: [outgoing_id],
@@ -48,8 +52,14 @@ fn seal(edit db: State, owner: Str, letter: u8) {
   }))
 }
 
-fn finish(edit db: State, marks: Str, verdict: Verdict, next_keeper: Str = "badr") {
-  db.handovers.put(("x", 2), handover_of("amr", "badr", marks, verdict))
+fn finish(
+  edit db: State,
+  marks: Str,
+  verdict: Verdict,
+  since: Int? = 2,
+  next_keeper: Str = "badr",
+) {
+  db.handovers.put(("x", 2), handover_of("amr", "badr", line_of(marks, verdict, since)))
   db.sealed_lists.remove("x")
   db.shifts.put("x", shift_of(next_keeper, 3))
 }
@@ -123,7 +133,7 @@ test "a keeper can't throw away the other's list" {
 
 test "a finished handover never changes" {
   (rule, user_id) = ("a finished handover never changes", each("amr", "nadia"))
-  rewritten = handover_of("dina", "amr", "gf", :disputed)
+  rewritten = handover_of("dina", "amr", line_of("gf", :disputed, 1))
   expect broken_rule(in_shift(), user_id, db => db.handovers.put(("x", 1), rewritten)) == rule
   expect broken_rule(in_shift(), user_id, db => db.handovers.remove(("x", 1))) == rule
 }
@@ -149,6 +159,50 @@ test "a fault is new only if the item was agreed good or repaired" {
     == "a fault is new only if the item was agreed good or repaired"
   repair(edit before)
   expect broken_rule(before, "badr", db => finish(edit db, "ff", :new)) is none
+}
+
+// Tries every verdict with every date at the second handover, and returns those that are let
+// through. `past` is the marks at the first, and then "repair" if there was one.
+fn lines_allowed(past: Str, marks: Str) -> Text {
+  var before = in_handover(past), allowed = List<Text>()
+  if past.ends_with("repair") { repair(edit before) }
+  seal(edit before, "amr", marks[0])
+  dates: List<Int?> = [none, 0, 1, 2, 3]
+  for verdict in Verdict.all {
+    for since in dates {
+      if broken_rule(before, "badr", db => finish(edit db, marks, verdict, since)) is none {
+        allowed.push(if since is some(first) { "{verdict.name} {first}" } else { "{verdict.name}" })
+      }
+    }
+  }
+
+  allowed.join(", ")
+}
+
+test "a line can have only one verdict and one date" {
+  (agreed, disputed) = (each("ff", "mm"), each("gf", "fg", "gm", "mg", "fm", "mf"))
+  for past in ["gg", "ff repair", "gm repair"] {
+    expect ["gg", agreed, disputed].map(marks => lines_allowed(past, marks))
+      == ["good", "new 2", "disputed 2"]
+  }
+
+  for past in ["ff", "mm", "gf", "mg"] {
+    expect ["gg", agreed, disputed].map(marks => lines_allowed(past, marks))
+      == ["good", "inherited 1", "disputed 1"]
+  }
+}
+
+test "a verdict follows from the two marks and the item's past" {
+  expect broken_rule(
+    in_handover("gg"),
+    "badr",
+    db => finish(edit db, "ff", each(:good, :inherited)),
+  ) == "a verdict follows from the two marks and the item's past"
+}
+
+test "a problem keeps the date of its first report" {
+  expect broken_rule(in_handover("ff"), "badr", db => finish(edit db, "ff", :inherited, since: 2))
+    == "a problem keeps the date of its first report"
 }
 
 test "only an inspector changes repairs, and none that a verdict rests on" {

@@ -56,6 +56,25 @@ pub fn has_sealed_list(before: State, id: Str, added: Handover?, user_id: Str) -
     })
 }
 
+// A page has the number, the two keepers and the times of the handover that was under way, and
+// names just those who had that shift. The next shift begins with it.
+pub fn ends_its_shift(
+  before: State,
+  after: State,
+  id: Str,
+  number: Int,
+  handover: Handover,
+  now: Moment,
+) -> Bool {
+  ended = before.shifts.get(id) else return false
+  number == ended.number
+    and ended.handover?.pair == handover.pair
+    and handover.keeper_ids == ended.keeper_ids
+    and handover.shift_began == ended.began
+    and handover.finished == now
+    and after.shifts.get(id)?.number == number + 1
+}
+
 pub fn blames_fairly(before: State, id: Str, number: Int, added: Handover?) -> Bool {
   handover = added else return true
   handover.lines.all(

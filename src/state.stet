@@ -112,6 +112,14 @@ pub State is saved_state.Stored {
     kept_marks = tx.keeps_rule("the sealed list goes into the book as it was written", as_written)
     proved require kept_marks
 
+    ends_shift = handovers.all_changes(before.handovers, (key, _, added) => {
+      handover = added else return true
+      rules.ends_its_shift(before, after, key.0, key.1, handover, tx.now)
+    })
+
+    kept_names = tx.keeps_rule("a page is of the handover and the shift that it ends", ends_shift)
+    proved require kept_names
+
     fairly_blamed = handovers.all_changes(before.handovers, (key, _, handover) => {
       rules.blames_fairly(before, key.0, key.1, handover)
     })

@@ -3,6 +3,9 @@
 import ./crossing { OpenHandover, Pair, Sign }
 import ./sorting { Line, Past, Verdict, mark }
 
+// Each shift lasts eight hours, and the changes here are made as the second ends.
+fn start_of(shift: Int) -> Moment { Moment.epoch() + 8h * shift }
+
 // Amr has the second shift at the crossing "x". `first_marks` is what the first handover said of
 // its one item.
 fn in_shift(first_marks: Str = "gg") -> State {
@@ -11,7 +14,7 @@ fn in_shift(first_marks: Str = "gg") -> State {
   db.crossings.insert("x", Crossing { sign, keeper_ids: ["amr", "badr", "dina"] })
   db.shifts.insert("x", shift_of("amr", 2))
   line = sorting.compare(mark(first_marks[0]), mark(first_marks[1]), Past {}, 1)
-  db.handovers.insert(("x", 1), handover_of("dina", "amr", line))
+  db.handovers.insert(("x", 1), handover_of(1, "dina", "amr", line))
   db
 }
 
@@ -24,19 +27,19 @@ fn in_handover(first_marks: Str = "gg") -> State {
 }
 
 fn shift_of(keeper_id: Str, number: Int) -> Shift {
-  Shift { number, began: Moment.epoch(), keeper_ids: [keeper_id] }
+  Shift { number, began: start_of(number), keeper_ids: [keeper_id] }
 }
 
 fn line_of(marks: Str, verdict: Verdict, since: Int?) -> Line {
   Line { outgoing: mark(marks[0]), incoming: mark(marks[1]), verdict, since }
 }
 
-fn handover_of(outgoing_id: Str, incoming_id: Str, line: Line) -> Handover {
+fn handover_of(number: Int, outgoing_id: Str, incoming_id: Str, line: Line) -> Handover {
   Handover {
     pair: Pair { outgoing_id, incoming_id },
     keeper_ids: [outgoing_id],
-    shift_began: Moment.epoch(),
-    finished: Moment.epoch(),
+    shift_began: start_of(number),
+    finished: start_of(number + 1),
     lines: Map.of([0], item_id => (item_id, copy line)),
   }
 }
@@ -59,7 +62,7 @@ fn finish(
   since: Int? = 2,
   next_keeper: Str = "badr",
 ) {
-  db.handovers.put(("x", 2), handover_of("amr", "badr", line_of(marks, verdict, since)))
+  db.handovers.put(("x", 2), handover_of(2, "amr", "badr", line_of(marks, verdict, since)))
   db.sealed_lists.remove("x")
   db.shifts.put("x", shift_of(next_keeper, 3))
 }
@@ -70,7 +73,7 @@ fn repair(edit db: State, number: Int = 1, item_id: Int = 0) {
     remedy: :repaired,
     note: "",
     inspector_id: "nadia",
-    recorded: Moment.epoch(),
+    recorded: start_of(3),
   }
 
   db.repairs.put(("x", number, item_id), done)
@@ -79,7 +82,7 @@ fn repair(edit db: State, number: Int = 1, item_id: Int = 0) {
 // Returns the name of the rule that this edit breaks, if any. Nadia is the inspector.
 fn broken_rule(before: State, user_id: Str, make_edit: fn(edit State)) -> Text? {
   role: Role = if user_id == "nadia" { :inspector } else { :keeper }
-  var after = copy before, tx = saved_state.fake_tx(user_id, Moment.epoch(), role.rank())
+  var after = copy before, tx = saved_state.fake_tx(user_id, start_of(3), role.rank())
   make_edit(edit after)
   saved_state.run_rules(before, after, edit tx)
   tx.broken_rule.map(rule => "{rule.text()}")
@@ -133,7 +136,7 @@ test "a keeper can't throw away the other's list" {
 
 test "a finished handover never changes" {
   (rule, user_id) = ("a finished handover never changes", each("amr", "nadia"))
-  rewritten = handover_of("dina", "amr", line_of("gf", :disputed, 1))
+  rewritten = handover_of(1, "dina", "amr", line_of("gf", :disputed, 1))
   expect broken_rule(in_shift(), user_id, db => db.handovers.put(("x", 1), rewritten)) == rule
   expect broken_rule(in_shift(), user_id, db => db.handovers.remove(("x", 1))) == rule
 }
@@ -148,6 +151,44 @@ test "the sealed list goes into the book as it was written" {
     each("amr", "dina", "nadia"),
     db => finish(edit db, "fg", :disputed),
   ) == rule
+}
+
+// Has Badr finish the handover, with a page that `forge` has altered.
+fn broken_by_page(before: State, forge: fn(edit Handover)) -> Text? {
+  broken_rule(before, "badr", db => {
+    finish(edit db, "ff", :new)
+    _ = db.handovers.update(("x", 2), page => forge(edit page))
+  })
+}
+
+test "a page is of the handover and the shift that it ends" {
+  rule = "a page is of the handover and the shift that it ends"
+  expect broken_by_page(in_handover(), _ => {}) is none
+  expect broken_by_page(in_handover(), page => { page.keeper_ids = ["badr"] }) == rule
+  expect broken_by_page(in_handover(), page => page.keeper_ids.push("dina")) == rule
+  expect broken_by_page(in_handover(), page => { page.shift_began = start_of(1) }) == rule
+  expect broken_by_page(in_handover(), page => { page.finished = start_of(2) }) == rule
+}
+
+test "the page of a shared shift names all of its keepers" {
+  var shared = in_handover()
+  _ = shared.shifts.update("x", shift => shift.keeper_ids.insert(0, "dina"))
+  expect broken_by_page(shared, page => page.keeper_ids.insert(0, "dina")) is none
+  expect broken_by_page(shared, _ => {}) == "a page is of the handover and the shift that it ends"
+}
+
+test "a page can't have other keepers or another number, or leave its shift going" {
+  rule = "a page is of the handover and the shift that it ends"
+  var to_dina = in_handover()
+  begin(edit to_dina, "amr", "dina")
+  expect broken_by_page(to_dina, _ => {}) == rule
+
+  page = handover_of(2, "amr", "badr", line_of("ff", :new, 2))
+  expect broken_rule(in_handover(), "badr", db => db.handovers.put(("x", 2), page)) == rule
+  expect broken_rule(in_handover(), "badr", db => {
+    finish(edit db, "ff", :new)
+    db.handovers.put(("x", each(0, 3)), page)
+  }) == rule
 }
 
 test "a fault is new only if the item was agreed good or repaired" {

@@ -17,14 +17,37 @@ pub fn has_right_keepers(new_shift: Shift?, crossing: Crossing?, user_id: Str) -
     and there.keeper_ids.has(open.pair.incoming_id)
 }
 
-// Either the same shift goes on, or its handover is in the book and the incoming keeper has the
-// next.
+// A crossing's first shift is number 1. After that, either the same shift goes on, or its handover
+// is in the book and the incoming keeper has the next.
 pub fn follows_the_book(after: State, id: Str, old_shift: Shift?, new_shift: Shift?) -> Bool {
-  (some(earlier), some(later)) = (old_shift, new_shift) else return false
-  if later.number == earlier.number { return later.keeper_ids == earlier.keeper_ids }
+  later = new_shift else return false
+  earlier = old_shift else return later.number == 1 and later.keeper_ids.is_empty()
+  if later.number == earlier.number { return true }
   after.handovers.get((id, earlier.number)) is some(handover)
     and later.number == earlier.number + 1
     and later.keeper_ids == [handover.pair.incoming_id]
+}
+
+// Is true unless the same shift goes on with a change to its keepers.
+pub fn keeps_same_duty(old_shift: Shift?, new_shift: Shift?) -> Bool {
+  (some(earlier), some(later)) = (old_shift, new_shift) else return false
+  later.number != earlier.number or later.keeper_ids == earlier.keeper_ids
+}
+
+// While a shift goes on, it loses none of its keepers, and gains only the one who's put on duty,
+// who is posted there. That can't happen during a handover. It began when it got its first keeper.
+pub fn remembers_keepers(old_shift: Shift?, new_shift: Shift?, crossing: Crossing?) -> Bool {
+  (some(earlier), some(later)) = (old_shift, new_shift) else return true
+  if later.number != earlier.number { return true }
+  if later.began != earlier.began and not earlier.keeper_ids.is_empty() { return false }
+  if later.keeper_ids == earlier.keeper_ids { return true }
+
+  on_duty = later.keeper_ids.last() else return false
+  earlier.handover is none
+    and earlier.keeper_ids.all(keeper_id => later.keeper_ids.has(keeper_id))
+    and later.keeper_ids.all(keeper_id => keeper_id == on_duty or earlier.keeper_ids.has(keeper_id))
+    and crossing is some(there)
+    and there.keeper_ids.has(on_duty)
 }
 
 fn takes_part(pair: Pair, user_id: Str) -> Bool {
@@ -72,7 +95,9 @@ pub fn ends_its_shift(
     and handover.keeper_ids == ended.keeper_ids
     and handover.shift_began == ended.began
     and handover.finished == now
-    and after.shifts.get(id)?.number == number + 1
+    and after.shifts.get(id) is some(next)
+    and next.number == number + 1
+    and next.began == now
 }
 
 pub fn blames_fairly(before: State, id: Str, number: Int, added: Handover?) -> Bool {

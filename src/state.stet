@@ -79,11 +79,28 @@ pub State is saved_state.Stored {
       rules.follows_the_book(after, id, old_shift, new_shift)
     })
 
+    kept_order = tx.keeps_rule(
+      "a shift ends only by a handover, whose incoming keeper has the next",
+      handed_over,
+    )
+    proved require kept_order
+
+    same_duty = shifts.all_changes(before.shifts, (_, old_shift, new_shift) => {
+      rules.keeps_same_duty(old_shift, new_shift)
+    })
+
     kept_duty = tx.keeps_rule(
       "a keeper takes or leaves the hut only by a handover",
-      is_inspector or handed_over,
+      is_inspector or same_duty,
     )
     proved require kept_duty
+
+    remembered = shifts.all_changes(before.shifts, (id, old_shift, new_shift) => {
+      rules.remembers_keepers(old_shift, new_shift, crossings.get(id))
+    })
+
+    kept_sharers = tx.keeps_rule("a shift lists just those who have had the hut", remembered)
+    proved require kept_sharers
 
     own_lists = sealed_lists.all_changes(before.sealed_lists, (id, _, list) => {
       list is none or (list?.owner == tx.user_id and rules.is_checking(after, id, tx.user_id))

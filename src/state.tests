@@ -10,9 +10,7 @@ fn start_of(shift: Int) -> Moment { Moment.epoch() + 8h * shift }
 // its one item.
 fn in_shift(first_marks: Str = "gg") -> State {
   var db = State {}
-  sign = Sign { name: "Mit Ghamr", place: "" }
-  db.crossings.insert("x", Crossing { sign, keeper_ids: ["amr", "badr", "dina"] })
-  db.shifts.insert("x", shift_of("amr", 2))
+  open(edit db, shift_of("amr", 2))
   line = sorting.compare(mark(first_marks[0]), mark(first_marks[1]), Past {}, 1)
   db.handovers.insert(("x", 1), handover_of(1, "dina", "amr", line))
   db
@@ -42,6 +40,16 @@ fn handover_of(number: Int, outgoing_id: Str, incoming_id: Str, line: Line) -> H
     finished: start_of(number + 1),
     lines: Map.of([0], item_id => (item_id, copy line)),
   }
+}
+
+fn open(edit db: State, take first: Shift) {
+  sign = Sign { name: "Mit Ghamr", place: "" }
+  db.crossings.insert("x", Crossing { sign, keeper_ids: ["amr", "badr", "dina"] })
+  db.shifts.insert("x", first)
+}
+
+fn set_keepers(edit db: State, take keeper_ids: List<Text>) {
+  db.shifts.put("x", Shift { ..db.shift_at("x"), keeper_ids })
 }
 
 fn begin(edit db: State, outgoing_id: Str, incoming_id: Str) {
@@ -110,13 +118,54 @@ test "the keeper on duty hands over to one who's posted there" {
   expect broken_rule(in_shift(), "amr", db => begin(edit db, "amr", "stranger")) == rule
 }
 
-test "a keeper takes or leaves the hut only by a handover" {
-  rule = "a keeper takes or leaves the hut only by a handover"
-  expect broken_rule(in_shift(), "nadia", db => db.shifts.put("x", shift_of("badr", 2))) is none
-  expect broken_rule(in_shift(), "amr", db => db.shifts.put("x", shift_of("badr", each(2, 3))))
-    == rule
+test "a shift ends only by a handover, whose incoming keeper has the next" {
+  rule = "a shift ends only by a handover, whose incoming keeper has the next"
+  user_id = each("amr", "nadia")
+  for number in [1, 3, 4] {
+    expect broken_rule(in_shift(), user_id, db => db.shifts.put("x", shift_of("badr", number)))
+      == rule
+  }
+
   expect broken_rule(in_handover(), "badr", db => finish(edit db, "ff", :new, next_keeper: "dina"))
     == rule
+}
+
+test "a crossing opens with shift 1, and nobody on duty" {
+  rule = "a shift ends only by a handover, whose incoming keeper has the next"
+  first = Shift { number: 1, began: start_of(3) }
+  expect broken_rule(State {}, "nadia", db => open(edit db, first)) is none
+  for wrong in [Shift { ..first, number: 2 }, Shift { ..first, keeper_ids: ["amr"] }] {
+    expect broken_rule(State {}, "nadia", db => open(edit db, wrong)) == rule
+  }
+}
+
+test "a keeper takes or leaves the hut only by a handover" {
+  rule = "a keeper takes or leaves the hut only by a handover"
+  expect broken_rule(in_shift(), "nadia", db => set_keepers(edit db, ["amr", "badr"])) is none
+  expect broken_rule(in_shift(), "amr", db => set_keepers(edit db, ["amr", "badr"])) == rule
+  expect broken_rule(in_shift(), "amr", db => set_keepers(edit db, ["badr"])) == rule
+}
+
+test "a shift lists just those who have had the hut" {
+  rule = "a shift lists just those who have had the hut"
+  var shared = in_shift()
+  set_keepers(edit shared, ["dina", "amr"])
+  expect broken_rule(shared, "nadia", db => set_keepers(edit db, ["amr", "dina"])) is none
+  expect broken_rule(shared, "nadia", db => set_keepers(edit db, ["amr"])) == rule
+
+  wrong_lists: List<List<Text>> = [[], ["badr"], ["amr", "dina", "badr"], ["amr", "stranger"]]
+  for keeper_ids in wrong_lists {
+    expect broken_rule(in_shift(), "nadia", db => set_keepers(edit db, keeper_ids)) == rule
+  }
+
+  backdated = Shift { ..shift_of("amr", 2), began: start_of(1) }
+  expect broken_rule(in_shift(), each("amr", "nadia"), db => db.shifts.put("x", backdated)) == rule
+}
+
+test "nobody is put on duty during a handover" {
+  relieved = Shift { ..shift_of("amr", 2), keeper_ids: ["amr", "dina"] }
+  expect broken_rule(in_handover(), "nadia", db => db.shifts.put("x", relieved))
+    == "a shift lists just those who have had the hut"
 }
 
 test "only the two keepers save lists, and each saves their own" {
@@ -168,6 +217,10 @@ test "a page is of the handover and the shift that it ends" {
   expect broken_by_page(in_handover(), page => page.keeper_ids.push("dina")) == rule
   expect broken_by_page(in_handover(), page => { page.shift_began = start_of(1) }) == rule
   expect broken_by_page(in_handover(), page => { page.finished = start_of(2) }) == rule
+  expect broken_rule(in_handover(), "badr", db => {
+    finish(edit db, "ff", :new)
+    _ = db.shifts.update("x", shift => { shift.began = start_of(2) })
+  }) == rule
 }
 
 test "the page of a shared shift names all of its keepers" {

@@ -3,8 +3,37 @@
 import server/private_rows
 import ./book { Handover }
 import ./crossing { Crossing, Pair, Shift }
+import ./equipment { Item }
 import ./sorting { Line }
 import ./state { State }
+
+// ## Crossings
+
+// The book's pages refer to an item by its id, which is its position. So items are only added at
+// the end or withdrawn, and a crossing is never removed.
+pub fn keeps_items(old_crossing: Crossing?, new_crossing: Crossing?) -> Bool {
+  later = (new_crossing else return false).items
+  earlier: List<Item> = old_crossing?.items else []
+  if later.size < earlier.size { return false }
+  every position in 0..later.size {
+    if earlier.get(position) is some(item) {
+      later[position] == item or later[position] == Item { ..item, is_withdrawn: true }
+    } else {
+      later[position].id == position
+    }
+  }
+}
+
+// Whoever is on duty or taking over has to be able to see the crossing.
+pub fn keeps_busy_keepers(old_crossing: Crossing?, new_crossing: Crossing?, current: Shift?) -> Bool {
+  (some(earlier), some(later), some(shift)) = (old_crossing, new_crossing, current) else return true
+  earlier.keeper_ids.all(keeper_id => {
+    is_busy = shift.keeper_ids.last() == keeper_id or shift.handover?.pair.incoming_id == keeper_id
+    later.keeper_ids.has(keeper_id) or not is_busy
+  })
+}
+
+// ## Shifts
 
 // A handover is begun by one of its own two keepers: the one on duty, and another who's posted
 // there.

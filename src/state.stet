@@ -67,6 +67,36 @@ pub State is saved_state.Stored {
       tx.keeps_rule("only an inspector sets up a crossing", is_inspector or same_crossings)
     proved require kept_crossings
 
+    items_stay = crossings.all_changes(before.crossings, (_, old_crossing, new_crossing) => {
+      rules.keeps_items(old_crossing, new_crossing)
+    })
+
+    kept_items = tx.keeps_rule("an item is never renamed, removed or brought back", items_stay)
+    proved require kept_items
+
+    not_bare = crossings.all_new_values(
+      before.crossings,
+      crossing => crossing.items,
+      items => items.any(item => not item.is_withdrawn),
+    )
+
+    kept_equipped = tx.keeps_rule("a hut keeps at least one item", not_bare)
+    proved require kept_equipped
+
+    same_hut = crossings.all_changes(before.crossings, (id, old_crossing, new_crossing) => {
+      before.shifts.get(id)?.handover is none or new_crossing?.items == old_crossing?.items
+    })
+
+    kept_hut = tx.keeps_rule("the equipment is fixed during a handover", same_hut)
+    proved require kept_hut
+
+    still_posted = crossings.all_changes(before.crossings, (id, old_crossing, new_crossing) => {
+      rules.keeps_busy_keepers(old_crossing, new_crossing, shifts.get(id))
+    })
+
+    kept_posts = tx.keeps_rule("a keeper who's on duty or taking over stays posted", still_posted)
+    proved require kept_posts
+
     right_keepers = shifts.all_changes(before.shifts, (id, _, shift) => {
       rules.has_right_keepers(shift, crossings.get(id), tx.user_id)
     })

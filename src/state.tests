@@ -1,6 +1,7 @@
 // These tests break each rule in `State.rules` on purpose. The mutations never do, so nothing else
 // would notice if a rule were weakened or removed.
 import ./crossing { OpenHandover, Pair, Sign }
+import ./equipment { Item }
 import ./sorting { Line, Past, Verdict, mark }
 
 // Each shift lasts eight hours, and the changes here are made as the second ends.
@@ -42,10 +43,14 @@ fn handover_of(number: Int, outgoing_id: Str, incoming_id: Str, line: Line) -> H
   }
 }
 
-fn open(edit db: State, take first: Shift) {
-  sign = Sign { name: "Mit Ghamr", place: "" }
-  db.crossings.insert("x", Crossing { sign, keeper_ids: ["amr", "badr", "dina"] })
-  db.shifts.insert("x", first)
+// The hut has a red lamp, and used to have a whistle.
+fn open(edit db: State, take first: Shift, id: Str = "x") {
+  db.shifts.insert(id, first)
+  db.crossings.insert(id, Crossing {
+    sign: Sign { name: "Crossing {id}", place: "" },
+    keeper_ids: ["amr", "badr", "dina"],
+    items: [Item { id: 0, kind: :red_lamp }, Item { id: 1, kind: :whistle, is_withdrawn: true }],
+  })
 }
 
 fn set_keepers(edit db: State, take keeper_ids: List<Text>) {
@@ -103,11 +108,63 @@ test "only an inspector can set someone else's name" {
 }
 
 test "only an inspector sets up a crossing" {
-  other = Crossing { sign: Sign { name: "Zifta", place: "" } }
-  id = each("x", "y")
-  expect broken_rule(in_shift(), "nadia", db => db.crossings.put(id, other)) is none
-  expect broken_rule(in_shift(), "amr", db => db.crossings.put(id, other))
-    == "only an inspector sets up a crossing"
+  for (user_id, broken) in [
+    ("nadia", none),
+    ("amr", some("only an inspector sets up a crossing")),
+  ] {
+    first = Shift { number: 1, began: start_of(3) }
+    expect broken_rule(in_shift(), user_id, db => open(edit db, first, id: "y")) == broken
+    expect broken_rule(in_shift(), user_id, db => {
+      _ = db.crossings.update("x", crossing => { crossing.sign.name = "Zifta" })
+    }) == broken
+  }
+}
+
+fn broken_by_inspector(before: State, set_up: fn(edit Crossing)) -> Text? {
+  broken_rule(before, "nadia", db => { _ = db.crossings.update("x", hut => set_up(edit hut)) })
+}
+
+fn add_flag(edit hut: Crossing, id: Int = 2) { hut.items.push(Item { id, kind: :red_flag }) }
+
+test "an item is never renamed, removed or brought back" {
+  rule = "an item is never renamed, removed or brought back"
+  expect broken_by_inspector(in_shift(), hut => add_flag(edit hut)) is none
+  expect broken_by_inspector(in_shift(), hut => add_flag(edit hut, id: each(0, 3))) == rule
+
+  item_id = each(0, 1)
+  expect broken_by_inspector(in_shift(), hut => { hut.items[item_id].label = "spare" }) == rule
+  expect broken_by_inspector(in_shift(), hut => { hut.items[item_id].kind = :telephone }) == rule
+  expect broken_by_inspector(in_shift(), hut => { _ = hut.items.remove(item_id) }) == rule
+  expect broken_by_inspector(in_shift(), hut => hut.items.reverse()) == rule
+  expect broken_by_inspector(in_shift(), hut => { hut.items[1].is_withdrawn = false }) == rule
+  expect broken_rule(in_shift(), "nadia", db => db.crossings.remove("x")) == rule
+}
+
+test "a hut keeps at least one item" {
+  expect broken_by_inspector(in_shift(), hut => { hut.items[0].is_withdrawn = true })
+    == "a hut keeps at least one item"
+  expect broken_by_inspector(in_shift(), hut => {
+    hut.items[0].is_withdrawn = true
+    add_flag(edit hut)
+  }) is none
+}
+
+test "the equipment is fixed during a handover" {
+  rule = "the equipment is fixed during a handover"
+  expect broken_by_inspector(in_handover(), hut => { hut.sign.name = "Zifta" }) is none
+  expect broken_by_inspector(in_handover(), hut => add_flag(edit hut)) == rule
+
+  var with_flag = in_handover()
+  _ = with_flag.crossings.update("x", hut => add_flag(edit hut))
+  expect broken_by_inspector(with_flag, hut => { hut.items[2].is_withdrawn = true }) == rule
+}
+
+test "a keeper who's on duty or taking over stays posted" {
+  rule = "a keeper who's on duty or taking over stays posted"
+  expect broken_by_inspector(in_shift(), hut => { hut.keeper_ids = ["amr"] }) is none
+  expect broken_by_inspector(in_shift(), hut => { hut.keeper_ids = ["badr", "dina"] }) == rule
+  expect broken_by_inspector(in_handover(), hut => { hut.keeper_ids = ["amr", "badr"] }) is none
+  expect broken_by_inspector(in_handover(), hut => { hut.keeper_ids = ["amr", "dina"] }) == rule
 }
 
 test "the keeper on duty hands over to one who's posted there" {

@@ -6,6 +6,7 @@ import ./access
 import ./book { Marks }
 import ./crossing { Crossing }
 import ./handovers
+import ./rules
 import ./sorting { Condition, Mark, Note }
 import ./state { State }
 
@@ -58,6 +59,8 @@ fn to_entries(crossing: Crossing, saved: Marks?) -> List<Entry> {
 }
 
 fn to_marks(crossing: Crossing, entries: [Entry]) -> Marks {
+  claim if succeeds { rules.covers_the_hut(result.by_item, crossing) }
+
   if entries.map(entry => entry.item_id) != crossing.items_in_use().map(item => item.id) {
     fail calls.invalid("That list doesn't match the hut's equipment.")
   }

@@ -1,7 +1,8 @@
 // The tests that `State.rules` makes of a changed row. They state the rules in their own words, and
 // not by calling the code that they check.
 import server/private_rows
-import ./book { Handover }
+import server/private_rows { Private }
+import ./book { Handover, Marks }
 import ./crossing { Crossing, Pair, Shift }
 import ./equipment { Item }
 import ./sorting { Line }
@@ -46,6 +47,13 @@ pub fn has_right_keepers(new_shift: Shift?, crossing: Crossing?, user_id: Str) -
     and there.keeper_ids.has(open.pair.incoming_id)
 }
 
+// A handover that's under way is never swapped for another, and a third keeper can't end it.
+pub fn respects_handover(old_shift: Shift?, new_shift: Shift?, user_id: Str, is_inspector: Bool) -> Bool {
+  open = old_shift?.handover else return true
+  if new_shift?.handover is some(still_open) { return still_open == open }
+  is_inspector or takes_part(open.pair, user_id)
+}
+
 // A crossing's first shift is number 1. After that, either the same shift goes on, or its handover
 // is in the book and the incoming keeper has the next.
 pub fn follows_the_book(after: State, id: Str, old_shift: Shift?, new_shift: Shift?) -> Bool {
@@ -83,6 +91,20 @@ fn takes_part(pair: Pair, user_id: Str) -> Bool {
   pair.outgoing_id == user_id or pair.incoming_id == user_id
 }
 
+// ## Lists
+
+// There's an entry for each item that's in use at the crossing, and for no other.
+pub fn covers_the_hut<T>(by_item: Map<Int, T>, crossing: Crossing?) -> Bool {
+  items = (crossing else return false).items
+  items.all(item => item.is_withdrawn or by_item.has(item.id))
+    and by_item.all((item_id, _) => items.any(item => item.id == item_id and not item.is_withdrawn))
+}
+
+pub fn is_complete(sealed: Private<Marks>, crossing: Crossing?) -> Bool {
+  marks = sealed.read(private_rows.read_as(sealed.owner)) else return false
+  covers_the_hut(marks.by_item, crossing)
+}
+
 pub fn is_checking(db: State, id: Str, user_id: Str) -> Bool {
   db.shifts.get(id)?.handover is some(open) and takes_part(open.pair, user_id)
 }
@@ -90,6 +112,8 @@ pub fn is_checking(db: State, id: Str, user_id: Str) -> Bool {
 pub fn has_finished(before: State, after: State, id: Str) -> Bool {
   before.shifts.get(id) is some(shift) and after.handovers.has((id, shift.number))
 }
+
+// ## The book
 
 // One of its keepers finishes a handover, and the other's marks are exactly those that they sealed.
 pub fn has_sealed_list(before: State, id: Str, added: Handover?, user_id: Str) -> Bool {

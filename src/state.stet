@@ -167,6 +167,17 @@ pub State is saved_state.Stored {
     kept_names = tx.keeps_rule("a page is of the handover and the shift that it ends", ends_shift)
     proved require kept_names
 
+    all_marked = sealed_lists.all_changes(before.sealed_lists, (id, _, list) => {
+      rules.is_complete(list else return true, crossings.get(id))
+    })
+      and handovers.all_changes(before.handovers, (key, _, added) => {
+        handover = added else return true
+        rules.covers_the_hut(handover.lines, crossings.get(key.0))
+      })
+
+    kept_complete = tx.keeps_rule("each keeper marks every item that's in use", all_marked)
+    proved require kept_complete
+
     fairly_blamed = handovers.all_changes(before.handovers, (key, _, handover) => {
       rules.blames_fairly(before, key.0, key.1, handover)
     })
@@ -195,6 +206,20 @@ pub State is saved_state.Stored {
 
     kept_dates = tx.keeps_rule("a problem keeps the date of its first report", rightly_dated)
     proved require kept_dates
+
+    respected = shifts.all_changes(before.shifts, (_, old_shift, new_shift) => {
+      rules.respects_handover(old_shift, new_shift, tx.user_id, is_inspector)
+    })
+
+    kept_open = tx.keeps_rule("only its two keepers or an inspector can end a handover", respected)
+    proved require kept_open
+
+    none_left = shifts.all_changes(before.shifts, (id, old_shift, new_shift) => {
+      old_shift?.handover is none or new_shift?.handover is not none or not sealed_lists.has(id)
+    })
+
+    kept_tidy = tx.keeps_rule("a sealed list doesn't outlast its handover", none_left)
+    proved require kept_tidy
 
     timely_repairs = repairs.all_changes(before.repairs, (key, _, _) => {
       is_inspector and rules.changes_no_verdict(before, key.0, key.1, key.2)

@@ -62,9 +62,9 @@ fn begin(edit db: State, outgoing_id: Str, incoming_id: Str) {
   db.shifts.put("x", Shift { ..db.shift_at("x"), handover })
 }
 
-fn seal(edit db: State, owner: Str, letter: u8) {
+fn seal(edit db: State, owner: Str, letter: u8, item_ids: [Int] = [0]) {
   db.sealed_lists.put("x", Private(owner, Marks {
-    by_item: Map.of([0], item_id => (item_id, mark(letter))),
+    by_item: Map.of(item_ids, item_id => (item_id, mark(letter))),
   }))
 }
 
@@ -78,6 +78,11 @@ fn finish(
   db.handovers.put(("x", 2), handover_of(2, "amr", "badr", line_of(marks, verdict, since)))
   db.sealed_lists.remove("x")
   db.shifts.put("x", shift_of(next_keeper, 3))
+}
+
+fn call_off(edit db: State) {
+  db.sealed_lists.remove("x")
+  db.shifts.put("x", Shift { ..db.shift_at("x"), handover: none })
 }
 
 fn repair(edit db: State, number: Int = 1, item_id: Int = 0) {
@@ -225,6 +230,23 @@ test "nobody is put on duty during a handover" {
     == "a shift lists just those who have had the hut"
 }
 
+test "only its two keepers or an inspector can end a handover" {
+  rule = "only its two keepers or an inspector can end a handover"
+  var begun = in_shift()
+  begin(edit begun, "amr", "badr")
+  expect broken_rule(begun, each("amr", "badr", "nadia"), db => call_off(edit db)) is none
+  expect broken_rule(begun, "dina", db => call_off(edit db)) == rule
+  expect broken_rule(in_handover(), each("amr", "dina"), db => begin(edit db, "amr", "dina"))
+    == rule
+}
+
+test "a sealed list doesn't outlast its handover" {
+  user_id = each("amr", "nadia")
+  expect broken_rule(in_handover(), user_id, db => call_off(edit db)) is none
+  expect broken_rule(in_handover(), user_id, db => db.shifts.put("x", shift_of("amr", 2)))
+    == "a sealed list doesn't outlast its handover"
+}
+
 test "only the two keepers save lists, and each saves their own" {
   rule = "only the two keepers save lists, and each saves their own"
   expect broken_rule(in_handover(), "amr", db => seal(edit db, "amr", 'g')) is none
@@ -238,6 +260,7 @@ test "a keeper can't throw away the other's list" {
   expect broken_rule(in_handover(), each("amr", "nadia"), db => db.sealed_lists.remove("x")) is none
   expect broken_rule(in_handover(), "badr", db => db.sealed_lists.remove("x")) == rule
   expect broken_rule(in_handover(), "badr", db => seal(edit db, "badr", 'g')) == rule
+  expect broken_rule(in_handover(), "badr", db => call_off(edit db)) == rule
 }
 
 test "a finished handover never changes" {
@@ -299,6 +322,18 @@ test "a page can't have other keepers or another number, or leave its shift goin
     finish(edit db, "ff", :new)
     db.handovers.put(("x", each(0, 3)), page)
   }) == rule
+}
+
+test "each keeper marks every item that's in use" {
+  rule = "each keeper marks every item that's in use"
+  wrong_lists: List<List<Int>> = [[], [1], [0, 1], [0, 2]]
+  for item_ids in wrong_lists {
+    expect broken_rule(in_handover(), "amr", db => seal(edit db, "amr", 'g', item_ids)) == rule
+  }
+
+  var with_flag = in_handover()
+  _ = with_flag.crossings.update("x", hut => add_flag(edit hut))
+  expect broken_by_page(with_flag, _ => {}) == rule
 }
 
 test "a fault is new only if the item was agreed good or repaired" {

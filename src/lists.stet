@@ -36,6 +36,25 @@ export mutation save(
   handover_id: Text,
   change: Edit<List<Entry>>,
 ) -> List<Entry> {
+  // `State.rules` can't see a request, so only these tie what's saved to what the keeper sent.
+  claim if succeeds {
+    any began_with: List<Entry> { typed_in(change, began_with) == result }
+  }
+
+  claim if succeeds {
+    if db.sealed_lists.row(id) is not none {
+      access.own_list(db, tx.user_id, id) is some(marks)
+        and every item_id, mark in marks.by_item { says(result, item_id, mark) }
+    } else {
+      old db.shifts.row(id) is some(ended)
+        and db.handovers.row((id, ended.number)) is some(page)
+        and every item_id, line in page.lines {
+          is_outgoing = page.pair.outgoing_id == tx.user_id
+          says(result, item_id, if is_outgoing { line.outgoing } else { line.incoming })
+        }
+    }
+  }
+
   crossing = access.visible_crossing(db, user, id)
   open = handovers.still_open(db.shift_at(id), handover_id)
   access.check_takes_part(tx.user_id, open.pair)
@@ -51,6 +70,17 @@ export mutation save(
   entries
 }
 
+// An Edit gives what was typed only to a caller who names what its form began with.
+fn typed_in(change: Edit<List<Entry>>, began_with: List<Entry>) -> List<Entry>? {
+  change.over(began_with) catch _ { return none }
+}
+
+spec fn says(entries: [Entry], item_id: Int, mark: Mark) -> Bool {
+  any entry in entries {
+    entry.item_id == item_id and entry.condition == mark.condition and entry.note == mark.note
+  }
+}
+
 fn to_entries(crossing: Crossing, saved: Marks?) -> List<Entry> {
   crossing.items_in_use().map(item => {
     mark = saved?.by_item.get(item.id)
@@ -60,6 +90,9 @@ fn to_entries(crossing: Crossing, saved: Marks?) -> List<Entry> {
 
 fn to_marks(crossing: Crossing, entries: [Entry]) -> Marks {
   claim if succeeds { rules.covers_the_hut(result.by_item, crossing) }
+  claim if succeeds {
+    every item_id, mark in result.by_item { says(entries, item_id, mark) }
+  }
 
   if entries.map(entry => entry.item_id) != crossing.items_in_use().map(item => item.id) {
     fail calls.invalid("That list doesn't match the hut's equipment.")

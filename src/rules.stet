@@ -190,6 +190,13 @@ pub fn began_good(db: State, id: Str, number: Int, item_id: Int) -> Bool {
     and line.incoming.condition == :good
 }
 
+// ## Repairs
+
+// A repair lets the next fault be called new, so it has to be of one that the book reports.
+pub fn is_reported(db: State, id: Str, number: Int, item_id: Int) -> Bool {
+  db.handovers.get((id, number))?.lines.get(item_id)?.since is not none
+}
+
 // Only the handover after a repair is sorted by it. That hasn't begun, or it found the item good.
 pub fn changes_no_verdict(db: State, id: Str, number: Int, item_id: Int) -> Bool {
   (db.shifts.get(id) is some(shift) and shift.number == number + 1 and shift.handover is none)

@@ -230,5 +230,16 @@ pub State is saved_state.Stored {
       timely_repairs,
     )
     proved require kept_repairs
+
+    signed = repairs.all_changes(before.repairs, (key, _, added) => {
+      repair = added else return true
+      repair.inspector_id == tx.user_id
+        and repair.recorded == tx.now
+        and rules.is_reported(before, key.0, key.1, key.2)
+    })
+
+    kept_signed =
+      tx.keeps_rule("a repair is of a reported fault, and says who recorded it and when", signed)
+    proved require kept_signed
   }
 }

@@ -85,15 +85,14 @@ fn call_off(edit db: State) {
   db.shifts.put("x", Shift { ..db.shift_at("x"), handover: none })
 }
 
-fn repair(edit db: State, number: Int = 1, item_id: Int = 0) {
-  done = Repair {
-    id: "r",
-    remedy: :repaired,
-    note: "",
-    inspector_id: "nadia",
-    recorded: start_of(3),
-  }
-
+fn repair(
+  edit db: State,
+  number: Int = 1,
+  item_id: Int = 0,
+  inspector_id: Str = "nadia",
+  recorded: Moment = start_of(3),
+) {
+  done = Repair { id: "r", remedy: :repaired, note: "", inspector_id, recorded }
   db.repairs.put(("x", number, item_id), done)
 }
 
@@ -401,4 +400,12 @@ test "only an inspector changes repairs, and none that a verdict rests on" {
   repair(edit blamed)
   finish(edit blamed, "ff", :new)
   expect broken_rule(blamed, "nadia", db => db.repairs.remove(("x", 1, 0))) == rule
+}
+
+test "a repair is of a reported fault, and says who recorded it and when" {
+  rule = "a repair is of a reported fault, and says who recorded it and when"
+  expect broken_rule(in_shift("gg"), "nadia", db => repair(edit db)) == rule
+  expect broken_rule(in_shift("ff"), "nadia", db => repair(edit db, item_id: 1)) == rule
+  expect broken_rule(in_shift("ff"), "nadia", db => repair(edit db, inspector_id: "omar")) == rule
+  expect broken_rule(in_shift("ff"), "nadia", db => repair(edit db, recorded: start_of(2))) == rule
 }

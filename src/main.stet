@@ -14,7 +14,9 @@ import server/private_rows
 import server/saved_state
 import ./access
 import ./book
+import ./lists
 import ./people
+import ./privacy
 import ./routes
 import ./state { database }
 
@@ -25,6 +27,11 @@ claim never uses private_rows.read_as except [
   book.finish_handover,
   state.State.rules,
 ]
+
+// Either of the first two opens the list of whichever keeper it's told to, so only the exports that
+// privacy.stet covers may call them.
+claim never uses access.own_list except [lists.mine, lists.save]
+claim never uses book.finish_handover except [lists.save]
 
 fn main() {
   system.private_file_modes()  // so that this machine's other users can't read what it saves

@@ -26,7 +26,11 @@ pub fn keeps_items(old_crossing: Crossing?, new_crossing: Crossing?) -> Bool {
 }
 
 // Whoever is on duty or taking over has to be able to see the crossing.
-pub fn keeps_busy_keepers(old_crossing: Crossing?, new_crossing: Crossing?, current: Shift?) -> Bool {
+pub fn keeps_busy_keepers(
+  old_crossing: Crossing?,
+  new_crossing: Crossing?,
+  current: Shift?,
+) -> Bool {
   (some(earlier), some(later), some(shift)) = (old_crossing, new_crossing, current) else return true
   earlier.keeper_ids.all(keeper_id => {
     is_busy = shift.keeper_ids.last() == keeper_id or shift.handover?.pair.incoming_id == keeper_id
@@ -48,7 +52,12 @@ pub fn has_right_keepers(new_shift: Shift?, crossing: Crossing?, user_id: Str) -
 }
 
 // A handover that's under way is never swapped for another, and a third keeper can't end it.
-pub fn respects_handover(old_shift: Shift?, new_shift: Shift?, user_id: Str, is_inspector: Bool) -> Bool {
+pub fn respects_handover(
+  old_shift: Shift?,
+  new_shift: Shift?,
+  user_id: Str,
+  is_inspector: Bool,
+) -> Bool {
   open = old_shift?.handover else return true
   if new_shift?.handover is some(still_open) { return still_open == open }
   is_inspector or takes_part(open.pair, user_id)

@@ -16,6 +16,11 @@ fn may_see(user: User, crossing: Crossing) -> Bool {
 
 // The crossings that the user may see, each with its id, in the order that they were opened.
 pub fn visible_crossings(db: State, user: User) -> List<(Text, Crossing)> {
+  claim every id: Text {
+    result.any(((listed_id, _)) => listed_id == id)
+      == (db.crossings.row(id) is some(crossing) and may_see(user, crossing))
+  }
+
   db.crossings.all().to_list().filter(((_, crossing)) => may_see(user, crossing))
 }
 

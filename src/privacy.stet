@@ -1,10 +1,17 @@
-// Proves that replies don't depend on what their caller may not see. Nothing calls this code. Each
-// proof makes a call, changes the secret, and makes the call again.
-import calls { Edit }
+// Proves that replies give away nothing that their caller may not see. Nothing calls this code.
+import calls { CallError, Edit, Seen }
+import error
+import extra/data_table { Query }
 import server/backend { Tx, User }
 import server/private_rows { Private }
 import ./book { Marks }
+import ./crossings
+import ./faults
+import ./handovers
 import ./lists { Entry }
+import ./reports
+import ./roles { Role }
+import ./roster { Duty }
 import ./state { State }
 
 type Outcome<T, E> = replied(T) | refused(E)
@@ -14,7 +21,8 @@ fn outcome<T, E>(call: fn() -> T fails E) -> Outcome<T, E> {
 }
 
 // ## A sealed list
-// main.stet lets only these two exports open one.
+// main.stet lets only these two exports open one. Each proof makes a call with one sealed list, and
+// again with any other.
 
 pub fn sealed_list_changes_no_checklist(
   user: User,
@@ -57,4 +65,61 @@ pub fn sealed_list_changes_no_save(
   first = outcome(() => lists.save(user, edit db, edit tx, asked_id, handover_id, change))
   second = outcome(() => lists.save(user, edit other_db, edit tx, asked_id, handover_id, change))
   proof_only(identical(first, second))
+}
+
+// ## Someone else's crossing
+
+// This doesn't call access.stet, or a mistake there would change the rule along with the code.
+fn belongs_at(user: User, db: State, id: Str) -> Bool {
+  db.crossings.get(id) is some(crossing)
+    and (user.role >= Role.inspector.rank() or crossing.keeper_ids.has(user.id))
+}
+
+fn is_turned_away<T>(call: fn() -> T fails CallError | error.Error) -> Bool {
+  _ = call() catch failure {
+    return failure is CallError(refusal)
+      and refusal == calls.not_found("That isn't one of your crossings.")
+  }
+
+  false
+}
+
+// A stranger gets the same refusal as if there were no such crossing. Add a line for each new
+// export that takes a `User` and a crossing's id.
+pub fn stranger_reads_nothing(user: User, db: State, id: Text, number: Int, query: Query) -> Bool
+    fails nothing {
+  claim result
+
+  if belongs_at(user, db, id) { return true }
+  is_turned_away(() => crossings.get(user, db, id))
+    and is_turned_away(() => crossings.standings(user, db, id))
+    and is_turned_away(() => faults.history(user, db, id))
+    and is_turned_away(() => handovers.status(user, db, id))
+    and is_turned_away(() => lists.mine(user, db, id))
+    and is_turned_away(() => reports.get(user, db, id, number))
+    and is_turned_away(() => reports.page(user, db, id, query))
+}
+
+pub fn stranger_changes_nothing(
+  user: User,
+  edit db: State,
+  edit tx: Tx,
+  id: Text,
+  other_id: Text,
+  seen: Seen<Duty>,
+  change: Edit<List<Entry>>,
+) -> Bool fails nothing {
+  claim result
+
+  if belongs_at(user, db, id) { return true }
+  is_turned_away(() => handovers.begin(user, edit db, edit tx, id, seen, other_id))
+    and is_turned_away(() => handovers.call_off(user, edit db, id, other_id))
+    and is_turned_away(() => lists.save(user, edit db, edit tx, id, other_id, change))
+}
+
+pub fn first_screen_lists_own_crossings(user: User, db: State, id: Str) -> Bool fails nothing {
+  claim result
+
+  listed = crossings.list(user, db) catch _ { return false }
+  listed.any(overview => overview.id == id) == belongs_at(user, db, id)
 }

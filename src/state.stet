@@ -3,6 +3,7 @@ import server/members
 import server/private_rows { Private }
 import server/saved_state
 import server/store
+import ./blame
 import ./book { Handover, Marks }
 import ./crossing { Crossing, Shift }
 import ./repairs { Repair }
@@ -241,5 +242,20 @@ pub State is saved_state.Stored {
     kept_signed =
       tx.keeps_rule("a repair is of a reported fault, and says who recorded it and when", signed)
     proved require kept_signed
+  }
+
+  // This runs after every change too. A new release also runs it on all the saved rows, and doesn't
+  // start if they break it.
+  fn invariants(before: State, after: State, edit checks: saved_state.Checks) {
+    from_one = after.shifts.all_new_values(before.shifts, shift => shift.number, it => it >= 1)
+    checks.guard_rule("shifts are numbered from 1", from_one)
+
+    // `before` is empty at a start. Each change is proved to keep this, so it needn't read the
+    // book.
+    sound_pages = before.handovers.size() > 0 or blame.are_all_pages_sound(after)
+    checks.guard_rule("every page agrees with the one before it, and with the repairs", sound_pages)
+    proved require if blame.has_sound_book(before) and checks.have_passed() {
+      blame.has_sound_book(after)
+    }
   }
 }

@@ -409,3 +409,19 @@ test "a repair is of a reported fault, and says who recorded it and when" {
   expect broken_rule(in_shift("ff"), "nadia", db => repair(edit db, inspector_id: "omar")) == rule
   expect broken_rule(in_shift("ff"), "nadia", db => repair(edit db, recorded: start_of(2))) == rule
 }
+
+test "saved pages have to agree with each other, and with the repairs" {
+  var db = in_handover("ff")
+  repair(edit db)
+  finish(edit db, "ff", :new)
+  expect blame.are_all_pages_sound(db)
+
+  match each(0..4) {
+    0 => db.repairs.remove(("x", 1, 0))
+    1 => db.shifts.put("x", shift_of("amr", 2))
+    2 => finish(edit db, "ff", :inherited, since: 1)
+    else => finish(edit db, "ff", :good, since: none)
+  }
+
+  expect not blame.are_all_pages_sound(db)
+}

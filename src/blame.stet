@@ -75,23 +75,33 @@ pub spec fn is_repaired(db: State, id: Str, number: Int, item_id: Int) -> Bool {
   db.repairs.row((id, number, item_id)) is not none
 }
 
-// Take any line that reports a problem, and the handover `first` that it's dated to.
+// The item was agreed good at the handover that began this shift, or was repaired during it.
+pub spec fn began_in_order(db: State, id: Str, shift: Int, item_id: Int) -> Bool {
+  is_repaired(db, id, shift - 1, item_id)
+    or (line_in(db, id, shift - 1, item_id) is not none
+      and not is_reported(db, id, shift - 1, item_id))
+}
+
+// The handovers from `first` to `latest` report one fault, from its beginning.
+pub spec fn is_one_fault(db: State, id: Str, item_id: Int, first: Int, latest: Int) -> Bool {
+  is_unbroken = every number in first..=latest { is_reported(db, id, number, item_id) }
+  is_unrepaired = every number in first..latest { not is_repaired(db, id, number, item_id) }
+  is_no_older =
+    not is_reported(db, id, first - 1, item_id) or is_repaired(db, id, first - 1, item_id)
+  1 <= first <= latest and is_unbroken and is_unrepaired and is_no_older
+}
+
+// This is about any line that reports a problem, and the handover `first` that it's dated to.
 pub proof fn dates_are_true(db: State, id: Str, item_id: Int, first: Int, latest: Int) {
   require has_sound_book(db) and line_in(db, id, latest, item_id)?.since == first
   decreases latest
+  claim is_one_fault(db, id, item_id, first, latest)
 
-  // It was reported there, and at each handover since.
-  claim 1 <= first <= latest
-  claim every number in first..=latest { is_reported(db, id, number, item_id) }
-
-  // It's never blamed on a later shift, and never outlives its repair.
-  claim every number in first..latest {
-    line_in(db, id, number + 1, item_id)?.verdict != :new
-      and not is_repaired(db, id, number, item_id)
+  // It's blamed on no later shift, and on its own only if that began with the item in order.
+  claim every number in first..latest { line_in(db, id, number + 1, item_id)?.verdict != :new }
+  claim if line_in(db, id, first, item_id)?.verdict == :new {
+    began_in_order(db, id, first, item_id)
   }
-
-  // It's no older than its date: any report just before that was of a fault that was repaired.
-  claim not is_reported(db, id, first - 1, item_id) or is_repaired(db, id, first - 1, item_id)
 
   if line_in(db, id, latest - 1, item_id)?.since == first {
     dates_are_true(db, id, item_id, first, latest - 1)

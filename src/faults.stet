@@ -2,6 +2,7 @@
 import server/backend { User }
 import ./access
 import ./account
+import ./blame
 import ./crossing { Crossing }
 import ./equipment { Item }
 import ./repairs { Remedy, Sighting }
@@ -49,7 +50,20 @@ export query history(user: User, db: State, id: Text) -> List<Fault> {
   latest_sightings.values().filter_map(latest => fault_at(user, db, crossing, latest))
 }
 
+spec fn is_as_in_book(db: State, id: Str, item_id: Int, origin: Origin) -> Bool {
+  page = db.handovers.row((id, origin.number)) else return false
+  origin.reported == page.finished
+    and origin.verdict == page.lines.get(item_id)?.verdict
+    and if origin.verdict == :new {
+      origin.keepers == page.keeper_ids.map(keeper_id => db.names.row(keeper_id) else "")
+    } else {
+      origin.keepers.is_empty()
+    }
+}
+
 pub fn origin_of(db: State, id: Str, item_id: Int, since: Int) -> Origin {
+  claim result.number == since and is_as_in_book(db, id, item_id, result)
+
   first = db.handovers.get((id, since)) else panic("a finished handover stays in the book")
   verdict = first.lines.get(item_id)?.verdict else panic("that handover reported the item")
   keeper_ids: List<Text> = if verdict == :new { first.keeper_ids } else { [] }
@@ -59,9 +73,31 @@ pub fn origin_of(db: State, id: Str, item_id: Int, since: Int) -> Origin {
 
 // Returns none if that handover has no problem with the item.
 pub fn fault_at(user: User, db: State, crossing: Crossing, latest: Sighting) -> Fault? {
+  claim if result is some(fault) {
+    is_as_in_book(db, latest.crossing_id, latest.item_id, fault.origin)
+  }
+
+  // No report is left out, and a fault has lasted one shift for each handover that reported it.
+  claim if blame.has_sound_book(db) {
+    (result is not none) == blame.is_reported(db, latest.crossing_id, latest.number, latest.item_id)
+  }
+
+  claim if blame.has_sound_book(db) and result is some(fault) {
+    blame.is_one_fault(db, latest.crossing_id, latest.item_id, fault.origin.number, latest.number)
+      and fault.shifts == latest.number - fault.origin.number + 1
+  }
+
+  // Nobody is named unless the item was agreed good as that shift began, or was repaired during it.
+  claim if blame.has_sound_book(db)
+      and result is some(fault)
+      and not fault.origin.keepers.is_empty() {
+    blame.began_in_order(db, latest.crossing_id, fault.origin.number, latest.item_id)
+  }
+
   Sighting { crossing_id: id, number, item_id } = latest
   line = try db.line_at(id, number, item_id)
   since = try line.since
+  proof if blame.has_sound_book(db) { blame.dates_are_true(db, id, item_id, since, number) }
   item = crossing.items[item_id]
   repair = db.repairs.get(latest.key())
   is_found_good = db.line_at(id, number + 1, item_id)?.verdict == :good

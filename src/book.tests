@@ -1,0 +1,236 @@
+// The rules would all hold on a server that refused everything. So this has people try anything in
+// any order, and a plain model of NOTES.md says which requests have to work, and what the book
+// says.
+import calls { Edit, ExportCall, Seen }
+import server/scenarios { TestClient, kill, start }
+import ./helpers { Crew, Person, red_lamp, repairing }
+import ./lists { Entry }
+import ./main { play }
+import ./crossings
+import ./handovers
+import ./repairs { Sighting }
+import ./reports
+import ./roster
+import ./setup
+import ./sorting { Condition }
+
+with scenarios
+
+type Who = amr | badr | dina
+
+// Only the red lamp ever has a problem.
+type Request =
+  | begin(by: Who, incoming: Who)
+  | save(by: Who, said: Condition)
+  | call_off(by: Who?)  // by the inspector, if none
+  | put_on_duty(Who)
+  | post(Who)
+  | take_off(Who)
+  | add_item
+  | repair
+  | take_back
+
+// Single requests would seldom add up to a whole handover.
+type Step = ask(Request) | hand_over(to: Who, outgoing: Condition, incoming: Condition) | restart
+type Steps = List<Step> where it.size <= 24
+
+data Model {
+  posted: List<Who> = [:amr, :badr, :dina],
+  shift: List<Who> = [:amr],
+  incoming: Who? = none,
+  sealed: (Who, Condition)? = none,
+  fault_since: Int? = none,
+  is_repaired: Bool = false,
+  pages: List<Text> = [],
+}
+
+fn Model.on_duty(self) -> Who { @shift[@shift.size - 1] }
+
+fn Model.is_checking(self, who: Who) -> Bool {
+  @incoming is not none and (who == @on_duty() or who == @incoming)
+}
+
+fn Model.allows(self, request: Request) -> Bool {
+  is_quiet = @incoming is none
+  match request {
+    :begin(by, incoming) => @posted.has(incoming)
+      and incoming != @on_duty()
+      and (by == incoming or by == @on_duty())
+      and (is_quiet or @incoming == incoming)
+    :save(by, _) => @is_checking(by)
+    :call_off(some(by)) => @is_checking(by) and (@sealed is none or @sealed?.0 == by)
+    :call_off(none) => not is_quiet
+    :put_on_duty(who) => is_quiet and @posted.has(who)
+    :post(_) => true
+    :take_off(who) => who != @on_duty() and who != @incoming
+    :add_item => is_quiet
+    :repair => is_quiet and @fault_since is not none and not @is_repaired
+    :take_back => is_quiet and @is_repaired
+  }
+}
+
+fn Model.apply(edit self, request: Request) {
+  match request {
+    :begin(_, incoming) => @incoming = incoming
+    :save(by, said) => if @sealed is some((author, first)) and author != by {
+      if author == @on_duty() { @finish(first, said) } else { @finish(said, first) }
+    } else {
+      @sealed = (by, said)
+    }
+    :call_off(_) => {
+      @incoming = none
+      @sealed = none
+    }
+    :put_on_duty(who) => @shift = @shift.filter(other => other != who) + [who]
+    :post(who) => @posted.push(who)
+    :take_off(who) => @posted.retain(other => other != who)
+    :add_item => {}
+    :repair => @is_repaired = true
+    :take_back => @is_repaired = false
+  }
+}
+
+fn Model.finish(edit self, outgoing: Condition, incoming: Condition) {
+  relief = @incoming else panic("a list is only saved during a handover")
+  is_fresh = @fault_since is none or @is_repaired
+  is_good = outgoing == :good and incoming == :good
+  verdict = if outgoing != incoming {
+    "disputed"
+  } else if is_good {
+    "good"
+  } else if is_fresh and not @pages.is_empty() {
+    "new"
+  } else {
+    "inherited"
+  }
+
+  since: Int? = if is_good { none } else if is_fresh { @pages.size + 1 } else { @fault_since }
+  keepers = @shift.map(who => Text(who.name)).join(" ")
+  page = "{keepers} to {relief.name}: {outgoing.name} {incoming.name} {verdict} {since else 0}"
+  self = Model { posted: @posted, shift: [relief], fault_since: since, pages: @pages + [page] }
+}
+
+fn Crew.person(self, who: Who) -> Person { [@amr, @badr, @dina][Int(who)] }
+
+fn is_accepted<T: Owned>(client: TestClient, call: ExportCall<T>) -> Bool {
+  status = client.post_call(call).status()
+  expect status is 200 | 400..=499
+  status == 200
+}
+
+// Sends a request as a page that's up to date would, whether or not it would offer that.
+fn Crew.ask(self, request: Request) -> Bool {
+  status = @inspector.send(Server.handovers.status(@id))
+  (seen, handover_id) = (Seen.of(status.duty), status.handover?.id else "none")
+  standings = @inspector.send(Server.crossings.standings(@id))
+  latest = Sighting { crossing_id: @id, number: status.duty.shift - 1, item_id: red_lamp }
+
+  match request {
+    :begin(by, incoming) =>
+      is_accepted(@person(by).client, Server.handovers.begin(@id, seen, @person(incoming).id))
+    :save(by, said) => {
+      mine = @person(by).client.send(Server.lists.mine(@id)) catch _ { none }
+      entries = standings.map(it => Entry {
+        item_id: it.item.id,
+        condition: if it.item.id == red_lamp { said } else { Condition.good },
+        note: "",
+      })
+
+      change = Edit.of(mine?.entries else [], entries)
+      is_accepted(@person(by).client, Server.lists.save(@id, handover_id, change))
+    }
+    :call_off(by) => {
+      client = if by is some(who) { @person(who).client } else { @inspector }
+      is_accepted(client, Server.handovers.call_off(@id, handover_id))
+    }
+    :put_on_duty(who) =>
+      is_accepted(@inspector, Server.roster.put_on_duty(@id, seen, @person(who).id))
+    :post(who) => is_accepted(@inspector, Server.roster.post(@id, @person(who).id))
+    :take_off(who) => is_accepted(@inspector, Server.roster.take_off(@id, @person(who).id))
+    :add_item => is_accepted(@inspector, Server.setup.add_item(@id, :other, "Key {standings.size}"))
+    :repair => is_accepted(@inspector, repairing(@id, latest.number, red_lamp))
+    :take_back => {
+      repair_id = standings[red_lamp].fault?.repair?.id else "none"
+      is_accepted(@inspector, Server.repairs.take_back(latest, repair_id))
+    }
+  }
+}
+
+fn Crew.pages(self) -> List<Text> {
+  var pages = List<Text>()
+  while @inspector.send(Server.reports.get(@id, pages.size + 1)) is some(report) {
+    Line { outgoing, incoming, verdict, since } = report.findings[red_lamp].line
+    keepers = "{report.shift_keepers.join(" ")} to {report.incoming}".lower_ascii()
+    marks = "{outgoing.condition.name} {incoming.condition.name}"
+    pages.push("{keepers}: {marks} {verdict.name} {since else 0}")
+  }
+
+  pages
+}
+
+// Returns the book, once the server has agreed with the model at every step.
+fn play_out(steps: [Step]) -> List<Text> {
+  crew = Crew()
+  var model = Model {}
+  for step in steps {
+    if step is :restart {
+      kill()
+      start([])
+    }
+
+    requests: List<Request> = match step {
+      :ask(request) => [request]
+      :hand_over(to, outgoing, incoming) => [
+        :begin(to, to),
+        :save(model.on_duty(), outgoing),
+        :save(to, incoming),
+      ]
+      :restart => []
+    }
+
+    for request in requests {
+      is_allowed = model.allows(request)
+      expect (request, crew.ask(request)) == (request, is_allowed)
+      if is_allowed { model.apply(request) }
+    }
+  }
+
+  expect crew.pages() == model.pages
+  model.pages
+}
+
+test "the server accepts just what a plain model does, and writes the same book" (steps: Steps) {
+  set_time_limit(5m)
+  play(() => { _ = play_out(steps) })
+}
+
+test "a fault is followed through a relief, a call-off, a restart and a repair that's taken back" {
+  play(() => {
+    pages = play_out([
+      :hand_over(:badr, :good, :good),
+      :ask(:put_on_duty(:dina)),
+      :ask(:take_off(:badr)),
+      :hand_over(:amr, :faulty, :faulty),
+      :ask(:repair),
+      :ask(:begin(:amr, :dina)),
+      :ask(:save(:dina, :good)),
+      :ask(:take_back),
+      :restart,
+      :ask(:call_off(:amr)),
+      :ask(:call_off(none)),
+      :ask(:take_back),
+      :ask(:add_item),
+      :ask(:post(:badr)),
+      :hand_over(:badr, :missing, :missing),
+      :ask(:repair),
+      :hand_over(:dina, :good, :faulty),
+    ])
+
+    expect pages == [
+      "amr to badr: good good good 0",
+      "badr dina to amr: faulty faulty new 2",
+      "amr to badr: missing missing inherited 2",
+      "badr to dina: good faulty disputed 4",
+    ]
+  })
+}

@@ -1,10 +1,13 @@
 import test_tabs { open_tab }
 import server/scenarios { TestClient, anonymous, checkpoint }
 import ./account { mailed_code, signed_in }
+import ./helpers { Crew, hand_over }
+import ./faults
 import ./main { play }
 import ./people
 import ./reset
 import ./roles { Role }
+import ./roster
 
 // Returns someone whom the admin has invited, and their account's id.
 pub fn invited(name: Str, role: Role = :keeper) -> (TestClient, Text) {
@@ -57,5 +60,33 @@ test "an admin can disable another, even the first, but not themselves" with sce
     ann.send(Server.people.set_disabled(id_of(ann, "admin"), true))
     expect first.send(Server.people.list()) fails e and e.kind is :signed_out
     expect ann.send(Server.people.set_disabled(ann_id, true)) fails e and e.kind is :forbidden
+  })
+}
+
+test "an invitation that's withdrawn can't be accepted" with scenarios {
+  play(() => {
+    (admin, since) = (signed_in("admin"), checkpoint())
+    admin.send(Server.people.invite("ann", "ann@example.com", :keeper))
+    code = mailed_code("ann", since)
+    admin.send(Server.people.withdraw(id_of(admin, "ann")))
+    expect admin.send(Server.people.list()).map(person => person.name) == ["Admin"]
+    expect anonymous().send(Server.reset.set_password(code, "a-password")) fails e
+      and e.kind is :invalid
+  })
+}
+
+// The book has only ids, so a change to a name would change who its old pages blame.
+test "the name beside a fault outlasts whatever is done to its keeper's account" with scenarios {
+  play(() => {
+    Crew { id, inspector, amr, badr, .. } = Crew()
+    hand_over(id, amr, "gggggg", badr, "gggggg")
+    hand_over(id, badr, "fggggg", amr, "fggggg")
+    inspector.send(Server.roster.take_off(id, badr.id))
+    inspector.send(Server.people.set_disabled(badr.id, each(false, true)))
+
+    address = each("Badr@example.com", "badr@example.com")
+    expect inspector.send(Server.people.invite("Dina", address, :keeper)) fails _
+    expect inspector.send(Server.people.withdraw(badr.id)) fails _
+    expect inspector.send(Server.faults.history(id))[0].origin.keepers == ["Badr"]
   })
 }

@@ -2,7 +2,7 @@
 // would notice if a rule were weakened or removed.
 import ./crossing { OpenHandover, Pair, Sign }
 import ./equipment { Item }
-import ./sorting { Line, Past, Verdict, mark }
+import ./sorting { Line, Mark, Past, Verdict, mark }
 
 // Each shift lasts eight hours, and the changes here are made as the second ends.
 fn start_of(shift: Int) -> Moment { Moment.epoch() + 8h * shift }
@@ -191,6 +191,16 @@ test "a shift ends only by a handover, whose incoming keeper has the next" {
     == rule
 }
 
+test "the shift after a handover has the next number, and only the incoming keeper" {
+  shared = Shift { ..shift_of("badr", 3), keeper_ids: ["dina", "badr"] }
+  for next in [shift_of("badr", 4), shared] {
+    expect broken_rule(in_handover(), "badr", db => {
+      finish(edit db, "ff", :new)
+      db.shifts.put("x", next)
+    }) == "a shift ends only by a handover, whose incoming keeper has the next"
+  }
+}
+
 test "a crossing opens with shift 1, and nobody on duty" {
   rule = "a shift ends only by a handover, whose incoming keeper has the next"
   first = Shift { number: 1, began: start_of(3) }
@@ -289,6 +299,27 @@ fn broken_by_page(before: State, forge: fn(edit Handover)) -> Text? {
   })
 }
 
+test "whichever keeper sealed a list, their marks and notes are copied, and nothing is added" {
+  rule = "the sealed list goes into the book as it was written"
+  var badr_first = in_handover()
+  seal(edit badr_first, "badr", 'f')
+  expect broken_rule(badr_first, "amr", db => finish(edit db, "gf", :disputed)) is none
+  expect broken_rule(badr_first, "amr", db => finish(edit db, "fg", :disputed)) == rule
+
+  var dina_first = in_handover()
+  seal(edit dina_first, "dina", 'f')
+  expect broken_by_page(dina_first, _ => {}) == rule
+
+  noted = Line {
+    ..line_of("ff", :new, 2),
+    outgoing: Mark { condition: :faulty, note: "I broke it" },
+  }
+
+  expect broken_by_page(in_handover(), page => { page.lines[0] = noted }) == rule
+  expect broken_by_page(in_handover(), page => { page.lines[1] = line_of("gg", :good, none) })
+    == rule
+}
+
 test "a page is of the handover and the shift that it ends" {
   rule = "a page is of the handover and the shift that it ends"
   expect broken_by_page(in_handover(), _ => {}) is none
@@ -321,6 +352,19 @@ test "a page can't have other keepers or another number, or leave its shift goin
     finish(edit db, "ff", :new)
     db.handovers.put(("x", each(0, 3)), page)
   }) == rule
+}
+
+test "a page's number is checked even if its shift has only just begun" {
+  var before = in_handover()
+  before.handovers.remove(("x", 1))
+  _ = before.shifts.update("x", shift => { shift.began = start_of(3) })
+  page = Handover {
+    ..handover_of(2, "amr", "badr", line_of("ff", :inherited, 2)),
+    shift_began: start_of(3),
+  }
+
+  expect broken_rule(before, "badr", db => db.handovers.put(("x", each(1, 2)), page))
+    == "a page is of the handover and the shift that it ends"
 }
 
 test "each keeper marks every item that's in use" {

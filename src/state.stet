@@ -61,7 +61,11 @@ pub State is saved_state.Stored {
     is_inspector = tx.role >= Role.inspector.rank()
 
     only_own_name = names.all_changes(before.names, (member_id, _, _) => member_id == tx.user_id)
-    tx.guard_rule("only an inspector can set someone else's name", only_own_name or is_inspector)
+    kept_own_name =
+      tx.keeps_rule("only an inspector can set someone else's name", only_own_name or is_inspector)
+    proved require kept_own_name
+
+    // ## Crossings
 
     same_crossings = crossings.all_changes(before.crossings, (_, _, _) => false)
     kept_crossings =
@@ -98,6 +102,8 @@ pub State is saved_state.Stored {
     kept_posts = tx.keeps_rule("a keeper who's on duty or taking over stays posted", still_posted)
     proved require kept_posts
 
+    // ## Shifts
+
     right_keepers = shifts.all_changes(before.shifts, (id, _, shift) => {
       rules.has_right_keepers(shift, crossings.get(id), tx.user_id)
     })
@@ -133,6 +139,8 @@ pub State is saved_state.Stored {
     kept_sharers = tx.keeps_rule("a shift lists just those who have had the hut", remembered)
     proved require kept_sharers
 
+    // ## Lists
+
     own_lists = sealed_lists.all_changes(before.sealed_lists, (id, _, list) => {
       list is none or (list?.owner == tx.user_id and rules.is_checking(after, id, tx.user_id))
     })
@@ -148,6 +156,8 @@ pub State is saved_state.Stored {
     kept_sealed =
       tx.keeps_rule("a keeper can't throw away the other's list", is_inspector or not_thrown_away)
     proved require kept_sealed
+
+    // ## The book
 
     book_is_fixed = handovers.all_old_rows(before.handovers, _ => false)
     kept_book = tx.keeps_rule("a finished handover never changes", book_is_fixed)
@@ -208,6 +218,8 @@ pub State is saved_state.Stored {
     kept_dates = tx.keeps_rule("a problem keeps the date of its first report", rightly_dated)
     proved require kept_dates
 
+    // ## Ending a handover
+
     respected = shifts.all_changes(before.shifts, (_, old_shift, new_shift) => {
       rules.respects_handover(old_shift, new_shift, tx.user_id, is_inspector)
     })
@@ -221,6 +233,8 @@ pub State is saved_state.Stored {
 
     kept_tidy = tx.keeps_rule("a sealed list doesn't outlast its handover", none_left)
     proved require kept_tidy
+
+    // ## Repairs
 
     timely_repairs = repairs.all_changes(before.repairs, (key, _, _) => {
       is_inspector and rules.changes_no_verdict(before, key.0, key.1, key.2)
@@ -250,8 +264,7 @@ pub State is saved_state.Stored {
     from_one = after.shifts.all_new_values(before.shifts, shift => shift.number, it => it >= 1)
     checks.guard_rule("shifts are numbered from 1", from_one)
 
-    // `before` is empty at a start. Each change is proved to keep this, so it needn't read the
-    // book.
+    // This reads the whole book only at a start, when `before` is empty. Changes are proved.
     sound_pages = before.handovers.size() > 0 or blame.are_all_pages_sound(after)
     checks.guard_rule("every page agrees with the one before it, and with the repairs", sound_pages)
     proved require if blame.has_sound_book(before) and checks.have_passed() {

@@ -21,6 +21,9 @@ Handovers:
 - Nobody sees a keeper's list until both are saved, not even an inspector.
 - Once both lists are saved, the handover goes into the book just as they were written, and nobody can change or remove it.
 - A keeper can't throw away the other keeper's list.
+- A shift ends only by a handover, and its page names everyone who had the hut during it and nobody else. Not even an inspector can renumber a shift, or drop a keeper from it.
+- During a handover, the hut's equipment and who is on duty can't be changed.
+- An item is never renamed or deleted. A withdrawn one stays in the old pages of the book, and is never brought back.
 
 Faults:
 - A fault is new only if the item was agreed good at the previous handover, or has been repaired or replaced since.
@@ -36,10 +39,8 @@ Faults:
 - Either of the two keepers may begin a handover. A crossing has one at a time.
 - A keeper may correct their own list until the other's is saved.
 - An inspector may call off an unfinished handover, and so may either keeper until the other has saved a list. Its list is thrown away unread.
-- During a handover, the hut's equipment and who is on duty can't be changed.
 - The keeper on duty, and one who is taking over, can't be taken off the crossing.
 - A repair counts from when it's recorded. One may also be noted later on a fault that the keepers have since found good.
-- An item is never renamed or deleted. A withdrawn one stays in the old pages of the book.
 - Only a keeper who can sign in can be posted, put on duty or handed over to. One who is disabled or promoted stays posted until the inspector takes them off.
 - Two crossings can't share a name, nor two items in one hut. A hut keeps at least one item.
 - A list that hasn't been saved isn't stored on the device, so a reload clears it.

@@ -16,24 +16,39 @@ It needs Stet, and Node 22.15 or later.
 The admin can make other people inspectors or admins. Any admin can demote or disable another.
 
 ## What's proved
-`stet prove` shows that no mutation can break these, and they're checked again on every change (src/state.stet):
-- A fault is new only if the item was agreed good at the previous handover, or has been repaired since.
-- A finished handover is never changed or removed.
-- A handover is begun by one of its own two keepers: the one on duty, and another who's posted there. Without one, only an inspector can change who is on duty.
-- Only those two save lists, each their own, and a keeper can't throw away the other's. The first list goes into the book exactly as it was sealed, and only by the other keeper's save.
-- Only an inspector sets up a crossing or changes a repair. A repair is fixed once the next handover begins, unless that handover is called off or finds the item good.
+**Every change.** No mutation can break these, including one that's added later, and they're checked again on every change (src/state.stet):
+- Each item is sorted just as the brief says. A fault is new only if the item was agreed good at the previous handover, or has been repaired since, and a lasting fault keeps its date.
+- A finished handover is never changed or removed. It has the number and the two keepers of the handover that was under way, and names just those who had that shift.
+- A shift ends only by a handover, whose incoming keeper has the next. Otherwise only an inspector can change who is on duty, and not during a handover. Even an inspector can't renumber a shift or drop a keeper from it.
+- A handover is begun by one of its own two keepers: the one on duty, and another who's posted there. Both stay posted, and only they or an inspector can end it.
+- Only those two save lists, each their own, and each marks every item that's in use. A keeper can't throw away the other's list, and no list outlasts its handover. The first goes into the book exactly as it was sealed, and only by the other keeper's save.
+- Only an inspector sets up a crossing. An item is never renamed, removed or brought back, a hut keeps at least one, and the equipment is fixed during a handover.
+- Only an inspector changes a repair, which is of a reported fault and says who recorded it and when. It's fixed once the next handover begins, unless that handover is called off or finds the item good.
+- Only an inspector can set someone else's name.
 
-That the sealed list is one of those two keepers', and that both lists cover the same items, is checked each time that a handover is finished.
+**The whole book.** However long it grows, a fault was reported at every handover since its date, with no repair in between, and is blamed on no later shift (src/blame.stet).
 
-Given two marks and an item's past, it's also proved that the item is sorted just as the brief says, that neither keeper can hide the other's report, and that a lasting fault keeps its date (src/sorting.stet).
+**What's saved and shown.**
+- The marks and notes that are saved for a keeper are those that they sent, whether their list is the first or the second (src/lists.stet).
+- The fault that's read from a handover has the right date and the right number of shifts. It names the keepers of the shift in which it began if it was new there, and otherwise nobody (src/faults.stet).
 
-The compiler checks that only three functions can open a sealed list: the one that reads it for its author, the one that writes it into the book, and the rule that checks that copy.
+**Who sees what** (src/privacy.stet).
+- The compiler checks that only two exports can open a sealed list, apart from the rules: `lists.mine` and `lists.save`. What either replies, and whether and why it refuses, doesn't depend on the marks or notes that someone else has sealed.
+- The first screen lists just the crossings that a keeper is posted to, or all of them for an inspector. Each export that's open to keepers turns away a stranger to a crossing, just as if it didn't exist.
+
+### Where the proofs stop
+- They trust Stet's store and its sign-in, and say nothing of a call that panics. Two things are checked as a handover finishes, and would panic: that the sealed list is one of its two keepers', and that both lists cover the same items.
+- They don't show that a fair request is accepted. That's tested.
+- The proof about strangers names today's exports. A new one has to be added to it, though the access test finds it by itself.
+- The proof about a sealed list doesn't cover timing, what a successful save might copy elsewhere, or code that compares a sealed list with a guess. The store's files aren't encrypted.
+- The rules cover this build's changes. Of rows that an earlier release saved, a start checks each line's date and that it's new only where it may be, and refuses to go on otherwise.
 
 ## What's only tested
-- That no reply gives away a sealed list. A test plays the same handover with two different lists, and compares all that everyone else is sent.
-- That keepers see only their own crossings, and that what people may do does work.
-- Turning a keeper's form into a list, and finding the date that a lasting fault is to keep.
-- How many shifts a fault has lasted, how it ended and whose name is shown, which are compared with a plain model.
+- That the server accepts just what NOTES.md allows, and writes the same book as a plain model, when handovers, reliefs, postings, call-offs, repairs and restarts come in any order (src/book.tests).
+- That no reply from the whole server gives away a sealed list. A test plays the same handover with two different lists, and compares all that everyone else is sent, including their refused saves.
+- Which handover a fault is read from, how it ended and which note it shows, and copying the book's pages into replies.
+- That only an admin gives roles, that only someone who can sign in is given the hut, that two crossings or items can't share a name, and that an invitation can't rename a keeper.
+- That each rule in src/state.stet refuses a bad change.
 - Races, screens that are out of date, lost replies and crashes, and a year's book in the built server.
 - Everything on the page. No native speaker has read the Arabic, and mail is in English only.
 

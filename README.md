@@ -34,7 +34,7 @@ The admin can make other people inspectors or admins. Any admin can demote or di
 
 **Who sees what** (src/privacy.stet).
 - The compiler checks that only two exports can open a sealed list, apart from the rules: `lists.mine` and `lists.save`. What either replies, and whether and why it refuses, doesn't depend on the marks or notes that someone else has sealed.
-- The first screen lists just the crossings that a keeper is posted to, or all of them for an inspector. Each export that's open to keepers turns away a stranger to a crossing, just as if it didn't exist.
+- The first screen lists just the crossings that a keeper is posted to, or all of them for an inspector. Each export by which a keeper reads or changes one crossing turns away a stranger, just as if that crossing didn't exist.
 
 ### Where the proofs stop
 - They trust Stet's store and its sign-in, and say nothing of a call that panics. Two things are checked as a handover finishes, and would panic: that the sealed list is one of its two keepers', and that both lists cover the same items.

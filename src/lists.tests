@@ -4,6 +4,7 @@ import server/scenarios { TestClient, becomes_true, kill, start, wait }
 import ./account { joined }
 import ./helpers { Crew, Person, begin_handover, save_list, saving, tick }
 import ./main { play }
+import ./people
 
 with scenarios
 
@@ -90,6 +91,17 @@ test "a keeper whose relief never comes can call off their own list, and hand ov
     expect shift_and_keeper(amr.client, id) == "1 Amr"
     save_list(id, amr, "gggggg")
     expect shift_and_keeper(amr.client, id) == "2 Dina"
+  })
+}
+
+test "the hut isn't handed to a keeper who was disabled after sealing their list" {
+  play(() => {
+    Crew { id, inspector, amr, badr, .. } = Crew()
+    _ = begin_handover(id, badr)
+    save_list(id, badr, "gggggg")
+    inspector.send(Server.people.set_disabled(badr.id, true))
+    expect save_list(id, amr, "gggggg") fails e and e.message.contains("has to be called off")
+    expect shift_and_keeper(amr.client, id) == "1 Amr"
   })
 }
 

@@ -1,10 +1,12 @@
 // The tests that `State.rules` makes of a changed row. They state the rules in their own words, and
 // not by calling the code that they check.
+import server/members { Members }
 import server/private_rows
 import server/private_rows { Private }
 import ./book { Handover, Marks }
 import ./crossing { Crossing, Pair, Shift }
 import ./equipment { Item }
+import ./roles { Role }
 import ./sorting { Line }
 import ./state { State }
 
@@ -94,6 +96,15 @@ pub fn remembers_keepers(old_shift: Shift?, new_shift: Shift?, crossing: Crossin
     and later.keeper_ids.all(keeper_id => keeper_id == on_duty or earlier.keeper_ids.has(keeper_id))
     and crossing is some(there)
     and there.keeper_ids.has(on_duty)
+}
+
+// Whoever is given the hut is named for that shift's new faults, so they have to be able to work
+// it. One who already has it may be disabled at any time.
+pub fn goes_to_able_keeper(old_shift: Shift?, new_shift: Shift?, accounts: Members) -> Bool {
+  on_duty = new_shift?.keeper_ids.last() else return true
+  if old_shift?.keeper_ids.last() == on_duty { return true }
+  not (accounts.get(on_duty) is some(account)
+    and (account.disabled or account.role != Role.keeper.rank()))
 }
 
 fn takes_part(pair: Pair, user_id: Str) -> Bool {

@@ -139,6 +139,14 @@ pub State is saved_state.Stored {
     kept_sharers = tx.keeps_rule("a shift lists just those who have had the hut", remembered)
     proved require kept_sharers
 
+    able_keepers = shifts.all_changes(before.shifts, (_, old_shift, new_shift) => {
+      rules.goes_to_able_keeper(old_shift, new_shift, tx.members)
+    })
+
+    kept_able =
+      tx.keeps_rule("the hut isn't given to anyone who's disabled or promoted", able_keepers)
+    proved require kept_able
+
     // ## Lists
 
     own_lists = sealed_lists.all_changes(before.sealed_lists, (id, _, list) => {

@@ -233,6 +233,28 @@ test "a shift lists just those who have had the hut" {
   expect broken_rule(in_shift(), each("amr", "nadia"), db => db.shifts.put("x", backdated)) == rule
 }
 
+test "the hut isn't given to anyone who's disabled or promoted" {
+  (role, is_disabled) = (each(Role.keeper, Role.inspector, Role.admin), each(false, true))
+  var before = in_shift(), tx = saved_state.fake_tx("nadia", start_of(3), Role.inspector.rank())
+  id = members.add_account(edit tx, "sami@example.com", members.no_password(), database).id
+  members.set_role(edit tx, id, role.rank(), members.allowed_by_app(), database)
+  if is_disabled {
+    members.disable(edit tx, id, members.allowed_by_app(), database)
+  }
+
+  _ = before.crossings.update("x", crossing => crossing.keeper_ids.push(id))
+
+  var after = copy before
+  set_keepers(edit after, ["amr", id])
+  saved_state.run_rules(before, after, edit tx)
+  if role == :keeper and not is_disabled {
+    expect tx.broken_rule is none
+  } else {
+    expect tx.broken_rule.map(rule => "{rule.text()}")
+      == "the hut isn't given to anyone who's disabled or promoted"
+  }
+}
+
 test "nobody is put on duty during a handover" {
   relieved = Shift { ..shift_of("amr", 2), keeper_ids: ["amr", "dina"] }
   expect broken_rule(in_handover(), "nadia", db => db.shifts.put("x", relieved))

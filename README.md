@@ -20,6 +20,7 @@ The admin can make other people inspectors or admins. Any admin can demote or di
 - Each item is sorted just as the brief says. A fault is new only if the item was agreed good at the previous handover, or has been repaired since, and a lasting fault keeps its date.
 - A finished handover is never changed or removed. It has the number and the two keepers of the handover that was under way, and names just those who had that shift.
 - A shift ends only by a handover, whose incoming keeper has the next. Otherwise only an inspector can change who is on duty, and not during a handover. Even an inspector can't renumber a shift or drop a keeper from it.
+- The hut isn't given to anyone who's disabled or promoted.
 - A handover is begun by one of its own two keepers: the one on duty, and another who's posted there. Both stay posted, and only they or an inspector can end it.
 - Only those two save lists, each their own, and each marks every item that's in use. A keeper can't throw away the other's list, and no list outlasts its handover. The first goes into the book exactly as it was sealed, and only by the other keeper's save.
 - Only an inspector sets up a crossing. An item is never renamed, removed or brought back, a hut keeps at least one, and the equipment is fixed during a handover.
@@ -47,7 +48,7 @@ The admin can make other people inspectors or admins. Any admin can demote or di
 - That the server accepts just what NOTES.md allows, and writes the same book as a plain model, when handovers, reliefs, postings, call-offs, repairs and restarts come in any order (src/book.tests).
 - That no reply from the whole server gives away a sealed list. A test plays the same handover with two different lists, and compares all that everyone else is sent, including their refused saves.
 - Which handover a fault is read from, how it ended and which note it shows, and copying the book's pages into replies.
-- That only an admin gives roles, that only someone who can sign in is given the hut, that two crossings or items can't share a name, and that an invitation can't rename a keeper.
+- That only an admin gives roles, that only a keeper who can sign in is posted, that two crossings or items can't share a name, and that an invitation can't rename a keeper.
 - That each rule in src/state.stet refuses a bad change.
 - Races, screens that are out of date, lost replies and crashes, and a year's book in the built server.
 - Everything on the page. No native speaker has read the Arabic, and mail is in English only.

@@ -6,6 +6,7 @@ import ./access
 import ./book { Marks }
 import ./crossing { Crossing }
 import ./handovers
+import ./roster
 import ./rules
 import ./sorting { Condition, Mark, Note }
 import ./state { State }
@@ -58,6 +59,12 @@ export mutation save(
   crossing = access.visible_crossing(db, user, id)
   open = handovers.still_open(db.shift_at(id), handover_id)
   access.check_takes_part(tx.user_id, open.pair)
+
+  // An account can change during a handover. A first list is refused too, so nobody waits in vain.
+  if not roster.can_work(tx, open.pair.incoming_id) {
+    fail calls.invalid("The incoming keeper can't take over now, so this has to be called off.")
+  }
+
   entries = change.over(to_entries(crossing, access.own_list(db, tx.user_id, id)))
   marks = to_marks(crossing, entries)
 

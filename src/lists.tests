@@ -105,6 +105,21 @@ test "the hut isn't handed to a keeper who was disabled after sealing their list
   })
 }
 
+test "a handover waits while its incoming keeper is promoted, and not for a disabled outgoing one" {
+  play(() => {
+    Crew { id, inspector, amr, badr, .. } = Crew()
+    _ = begin_handover(id, badr)
+    inspector.send(Server.people.set_role(badr.id, :inspector))
+    expect save_list(id, amr, "gggggg") fails e and e.message.contains("has to be called off")
+
+    inspector.send(Server.people.set_role(badr.id, :keeper))
+    save_list(id, amr, "gggggg")
+    inspector.send(Server.people.set_disabled(amr.id, true))
+    save_list(id, badr, "gggggg")
+    expect shift_and_keeper(badr.client, id) == "2 Badr"
+  })
+}
+
 test "two lists that are saved at once finish the handover once" {
   play(() => {
     Crew { id, amr, badr, .. } = Crew()

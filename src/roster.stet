@@ -76,11 +76,14 @@ pub fn check_can_take_over(tx: Tx, crossing: Crossing, keeper_id: Str) {
   check_can_work(tx, keeper_id)
 }
 
-fn check_can_work(tx: Tx, keeper_id: Str) {
-  can_work = tx.members.get(keeper_id) is some(member)
+pub fn can_work(tx: Tx, keeper_id: Str) -> Bool {
+  tx.members.get(keeper_id) is some(member)
     and member.role == Role.keeper.rank()
     and not (member.disabled or member.invited)
-  if not can_work {
+}
+
+fn check_can_work(tx: Tx, keeper_id: Str) {
+  if not can_work(tx, keeper_id) {
     fail calls.invalid("That person has no keeper's account that they can sign in to.")
   }
 }

@@ -321,6 +321,7 @@
   "text: The hut has no such item.": "لا يوجد هذا الصنف في الكشك.",
   "text: The hut has one already. Give this one its own label.": "في الكشك صنف مثله. اكتب وصفًا يميّزه.",
   "text: The hut needs at least one item to check.": "يجب أن يبقى في الكشك صنف واحد على الأقل.",
+  "text: The incoming keeper can't take over now, so this has to be called off.": "لم يعد بإمكان المستلم تولّي الوردية، فيجب إلغاء هذا التسليم.",
   "text: The inspector hasn't put anyone on duty yet.": "لم يُسند المفتش الوردية إلى أحد بعد.",
   "text: The keepers have reported that item again since. Look at their latest handover first.": "أبلغ الخفراء عن هذا الصنف مرة أخرى. راجع آخر تسليم أولًا.",
   "text: The other keeper has saved a list, so only an inspector can call this off.": "حفظ الخفير الآخر كشفه، فلا يلغي التسليم إلا المفتش.",

@@ -1,6 +1,8 @@
 // Scenes run the real main on a simulated network, disk and clock.
+import test_tabs
 import server/scenarios
-import ./account { joined }  // so that stet eval has it
+import ./account { joined, signed_in }  // `joined` is here so that stet eval has it.
+import ./helpers { new_crossing }
 
 // Starts the server and runs a scene.
 pub fn play(scene: fn()) {
@@ -13,4 +15,23 @@ pub fn play(scene: fn()) {
   ]
 
   scenarios.run(main, settings: settings, scene)
+}
+
+// A screen keeps some of what it knows in its address, such as a mailed code or a page of the book.
+test "switching language changes nothing else in any screen's address" with scenarios, test_tabs {
+  play(() => {
+    admin = signed_in("admin")
+    hut: Text = "/crossings/{new_crossing(admin, "Zifta")}"
+    tab = admin.open_tab("/")
+    for path in ["/", "/reset", "/forgot-password", "/nowhere", hut, "{hut}/book"] {
+      for (query, fragment) in [("", ""), ("", "#a-Code_9"), ("page_size=50", "#top")] {
+        tab.visit(if query.is_empty() { "{path}{fragment}" } else { "{path}?{query}{fragment}" })
+        for (link, language) in [("العربية", "ar"), ("English", "en")] {
+          tab.click(link)
+          others = if query.is_empty() { "" } else { "&{query}" }
+          expect tab.address() == "{path}?lang={language}{others}{fragment}"
+        }
+      }
+    }
+  })
 }

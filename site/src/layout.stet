@@ -1,6 +1,7 @@
 // What the screens share.
 import locale
 import messages { translate }
+import router
 import ./sign_in { SignInAgain }
 
 // Goes around every screen.
@@ -37,10 +38,17 @@ pub view Welcome(children: view()) {
 // Each language is named in its own words, for someone who can't read the other.
 pub view LanguageLink() {
   if locale.language() == "ar" {
-    <a href="?lang=en" lang="en">"English"</a>
+    <a href={this_screen_in("en")} lang="en">"English"</a>
   } else {
-    <a href="?lang=ar" lang="ar">"العربية"</a>
+    <a href={this_screen_in("ar")} lang="ar">"العربية"</a>
   }
+}
+
+// The rest of the address stays, since it may have a mailed code or a page of the book.
+fn this_screen_in(language: Str) -> Href {
+  fragment = router.fragment()
+  to: Href = if fragment.is_empty() { "?lang={language}" } else { "?lang={language}#{fragment}" }
+  router.with_current_query(to)
 }
 
 // An input and its label. If what's typed is refused, Stet puts the reason after the label, inside

@@ -65,6 +65,24 @@ test "an inspector adds and withdraws equipment" with scenarios, test_tabs {
   })
 }
 
+test "a second whistle can't be added as something else that's called Whistle" with scenarios {
+  play(() => {
+    admin = signed_in("admin")
+    expect admin.send(
+      Server.setup.add_item(new_crossing(admin, "Zifta"), :other, "Whistle")
+    ) fails e and e.message == "The hut has one already. Give this one its own label."
+  })
+}
+
+test "a crossing's name isn't made new by a direction mark that's pasted with it" with scenarios {
+  play(() => {
+    admin = signed_in("admin")
+    _ = new_crossing(admin, "ميت غمر")
+    expect new_crossing(admin, "\u{200f}ميت غمر") fails e
+      and e.message == "Another crossing has that name."
+  })
+}
+
 test "a hut's last item can't be withdrawn, nor one that it never had" with scenarios {
   play(() => {
     admin = signed_in("admin")

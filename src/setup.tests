@@ -83,6 +83,61 @@ test "a crossing's name isn't made new by a direction mark that's pasted with it
   })
 }
 
+// Ways to type or paste a name that a reader would take for the same one.
+fn lookalikes(name: Str) -> List<Text> {
+  [
+    Text(name),
+    unicode.upper(name),
+    unicode.nfd(name),
+    " {name.replace(" ", "  ")} ",
+    name.replace(" ", "\u{a0}"),
+    "\u{200f}{name}",
+    "\u{202b} {name} \u{202c}",
+    name.replace(" ", "\u{200b} "),
+  ]
+}
+
+// The names are read from the page, so this also fails if the server's idea of them is out of date.
+test "no item can take a name that the page shows for another, until that's withdrawn"
+    with scenarios, test_tabs {
+  play(() => {
+    admin = signed_in("admin")
+    id = new_crossing(admin, "Zifta")
+    for kind in Kind.all { admin.send(Server.setup.add_item(id, kind, "north gate")) }
+    names = admin.open_tab("/crossings/{id}?lang={each("en", "ar")}").texts(css(".item-tile h3"))
+    items = admin.send(Server.crossings.get(id)).items
+    expect names.size == items.size
+
+    for i, item in items {
+      for label in lookalikes(names[i]) {
+        expect admin.send(Server.setup.add_item(id, :other, label)) fails e
+          and e.message.contains("has one already")
+      }
+
+      admin.send(Server.setup.add_item(id, :other, "{names[i]} 2"))
+      admin.send(Server.setup.withdraw_item(id, item.id))
+      admin.send(Server.setup.add_item(id, :other, names[i]))
+      for label in lookalikes(item.label) {
+        expect admin.send(Server.setup.add_item(id, item.kind, label)) fails e
+          and e.message.contains("has one already")
+      }
+    }
+  })
+}
+
+test "no crossing can be opened or renamed to look like another" with scenarios {
+  play(() => {
+    (admin, taken) = (signed_in("admin"), each("Mit Ghamr", "كفر أبو داود"))
+    (_, id) = (new_crossing(admin, taken), new_crossing(admin, "{taken} 2"))
+    sign = admin.send(Server.crossings.get(id)).sign
+    for name in lookalikes(taken) {
+      expect new_crossing(admin, name) fails e and e.message == "Another crossing has that name."
+      expect admin.send(Server.setup.change_sign(id, Edit.of(sign, Sign { ..sign, name }))) fails e
+        and e.message == "Another crossing has that name."
+    }
+  })
+}
+
 test "a hut's last item can't be withdrawn, nor one that it never had" with scenarios {
   play(() => {
     admin = signed_in("admin")

@@ -42,6 +42,6 @@ Faults:
 - The keeper on duty, and one who is taking over, can't be taken off the crossing.
 - A repair counts from when it's recorded. One may also be noted later on a fault that the keepers have since found good.
 - Only a keeper who can sign in can be posted, put on duty or handed over to. One who is disabled or promoted stays posted until the inspector takes them off. If that happens to the incoming keeper during a handover, no list can be saved until it's undone, or the handover is called off.
-- Two crossings can't share a name, nor two items in one hut. A hut keeps at least one item.
+- Two crossings can't share a name, nor two items in one hut, in either language. Case, spacing and invisible marks don't make a name different. A hut keeps at least one item.
 - A list that hasn't been saved isn't stored on the device, so a reload clears it.
 - Times are Cairo's, whatever the device says.

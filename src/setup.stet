@@ -26,15 +26,16 @@ export mutation change_sign(staff: Staff, edit db: State, id: Text, change: Edit
 export mutation add_item(staff: Staff, edit db: State, id: Text, kind: Kind, label: Label) {
   var crossing = access.inspected_crossing(db, staff, id)
   db.shift_at(id).check_no_handover()
-  if kind == :other and label.is_blank() {
+  if kind == :other and name_key(label).is_empty() {
     fail calls.invalid("Say what the item is.", field: "label")
   }
 
-  if crossing.items_in_use().any(it => it.kind == kind and name_key(it.label) == name_key(label)) {
+  item = Item { id: crossing.items.size, kind, label }
+  if crossing.items_in_use().any(other => share_a_name(item, other)) {
     fail calls.invalid("The hut has one already. Give this one its own label.", field: "label")
   }
 
-  crossing.items.push(Item { id: crossing.items.size, kind, label })
+  crossing.items.push(item)
   db.crossings.put(id, crossing)
 }
 
@@ -58,5 +59,36 @@ fn check_name_is_free(db: State, id: Str, name: Str) {
   }
 }
 
-// Names that differ only in their case or their spaces read as the same name.
-fn name_key(name: Str) -> Text { unicode.name_key(name.words().list().join(" ")) }
+// What the page calls each kind, in English and in Arabic.
+table kind_names(kind: Kind) -> [Str; 2] {
+  :red_lamp   => ["Red lamp", "الفانوس الأحمر"]
+  :green_lamp => ["Green lamp", "الفانوس الأخضر"]
+  :red_flag   => ["Red flag", "الراية الحمراء"]
+  :green_flag => ["Green flag", "الراية الخضراء"]
+  :whistle    => ["Whistle", "الصفارة"]
+  :telephone  => ["Telephone", "التليفون"]
+  :other      => ["", ""]
+}
+
+// Keepers go by the names on their lists, where an `other` has only its label.
+fn share_a_name(item: Item, other: Item) -> Bool {
+  taken = name_keys(other)
+  name_keys(item).any(key => taken.has(key))
+}
+
+fn name_keys(item: Item) -> List<Text> {
+  label = name_key(item.label)
+  if item.kind == :other { return [label] }
+  kind_names(item.kind)
+    .map(name => name_key(if label.is_empty() { name } else { "{name} ({label})" }))
+}
+
+// Names read the same if they differ only in their case, their spaces or marks that can't be seen.
+fn name_key(name: Str) -> Text {
+  var visible = ""
+  for c in name.chars {
+    if not unicode.is_default_ignorable(c) { visible.push_char(c) }
+  }
+
+  unicode.name_key(unicode.words(visible).join(" "))
+}

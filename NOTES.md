@@ -1,13 +1,17 @@
 # Notes
 
 ## Open questions
-The brief leaves these open. Where it could matter, the app takes the answer that blames nobody.
+The brief leaves these open. Each says what the app does today.
 
-- **Is an item that was faulty, and is now missing, a new fault?** Not here. It wasn't agreed good, so it's the same fault, inherited. The book shows when it went missing.
+- **Is an item that was faulty, and is now missing, a new fault?** Not here. It wasn't agreed good, so it's the same fault, inherited. The book shows when it went missing, but the list of faults says "Missing" beside the keeper in whose shift it first broke.
 - **Does an item that the inspector has just added count as good?** Not here. Until two keepers have agreed that it's good, or it has been repaired, a fault in it is inherited. So is every agreed fault at a crossing's first handover.
 - **Is "faulty" against "missing" a dispute?** Yes. Any two marks that differ are.
-- **Who settles a dispute?** Nobody rules on it. It stays on the inspector's list until the item is repaired or agreed good. If the next two keepers agree on the fault, it's inherited.
-- **What if the keeper on duty can't hand over?** The inspector puts another on duty. It's still one shift, which the book marks as shared, so a new fault is dated to it without saying which keeper had the hut.
+- **Who settles a dispute?** Nobody rules on it. It stays on the inspector's list until the item is repaired or agreed good. If the next two keepers agree on the fault, it's inherited. So a keeper who always marks everything good is never blamed.
+- **What if the keeper on duty can't hand over?** The inspector puts another on duty. It's still one shift, which the book marks as shared, so a new fault is dated to it without saying which keeper had the hut. It names them all, even one who was put on duty by mistake, or who left before the item was repaired.
+- **Should a sealed list expire?** It doesn't. The other keeper can save days later, and the book shows only that second time.
+- **Should the keeper on duty have to agree to a handover?** Not here. Any keeper of the crossing can begin to take over and seal a list, and then nobody else can take over until an inspector calls it off.
+- **May someone who's promoted while on duty act as inspector of their own shift?** Here they may. They can call off their own handover, which throws away the other's list, and change the repairs that their shift is judged by.
+- **How are two keepers with one name told apart?** Only under People, and as they're being posted. The book and the handover buttons show just the name, and nobody can change a name once its owner has joined.
 
 ## Rules that must always hold
 Who may see and do what:

@@ -16,39 +16,47 @@ It needs Stet, and Node 22.15 or later.
 The admin can make other people inspectors or admins. Any admin can demote or disable another.
 
 ## What's proved
-**Every change.** No mutation can break these, including one that's added later, and they're checked again on every change (src/state.stet):
-- Each item is sorted just as the brief says. A fault is new only if the item was agreed good at the previous handover, or has been repaired since, and a lasting fault keeps its date.
-- A finished handover is never changed or removed. It has the number and the two keepers of the handover that was under way, and names just those who had that shift.
-- A shift ends only by a handover, whose incoming keeper has the next. Otherwise only an inspector can change who is on duty, and not during a handover. Even an inspector can't renumber a shift or drop a keeper from it.
+An admin counts as an inspector here.
+
+**Every change** keeps these rules, even one that's added to the app later (src/state.stet):
+- A fault that both keepers agree on is new if the item was agreed good at the previous handover, or has been repaired since. Otherwise it's inherited. Marks that differ are disputed.
+- A handover is begun by one of its two keepers: the one on duty, and another who's posted there. Both stay posted, and only they or an inspector can end it.
+- Each of the two saves their own list, and marks every item that's in use. The first list goes into the book just as it was sealed, and only when the other keeper saves.
+- Only its author or an inspector can throw away a sealed list, and it's never carried over to another handover.
+- A finished handover is never changed or removed. It records its number, its two keepers, and just those who had the shift that it ended.
+- A shift ends only by a handover, whose incoming keeper has the next. Only an inspector can put someone on duty without one, and not while one is under way. Nobody can renumber a shift or drop a keeper from it.
 - The hut isn't given to anyone who's disabled or promoted.
-- A handover is begun by one of its own two keepers: the one on duty, and another who's posted there. Both stay posted, and only they or an inspector can end it.
-- Only those two save lists, each their own, and each marks every item that's in use. A keeper can't throw away the other's list, and no list outlasts its handover. The first goes into the book exactly as it was sealed, and only by the other keeper's save.
-- Only an inspector sets up a crossing. An item is never renamed, removed or brought back, a hut keeps at least one, and the equipment is fixed during a handover.
-- Only an inspector changes a repair, which is of a reported fault and says who recorded it and when. It's fixed once the next handover begins, unless that handover is called off or finds the item good.
+- Only an inspector sets up a crossing. An item is never renamed, deleted or brought back once withdrawn. A hut keeps at least one, and its equipment is fixed during a handover.
+- Only an inspector records or takes back a repair. It's of a reported fault, and says who recorded it and when. It's fixed once the next handover begins, unless that's called off or finds the item good.
 - Only an inspector can set someone else's name.
 
-**The whole book.** However long it grows, a fault was reported at every handover since its date, with no repair in between, and is blamed on no later shift (src/blame.stet).
+**Dates and blame** (src/blame.stet, src/faults.stet).
+- However long the book grows, a fault keeps the date of its first report, and is blamed on no later shift.
+- A fault has lasted one shift for each handover from its first report to its latest. Finding the latest is only tested.
+- A fault names the keepers of the shift in which it was new. If it was never new, it names nobody.
 
-**What's saved and shown.**
-- The marks and notes that are saved for a keeper are those that they sent, whether their list is the first or the second (src/lists.stet).
-- The fault that's read from a handover has the right date and the right number of shifts. It names the keepers of the shift in which it began if it was new there, and otherwise nobody (src/faults.stet).
+**Lists** (src/lists.stet, src/privacy.stet).
+- The marks and notes that are saved for a keeper are those that they sent.
+- Only two requests can open a sealed list: reading one's own list, and saving it. Neither's reply or refusal depends on what someone else has sealed.
 
-**Who sees what** (src/privacy.stet).
-- The compiler checks that only two exports can open a sealed list, apart from the rules: `lists.mine` and `lists.save`. What either replies, and whether and why it refuses, doesn't depend on the marks or notes that someone else has sealed.
-- The first screen lists just the crossings that a keeper is posted to, or all of them for an inspector. Each export by which a keeper reads or changes one crossing turns away a stranger, just as if that crossing didn't exist.
+**Who sees a crossing** (src/privacy.stet).
+- The first screen lists just the crossings that a keeper is posted to, or all of them for an inspector.
+- A keeper who asks to read or change any other crossing is answered as if it didn't exist.
 
 ### Where the proofs stop
-- They trust Stet's store and its sign-in, and say nothing of a call that panics. Two things are checked as a handover finishes, and would panic: that the sealed list is one of its two keepers', and that both lists cover the same items.
-- They don't show that a fair request is accepted. That's tested.
-- The proof about strangers names today's exports. A new one has to be added to it, though the access test finds it by itself.
-- The proof about a sealed list doesn't cover timing, what a successful save might copy elsewhere, or code that compares a sealed list with a guess. The store's files aren't encrypted.
-- The rules cover this build's changes. Of rows that an earlier release saved, a start checks each line's date and that it's new only where it may be, and refuses to go on otherwise.
+- They're about the server, and trust Stet's store and its sign-in. They don't show that a fair request is accepted, or that it never ends in an error.
+- The book records keepers by their accounts, and shows today's names. That nothing renames a keeper is only tested.
+- Someone who's promoted during their shift has all of an inspector's powers over it.
+- A sealed list isn't hidden from whoever can read the server's files or backups. Those aren't encrypted, and can still hold a list that was thrown away.
+- The proof about a sealed list doesn't cover how long a reply takes, or new code that copies a list elsewhere or compares it with a guess.
+- The proof about other people's crossings covers today's requests. A new one has to be added to it, though the access test finds it by itself.
+- Pages that an earlier release saved aren't proved. A new release checks their dates, and that a fault is new only where it may be, and won't start if they're wrong.
 
 ## What's only tested
 - That the server accepts just what NOTES.md allows, and writes the same book as a plain model, when handovers, reliefs, postings, call-offs, repairs and restarts come in any order (src/book.tests).
 - That no reply from the whole server gives away a sealed list. A test plays the same handover with two different lists, and compares all that everyone else is sent, including their refused saves.
-- Which handover a fault is read from, how it ended and which note it shows, and copying the book's pages into replies.
-- That only an admin gives roles, that only a keeper who can sign in is posted, that two crossings or items can't share a name, and that an invitation can't rename a keeper.
+- Finding each fault's latest report, how it ended and which note it shows, and copying the book's pages into replies.
+- That only an admin gives roles, that only a keeper who can sign in is posted, and that two crossings or items can't share a name.
 - That each rule in src/state.stet refuses a bad change.
 - Races, screens that are out of date, lost replies and crashes, and a year's book in the built server.
 - Everything on the page. No native speaker has read the Arabic, and mail is in English only.

@@ -1,29 +1,24 @@
 # Notes
 
 ## Open questions
-The brief leaves these open. Each says what the app does today.
+Each says what the app does today.
 
-- **Is an item that was faulty, and is now missing, a new fault?** Not here. It wasn't agreed good, so it's the same fault, inherited. The book shows when it went missing, but the list of faults says "Missing" beside the keeper in whose shift it first broke.
-- **Does an item that the inspector has just added count as good?** Not here. Until two keepers have agreed that it's good, or it has been repaired, a fault in it is inherited. So is every agreed fault at a crossing's first handover.
-- **Is "faulty" against "missing" a dispute?** Yes. Any two marks that differ are.
-- **Who settles a dispute?** Nobody rules on it. It stays on the inspector's list until the item is repaired or agreed good. If the next two keepers agree on the fault, it's inherited. So a keeper who always marks everything good is never blamed.
-- **What if the keeper on duty can't hand over?** The inspector puts another on duty. It's still one shift, which the book marks as shared, so a new fault is dated to it without saying which keeper had the hut. It names them all, even one who was put on duty by mistake, or who left before the item was repaired.
-- **Should a sealed list expire?** It doesn't. The other keeper can save days later, and the book shows only that second time.
-- **Should the keeper on duty have to agree to a handover?** Not here. Any keeper of the crossing can begin to take over and seal a list, and then nobody else can take over until an inspector calls it off.
-- **May someone who's promoted while on duty act as inspector of their own shift?** Here they may. They can call off their own handover, which throws away the other's list, and change the repairs that their shift is judged by.
-- **How are two keepers with one name told apart?** Only under People, and as they're being posted. The book and the handover buttons show just the name, and nobody can change a name once its owner has joined.
+- **How much may an inspector do under People during their own shift?** They can't disable, enable or change the role of either keeper of its handover while that's under way, since that would stop it. They keep the rest, so they can disable a keeper before a handover begins, and an admin can invite a second address of their own as "another inspector".
+- **Should every account count as a namesake?** It does, even one that's only invited, disabled, or posted elsewhere or nowhere. So a stranger who joins as "Amr" learns that there's another Amr, and makes Amr's address show to those who could already see his name.
 
 ## Rules that must always hold
 Who may see and do what:
 - A keeper sees only the crossings that they're posted to. Someone who has only joined sees none.
 - An inspector sees every crossing. Only an inspector opens a crossing, changes its equipment, posts keepers, puts one on duty without a handover, or records a repair.
 - An admin is an inspector who also gives out roles.
+- Nobody uses an inspector's powers on a shift or a handover while they're part of it. One who has had the hut in the shift under way, or is taking it over, can change no more at that crossing than a keeper in their place could. That covers call-offs, repairs, equipment, postings, duty and the sign.
 
 Handovers:
 - A handover is between the keeper on duty and one other keeper of that crossing.
 - Each of the two marks every item, and nobody can write a list for someone else.
 - Nobody sees a keeper's list until both are saved, not even an inspector.
 - Once both lists are saved, the handover goes into the book just as they were written, and nobody can change or remove it.
+- A finished page's two times are those at which each keeper last saved their list, and never change. No time is guessed for a list that was saved before times were kept.
 - A keeper can't throw away the other keeper's list.
 - A shift ends only by a handover, and its page names everyone who had the hut during it and nobody else. Not even an inspector can renumber a shift, or drop a keeper from it.
 - During a handover, the hut's equipment and who is on duty can't be changed.
@@ -31,7 +26,8 @@ Handovers:
 
 Faults:
 - A fault is new only if the item was agreed good at the previous handover, or has been repaired or replaced since.
-- Any other fault that both keepers agree on is inherited, and an item that they mark differently is disputed.
+- Any other fault that both keepers agree on is inherited, and an item that they mark differently is disputed, even "faulty" against "missing".
+- A faulty item that goes missing is still the same fault, and nobody is named for the loss.
 - Nobody is blamed for a fault that they reported when they took over, unless it was repaired in between.
 - A fault keeps the date on which it was first reported, however many shifts inherit it.
 - A repair can't be recorded or taken back where that would change how a handover is sorted, once that handover has begun.
@@ -40,12 +36,21 @@ Faults:
 - Shifts are numbered at each crossing, and handover 7 ends shift 7. There's no timetable.
 - A fault has lasted one shift for each handover at which either keeper reported it. The shift that's under way isn't counted.
 - A fault ends when it's repaired or replaced, when two keepers agree that the item is good, or when the item is withdrawn.
-- Either of the two keepers may begin a handover. A crossing has one at a time.
-- A keeper may correct their own list until the other's is saved.
+- Wherever a fault's beginning is shown, take the unbroken run of its reports, ending with the one shown, in which either keeper marked the item missing. If that began after the fault's first report, the app says "Reported missing since handover 3", and that the beginning is the earlier fault's.
+- An item that has just been added doesn't count as good until two keepers agree that it is, or it's repaired. So an agreed fault in it is inherited, as is every one at a crossing's first handover.
+- Nobody rules on a dispute. It stays on the inspector's list until the item is repaired, agreed good or withdrawn, and is inherited if the next two keepers agree on the fault.
+- If the keeper on duty can't hand over, the inspector puts another on duty. It's still one shift, which the book marks as shared. Its new faults name all its keepers, even one who was put on duty by mistake, or who left before the item was repaired.
+- Either of the two keepers may begin a handover, without the other's agreement. A crossing has one at a time.
+- A keeper may correct their own list until the other's is saved. A sealed list never expires.
+- A handover is dated by its second list. A page that was written before lists had times shows only that date.
+- An inspector who's part of a shift still sees everything, keeps their powers at other crossings, and is told that another inspector has to make the change. That lasts until the shift ends or, for one who was only taking over, until the handover is called off.
 - An inspector may call off an unfinished handover, and so may either keeper until the other has saved a list. Its list is thrown away unread.
 - The keeper on duty, and one who is taking over, can't be taken off the crossing.
 - A repair counts from when it's recorded. One may also be noted later on a fault that the keepers have since found good.
 - Only a keeper who can sign in can be posted, put on duty or handed over to. One who is disabled or promoted stays posted until the inspector takes them off. If that happens to the incoming keeper during a handover, no list can be saved until it's undone, or the handover is called off.
+- The hut is offered only to keepers who can take it. If there are none, the keeper on duty is told to ask the inspector.
 - Two crossings can't share a name, nor two items in one hut, in either language. Case, spacing and invisible marks don't make a name different. A hut keeps at least one item.
+- Where two accounts have the same name, compared in that way, every screen that names either adds that person's email address. Nobody can change a name once its owner has joined.
+- The data files aren't encrypted.
 - A list that hasn't been saved isn't stored on the device, so a reload clears it.
 - Times are Cairo's, whatever the device says.

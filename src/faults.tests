@@ -108,3 +108,33 @@ test "whatever happens to an item, its faults match a running count" (story: Sto
     expect shown == tallies.reversed()
   })
 }
+
+test "a lamp that's lost after it broke isn't shown as the loss of the keeper who broke it"
+    with test_tabs {
+  play(() => {
+    Crew { id, inspector, amr, badr, dina } = Crew()
+    hand_over(id, amr, "gggggg", badr, "gggggg")
+    hand_over(id, badr, "fggggg", dina, "fggggg")
+    hand_over(id, dina, "mggggg", amr, "mggggg")
+    hand_over(id, amr, "mggggg", badr, "mggggg")
+
+    lines: List<Text> = [
+      "Reported missing since handover 3",
+      "The earlier fault began in shift 2, kept by Badr",
+    ]
+    tab = inspector.open_tab("/")
+    for address in ["/", "/crossings/{id}", "/crossings/{id}/faults"] {
+      tab.visit(address)
+      expect tab.texts(css(".origin")) == lines and tab.texts(css(".lasted")) == ["3 shifts"]
+    }
+
+    expect tab.texts(css(".outcome")) == ["Open"]
+    for number in [3, 4] {
+      tab.visit("/crossings/{id}/handovers/{number}")
+      expect tab.texts(css(".is-inherited .origin")) == lines
+    }
+
+    tab.visit("/crossings/{id}/handovers/2")
+    expect tab.texts(css(".is-new .origin")) == ["Began in shift 2, kept by Badr"]
+  })
+}

@@ -138,3 +138,66 @@ test "a lamp that's lost after it broke isn't shown as the loss of the keeper wh
     expect tab.texts(css(".is-new .origin")) == ["Began in shift 2, kept by Badr"]
   })
 }
+
+// A short story seldom has a fault that lasts long enough to be lost, found and lost again.
+type LongStory = List<Event> where 30 <= it.size <= 40
+
+// The server looks back from each page. This goes forward, and reads what the screens say.
+test "whatever happens to an item, a later loss is dated apart from its fault, and names nobody" (
+  story: LongStory,
+) with test_tabs {
+  set_time_limit(5m)
+  play(() => {
+    Crew { id, inspector, amr, badr, dina } = Crew()
+    (keepers, names) = ([amr, badr, dina], ["Amr", "Badr", "Dina"])
+    var pages = List<List<Text>>(), faults = List<List<Text>>()
+    var first: Int? = none, lost: Int? = none, beginning = ""
+
+    for i, event in story {
+      (number, said) = (i + 1, [event.outgoing, event.incoming else event.outgoing])
+      marks = said.map(condition => "{condition.name.first_bytes(1)}ggggg")
+      hand_over(id, keepers[i % 3], marks[0], keepers[number % 3], marks[1])
+      if said.all(condition => condition == :good) {
+        first = none
+        pages.push([])
+        continue
+      }
+
+      if first is none {
+        (first, lost) = (number, none)
+        faults.insert(0, [])
+        beginning = if said[0] != said[1] {
+          "Disputed at handover {number}, so no shift is blamed"
+        } else if number == 1 {
+          "Found at its first check, handover 1, so no shift is blamed"
+        } else {
+          "Began in shift {number}, kept by {names[i % 3]}"
+        }
+      }
+
+      lost = if said.has(:missing) { lost else number } else { none }
+      faults[0] = if lost is some(since) and lost != first {
+        earlier = beginning
+          .replace("Began", "began")
+          .replace("Disputed", "was disputed")
+          .replace("Found", "was found")
+        ["Reported missing since handover {since}", "The earlier fault {earlier}"]
+      } else {
+        [beginning]
+      }
+
+      pages.push(faults[0])
+      if event.is_repaired {
+        inspector.send(repairing(id, number, red_lamp))
+        first = none
+      }
+    }
+
+    tab = inspector.open_tab("/crossings/{id}/faults")
+    expect tab.texts(css(".origin")) == faults.flat_map(lines => lines)
+    for i, lines in pages {
+      tab.visit("/crossings/{id}/handovers/{i + 1}")
+      expect tab.texts(css(".origin")) == lines
+    }
+  })
+}

@@ -29,8 +29,15 @@ pub data Fault {
 pub data ShownRepair { id: Text, note: Text, inspector: Text, recorded: Moment }
 
 // The handover that first reported a fault, and how it was sorted there. Only a new fault names the
-// keepers of that shift.
-pub data Origin { number: Int, reported: Moment, verdict: Verdict, keepers: List<Text> }
+// keepers of that shift. If the item went missing later, `missing_since` is the handover that
+// reported that, and the rest is about the earlier fault.
+pub data Origin {
+  number: Int,
+  reported: Moment,
+  verdict: Verdict,
+  keepers: List<Text>,
+  missing_since: Int?,
+}
 
 // Every fault that the crossing has had, beginning with those that were reported last.
 export query history(user: User, db: State, id: Text) -> List<Fault> {
@@ -61,20 +68,53 @@ spec fn is_as_in_book(db: State, id: Str, item_id: Int, origin: Origin) -> Bool 
     }
 }
 
-pub fn origin_of(db: State, id: Str, item_id: Int, since: Int) -> Origin {
+spec fn is_marked_missing(db: State, id: Str, number: Int, item_id: Int) -> Bool {
+  blame.line_in(db, id, number, item_id) is some(line)
+    and (line.outgoing.condition == :missing or line.incoming.condition == :missing)
+}
+
+// A loss is dated to the first of the unbroken run of reports, ending with the one that's shown, in
+// which either keeper marked the item missing. It's left out if the fault began with that run.
+spec fn dates_the_loss(db: State, id: Str, item_id: Int, shown: Int, origin: Origin) -> Bool {
+  if origin.missing_since is some(lost) {
+    origin.number < lost <= shown
+      and not is_marked_missing(db, id, lost - 1, item_id)
+      and every number in lost..=shown { is_marked_missing(db, id, number, item_id) }
+  } else {
+    not is_marked_missing(db, id, shown, item_id)
+      or every number in origin.number..=shown { is_marked_missing(db, id, number, item_id) }
+  }
+}
+
+// How a fault began, as it's told beside its report at the handover `shown`.
+pub fn origin_of(db: State, id: Str, item_id: Int, since: Int, shown: Int) -> Origin {
   claim result.number == since and is_as_in_book(db, id, item_id, result)
+  claim dates_the_loss(db, id, item_id, shown, result)
 
   first = db.handovers.get((id, since)) else panic("a finished handover stays in the book")
   verdict = first.lines.get(item_id)?.verdict else panic("that handover reported the item")
   keeper_ids: List<Text> = if verdict == :new { first.keeper_ids } else { [] }
   keepers = keeper_ids.map(keeper_id => account.name_of(db, keeper_id))
-  Origin { number: since, reported: first.finished, verdict, keepers }
+  missing_since = later_loss(db, id, item_id, since, shown)
+  Origin { number: since, reported: first.finished, verdict, keepers, missing_since }
+}
+
+fn later_loss(db: State, id: Str, item_id: Int, since: Int, shown: Int) -> Int? {
+  for number in reverse since..=shown {
+    line = db.line_at(id, number, item_id) else panic("a fault is reported at each handover")
+    if line.outgoing.condition != :missing and line.incoming.condition != :missing {
+      return if number == shown { none } else { number + 1 }
+    }
+  }
+
+  none
 }
 
 // Returns none if that handover has no problem with the item.
 pub fn fault_at(user: User, db: State, crossing: Crossing, latest: Sighting) -> Fault? {
   claim if result is some(fault) {
     is_as_in_book(db, latest.crossing_id, latest.item_id, fault.origin)
+      and dates_the_loss(db, latest.crossing_id, latest.item_id, latest.number, fault.origin)
   }
 
   // No report is left out, and a fault has lasted one shift for each handover that reported it.
@@ -106,7 +146,7 @@ pub fn fault_at(user: User, db: State, crossing: Crossing, latest: Sighting) -> 
   Fault {
     crossing: crossing.sign.name,
     item,
-    origin: origin_of(db, id, item_id, since),
+    origin: origin_of(db, id, item_id, since, number),
     latest,
     line,
     shifts: number - since + 1,

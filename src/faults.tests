@@ -1,6 +1,6 @@
 import test_tabs { css }
 import server/scenarios { wait }
-import ./helpers { Crew, begin_handover, hand_over, red_lamp, repairing, save_list }
+import ./helpers { Crew, begin_handover, hand_over, put_on_duty, red_lamp, repairing, save_list }
 import ./main { play }
 import ./setup
 import ./sorting { Condition }
@@ -136,6 +136,46 @@ test "a lamp that's lost after it broke isn't shown as the loss of the keeper wh
 
     tab.visit("/crossings/{id}/handovers/2")
     expect tab.texts(css(".is-new .origin")) == ["Began in shift 2, kept by Badr"]
+  })
+}
+
+test "a loss is dated by the run of reports that ends with the one shown" with test_tabs {
+  play(() => {
+    Crew { id, inspector, amr, badr, dina } = Crew()
+    hand_over(id, amr, "gggggg", badr, "gggggg")
+    hand_over(id, badr, "ggggmf", dina, "ggggmf")
+    hand_over(id, dina, "ggggmf", amr, "ggggmm")
+    hand_over(id, amr, "gggggm", badr, "gggggm")
+    hand_over(id, badr, "gggggf", dina, "gggggf")
+    hand_over(id, dina, "gggggm", amr, "gggggm")
+
+    (began, earlier) =
+      ("Began in shift 2, kept by Badr", "The earlier fault began in shift 2, kept by Badr")
+    tab = inspector.open_tab("/crossings/{id}/handovers/3")
+    expect tab.texts(css(".is-inherited .origin")) == [began]  // The whistle was never faulty.
+    expect tab.texts(css(".is-disputed .origin")) == ["Reported missing since handover 3", earlier]
+    tab.visit("/crossings/{id}/handovers/4")
+    expect tab.texts(css(".origin")) == ["Reported missing since handover 3", earlier]
+    tab.visit("/crossings/{id}/handovers/5")
+    expect tab.texts(css(".origin")) == [began]
+    tab.visit("/crossings/{id}/handovers/6")
+    expect tab.texts(css(".origin")) == ["Reported missing since handover 6", earlier]
+  })
+}
+
+test "a loss is told apart from a shared shift's fault too, in both languages" with test_tabs {
+  play(() => {
+    Crew { id, inspector, amr, badr, dina } = Crew()
+    hand_over(id, amr, "gggggg", badr, "gggggg")
+    put_on_duty(inspector, id, dina)
+    hand_over(id, dina, "fggggg", amr, "fggggg")
+    hand_over(id, amr, "mggggg", badr, "mggggg")
+
+    tab = amr.client.open_tab("/crossings/{id}")
+    expect tab.is_visible("The earlier fault began in shift 2, shared by Badr and Dina")
+    tab.click("العربية")
+    expect tab.is_visible("مُبلَّغ عن فقده منذ التسليم 3")
+    expect tab.has_text(css(".origin"), "بدأ العطل السابق في الوردية 2")
   })
 }
 

@@ -9,7 +9,7 @@ import ./crossing { Crossing }
 import ./equipment { Item }
 import ./faults { Origin }
 import ./repairs { Remedy }
-import ./sorting { Line }
+import ./sorting { Line, Verdict }
 import ./state { State }
 
 pub data Report {
@@ -22,10 +22,21 @@ pub data Report {
   findings: List<Finding>,
 }
 
-pub Report is fields.Fields
+pub data Finding { item: Item, line: Line, origin: Origin? }
+
+// A handover's row in the book. It has no origins, since dating a loss may take a long look back.
+pub data Summary {
+  key number: Int,
+  finished: Moment,
+  outgoing: Text,
+  incoming: Text,
+  results: List<ItemResult>,
+}
+
+pub Summary is fields.Fields
 
 // `remedy` is what the inspector did to the item after this handover.
-pub data Finding { item: Item, line: Line, origin: Origin?, remedy: Remedy? }
+pub data ItemResult { item: Item, verdict: Verdict, remedy: Remedy? }
 
 // Returns none until both lists are saved.
 export query get(user: User, db: State, id: Text, number: Int) -> Report? {
@@ -34,11 +45,11 @@ export query get(user: User, db: State, id: Text, number: Int) -> Report? {
 }
 
 // One page of the book, newest first.
-export query page(user: User, db: State, id: Text, query: Query) -> ServerPage<Report> {
+export query page(user: User, db: State, id: Text, query: Query) -> ServerPage<Summary> {
   crossing = access.visible_crossing(db, user, id)
   keys = query.page_of(db.handovers.all().under(id).reversed().keys())
   rows = db.handovers.get_all(keys.rows)
-    .map(((key, handover)) => report(db, id, crossing, key.1, handover))
+    .map(((key, handover)) => summary(db, id, crossing, key.1, handover))
   ServerPage { rows, total: keys.total, query: keys.query }
 }
 
@@ -52,12 +63,22 @@ fn report(db: State, id: Str, crossing: Crossing, number: Int, handover: Handove
     shift_keepers: handover.keeper_ids.map(keeper_id => account.name_of(db, keeper_id)),
     findings: crossing.items.filter_map(item => {
       line = try handover.lines.get(item.id)
-      Finding {
-        item,
-        line,
-        origin: line.since.map(since => faults.origin_of(db, id, item.id, since)),
-        remedy: db.repairs.get((id, number, item.id))?.remedy,
-      }
+      origin = line.since.map(since => faults.origin_of(db, id, item.id, since, number))
+      Finding { item, line, origin }
+    }),
+  }
+}
+
+fn summary(db: State, id: Str, crossing: Crossing, number: Int, handover: Handover) -> Summary {
+  Summary {
+    number,
+    finished: handover.finished,
+    outgoing: account.name_of(db, handover.pair.outgoing_id),
+    incoming: account.name_of(db, handover.pair.incoming_id),
+    results: crossing.items.filter_map(item => ItemResult {
+      item,
+      verdict: try handover.lines.get(item.id)?.verdict,
+      remedy: db.repairs.get((id, number, item.id))?.remedy,
     }),
   }
 }

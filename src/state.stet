@@ -36,7 +36,7 @@ pub fn State.shift_at(self, crossing_id: Str) -> Shift {
 }
 
 pub fn State.line_at(self, crossing_id: Str, number: Int, item_id: Int) -> Line? {
-  @handovers.get((crossing_id, number))?.lines.get(item_id)
+  try @handovers.read((crossing_id, number), page => copy page.lines.get(item_id))
 }
 
 pub const database = saved_state.Database<State>.new()

@@ -56,6 +56,11 @@
   "site/src/verdicts.Say.began_shared: Began in shift {shift}, shared by {keepers}": "بدأ في الوردية {shift}، المشتركة بين {keepers}",
   "site/src/verdicts.Say.first_disputed: Disputed at handover {number}, so no shift is blamed": "اختُلف عليه في التسليم {number}، فلا تتحمله أي وردية",
   "site/src/verdicts.Say.already_there: Found at its first check, handover {number}, so no shift is blamed": "وُجد عند أول فحص له، في التسليم {number}، فلا تتحمله أي وردية",
+  "site/src/verdicts.Say.missing_since: Reported missing since handover {number}": "مُبلَّغ عن فقده منذ التسليم {number}",
+  "site/src/verdicts.Say.earlier_began: The earlier fault began in shift {shift}, kept by {keeper}": "بدأ العطل السابق في الوردية {shift}، في عهدة {keeper}",
+  "site/src/verdicts.Say.earlier_shared: The earlier fault began in shift {shift}, shared by {keepers}": "بدأ العطل السابق في الوردية {shift}، المشتركة بين {keepers}",
+  "site/src/verdicts.Say.earlier_disputed: The earlier fault was disputed at handover {number}, so no shift is blamed": "اختُلف على العطل السابق في التسليم {number}، فلا تتحمله أي وردية",
+  "site/src/verdicts.Say.earlier_there: The earlier fault was found at its first check, handover {number}, so no shift is blamed": "وُجد العطل السابق عند أول فحص للصنف، في التسليم {number}، فلا تتحمله أي وردية",
   "document: The Keeper's Handover": "دفتر عهدة المزلقان",
   "text: This isn't valid.": "هذه القيمة غير صحيحة.",
   "text: Enter a whole number.": "أدخل عددًا صحيحًا.",

@@ -3,7 +3,7 @@ import icons { Icon }
 import messages { translate }
 import extra/data_table { Column, Query, column }
 import ../../src/equipment { Item }
-import ../../src/reports { Finding, Report }
+import ../../src/reports { ItemResult, Summary }
 import ./crossing_layout { CrossingLayout }
 import ./items { Picture, item_name }
 import ./times { day_and_time }
@@ -52,9 +52,9 @@ view BookScreen(
 }
 
 // A withdrawn item has a column only on the pages where it was still checked.
-fn items_in(page: [Report]) -> List<Item> {
-  findings = page.flat_map(report => report.findings)
-  Map.of(findings, finding => (finding.item.id, finding.item)).values().sorted_by(item => item.id)
+fn items_in(page: [Summary]) -> List<Item> {
+  results = page.flat_map(report => report.results)
+  Map.of(results, found => (found.item.id, found.item)).values().sorted_by(item => item.id)
 }
 
 // A phone has room for an item's picture, so it names only those that have a label.
@@ -71,7 +71,7 @@ view Heading(heading: Column, items: List<Item>) {
   }
 }
 
-view Cell(id: Text, report: Report, field: Text) {
+view Cell(id: Text, report: Summary, field: Text) {
   match field {
     "finished" => {
       <div class="mark">
@@ -84,19 +84,19 @@ view Cell(id: Text, report: Report, field: Text) {
     "outgoing" => <span class="outgoing">{report.outgoing}</span>
     "incoming" => <span class="incoming">{report.incoming}</span>
     else => {
-      if report.findings.first_where(it => "{it.item.id}" == field) is some(finding) {
+      if report.results.first_where(it => "{it.item.id}" == field) is some(finding) {
         <Entry finding={finding}/>
       }
     }
   }
 }
 
-view Entry(finding: Finding) {
+view Entry(finding: ItemResult) {
   live name = item_name(finding.item)
-  live verdict = verdict_name(finding.line.verdict)
+  live verdict = verdict_name(finding.verdict)
 
   <span class="entry">
-    <Stamp verdict={finding.line.verdict}/>
+    <Stamp verdict={finding.verdict}/>
     <span class="sr-only">"{@name}: {@verdict}"</span>
     if finding.remedy is some(remedy) {
       done = if remedy == :repaired { translate("Repaired") } else { translate("Replaced") }

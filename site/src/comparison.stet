@@ -4,7 +4,7 @@ import ../../src/reports { Finding, Report }
 import ../../src/sorting { Mark, Verdict }
 import ./conditions { MarkText }
 import ./items { Picture, item_name }
-import ./verdicts { Stamp, display_order, origin_text, verdict_name }
+import ./verdicts { OriginText, Stamp, display_order, verdict_name }
 
 fn meaning(verdict: Verdict) -> Text {
   match verdict {
@@ -57,9 +57,7 @@ view FindingRow(report: Report, finding: Finding) {
       <Picture kind={finding.item.kind}/>
       <div>
         <strong>{item_name(finding.item)}</strong>
-        if finding.origin is some(origin) {
-          <small class="origin muted">{origin_text(origin)}</small>
-        }
+        if finding.origin is some(origin) { <OriginText origin={origin}/> }
       </div>
     </div>
     if @has_more_to_say {

@@ -7,7 +7,7 @@ import ./fault_parts { RepairText, Symptom, outcome_name, shifts_text }
 import ./items { Picture, item_name }
 import ./repair_button { RepairButton }
 import ./times { day_and_time }
-import ./verdicts { VerdictBadge, origin_text }
+import ./verdicts { OriginText, VerdictBadge, origin_lines }
 
 // What the table sorts and searches, in the reader's language.
 data Row {
@@ -30,7 +30,7 @@ fn Row.new(fault: Fault) -> Row {
     note: fault.note,
     shifts: fault.shifts,
     reported: fault.origin.reported,
-    origin: origin_text(fault.origin),
+    origin: origin_lines(fault.origin).join(" "),
     outcome: outcome_name(fault.outcome),
     fault,
   }
@@ -89,7 +89,7 @@ view Cell(row: Row, field: Text) {
     "reported" => {
       <div class="mark">
         <a href="/crossings/{@id}/handovers/{@fault.origin.number}">{day_and_time(row.reported)}</a>
-        <small class="origin muted">{row.origin}</small>
+        <OriginText origin={@fault.origin}/>
       </div>
     }
     else => <RepairButton fault={@fault}/>

@@ -8,7 +8,7 @@ import ./duty_panel { DutyPanel }
 import ./fault_parts { RepairText, Symptom, outcome_name, shifts_text }
 import ./items { Picture, item_name }
 import ./repair_button { RepairButton }
-import ./verdicts { VerdictBadge, origin_text, verdict_name }
+import ./verdicts { OriginText, VerdictBadge, verdict_name }
 
 table Say                                | text: Literal? {
   verdict_at(number: Int, verdict: Text) | `Handover {number}: {verdict}`
@@ -55,7 +55,7 @@ view FaultDetails(fault: Fault) {
       <Symptom fault={fault}/>
       <strong class="lasted">{shifts_text(fault.shifts)}</strong>
     </div>
-    <small class="origin muted">{origin_text(fault.origin)}</small>
+    <OriginText origin={fault.origin}/>
   }
   <RepairButton fault={fault}/>
 }

@@ -10,6 +10,11 @@ table Say                                 | text: Literal? {
   began_shared(shift: Int, keepers: Text) | `Began in shift {shift}, shared by {keepers}`
   first_disputed(number: Int)             | `Disputed at handover {number}, so no shift is blamed`
   already_there(number: Int)              | `Found at its first check, handover {number}, so no shift is blamed`
+  missing_since(number: Int) | `Reported missing since handover {number}`
+  earlier_began(shift: Int, keeper: Text) | `The earlier fault began in shift {shift}, kept by {keeper}`
+  earlier_shared(shift: Int, keepers: Text) | `The earlier fault began in shift {shift}, shared by {keepers}`
+  earlier_disputed(number: Int) | `The earlier fault was disputed at handover {number}, so no shift is blamed`
+  earlier_there(number: Int) | `The earlier fault was found at its first check, handover {number}, so no shift is blamed`
 }
 
 Say is translated
@@ -25,13 +30,34 @@ pub fn verdict_name(verdict: Verdict) -> Text {
   }
 }
 
-pub fn origin_text(origin: Origin) -> Text {
+// A later loss has a line of its own, so that it isn't read as the doing of whoever is named.
+pub fn origin_lines(origin: Origin) -> List<Text> {
+  lost = origin.missing_since else return [beginning(origin)]
+  [say(:missing_since(lost)), earlier_beginning(origin)]
+}
+
+fn beginning(origin: Origin) -> Text {
   match (origin.verdict, origin.keepers) {
     (:new, [keeper]) => say(:began(origin.number, keeper))
     (:new, _) => say(:began_shared(origin.number, locale.list(origin.keepers)))
     (:disputed, _) => say(:first_disputed(origin.number))
     else => say(:already_there(origin.number))
   }
+}
+
+fn earlier_beginning(origin: Origin) -> Text {
+  match (origin.verdict, origin.keepers) {
+    (:new, [keeper]) => say(:earlier_began(origin.number, keeper))
+    (:new, _) => say(:earlier_shared(origin.number, locale.list(origin.keepers)))
+    (:disputed, _) => say(:earlier_disputed(origin.number))
+    else => say(:earlier_there(origin.number))
+  }
+}
+
+pub view OriginText(origin: Origin) {
+  <div class="mark">
+    for line in origin_lines(origin) { <small class="origin muted">{line}</small> }
+  </div>
 }
 
 pub view Stamp(verdict: Verdict) {

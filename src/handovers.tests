@@ -1,6 +1,6 @@
 import tasks
 import test_tabs { css }
-import server/scenarios
+import server/scenarios { wait }
 import ./helpers { Crew, begin_handover, put_on_duty }
 import ./main { play }
 import ./people
@@ -26,6 +26,28 @@ test "each person is offered just the handovers that the server lets them begin"
     }
 
     expect offers == ["Badr Dina", "Badr", ""]
+  })
+}
+
+test "the keeper on duty is offered only those who can take over, or is told to ask the inspector"
+    with test_tabs {
+  play(() => {
+    Crew { id, inspector, amr, badr, dina } = Crew()
+    asking = "Nobody can take over from you. Ask the inspector."
+    tab = amr.client.open_tab(each("/", "/crossings/{id}"))
+    inspector.send(Server.people.set_disabled(badr.id, true))
+    wait(1s)
+    expect tab.texts(css(".duty button")) == ["Hand over to Dina"] and not tab.is_visible(asking)
+
+    inspector.send(Server.people.set_role(dina.id, :inspector))
+    wait(1s)
+    expect tab.count(css(".duty button")) == 0 and tab.is_visible(asking)
+    office = dina.client.open_tab("/crossings/{id}")
+    expect office.count(css(".duty button")) == 0 and not office.is_visible(asking)
+
+    inspector.send(Server.people.set_disabled(badr.id, false))
+    wait(1s)
+    expect tab.texts(css(".duty button")) == ["Hand over to Badr"] and not tab.is_visible(asking)
   })
 }
 

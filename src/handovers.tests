@@ -1,6 +1,6 @@
 import tasks
 import test_tabs { css }
-import server/scenarios { wait }
+import server/scenarios { start, wait }
 import ./helpers { Crew, begin_handover, put_on_duty }
 import ./main { play }
 import ./people
@@ -26,6 +26,43 @@ test "each person is offered just the handovers that the server lets them begin"
     }
 
     expect offers == ["Badr Dina", "Badr", ""]
+  })
+}
+
+type AccountChange = disable | enable | promote | demote | take_off | post | restart
+type AccountChanges = List<AccountChange> where 6 <= it.size <= 10
+
+// The server is the judge here: an offer has to be made just when pressing it would work.
+test "whatever is done to a keeper's account, they're offered the hut just when they can have it" (
+  changes: AccountChanges,
+) with test_tabs {
+  set_time_limit(5m)
+  play(() => {
+    Crew { id, inspector, amr, badr, .. } = Crew()
+    office = inspector.open_tab("/")
+    for change in changes {
+      match change {
+        :disable | :enable =>
+          inspector.send(Server.people.set_disabled(badr.id, change == :disable))
+        :promote => inspector.send(Server.people.set_role(badr.id, :inspector))
+        :demote => inspector.send(Server.people.set_role(badr.id, :keeper))
+        :take_off => inspector.send(Server.roster.take_off(id, badr.id))
+        :post => { _ = inspector.post_call(Server.roster.post(id, badr.id)) }
+        :restart => start([])
+      }
+
+      shown = amr.client.send(Server.handovers.status(id))
+      beginning = Server.handovers.begin(id, Seen.of(shown.duty), badr.id)
+      can_have_it = amr.client.post_call(beginning).status() == 200
+      expect shown.may_begin_with.any(keeper => keeper.id == badr.id) == can_have_it
+      if amr.client.send(Server.handovers.status(id)).handover is some(open) {
+        amr.client.send(Server.handovers.call_off(id, open.id))
+      }
+
+      office.visit("/crossings/{id}/setup")
+      if office.is_visible("Change Badr") { office.click("Change Badr") }
+      expect office.is_visible("Put on duty without a handover") == can_have_it
+    }
   })
 }
 

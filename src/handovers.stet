@@ -32,16 +32,19 @@ pub fn status_at(user: User, db: State, id: Str, crossing: Crossing) -> Status {
     began: shift.began,
     on_duty: shift.on_duty().map(keeper_id => account.name_of(db, keeper_id)),
     is_my_shift: shift.on_duty() == user.id,
-    may_begin_with: incoming_choices(user, crossing, shift).map(keeper_id => Keeper(db, keeper_id)),
+    may_begin_with: incoming_choices(user, db, crossing, shift)
+      .map(keeper_id => Keeper(db, keeper_id)),
     handover: shift.handover.map(open => progress(user, db, id, open)),
   }
 }
 
-fn incoming_choices(user: User, crossing: Crossing, shift: Shift) -> List<Text> {
+fn incoming_choices(user: User, db: State, crossing: Crossing, shift: Shift) -> List<Text> {
   outgoing_id = shift.on_duty() else return []
   if shift.handover is not none { return [] }
   crossing.keeper_ids.filter(incoming_id => {
-    incoming_id != outgoing_id and Pair { outgoing_id, incoming_id }.has(user.id)
+    incoming_id != outgoing_id
+      and Pair { outgoing_id, incoming_id }.has(user.id)
+      and roster.is_offered_work(db, incoming_id)
   })
 }
 

@@ -88,6 +88,15 @@ test "the keeper on duty is offered only those who can take over, or is told to 
   })
 }
 
+test "a keeper who came by invitation is offered the hut too" {
+  play(() => {
+    Crew { id, inspector, amr, .. } = Crew()
+    inspector.send(Server.roster.post(id, people.invited("sami").1))
+    expect amr.client.send(Server.handovers.status(id)).may_begin_with.map(keeper => keeper.name)
+      == ["Badr", "Dina", "sami"]
+  })
+}
+
 test "a disabled keeper is marked on the roster, and can't be given the hut" with test_tabs {
   play(() => {
     Crew { id, inspector, amr, badr, .. } = Crew()

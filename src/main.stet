@@ -10,6 +10,7 @@ import server/compression
 import server/config
 import server/earlier_pages
 import server/http
+import server/members
 import server/private_rows
 import server/saved_state
 import ./access
@@ -17,6 +18,7 @@ import ./book
 import ./lists
 import ./people
 import ./privacy
+import ./profiles
 import ./routes
 import ./state { database }
 
@@ -33,6 +35,11 @@ claim never uses private_rows.read_as except [
 claim never uses access.own_list except [lists.mine, lists.save]
 claim never uses book.finish_handover except [lists.save]
 
+// Whatever changes an account has to refresh its profile, as these do.
+claim never uses members.set_role except [people.set_role, people.Invitation.save]
+claim never uses members.disable except [people.set_disabled]
+claim never uses members.enable except [people.set_disabled]
+
 fn main() {
   system.private_file_modes()  // so that this machine's other users can't read what it saves
   host = settings.host("HOST") else "127.0.0.1"
@@ -43,6 +50,7 @@ fn main() {
     // After a deploy, a returning visitor then downloads only what has changed in the scripts.
     earlier_pages.remember(edit page, database.upload_folder().path)
     people.add_first_admin()
+    profiles.refresh_all()
 
     // Up to four cores serve requests. They share what's provided above, and each has its own
     // copy of anything that's created inside this call.

@@ -82,6 +82,13 @@ pub fn can_work(tx: Tx, keeper_id: Str) -> Bool {
     and not (member.disabled or member.invited)
 }
 
+// A query's `can_work`, for someone who's posted, and so has accepted any invitation.
+pub fn is_offered_work(db: State, keeper_id: Str) -> Bool {
+  db.profiles.get(keeper_id) is some(profile)
+    and profile.role == Role.keeper.rank()
+    and not profile.is_disabled
+}
+
 fn check_can_work(tx: Tx, keeper_id: Str) {
   if not can_work(tx, keeper_id) {
     fail calls.invalid("That person has no keeper's account that they can sign in to.")

@@ -34,6 +34,19 @@ test "an inspector posts keepers, puts one on duty, and later relieves them" wit
   })
 }
 
+test "a crossing's first shift is offered only to a keeper who can work" with test_tabs {
+  play(() => {
+    admin = signed_in("admin")
+    id = new_crossing(admin, "Zifta")
+    keepers = ["Amr", "Badr", "Dina"].map(name => helpers.posted(admin, id, name))
+    admin.send(Server.people.set_disabled(keepers[0].id, true))
+    admin.send(Server.people.set_role(keepers[1].id, :inspector))
+    tab = admin.open_tab("/crossings/{id}/setup")
+    tab.click("Put on duty")
+    expect tab.has_text(css(".roster li", showing: "Dina"), "On duty")
+  })
+}
+
 test "a keeper sees a crossing only while they're posted to it" {
   play(() => {
     Crew { id, inspector, badr, .. } = Crew()

@@ -1,14 +1,21 @@
 // The tests that `State.rules` makes of a changed row. They state the rules in their own words, and
 // not by calling the code that they check.
-import server/members { Members }
+import server/members { Member, Members }
 import server/private_rows
 import server/private_rows { Private }
 import ./book { Handover, Marks }
 import ./crossing { Crossing, Pair, Shift }
 import ./equipment { Item }
+import ./profiles { Profile }
 import ./roles { Role }
 import ./sorting { Line }
 import ./state { State }
+
+// ## Accounts
+
+pub fn is_true_copy(profile: Profile?, account: Member?) -> Bool {
+  profile?.role == account?.role and profile?.is_disabled == account?.disabled
+}
 
 // ## Crossings
 

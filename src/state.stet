@@ -6,6 +6,7 @@ import server/store
 import ./blame
 import ./book { Handover, Marks }
 import ./crossing { Crossing, Shift }
+import ./profiles { Profile }
 import ./repairs { Repair }
 import ./roles { Role }
 import ./rules
@@ -18,6 +19,7 @@ pub type UserName = Text
 pub type State {
   // By user id. Other people are shown these, and not email addresses.
   pub names: store.Table<Text, UserName> = store.Table(),
+  pub profiles: store.Table<Text, Profile> = store.Table(),    // by user id
   pub crossings: store.Table<Text, Crossing> = store.Table(),  // by id
   pub shifts: store.Table<Text, Shift> = store.Table(),        // each crossing's current one
 
@@ -57,13 +59,20 @@ pub State is saved_state.Stored {
 
   // This runs after every change. If a rule is broken, nothing is saved.
   fn rules(before: State, after: State, edit tx: saved_state.Tx) {
-    State { names, crossings, shifts, sealed_lists, handovers, repairs } = after
+    State { names, profiles, crossings, shifts, sealed_lists, handovers, repairs } = after
     is_inspector = tx.role >= Role.inspector.rank()
 
     only_own_name = names.all_changes(before.names, (member_id, _, _) => member_id == tx.user_id)
     kept_own_name =
       tx.keeps_rule("only an inspector can set someone else's name", only_own_name or is_inspector)
     proved require kept_own_name
+
+    true_copies = profiles.all_changes(before.profiles, (member_id, _, profile) => {
+      rules.is_true_copy(profile, tx.members.get(member_id))
+    })
+
+    kept_profiles = tx.keeps_rule("a profile is a true copy of its account", true_copies)
+    proved require kept_profiles
 
     // ## Crossings
 

@@ -163,6 +163,7 @@
   "text: Set-up": "الإعداد",
   "text: Nobody is on duty yet": "لم يتولَّ أحد الوردية بعد",
   "text: The inspector puts the first keeper on duty, under Set-up.": "يُسند المفتش أول وردية من صفحة الإعداد.",
+  "text: Nobody can take over from you. Ask the inspector.": "لا يوجد من يمكنه الاستلام منك. راجع المفتش.",
   "text: List sealed": "الكشف مغلق",
   "text: Still checking": "الفحص جارٍ",
   "text: Call off this handover?": "هل تريد إلغاء هذا التسليم؟",

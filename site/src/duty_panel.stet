@@ -42,6 +42,9 @@ view OnDuty(id: Text, name: Text, status: Status) {
     </h3>
     <p>{say(:shift_began(status.duty.shift, day_and_time(status.began)))}</p>
   </hgroup>
+  if status.is_my_shift and status.may_begin_with.is_empty() {
+    <p class="alert warning">{translate("Nobody can take over from you. Ask the inspector.")}</p>
+  }
   for keeper in status.may_begin_with {
     <button
       class="primary"

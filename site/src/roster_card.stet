@@ -17,11 +17,13 @@ table Say              | text: Literal? {
 
 Say is translated
 
+fn can_work(person: Person) -> Bool {
+  person.role == :keeper and not (person.is_invited or person.is_disabled)
+}
+
 pub view RosterCard(id: Text, posted: Roster, everyone: List<Person>) {
   live others = everyone.filter(person => {
-    person.role == :keeper
-      and not (person.is_invited or person.is_disabled)
-      and not posted.keepers.any(keeper => keeper.id == person.id)
+    can_work(person) and not posted.keepers.any(keeper => keeper.id == person.id)
   })
 
   <section class="card stack">
@@ -36,14 +38,15 @@ pub view RosterCard(id: Text, posted: Roster, everyone: List<Person>) {
     <ul class="list roster">
       for keeper in posted.keepers {
         is_disabled = everyone.any(person => person.id == keeper.id and person.is_disabled)
-        <KeeperRow id={id} keeper={keeper} duty={posted.duty} is_disabled={is_disabled}/>
+        is_able = everyone.any(person => person.id == keeper.id and can_work(person))
+        <KeeperRow id={id} keeper={keeper} duty={posted.duty} is_disabled={is_disabled} is_able={is_able}/>
       }
     </ul>
     <KeeperPicker id={id} others={@others}/>
   </section>
 }
 
-view KeeperRow(id: Text, keeper: Keeper, duty: Duty, is_disabled: Bool) {
+view KeeperRow(id: Text, keeper: Keeper, duty: Duty, is_disabled: Bool, is_able: Bool) {
   live decision = calls.deciding_on(duty)
 
   action relieve() {
@@ -65,7 +68,7 @@ view KeeperRow(id: Text, keeper: Keeper, duty: Duty, is_disabled: Bool) {
     <Avatar name={keeper.name}/>
     <div class="name">{keeper.name}</div>
     if is_disabled { <span class="badge danger">{translate("disabled")}</span> }
-    if duty.keeper_id is none {
+    if is_able and duty.keeper_id is none {
       <button
         class="small"
         on.click={await Server.roster.put_on_duty(id, @decision.seen, keeper.id)}
@@ -78,7 +81,7 @@ view KeeperRow(id: Text, keeper: Keeper, duty: Duty, is_disabled: Bool) {
     } else {
       <Menu class="ghost icon" aria-label={say(:change(keeper.name))}>
         view label() { <Icon name={icons.ellipsis}/> }
-        if duty.keeper_id is not none {
+        if is_able and duty.keeper_id is not none {
           <MenuItem on.click={relieve()}>{translate("Put on duty without a handover")}</MenuItem>
         }
         <MenuItem on.click={await Server.roster.take_off(id, keeper.id)}>

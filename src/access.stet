@@ -4,7 +4,7 @@ import calls { CallError }
 import server/backend { Staff, User }
 import server/private_rows
 import ./book { Marks }
-import ./crossing { Crossing, Pair }
+import ./crossing { Crossing, Pair, Shift }
 import ./roles { Role }
 import ./state { State }
 
@@ -34,17 +34,42 @@ pub fn inspected_crossing(db: State, _: Staff, id: Str) -> Crossing {
   db.crossings.get(id) else fail calls.not_found("That isn't one of your crossings.")
 }
 
+// They've had the hut in this shift, or are taking it over.
+fn is_part_of(shift: Shift, user_id: Str) -> Bool {
+  shift.keeper_ids.has(user_id) or shift.handover?.pair.incoming_id == user_id
+}
+
+// An inspector who's part of a crossing's shift has only a keeper's powers there.
+pub fn needs_other_inspector(db: State, user: User, id: Str) -> Bool {
+  is_inspector(user) and is_part_of(db.shift_at(id), user.id)
+}
+
+fn own_shift_refusal() -> CallError {
+  calls.forbidden("You're part of this shift, so another inspector has to do that.")
+}
+
+pub fn crossing_to_change(db: State, staff: Staff, id: Str) -> Crossing {
+  crossing = inspected_crossing(db, staff, id)
+  if is_part_of(db.shift_at(id), staff.id) { fail own_shift_refusal() }
+  crossing
+}
+
 pub fn check_takes_part(user_id: Str, pair: Pair) {
   if not pair.has(user_id) {
     fail calls.forbidden("Only the two keepers of a handover can do that.")
   }
 }
 
-// A keeper who feared what the other had written mustn't be able to throw it away.
 pub fn call_off_refusal(db: State, user: User, id: Str, pair: Pair) -> CallError? {
-  if is_inspector(user) { return none }
-  check_takes_part(user.id, pair) catch refusal { return refusal }
-  if db.sealed_lists.get(id) is some(sealed) and sealed.owner != user.id {
+  if is_inspector(user) and not needs_other_inspector(db, user, id) { return none }
+  refusal = try keepers_call_off_refusal(db, user.id, id, pair)
+  if is_inspector(user) { own_shift_refusal() } else { refusal }
+}
+
+// A keeper who feared what the other had written mustn't be able to throw it away.
+fn keepers_call_off_refusal(db: State, user_id: Str, id: Str, pair: Pair) -> CallError? {
+  check_takes_part(user_id, pair) catch refusal { return refusal }
+  if db.sealed_lists.get(id) is some(sealed) and sealed.owner != user_id {
     return calls.forbidden(
       "The other keeper has saved a list, so only an inspector can call this off."
     )

@@ -6,8 +6,10 @@ import server/scenarios { TestClient, kill, start }
 import ./helpers { Crew, Person, red_lamp, repairing }
 import ./lists { Entry }
 import ./main { play }
+import ./crossing { Sign }
 import ./crossings
 import ./handovers
+import ./people
 import ./repairs { Sighting }
 import ./reports
 import ./roster
@@ -27,11 +29,18 @@ type Request =
   | post(Who)
   | take_off(Who)
   | add_item
+  | change_sign
   | repair
   | take_back
 
 // Single requests would seldom add up to a whole handover.
-type Step = ask(Request) | hand_over(to: Who, outgoing: Condition, incoming: Condition) | restart
+type Step =
+  | ask(Request)
+  // They're made an inspector for this, and send it in that one's place.
+  | ask_promoted(Who, Request)
+  | hand_over(to: Who, outgoing: Condition, incoming: Condition)
+  | restart
+
 type Steps = List<Step> where it.size <= 24
 
 data Model {
@@ -61,11 +70,23 @@ fn Model.allows(self, request: Request) -> Bool {
     :call_off(some(by)) => @is_checking(by) and (@sealed is none or @sealed?.0 == by)
     :call_off(none) => not is_quiet
     :put_on_duty(who) => is_quiet and @posted.has(who)
-    :post(_) => true
+    :post(_) | :change_sign => true
     :take_off(who) => who != @on_duty() and who != @incoming
     :add_item => is_quiet
     :repair => is_quiet and @fault_since is not none and not @is_repaired
     :take_back => is_quiet and @is_repaired
+  }
+}
+
+fn Model.allows_promoted(self, promoted: Who, request: Request) -> Bool {
+  is_own_shift = @shift.has(promoted) or @incoming == promoted
+  match request {
+    :begin(_, incoming) => incoming != promoted and @allows(request)
+    :save(_, _) => @incoming != promoted and @allows(request)
+    :call_off(by) if by is some(who) and who != promoted => @allows(request)
+    :call_off(_) => @allows(:call_off(if is_own_shift { promoted } else { none }))
+    :put_on_duty(who) | :post(who) if who == promoted => false
+    else => not is_own_shift and @allows(request)
   }
 }
 
@@ -84,7 +105,7 @@ fn Model.apply(edit self, request: Request) {
     :put_on_duty(who) => @shift = @shift.filter(other => other != who) + [who]
     :post(who) => @posted.push(who)
     :take_off(who) => @posted.retain(other => other != who)
-    :add_item => {}
+    :add_item | :change_sign => {}
     :repair => @is_repaired = true
     :take_back => @is_repaired = false
   }
@@ -148,12 +169,25 @@ fn Crew.ask(self, request: Request) -> Bool {
     :post(who) => is_accepted(@inspector, Server.roster.post(@id, @person(who).id))
     :take_off(who) => is_accepted(@inspector, Server.roster.take_off(@id, @person(who).id))
     :add_item => is_accepted(@inspector, Server.setup.add_item(@id, :other, "Key {standings.size}"))
+    :change_sign => {
+      sign = @inspector.send(Server.crossings.get(@id)).sign
+      change = Edit.of(sign, Sign { ..sign, place: "km {status.duty.shift}" })
+      is_accepted(@inspector, Server.setup.change_sign(@id, change))
+    }
     :repair => is_accepted(@inspector, repairing(@id, latest.number, red_lamp))
     :take_back => {
       repair_id = standings[red_lamp].fault?.repair?.id else "none"
       is_accepted(@inspector, Server.repairs.take_back(latest, repair_id))
     }
   }
+}
+
+fn Crew.ask_promoted(self, who: Who, request: Request) -> Bool {
+  promoted = @person(who)
+  @inspector.send(Server.people.set_role(promoted.id, :inspector))
+  was_accepted = Crew { ..self, inspector: promoted.client }.ask(request)
+  @inspector.send(Server.people.set_role(promoted.id, :keeper))
+  was_accepted
 }
 
 fn Crew.pages(self) -> List<Text> {
@@ -178,6 +212,12 @@ fn play_out(steps: [Step]) -> List<Text> {
       start([])
     }
 
+    if step is :ask_promoted(who, request) {
+      is_allowed = model.allows_promoted(who, request)
+      expect (step, crew.ask_promoted(who, request)) == (step, is_allowed)
+      if is_allowed { model.apply(request) }
+    }
+
     requests: List<Request> = match step {
       :ask(request) => [request]
       :hand_over(to, outgoing, incoming) => [
@@ -185,7 +225,7 @@ fn play_out(steps: [Step]) -> List<Text> {
         :save(model.on_duty(), outgoing),
         :save(to, incoming),
       ]
-      :restart => []
+      :restart | :ask_promoted(_, _) => []
     }
 
     for request in requests {
@@ -232,5 +272,25 @@ test "a fault is followed through a relief, a call-off, a restart and a repair t
       "amr to badr: missing missing inherited 2",
       "badr to dina: good faulty disputed 4",
     ]
+  })
+}
+
+test "whatever someone's part in a shift, each request works for them as the model says" {
+  play(() => {
+    who = each(Who.amr, Who.badr, Who.dina)
+    requests: List<Request> = [
+      :change_sign, :add_item, :repair, :take_back, :take_off(:amr), :post(:amr), :call_off(none),
+    ]
+
+    tries: List<Step> = requests.map(request => :ask_promoted(who, request))
+    _ = play_out(
+      [:hand_over(:badr, :faulty, :faulty)]
+        + tries
+        + [:ask(:repair), :ask_promoted(who, :put_on_duty(:dina)), :ask(:put_on_duty(:dina))]
+        + tries
+        + [:ask(:begin(:amr, :amr)), :ask(:save(each(Who.amr, Who.dina), :faulty))]
+        + tries
+        + tries
+    )
   })
 }

@@ -1,9 +1,12 @@
 import tasks
 import test_tabs { css }
 import server/scenarios { start, wait }
-import ./helpers { Crew, begin_handover, put_on_duty }
+import ./helpers { Crew, begin_handover, hand_over, put_on_duty, red_lamp, repairing, save_list }
+import ./helpers
+import ./lists
 import ./main { play }
 import ./people
+import ./reports
 import ./setup
 
 with scenarios
@@ -161,5 +164,57 @@ test "the hut can't be changed during a handover" {
       and e.message.contains("A handover is under way")
     expect inspector.send(Server.roster.take_off(id, badr.id)) fails e
       and e.message.contains("is taking over")
+  })
+}
+
+test "a keeper who's promoted on duty can't throw away the list that his shift is judged by" {
+  play(() => {
+    Crew { id, inspector, amr, badr, dina } = Crew()
+    put_on_duty(inspector, id, dina)
+    hand_over(id, dina, "fggggg", amr, "fggggg")
+    inspector.send(repairing(id, 1, red_lamp))
+    calling_off = Server.handovers.call_off(id, begin_handover(id, badr))
+    save_list(id, badr, "fggggg")
+    inspector.send(Server.people.set_role(amr.id, :inspector))
+
+    expect amr.client.send(calling_off) fails e and e.message.contains("another inspector")
+    expect badr.client.send(Server.lists.mine(id))?.is_saved == true
+
+    save_list(id, amr, "fggggg")
+    origin = amr.client.send(Server.reports.get(id, 2))?.findings[red_lamp].origin
+    expect origin?.verdict == :new and origin?.keepers.join(" ") == "Amr"
+    amr.client.send(repairing(id, 2, red_lamp))
+  })
+}
+
+test "one who's promoted while taking over has an inspector's powers once that's called off" {
+  play(() => {
+    Crew { id, inspector, amr, badr, dina } = Crew()
+    calling_off = Server.handovers.call_off(id, begin_handover(id, badr))
+    save_list(id, amr, "gggggg")
+    inspector.send(Server.people.set_role(badr.id, :inspector))
+    for call in [calling_off, Server.roster.take_off(id, dina.id)] {
+      expect badr.client.send(call) fails e and e.message.contains("another inspector")
+    }
+
+    inspector.send(calling_off)
+    badr.client.send(Server.roster.take_off(id, dina.id))
+  })
+}
+
+test "a promotion that races with a call-off never costs the other keeper their list" {
+  play(() => {
+    Crew { id, inspector, amr, badr, .. } = Crew()
+    calling_off = Server.handovers.call_off(id, begin_handover(id, badr))
+    saving = helpers.saving(id, badr, "fggggg")
+    replies = simulate(only: [], () => tasks.map_index(3, i => match i {
+      0 => inspector.post_call(Server.people.set_role(amr.id, :admin))
+      1 => amr.client.post_call(calling_off)
+      else => badr.client.post_call(saving)
+    }))
+
+    worked = replies.map(reply => reply.status() == 200)
+    expect worked[0] and worked[1] != worked[2]
+    expect (badr.client.send(Server.lists.mine(id))?.is_saved == true) == worked[2]
   })
 }

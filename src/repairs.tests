@@ -1,8 +1,14 @@
+import calls { ExportCall, Seen }
 import tasks
-import server/scenarios
-import ./helpers { Crew, begin_handover, hand_over, red_lamp, repairing, whistle }
+import server/scenarios { TestClient }
+import ./helpers {
+  Crew, begin_handover, hand_over, new_crossing, posted, put_on_duty, red_lamp, repairing, whistle,
+}
 import ./main { play }
+import ./crossings
+import ./people
 import ./reports
+import ./roster
 import ./setup
 
 with scenarios
@@ -57,5 +63,46 @@ test "of two repairs that are recorded at once, the second is refused" {
     )
     expect replies.count(reply => reply.status() == 200) == 1
     expect replies.count(reply => reply.contains("already been recorded")) == 1
+  })
+}
+
+// An inspector's changes to a hut whose red lamp is still faulty, and whose whistle was repaired.
+fn changes_at(id: Str, inspector: TestClient, keeper_id: Str) -> List<ExportCall<()>> {
+  mended = inspector.send(Server.crossings.standings(id))[whistle].fault else panic("it was lost")
+  duty = inspector.send(Server.roster.get(id)).duty
+  [
+    repairing(id, mended.latest.number, red_lamp),
+    Server.repairs.take_back(mended.latest, mended.repair?.id else panic("it was replaced")),
+    Server.setup.add_item(id, :other, "Key"),
+    Server.setup.withdraw_item(id, 1),
+    Server.roster.put_on_duty(id, Seen.of(duty), keeper_id),
+  ]
+}
+
+test "a keeper who's made an admin has no powers at his own crossing until his shift ends" {
+  play(() => {
+    Crew { id, inspector, amr, badr, dina } = Crew()
+    put_on_duty(inspector, id, badr)
+    hand_over(id, badr, "fgggmg", amr, "fgggmg")
+    zifta = new_crossing(inspector, "Zifta")
+    sami = posted(inspector, zifta, "Sami")
+    inspector.send(Server.roster.post(zifta, dina.id))
+    put_on_duty(inspector, zifta, dina)
+    hand_over(zifta, dina, "fgggmg", sami, "fgggmg")
+    for crossing_id in [id, zifta] { inspector.send(repairing(crossing_id, 1, whistle)) }
+    inspector.send(Server.people.set_role(amr.id, :admin))
+
+    for call in changes_at(zifta, amr.client, dina.id) { amr.client.send(call) }
+    for _ in 0..2 {
+      for call in changes_at(id, amr.client, dina.id) {
+        expect amr.client.send(call) fails e and e.message.contains("another inspector")
+      }
+
+      put_on_duty(inspector, id, dina)
+    }
+
+    hand_over(id, dina, "fgggmg", badr, "fgggmg")
+    inspector.send(repairing(id, 2, whistle))
+    for call in changes_at(id, amr.client, dina.id) { amr.client.send(call) }
   })
 }

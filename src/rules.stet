@@ -17,6 +17,13 @@ pub fn is_true_copy(profile: Profile?, account: Member?) -> Bool {
   profile?.role == account?.role and profile?.is_disabled == account?.disabled
 }
 
+// An inspector's powers at a crossing stop while they've had its hut in the shift under way, or are
+// taking it over.
+pub fn may_inspect(before: State, id: Str, user_id: Str, is_inspector: Bool) -> Bool {
+  shift = before.shifts.get(id) else return is_inspector
+  is_inspector and not shift.keeper_ids.has(user_id) and shift.handover?.pair.incoming_id != user_id
+}
+
 // ## Crossings
 
 // The book's pages refer to an item by its id, which is its position. So items are only added at
@@ -65,11 +72,11 @@ pub fn respects_handover(
   old_shift: Shift?,
   new_shift: Shift?,
   user_id: Str,
-  is_inspector: Bool,
+  may_end_any: Bool,
 ) -> Bool {
   open = old_shift?.handover else return true
   if new_shift?.handover is some(still_open) { return still_open == open }
-  is_inspector or takes_part(open.pair, user_id)
+  may_end_any or takes_part(open.pair, user_id)
 }
 
 // A crossing's first shift is number 1. After that, either the same shift goes on, or its handover

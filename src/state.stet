@@ -76,9 +76,12 @@ pub State is saved_state.Stored {
 
     // ## Crossings
 
-    same_crossings = crossings.all_changes(before.crossings, (_, _, _) => false)
-    kept_crossings =
-      tx.keeps_rule("only an inspector sets up a crossing", is_inspector or same_crossings)
+    // From here on, an inspector who's part of a crossing's shift counts as a keeper there.
+    by_inspector = crossings.all_changes(before.crossings, (id, _, _) => {
+      rules.may_inspect(before, id, tx.user_id, is_inspector)
+    })
+
+    kept_crossings = tx.keeps_rule("only an inspector sets up a crossing", by_inspector)
     proved require kept_crossings
 
     items_stay = crossings.all_changes(before.crossings, (_, old_crossing, new_crossing) => {
@@ -131,14 +134,12 @@ pub State is saved_state.Stored {
     )
     proved require kept_order
 
-    same_duty = shifts.all_changes(before.shifts, (_, old_shift, new_shift) => {
+    same_duty = shifts.all_changes(before.shifts, (id, old_shift, new_shift) => {
       rules.keeps_same_duty(old_shift, new_shift)
+        or rules.may_inspect(before, id, tx.user_id, is_inspector)
     })
 
-    kept_duty = tx.keeps_rule(
-      "a keeper takes or leaves the hut only by a handover",
-      is_inspector or same_duty,
-    )
+    kept_duty = tx.keeps_rule("a keeper takes or leaves the hut only by a handover", same_duty)
     proved require kept_duty
 
     remembered = shifts.all_changes(before.shifts, (id, old_shift, new_shift) => {
@@ -167,11 +168,13 @@ pub State is saved_state.Stored {
     proved require kept_lists
 
     not_thrown_away = sealed_lists.all_changes(before.sealed_lists, (id, list, _) => {
-      list is none or list?.owner == tx.user_id or rules.has_finished(before, after, id)
+      list is none
+        or list?.owner == tx.user_id
+        or rules.has_finished(before, after, id)
+        or rules.may_inspect(before, id, tx.user_id, is_inspector)
     })
 
-    kept_sealed =
-      tx.keeps_rule("a keeper can't throw away the other's list", is_inspector or not_thrown_away)
+    kept_sealed = tx.keeps_rule("a keeper can't throw away the other's list", not_thrown_away)
     proved require kept_sealed
 
     // ## The book
@@ -237,8 +240,9 @@ pub State is saved_state.Stored {
 
     // ## Ending a handover
 
-    respected = shifts.all_changes(before.shifts, (_, old_shift, new_shift) => {
-      rules.respects_handover(old_shift, new_shift, tx.user_id, is_inspector)
+    respected = shifts.all_changes(before.shifts, (id, old_shift, new_shift) => {
+      may_inspect = rules.may_inspect(before, id, tx.user_id, is_inspector)
+      rules.respects_handover(old_shift, new_shift, tx.user_id, may_inspect)
     })
 
     kept_open = tx.keeps_rule("only its two keepers or an inspector can end a handover", respected)
@@ -254,7 +258,8 @@ pub State is saved_state.Stored {
     // ## Repairs
 
     timely_repairs = repairs.all_changes(before.repairs, (key, _, _) => {
-      is_inspector and rules.changes_no_verdict(before, key.0, key.1, key.2)
+      rules.may_inspect(before, key.0, tx.user_id, is_inspector)
+        and rules.changes_no_verdict(before, key.0, key.1, key.2)
     })
 
     kept_repairs = tx.keeps_rule(

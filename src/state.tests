@@ -98,7 +98,10 @@ fn repair(
 
 // Returns the name of the rule that this edit breaks, if any. Nadia is the inspector.
 fn broken_rule(before: State, user_id: Str, make_edit: fn(edit State)) -> Text? {
-  role: Role = if user_id == "nadia" { :inspector } else { :keeper }
+  broken_as(before, user_id, if user_id == "nadia" { :inspector } else { :keeper }, make_edit)
+}
+
+fn broken_as(before: State, user_id: Str, role: Role, make_edit: fn(edit State)) -> Text? {
   var after = copy before, tx = saved_state.fake_tx(user_id, start_of(3), role.rank())
   make_edit(edit after)
   saved_state.run_rules(before, after, edit tx)
@@ -488,6 +491,41 @@ test "a repair is of a reported fault, and says who recorded it and when" {
   expect broken_rule(in_shift("ff"), "nadia", db => repair(edit db, item_id: 1)) == rule
   expect broken_rule(in_shift("ff"), "nadia", db => repair(edit db, inspector_id: "omar")) == rule
   expect broken_rule(in_shift("ff"), "nadia", db => repair(edit db, recorded: start_of(2))) == rule
+}
+
+// Each of an inspector's powers, used on a shift that Dina shared with Amr.
+fn use_power(edit db: State, power: Int, user_id: Str) {
+  match power {
+    0 => {
+      _ = db.crossings.update("x", hut => { hut.sign.name = "Zifta" })
+    }
+    1 => { _ = db.crossings.update("x", hut => add_flag(edit hut)) }
+    2 => {
+      _ = db.crossings.update("x", hut => hut.keeper_ids.push("sami"))
+    }
+    3 => set_keepers(edit db, ["dina", "amr", "badr"])
+    4 => repair(edit db, inspector_id: user_id)
+    else => call_off(edit db)
+  }
+}
+
+test "an inspector who's part of a shift is held to a keeper's rules there" {
+  (role, power) = (each(Role.inspector, Role.admin), each(0..6))
+  var before = in_shift("ff")
+  set_keepers(edit before, ["dina", "amr"])
+  var involved: List<Text> = ["dina", "amr"]
+  if power is 0 | 2 | 5 {
+    begin(edit before, "amr", "badr")
+    if each(false, true) { seal(edit before, each("amr", "badr"), 'f') }
+    involved.push("badr")
+  }
+
+  for user_id in ["dina", "amr", "badr", "nadia"] {
+    as_keeper = broken_as(before, user_id, :keeper, db => use_power(edit db, power, user_id))
+    as_staff = broken_as(before, user_id, role, db => use_power(edit db, power, user_id))
+    expect as_keeper is not none or (power == 5 and user_id is "amr" | "badr")
+    expect as_staff == (if involved.has(user_id) { as_keeper } else { none })
+  }
 }
 
 test "saved pages have to agree with each other, and with the repairs" {

@@ -347,5 +347,6 @@
   "text: You've already been invited. To choose a password, open the link in your invitation. If that's lost or has expired, ask to be invited again.": "سبق أن دُعيت. افتح الرابط في دعوتك لتختار كلمة مرور. إن ضاع أو انتهت صلاحيته فاطلب دعوة جديدة.",
   "text: Your account has been created. Please sign in.": "أُنشئ حسابك. سجّل الدخول.",
   "text: The hut has changed hands since you saw this.": "انتقلت الوردية إلى خفير آخر منذ رأيت هذه الصفحة.",
+  "text: You're part of this shift, so another inspector has to do that.": "أنت طرف في هذه الوردية، فيجب أن يقوم بذلك مفتش آخر.",
   "text: You don't have permission to do that.": "ليست لديك صلاحية لذلك."
 }

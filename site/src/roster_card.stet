@@ -39,7 +39,13 @@ pub view RosterCard(id: Text, posted: Roster, everyone: List<Person>) {
       for keeper in posted.keepers {
         is_disabled = everyone.any(person => person.id == keeper.id and person.is_disabled)
         is_able = everyone.any(person => person.id == keeper.id and can_work(person))
-        <KeeperRow id={id} keeper={keeper} duty={posted.duty} is_disabled={is_disabled} is_able={is_able}/>
+        <KeeperRow
+          id={id}
+          keeper={keeper}
+          duty={posted.duty}
+          is_disabled={is_disabled}
+          is_able={is_able}
+        />
       }
     </ul>
     <KeeperPicker id={id} others={@others}/>

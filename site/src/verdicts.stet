@@ -5,16 +5,16 @@ import messages { translate }
 import ../../src/faults { Origin }
 import ../../src/sorting { Verdict }
 
-table Say                                 | text: Literal? {
-  began(shift: Int, keeper: Text)         | `Began in shift {shift}, kept by {keeper}`
-  began_shared(shift: Int, keepers: Text) | `Began in shift {shift}, shared by {keepers}`
-  first_disputed(number: Int)             | `Disputed at handover {number}, so no shift is blamed`
-  already_there(number: Int)              | `Found at its first check, handover {number}, so no shift is blamed`
-  missing_since(number: Int) | `Reported missing since handover {number}`
-  earlier_began(shift: Int, keeper: Text) | `The earlier fault began in shift {shift}, kept by {keeper}`
+table Say                                   | text: Literal? {
+  began(shift: Int, keeper: Text)           | `Began in shift {shift}, kept by {keeper}`
+  began_shared(shift: Int, keepers: Text)   | `Began in shift {shift}, shared by {keepers}`
+  first_disputed(number: Int)               | `Disputed at handover {number}, so no shift is blamed`
+  already_there(number: Int)                | `Found at its first check, handover {number}, so no shift is blamed`
+  missing_since(number: Int)                | `Reported missing since handover {number}`
+  earlier_began(shift: Int, keeper: Text)   | `The earlier fault began in shift {shift}, kept by {keeper}`
   earlier_shared(shift: Int, keepers: Text) | `The earlier fault began in shift {shift}, shared by {keepers}`
-  earlier_disputed(number: Int) | `The earlier fault was disputed at handover {number}, so no shift is blamed`
-  earlier_there(number: Int) | `The earlier fault was found at its first check, handover {number}, so no shift is blamed`
+  earlier_disputed(number: Int)             | `The earlier fault was disputed at handover {number}, so no shift is blamed`
+  earlier_there(number: Int)                | `The earlier fault was found at its first check, handover {number}, so no shift is blamed`
 }
 
 Say is translated

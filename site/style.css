@@ -64,6 +64,7 @@ dialog { text-align: start; white-space: normal }
 .is-faulty { --tone: light-dark(#a84a09, #f5a962) }
 .is-missing { --tone: light-dark(#414f63, #b4c2d6) }
 .condition { display: inline-flex; gap: 0.35rem; align-items: center; color: var(--tone); font-weight: 600; white-space: nowrap }
+.other-inspector { white-space: normal }
 .mark { display: grid; justify-items: start }
 
 /* A note may be in either language, and straight quotes suit both. */

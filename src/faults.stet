@@ -23,6 +23,7 @@ pub data Fault {
   outcome: Outcome,
   repair: ShownRepair?,
   may_change_repair: Bool,
+  needs_other_inspector: Bool,  // Only the user's own part in the shift stops them.
   why_not: Text?,  // An inspector is told why they may not.
 }
 
@@ -142,6 +143,8 @@ pub fn fault_at(user: User, db: State, crossing: Crossing, latest: Sighting) -> 
   repair = db.repairs.get(latest.key())
   is_found_good = db.line_at(id, number + 1, item_id)?.verdict == :good
   refusal = repairs.refusal(db, crossing, latest)
+  is_changeable = access.is_inspector(user) and refusal is none
+  needs_other_inspector = is_changeable and access.needs_other_inspector(db, user, id)
 
   Fault {
     crossing: crossing.sign.name,
@@ -158,7 +161,8 @@ pub fn fault_at(user: User, db: State, crossing: Crossing, latest: Sighting) -> 
       inspector: account.name_of(db, done.inspector_id),
       recorded: done.recorded,
     }),
-    may_change_repair: access.is_inspector(user) and refusal is none,
+    may_change_repair: is_changeable and not needs_other_inspector,
+    needs_other_inspector,
     why_not: if access.is_inspector(user) { refusal?.message } else { none },
   }
 }

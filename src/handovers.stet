@@ -16,6 +16,7 @@ pub data Status {
   is_my_shift: Bool,
   may_begin_with: List<Keeper>,
   handover: Progress?,
+  needs_other_inspector: Bool,  // The user is an inspector, but is part of this shift.
 }
 
 pub data Progress { id: Text, outgoing: Side, incoming: Side, may_call_off: Bool }
@@ -35,6 +36,7 @@ pub fn status_at(user: User, db: State, id: Str, crossing: Crossing) -> Status {
     may_begin_with: incoming_choices(user, db, crossing, shift)
       .map(keeper_id => Keeper(db, keeper_id)),
     handover: shift.handover.map(open => progress(user, db, id, open)),
+    needs_other_inspector: access.needs_other_inspector(db, user, id),
   }
 }
 

@@ -1,8 +1,10 @@
 import calls { ExportCall, Seen }
 import tasks
+import test_tabs { css }
 import server/scenarios { TestClient }
 import ./helpers {
-  Crew, begin_handover, hand_over, new_crossing, posted, put_on_duty, red_lamp, repairing, whistle,
+  Crew, begin_handover, hand_over, new_crossing, posted, put_on_duty, red_lamp, repairing,
+  save_list, whistle,
 }
 import ./main { play }
 import ./crossings
@@ -104,5 +106,47 @@ test "a keeper who's made an admin has no powers at his own crossing until his s
     hand_over(id, dina, "fgggmg", badr, "fgggmg")
     inspector.send(repairing(id, 2, whistle))
     for call in changes_at(id, amr.client, dina.id) { amr.client.send(call) }
+  })
+}
+
+test "an inspector sees all of his own shift, and is told that another has to change it"
+    with test_tabs {
+  play(() => {
+    Crew { id, inspector, amr, badr, dina } = Crew()
+    hand_over(id, amr, "fgggmg", badr, "fgggmg")
+    inspector.send(repairing(id, 1, whistle))
+    inspector.send(Server.people.set_role(badr.id, :inspector))
+
+    tab = badr.client.open_tab("/")
+    expect tab.is_visible("Another inspector has to record its repair.")
+    for address in ["/crossings/{id}/faults", "/crossings/{id}"] {
+      tab.visit(address)
+      expect tab.texts(css(".other-inspector")) == [
+        "Another inspector has to record its repair.",
+        "Only another inspector can take this back.",
+      ]
+      expect not tab.is_visible("Record a repair: Red lamp")
+      expect not tab.is_visible("Take back the repair: Whistle")
+    }
+
+    controls = ["Add the item", "Withdraw Whistle", "Save", "Post a keeper", "Change Dina"]
+    tab.click("Set-up")
+    expect tab.has_text(css(".alert"), "another inspector has to make any change here.")
+    expect tab.texts(css(".roster .name")) == ["Amr", "Badr", "Dina"]
+    for control in controls { expect tab.is_disabled(control) }
+
+    _ = begin_handover(id, dina)
+    tab.visit(each("/crossings/{id}", "/crossings/{id}/handovers/2"))
+    expect tab.is_visible("Call off")
+    save_list(id, dina, "fggggg")
+    tab.reload()
+    expect tab.is_visible("Only another inspector can call this off.")
+      and not tab.is_visible("Call off")
+
+    save_list(id, badr, "fggggg")
+    tab.visit("/crossings/{id}")
+    expect tab.is_visible("Record a repair: Red lamp")
+    tab.click("Set-up")
+    for control in controls[..4] { expect tab.is_enabled(control) }
   })
 }

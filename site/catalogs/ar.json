@@ -239,6 +239,10 @@
   "text: Take it back": "تراجع عنه",
   "text: Take back": "تراجع",
   "text: Handover under way": "التسليم جارٍ",
+  "text: Another inspector has to record its repair.": "يجب أن يسجّل إصلاحه مفتش آخر.",
+  "text: Only another inspector can take this back.": "لا يتراجع عن هذا إلا مفتش آخر.",
+  "text: Only another inspector can call this off.": "لا يلغي هذا التسليم إلا مفتش آخر.",
+  "text: You're part of this shift, so another inspector has to make any change here.": "أنت طرف في هذه الوردية، فيجب أن يُجري أي تعديل هنا مفتش آخر.",
   "text: Forgot your password?": "نسيت كلمة المرور؟",
   "text: Email": "البريد الإلكتروني",
   "text: Send a link": "أرسل رابطًا",

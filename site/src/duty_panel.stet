@@ -21,7 +21,7 @@ Say is translated
 pub view DutyPanel(id: Text, status: Status) {
   <div class="duty">
     if status.handover is some(progress) {
-      <UnderWay id={id} number={status.duty.shift} progress={progress}/>
+      <UnderWay id={id} status={status} progress={progress}/>
     } else if status.on_duty is some(name) {
       <OnDuty id={id} name={name} status={status}/>
     } else {
@@ -59,13 +59,14 @@ view OnDuty(id: Text, name: Text, status: Status) {
   }
 }
 
-view UnderWay(id: Text, number: Int, progress: Progress) {
+view UnderWay(id: Text, status: Status, progress: Progress) {
+  live number = status.duty.shift
   live my_side: Side? = [progress.outgoing, progress.incoming].first_where(side => side.is_me)
 
-  <hgroup><h3>{say(:under_way(number))}</h3></hgroup>
-  <CallOffButton id={id} progress={progress}/>
+  <hgroup><h3>{say(:under_way(@number))}</h3></hgroup>
+  <CallOffButton id={id} status={status} progress={progress}/>
   if @my_side is some(mine) {
-    <a class="button primary" href="/crossings/{id}/handovers/{number}">
+    <a class="button primary" href="/crossings/{id}/handovers/{@number}">
       {if mine.has_saved { translate("See my list") } else { translate("Check the hut") }}
     </a>
   }
@@ -91,7 +92,7 @@ view SideRow(title: Str, side: Side) {
   </li>
 }
 
-pub view CallOffButton(id: Text, progress: Progress) {
+pub view CallOffButton(id: Text, status: Status, progress: Progress) {
   action call_off(handover_id: Text) {
     skip if running
 
@@ -109,5 +110,7 @@ pub view CallOffButton(id: Text, progress: Progress) {
 
   if progress.may_call_off {
     <button class="ghost" on.click={call_off(progress.id)}>{translate("Call off")}</button>
+  } else if status.needs_other_inspector {
+    <small class="muted">{translate("Only another inspector can call this off.")}</small>
   }
 }

@@ -49,7 +49,7 @@ view HandoverScreen(id: Text, number: Int) at "/crossings/{id}/handovers/{number
         and @status.handover is some(progress) {
       <div class="row">
         <h1>{say(:title(number))}</h1>
-        <div class="end"><CallOffButton id={id} progress={progress}/></div>
+        <div class="end"><CallOffButton id={id} status={@status} progress={progress}/></div>
       </div>
       <Sides progress={progress}/>
       <OwnList key={list.handover_id} id={id} list={list} items={@hut.items}/>

@@ -51,6 +51,14 @@ pub view RepairButton(fault: Fault) {
         {translate("Record a repair")}
       </button>
     }
+  } else if fault.needs_other_inspector {
+    <small class="muted other-inspector">
+      if fault.repair is none {
+        {translate("Another inspector has to record its repair.")}
+      } else {
+        {translate("Only another inspector can take this back.")}
+      }
+    </small>
   } else if fault.outcome == :open and fault.why_not is some(reason) {
     <small class="muted" data-tip={translate(reason)}>{translate("Handover under way")}</small>
   }

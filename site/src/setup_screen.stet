@@ -5,6 +5,7 @@ import widgets/dialog
 import widgets/toasts
 import ../../src/crossings { Hut }
 import ../../src/equipment { Item, Kind }
+import ../../src/handovers
 import ../../src/people
 import ../../src/roster
 import ../../src/setup
@@ -23,8 +24,14 @@ view SetupScreen(id: Text) at "/crossings/{id}/setup" in CrossingLayout {
   live hut = await Server.crossings.get(id)
   live posted = await Server.roster.get(id)
   live everyone = await Server.people.list()
+  live status = await Server.handovers.status(id)
 
-  <div class="columns">
+  if @status.needs_other_inspector {
+    <p class="alert warning">
+      {translate("You're part of this shift, so another inspector has to make any change here.")}
+    </p>
+  }
+  <fieldset class="columns" disabled={@status.needs_other_inspector}>
     <div class="stack roomy">
       <RosterCard id={id} posted={@posted} everyone={@everyone}/>
       <SignForm hut={@hut}/>
@@ -36,7 +43,7 @@ view SetupScreen(id: Text) at "/crossings/{id}/setup" in CrossingLayout {
       </ul>
       <NewItemForm id={id}/>
     </section>
-  </div>
+  </fieldset>
 }
 
 view SignForm(hut: Hut) {

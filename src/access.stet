@@ -54,6 +54,19 @@ pub fn crossing_to_change(db: State, staff: Staff, id: Str) -> Crossing {
   crossing
 }
 
+// Disabling or promoting one of a handover's keepers would stop it, so nobody who's part of its
+// shift may change their accounts.
+pub fn check_may_change_account(db: State, staff: Staff, member_id: Str) {
+  for row in db.shifts.all() {
+    shift = row.value()
+    if shift.handover is some(open) and open.pair.has(member_id) and is_part_of(shift, staff.id) {
+      fail calls.forbidden(
+        "They're in a handover of your own shift, so another inspector has to do that."
+      )
+    }
+  }
+}
+
 pub fn check_takes_part(user_id: Str, pair: Pair) {
   if not pair.has(user_id) {
     fail calls.forbidden("Only the two keepers of a handover can do that.")

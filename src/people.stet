@@ -7,6 +7,7 @@
 import server/backend { After, Staff, Tx }
 import server/members
 import server/password_reset
+import ./access
 import ./account
 import ./account { UserName }
 import ./account_mail
@@ -79,6 +80,7 @@ export mutation withdraw(staff: Staff, edit db: State, edit tx: Tx, id: Text) {
 
 export mutation set_role(staff: Staff, edit db: State, edit tx: Tx, id: Text, role: Role) {
   roles.check_at_least(staff.role, :admin)
+  access.check_may_change_account(db, staff, id)
   members.set_role(edit tx, id, role.rank(), members.as_staff(staff), database)
   profiles.refresh(edit db, tx, id)
 }
@@ -91,6 +93,7 @@ export mutation set_disabled(
   id: Text,
   is_disabled: Bool,
 ) {
+  access.check_may_change_account(db, staff, id)
   if is_disabled {
     members.disable(edit tx, id, members.as_staff(staff), database)
   } else {

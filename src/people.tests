@@ -1,7 +1,7 @@
 import test_tabs { open_tab }
 import server/scenarios { TestClient, anonymous, checkpoint }
 import ./account { mailed_code, signed_in }
-import ./helpers { Crew, hand_over }
+import ./helpers { Crew, begin_handover, hand_over, put_on_duty, save_list }
 import ./faults
 import ./main { play }
 import ./people
@@ -88,5 +88,29 @@ test "the name beside a fault outlasts whatever is done to its keeper's account"
     expect inspector.send(Server.people.invite("Dina", address, :keeper)) fails _
     expect inspector.send(Server.people.withdraw(badr.id)) fails _
     expect inspector.send(Server.faults.history(id))[0].origin.keepers == ["Badr"]
+  })
+}
+
+test "nobody stops their own shift's handover by changing its keepers' accounts" with scenarios {
+  play(() => {
+    Crew { id, inspector, amr, badr, dina } = Crew()
+    (_, sami_id) = invited("sami")
+    put_on_duty(inspector, id, dina)
+    inspector.send(Server.people.set_role(amr.id, :admin))
+    _ = begin_handover(id, badr)
+    save_list(id, badr, "fggggg")
+
+    for keeper in [badr, dina] {
+      for call in [
+        Server.people.set_disabled(keeper.id, true),
+        Server.people.set_role(keeper.id, :inspector),
+      ] {
+        expect amr.client.send(call) fails e and e.message.contains("another inspector")
+      }
+    }
+
+    amr.client.send(Server.people.set_disabled(sami_id, true))
+    save_list(id, dina, "fggggg")
+    amr.client.send(Server.people.set_disabled(dina.id, true))
   })
 }

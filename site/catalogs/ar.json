@@ -352,5 +352,6 @@
   "text: Your account has been created. Please sign in.": "أُنشئ حسابك. سجّل الدخول.",
   "text: The hut has changed hands since you saw this.": "انتقلت الوردية إلى خفير آخر منذ رأيت هذه الصفحة.",
   "text: You're part of this shift, so another inspector has to do that.": "أنت طرف في هذه الوردية، فيجب أن يقوم بذلك مفتش آخر.",
+  "text: They're in a handover of your own shift, so another inspector has to do that.": "هذا الشخص طرف في تسليم ورديتك، فيجب أن يقوم بذلك مفتش آخر.",
   "text: You don't have permission to do that.": "ليست لديك صلاحية لذلك."
 }

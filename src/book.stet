@@ -6,16 +6,18 @@ import ./rules
 import ./sorting { Line, Mark, Past }
 import ./state { State }
 
-// One keeper's list, by item id.
-pub data Marks { by_item: Map<Int, Mark> }
+// One keeper's list, by item id, and when they last saved it. Older releases didn't keep that.
+pub data Marks { by_item: Map<Int, Mark>, saved: Moment? = none }
 
 // A finished handover has the number of the shift that it ended. `keeper_ids` had the hut during
-// that shift, and `lines` is by item id.
+// that shift, and `lines` is by item id. It has the time of each list that had one.
 pub data Handover {
   pair: Pair,
   keeper_ids: List<Text>,
   shift_began: Moment,
   finished: Moment,
+  outgoing_saved: Moment? = none,
+  incoming_saved: Moment? = none,
   lines: Map<Int, Line>,
 }
 
@@ -46,6 +48,8 @@ pub fn finish_handover(
     keeper_ids: shift.keeper_ids,
     shift_began: shift.began,
     finished: now,
+    outgoing_saved: outgoing.saved,
+    incoming_saved: incoming.saved,
     lines,
   }
 

@@ -45,6 +45,7 @@ export mutation save(
   claim if succeeds {
     if db.sealed_lists.row(id) is not none {
       access.own_list(db, tx.user_id, id) is some(marks)
+        and marks.saved == tx.now
         and every item_id, mark in marks.by_item { says(result, item_id, mark) }
     } else {
       old db.shifts.row(id) is some(ended)
@@ -66,7 +67,7 @@ export mutation save(
   }
 
   entries = change.over(to_entries(crossing, access.own_list(db, tx.user_id, id)))
-  marks = to_marks(crossing, entries)
+  marks = to_marks(crossing, entries, tx.now)
 
   if db.sealed_lists.get(id) is some(sealed) and sealed.owner != tx.user_id {
     book.finish_handover(edit db, id, open.pair, sealed, marks, tx.now)
@@ -95,7 +96,8 @@ fn to_entries(crossing: Crossing, saved: Marks?) -> List<Entry> {
   })
 }
 
-fn to_marks(crossing: Crossing, entries: [Entry]) -> Marks {
+fn to_marks(crossing: Crossing, entries: [Entry], now: Moment) -> Marks {
+  claim if succeeds { result.saved == now }
   claim if succeeds { rules.covers_the_hut(result.by_item, crossing) }
   claim if succeeds {
     every item_id, mark in result.by_item { says(entries, item_id, mark) }
@@ -111,5 +113,5 @@ fn to_marks(crossing: Crossing, entries: [Entry]) -> Marks {
     by_item[entry.item_id] = Mark { condition, note: entry.note }
   }
 
-  Marks { by_item }
+  Marks { by_item, saved: now }
 }

@@ -17,6 +17,8 @@ pub data Report {
   finished: Moment,
   outgoing: Text,
   incoming: Text,
+  outgoing_saved: Moment?,
+  incoming_saved: Moment?,
   shift_began: Moment,
   shift_keepers: List<Text>,
   findings: List<Finding>,
@@ -59,6 +61,8 @@ fn report(db: State, id: Str, crossing: Crossing, number: Int, handover: Handove
     finished: handover.finished,
     outgoing: account.name_of(db, handover.pair.outgoing_id),
     incoming: account.name_of(db, handover.pair.incoming_id),
+    outgoing_saved: handover.outgoing_saved,
+    incoming_saved: handover.incoming_saved,
     shift_began: handover.shift_began,
     shift_keepers: handover.keeper_ids.map(keeper_id => account.name_of(db, keeper_id)),
     findings: crossing.items.filter_map(item => {

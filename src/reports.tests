@@ -1,6 +1,9 @@
 import test_tabs { css }
-import server/scenarios { becomes_true, wait }
-import ./helpers { Crew, hand_over, put_on_duty, red_lamp, repairing, tick }
+import time
+import server/scenarios { becomes_true, checkpoint, kill, move_clock, start, wait }
+import ./helpers {
+  Crew, begin_handover, hand_over, put_on_duty, red_lamp, repairing, save_list, tick,
+}
 import ./main { play }
 import ./setup
 
@@ -30,6 +33,33 @@ test "both keepers are shown the two lists as soon as the second is saved" with 
       expect tab.is_visible("Low on oil")
       expect tab.is_visible("Not on its hook") and not tab.is_visible("Correct my list")
     }
+  })
+}
+
+test "a page shows when each keeper last saved their list" with test_tabs {
+  play(() => {
+    morning = time.parse("2027-01-04T06:00:00+02:00") else panic("that's a time")
+    move_clock(Duration.from_ms(morning.ms() - checkpoint().at))
+    Crew { id, amr, badr, .. } = Crew()
+    is_badr_first = each(true, false)
+    (first, second) = if is_badr_first { (badr, amr) } else { (amr, badr) }
+    _ = begin_handover(id, badr)
+    save_list(id, first, "gggggg")
+    wait(10m)
+    save_list(id, first, each("fggggg", "gggggg"))
+    kill()
+    start([])
+    wait(79h + 50m)
+    save_list(id, second, "fggggg")
+    wait(8h)
+    hand_over(id, badr, "fggggg", amr, "fggggg")
+
+    (early, late) = ("Jan 4, 2027, 6:10 AM", "Jan 7, 2027, 2:00 PM")
+    (amrs, badrs) = if is_badr_first { (late, early) } else { (early, late) }
+    tab = amr.client.open_tab("/crossings/{id}/handovers/1")
+    expect tab.texts(css(".list-time"))
+      == ["Amr saved their list on {amrs}", "Badr saved their list on {badrs}"]
+    expect tab.is_visible("Amr handed over to Badr on {late}")
   })
 }
 

@@ -139,6 +139,10 @@ pub fn is_complete(sealed: Private<Marks>, crossing: Crossing?) -> Bool {
   covers_the_hut(marks.by_item, crossing)
 }
 
+pub fn was_saved_at(sealed: Private<Marks>, now: Moment) -> Bool {
+  sealed.read(private_rows.read_as(sealed.owner))?.saved == now
+}
+
 pub fn is_checking(db: State, id: Str, user_id: Str) -> Bool {
   db.shifts.get(id)?.handover is some(open) and takes_part(open.pair, user_id)
 }
@@ -164,6 +168,18 @@ pub fn has_sealed_list(before: State, id: Str, added: Handover?, user_id: Str) -
       lines.get(item_id) is some(line)
         and mark == (if is_outgoing { line.outgoing } else { line.incoming })
     })
+}
+
+// The list that was sealed keeps its time, or its lack of one. The other is being saved now.
+pub fn has_true_times(before: State, id: Str, added: Handover?, now: Moment) -> Bool {
+  Handover { pair, outgoing_saved, incoming_saved, .. } = added else return true
+  sealed = before.sealed_lists.get(id) else return false
+  marks = sealed.read(private_rows.read_as(sealed.owner)) else return false
+  if sealed.owner == pair.outgoing_id {
+    outgoing_saved == marks.saved and incoming_saved == now
+  } else {
+    incoming_saved == marks.saved and outgoing_saved == now
+  }
 }
 
 // A page has the number, the two keepers and the times of the handover that was under way, and

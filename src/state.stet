@@ -209,6 +209,16 @@ pub State is saved_state.Stored {
     kept_complete = tx.keeps_rule("each keeper marks every item that's in use", all_marked)
     proved require kept_complete
 
+    truly_timed = sealed_lists.all_changes(before.sealed_lists, (_, _, list) => {
+      rules.was_saved_at(list else return true, tx.now)
+    })
+      and handovers.all_changes(before.handovers, (key, _, handover) => {
+        rules.has_true_times(before, key.0, handover, tx.now)
+      })
+
+    kept_times = tx.keeps_rule("a list has the time at which it was last saved", truly_timed)
+    proved require kept_times
+
     fairly_blamed = handovers.all_changes(before.handovers, (key, _, handover) => {
       rules.blames_fairly(before, key.0, key.1, handover)
     })

@@ -1,5 +1,6 @@
 // These tests break each rule in `State.rules` on purpose. The mutations never do, so nothing else
 // would notice if a rule were weakened or removed.
+import ./book
 import ./crossing { OpenHandover, Pair, Sign }
 import ./equipment { Item }
 import ./sorting { Line, Mark, Past, Verdict, mark }
@@ -39,6 +40,8 @@ fn handover_of(number: Int, outgoing_id: Str, incoming_id: Str, line: Line) -> H
     keeper_ids: [outgoing_id],
     shift_began: start_of(number),
     finished: start_of(number + 1),
+    outgoing_saved: start_of(number + 1),
+    incoming_saved: start_of(number + 1),
     lines: Map.of([0], item_id => (item_id, copy line)),
   }
 }
@@ -62,9 +65,16 @@ fn begin(edit db: State, outgoing_id: Str, incoming_id: Str) {
   db.shifts.put("x", Shift { ..db.shift_at("x"), handover })
 }
 
-fn seal(edit db: State, owner: Str, letter: u8, item_ids: [Int] = [0]) {
+fn seal(
+  edit db: State,
+  owner: Str,
+  letter: u8,
+  item_ids: [Int] = [0],
+  saved: Moment? = start_of(3),
+) {
   db.sealed_lists.put("x", Private(owner, Marks {
     by_item: Map.of(item_ids, item_id => (item_id, mark(letter))),
+    saved,
   }))
 }
 
@@ -416,6 +426,44 @@ test "each keeper marks every item that's in use" {
   var with_flag = in_handover()
   _ = with_flag.crossings.update("x", hut => add_flag(edit hut))
   expect broken_by_page(with_flag, _ => {}) == rule
+}
+
+test "a list has the time at which it was last saved" {
+  rule = "a list has the time at which it was last saved"
+  times: List<Moment?> = [none, start_of(2), start_of(3)]
+  for wrong in times[..2] {
+    expect broken_rule(in_handover(), "amr", db => seal(edit db, "amr", 'g', saved: wrong)) == rule
+  }
+
+  (is_outgoing_first, sealed_at) = (each(true, false), times[each(0..2)])
+  (author, other) = if is_outgoing_first { ("amr", "badr") } else { ("badr", "amr") }
+  var before = in_handover()
+  seal(edit before, author, 'f', saved: sealed_at)
+  for first in times {
+    for second in times {
+      broken = broken_rule(before, other, db => {
+        finish(edit db, "ff", :new)
+        _ = db.handovers.update(("x", 2), page => {
+          page.outgoing_saved = if is_outgoing_first { first } else { second }
+          page.incoming_saved = if is_outgoing_first { second } else { first }
+        })
+      })
+
+      is_true = first == sealed_at and second == start_of(3)
+      expect broken == (if is_true { none } else { some(rule) })
+    }
+  }
+}
+
+test "a list that an older release sealed goes into the book with no time" {
+  var db = in_handover()
+  seal(edit db, "amr", 'f', saved: none)
+  sealed = db.sealed_lists.get("x") else panic("it was just sealed")
+  second = Marks { by_item: Map.of([0], item_id => (item_id, mark('f'))), saved: start_of(3) }
+  pair = Pair { outgoing_id: "amr", incoming_id: "badr" }
+  book.finish_handover(edit db, "x", pair, sealed, second, start_of(3))
+  page = db.handovers.get(("x", 2)) else panic("it's finished")
+  expect page.outgoing_saved is none and page.incoming_saved == start_of(3)
 }
 
 test "a fault is new only if the item was agreed good or repaired" {

@@ -43,6 +43,7 @@
   "site/src/handover_screen.Say.title: Handover {number}": "التسليم {number}",
   "site/src/handover_screen.Say.handed_over: {outgoing} handed over to {incoming} on {time}": "تم التسليم من {outgoing} إلى {incoming} في {time}",
   "site/src/handover_screen.Say.ended: It ended shift {number}, which began {time}": "انتهت به الوردية {number} التي بدأت في {time}",
+  "site/src/handover_screen.Say.saved: {keeper} saved their list on {time}": "حُفظ كشف {keeper} في {time}",
   "site/src/handover_screen.Say.shared: The hut changed hands without a check, so this shift was shared by {keepers}.": "انتقلت العهدة دون فحص، فهذه الوردية مشتركة بين {keepers}.",
   "site/src/hut_screen.Say.verdict_at: Handover {number}: {verdict}": "التسليم {number}: {verdict}",
   "site/src/people_screen.Say.change: Change {email}": "تعديل {email}",

@@ -17,6 +17,7 @@ table Say                        | text: Literal? {
   title(number: Int)             | `Handover {number}`
   handed_over(outgoing: Text, incoming: Text, time: Text) | `{outgoing} handed over to {incoming} on {time}`
   ended(number: Int, time: Text) | `It ended shift {number}, which began {time}`
+  saved(keeper: Text, time: Text) | `{keeper} saved their list on {time}`
   shared(keepers: Text)          | `The hut changed hands without a check, so this shift was shared by {keepers}.`
 }
 
@@ -39,6 +40,8 @@ view HandoverScreen(id: Text, number: Int) at "/crossings/{id}/handovers/{number
         <h1 tabindex="-1" autofocus>{say(:title(number))}</h1>
         <p>{say(:handed_over(report.outgoing, report.incoming, day_and_time(report.finished)))}</p>
         <p>{say(:ended(number, day_and_time(report.shift_began)))}</p>
+        <ListTime keeper={report.outgoing} saved={report.outgoing_saved}/>
+        <ListTime keeper={report.incoming} saved={report.incoming_saved}/>
       </hgroup>
       if report.shift_keepers.size > 1 {
         <p class="alert">{say(:shared(locale.list(report.shift_keepers)))}</p>
@@ -63,4 +66,9 @@ view HandoverScreen(id: Text, number: Int) at "/crossings/{id}/handovers/{number
       <div class="card"><DutyPanel id={id} status={@status}/></div>
     }
   </div>
+}
+
+// A list that was saved before times were kept has none, and none is guessed.
+view ListTime(keeper: Text, saved: Moment?) {
+  if saved is some(time) { <p class="list-time">{say(:saved(keeper, day_and_time(time)))}</p> }
 }

@@ -12,6 +12,7 @@
 
 .shell > header { border-bottom: 5px solid; border-image: var(--barrier) 5 }
 .brand { font-family: var(--font-heading) }
+.own-name { max-width: 60vw; line-height: 1.1; text-align: center; white-space: normal; overflow-wrap: break-word }
 
 /* The screens that need no account. */
 .welcome {
@@ -64,6 +65,7 @@ dialog { text-align: start; white-space: normal }
 .is-faulty { --tone: light-dark(#a84a09, #f5a962) }
 .is-missing { --tone: light-dark(#414f63, #b4c2d6) }
 .condition { display: inline-flex; gap: 0.35rem; align-items: center; color: var(--tone); font-weight: 600; white-space: nowrap }
+.origin, .mark bdi { overflow-wrap: anywhere }
 .other-inspector { white-space: normal }
 .mark { display: grid; justify-items: start }
 

@@ -4,13 +4,26 @@ import server/backend { Password, Session, User }
 import ../share/joining { anyone_may_join }
 import ./access
 import ./account_mail
+import ./names { name_key }
 import ./profiles
 import ./roles { Role }
 import ./state { database, State }
 
 pub type UserName = state.UserName
 
-pub fn name_of(db: State, user_id: Str) -> Text { db.names.get(user_id) else "" }
+// This is for an avatar's initials, or where the address is shown anyway.
+pub fn bare_name(db: State, user_id: Str) -> Text { db.names.get(user_id) else "" }
+
+// What the screens call someone. If another account has their name, this adds their address.
+pub fn name_of(db: State, user_id: Str) -> Text {
+  name = bare_name(db, user_id)
+  if db.names.count_by(it => it.compared, name_key(name)) < 2 { return name }
+  profile = db.profiles.get(user_id) else panic("each account has a profile")
+
+  // Amid Arabic, "2020.ali@example.com" would read "ali@example.com.2020" without this mark.
+  left_to_right = if profile.email[0] is 'a'..='z' | 'A'..='Z' { "" } else { "\u{200e}" }
+  "{name} ({left_to_right}{profile.email})"
+}
 
 export query my_name(user: User, db: State) -> Text { name_of(db, user.id) }
 

@@ -63,7 +63,7 @@ spec fn is_as_in_book(db: State, id: Str, item_id: Int, origin: Origin) -> Bool 
   origin.reported == page.finished
     and origin.verdict == page.lines.get(item_id)?.verdict
     and if origin.verdict == :new {
-      origin.keepers == page.keeper_ids.map(keeper_id => db.names.row(keeper_id) else "")
+      origin.keepers == page.keeper_ids.map(keeper_id => account.name_of(db, keeper_id))
     } else {
       origin.keepers.is_empty()
     }

@@ -20,7 +20,7 @@ pub data Status {
 }
 
 pub data Progress { id: Text, outgoing: Side, incoming: Side, may_call_off: Bool }
-pub data Side { name: Text, is_me: Bool, has_saved: Bool }
+pub data Side { name: Text, bare_name: Text, is_me: Bool, has_saved: Bool }
 
 export query status(user: User, db: State, id: Text) -> Status {
   status_at(user, db, id, access.visible_crossing(db, user, id))
@@ -62,6 +62,7 @@ fn progress(user: User, db: State, id: Str, open: OpenHandover) -> Progress {
 fn side(user: User, db: State, id: Str, keeper_id: Str) -> Side {
   Side {
     name: account.name_of(db, keeper_id),
+    bare_name: account.bare_name(db, keeper_id),
     is_me: keeper_id == user.id,
     has_saved: db.sealed_lists.get(id)?.owner == keeper_id,
   }

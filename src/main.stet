@@ -39,6 +39,7 @@ claim never uses book.finish_handover except [lists.save]
 claim never uses members.set_role except [people.set_role, people.Invitation.save]
 claim never uses members.disable except [people.set_disabled]
 claim never uses members.enable except [people.set_disabled]
+claim never uses members.set_name
 
 fn main() {
   system.private_file_modes()  // so that this machine's other users can't read what it saves

@@ -5,12 +5,12 @@ import server/backend { Tx }
 import server/rules
 import ./state { database, State }
 
-pub data Profile { role: Int, is_disabled: Bool }
+pub data Profile { email: Text, role: Int, is_disabled: Bool }
 
 // Call this after adding, changing or removing an account, in the same change.
 pub fn refresh(edit db: State, tx: Tx, id: Str) {
   if tx.members.get(id) is some(member) {
-    profile = Profile { role: member.role, is_disabled: member.disabled }
+    profile = Profile { email: member.name, role: member.role, is_disabled: member.disabled }
     if db.profiles.get(id) != profile { db.profiles.put(id, profile) }
   } else {
     db.profiles.remove(id)

@@ -8,14 +8,16 @@ import ./crossing { Crossing, Shift }
 import ./roles { Role }
 import ./state { State }
 
-pub data Keeper { key id: Text, name: Text }
+pub data Keeper { key id: Text, name: Text, bare_name: Text }
 
 // Who has the hut, and in which shift.
 pub data Duty { shift: Int, keeper_id: Text? }
 
 pub data Roster { keepers: List<Keeper>, duty: Duty }
 
-pub fn Keeper.new(db: State, id: Str) -> Keeper { Keeper { id, name: account.name_of(db, id) } }
+pub fn Keeper.new(db: State, id: Str) -> Keeper {
+  Keeper { id, name: account.name_of(db, id), bare_name: account.bare_name(db, id) }
+}
 
 pub fn Duty.new(shift: Shift) -> Duty { Duty { shift: shift.number, keeper_id: shift.on_duty() } }
 

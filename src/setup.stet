@@ -1,10 +1,10 @@
 // What an inspector does to set up a crossing.
 import calls { Edit }
-import unicode
 import server/backend { Staff, Tx }
 import ./access
 import ./crossing { Crossing, Shift, Sign }
 import ./equipment { Item, Kind, Label }
+import ./names { name_key }
 import ./state { State }
 
 export mutation open_crossing(_: Staff, edit db: State, edit tx: Tx, sign: Sign) -> Text {
@@ -81,14 +81,4 @@ fn name_keys(item: Item) -> List<Text> {
   if item.kind == :other { return [label] }
   kind_names(item.kind)
     .map(name => name_key(if label.is_empty() { name } else { "{name} ({label})" }))
-}
-
-// Names read the same if they differ only in their case, their spaces or marks that can't be seen.
-fn name_key(name: Str) -> Text {
-  var visible = ""
-  for c in name.chars {
-    if not unicode.is_default_ignorable(c) { visible.push_char(c) }
-  }
-
-  unicode.name_key(unicode.words(visible).join(" "))
 }

@@ -1,4 +1,5 @@
 import test_tabs { css }
+import unicode
 import server/scenarios
 import ./account { joined, signed_in }
 import ./helpers { new_crossing }
@@ -84,7 +85,7 @@ test "a crossing's name isn't made new by a direction mark that's pasted with it
 }
 
 // Ways to type or paste a name that a reader would take for the same one.
-fn lookalikes(name: Str) -> List<Text> {
+pub fn lookalikes(name: Str) -> List<Text> {
   [
     Text(name),
     unicode.upper(name),

@@ -6,6 +6,7 @@ import server/store
 import ./blame
 import ./book { Handover, Marks }
 import ./crossing { Crossing, Shift }
+import ./names { name_key }
 import ./profiles { Profile }
 import ./repairs { Repair }
 import ./roles { Role }
@@ -17,8 +18,8 @@ pub type UserName = Text
   where not it.is_blank() and it.char_count() <= 100, "Enter a name of up to 100 characters."
 
 pub type State {
-  // By user id. Other people are shown these, and not email addresses.
-  pub names: store.Table<Text, UserName> = store.Table(),
+  // By user id. Other people are shown these, with an email address only if two are the same.
+  pub names: store.Table<Text, UserName, store.InMemory, NameIndexes> = store.Table(),
   pub profiles: store.Table<Text, Profile> = store.Table(),    // by user id
   pub crossings: store.Table<Text, Crossing> = store.Table(),  // by id
   pub shifts: store.Table<Text, Shift> = store.Table(),        // each crossing's current one
@@ -32,6 +33,12 @@ pub type State {
 }
 
 pub State is store.Tables
+
+pub data NameIndexes { compared: store.Index<Text> }
+
+pub NameIndexes is store.Indexes<Text, UserName> {
+  fn add_keys(edit self, _id: Text, name: UserName) { @compared.add(name_key(name)) }
+}
 
 pub fn State.shift_at(self, crossing_id: Str) -> Shift {
   @shifts.get(crossing_id) else panic("a crossing is opened with its first shift")

@@ -126,12 +126,13 @@ test "only an inspector can set someone else's name" {
 
 test "a profile is a true copy of its account" {
   (role, is_disabled) = (each(0, 1), each(false, true))
+  email = each("sami@example.com", "amr@example.com")
   var after = State {}, tx = saved_state.fake_tx("nadia", start_of(3), Role.inspector.rank())
   id = members.add_account(edit tx, "sami@example.com", members.no_password(), database).id
   profile_id = each(id, "nobody")
-  after.profiles.put(profile_id, Profile { role, is_disabled })
+  after.profiles.put(profile_id, Profile { email, role, is_disabled })
   saved_state.run_rules(State {}, after, edit tx)
-  if profile_id == id and role == 0 and not is_disabled {
+  if profile_id == id and email == "sami@example.com" and role == 0 and not is_disabled {
     expect tx.broken_rule is none
   } else {
     expect tx.broken_rule.map(rule => "{rule.text()}") == "a profile is a true copy of its account"

@@ -25,8 +25,8 @@ view BookScreen(
   live shown_items = items_in(@found.rows)
   live columns = [
     column("finished", translate("Handover"), sortable: false),
-    column("outgoing", translate("Outgoing"), sortable: false, cell_class: "wide-only"),
-    column("incoming", translate("Incoming"), sortable: false, cell_class: "wide-only"),
+    column("outgoing", translate("Outgoing"), sortable: false, cell_class: "wide-only wrap"),
+    column("incoming", translate("Incoming"), sortable: false, cell_class: "wide-only wrap"),
   ] + @shown_items.map(item => column("{item.id}", item_name(item), has_data: false))
   live table = data_table.table(
     @found.rows,

@@ -16,5 +16,5 @@ li { display: flex; flex-wrap: wrap; gap: 0.5rem 1.5rem; align-items: start; mar
 .detailed { grid-column: 1 / -1; padding-top: 0.75rem; border-top: 1px solid var(--border) }
 .item { display: flex; flex: 1 1 17rem; gap: 0.75rem; align-items: center; overflow-wrap: anywhere }
 .marks { display: grid; flex: 1 1 20rem; grid-template-columns: 1fr 1fr; gap: 1rem }
-.marks > div { display: block }
+.marks > div { display: block; overflow-wrap: anywhere }
 .marks dd { margin: 0 }

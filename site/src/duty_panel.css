@@ -1,7 +1,7 @@
 .duty { display: flex; flex-wrap: wrap; gap: 0.75rem; align-items: center }
 .duty > hgroup { flex: 999 1 13rem }
-.duty h3 { font-size: 1.1rem }
-.duty > .primary { flex-grow: 1; min-height: 2.75rem; white-space: normal }
+.duty h3 { font-size: 1.1rem; overflow-wrap: anywhere }
+.duty > .primary { flex: 1 1 auto; height: auto; min-height: 2.75rem; padding-block: 0.4rem; white-space: normal; overflow-wrap: anywhere }
 
 .sides {
   display: grid;

@@ -82,7 +82,7 @@ pub view Sides(progress: Progress) {
 
 view SideRow(title: Str, side: Side) {
   <li>
-    <Avatar name={side.name}/>
+    <Avatar name={side.bare_name}/>
     <div><strong>{side.name}</strong><small class="muted">{title}</small></div>
     if side.has_saved {
       <span class="badge success"><Icon name={icons.lock}/>{translate("List sealed")}</span>

@@ -71,7 +71,7 @@ view KeeperRow(id: Text, keeper: Keeper, duty: Duty, is_disabled: Bool, is_able:
   }
 
   <li>
-    <Avatar name={keeper.name}/>
+    <Avatar name={keeper.bare_name}/>
     <div class="name">{keeper.name}</div>
     if is_disabled { <span class="badge danger">{translate("disabled")}</span> }
     if is_able and duty.keeper_id is none {

@@ -35,7 +35,7 @@ pub view Shell(children: view()) in Layout {
         }
         <a href="/account" aria-current={if @section == "account" { "page" }}>
           <Icon name={icons.circle_user}/>
-          {@name}
+          <span class="own-name">{@name}</span>
         </a>
       </nav>
       <div class="row">

@@ -1,0 +1,117 @@
+import test_tabs { BrowserTab, css }
+import server/scenarios { TestClient, kill, start }
+import ./account { joined_as, signed_in }
+import ./helpers { Crew, Person, begin_handover, hand_over, put_on_duty, repairing }
+import ./main { play }
+import ./people
+import ./people { id_of }
+import ./roster
+import ./setup { lookalikes }
+
+with scenarios
+
+fn posted_as(inspector: TestClient, crossing_id: Str, name: Str, login: Str) -> Person {
+  client = joined_as(name, login)
+  id = id_of(inspector, login)
+  inspector.send(Server.roster.post(crossing_id, id))
+  Person { id, client }
+}
+
+test "two keepers with one name are told apart by their addresses" with test_tabs {
+  play(() => {
+    Crew { id, inspector, amr, badr, dina } = Crew()
+    for keeper in [badr, dina] { inspector.send(Server.roster.take_off(id, keeper.id)) }
+    _ = posted_as(inspector, id, "Mohamed Ali", "m.ali")
+    second = posted_as(inspector, id, "mohamed  ali", "ali2")
+    shown = "mohamed ali (ali2@example.com)"
+
+    tab = amr.client.open_tab("/crossings/{id}")
+    expect tab.texts(css(".duty button"))
+      == ["Hand over to Mohamed Ali (m.ali@example.com)", "Hand over to {shown}"]
+
+    hand_over(id, amr, "gggggg", second, "gggggg")
+    hand_over(id, second, "ggfggg", amr, "ggfggg")
+    for address in [
+      "/",
+      "/crossings/{id}",
+      "/crossings/{id}/faults",
+      "/crossings/{id}/handovers/2",
+    ] {
+      tab.visit(address)
+      expect tab.texts(css(".origin")) == ["Began in shift 2, kept by {shown}"]
+      expect not tab.received_text().contains("Amr@")
+    }
+
+    expect tab.texts(css(".marks dt")) == [shown, "Amr"]
+    expect tab.is_visible("{shown} handed over to Amr on Mar 1, 2027, 11:00 AM")
+    tab.visit("/crossings/{id}/book")
+    expect tab.texts(css(".outgoing")) == [shown, "Amr"]
+    expect tab.texts(css(".incoming")) == ["Amr", shown]
+
+    _ = begin_handover(id, second)
+    tab.visit("/crossings/{id}")
+    expect tab.texts(css(".sides .avatar")) == ["A", "ma"]
+  })
+}
+
+// Wherever the screen has the name, it's followed by the address, and just once.
+fn check_has_address(tab: BrowserTab, name: Str) {
+  (screen, shown) = (tab.screen(), "{name} ({name}@example.com)")
+  avatar_label: Text = "({name})"  // An avatar is beside the whole name.
+  expect screen.contains(shown)
+  expect not screen.replace(shown, "").replace(avatar_label, "").contains(name)
+}
+
+test "every screen that names a namesake adds their address, even on pages from before"
+    with test_tabs {
+  play(() => {
+    Crew { id, inspector, amr, badr, dina } = Crew()
+    hand_over(id, amr, "gggggg", badr, "gggggg")
+    for keeper in [dina, badr] { put_on_duty(inspector, id, keeper) }
+    hand_over(id, badr, "ffgggg", amr, "ffgggg")
+    (nadia, _) = people.invited("nadia", :inspector)
+    nadia.send(repairing(id, 2, 0))
+    put_on_duty(inspector, id, badr)
+    for name in ["Badr", "nadia"] { _ = joined_as(name, "other-{name.lower_ascii()}") }
+    kill()
+    start([])
+
+    tab = nadia.open_tab("/")
+    for is_under_way in [false, true] {
+      if is_under_way { _ = begin_handover(id, dina) }
+      tab.visit("/")
+      check_has_address(tab, "Badr")
+      for screen in [
+        "", "/book", "/faults", "/setup", "/handovers/1", "/handovers/2", "/handovers/3",
+      ] {
+        tab.visit("/crossings/{id}{screen}")
+        for name in ["Badr", "nadia"] { check_has_address(tab, name) }
+        expect not tab.screen().contains("Amr@") and not tab.screen().contains("Dina@")
+      }
+    }
+
+    tab.visit("/people")
+    expect tab.is_visible("Badr@example.com") and not tab.screen().contains("(Badr@")
+  })
+}
+
+test "a name has an address just while another account's looks the same" {
+  play(() => {
+    (admin, name) = (signed_in("admin"), each("Mohamed Ali", "أحمد علي"))
+    keeper = joined_as(name, "first")
+    admin.send(Server.people.invite("{name} 2", "unlike@example.com", :keeper))
+    for lookalike in lookalikes(name) {
+      expect keeper.send(Server.account.my_name()) == name
+      admin.send(Server.people.invite(lookalike, "second@example.com", :keeper))
+      expect keeper.send(Server.account.my_name()) == "{name} (first@example.com)"
+      admin.send(Server.people.withdraw(id_of(admin, "second")))
+    }
+  })
+}
+
+test "an address that begins with a digit is kept in order amid Arabic" {
+  play(() => {
+    (_, keeper) = (joined_as("علي", "ali"), joined_as("علي", "2020.ali"))
+    expect keeper.send(Server.account.my_name()) == "علي (\u{200e}2020.ali@example.com)"
+  })
+}

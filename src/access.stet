@@ -1,7 +1,7 @@
 // Who may see and do what. Queries and mutations get their rows from these functions, and don't
 // test the user themselves. What only an inspector may do takes a `Staff` in place of a `User`.
 import calls { CallError }
-import server/backend { Staff, User }
+import server/backend { Staff, Tx, User }
 import server/private_rows
 import ./book { Marks }
 import ./crossing { Crossing, Pair, Shift }
@@ -48,9 +48,10 @@ fn own_shift_refusal() -> CallError {
   calls.forbidden("You're part of this shift, so another inspector has to do that.")
 }
 
-pub fn crossing_to_change(db: State, staff: Staff, id: Str) -> Crossing {
+// A proof knows who's making a change only from its `tx`.
+pub fn crossing_to_change(db: State, staff: Staff, tx: Tx, id: Str) -> Crossing {
   crossing = inspected_crossing(db, staff, id)
-  if is_part_of(db.shift_at(id), staff.id) { fail own_shift_refusal() }
+  if is_part_of(db.shift_at(id), tx.user_id) { fail own_shift_refusal() }
   crossing
 }
 

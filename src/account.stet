@@ -16,6 +16,13 @@ pub fn bare_name(db: State, user_id: Str) -> Text { db.names.get(user_id) else "
 
 // What the screens call someone. If another account has their name, this adds their address.
 pub fn name_of(db: State, user_id: Str) -> Text {
+  spec own_name = db.names.row(user_id) else ""
+
+  // Nobody is shown under another's name, or with another's address.
+  claim result == own_name
+    or (db.profiles.row(user_id) is some(own)
+      and (result == "{own_name} ({own.email})" or result == "{own_name} (\u{200e}{own.email})"))
+
   name = bare_name(db, user_id)
   if db.names.count_by(it => it.compared, name_key(name)) < 2 { return name }
   profile = db.profiles.get(user_id) else panic("each account has a profile")

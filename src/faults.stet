@@ -24,7 +24,7 @@ pub data Fault {
   repair: ShownRepair?,
   may_change_repair: Bool,
   needs_other_inspector: Bool,  // Only the user's own part in the shift stops them.
-  why_not: Text?,  // An inspector is told why they may not.
+  why_not: Text?,               // An inspector is told why they may not.
 }
 
 pub data ShownRepair { id: Text, note: Text, inspector: Text, recorded: Moment }

@@ -23,7 +23,7 @@ export mutation record(
   remedy: Remedy,
   note: Note,
 ) {
-  crossing = access.crossing_to_change(db, staff, sighting.crossing_id)
+  crossing = access.crossing_to_change(db, staff, tx, sighting.crossing_id)
   if refusal(db, crossing, sighting) is some(reason) { fail reason }
   if db.repairs.has(sighting.key()) {
     fail calls.invalid("A repair has already been recorded for that fault.")
@@ -35,8 +35,14 @@ export mutation record(
 
 // A repair that's recorded by mistake would make an old fault look new, and blame the keeper on
 // duty.
-export mutation take_back(staff: Staff, edit db: State, sighting: Sighting, repair_id: Text) {
-  crossing = access.crossing_to_change(db, staff, sighting.crossing_id)
+export mutation take_back(
+  staff: Staff,
+  edit db: State,
+  edit tx: Tx,
+  sighting: Sighting,
+  repair_id: Text,
+) {
+  crossing = access.crossing_to_change(db, staff, tx, sighting.crossing_id)
   if db.repairs.get(sighting.key())?.id != repair_id {
     fail calls.invalid("That repair has already been taken back.")
   }

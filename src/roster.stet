@@ -28,14 +28,14 @@ export query get(staff: Staff, db: State, id: Text) -> Roster {
 }
 
 export mutation post(staff: Staff, edit db: State, edit tx: Tx, id: Text, keeper_id: Text) {
-  var crossing = access.crossing_to_change(db, staff, id)
+  var crossing = access.crossing_to_change(db, staff, tx, id)
   check_can_work(tx, keeper_id)
   if not crossing.keeper_ids.has(keeper_id) { crossing.keeper_ids.push(keeper_id) }
   db.crossings.put(id, crossing)
 }
 
-export mutation take_off(staff: Staff, edit db: State, id: Text, keeper_id: Text) {
-  var crossing = access.crossing_to_change(db, staff, id)
+export mutation take_off(staff: Staff, edit db: State, edit tx: Tx, id: Text, keeper_id: Text) {
+  var crossing = access.crossing_to_change(db, staff, tx, id)
   shift = db.shift_at(id)
   if shift.on_duty() == keeper_id {
     fail calls.invalid("That keeper is on duty. Someone has to take over first.")
@@ -59,7 +59,7 @@ export mutation put_on_duty(
   seen: Seen<Duty>,
   keeper_id: Text,
 ) {
-  crossing = access.crossing_to_change(db, staff, id)
+  crossing = access.crossing_to_change(db, staff, tx, id)
   var shift = db.shift_at(id)
   seen.check_unchanged(Duty(shift))
   shift.check_no_handover()

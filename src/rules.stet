@@ -14,7 +14,9 @@ import ./state { State }
 // ## Accounts
 
 pub fn is_true_copy(profile: Profile?, account: Member?) -> Bool {
-  profile?.email == account?.name and profile?.role == account?.role and profile?.is_disabled == account?.disabled
+  profile?.email == account?.name
+    and profile?.role == account?.role
+    and profile?.is_disabled == account?.disabled
 }
 
 // An inspector's powers at a crossing stop while they've had its hut in the shift under way, or are

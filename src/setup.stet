@@ -15,16 +15,29 @@ export mutation open_crossing(_: Staff, edit db: State, edit tx: Tx, sign: Sign)
   id
 }
 
-export mutation change_sign(staff: Staff, edit db: State, id: Text, change: Edit<Sign>) -> Sign {
-  crossing = access.crossing_to_change(db, staff, id)
+export mutation change_sign(
+  staff: Staff,
+  edit db: State,
+  edit tx: Tx,
+  id: Text,
+  change: Edit<Sign>,
+) -> Sign {
+  crossing = access.crossing_to_change(db, staff, tx, id)
   sign = change.over(crossing.sign)
   check_name_is_free(db, id, sign.name)
   db.crossings.put(id, Crossing { ..crossing, sign })
   sign
 }
 
-export mutation add_item(staff: Staff, edit db: State, id: Text, kind: Kind, label: Label) {
-  var crossing = access.crossing_to_change(db, staff, id)
+export mutation add_item(
+  staff: Staff,
+  edit db: State,
+  edit tx: Tx,
+  id: Text,
+  kind: Kind,
+  label: Label,
+) {
+  var crossing = access.crossing_to_change(db, staff, tx, id)
   db.shift_at(id).check_no_handover()
   if kind == :other and name_key(label).is_empty() {
     fail calls.invalid("Say what the item is.", field: "label")
@@ -39,8 +52,8 @@ export mutation add_item(staff: Staff, edit db: State, id: Text, kind: Kind, lab
   db.crossings.put(id, crossing)
 }
 
-export mutation withdraw_item(staff: Staff, edit db: State, id: Text, item_id: Int) {
-  var crossing = access.crossing_to_change(db, staff, id)
+export mutation withdraw_item(staff: Staff, edit db: State, edit tx: Tx, id: Text, item_id: Int) {
+  var crossing = access.crossing_to_change(db, staff, tx, id)
   db.shift_at(id).check_no_handover()
   if crossing.items.get(item_id) is none { fail calls.not_found("The hut has no such item.") }
   crossing.items[item_id].is_withdrawn = true

@@ -13,12 +13,12 @@ import ./duty_panel { CallOffButton, DutyPanel, Sides }
 import ./shell { Shell }
 import ./times { day_and_time }
 
-table Say                        | text: Literal? {
-  title(number: Int)             | `Handover {number}`
+table Say                         | text: Literal? {
+  title(number: Int)              | `Handover {number}`
   handed_over(outgoing: Text, incoming: Text, time: Text) | `{outgoing} handed over to {incoming} on {time}`
-  ended(number: Int, time: Text) | `It ended shift {number}, which began {time}`
+  ended(number: Int, time: Text)  | `It ended shift {number}, which began {time}`
   saved(keeper: Text, time: Text) | `{keeper} saved their list on {time}`
-  shared(keepers: Text)          | `The hut changed hands without a check, so this shift was shared by {keepers}.`
+  shared(keepers: Text)           | `The hut changed hands without a check, so this shift was shared by {keepers}.`
 }
 
 Say is translated
@@ -70,5 +70,7 @@ view HandoverScreen(id: Text, number: Int) at "/crossings/{id}/handovers/{number
 
 // A list that was saved before times were kept has none, and none is guessed.
 view ListTime(keeper: Text, saved: Moment?) {
-  if saved is some(time) { <p class="list-time">{say(:saved(keeper, day_and_time(time)))}</p> }
+  if saved is some(time) {
+    <p class="list-time">{say(:saved(keeper, day_and_time(time)))}</p>
+  }
 }

@@ -16,6 +16,7 @@ LOG = pathlib.Path("server.log")
 HANDOVERS = 3 * 365
 PASSWORD = "a-long-test-password"
 WHISTLE, TELEPHONE = 4, 5
+LOST = 100
 
 
 def wait_for(find):
@@ -84,11 +85,11 @@ def joined(name):
 
 
 def save_list(keeper, crossing, number):
-    """The telephone fails in the second shift for good, and the whistle strays every tenth."""
+    """The telephone fails in the second shift and is later lost. The whistle strays every tenth."""
     mine = keeper.call("lists/mine", id=crossing)
     entries = [{**entry, "condition": "good"} for entry in mine["entries"]]
     if number >= 2:
-        entries[TELEPHONE]["condition"] = "faulty"
+        entries[TELEPHONE]["condition"] = "faulty" if number < LOST else "missing"
     if number % 10 == 0:
         entries[WHISTLE]["condition"] = "missing"
     change = {"was": mine["entries"], "now": entries}
@@ -122,6 +123,7 @@ def read_book(crossing):
     print(f"A year's faults were read in {time.monotonic() - began:.3f} s.")
     assert telephone["shifts"] == HANDOVERS - 1, telephone
     assert (telephone["origin"]["number"], telephone["origin"]["keepers"]) == (2, ["badr"])
+    assert telephone["origin"]["missing_since"] == LOST, telephone
     assert [whistle["shifts"] for whistle in whistles] == [1] * (HANDOVERS // 10)
 
 

@@ -16,13 +16,14 @@ It needs Stet, and Node 22.15 or later.
 The admin can make other people inspectors or admins. Any admin can demote or disable another.
 
 ## What's proved
-An admin counts as an inspector here.
+An admin counts as an inspector here. At a crossing, an inspector who has had the hut in the shift under way, or is taking it over, counts only as a keeper.
 
 **Every change** keeps these rules, even one that's added to the app later (src/state.stet):
 - A fault that both keepers agree on is new if the item was agreed good at the previous handover, or has been repaired since. Otherwise it's inherited. Marks that differ are disputed.
 - A handover is begun by one of its two keepers: the one on duty, and another who's posted there. Both stay posted, and only they or an inspector can end it.
 - Each of the two saves their own list, and marks every item that's in use. The first list goes into the book just as it was sealed, and only when the other keeper saves.
 - Only its author or an inspector can throw away a sealed list, and it's never carried over to another handover.
+- A list has the time at which it was last saved, and its page has both lists' times. One that an earlier release sealed is given none.
 - A finished handover is never changed or removed. It records its number, its two keepers, and just those who had the shift that it ended.
 - A shift ends only by a handover, whose incoming keeper has the next. Only an inspector can put someone on duty without one, and not while one is under way. Nobody can renumber a shift or drop a keeper from it.
 - The hut isn't given to anyone who's disabled or promoted.
@@ -34,6 +35,8 @@ An admin counts as an inspector here.
 - However long the book grows, a fault keeps the date of its first report, and is blamed on no later shift.
 - A fault has lasted one shift for each handover from its first report to its latest. Finding the latest is only tested.
 - A fault names the keepers of the shift in which it was new. If it was never new, it names nobody.
+- A later loss is dated to the start of the unbroken run of reports, ending with the one shown, in which either keeper marked the item missing. A fault that began with that run has no such date.
+- A person is shown by their own name, with either no address or the one in their own profile. Deciding when to add it is only tested.
 
 **Lists** (src/lists.stet, src/privacy.stet).
 - The marks and notes that are saved for a keeper are those that they sent.
@@ -46,17 +49,20 @@ An admin counts as an inspector here.
 ### Where the proofs stop
 - They're about the server, and trust Stet's store and its sign-in. They don't show that a fair request is accepted, or that it never ends in an error.
 - The book records keepers by their accounts, and shows today's names. That nothing renames a keeper is only tested.
-- Someone who's promoted during their shift has all of an inspector's powers over it.
+- The screens read roles and addresses from profiles, which are copies of the accounts (src/profiles.stet). A profile is proved to be true when it's written. That it's kept up to date is only tested.
+- What an inspector may do to accounts during their own shift is only tested, and NOTES.md has a question about it.
+- Times come from the server's clock.
 - A sealed list isn't hidden from whoever can read the server's files or backups. Those aren't encrypted, and can still hold a list that was thrown away.
 - The proof about a sealed list doesn't cover how long a reply takes, or new code that copies a list elsewhere or compares it with a guess.
 - The proof about other people's crossings covers today's requests. A new one has to be added to it, though the access test finds it by itself.
 - Pages that an earlier release saved aren't proved. A new release checks their dates, and that a fault is new only where it may be, and won't start if they're wrong.
 
 ## What's only tested
-- That the server accepts just what NOTES.md allows, and writes the same book as a plain model, when handovers, reliefs, postings, call-offs, repairs and restarts come in any order (src/book.tests).
+- That the server accepts just what NOTES.md allows, and writes the same book as a plain model, when handovers, reliefs, postings, call-offs, repairs, promotions and restarts come in any order (src/book.tests).
 - That no reply from the whole server gives away a sealed list. A test plays the same handover with two different lists, and compares all that everyone else is sent, including their refused saves.
 - Finding each fault's latest report, how it ended and which note it shows, and copying the book's pages into replies.
 - That only an admin gives roles, that only a keeper who can sign in is posted, and that two crossings or items can't share a name.
+- That the hut is offered to just those who can take it, and that every screen tells namesakes apart.
 - That each rule in src/state.stet refuses a bad change.
 - Races, screens that are out of date, lost replies and crashes, and a year's book in the built server.
 - Everything on the page. No native speaker has read the Arabic, and mail is in English only.
@@ -73,7 +79,7 @@ The page uses Stet's look, data_table, dialog, toasts, tabs, menus, tooltips, co
 ## Putting it online
 Stet's pages are experimental, and `stet doc KNOWN.pages` lists their known bugs.
 
-For a hosting service, run `stet release --verify --target x86_64-linux-gnu` and then `stet deploy docker`, which adds a Dockerfile and out/backup. Ship everything in out/, and give it these settings. `stet doc DEPLOY BACKUPS` has the rest.
+For a hosting service, run `stet release --verify --target x86_64-linux-gnu` and then `stet deploy docker`, which adds a Dockerfile and out/backup. Ship everything in out/, and give it these settings. `stet doc DEPLOY BACKUPS` has the rest. Back up before you upgrade, since an earlier release may not open what a later one has saved.
 - HOST=0.0.0.0 serves other machines, and PORT is 8080 by default. HOSTS lists the names that people call it by, separated by commas, such as notes.example.com or a router's nas.lan or nas.fritz.box. The server refuses any other, apart from an address or a local name such as localhost.
 - STET_BEHIND_PROXY=https says that a proxy in front of it handles TLS. With no proxy, as on a local network, set it to `none`. Passwords and cookies then travel unencrypted.
 - DATA is the folder that it saves in, which has to be on a disk that lasts. After the first start, set DATA_THERE=1, so that it won't start empty if that disk is missing. Back it up with `out/backup --from FOLDER --to NEW_FOLDER`, and never with cp.

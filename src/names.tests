@@ -115,3 +115,11 @@ test "an address that begins with a digit is kept in order amid Arabic" {
     expect keeper.send(Server.account.my_name()) == "علي (\u{200e}2020.ali@example.com)"
   })
 }
+
+// The first admin gets a profile as older accounts do, when the server starts.
+test "an account that was added with no profile is told apart too" {
+  play(() => {
+    _ = joined_as("admin", "other")
+    expect signed_in("admin").send(Server.account.my_name()) == "Admin (admin@example.com)"
+  })
+}

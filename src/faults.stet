@@ -102,6 +102,8 @@ pub fn origin_of(db: State, id: Str, item_id: Int, since: Int, shown: Int) -> Or
 
 fn later_loss(db: State, id: Str, item_id: Int, since: Int, shown: Int) -> Int? {
   for number in reverse since..=shown {
+    invariant every later in number + 1..=shown { is_marked_missing(db, id, later, item_id) }
+
     line = db.line_at(id, number, item_id) else panic("a fault is reported at each handover")
     if line.outgoing.condition != :missing and line.incoming.condition != :missing {
       return if number == shown { none } else { number + 1 }

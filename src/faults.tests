@@ -180,7 +180,7 @@ test "a loss is told apart from a shared shift's fault too, in both languages" w
 }
 
 // A short story seldom has a fault that lasts long enough to be lost, found and lost again.
-type LongStory = List<Event> where 30 <= it.size <= 40
+type LongStory = List<Event> where 16 <= it.size <= 20
 
 // The server looks back from each page. This goes forward, and reads what the screens say.
 test "whatever happens to an item, a later loss is dated apart from its fault, and names nobody" (

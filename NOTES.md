@@ -1,10 +1,7 @@
 # Notes
 
 ## Open questions
-Each says what the app does today.
-
-- **How much may an inspector do under People during their own shift?** They can't disable, enable or change the role of either keeper of its handover while that's under way, since that would stop it. They keep the rest, so they can disable a keeper before a handover begins, and an admin can invite a second address of their own as "another inspector".
-- **Should every account count as a namesake?** It does, even one that's only invited, disabled, or posted elsewhere or nowhere. So a stranger who joins as "Amr" learns that there's another Amr, and makes Amr's address show to those who could already see his name.
+There are none.
 
 ## Rules that must always hold
 Who may see and do what:
@@ -32,6 +29,11 @@ Faults:
 - A fault keeps the date on which it was first reported, however many shifts inherit it.
 - A repair can't be recorded or taken back where that would change how a handover is sorted, once that handover has begun.
 
+Notices:
+- Every notice was raised by the keeper who then had the hut, and is never altered or lost. It ends up on its own shift's page, where neither it nor its ending ever changes.
+- No notice changes how an item is sorted, a fault's date or whom it names. Only a recorded repair can.
+- An item with an open notice is always waiting for repair.
+
 ## Other rules
 - Shifts are numbered at each crossing, and handover 7 ends shift 7. There's no timetable.
 - A fault has lasted one shift for each handover at which either keeper reported it. The shift that's under way isn't counted.
@@ -39,18 +41,32 @@ Faults:
 - Wherever a fault's beginning is shown, take the unbroken run of its reports, ending with the one shown, in which either keeper marked the item missing. If that began after the fault's first report, the app says "Reported missing since handover 3", and that the beginning is the earlier fault's.
 - An item that has just been added doesn't count as good until two keepers agree that it is, or it's repaired. So an agreed fault in it is inherited, as is every one at a crossing's first handover.
 - Nobody rules on a dispute. It stays on the inspector's list until the item is repaired, agreed good or withdrawn, and is inherited if the next two keepers agree on the fault.
+- The Hut screen and the fault tables say which keeper gave each mark of a dispute.
 - If the keeper on duty can't hand over, the inspector puts another on duty. It's still one shift, which the book marks as shared. Its new faults name all its keepers, even one who was put on duty by mistake, or who left before the item was repaired.
 - Either of the two keepers may begin a handover, without the other's agreement. A crossing has one at a time.
 - A keeper may correct their own list until the other's is saved. A sealed list never expires.
 - A handover is dated by its second list. A page that was written before lists had times shows only that date.
 - An inspector who's part of a shift still sees everything, keeps their powers at other crossings, and is told that another inspector has to make the change. That lasts until the shift ends or, for one who was only taking over, until the handover is called off.
+- Under People, an inspector who's part of a shift can't disable, enable or change the role of either keeper of its handover while that's under way. They keep the rest, so they can disable a keeper before a handover begins, and an admin can invite a second address of their own.
 - An inspector may call off an unfinished handover, and so may either keeper until the other has saved a list. Its list is thrown away unread.
 - The keeper on duty, and one who is taking over, can't be taken off the crossing.
-- A repair counts from when it's recorded. One may also be noted later on a fault that the keepers have since found good.
+- A repair counts from when it's recorded. One may also be noted later on a fault that the keepers have since found good. That closes no notice, and belongs to the shift after the fault's last report.
 - Only a keeper who can sign in can be posted, put on duty or handed over to. One who is disabled or promoted stays posted until the inspector takes them off. If that happens to the incoming keeper during a handover, no list can be saved until it's undone, or the handover is called off.
 - The hut is offered only to keepers who can take it. If there are none, the keeper on duty is told to ask the inspector.
 - Two crossings can't share a name, nor two items in one hut, in either language. Case, spacing and invisible marks don't make a name different. A hut keeps at least one item.
-- Where two accounts have the same name, compared in that way, every screen that names either adds that person's email address. Nobody can change a name once its owner has joined.
+- Where two accounts have the same name, compared in that way, every screen that names either adds that person's email address. Every account counts, even one that's only invited, disabled, or posted elsewhere or nowhere. Nobody can change a name once its owner has joined.
 - The data files aren't encrypted.
 - A list that hasn't been saved isn't stored on the device, so a reload clears it.
 - Times are Cairo's, whatever the device says.
+
+Notices:
+- Only the keeper on duty, even one who has been promoted, raises or cancels a notice, and not during a handover. They may cancel any open one, whoever raised it. That's no repair.
+- A notice says that an item in use is faulty or missing, with a note of up to 200 characters. An item may have several, and an open fault too.
+- A notice is open until it's cancelled, its item is repaired or withdrawn, or its shift ends.
+- Whoever sees a crossing sees its notices. No mail is sent.
+- Items with open notices head "Waiting for repair", in the order of their earliest open notices, even if the book has an older fault in one. Each is listed and counted once. "In dispute" and "Longest wait" come from the book alone.
+- An item with an open notice can be repaired, even if it has never been checked or was repaired earlier in the shift. One repair closes all its open notices and its open fault, and counts as a repair since the previous handover.
+- A repair is refused if another was recorded for the item after the inspector opened the form.
+- Of an item's repairs in one shift, only the latest can be taken back, which reopens just what it closed. One that closed a notice is fixed for good once its shift ends. The Book shows the first of them, which is the one that ends a fault.
+- A handover's page lists its shift's notices in order, each with how it ended, and shows those that were still open beside their item's marks. The Faults screen lists every notice, newest first.
+- If a fault is first reported while its item has open notices, "First noticed" follows its beginning, with the earliest one's time and keeper. That goes for a disputed or inherited fault too.

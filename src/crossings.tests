@@ -24,7 +24,7 @@ test "the hut shows each item's state, problems first, and how long each has las
       == ["Green lamp", "Whistle", "Telephone", "Red lamp"]
     expect tab.texts(css(".item-tile .badge"))[..4]
       == ["New", "Disputed", "Inherited", "Agreed good"]
-    expect tab.texts(css(".symptom")) == ["Faulty", "Good / Missing", "Faulty"]
+    expect tab.texts(css(".symptom")) == ["Faulty", "Amr: Good / Badr: Missing", "Faulty"]
     expect tab.texts(css(".lasted")) == ["1 shift", "1 shift", "3 shifts"]
     expect tab.is_visible("No ring") and tab.is_visible("Began in shift 2, kept by Badr")
     expect tab.texts(css(".track a"))[8..12] == [

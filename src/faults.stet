@@ -18,6 +18,7 @@ pub data Fault {
   origin: Origin,
   latest: Sighting,
   line: Line,
+  dispute: Dispute?,
   shifts: Int,
   note: Text,
   outcome: Outcome,
@@ -26,6 +27,9 @@ pub data Fault {
   needs_other_inspector: Bool,  // Only the user's own part in the shift stops them.
   why_not: Text?,               // An inspector is told why they may not.
 }
+
+// The names of the two keepers whose marks differed.
+pub data Dispute { outgoing: Text, incoming: Text }
 
 pub data ShownRepair { id: Text, note: Text, inspector: Text, recorded: Moment }
 
@@ -154,6 +158,7 @@ pub fn fault_at(user: User, db: State, crossing: Crossing, latest: Sighting) -> 
     origin: origin_of(db, id, item_id, since, number),
     latest,
     line,
+    dispute: if line.verdict == :disputed { dispute_at(db, id, number) } else { none },
     shifts: number - since + 1,
     note: latest_note(db, latest, since),
     outcome: outcome_of(repair?.remedy, is_found_good, item.is_withdrawn),
@@ -166,6 +171,14 @@ pub fn fault_at(user: User, db: State, crossing: Crossing, latest: Sighting) -> 
     may_change_repair: is_changeable and not needs_other_inspector,
     needs_other_inspector,
     why_not: if access.is_inspector(user) { refusal?.message } else { none },
+  }
+}
+
+fn dispute_at(db: State, id: Str, number: Int) -> Dispute? {
+  pair = try db.handovers.read((id, number), page => copy page.pair)
+  Dispute {
+    outgoing: account.name_of(db, pair.outgoing_id),
+    incoming: account.name_of(db, pair.incoming_id),
   }
 }
 

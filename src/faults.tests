@@ -241,3 +241,20 @@ test "whatever happens to an item, a later loss is dated apart from its fault, a
     }
   })
 }
+
+test "a dispute names the keeper who gave each of its latest marks" with test_tabs {
+  play(() => {
+    Crew { id, inspector, amr, badr, dina } = Crew()
+    hand_over(id, amr, "gfgggg", badr, "fggggg")
+    hand_over(id, badr, "gggggg", dina, "mggggg")
+
+    tab = inspector.open_tab("/")
+    for address in ["/", "/crossings/{id}"] {
+      tab.visit(address)
+      expect tab.texts(css(".symptom")) == ["Badr: Good / Dina: Missing"]
+    }
+
+    tab.click("Faults")
+    expect tab.texts(css(".symptom")) == ["Badr: Good / Dina: Missing", "Amr: Faulty / Badr: Good"]
+  })
+}

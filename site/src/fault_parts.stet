@@ -1,6 +1,7 @@
 // What's said of a fault, wherever it's shown.
 import messages { translate }
 import ../../src/faults { Fault, Outcome, ShownRepair }
+import ../../src/sorting { Condition }
 import ./conditions { ConditionText }
 import ./times { day_and_time }
 
@@ -26,14 +27,20 @@ pub fn outcome_name(outcome: Outcome) -> Text {
 pub view Symptom(fault: Fault) {
   <div class="mark">
     <span class="symptom">
-      <ConditionText condition={fault.line.outgoing.condition}/>
-      if fault.line.verdict == :disputed {
+      if fault.dispute is some(dispute) {
+        <Said keeper={dispute.outgoing} condition={fault.line.outgoing.condition}/>
         " / "
-        <ConditionText condition={fault.line.incoming.condition}/>
+        <Said keeper={dispute.incoming} condition={fault.line.incoming.condition}/>
+      } else {
+        <ConditionText condition={fault.line.outgoing.condition}/>
       }
     </span>
     if not fault.note.is_empty() { <q dir="auto">{fault.note}</q> }
   </div>
+}
+
+view Said(keeper: Str, condition: Condition) {
+  <span><bdi>{keeper}</bdi>": "<ConditionText condition={condition}/></span>
 }
 
 pub view RepairText(repair: ShownRepair) {

@@ -74,6 +74,10 @@ pub fn check_takes_part(user_id: Str, pair: Pair) {
   }
 }
 
+pub fn check_has_hut(user_id: Str, shift: Shift) {
+  if shift.on_duty() != user_id { fail calls.forbidden("Only the keeper on duty can do that.") }
+}
+
 pub fn call_off_refusal(db: State, user: User, id: Str, pair: Pair) -> CallError? {
   if is_inspector(user) and not needs_other_inspector(db, user, id) { return none }
   refusal = try keepers_call_off_refusal(db, user.id, id, pair)

@@ -6,6 +6,7 @@ import ./account { joined, signed_in }
 import ./crossing { Sign }
 import ./handovers
 import ./lists { Entry }
+import ./notices { Trouble }
 import ./people { id_of }
 import ./repairs { Remedy, Sighting }
 import ./roster
@@ -88,6 +89,16 @@ pub fn hand_over(
 
 pub const red_lamp = 0
 pub const whistle = 4
+pub const telephone = 5
+
+pub fn raising(
+  crossing_id: Str,
+  item_id: Int,
+  condition: Trouble = :faulty,
+  note: Str = "",
+) -> ExportCall<()> {
+  Server.notices.raise(crossing_id, item_id, condition, note)
+}
 
 // The call that records the repair of a fault which was last reported at handover `number`.
 pub fn repairing(

@@ -9,9 +9,11 @@ import ./crossings
 import ./faults
 import ./handovers
 import ./lists { Entry }
+import ./notices { Trouble }
 import ./reports
 import ./roles { Role }
 import ./roster { Duty }
+import ./sorting { Note }
 import ./state { State }
 
 type Outcome<T, E> = replied(T) | refused(E)
@@ -96,6 +98,7 @@ pub fn stranger_reads_nothing(user: User, db: State, id: Text, number: Int, quer
     and is_turned_away(() => faults.history(user, db, id))
     and is_turned_away(() => handovers.status(user, db, id))
     and is_turned_away(() => lists.mine(user, db, id))
+    and is_turned_away(() => notices.history(user, db, id))
     and is_turned_away(() => reports.get(user, db, id, number))
     and is_turned_away(() => reports.page(user, db, id, query))
 }
@@ -108,6 +111,10 @@ pub fn stranger_changes_nothing(
   other_id: Text,
   seen: Seen<Duty>,
   change: Edit<List<Entry>>,
+  number: Int,
+  other_number: Int,
+  condition: Trouble,
+  note: Note,
 ) -> Bool fails nothing {
   claim result
 
@@ -115,6 +122,8 @@ pub fn stranger_changes_nothing(
   is_turned_away(() => handovers.begin(user, edit db, edit tx, id, seen, other_id))
     and is_turned_away(() => handovers.call_off(user, edit db, id, other_id))
     and is_turned_away(() => lists.save(user, edit db, edit tx, id, other_id, change))
+    and is_turned_away(() => notices.raise(user, edit db, edit tx, id, number, condition, note))
+    and is_turned_away(() => notices.cancel(user, edit db, edit tx, id, number, other_number))
 }
 
 pub fn first_screen_lists_own_crossings(user: User, db: State, id: Str) -> Bool fails nothing {

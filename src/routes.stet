@@ -7,6 +7,7 @@ import ./crossings
 import ./faults
 import ./handovers
 import ./lists
+import ./notices
 import ./people
 import ./repairs
 import ./reports
@@ -28,6 +29,7 @@ pub fn add(edit router: backend.Router) {
   faults.add_routes(edit router)
   handovers.add_routes(edit router)
   lists.add_routes(edit router)
+  notices.add_routes(edit router)
   people.add_routes(edit router)
   repairs.add_routes(edit router)
   reports.add_routes(edit router)

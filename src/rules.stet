@@ -6,6 +6,7 @@ import server/private_rows { Private }
 import ./book { Handover, Marks }
 import ./crossing { Crossing, Pair, Shift }
 import ./equipment { Item }
+import ./notices { Notice }
 import ./profiles { Profile }
 import ./roles { Role }
 import ./sorting { Line }
@@ -253,4 +254,59 @@ pub fn is_reported(db: State, id: Str, number: Int, item_id: Int) -> Bool {
 pub fn changes_no_verdict(db: State, id: Str, number: Int, item_id: Int) -> Bool {
   (db.shifts.get(id) is some(shift) and shift.number == number + 1 and shift.handover is none)
     or db.handovers.get((id, number + 1))?.lines.get(item_id)?.verdict == :good
+}
+
+// ## Notices
+
+// That shift is under way, and its handover isn't.
+pub fn is_mid_shift(db: State, id: Str, number: Int) -> Bool {
+  db.shifts.get(id) is some(shift) and shift.number == number and shift.handover is none
+}
+
+fn has_hut(db: State, id: Str, user_id: Str) -> Bool {
+  db.shifts.get(id)?.keeper_ids.last() == user_id
+}
+
+pub fn is_raised_now(before: State, id: Str, notice: Notice, user_id: Str, now: Moment) -> Bool {
+  has_hut(before, id, user_id)
+    and notice.keeper_id == user_id
+    and notice.raised == now
+    and notice.ending is none
+}
+
+// An open notice is cancelled by the keeper on duty, or ends when its item is withdrawn.
+pub fn has_true_ending(
+  before: State,
+  after: State,
+  id: Str,
+  earlier: Notice,
+  later: Notice,
+  user_id: Str,
+  now: Moment,
+) -> Bool {
+  match (earlier.ending, later.ending) {
+    (none, some(:cancelled(keeper_id, at))) =>
+      has_hut(before, id, user_id) and keeper_id == user_id and at == now
+    (none, some(:withdrawn)) => not is_in_use(after.crossings.get(id), later.item_id)
+    else => earlier.ending == later.ending
+  }
+}
+
+pub fn is_in_use(crossing: Crossing?, item_id: Int) -> Bool {
+  crossing?.items.get(item_id)?.is_withdrawn == false
+}
+
+fn notices_on(db: State, id: Str, shift: Int, item_id: Int) -> List<Notice> {
+  db.notices.all_with_key(it => it.item, (id, shift, item_id)).values()
+}
+
+// An item that has just been withdrawn is left with no open notice.
+pub fn closes_withdrawn(after: State, id: Str, earlier: Crossing) -> Bool {
+  shift = after.shifts.get(id) else return true
+  later = after.crossings.get(id)
+  every item_id in 0..earlier.items.size {
+    earlier.items[item_id].is_withdrawn
+      or is_in_use(later, item_id)
+      or notices_on(after, id, shift.number, item_id).all(notice => notice.ending is not none)
+  }
 }

@@ -5,6 +5,7 @@ import ./access
 import ./crossing { Crossing, Shift, Sign }
 import ./equipment { Item, Kind, Label }
 import ./names { name_key }
+import ./notices
 import ./state { State }
 
 export mutation open_crossing(_: Staff, edit db: State, edit tx: Tx, sign: Sign) -> Text {
@@ -62,6 +63,7 @@ export mutation withdraw_item(staff: Staff, edit db: State, edit tx: Tx, id: Tex
   }
 
   db.crossings.put(id, crossing)
+  notices.close_all(edit db, id, item_id, :withdrawn)
 }
 
 fn check_name_is_free(db: State, id: Str, name: Str) {

@@ -7,6 +7,7 @@ import ./blame
 import ./book { Handover, Marks }
 import ./crossing { Crossing, Shift }
 import ./names { name_key }
+import ./notices { Notice }
 import ./profiles { Profile }
 import ./repairs { Repair }
 import ./roles { Role }
@@ -30,6 +31,9 @@ pub type State {
 
   // By crossing, the number of the handover that it follows, and item.
   pub repairs: store.Table<(Text, Int, Int), Repair> = store.Table(),
+
+  // By crossing, shift and the notice's number in that shift.
+  pub notices: store.Table<(Text, Int, Int), Notice, store.InMemory, NoticeIndexes> = store.Table(),
 }
 
 pub State is store.Tables
@@ -38,6 +42,14 @@ pub data NameIndexes { compared: store.Index<Text> }
 
 pub NameIndexes is store.Indexes<Text, UserName> {
   fn add_keys(edit self, _id: Text, name: UserName) { @compared.add(name_key(name)) }
+}
+
+pub data NoticeIndexes { item: store.Index<(Text, Int, Int)> }  // crossing, shift and item
+
+pub NoticeIndexes is store.Indexes<(Text, Int, Int), Notice> {
+  fn add_keys(edit self, key: (Text, Int, Int), notice: Notice) {
+    @item.add((key.0, key.1, notice.item_id))
+  }
 }
 
 pub fn State.shift_at(self, crossing_id: Str) -> Shift {
@@ -66,7 +78,7 @@ pub State is saved_state.Stored {
 
   // This runs after every change. If a rule is broken, nothing is saved.
   fn rules(before: State, after: State, edit tx: saved_state.Tx) {
-    State { names, profiles, crossings, shifts, sealed_lists, handovers, repairs } = after
+    State { names, profiles, crossings, shifts, sealed_lists, handovers, repairs, notices } = after
     is_inspector = tx.role >= Role.inspector.rank()
 
     only_own_name = names.all_changes(before.names, (member_id, _, _) => member_id == tx.user_id)
@@ -295,6 +307,48 @@ pub State is saved_state.Stored {
     kept_signed =
       tx.keeps_rule("a repair is of a reported fault, and says who recorded it and when", signed)
     proved require kept_signed
+
+    // ## Notices
+
+    in_its_shift = notices.all_changes(before.notices, (key, _, _) => {
+      rules.is_mid_shift(before, key.0, key.1)
+    })
+
+    kept_timely =
+      tx.keeps_rule("a notice changes only in its own shift, before the handover", in_its_shift)
+    proved require kept_timely
+
+    as_raised = notices.all_changes(before.notices, (key, old_notice, new_notice) => {
+      notice = new_notice else return false
+      earlier =
+        old_notice else return rules.is_raised_now(before, key.0, notice, tx.user_id, tx.now)
+      notice == Notice { ..earlier, ending: notice.ending }
+    })
+
+    kept_raised = tx.keeps_rule(
+      "a notice is raised by the keeper on duty, and never altered or lost",
+      as_raised,
+    )
+    proved require kept_raised
+
+    truly_ended = notices.all_changes(before.notices, (key, old_notice, new_notice) => {
+      (some(earlier), some(later)) = (old_notice, new_notice) else return true
+      rules.has_true_ending(before, after, key.0, earlier, later, tx.user_id, tx.now)
+    })
+
+    kept_endings = tx.keeps_rule("a notice's ending says what happened to it", truly_ended)
+    proved require kept_endings
+
+    only_in_use = notices.all_changes(before.notices, (key, _, changed) => {
+      notice = changed else return true
+      notice.ending is not none or rules.is_in_use(crossings.get(key.0), notice.item_id)
+    })
+      and crossings.all_changes(before.crossings, (id, old_crossing, _) => {
+        rules.closes_withdrawn(after, id, old_crossing else return true)
+      })
+
+    kept_in_use = tx.keeps_rule("only an item that's in use has an open notice", only_in_use)
+    proved require kept_in_use
   }
 
   // This runs after every change too. A new release also runs it on all the saved rows, and doesn't

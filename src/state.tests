@@ -3,6 +3,7 @@
 import ./book
 import ./crossing { OpenHandover, Pair, Sign }
 import ./equipment { Item }
+import ./notices { Ending }
 import ./sorting { Line, Mark, Past, Verdict, mark }
 
 // Each shift lasts eight hours, and the changes here are made as the second ends.
@@ -591,4 +592,99 @@ test "saved pages have to agree with each other, and with the repairs" {
   }
 
   expect not blame.are_all_pages_sound(db)
+}
+
+fn notice_by(keeper_id: Str, item_id: Int = 0) -> Notice {
+  Notice { item_id, condition: :faulty, note: "", keeper_id, raised: start_of(3) }
+}
+
+fn raise(edit db: State, take notice: Notice = notice_by("amr"), shift: Int = 2, number: Int = 1) {
+  db.notices.put(("x", shift, number), notice)
+}
+
+fn end_notice(edit db: State, take ending: Ending?, number: Int = 1) {
+  _ = db.notices.update(("x", 2, number), notice => { notice.ending = ending })
+}
+
+// Amr has raised a notice on the red lamp, and the hut has a flag too.
+fn with_notice(first_marks: Str = "gg") -> State {
+  var db = in_shift(first_marks)
+  _ = db.crossings.update("x", hut => add_flag(edit hut))
+  raise(edit db)
+  db
+}
+
+test "a notice changes only in its own shift, before the handover" {
+  rule = "a notice changes only in its own shift, before the handover"
+  expect broken_rule(in_shift(), "amr", db => raise(edit db)) is none
+  expect broken_rule(in_shift(), "amr", db => raise(edit db, shift: each(1, 3))) == rule
+  expect broken_rule(in_handover(), "amr", db => raise(edit db)) == rule
+
+  var before = with_notice()
+  begin(edit before, "amr", "badr")
+  expect broken_rule(before, "amr", db => end_notice(edit db, :cancelled("amr", start_of(3))))
+    == rule
+  finish(edit before, "ff", :new)
+  expect broken_rule(before, "badr", db => end_notice(edit db, :cancelled("badr", start_of(3))))
+    == rule
+}
+
+test "a notice is raised by the keeper on duty, and never altered or lost" {
+  rule = "a notice is raised by the keeper on duty, and never altered or lost"
+  var shared = in_shift()
+  set_keepers(edit shared, ["dina", "amr"])
+  for user_id in ["dina", "badr", "nadia"] {
+    expect broken_rule(shared, user_id, db => raise(edit db, notice_by(each(user_id, "amr"))))
+      == rule
+  }
+
+  true_one = notice_by("amr")
+  forged: List<Notice> = [notice_by("badr"), Notice { ..true_one, raised: start_of(2) }]
+  for notice in forged + [Notice { ..true_one, ending: :cancelled("amr", start_of(3)) }] {
+    expect broken_rule(shared, "amr", db => raise(edit db, notice)) == rule
+  }
+
+  altered = [
+    notice_by("amr", item_id: 2),
+    Notice { ..true_one, condition: :missing },
+    Notice { ..true_one, note: "It was like that" },
+  ]
+  for notice in forged + altered {
+    expect broken_rule(with_notice(), "amr", db => raise(edit db, notice)) == rule
+  }
+
+  expect broken_rule(with_notice(), "amr", db => db.notices.remove(("x", 2, 1))) == rule
+}
+
+test "a notice's ending says what happened to it" {
+  (rule, now) = ("a notice's ending says what happened to it", start_of(3))
+  expect broken_rule(with_notice(), "amr", db => end_notice(edit db, :cancelled("amr", now)))
+    is none
+  for (user_id, ending) in [
+    ("amr", Ending.cancelled("badr", now)),
+    ("amr", Ending.cancelled("amr", start_of(2))),
+    ("badr", Ending.cancelled("badr", now)),
+    ("nadia", Ending.cancelled("nadia", now)),
+    ("nadia", Ending.withdrawn),
+  ] {
+    expect broken_rule(with_notice(), user_id, db => end_notice(edit db, ending)) == rule
+  }
+
+  var cancelled = with_notice()
+  end_notice(edit cancelled, :cancelled("amr", start_of(2)))
+  expect broken_rule(cancelled, "amr", db => end_notice(edit db, none)) == rule
+  expect broken_rule(cancelled, "amr", db => end_notice(edit db, :cancelled("amr", now))) == rule
+}
+
+test "only an item that's in use has an open notice" {
+  rule = "only an item that's in use has an open notice"
+  for item_id in [-1, 1, 2] {
+    expect broken_rule(in_shift(), "amr", db => raise(edit db, notice_by("amr", item_id))) == rule
+  }
+
+  expect broken_by_inspector(with_notice(), hut => { hut.items[0].is_withdrawn = true }) == rule
+  expect broken_rule(with_notice(), "nadia", db => {
+    _ = db.crossings.update("x", hut => { hut.items[0].is_withdrawn = true })
+    end_notice(edit db, :withdrawn)
+  }) is none
 }

@@ -352,6 +352,10 @@
   "text: You've already been invited. To choose a password, open the link in your invitation. If that's lost or has expired, ask to be invited again.": "سبق أن دُعيت. افتح الرابط في دعوتك لتختار كلمة مرور. إن ضاع أو انتهت صلاحيته فاطلب دعوة جديدة.",
   "text: Your account has been created. Please sign in.": "أُنشئ حسابك. سجّل الدخول.",
   "text: The hut has changed hands since you saw this.": "انتقلت الوردية إلى خفير آخر منذ رأيت هذه الصفحة.",
+  "text: Only the keeper on duty can do that.": "هذا متاح لخفير الوردية فقط.",
+  "text: Say whether it's faulty or missing.": "حدّد هل الصنف معطّل أم مفقود.",
+  "text: There's no such notice.": "لا يوجد هذا الإخطار.",
+  "text: That notice is no longer open.": "لم يعد هذا الإخطار قائمًا.",
   "text: You're part of this shift, so another inspector has to do that.": "أنت طرف في هذه الوردية، فيجب أن يقوم بذلك مفتش آخر.",
   "text: They're in a handover of your own shift, so another inspector has to do that.": "هذا الشخص طرف في تسليم ورديتك، فيجب أن يقوم بذلك مفتش آخر.",
   "text: You don't have permission to do that.": "ليست لديك صلاحية لذلك."

@@ -1,0 +1,110 @@
+// The keeper on duty reports a fault at once. That's one keeper's word, so it sorts nothing.
+import calls
+import server/backend { Tx, User }
+import ./access
+import ./account
+import ./crossing { Crossing }
+import ./equipment { Item }
+import ./sorting { Condition, Note }
+import ./state { State }
+
+pub type Trouble = Condition where it != :good, "Say whether it's faulty or missing."
+
+// A notice with no ending is open until its shift ends, and was then open at the handover.
+pub data Notice {
+  item_id: Int,
+  condition: Trouble,
+  note: Note,
+  keeper_id: Text,
+  raised: Moment,
+  ending: Ending? = none,
+}
+
+pub type Ending = cancelled(keeper_id: Text, at: Moment) | withdrawn
+
+// `number` counts the notices of one shift, from 1.
+pub data ShownNotice {
+  shift: Int,
+  number: Int,
+  item: Item,
+  condition: Condition,
+  note: Text,
+  keeper: Text,
+  raised: Moment,
+  fate: Fate,
+}
+
+pub type Fate = open | cancelled(keeper: Text, at: Moment) | withdrawn | open_at_handover
+
+export mutation raise(
+  user: User,
+  edit db: State,
+  edit tx: Tx,
+  id: Text,
+  item_id: Int,
+  condition: Trouble,
+  note: Note,
+) {
+  crossing = access.visible_crossing(db, user, id)
+  shift = db.shift_at(id)
+  access.check_has_hut(tx.user_id, shift)
+  shift.check_no_handover()
+  item = crossing.items.get(item_id) else fail calls.not_found("The hut has no such item.")
+  if item.is_withdrawn { fail calls.invalid("That item has been withdrawn.") }
+
+  key = (id, shift.number, db.notices.count_under((id, shift.number)) + 1)
+  db.notices.insert(key, Notice { item_id, condition, note, keeper_id: tx.user_id, raised: tx.now })
+}
+
+export mutation cancel(
+  user: User,
+  edit db: State,
+  edit tx: Tx,
+  id: Text,
+  shift_number: Int,
+  number: Int,
+) {
+  _ = access.visible_crossing(db, user, id)
+  shift = db.shift_at(id)
+  access.check_has_hut(tx.user_id, shift)
+  shift.check_no_handover()
+  key = (id, shift_number, number)
+  notice = db.notices.get(key) else fail calls.not_found("There's no such notice.")
+  if shift_number != shift.number or notice.ending is not none {
+    fail calls.invalid("That notice is no longer open.")
+  }
+
+  db.notices.put(key, Notice { ..notice, ending: :cancelled(tx.user_id, tx.now) })
+}
+
+// Ends each of an item's open notices.
+pub fn close_all(edit db: State, id: Str, item_id: Int, ending: Ending) {
+  for key in db.notices.all_with_key(it => it.item, (id, db.shift_at(id).number, item_id)).keys() {
+    notice = db.notices.get(key) else never
+    if notice.ending is none { db.notices.put(key, Notice { ..notice, ending }) }
+  }
+}
+
+// Every notice that the crossing has had, newest first.
+export query history(user: User, db: State, id: Text) -> List<ShownNotice> {
+  crossing = access.visible_crossing(db, user, id)
+  db.notices.all().under(id).reversed().map(row => shown(db, crossing, row.key(), row.value()))
+}
+
+fn shown(db: State, crossing: Crossing, key: (Text, Int, Int), notice: Notice) -> ShownNotice {
+  (id, shift, number) = key
+  ShownNotice {
+    shift,
+    number,
+    item: crossing.items[notice.item_id],
+    condition: notice.condition,
+    note: notice.note,
+    keeper: account.name_of(db, notice.keeper_id),
+    raised: notice.raised,
+    fate: match notice.ending {
+      none => if db.handovers.has((id, shift)) { :open_at_handover } else { :open }
+      some(:cancelled(keeper_id, at)) => :cancelled(account.name_of(db, keeper_id), at)
+      some(:withdrawn) => :withdrawn
+    },
+  }
+}

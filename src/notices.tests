@@ -1,0 +1,102 @@
+import calls { ExportCall }
+import server/scenarios { TestClient, kill, start, wait }
+import ./helpers {
+  Crew, begin_handover, hand_over, new_crossing, posted, put_on_duty, raising, red_lamp, save_list,
+  telephone, whistle,
+}
+import ./main { play }
+import ./people
+import ./setup
+
+with scenarios
+
+// Newest first, as in "2.1 telephone faulty Badr open".
+fn listed(client: TestClient, id: Str) -> List<Text> {
+  client.send(Server.notices.history(id)).map(it => {
+    "{it.shift}.{it.number} {it.item.kind.name} {it.condition.name} {it.keeper} {told(it.fate)}"
+  })
+}
+
+pub fn told(fate: Fate) -> Text {
+  match fate {
+    :open => "open"
+    :cancelled(keeper, _) => "cancelled by {keeper}"
+    :withdrawn => "withdrawn"
+    :open_at_handover => "open at the handover"
+  }
+}
+
+test "only the keeper on duty raises or cancels a notice, and it outlasts a restart" {
+  play(() => {
+    Crew { id, inspector, amr, badr, dina } = Crew()
+    hand_over(id, amr, "gggggg", badr, "gggggg")
+    badr.client.send(raising(id, telephone, note: "No dial tone"))
+    stranger = posted(inspector, new_crossing(inspector, "Zifta"), "Sami").client
+
+    for call in [raising(id, telephone), Server.notices.cancel(id, 2, 1)] {
+      for client in [amr.client, dina.client, inspector] {
+        expect client.send(call) fails e and e.message == "Only the keeper on duty can do that."
+      }
+
+      expect stranger.send(call) fails e and e.message == "That isn't one of your crossings."
+    }
+
+    expect stranger.send(Server.notices.history(id)) fails e and e.kind is :not_found
+    kill()
+    start([])
+    expect listed(dina.client, id) == ["2.1 telephone faulty Badr open"]
+    expect dina.client.send(Server.notices.history(id))[0].note == "No dial tone"
+  })
+}
+
+test "a notice is of an item in use, and only an open one can be cancelled" {
+  play(() => {
+    Crew { id, inspector, amr, badr, .. } = Crew()
+    for item_id in [red_lamp, whistle, telephone] { amr.client.send(raising(id, item_id)) }
+    amr.client.send(Server.notices.cancel(id, 1, 1))
+    inspector.send(Server.setup.withdraw_item(id, whistle))
+    for item_id in [-1, 6] {
+      expect amr.client.send(raising(id, item_id)) fails e and e.kind is :not_found
+    }
+
+    expect amr.client.send(raising(id, whistle)) fails e and e.message.contains("withdrawn")
+    expect amr.client.send(Server.notices.cancel(id, 1, 4)) fails e and e.kind is :not_found
+    for number in [1, 2] {
+      expect amr.client.send(Server.notices.cancel(id, 1, number)) fails e
+        and e.message == "That notice is no longer open."
+    }
+
+    _ = begin_handover(id, badr)
+    for call in [raising(id, red_lamp), Server.notices.cancel(id, 1, 3)] {
+      expect amr.client.send(call) fails e and e.message.contains("A handover is under way")
+    }
+
+    for keeper in [amr, badr] { save_list(id, keeper, "ggggg") }
+    expect badr.client.send(Server.notices.cancel(id, 1, 3)) fails e
+      and e.message == "That notice is no longer open."
+
+    inspector.send(Server.setup.withdraw_item(id, telephone))
+    expect listed(inspector, id) == [
+      "1.3 telephone faulty Amr open at the handover",
+      "1.2 whistle faulty Amr withdrawn",
+      "1.1 red_lamp faulty Amr cancelled by Amr",
+    ]
+  })
+}
+
+test "a notice can't say that an item is good, or have a note of over 200 characters" {
+  play(() => {
+    Crew { id, amr, .. } = Crew()
+    for (condition, size, status) in [
+      ("good", 0, 400), ("faulty", 201, 400), ("missing", 200, 200),
+    ] {
+      body = `{"id":"ID","item_id":0,"condition":"CONDITION","note":"NOTE"}`
+        .replace("ID", id)
+        .replace("CONDITION", condition)
+        .replace("NOTE", "ع".repeat(size))
+      expect amr.client.post("/_calls/notices/raise", body).status() == status
+    }
+
+    expect listed(amr.client, id) == ["1.1 red_lamp missing Amr open"]
+  })
+}

@@ -5,7 +5,7 @@ import ./account
 import ./blame
 import ./crossing { Crossing }
 import ./equipment { Item }
-import ./repairs { Remedy, Sighting }
+import ./repairs { Remedy, Repair, ShownRepair, Sighting }
 import ./sorting { Line, Verdict }
 import ./state { State }
 
@@ -30,8 +30,6 @@ pub data Fault {
 
 // The names of the two keepers whose marks differed.
 pub data Dispute { outgoing: Text, incoming: Text }
-
-pub data ShownRepair { id: Text, note: Text, inspector: Text, recorded: Moment }
 
 // The handover that first reported a fault, and how it was sorted there. Only a new fault names the
 // keepers of that shift. If the item went missing later, `missing_since` is the handover that
@@ -146,9 +144,14 @@ pub fn fault_at(user: User, db: State, crossing: Crossing, latest: Sighting) -> 
   since = try line.since
   proof if blame.has_sound_book(db) { blame.dates_are_true(db, id, item_id, since, number) }
   item = crossing.items[item_id]
-  repair = db.repairs.get(latest.key())
+  repair: Repair? = repairs.since(db, latest).first()
   is_found_good = db.line_at(id, number + 1, item_id)?.verdict == :good
-  refusal = repairs.refusal(db, crossing, latest)
+  refusal = if repair is some(done) {
+    repairs.take_back_refusal(db, crossing, latest, done.id)
+  } else {
+    repairs.refusal(db, crossing, latest)
+  }
+
   is_changeable = access.is_inspector(user) and refusal is none
   needs_other_inspector = is_changeable and access.needs_other_inspector(db, user, id)
 
@@ -162,12 +165,7 @@ pub fn fault_at(user: User, db: State, crossing: Crossing, latest: Sighting) -> 
     shifts: number - since + 1,
     note: latest_note(db, latest, since),
     outcome: outcome_of(repair?.remedy, is_found_good, item.is_withdrawn),
-    repair: repair.map(done => ShownRepair {
-      id: done.id,
-      note: done.note,
-      inspector: account.name_of(db, done.inspector_id),
-      recorded: done.recorded,
-    }),
+    repair: repair.map(done => ShownRepair(db, done)),
     may_change_repair: is_changeable and not needs_other_inspector,
     needs_other_inspector,
     why_not: if access.is_inspector(user) { refusal?.message } else { none },

@@ -100,15 +100,17 @@ pub fn raising(
   Server.notices.raise(crossing_id, item_id, condition, note)
 }
 
-// The call that records the repair of a fault which was last reported at handover `number`.
+// The call that records an item's repair since handover `number`. For a fault in the book, that's
+// the last handover that reported it.
 pub fn repairing(
   crossing_id: Str,
   number: Int,
   item_id: Int,
   remedy: Remedy = :repaired,
   note: Str = "",
+  previous_id: Text? = none,
 ) -> ExportCall<()> {
-  Server.repairs.record(Sighting { crossing_id, number, item_id }, remedy, note)
+  Server.repairs.record(Sighting { crossing_id, number, item_id }, previous_id, remedy, note)
 }
 
 // Fills in the form for the usual equipment, or for as much of it as `marks` covers.

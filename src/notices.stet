@@ -5,6 +5,7 @@ import ./access
 import ./account
 import ./crossing { Crossing }
 import ./equipment { Item }
+import ./repairs { Repair, ShownRepair }
 import ./sorting { Condition, Note }
 import ./state { State }
 
@@ -20,7 +21,7 @@ pub data Notice {
   ending: Ending? = none,
 }
 
-pub type Ending = cancelled(keeper_id: Text, at: Moment) | withdrawn
+pub type Ending = cancelled(keeper_id: Text, at: Moment) | repaired(Repair) | withdrawn
 
 // `number` counts the notices of one shift, from 1.
 pub data ShownNotice {
@@ -34,7 +35,12 @@ pub data ShownNotice {
   fate: Fate,
 }
 
-pub type Fate = open | cancelled(keeper: Text, at: Moment) | withdrawn | open_at_handover
+pub type Fate =
+  | open
+  | cancelled(keeper: Text, at: Moment)
+  | repaired(ShownRepair)
+  | withdrawn
+  | open_at_handover
 
 export mutation raise(
   user: User,
@@ -77,11 +83,11 @@ export mutation cancel(
   db.notices.put(key, Notice { ..notice, ending: :cancelled(tx.user_id, tx.now) })
 }
 
-// Ends each of an item's open notices.
-pub fn close_all(edit db: State, id: Str, item_id: Int, ending: Ending) {
+// Closes or reopens an item's notices in the shift under way: all those whose ending is `from`.
+pub fn change_endings(edit db: State, id: Str, item_id: Int, from: Ending?, to: Ending?) {
   for key in db.notices.all_with_key(it => it.item, (id, db.shift_at(id).number, item_id)).keys() {
     notice = db.notices.get(key) else never
-    if notice.ending is none { db.notices.put(key, Notice { ..notice, ending }) }
+    if notice.ending == from { db.notices.put(key, Notice { ..notice, ending: to }) }
   }
 }
 
@@ -104,6 +110,7 @@ fn shown(db: State, crossing: Crossing, key: (Text, Int, Int), notice: Notice) -
     fate: match notice.ending {
       none => if db.handovers.has((id, shift)) { :open_at_handover } else { :open }
       some(:cancelled(keeper_id, at)) => :cancelled(account.name_of(db, keeper_id), at)
+      some(:repaired(repair)) => :repaired(ShownRepair(db, repair))
       some(:withdrawn) => :withdrawn
     },
   }

@@ -5,13 +5,12 @@ import ./helpers {
   telephone, whistle,
 }
 import ./main { play }
-import ./people
 import ./setup
 
 with scenarios
 
 // Newest first, as in "2.1 telephone faulty Badr open".
-fn listed(client: TestClient, id: Str) -> List<Text> {
+pub fn listed(client: TestClient, id: Str) -> List<Text> {
   client.send(Server.notices.history(id)).map(it => {
     "{it.shift}.{it.number} {it.item.kind.name} {it.condition.name} {it.keeper} {told(it.fate)}"
   })
@@ -21,6 +20,7 @@ pub fn told(fate: Fate) -> Text {
   match fate {
     :open => "open"
     :cancelled(keeper, _) => "cancelled by {keeper}"
+    :repaired(repair) => "{repair.remedy.name} by {repair.inspector}"
     :withdrawn => "withdrawn"
     :open_at_handover => "open at the handover"
   }

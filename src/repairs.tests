@@ -3,12 +3,14 @@ import tasks
 import test_tabs { css }
 import server/scenarios { TestClient }
 import ./helpers {
-  Crew, begin_handover, hand_over, new_crossing, posted, put_on_duty, red_lamp, repairing,
+  Crew, begin_handover, hand_over, new_crossing, posted, put_on_duty, raising, red_lamp, repairing,
   save_list, whistle,
 }
 import ./main { play }
 import ./crossings
+import ./notices { listed }
 import ./people
+import ./faults
 import ./reports
 import ./roster
 import ./setup
@@ -148,5 +150,88 @@ test "an inspector sees all of his own shift, and is told that another has to ch
     expect tab.is_visible("Record a repair: Red lamp")
     tab.click("Set-up")
     for control in controls[..4] { expect tab.is_enabled(control) }
+  })
+}
+
+// The repair that closed the crossing's newest notice.
+fn closing_id(inspector: TestClient, id: Str) -> Text {
+  fate = inspector.send(Server.notices.history(id))[0].fate
+  if fate is :repaired(repair) { repair.id } else { panic("it was repaired") }
+}
+
+fn taking_back(crossing_id: Str, number: Int, repair_id: Str) -> ExportCall<()> {
+  Server.repairs.take_back(Sighting { crossing_id, number, item_id: red_lamp }, repair_id)
+}
+
+test "an item that fails again is repaired again, and only its latest repair is taken back" {
+  play(() => {
+    Crew { id, inspector, amr, badr, dina } = Crew()
+    hand_over(id, amr, "gggggg", badr, "gggggg")
+    hand_over(id, badr, "fggggg", dina, "fggggg")
+    for item_id in [whistle, red_lamp, red_lamp] { dina.client.send(raising(id, item_id)) }
+    inspector.send(repairing(id, 2, red_lamp))
+    first_id = closing_id(inspector, id)
+    expect inspector.send(repairing(id, 2, red_lamp, previous_id: first_id)) fails e
+      and e.message.contains("already been recorded")
+
+    // This comes from a form that was opened before the first repair.
+    dina.client.send(raising(id, red_lamp, :missing))
+    expect inspector.send(repairing(id, 2, red_lamp)) fails e
+      and e.message.contains("already been recorded")
+
+    inspector.send(repairing(id, 2, red_lamp, :replaced, previous_id: first_id))
+    expect listed(inspector, id)[0] == "3.4 red_lamp missing Dina replaced by Admin"
+    expect inspector.send(taking_back(id, 2, first_id)) fails e and e.message.contains("latest")
+    expect not inspector.send(Server.faults.history(id))[0].may_change_repair
+
+    inspector.send(taking_back(id, 2, closing_id(inspector, id)))
+    expect listed(inspector, id) == [
+      "3.4 red_lamp missing Dina open",
+      "3.3 red_lamp faulty Dina repaired by Admin",
+      "3.2 red_lamp faulty Dina repaired by Admin",
+      "3.1 whistle faulty Dina open",
+    ]
+    expect inspector.send(Server.faults.history(id))[0].outcome == :repaired
+
+    inspector.send(taking_back(id, 2, first_id))
+    expect listed(inspector, id).all(line => line.ends_with("open"))
+    expect inspector.send(Server.faults.history(id))[0].outcome == :open
+  })
+}
+
+test "a repair that closed a notice is fixed once its shift ends, even if the item is found good" {
+  play(() => {
+    Crew { id, inspector, amr, badr, dina } = Crew()
+    marks = each("gggggg", "fggggg")
+    hand_over(id, amr, marks, badr, marks)
+    badr.client.send(raising(id, red_lamp))
+    inspector.send(repairing(id, 1, red_lamp))
+    hand_over(id, badr, "gggggg", dina, "gggggg")
+
+    expect inspector.send(taking_back(id, 1, closing_id(inspector, id))) fails e
+      and e.message.contains("so it's fixed")
+    expect inspector.send(Server.faults.history(id)).all(fault => not fault.may_change_repair)
+  })
+}
+
+test "a repair that's noted late closes no notice, and can't be of a notice alone" {
+  play(() => {
+    Crew { id, inspector, amr, badr, dina } = Crew()
+    hand_over(id, amr, "fggggg", badr, "fggggg")
+    for item_id in [red_lamp, whistle] { badr.client.send(raising(id, item_id)) }
+    hand_over(id, badr, "gggggg", dina, "gggggg")
+    dina.client.send(raising(id, red_lamp))
+    notices = listed(inspector, id)
+
+    expect inspector.send(repairing(id, 1, whistle)) fails e
+      and e.message == "That notice is no longer open."
+    inspector.send(repairing(id, 1, red_lamp))
+    expect listed(inspector, id) == notices
+    late = inspector.send(Server.faults.history(id))[0].repair else panic("it was just noted")
+    expect inspector.send(repairing(id, 1, red_lamp, previous_id: late.id)) fails e
+      and e.message.contains("already been recorded")
+
+    inspector.send(taking_back(id, 1, late.id))
+    expect listed(inspector, id) == notices
   })
 }

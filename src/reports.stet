@@ -37,7 +37,7 @@ pub data Summary {
 
 pub Summary is fields.Fields
 
-// `remedy` is what the inspector did to the item after this handover.
+// `remedy` is what the inspector first did to the item after this handover.
 pub data ItemResult { item: Item, verdict: Verdict, remedy: Remedy? }
 
 // Returns none until both lists are saved.
@@ -82,7 +82,7 @@ fn summary(db: State, id: Str, crossing: Crossing, number: Int, handover: Handov
     results: crossing.items.filter_map(item => ItemResult {
       item,
       verdict: try handover.lines.get(item.id)?.verdict,
-      remedy: db.repairs.get((id, number, item.id))?.remedy,
+      remedy: db.repairs.get((id, number, item.id))?.done.first()?.remedy,
     }),
   }
 }

@@ -6,8 +6,9 @@ import server/private_rows { Private }
 import ./book { Handover, Marks }
 import ./crossing { Crossing, Pair, Shift }
 import ./equipment { Item }
-import ./notices { Notice }
+import ./notices { Ending, Notice }
 import ./profiles { Profile }
+import ./repairs { Repair, Repairs }
 import ./roles { Role }
 import ./sorting { Line }
 import ./state { State }
@@ -245,9 +246,19 @@ pub fn began_good(db: State, id: Str, number: Int, item_id: Int) -> Bool {
 
 // ## Repairs
 
-// A repair lets the next fault be called new, so it has to be of one that the book reports.
-pub fn is_reported(db: State, id: Str, number: Int, item_id: Int) -> Bool {
-  db.handovers.get((id, number))?.lines.get(item_id)?.since is not none
+// The repair that `longer` ends with, if it's otherwise the same as `shorter`.
+pub fn added_repair(shorter: Repairs?, longer: Repairs?) -> Repair? {
+  done = try longer?.done
+  earlier: List<Repair> = shorter?.done else []
+  if done[..done.size - 1] == earlier { done.last() } else { none }
+}
+
+// A repair lets the next fault be called new, so it has to be of an open notice, or else the first
+// of a fault that the book reports.
+pub fn needs_repair(db: State, id: Str, number: Int, item_id: Int) -> Bool {
+  is_reported = db.handovers.get((id, number))?.lines.get(item_id)?.since is not none
+  (is_reported and not db.repairs.has((id, number, item_id)))
+    or has_open_notice(db, id, number + 1, item_id)
 }
 
 // Only the handover after a repair is sorted by it. That hasn't begun, or it found the item good.
@@ -274,17 +285,23 @@ pub fn is_raised_now(before: State, id: Str, notice: Notice, user_id: Str, now: 
     and notice.ending is none
 }
 
-// An open notice is cancelled by the keeper on duty, or ends when its item is withdrawn.
+// An open notice is cancelled by the keeper on duty, or ends when its item is repaired or
+// withdrawn. It's reopened only by taking back the repair that closed it.
 pub fn has_true_ending(
   before: State,
   after: State,
   id: Str,
+  shift: Int,
   earlier: Notice,
   later: Notice,
   user_id: Str,
   now: Moment,
 ) -> Bool {
+  key = (id, shift - 1, later.item_id)
+  (old_repairs, new_repairs) = (before.repairs.get(key), after.repairs.get(key))
   match (earlier.ending, later.ending) {
+    (none, some(:repaired(repair))) => added_repair(old_repairs, new_repairs) == repair
+    (some(:repaired(repair)), none) => added_repair(new_repairs, old_repairs) == repair
     (none, some(:cancelled(keeper_id, at))) =>
       has_hut(before, id, user_id) and keeper_id == user_id and at == now
     (none, some(:withdrawn)) => not is_in_use(after.crossings.get(id), later.item_id)
@@ -296,8 +313,14 @@ pub fn is_in_use(crossing: Crossing?, item_id: Int) -> Bool {
   crossing?.items.get(item_id)?.is_withdrawn == false
 }
 
-fn notices_on(db: State, id: Str, shift: Int, item_id: Int) -> List<Notice> {
-  db.notices.all_with_key(it => it.item, (id, shift, item_id)).values()
+// None of the item's notices in that shift has this ending.
+pub fn has_no_ending(db: State, id: Str, shift: Int, item_id: Int, ending: Ending?) -> Bool {
+  raised = db.notices.all_with_key(it => it.item, (id, shift, item_id)).values()
+  raised.all(notice => notice.ending != ending)
+}
+
+pub fn has_open_notice(db: State, id: Str, shift: Int, item_id: Int) -> Bool {
+  db.shifts.get(id)?.number == shift and not has_no_ending(db, id, shift, item_id, none)
 }
 
 // An item that has just been withdrawn is left with no open notice.
@@ -307,6 +330,6 @@ pub fn closes_withdrawn(after: State, id: Str, earlier: Crossing) -> Bool {
   every item_id in 0..earlier.items.size {
     earlier.items[item_id].is_withdrawn
       or is_in_use(later, item_id)
-      or notices_on(after, id, shift.number, item_id).all(notice => notice.ending is not none)
+      or not has_open_notice(after, id, shift.number, item_id)
   }
 }

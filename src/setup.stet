@@ -63,7 +63,7 @@ export mutation withdraw_item(staff: Staff, edit db: State, edit tx: Tx, id: Tex
   }
 
   db.crossings.put(id, crossing)
-  notices.close_all(edit db, id, item_id, :withdrawn)
+  notices.change_endings(edit db, id, item_id, from: none, to: :withdrawn)
 }
 
 fn check_name_is_free(db: State, id: Str, name: Str) {

@@ -9,7 +9,7 @@ import ./crossing { Crossing, Shift }
 import ./names { name_key }
 import ./notices { Notice }
 import ./profiles { Profile }
-import ./repairs { Repair }
+import ./repairs { Repairs }
 import ./roles { Role }
 import ./rules
 import ./sorting { Line }
@@ -30,7 +30,7 @@ pub type State {
   pub handovers: store.Table<(Text, Int), Handover> = store.Table(),  // by crossing and number
 
   // By crossing, the number of the handover that it follows, and item.
-  pub repairs: store.Table<(Text, Int, Int), Repair> = store.Table(),
+  pub repairs: store.Table<(Text, Int, Int), Repairs> = store.Table(),
 
   // By crossing, shift and the notice's number in that shift.
   pub notices: store.Table<(Text, Int, Int), Notice, store.InMemory, NoticeIndexes> = store.Table(),
@@ -297,16 +297,40 @@ pub State is saved_state.Stored {
     )
     proved require kept_repairs
 
-    signed = repairs.all_changes(before.repairs, (key, _, added) => {
-      repair = added else return true
-      repair.inspector_id == tx.user_id
-        and repair.recorded == tx.now
-        and rules.is_reported(before, key.0, key.1, key.2)
+    one_at_a_time = repairs.all_changes(before.repairs, (_, earlier, later) => {
+      earlier == later
+        or rules.added_repair(earlier, later) is not none
+        or rules.added_repair(later, earlier) is not none
     })
 
-    kept_signed =
-      tx.keeps_rule("a repair is of a reported fault, and says who recorded it and when", signed)
+    kept_earlier =
+      tx.keeps_rule("no repair is altered, and only the latest is taken back", one_at_a_time)
+    proved require kept_earlier
+
+    signed = repairs.all_changes(before.repairs, (key, earlier, later) => {
+      repair = rules.added_repair(earlier, later) else return true
+      repair.inspector_id == tx.user_id
+        and repair.recorded == tx.now
+        and rules.needs_repair(before, key.0, key.1, key.2)
+    })
+
+    kept_signed = tx.keeps_rule(
+      "a repair is of a reported fault or an open notice, and says who recorded it and when",
+      signed,
+    )
     proved require kept_signed
+
+    in_step = repairs.all_changes(before.repairs, (key, earlier, later) => {
+      if rules.added_repair(later, earlier) is some(taken_back) {
+        rules.has_no_ending(after, key.0, key.1 + 1, key.2, :repaired(taken_back))
+      } else {
+        earlier == later or not rules.has_open_notice(after, key.0, key.1 + 1, key.2)
+      }
+    })
+
+    kept_in_step =
+      tx.keeps_rule("a repair closes all its item's open notices, until it's taken back", in_step)
+    proved require kept_in_step
 
     // ## Notices
 
@@ -333,7 +357,7 @@ pub State is saved_state.Stored {
 
     truly_ended = notices.all_changes(before.notices, (key, old_notice, new_notice) => {
       (some(earlier), some(later)) = (old_notice, new_notice) else return true
-      rules.has_true_ending(before, after, key.0, earlier, later, tx.user_id, tx.now)
+      rules.has_true_ending(before, after, key.0, key.1, earlier, later, tx.user_id, tx.now)
     })
 
     kept_endings = tx.keeps_rule("a notice's ending says what happened to it", truly_ended)

@@ -4,6 +4,7 @@ import ./book
 import ./crossing { OpenHandover, Pair, Sign }
 import ./equipment { Item }
 import ./notices { Ending }
+import ./repairs { Repair }
 import ./sorting { Line, Mark, Past, Verdict, mark }
 
 // Each shift lasts eight hours, and the changes here are made as the second ends.
@@ -104,7 +105,7 @@ fn repair(
   recorded: Moment = start_of(3),
 ) {
   done = Repair { id: "r", remedy: :repaired, note: "", inspector_id, recorded }
-  db.repairs.put(("x", number, item_id), done)
+  db.repairs.put(("x", number, item_id), Repairs { done: [done] })
 }
 
 // Returns the name of the rule that this edit breaks, if any. Nadia is the inspector.
@@ -535,12 +536,26 @@ test "only an inspector changes repairs, and none that a verdict rests on" {
   expect broken_rule(blamed, "nadia", db => db.repairs.remove(("x", 1, 0))) == rule
 }
 
-test "a repair is of a reported fault, and says who recorded it and when" {
-  rule = "a repair is of a reported fault, and says who recorded it and when"
+test "a repair is of a reported fault or an open notice, and says who recorded it and when" {
+  rule = "a repair is of a reported fault or an open notice, and says who recorded it and when"
   expect broken_rule(in_shift("gg"), "nadia", db => repair(edit db)) == rule
   expect broken_rule(in_shift("ff"), "nadia", db => repair(edit db, item_id: 1)) == rule
   expect broken_rule(in_shift("ff"), "nadia", db => repair(edit db, inspector_id: "omar")) == rule
   expect broken_rule(in_shift("ff"), "nadia", db => repair(edit db, recorded: start_of(2))) == rule
+
+  var mended = in_shift("ff")
+  set_repairs(edit mended, ["a"])
+  expect broken_rule(mended, "nadia", db => set_repairs(edit db, ["a", "b"])) == rule
+
+  var noticed = with_notice()
+  expect broken_rule(noticed, "nadia", db => repair(edit db, item_id: 2)) == rule
+  if each(true, false) {
+    end_notice(edit noticed, :cancelled("amr", start_of(3)))
+  } else {
+    finish(edit noticed, "gg", :good, since: none)
+  }
+
+  expect broken_rule(noticed, "nadia", db => repair(edit db)) == rule
 }
 
 // Each of an inspector's powers, used on a shift that Dina shared with Amr.
@@ -687,4 +702,75 @@ test "only an item that's in use has an open notice" {
     _ = db.crossings.update("x", hut => { hut.items[0].is_withdrawn = true })
     end_notice(edit db, :withdrawn)
   }) is none
+}
+
+fn repair_called(id: Str) -> Repair {
+  Repair { id, remedy: :repaired, note: "", inspector_id: "nadia", recorded: start_of(3) }
+}
+
+// Sets the red lamp's repairs in shift 2.
+fn set_repairs(edit db: State, ids: [Str]) {
+  if ids.is_empty() {
+    db.repairs.remove(("x", 1, 0))
+  } else {
+    db.repairs.put(("x", 1, 0), Repairs { done: ids.map(id => repair_called(id)) })
+  }
+}
+
+// The red lamp has had two notices, and each was closed by a repair of its own.
+fn twice_repaired() -> State {
+  var db = with_notice()
+  raise(edit db, number: 2)
+  set_repairs(edit db, ["a", "b"])
+  for i, id in ["a", "b"] {
+    end_notice(edit db, :repaired(repair_called(id)), number: i + 1)
+  }
+
+  db
+}
+
+test "no repair is altered, and only the latest is taken back" {
+  wrong_lists: List<List<Str>> = [[], ["b"], ["b", "a"], ["a", "c"], ["c", "b", "d"]]
+  for ids in wrong_lists {
+    expect broken_rule(twice_repaired(), "nadia", db => set_repairs(edit db, ids))
+      == "no repair is altered, and only the latest is taken back"
+  }
+}
+
+// Has Nadia set the red lamp's repairs, and give these of its notices an ending.
+fn broken_by_repairs(before: State, ids: [Str], numbers: [Int], closed_by: Str?) -> Text? {
+  broken_rule(before, "nadia", db => {
+    set_repairs(edit db, ids)
+    for number in numbers {
+      end_notice(edit db, closed_by.map(id => Ending.repaired(repair_called(id))), number)
+    }
+  })
+}
+
+test "a repair closes all its item's open notices, until it's taken back" {
+  rule = "a repair closes all its item's open notices, until it's taken back"
+  var before = with_notice(each("gg", "ff"))
+  raise(edit before, number: 2)
+  expect broken_by_repairs(before, ["a"], [1, 2], "a") is none
+  expect broken_by_repairs(before, ["a"], [each(1, 2)], "a") == rule
+  expect broken_by_repairs(twice_repaired(), ["a"], [2], none) is none
+  expect broken_by_repairs(twice_repaired(), ["a"], [], none) == rule
+}
+
+test "a notice is closed only by a repair that's being recorded, and reopened only with it" {
+  rule = "a notice's ending says what happened to it"
+  expect broken_by_repairs(with_notice(), [], [1], "a") == rule
+  expect broken_by_repairs(with_notice(), ["a"], [1], "b") == rule
+  expect broken_by_repairs(twice_repaired(), ["a", "b"], [2], none) == rule
+  expect broken_by_repairs(twice_repaired(), ["a"], [1, 2], none) == rule
+  expect broken_by_repairs(twice_repaired(), ["a"], [2], "a") == rule
+}
+
+test "a repair that closed a notice is fixed once its shift ends" {
+  var before = twice_repaired()
+  finish(edit before, "gg", :good, since: none)
+  expect broken_by_repairs(before, ["a"], [], none)
+    == "a repair closes all its item's open notices, until it's taken back"
+  expect broken_by_repairs(before, ["a"], [2], none)
+    == "a notice changes only in its own shift, before the handover"
 }

@@ -356,6 +356,8 @@
   "text: Say whether it's faulty or missing.": "حدّد هل الصنف معطّل أم مفقود.",
   "text: There's no such notice.": "لا يوجد هذا الإخطار.",
   "text: That notice is no longer open.": "لم يعد هذا الإخطار قائمًا.",
+  "text: Only the item's latest repair in that shift can be taken back.": "لا يمكن التراجع إلا عن آخر إصلاح للصنف في تلك الوردية.",
+  "text: That repair closed a notice in a shift that has ended, so it's fixed.": "أغلق هذا الإصلاح إخطارًا في وردية انتهت، فلا يمكن التراجع عنه.",
   "text: You're part of this shift, so another inspector has to do that.": "أنت طرف في هذه الوردية، فيجب أن يقوم بذلك مفتش آخر.",
   "text: They're in a handover of your own shift, so another inspector has to do that.": "هذا الشخص طرف في تسليم ورديتك، فيجب أن يقوم بذلك مفتش آخر.",
   "text: You don't have permission to do that.": "ليست لديك صلاحية لذلك."

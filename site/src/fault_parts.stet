@@ -1,6 +1,7 @@
 // What's said of a fault, wherever it's shown.
 import messages { translate }
-import ../../src/faults { Fault, Outcome, ShownRepair }
+import ../../src/faults { Fault, Outcome }
+import ../../src/repairs { ShownRepair }
 import ../../src/sorting { Condition }
 import ./conditions { ConditionText }
 import ./times { day_and_time }

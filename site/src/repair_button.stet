@@ -69,7 +69,7 @@ view RepairDialog(fault: Fault, on.close) {
   <FormDialog title={say(:record(item_name(fault.item)))} on.close={on.close()}>
     <form
       on.submit={
-        await Server.repairs.record(fault.latest, form)
+        await Server.repairs.record(fault.latest, none, form)
         toasts.show(translate("The repair is in the book."), kind: :success)
         on.close()
       }

@@ -72,10 +72,11 @@ dialog { text-align: start; white-space: normal }
 /* A note may be in either language, and straight quotes suit both. */
 q { quotes: '"' '"'; color: var(--muted-foreground); font-size: 0.92em; overflow-wrap: anywhere; white-space: normal }
 
-/* So has each verdict. */
+/* So has each verdict, and an open notice. */
 .is-new { --tone: light-dark(#bf2f28, #f58a83) }
 .is-inherited { --tone: light-dark(#946200, #e8bd55) }
 .is-disputed { --tone: light-dark(#6a43b5, #bba1f2) }
+.is-noticed { --tone: light-dark(#0b6a8c, #6cc7e8) }
 .stamp {
   display: inline-grid;
   flex: none;

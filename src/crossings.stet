@@ -5,14 +5,24 @@ import ./crossing { Crossing, Sign }
 import ./equipment { Item }
 import ./faults { Fault }
 import ./handovers { Status }
-import ./repairs { Sighting }
+import ./notices { ShownNotice }
+import ./repairs { Permission, ShownRepair, Sighting }
 import ./sorting { Verdict }
 import ./state { State }
 
 pub data Hut { key id: Text, sign: Sign, items: List<Item> }
 
-// An item, the fault that the last handover found in it, and its latest verdicts, oldest first.
-pub data Standing { item: Item, fault: Fault?, recent: List<Check> }
+pub data Standing {
+  item: Item,
+  is_waiting: Bool,            // for repair
+  fault: Fault?,               // what the last handover found in it
+  notices: List<ShownNotice>,  // those that are open, oldest first
+  sighting: Sighting,
+  repair: ShownRepair?,    // its latest in this shift
+  permission: Permission,  // to record a repair, or to take that one back
+  recent: List<Check>,     // its latest verdicts, oldest first
+}
+
 pub data Check { key number: Int, verdict: Verdict }
 
 pub data Overview { key id: Text, sign: Sign, status: Status, standings: List<Standing> }
@@ -40,15 +50,21 @@ export query standings(user: User, db: State, id: Text) -> List<Standing> {
 fn standings_at(user: User, db: State, id: Str, crossing: Crossing) -> List<Standing> {
   number = db.shift_at(id).number - 1
   pages = db.handovers.all().under(id).reversed().limit(recent_handovers).to_list().reversed()
-  crossing.items_in_use().map(item => Standing {
-    item,
-    fault: faults.fault_at(user, db, crossing, Sighting {
-      crossing_id: id,
-      number,
-      item_id: item.id,
-    }),
-    recent: pages.filter_map(((key, handover)) => {
-      Check { number: key.1, verdict: try handover.lines.get(item.id)?.verdict }
-    }),
+  crossing.items_in_use().map(item => {
+    sighting = Sighting { crossing_id: id, number, item_id: item.id }
+    fault = faults.fault_at(user, db, crossing, sighting)
+    open_notices = notices.left_open(db, id, crossing, number + 1, item.id)
+    Standing {
+      item,
+      is_waiting: fault?.outcome == :open or not open_notices.is_empty(),
+      fault,
+      notices: open_notices,
+      sighting,
+      repair: repairs.since(db, sighting).last().map(latest => ShownRepair(db, latest)),
+      permission: Permission(user, db, id, repairs.refusal(db, crossing, sighting)),
+      recent: pages.filter_map(((key, handover)) => {
+        Check { number: key.1, verdict: try handover.lines.get(item.id)?.verdict }
+      }),
+    }
   })
 }

@@ -1,7 +1,10 @@
 import calls { ExportCall }
 import test_tabs { css }
 import server/scenarios { TestClient, wait }
-import ./helpers { Crew, begin_handover, hand_over, new_crossing, put_on_duty, red_lamp, repairing }
+import ./helpers {
+  Crew, begin_handover, hand_over, new_crossing, put_on_duty, raising, red_lamp, repairing,
+  telephone, whistle,
+}
 import ./main { play }
 import ./repairs
 import ./roster
@@ -85,7 +88,7 @@ test "a repair isn't taken back by a keeper, by a late call, or once a handover 
     expect inspector.send(first) fails e and e.message.contains("already been taken back")
 
     _ = begin_handover(id, amr)
-    expect inspector.send(Server.crossings.standings(id))[red_lamp].fault?.may_change_repair
+    expect inspector.send(Server.crossings.standings(id))[red_lamp].fault?.permission.is_given
       == false
     expect inspector.send(taking_back(inspector, id)) fails e and e.message.contains("under way")
   })
@@ -130,6 +133,41 @@ test "the first screen lists the open faults of one's own crossings, longest fir
     office.click("Record it")
     expect office.is_visible("The repair is in the book.")
     expect office.texts(css(".stats dd")) == ["2", "1", "2 shifts"]
+  })
+}
+
+test "the hut shows open notices first, and an inspector repairs an item that has only those"
+    with test_tabs {
+  play(() => {
+    Crew { id, inspector, amr, badr, .. } = Crew()
+    hand_over(id, amr, "fgggmg", badr, "fgggmg")
+    badr.client.send(raising(id, telephone, note: "No dial tone"))
+    wait(30m)
+    for item_id in [telephone, whistle] { badr.client.send(raising(id, item_id, :missing)) }
+
+    tab = inspector.open_tab("/crossings/{id}")
+    expect tab.texts(css(".item-tile h3"))[..3] == ["Whistle", "Telephone", "Red lamp"]
+    expect tab.texts(css(".item-tile .badge"))[..5]
+      == ["Notice", "Inherited", "Notice", "Inherited", "Agreed good"]
+    expect tab.texts(css(".notice .condition")) == ["Missing", "Faulty", "Missing"]
+    expect tab.is_visible("No dial tone") and tab.is_visible("Badr · Mar 1, 2027, 11:00 AM")
+
+    for remedy in ["It was repaired", "It was replaced"] {
+      tab.click("Record a repair: Telephone")
+      tab.click(remedy)
+      tab.click("Record it")
+      expect tab.count(css(".notice")) == 1 and not tab.is_visible("Record a repair: Telephone")
+      badr.client.send(raising(id, telephone))
+      tab.reload()
+    }
+
+    for open_notices in [3, 5] {
+      tab.click("Take back the repair: Telephone")
+      tab.click("Take it back")
+      expect tab.count(css(".notice")) == open_notices
+    }
+
+    expect not tab.is_visible("Take back the repair: Telephone")
   })
 }
 

@@ -5,7 +5,7 @@ import ./account
 import ./blame
 import ./crossing { Crossing }
 import ./equipment { Item }
-import ./repairs { Remedy, Repair, ShownRepair, Sighting }
+import ./repairs { Permission, Remedy, Repair, ShownRepair, Sighting }
 import ./sorting { Line, Verdict }
 import ./state { State }
 
@@ -23,9 +23,7 @@ pub data Fault {
   note: Text,
   outcome: Outcome,
   repair: ShownRepair?,
-  may_change_repair: Bool,
-  needs_other_inspector: Bool,  // Only the user's own part in the shift stops them.
-  why_not: Text?,               // An inspector is told why they may not.
+  permission: Permission,  // to take back that repair, or else to record one
 }
 
 // The names of the two keepers whose marks differed.
@@ -152,9 +150,6 @@ pub fn fault_at(user: User, db: State, crossing: Crossing, latest: Sighting) -> 
     repairs.refusal(db, crossing, latest)
   }
 
-  is_changeable = access.is_inspector(user) and refusal is none
-  needs_other_inspector = is_changeable and access.needs_other_inspector(db, user, id)
-
   Fault {
     crossing: crossing.sign.name,
     item,
@@ -166,9 +161,7 @@ pub fn fault_at(user: User, db: State, crossing: Crossing, latest: Sighting) -> 
     note: latest_note(db, latest, since),
     outcome: outcome_of(repair?.remedy, is_found_good, item.is_withdrawn),
     repair: repair.map(done => ShownRepair(db, done)),
-    may_change_repair: is_changeable and not needs_other_inspector,
-    needs_other_inspector,
-    why_not: if access.is_inspector(user) { refusal?.message } else { none },
+    permission: Permission(user, db, id, refusal),
   }
 }
 

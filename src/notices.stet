@@ -97,6 +97,13 @@ export query history(user: User, db: State, id: Text) -> List<ShownNotice> {
   db.notices.all().under(id).reversed().map(row => shown(db, crossing, row.key(), row.value()))
 }
 
+// An item's notices in one shift that are open, or were at its handover, earliest first.
+pub fn left_open(db: State, id: Str, crossing: Crossing, shift: Int, item_id: Int) -> List<ShownNotice> {
+  db.notices.all_with_key(it => it.item, (id, shift, item_id)).to_list()
+    .filter(((_, notice)) => notice.ending is none)
+    .map(((key, notice)) => shown(db, crossing, key, notice))
+}
+
 fn shown(db: State, crossing: Crossing, key: (Text, Int, Int), notice: Notice) -> ShownNotice {
   (id, shift, number) = key
   ShownNotice {

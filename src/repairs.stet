@@ -1,6 +1,6 @@
 // An inspector records that an item was repaired or replaced.
 import calls { CallError }
-import server/backend { Staff, Tx }
+import server/backend { Staff, Tx, User }
 import server/store
 import ./access
 import ./account
@@ -26,6 +26,23 @@ pub data ShownRepair { id: Text, remedy: Remedy, note: Text, inspector: Text, re
 pub fn ShownRepair.new(db: State, repair: Repair) -> ShownRepair {
   Repair { id, remedy, note, inspector_id, recorded } = repair
   ShownRepair { id, remedy, note, inspector: account.name_of(db, inspector_id), recorded }
+}
+
+// Whether the user may record a repair, or take one back.
+pub data Permission {
+  is_given: Bool,
+  needs_other_inspector: Bool,  // Only the user's own part in the shift stops them.
+  why_not: Text?,               // An inspector is told why they may not.
+}
+
+pub fn Permission.new(user: User, db: State, id: Str, refused: CallError?) -> Permission {
+  is_changeable = access.is_inspector(user) and refused is none
+  needs_other_inspector = is_changeable and access.needs_other_inspector(db, user, id)
+  Permission {
+    is_given: is_changeable and not needs_other_inspector,
+    needs_other_inspector,
+    why_not: if access.is_inspector(user) { refused?.message } else { none },
+  }
 }
 
 // An item at a handover, which for a fault is the last that reported it. Its repairs in the next

@@ -182,7 +182,7 @@ test "an item that fails again is repaired again, and only its latest repair is 
     inspector.send(repairing(id, 2, red_lamp, :replaced, previous_id: first_id))
     expect listed(inspector, id)[0] == "3.4 red_lamp missing Dina replaced by Admin"
     expect inspector.send(taking_back(id, 2, first_id)) fails e and e.message.contains("latest")
-    expect not inspector.send(Server.faults.history(id))[0].may_change_repair
+    expect not inspector.send(Server.faults.history(id))[0].permission.is_given
 
     inspector.send(taking_back(id, 2, closing_id(inspector, id)))
     expect listed(inspector, id) == [
@@ -210,7 +210,7 @@ test "a repair that closed a notice is fixed once its shift ends, even if the it
 
     expect inspector.send(taking_back(id, 1, closing_id(inspector, id))) fails e
       and e.message.contains("so it's fixed")
-    expect inspector.send(Server.faults.history(id)).all(fault => not fault.may_change_repair)
+    expect inspector.send(Server.faults.history(id)).all(fault => not fault.permission.is_given)
   })
 }
 

@@ -291,6 +291,7 @@
   "text: New": "جديد",
   "text: Inherited": "موروث",
   "text: Disputed": "محل خلاف",
+  "text: Notice": "إخطار",
   "text: No matches": "لا توجد نتائج مطابقة",
   "text: Suggestions": "اقتراحات",
   "text: OK": "موافق",

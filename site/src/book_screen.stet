@@ -5,6 +5,7 @@ import extra/data_table { Column, Query, column }
 import ../../src/equipment { Item }
 import ../../src/reports { ItemResult, Summary }
 import ./crossing_layout { CrossingLayout }
+import ./fault_parts { remedy_name }
 import ./items { Picture, item_name }
 import ./times { day_and_time }
 import ./verdicts { Stamp, display_order, verdict_name }
@@ -99,9 +100,8 @@ view Entry(finding: ItemResult) {
     <Stamp verdict={finding.verdict}/>
     <span class="sr-only">"{@name}: {@verdict}"</span>
     if finding.remedy is some(remedy) {
-      done = if remedy == :repaired { translate("Repaired") } else { translate("Replaced") }
       <Icon name={icons.wrench}/>
-      <span class="sr-only">"{@name}: {done}"</span>
+      <span class="sr-only">"{@name}: {remedy_name(remedy)}"</span>
     }
   </span>
 }

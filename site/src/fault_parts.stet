@@ -1,7 +1,8 @@
 // What's said of a fault, wherever it's shown.
 import messages { translate }
+import ../../src/crossings { Standing }
 import ../../src/faults { Fault, Outcome }
-import ../../src/repairs { ShownRepair }
+import ../../src/repairs { Remedy, ShownRepair }
 import ../../src/sorting { Condition }
 import ./conditions { ConditionText }
 import ./times { day_and_time }
@@ -22,6 +23,14 @@ pub fn outcome_name(outcome: Outcome) -> Text {
     :found_good => translate("Found good")
     :withdrawn => translate("Withdrawn")
   }
+}
+
+pub fn remedy_name(remedy: Remedy) -> Text {
+  outcome_name(if remedy == :repaired { :repaired } else { :replaced })
+}
+
+pub fn open_fault(standing: Standing) -> Fault? {
+  if standing.fault?.outcome == :open { standing.fault } else { none }
 }
 
 // What the keepers last said, which is two things if they disagreed.
@@ -47,6 +56,10 @@ view Said(keeper: Str, condition: Condition) {
 pub view RepairText(repair: ShownRepair) {
   <div class="mark">
     if not repair.note.is_blank() { <q dir="auto">{repair.note}</q> }
-    <small class="muted"><bdi>{repair.inspector}</bdi>" · {day_and_time(repair.recorded)}"</small>
+    <Signature name={repair.inspector} at={repair.recorded}/>
   </div>
+}
+
+pub view Signature(name: Str, at: Moment) {
+  <small class="muted"><bdi>{name}</bdi>" · {day_and_time(at)}"</small>
 }

@@ -5,7 +5,7 @@ import extra/data_table { Column, column }
 import ../../src/faults { Fault }
 import ./fault_parts { RepairText, Symptom, outcome_name, shifts_text }
 import ./items { Picture, item_name }
-import ./repair_button { RepairButton }
+import ./repair_button { RepairButton, RepairJob, TakeBackButton }
 import ./times { day_and_time }
 import ./verdicts { OriginText, VerdictBadge, origin_lines }
 
@@ -92,6 +92,14 @@ view Cell(row: Row, field: Text) {
         <OriginText origin={@fault.origin}/>
       </div>
     }
-    else => <RepairButton fault={@fault}/>
+    else => {
+      (item, sighting, permission) = (@fault.item, @fault.latest, @fault.permission)
+      if @fault.repair is some(repair) {
+        <TakeBackButton item={item} sighting={sighting} repair_id={repair.id} permission={permission}/>
+      } else {
+        job = RepairJob { item, sighting, is_waiting: @fault.outcome == :open }
+        <RepairButton job={job} permission={permission}/>
+      }
+    }
   }
 }

@@ -3,6 +3,14 @@
 .title { display: flex; gap: 0.75rem; align-items: center }
 .title h3 { flex: 1; margin: 0; font-size: 1.1rem; overflow-wrap: anywhere }
 .summary { display: flex; gap: 1rem; justify-content: space-between }
+.open-notice {
+  display: flex;
+  gap: 0.5rem;
+  align-items: start;
+  justify-content: space-between;
+  padding-inline-start: 0.65rem;
+  border-inline-start: 3px solid var(--tone);
+}
 .lasted { white-space: nowrap }
 .history { display: flex; flex-wrap: wrap; gap: 0.5rem; align-items: center; justify-content: space-between; margin-top: auto }
 

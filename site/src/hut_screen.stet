@@ -5,9 +5,10 @@ import ../../src/faults { Fault }
 import ../../src/handovers
 import ./crossing_layout { CrossingLayout }
 import ./duty_panel { DutyPanel }
-import ./fault_parts { RepairText, Symptom, outcome_name, shifts_text }
+import ./fault_parts { RepairText, Symptom, open_fault, remedy_name, shifts_text }
 import ./items { Picture, item_name }
-import ./repair_button { RepairButton }
+import ./notice_parts { NoticeBadge, NoticeText }
+import ./repair_button { RepairButton, TakeBackButton, repair_job }
 import ./verdicts { OriginText, VerdictBadge, verdict_name }
 
 table Say                                | text: Literal? {
@@ -20,7 +21,7 @@ view HutScreen(id: Text) at "/crossings/{id}" in CrossingLayout {
   live status = await Server.handovers.status(id)
   live standings = await Server.crossings.standings(id)
   live problems_first =
-    @standings.sorted_by(standing => (standing.fault?.outcome != :open, standing.fault is none))
+    @standings.sorted_by(standing => (standing.notices.is_empty(), not standing.is_waiting, standing.repair is none))
 
   <div class="card"><DutyPanel id={id} status={@status}/></div>
   <ul class="tiles">
@@ -33,31 +34,47 @@ view ItemTile(id: Text, standing: Standing) {
     <div class="title">
       <Picture kind={standing.item.kind}/>
       <h3>{item_name(standing.item)}</h3>
-      match standing.fault {
-        some(fault) if fault.outcome == :open => <VerdictBadge verdict={fault.line.verdict}/>
-        some(fault) => <span class="badge primary">{outcome_name(fault.outcome)}</span>
-        none if standing.recent.is_empty() => <span class="badge">
-          {translate("Not checked yet")}
-        </span>
-        none => <VerdictBadge verdict={:good}/>
-      }
+      <Badges standing={standing}/>
     </div>
-    if standing.fault is some(fault) { <FaultDetails fault={fault}/> }
+    if open_fault(standing) is some(fault) { <FaultDetails fault={fault}/> }
+    if standing.repair is some(repair) {
+      <RepairText repair={repair}/>
+      <TakeBackButton
+        item={standing.item}
+        sighting={standing.sighting}
+        repair_id={repair.id}
+        permission={standing.permission}
+      />
+    }
+    for notice in standing.notices key notice.number {
+      <div class="open-notice is-noticed"><NoticeText notice={notice}/></div>
+    }
+    if standing.is_waiting {
+      <RepairButton job={repair_job(standing)} permission={standing.permission}/>
+    }
     if not standing.recent.is_empty() { <Sleepers id={id} checks={standing.recent}/> }
   </li>
 }
 
-view FaultDetails(fault: Fault) {
-  if fault.repair is some(repair) {
-    <RepairText repair={repair}/>
+view Badges(standing: Standing) {
+  if not standing.notices.is_empty() { <NoticeBadge/> }
+  if open_fault(standing) is some(fault) { <VerdictBadge verdict={fault.line.verdict}/> }
+  if standing.is_waiting { return }
+  if standing.repair is some(repair) {
+    <span class="badge primary">{remedy_name(repair.remedy)}</span>
+  } else if standing.recent.is_empty() {
+    <span class="badge">{translate("Not checked yet")}</span>
   } else {
-    <div class="summary">
-      <Symptom fault={fault}/>
-      <strong class="lasted">{shifts_text(fault.shifts)}</strong>
-    </div>
-    <OriginText origin={fault.origin}/>
+    <VerdictBadge verdict={:good}/>
   }
-  <RepairButton fault={fault}/>
+}
+
+view FaultDetails(fault: Fault) {
+  <div class="summary">
+    <Symptom fault={fault}/>
+    <strong class="lasted">{shifts_text(fault.shifts)}</strong>
+  </div>
+  <OriginText origin={fault.origin}/>
 }
 
 // The latest handovers, drawn as the sleepers of a track. Each leads to its page in the book.

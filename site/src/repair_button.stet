@@ -1,10 +1,11 @@
-// The inspector's button for recording a repair, or for taking one back.
+// The inspector's buttons for recording a repair, and for taking one back.
 import icons { Icon }
 import messages { translate }
 import widgets/dialog
 import widgets/toasts
-import ../../src/faults { Fault }
-import ../../src/repairs
+import ../../src/crossings { Standing }
+import ../../src/equipment { Item }
+import ../../src/repairs { Permission, Sighting }
 import ./form_dialog { FormButtons, FormDialog }
 import ./items { item_name }
 import ./layout { Field }
@@ -16,60 +17,64 @@ table Say               | text: Literal? {
 
 Say is translated
 
-pub view RepairButton(fault: Fault) {
-  // This is the fault as it was when the dialog opened, so the server can tell if it has moved on.
-  var chosen: Fault? = none
+// What a repair would be of. One that's noted late isn't of anything that's waiting.
+pub data RepairJob { item: Item, sighting: Sighting, previous_id: Text? = none, is_waiting: Bool }
 
-  action take_back(seen: Fault, repair_id: Text) {
+pub fn repair_job(standing: Standing) -> RepairJob {
+  Standing { item, sighting, repair, is_waiting, .. } = standing
+  RepairJob { item, sighting, previous_id: repair?.id, is_waiting }
+}
+
+pub view RepairButton(job: RepairJob, permission: Permission) {
+  // This is the job as it was when the dialog opened, so the server can tell if it has moved on.
+  var chosen: RepairJob? = none
+
+  if permission.is_given {
+    <button class="small" aria-label={say(:record(item_name(job.item)))} on.click={@chosen = job}>
+      <Icon name={icons.wrench}/>
+      {translate("Record a repair")}
+    </button>
+  } else if permission.needs_other_inspector {
+    <small class="muted other-inspector">
+      {translate("Another inspector has to record its repair.")}
+    </small>
+  } else if job.is_waiting and permission.why_not is some(reason) {
+    <small class="muted" data-tip={translate(reason)}>{translate("Handover under way")}</small>
+  }
+  if @chosen is some(chosen) { <RepairDialog job={chosen} on.close={@chosen = none}/> }
+}
+
+pub view TakeBackButton(item: Item, sighting: Sighting, repair_id: Text, permission: Permission) {
+  live title = say(:take_back(item_name(item)))
+
+  action take_back(seen: Sighting, seen_id: Text) {
     skip if running
 
     is_sure = await dialog.confirm(
-      say(:take_back(item_name(seen.item))),
+      @title,
       detail: translate("The book will be as if this repair had never been recorded."),
       accept: translate("Take it back"),
     )
-    if is_sure { await Server.repairs.take_back(seen.latest, repair_id) }
+    if is_sure { await Server.repairs.take_back(seen, seen_id) }
   }
 
-  if fault.may_change_repair {
-    if fault.repair is some(repair) {
-      <button
-        class="ghost small"
-        aria-label={say(:take_back(item_name(fault.item)))}
-        on.click={take_back(fault, repair.id)}
-      >
-        <Icon name={icons.undo_2}/>
-        {translate("Take back")}
-      </button>
-    } else {
-      <button
-        class="small"
-        aria-label={say(:record(item_name(fault.item)))}
-        on.click={@chosen = fault}
-      >
-        <Icon name={icons.wrench}/>
-        {translate("Record a repair")}
-      </button>
-    }
-  } else if fault.needs_other_inspector {
+  if permission.is_given {
+    <button class="ghost small" aria-label={@title} on.click={take_back(sighting, repair_id)}>
+      <Icon name={icons.undo_2}/>
+      {translate("Take back")}
+    </button>
+  } else if permission.needs_other_inspector {
     <small class="muted other-inspector">
-      if fault.repair is none {
-        {translate("Another inspector has to record its repair.")}
-      } else {
-        {translate("Only another inspector can take this back.")}
-      }
+      {translate("Only another inspector can take this back.")}
     </small>
-  } else if fault.outcome == :open and fault.why_not is some(reason) {
-    <small class="muted" data-tip={translate(reason)}>{translate("Handover under way")}</small>
   }
-  if @chosen is some(chosen) { <RepairDialog fault={chosen} on.close={@chosen = none}/> }
 }
 
-view RepairDialog(fault: Fault, on.close) {
-  <FormDialog title={say(:record(item_name(fault.item)))} on.close={on.close()}>
+view RepairDialog(job: RepairJob, on.close) {
+  <FormDialog title={say(:record(item_name(job.item)))} on.close={on.close()}>
     <form
       on.submit={
-        await Server.repairs.record(fault.latest, none, form)
+        await Server.repairs.record(job.sighting, job.previous_id, form)
         toasts.show(translate("The repair is in the book."), kind: :success)
         on.close()
       }
@@ -86,7 +91,7 @@ view RepairDialog(fault: Fault, on.close) {
         </label>
       </fieldset>
       <Field label={translate("Note (optional)")} name="note" autocomplete="off"/>
-      if fault.outcome == :open {
+      if job.is_waiting {
         <p class="alert warning">
           {translate(
             "Record this only if the item works now. If the next handover finds a fault in it, that will be new, and dated to the present shift."

@@ -1,0 +1,17 @@
+// What's said of a notice, wherever it's shown.
+import icons { Icon }
+import messages { translate }
+import ../../src/notices { ShownNotice }
+import ./conditions { MarkText }
+import ./fault_parts { Signature }
+
+pub view NoticeBadge() {
+  <span class="badge verdict is-noticed"><Icon name={icons.bell}/>{translate("Notice")}</span>
+}
+
+pub view NoticeText(notice: ShownNotice) {
+  <div class="mark notice">
+    <MarkText condition={notice.condition} note={notice.note}/>
+    <Signature name={notice.keeper} at={notice.raised}/>
+  </div>
+}

@@ -69,6 +69,23 @@ dialog { text-align: start; white-space: normal }
 .other-inspector { white-space: normal }
 .mark { display: grid; justify-items: start }
 
+/* These are large, for a thumb at night. The radio button itself covers its label, unseen. */
+.choice {
+  position: relative;
+  display: flex;
+  align-items: center;
+  justify-content: center;
+  width: auto;
+  min-height: 3rem;
+  border: 1px solid var(--input);
+  border-radius: var(--radius);
+}
+.choice input { position: absolute; inset: 0; width: 100%; height: 100%; margin: 0; opacity: 0; cursor: pointer }
+.choice:not(:has(:checked)) .condition { color: var(--muted-foreground) }
+.choice:has(:checked) { border-color: var(--tone); background: var(--tone) }
+.choice:has(:checked) .condition { color: var(--card) }
+.choice:has(:focus-visible) { outline: 2px solid var(--ring); outline-offset: 2px }
+
 /* A note may be in either language, and straight quotes suit both. */
 q { quotes: '"' '"'; color: var(--muted-foreground); font-size: 0.92em; overflow-wrap: anywhere; white-space: normal }
 

@@ -14,6 +14,7 @@ pub data Status {
   began: Moment,
   on_duty: Text?,
   is_my_shift: Bool,
+  may_raise_notice: Bool,  // or cancel one
   may_begin_with: List<Keeper>,
   handover: Progress?,
   needs_other_inspector: Bool,  // The user is an inspector, but is part of this shift.
@@ -33,6 +34,7 @@ pub fn status_at(user: User, db: State, id: Str, crossing: Crossing) -> Status {
     began: shift.began,
     on_duty: shift.on_duty().map(keeper_id => account.name_of(db, keeper_id)),
     is_my_shift: shift.on_duty() == user.id,
+    may_raise_notice: shift.on_duty() == user.id and shift.handover is none,
     may_begin_with: incoming_choices(user, db, crossing, shift)
       .map(keeper_id => Keeper(db, keeper_id)),
     handover: shift.handover.map(open => progress(user, db, id, open)),

@@ -98,8 +98,16 @@ export query history(user: User, db: State, id: Text) -> List<ShownNotice> {
 }
 
 // An item's notices in one shift that are open, or were at its handover, earliest first.
-pub fn left_open(db: State, id: Str, crossing: Crossing, shift: Int, item_id: Int) -> List<ShownNotice> {
-  db.notices.all_with_key(it => it.item, (id, shift, item_id)).to_list()
+pub fn left_open(
+  db: State,
+  id: Str,
+  crossing: Crossing,
+  shift: Int,
+  item_id: Int,
+) -> List<ShownNotice> {
+  db.notices
+    .all_with_key(it => it.item, (id, shift, item_id))
+    .to_list()
     .filter(((_, notice)) => notice.ending is none)
     .map(((key, notice)) => shown(db, crossing, key, notice))
 }

@@ -1,4 +1,5 @@
 import calls { ExportCall }
+import test_tabs { css }
 import server/scenarios { TestClient, kill, start, wait }
 import ./helpers {
   Crew, begin_handover, hand_over, new_crossing, posted, put_on_duty, raising, red_lamp, save_list,
@@ -98,5 +99,60 @@ test "a notice can't say that an item is good, or have a note of over 200 charac
     }
 
     expect listed(amr.client, id) == ["1.1 red_lamp missing Amr open"]
+  })
+}
+
+test "the keeper on duty raises a notice from their first screen or the hut, and cancels it"
+    with test_tabs {
+  play(() => {
+    Crew { id, inspector, amr, badr, .. } = Crew()
+    tab = amr.client.open_tab(each("/", "/crossings/{id}"))
+    for label in ["Report a fault", "Whistle", "Raise the notice"] { tab.click(label) }
+    expect listed(inspector, id).is_empty()
+    tab.click("Missing")
+    tab.type("Note (optional)", "Not on its hook")
+    tab.click("Raise the notice")
+    expect tab.is_visible("The notice is in the book.")
+    wait(10m)
+    for label in ["Report a fault", "Whistle", "Faulty", "Raise the notice"] { tab.click(label) }
+
+    cancel = "Cancel the notice: Whistle, Mar 1, 2027, 11:00 AM"
+    for client in [badr.client, inspector] {
+      other = client.open_tab("/crossings/{id}")
+      expect other.is_visible("Not on its hook")
+      expect not other.is_visible("Report a fault") and not other.is_visible(cancel)
+    }
+
+    tab.visit("/crossings/{id}")
+    for label in [cancel, "Keep it", cancel, "Cancel it"] { tab.click(label) }
+    expect tab.texts(css(".notice .condition")) == ["Faulty"]
+    expect listed(inspector, id)
+      == ["1.2 whistle faulty Amr open", "1.1 whistle missing Amr cancelled by Amr"]
+  })
+}
+
+test "a keeper whose notice is overtaken by a handover is told so, in Arabic too" with test_tabs {
+  play(() => {
+    Crew { id, amr, badr, .. } = Crew()
+    amr.client.send(raising(id, red_lamp))
+    tab = amr.client.open_tab("/crossings/{id}")
+    for label in ["العربية", "أبلغ عن عطل", "التليفون", "معطّل"] { tab.click(label) }
+    _ = begin_handover(id, badr)
+    wait(15s)
+    tab.click("سجّل الإخطار")
+    expect tab.has_text(css("dialog"), "هناك تسليم جارٍ.")
+    expect tab.count(css(".raise")) == 0 and tab.count(css(".open-notice button")) == 0
+  })
+}
+
+test "a notice whose reply is lost is raised just once" with test_tabs {
+  play(() => {
+    Crew { id, amr, .. } = Crew()
+    tab = amr.client.open_tab("/")
+    for label in ["Report a fault", "Telephone", "Faulty"] { tab.click(label) }
+    tab.set_network(:lost_reply(1))
+    tab.click("Raise the notice")
+    wait(1m)
+    expect listed(amr.client, id) == ["1.1 telephone faulty Amr open"]
   })
 }

@@ -46,6 +46,7 @@
   "site/src/handover_screen.Say.saved: {keeper} saved their list on {time}": "حُفظ كشف {keeper} في {time}",
   "site/src/handover_screen.Say.shared: The hut changed hands without a check, so this shift was shared by {keepers}.": "انتقلت العهدة دون فحص، فهذه الوردية مشتركة بين {keepers}.",
   "site/src/hut_screen.Say.verdict_at: Handover {number}: {verdict}": "التسليم {number}: {verdict}",
+  "site/src/notice_buttons.Say.cancel: Cancel the notice: {item}, {time}": "إلغاء الإخطار: {item}، {time}",
   "site/src/people_screen.Say.change: Change {email}": "تعديل {email}",
   "site/src/roster_card.Say.change: Change {name}": "تعديل {name}",
   "site/src/people_screen.Say.make: Make {role}": "تغيير الصفة إلى {role}",
@@ -292,6 +293,14 @@
   "text: Inherited": "موروث",
   "text: Disputed": "محل خلاف",
   "text: Notice": "إخطار",
+  "text: Report a fault": "أبلغ عن عطل",
+  "text: Which item?": "أي صنف؟",
+  "text: What's wrong?": "ما المشكلة؟",
+  "text: Raise the notice": "سجّل الإخطار",
+  "text: The notice is in the book.": "قُيِّد الإخطار في الدفتر.",
+  "text: It stays in the book as cancelled, and doesn't count as a repair.": "يبقى في الدفتر إخطارًا ملغًى، ولا يُعدّ ذلك إصلاحًا.",
+  "text: Cancel it": "نعم، ألغِه",
+  "text: Keep it": "أبقِه",
   "text: No matches": "لا توجد نتائج مطابقة",
   "text: Suggestions": "اقتراحات",
   "text: OK": "موافق",

@@ -3,6 +3,7 @@ import icons { Icon }
 import ../../src/crossings { Overview, Standing }
 import ./duty_panel { DutyPanel }
 import ./items { Picture, item_name }
+import ./notice_buttons { RaiseButton }
 import ./verdicts { Stamp, verdict_name }
 
 pub view CrossingCard(overview: Overview) {
@@ -16,6 +17,7 @@ pub view CrossingCard(overview: Overview) {
         for standing in overview.standings key standing.item.id { <ShelfItem standing={standing}/> }
       </ul>
       <DutyPanel id={overview.id} status={overview.status}/>
+      <RaiseButton id={overview.id} status={overview.status} standings={overview.standings}/>
     </div>
   </li>
 }

@@ -7,6 +7,7 @@ import ./crossing_layout { CrossingLayout }
 import ./duty_panel { DutyPanel }
 import ./fault_parts { RepairText, Symptom, open_fault, remedy_name, shifts_text }
 import ./items { Picture, item_name }
+import ./notice_buttons { CancelButton, RaiseButton }
 import ./notice_parts { NoticeBadge, NoticeText }
 import ./repair_button { RepairButton, TakeBackButton, repair_job }
 import ./verdicts { OriginText, VerdictBadge, verdict_name }
@@ -23,13 +24,18 @@ view HutScreen(id: Text) at "/crossings/{id}" in CrossingLayout {
   live problems_first =
     @standings.sorted_by(standing => (standing.notices.is_empty(), not standing.is_waiting, standing.repair is none))
 
-  <div class="card"><DutyPanel id={id} status={@status}/></div>
+  <div class="card stack">
+    <DutyPanel id={id} status={@status}/>
+    <RaiseButton id={id} status={@status} standings={@standings}/>
+  </div>
   <ul class="tiles">
-    for standing in @problems_first key standing.item.id { <ItemTile id={id} standing={standing}/> }
+    for standing in @problems_first key standing.item.id {
+      <ItemTile id={id} standing={standing} may_cancel={@status.may_raise_notice}/>
+    }
   </ul>
 }
 
-view ItemTile(id: Text, standing: Standing) {
+view ItemTile(id: Text, standing: Standing, may_cancel: Bool) {
   <li class="card item-tile">
     <div class="title">
       <Picture kind={standing.item.kind}/>
@@ -47,7 +53,10 @@ view ItemTile(id: Text, standing: Standing) {
       />
     }
     for notice in standing.notices key notice.number {
-      <div class="open-notice is-noticed"><NoticeText notice={notice}/></div>
+      <div class="open-notice is-noticed">
+        <NoticeText notice={notice}/>
+        if may_cancel { <CancelButton id={id} notice={notice}/> }
+      </div>
     }
     if standing.is_waiting {
       <RepairButton job={repair_job(standing)} permission={standing.permission}/>

@@ -171,6 +171,49 @@ test "the hut shows open notices first, and an inspector repairs an item that ha
   })
 }
 
+test "items with open notices head the waiting list, each once, and the longest wait first"
+    with test_tabs {
+  play(() => {
+    Crew { id, inspector, amr, badr, .. } = Crew()
+    hand_over(id, amr, "fggggg", badr, "fggggg")
+    hand_over(id, badr, "fggggg", amr, "fgggmg")
+    zifta = new_crossing(inspector, "Zifta")
+    inspector.send(Server.roster.post(zifta, badr.id))
+    put_on_duty(inspector, zifta, badr)
+    for (keeper, call) in [
+      (amr, raising(id, whistle)),
+      (amr, raising(id, telephone, note: "Crackles")),
+      (badr, raising(zifta, red_lamp)),
+      (amr, raising(id, whistle, :missing)),
+      (amr, raising(id, telephone, :missing, note: "Stolen")),
+      (amr, Server.notices.cancel(id, 3, 1)),
+    ] {
+      keeper.client.send(call)
+      wait(10m)
+    }
+
+    tab = inspector.open_tab("/")
+    expect tab.texts(css(".stats dd")) == ["4", "1", "2 shifts"]
+    expect tab.texts(css(".item strong")) == ["Telephone", "Red lamp", "Whistle", "Red lamp"]
+    expect tab.texts(css("a.crossing")) == ["Mit Ghamr", "Zifta", "Mit Ghamr", "Mit Ghamr"]
+    expect tab.texts(css(".lasted")) == ["This shift", "This shift", "1 shift", "2 shifts"]
+    expect tab.texts(css(".waiting"))
+      == ["11:10", "11:20", "11:30"].map(time => "Waiting since Mar 1, 2027, {time} AM")
+    expect tab.texts(css(".notice .condition")) == ["Missing", "Faulty", "Missing"]
+    expect tab.texts(css(".notice q")) == ["Stolen"]
+      and tab.is_visible("Amr · Mar 1, 2027, 11:40 AM")
+    expect tab.texts(css(".shelf .sr-only"))[3..7] == [
+      "Green flag",
+      "Whistle: Notice (Missing) · Disputed",
+      "Telephone: Notice (Missing)",
+      "Red lamp: Notice (Faulty)",
+    ]
+
+    for label in ["Record a repair: Whistle", "It was replaced", "Record it"] { tab.click(label) }
+    expect tab.texts(css(".stats dd")) == ["3", "0", "2 shifts"]
+  })
+}
+
 fn taking_back(inspector: TestClient, id: Str) -> ExportCall<()> {
   fault = inspector.send(Server.crossings.standings(id))[red_lamp].fault else panic("it's faulty")
   Server.repairs.take_back(fault.latest, fault.repair?.id else panic("it has been repaired"))

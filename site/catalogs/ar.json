@@ -46,6 +46,7 @@
   "site/src/handover_screen.Say.saved: {keeper} saved their list on {time}": "حُفظ كشف {keeper} في {time}",
   "site/src/handover_screen.Say.shared: The hut changed hands without a check, so this shift was shared by {keepers}.": "انتقلت العهدة دون فحص، فهذه الوردية مشتركة بين {keepers}.",
   "site/src/hut_screen.Say.verdict_at: Handover {number}: {verdict}": "التسليم {number}: {verdict}",
+  "site/src/fault_table.Say.waiting_since: Waiting since {time}": "في الانتظار منذ {time}",
   "site/src/notice_buttons.Say.cancel: Cancel the notice: {item}, {time}": "إلغاء الإخطار: {item}، {time}",
   "site/src/people_screen.Say.change: Change {email}": "تعديل {email}",
   "site/src/roster_card.Say.change: Change {name}": "تعديل {name}",
@@ -182,6 +183,7 @@
   "text: Item": "الصنف",
   "text: Last report": "آخر بلاغ",
   "text: Lasted": "المدة",
+  "text: This shift": "هذه الوردية",
   "text: First reported": "أول بلاغ",
   "text: Record a repair": "تسجيل إصلاح",
   "text: Outcome": "الموقف",

@@ -28,3 +28,4 @@
   box-shadow: 0 0 0 2px var(--card);
   scale: 0.8;
 }
+.shelf :global(.stamp + .stamp) { inset-block: auto -0.55rem }

@@ -1,7 +1,10 @@
 // One crossing at a glance.
 import icons { Icon }
+import messages { translate }
 import ../../src/crossings { Overview, Standing }
+import ./conditions { condition_name }
 import ./duty_panel { DutyPanel }
+import ./fault_parts { open_fault }
 import ./items { Picture, item_name }
 import ./notice_buttons { RaiseButton }
 import ./verdicts { Stamp, verdict_name }
@@ -24,11 +27,19 @@ pub view CrossingCard(overview: Overview) {
 
 view ShelfItem(standing: Standing) {
   live name = item_name(standing.item)
-  live problem = if standing.fault?.outcome == :open { standing.fault?.line.verdict } else { none }
-  live title = if @problem is some(verdict) { "{@name}: {verdict_name(verdict)}" } else { @name }
+  live problem = open_fault(standing)?.line.verdict
+  live labels = [
+    standing.notices.last()
+      .map(notice => "{translate("Notice")} ({condition_name(notice.condition)})"),
+    @problem.map(verdict => verdict_name(verdict)),
+  ].filter_map(label => label)
+  live title = if @labels.is_empty() { @name } else { "{@name}: {@labels.join(" · ")}" }
 
   <li data-tip={@title}>
     <Picture kind={standing.item.kind}/>
+    if not standing.notices.is_empty() {
+      <span class="stamp is-noticed"><Icon name={icons.bell}/></span>
+    }
     if @problem is some(verdict) { <Stamp verdict={verdict}/> }
     <span class="sr-only">{@title}</span>
   </li>

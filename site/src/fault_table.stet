@@ -2,28 +2,42 @@
 import fields
 import messages { translate }
 import extra/data_table { Column, column }
+import ../../src/crossings { Standing }
 import ../../src/faults { Fault }
-import ./fault_parts { RepairText, Symptom, outcome_name, shifts_text }
+import ../../src/notices { ShownNotice }
+import ../../src/repairs { Permission }
+import ./fault_parts { RepairText, Symptom, open_fault, outcome_name, shifts_text }
 import ./items { Picture, item_name }
-import ./repair_button { RepairButton, RepairJob, TakeBackButton }
+import ./notice_parts { NoticeBadge, NoticeText }
+import ./repair_button { RepairButton, RepairJob, TakeBackButton, repair_job }
 import ./times { day_and_time }
 import ./verdicts { OriginText, VerdictBadge, origin_lines }
 
-// What the table sorts and searches, in the reader's language.
-data Row {
+table Say                   | text: Literal? {
+  waiting_since(time: Text) | `Waiting since {time}`
+}
+
+Say is translated
+
+// A fault in the book, an item's open notices, or both. The fields before `fault` are what the
+// table sorts and searches, in the reader's language.
+pub data Row {
   item: Text,
   crossing: Text,
   note: Text,
-  shifts: Int,
-  reported: Moment,
+  shifts: Int?,
+  reported: Moment?,
   origin: Text,
   outcome: Text,
-  fault: Fault,
+  fault: Fault?,
+  notices: List<ShownNotice> = [],
+  job: RepairJob,
+  permission: Permission,
 }
 
-Row is fields.Fields
+pub Row is fields.Fields
 
-fn Row.new(fault: Fault) -> Row {
+pub fn fault_row(fault: Fault) -> Row {
   Row {
     item: item_name(fault.item),
     crossing: fault.crossing,
@@ -32,17 +46,41 @@ fn Row.new(fault: Fault) -> Row {
     reported: fault.origin.reported,
     origin: origin_lines(fault.origin).join(" "),
     outcome: outcome_name(fault.outcome),
+    job: RepairJob { item: fault.item, sighting: fault.latest, is_waiting: fault.outcome == :open },
+    permission: fault.permission,
     fault,
   }
 }
 
+pub fn waiting_row(crossing: Str, standing: Standing) -> Row {
+  fault = open_fault(standing)
+  notice = standing.notices.last()
+  Row {
+    item: item_name(standing.item),
+    crossing,
+    note: [notice?.note, notice?.keeper, fault?.note].filter_map(words => words).join(" "),
+    shifts: fault?.shifts,
+    reported: if fault is some(open) {
+      open.origin.reported
+    } else {
+      standing.notices.first()?.raised
+    },
+    origin: fault.map(open => origin_lines(open.origin).join(" ")) else "",
+    outcome: outcome_name(:open),
+    fault,
+    notices: standing.notices,
+    job: repair_job(standing),
+    permission: standing.permission,
+  }
+}
+
 fn row_id(row: Row) -> Text {
-  "{row.fault.latest.crossing_id}/{row.fault.item.id}/{row.fault.origin.number}"
+  "{row.job.sighting.crossing_id}/{row.job.item.id}/{row.fault?.origin.number else 0}"
 }
 
 // `filter_by` is a column for the crossing or the outcome, whichever differs between the rows.
 pub view FaultTable(
-  list: List<Fault>,
+  rows: List<Row>,
   filter_by: Column,
   label: Str,
   empty: Str = "",
@@ -56,8 +94,7 @@ pub view FaultTable(
     column("reported", translate("First reported"), cell_class: "wrap", also_shows: ["origin"]),
     data_table.actions_column(translate("Record a repair"), width: 170),
   ]
-  live rows = list.map(fault => Row(fault))
-  live table = data_table.table(@rows, row_id, @columns)
+  live table = data_table.table(rows, row_id, @columns)
 
   if has_toolbar { <data_table.Toolbar table={@table}/> }
   <data_table.Table table={@table} label={label} empty={empty} class="small-pictures">
@@ -67,38 +104,57 @@ pub view FaultTable(
 }
 
 view Cell(row: Row, field: Text) {
-  live fault = row.fault
-  live id = @fault.latest.crossing_id
+  live job = row.job
+  live id = @job.sighting.crossing_id
 
   match field {
-    "item" => <div class="item"><Picture kind={@fault.item.kind}/><strong>{row.item}</strong></div>
+    "item" => <div class="item"><Picture kind={@job.item.kind}/><strong>{row.item}</strong></div>
     "crossing" => <a class="crossing" href="/crossings/{@id}">{row.crossing}</a>
     "outcome" => {
       <div>
-        <span class="badge outcome" class.danger={@fault.outcome == :open}>{row.outcome}</span>
-        if @fault.repair is some(repair) { <RepairText repair={repair}/> }
+        <span class="badge outcome" class.danger={@job.is_waiting}>{row.outcome}</span>
+        if row.fault?.repair is some(repair) { <RepairText repair={repair}/> }
       </div>
     }
     "note" => {
-      <div class="last-report">
-        <VerdictBadge verdict={@fault.line.verdict}/>
-        <Symptom fault={@fault}/>
+      <div>
+        if row.notices.last() is some(notice) {
+          <div class="last-report"><NoticeBadge/><NoticeText notice={notice}/></div>
+        }
+        if row.fault is some(fault) {
+          <div class="last-report">
+            <VerdictBadge verdict={fault.line.verdict}/>
+            <Symptom fault={fault}/>
+          </div>
+        }
       </div>
     }
-    "shifts" => <strong class="lasted">{shifts_text(row.shifts)}</strong>
+    "shifts" => {
+      <strong class="lasted">
+        {if row.shifts is some(count) { shifts_text(count) } else { translate("This shift") }}
+      </strong>
+    }
     "reported" => {
       <div class="mark">
-        <a href="/crossings/{@id}/handovers/{@fault.origin.number}">{day_and_time(row.reported)}</a>
-        <OriginText origin={@fault.origin}/>
+        if row.notices.first() is some(notice) {
+          <span class="waiting">{say(:waiting_since(day_and_time(notice.raised)))}</span>
+        }
+        if row.fault?.origin is some(origin) {
+          <a href="/crossings/{@id}/handovers/{origin.number}">{day_and_time(origin.reported)}</a>
+          <OriginText origin={origin}/>
+        }
       </div>
     }
     else => {
-      (item, sighting, permission) = (@fault.item, @fault.latest, @fault.permission)
-      if @fault.repair is some(repair) {
-        <TakeBackButton item={item} sighting={sighting} repair_id={repair.id} permission={permission}/>
+      if row.fault?.repair is some(repair) {
+        <TakeBackButton
+          item={@job.item}
+          sighting={@job.sighting}
+          repair_id={repair.id}
+          permission={row.permission}
+        />
       } else {
-        job = RepairJob { item, sighting, is_waiting: @fault.outcome == :open }
-        <RepairButton job={job} permission={permission}/>
+        <RepairButton job={@job} permission={row.permission}/>
       }
     }
   }

@@ -3,13 +3,13 @@ import messages { translate }
 import extra/data_table { column }
 import ../../src/faults
 import ./crossing_layout { CrossingLayout }
-import ./fault_table { FaultTable }
+import ./fault_table { FaultTable, fault_row }
 
 view FaultsScreen(id: Text) at "/crossings/{id}/faults" in CrossingLayout {
   live history = await Server.faults.history(id)
 
   <FaultTable
-    list={@history.sorted_by(fault => fault.outcome != :open)}
+    rows={@history.sorted_by(fault => fault.outcome != :open).map(fault => fault_row(fault))}
     filter_by={column("outcome", translate("Outcome"), filter: true, cell_class: "wrap")}
     label={translate("Faults")}
     empty={translate("No fault has been reported here.")}

@@ -4,12 +4,11 @@ import messages { translate }
 import router
 import extra/data_table { column }
 import ../../src/account
-import ../../src/crossings
-import ../../src/faults { Fault }
+import ../../src/crossings { Overview }
 import ../../src/setup
 import ./crossing_card { CrossingCard }
 import ./fault_parts { shifts_text }
-import ./fault_table { FaultTable }
+import ./fault_table { FaultTable, Row, waiting_row }
 import ./form_dialog { FormButtons, FormDialog }
 import ./layout { Field }
 import ./shell { Shell }
@@ -17,10 +16,7 @@ import ./shell { Shell }
 view HomeScreen() at "/" in Shell {
   live overviews = await Server.crossings.list()
   live is_inspector = await Server.account.is_inspector()
-  live open_faults = @overviews
-    .flat_map(overview => overview.standings.filter_map(standing => standing.fault))
-    .filter(fault => fault.outcome == :open)
-    .sorted_by(fault => -fault.shifts)
+  live open_faults = waiting_at(@overviews)
   var is_adding = false
 
   <title>{translate("Crossings")}</title>
@@ -46,7 +42,7 @@ view HomeScreen() at "/" in Shell {
         <p class="empty">{translate("No fault is open.")}</p>
       } else {
         <FaultTable
-          list={@open_faults}
+          rows={@open_faults}
           filter_by={column("crossing", translate("Crossing"), filter: true)}
           label={translate("Waiting for repair")}
           has_toolbar={@is_inspector}
@@ -57,13 +53,28 @@ view HomeScreen() at "/" in Shell {
   if @is_adding { <NewCrossingDialog on.close={@is_adding = false}/> }
 }
 
-view Totals(faults: List<Fault>) {
-  live disputed = faults.count(fault => fault.line.verdict == :disputed)
+// Items with open notices come first, and in each group the longest wait does.
+fn waiting_at(overviews: [Overview]) -> List<Row> {
+  rows = overviews.flat_map(overview => {
+    overview.standings.filter(it => it.is_waiting).map(it => waiting_row(overview.sign.name, it))
+  })
+
+  rows.sorted_by(row => {
+    if row.notices.first() is some(notice) {
+      (0, notice.raised.ms())
+    } else {
+      (1, -(row.shifts else 0))
+    }
+  })
+}
+
+view Totals(faults: List<Row>) {
+  live disputed = faults.count(row => row.fault?.line.verdict == :disputed)
 
   <dl class="stats">
     <div><dt>{translate("Open faults")}</dt><dd>"{faults.size}"</dd></div>
     <div><dt>{translate("In dispute")}</dt><dd>"{@disputed}"</dd></div>
-    if faults.map(fault => fault.shifts).max() is some(longest) {
+    if faults.filter_map(row => row.shifts).max() is some(longest) {
       <div><dt>{translate("Longest wait")}</dt><dd>{shifts_text(longest)}</dd></div>
     }
   </dl>

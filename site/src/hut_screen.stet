@@ -21,8 +21,9 @@ Say is translated
 view HutScreen(id: Text) at "/crossings/{id}" in CrossingLayout {
   live status = await Server.handovers.status(id)
   live standings = await Server.crossings.standings(id)
-  live problems_first =
-    @standings.sorted_by(standing => (standing.notices.is_empty(), not standing.is_waiting, standing.repair is none))
+  live problems_first = @standings.sorted_by(
+    standing => (standing.notices.is_empty(), not standing.is_waiting, standing.repair is none)
+  )
 
   <div class="card stack">
     <DutyPanel id={id} status={@status}/>

@@ -29,7 +29,9 @@ pub view RaiseButton(id: Text, status: Status, standings: List<Standing>) {
       {translate("Report a fault")}
     </button>
   }
-  if @is_raising { <RaiseDialog id={id} standings={standings} on.close={@is_raising = false}/> }
+  if @is_raising {
+    <RaiseDialog id={id} standings={standings} on.close={@is_raising = false}/>
+  }
 }
 
 view RaiseDialog(id: Text, standings: List<Standing>, on.close) {

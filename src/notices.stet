@@ -97,6 +97,14 @@ export query history(user: User, db: State, id: Text) -> List<ShownNotice> {
   db.notices.all().under(id).reversed().map(row => shown(db, crossing, row.key(), row.value()))
 }
 
+// One shift's notices, in the order that they were raised.
+pub fn of_shift(db: State, id: Str, crossing: Crossing, shift: Int) -> List<ShownNotice> {
+  db.notices.all()
+    .under((id, shift))
+    .to_list()
+    .map(((key, notice)) => shown(db, crossing, key, notice))
+}
+
 // An item's notices in one shift that are open, or were at its handover, earliest first.
 pub fn left_open(
   db: State,

@@ -2,8 +2,8 @@ import calls { ExportCall }
 import test_tabs { css }
 import server/scenarios { TestClient, kill, start, wait }
 import ./helpers {
-  Crew, begin_handover, hand_over, new_crossing, posted, put_on_duty, raising, red_lamp, save_list,
-  telephone, whistle,
+  Crew, begin_handover, hand_over, new_crossing, posted, put_on_duty, raising, red_lamp, repairing,
+  save_list, telephone, whistle,
 }
 import ./main { play }
 import ./setup
@@ -154,5 +154,41 @@ test "a notice whose reply is lost is raised just once" with test_tabs {
     tab.click("Raise the notice")
     wait(1m)
     expect listed(amr.client, id) == ["1.1 telephone faulty Amr open"]
+  })
+}
+
+test "a page lists its own shift's notices in order, and the Faults screen all, newest first"
+    with test_tabs {
+  play(() => {
+    Crew { id, inspector, amr, badr, .. } = Crew()
+    for item_id in [telephone, red_lamp, whistle, 1, telephone] {
+      amr.client.send(raising(id, item_id, note: "Item {item_id}"))
+    }
+
+    wait(1h)
+    amr.client.send(Server.notices.cancel(id, 1, 1))
+    wait(1h)
+    inspector.send(repairing(id, 0, red_lamp, :replaced))
+    inspector.send(Server.setup.withdraw_item(id, whistle))
+    hand_over(id, amr, "ggggg", badr, "ggggg")
+    badr.client.send(raising(id, telephone))
+    inspector.send(repairing(id, 1, telephone))
+    badr.client.send(raising(id, red_lamp))
+    inspector.send(Server.setup.withdraw_item(id, 1))
+
+    items: List<Text> = ["Telephone", "Red lamp", "Whistle", "Green lamp", "Telephone"]
+    left_open = "Still open at the handover"
+    fates: List<Text> = ["Cancelled", "Replaced", "Withdrawn", left_open, left_open]
+    tab = amr.client.open_tab("/crossings/{id}/handovers/1")
+    expect tab.texts(css(".noticed")) == items and tab.texts(css(".fate")) == fates
+    expect tab.texts(css(".fate ~ *"))
+      == ["Amr · Mar 1, 2027, 12:00 PM", "Admin · Mar 1, 2027, 1:00 PM"]
+    expect tab.texts(css(".detailed strong")) == ["Green lamp", "Telephone"]
+    expect tab.texts(css(".marks .notice q")) == ["Item 1", "Item 5"]
+
+    tab.visit("/crossings/{id}/faults")
+    expect tab.is_visible("No handover has reported a fault here.")
+    expect tab.texts(css(".noticed")) == (items + ["Telephone", "Red lamp"]).reversed()
+    expect tab.texts(css(".fate")) == (fates + ["Repaired", "Open"]).reversed()
   })
 }

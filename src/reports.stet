@@ -8,6 +8,7 @@ import ./book { Handover }
 import ./crossing { Crossing }
 import ./equipment { Item }
 import ./faults { Origin }
+import ./notices { ShownNotice }
 import ./repairs { Remedy }
 import ./sorting { Line, Verdict }
 import ./state { State }
@@ -22,6 +23,7 @@ pub data Report {
   shift_began: Moment,
   shift_keepers: List<Text>,
   findings: List<Finding>,
+  notices: List<ShownNotice>,
 }
 
 pub data Finding { item: Item, line: Line, origin: Origin? }
@@ -70,6 +72,7 @@ fn report(db: State, id: Str, crossing: Crossing, number: Int, handover: Handove
       origin = line.since.map(since => faults.origin_of(db, id, item.id, since, number))
       Finding { item, line, origin }
     }),
+    notices: notices.of_shift(db, id, crossing, number),
   }
 }
 

@@ -295,6 +295,14 @@
   "text: Inherited": "موروث",
   "text: Disputed": "محل خلاف",
   "text: Notice": "إخطار",
+  "text: Notices": "الإخطارات",
+  "text: This shift's notices": "إخطارات هذه الوردية",
+  "text: Shift": "الوردية",
+  "text: Raised": "مقدّمه ووقته",
+  "text: How it ended": "كيف انتهى",
+  "text: Cancelled": "أُلغي",
+  "text: Still open at the handover": "ظل قائمًا حتى التسليم",
+  "text: No handover has reported a fault here.": "لم يُبلَّغ عن أي عطل في تسليمات هذا المزلقان.",
   "text: Report a fault": "أبلغ عن عطل",
   "text: Which item?": "أي صنف؟",
   "text: What's wrong?": "ما المشكلة؟",

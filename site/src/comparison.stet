@@ -4,6 +4,7 @@ import ../../src/reports { Finding, Report }
 import ../../src/sorting { Mark, Verdict }
 import ./conditions { MarkText }
 import ./items { Picture, item_name }
+import ./notice_parts { NoticeBadge, NoticeText }
 import ./verdicts { OriginText, Stamp, display_order, verdict_name }
 
 fn meaning(verdict: Verdict) -> Text {
@@ -49,7 +50,11 @@ view Group(report: Report, verdict: Verdict) {
 
 view FindingRow(report: Report, finding: Finding) {
   live line = finding.line
+  live open_notices = report.notices.filter(
+    notice => notice.item.id == finding.item.id and notice.fate == :open_at_handover
+  )
   live has_more_to_say = @line.verdict != :good
+    or not @open_notices.is_empty()
     or not (@line.outgoing.note.is_blank() and @line.incoming.note.is_blank())
 
   <li class.detailed={@has_more_to_say}>
@@ -64,6 +69,9 @@ view FindingRow(report: Report, finding: Finding) {
       <dl class="marks">
         <KeepersMark name={report.outgoing} mark={@line.outgoing}/>
         <KeepersMark name={report.incoming} mark={@line.incoming}/>
+        for notice in @open_notices key notice.number {
+          <div><dt><NoticeBadge/></dt><dd><NoticeText notice={notice}/></dd></div>
+        }
       </dl>
     }
   </li>

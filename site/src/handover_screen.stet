@@ -10,6 +10,7 @@ import ../../src/reports
 import ./checklist { OwnList }
 import ./comparison { Comparison }
 import ./duty_panel { CallOffButton, DutyPanel, Sides }
+import ./notice_table { NoticeTable }
 import ./shell { Shell }
 import ./times { day_and_time }
 
@@ -47,6 +48,11 @@ view HandoverScreen(id: Text, number: Int) at "/crossings/{id}/handovers/{number
         <p class="alert">{say(:shared(locale.list(report.shift_keepers)))}</p>
       }
       <Comparison report={report}/>
+      <NoticeTable
+        list={report.notices}
+        title={translate("This shift's notices")}
+        is_one_shift={true}
+      />
     } else if number == @status.duty.shift
         and @list is some(list)
         and @status.handover is some(progress) {

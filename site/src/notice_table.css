@@ -1,0 +1,1 @@
+.noticed { display: flex; gap: 0.6rem; align-items: center }

@@ -38,7 +38,11 @@ pub data Origin {
   verdict: Verdict,
   keepers: List<Text>,
   missing_since: Int?,
+  first_noticed: Noticed?,
 }
+
+// The earliest notice that was still open when a fault was first reported.
+pub data Noticed { keeper: Text, raised: Moment }
 
 // Every fault that the crossing has had, beginning with those that were reported last.
 export query history(user: User, db: State, id: Text) -> List<Fault> {
@@ -97,7 +101,14 @@ pub fn origin_of(db: State, id: Str, item_id: Int, since: Int, shown: Int) -> Or
   keeper_ids: List<Text> = if verdict == :new { first.keeper_ids } else { [] }
   keepers = keeper_ids.map(keeper_id => account.name_of(db, keeper_id))
   missing_since = later_loss(db, id, item_id, since, shown)
-  Origin { number: since, reported: first.finished, verdict, keepers, missing_since }
+  first_noticed = earliest_notice(db, id, since, item_id)
+  Origin { number: since, reported: first.finished, verdict, keepers, missing_since, first_noticed }
+}
+
+fn earliest_notice(db: State, id: Str, shift: Int, item_id: Int) -> Noticed? {
+  raised = db.notices.all_with_key(it => it.item, (id, shift, item_id)).values()
+  first = try raised.first_where(notice => notice.ending is none)
+  Noticed { keeper: account.name_of(db, first.keeper_id), raised: first.raised }
 }
 
 fn later_loss(db: State, id: Str, item_id: Int, since: Int, shown: Int) -> Int? {

@@ -1,7 +1,10 @@
 import test_tabs { css }
 import server/scenarios { wait }
-import ./helpers { Crew, begin_handover, hand_over, put_on_duty, red_lamp, repairing, save_list }
+import ./helpers {
+  Crew, begin_handover, hand_over, put_on_duty, raising, red_lamp, repairing, save_list,
+}
 import ./main { play }
+import ./notices
 import ./setup
 import ./sorting { Condition }
 
@@ -256,5 +259,41 @@ test "a dispute names the keeper who gave each of its latest marks" with test_ta
 
     tab.click("Faults")
     expect tab.texts(css(".symptom")) == ["Badr: Good / Dina: Missing", "Amr: Faulty / Badr: Good"]
+  })
+}
+
+test "a fault is first noticed by the earliest notice that was open at its first report"
+    with test_tabs {
+  play(() => {
+    Crew { id, inspector, amr, badr, dina } = Crew()
+    amr.client.send(raising(id, red_lamp))
+    hand_over(id, amr, "gggggg", badr, "gggggg")
+    for item_id in [1, red_lamp, red_lamp] {
+      badr.client.send(raising(id, item_id, :missing))
+      wait(1h)
+    }
+
+    put_on_duty(inspector, id, dina)
+    dina.client.send(Server.notices.cancel(id, 2, 2))
+    dina.client.send(raising(id, red_lamp))
+    hand_over(id, dina, "fggggg", amr, "fggggg")
+    amr.client.send(raising(id, red_lamp))
+    hand_over(id, amr, "mggggg", badr, "mggggg")
+
+    noticed = "First noticed on Mar 1, 2027, 1:00 PM by Badr"
+    tab = inspector.open_tab("/crossings/{id}/handovers/2")
+    expect tab.texts(css(".origin")) == ["Began in shift 2, shared by Badr and Dina", noticed]
+    hut: Text = "/crossings/{id}"
+    for address in ["/", hut, "{hut}/faults", "{hut}/handovers/3"] {
+      tab.visit(address)
+      expect tab.texts(css(".origin")) == [
+        "Reported missing since handover 3",
+        "The earlier fault began in shift 2, shared by Badr and Dina",
+        noticed,
+      ]
+    }
+
+    tab.click("العربية")
+    expect tab.has_text(css(".is-inherited"), "لوحظ أول مرة في")
   })
 }

@@ -64,6 +64,7 @@
   "site/src/verdicts.Say.earlier_shared: The earlier fault began in shift {shift}, shared by {keepers}": "بدأ العطل السابق في الوردية {shift}، المشتركة بين {keepers}",
   "site/src/verdicts.Say.earlier_disputed: The earlier fault was disputed at handover {number}, so no shift is blamed": "اختُلف على العطل السابق في التسليم {number}، فلا تتحمله أي وردية",
   "site/src/verdicts.Say.earlier_there: The earlier fault was found at its first check, handover {number}, so no shift is blamed": "وُجد العطل السابق عند أول فحص للصنف، في التسليم {number}، فلا تتحمله أي وردية",
+  "site/src/verdicts.Say.first_noticed: First noticed on {time} by {keeper}": "لوحظ أول مرة في {time}، بإخطار من {keeper}",
   "document: The Keeper's Handover": "دفتر عهدة المزلقان",
   "text: This isn't valid.": "هذه القيمة غير صحيحة.",
   "text: Enter a whole number.": "أدخل عددًا صحيحًا.",

@@ -36,6 +36,7 @@ pub view RaiseButton(id: Text, status: Status, standings: List<Standing>) {
 
 view RaiseDialog(id: Text, standings: List<Standing>, on.close) {
   <FormDialog title={translate("Report a fault")} on.close={on.close()}>
+    // allow(unchecked-edit): this adds a notice, and its values only name the choices.
     <form
       on.submit={
         await Server.notices.raise(id, form)

@@ -4,6 +4,7 @@ import locale
 import messages { translate }
 import ../../src/faults { Origin }
 import ../../src/sorting { Verdict }
+import ./times { day_and_time }
 
 table Say                                   | text: Literal? {
   began(shift: Int, keeper: Text)           | `Began in shift {shift}, kept by {keeper}`
@@ -15,6 +16,7 @@ table Say                                   | text: Literal? {
   earlier_shared(shift: Int, keepers: Text) | `The earlier fault began in shift {shift}, shared by {keepers}`
   earlier_disputed(number: Int)             | `The earlier fault was disputed at handover {number}, so no shift is blamed`
   earlier_there(number: Int)                | `The earlier fault was found at its first check, handover {number}, so no shift is blamed`
+  first_noticed(time: Text, keeper: Text)   | `First noticed on {time} by {keeper}`
 }
 
 Say is translated
@@ -32,8 +34,14 @@ pub fn verdict_name(verdict: Verdict) -> Text {
 
 // A later loss has a line of its own, so that it isn't read as the doing of whoever is named.
 pub fn origin_lines(origin: Origin) -> List<Text> {
-  lost = origin.missing_since else return [beginning(origin)]
-  [say(:missing_since(lost)), earlier_beginning(origin)]
+  lines: List<Text> = if origin.missing_since is some(lost) {
+    [say(:missing_since(lost)), earlier_beginning(origin)]
+  } else {
+    [beginning(origin)]
+  }
+
+  noticed = origin.first_noticed else return lines
+  lines + [say(:first_noticed(day_and_time(noticed.raised), noticed.keeper))]
 }
 
 fn beginning(origin: Origin) -> Text {

@@ -3,22 +3,26 @@
 // says.
 import calls { Edit, ExportCall, Seen }
 import server/scenarios { TestClient, kill, start }
-import ./helpers { Crew, Person, red_lamp, repairing }
+import ./helpers { Crew, Person, raising, red_lamp, repairing }
 import ./lists { Entry }
 import ./main { play }
 import ./crossing { Sign }
 import ./crossings
 import ./handovers
+import ./notices
 import ./people
 import ./repairs { Sighting }
 import ./reports
-import ./roster
+import ./roster { Duty }
 import ./setup
 import ./sorting { Condition }
 
 with scenarios
 
 type Who = amr | badr | dina
+
+// How many of the crossing's notices are newer than the one that's meant.
+type Age = Int where 0 <= it <= 2
 
 // Only the red lamp ever has a problem.
 type Request =
@@ -32,6 +36,9 @@ type Request =
   | change_sign
   | repair
   | take_back
+  | take_back_first  // the shift's first repair, which may not be its latest
+  | raise(by: Who?)  // by whoever is on duty, if none
+  | cancel(by: Who?, age: Age)
 
 // Single requests would seldom add up to a whole handover.
 type Step =
@@ -43,13 +50,18 @@ type Step =
 
 type Steps = List<Step> where it.size <= 24
 
+// `repair` says which of its shift's repairs closed it.
+data ModelNotice { keeper: Who, fate: Text = "open", repair: Int? = none }
+
 data Model {
   posted: List<Who> = [:amr, :badr, :dina],
   shift: List<Who> = [:amr],
   incoming: Who? = none,
   sealed: (Who, Condition)? = none,
   fault_since: Int? = none,
-  is_repaired: Bool = false,
+  noticed_by: Who? = none,
+  repairs: Int = 0,
+  notices: List<ModelNotice> = [],  // newest first
   pages: List<Text> = [],
 }
 
@@ -57,6 +69,10 @@ fn Model.on_duty(self) -> Who { @shift[@shift.size - 1] }
 
 fn Model.is_checking(self, who: Who) -> Bool {
   @incoming is not none and (who == @on_duty() or who == @incoming)
+}
+
+fn Model.is_waiting(self) -> Bool {
+  (@fault_since is not none and @repairs == 0) or @notices.any(notice => notice.fate == "open")
 }
 
 fn Model.allows(self, request: Request) -> Bool {
@@ -73,8 +89,11 @@ fn Model.allows(self, request: Request) -> Bool {
     :post(_) | :change_sign => true
     :take_off(who) => who != @on_duty() and who != @incoming
     :add_item => is_quiet
-    :repair => is_quiet and @fault_since is not none and not @is_repaired
-    :take_back => is_quiet and @is_repaired
+    :repair => is_quiet and @is_waiting()
+    :take_back => is_quiet and @repairs > 0
+    :take_back_first => is_quiet and @repairs == 1
+    :raise(by) => is_quiet and (by is none or by == @on_duty())
+    :cancel(by, age) => @allows(:raise(by)) and @notices.get(age)?.fate == "open"
   }
 }
 
@@ -83,6 +102,7 @@ fn Model.allows_promoted(self, promoted: Who, request: Request) -> Bool {
   match request {
     :begin(_, incoming) => incoming != promoted and @allows(request)
     :save(_, _) => @incoming != promoted and @allows(request)
+    :raise(_) | :cancel(_, _) => @allows(request)
     :call_off(by) if by is some(who) and who != promoted => @allows(request)
     :call_off(_) => @allows(:call_off(if is_own_shift { promoted } else { none }))
     :put_on_duty(who) | :post(who) if who == promoted => false
@@ -106,20 +126,33 @@ fn Model.apply(edit self, request: Request) {
     :post(who) => @posted.push(who)
     :take_off(who) => @posted.retain(other => other != who)
     :add_item | :change_sign => {}
-    :repair => @is_repaired = true
-    :take_back => @is_repaired = false
+    :repair => {
+      @repairs += 1
+      for edit notice in @notices {
+        if notice.fate == "open" { (notice.fate, notice.repair) = ("repaired", @repairs) }
+      }
+    }
+    :take_back | :take_back_first => {
+      for edit notice in @notices {
+        if notice.repair == @repairs { notice = ModelNotice { keeper: notice.keeper } }
+      }
+
+      @repairs -= 1
+    }
+    :raise(_) => @notices.insert(0, ModelNotice { keeper: @on_duty() })
+    :cancel(_, age) => @notices[age].fate = "cancelled by {@on_duty().name}"
   }
 }
 
 fn Model.finish(edit self, outgoing: Condition, incoming: Condition) {
   relief = @incoming else panic("a list is only saved during a handover")
-  is_fresh = @fault_since is none or @is_repaired
+  is_fresh = @fault_since is none or @repairs > 0
   is_good = outgoing == :good and incoming == :good
   verdict = if outgoing != incoming {
     "disputed"
   } else if is_good {
     "good"
-  } else if is_fresh and not @pages.is_empty() {
+  } else if @repairs > 0 or (is_fresh and not @pages.is_empty()) {
     "new"
   } else {
     "inherited"
@@ -127,8 +160,22 @@ fn Model.finish(edit self, outgoing: Condition, incoming: Condition) {
 
   since: Int? = if is_good { none } else if is_fresh { @pages.size + 1 } else { @fault_since }
   keepers = @shift.map(who => Text(who.name)).join(" ")
-  page = "{keepers} to {relief.name}: {outgoing.name} {incoming.name} {verdict} {since else 0}"
-  self = Model { posted: @posted, shift: [relief], fault_since: since, pages: @pages + [page] }
+  var page = "{keepers} to {relief.name}: {outgoing.name} {incoming.name} {verdict} {since else 0}"
+  first_open = @notices.last_where(notice => notice.fate == "open")?.keeper
+  noticed_by: Who? = if is_good { none } else if is_fresh { first_open } else { @noticed_by }
+  if noticed_by is some(who) { page.add(" noticed by {who.name}") }
+
+  self = Model {
+    posted: @posted,
+    shift: [relief],
+    fault_since: since,
+    noticed_by,
+    notices: @notices.map(notice => ModelNotice {
+      keeper: notice.keeper,
+      fate: if notice.fate == "open" { "open at the handover" } else { notice.fate },
+    }),
+    pages: @pages + [page],
+  }
 }
 
 fn Crew.person(self, who: Who) -> Person { [@amr, @badr, @dina][Int(who)] }
@@ -144,6 +191,7 @@ fn Crew.ask(self, request: Request) -> Bool {
   status = @inspector.send(Server.handovers.status(@id))
   (seen, handover_id) = (Seen.of(status.duty), status.handover?.id else "none")
   standings = @inspector.send(Server.crossings.standings(@id))
+  lamp = standings[red_lamp]
   latest = Sighting { crossing_id: @id, number: status.duty.shift - 1, item_id: red_lamp }
 
   match request {
@@ -174,12 +222,45 @@ fn Crew.ask(self, request: Request) -> Bool {
       change = Edit.of(sign, Sign { ..sign, place: "km {status.duty.shift}" })
       is_accepted(@inspector, Server.setup.change_sign(@id, change))
     }
-    :repair => is_accepted(@inspector, repairing(@id, latest.number, red_lamp))
-    :take_back => {
-      repair_id = standings[red_lamp].fault?.repair?.id else "none"
-      is_accepted(@inspector, Server.repairs.take_back(latest, repair_id))
+    :repair =>
+      is_accepted(@inspector, repairing(@id, latest.number, red_lamp, previous_id: lamp.repair?.id))
+    :take_back =>
+      is_accepted(@inspector, Server.repairs.take_back(latest, lamp.repair?.id else "none"))
+    :take_back_first => {
+      closing = @inspector.send(Server.notices.history(@id)).filter_map(notice => {
+        if notice.shift == status.duty.shift and notice.fate is :repaired(done) {
+          done.id
+        } else {
+          none
+        }
+      })
+
+      first_id = lamp.fault?.repair?.id else closing.last() else "none"
+      is_accepted(@inspector, Server.repairs.take_back(latest, first_id))
+    }
+    :raise(by) => is_accepted(@keeper(by, status.duty), raising(@id, red_lamp))
+    :cancel(by, age) => {
+      raised = @inspector.send(Server.notices.history(@id))
+      call =
+        Server.notices.cancel(@id, raised.get(age)?.shift else 0, raised.get(age)?.number else 0)
+      is_accepted(@keeper(by, status.duty), call)
     }
   }
+}
+
+fn Crew.keeper(self, who: Who?, duty: Duty) -> TestClient {
+  on_duty = Who.all.first_where(other => @person(other).id == duty.keeper_id)
+  @person(who else on_duty else panic("Amr began on duty")).client
+}
+
+fn Crew.check_notices(self, model: Model) {
+  shown = @inspector.send(Server.notices.history(@id)).map(notice => {
+    fate = if notice.fate is :repaired(_) { "repaired" } else { notices.told(notice.fate) }
+    "{notice.keeper} {fate}".lower_ascii()
+  })
+
+  expect shown == model.notices.map(notice => "{notice.keeper.name} {notice.fate}")
+  expect @inspector.send(Server.crossings.standings(@id))[red_lamp].is_waiting == model.is_waiting()
 }
 
 fn Crew.ask_promoted(self, who: Who, request: Request) -> Bool {
@@ -196,7 +277,8 @@ fn Crew.pages(self) -> List<Text> {
     Line { outgoing, incoming, verdict, since } = report.findings[red_lamp].line
     keepers = "{report.shift_keepers.join(" ")} to {report.incoming}".lower_ascii()
     marks = "{outgoing.condition.name} {incoming.condition.name}"
-    pages.push("{keepers}: {marks} {verdict.name} {since else 0}")
+    noticed = report.findings[red_lamp].origin?.first_noticed.map(it => " noticed by {it.keeper}")
+    pages.push("{keepers}: {marks} {verdict.name} {since else 0}{(noticed else "").lower_ascii()}")
   }
 
   pages
@@ -233,6 +315,8 @@ fn play_out(steps: [Step]) -> List<Text> {
       expect (request, crew.ask(request)) == (request, is_allowed)
       if is_allowed { model.apply(request) }
     }
+
+    crew.check_notices(model)
   }
 
   expect crew.pages() == model.pages
@@ -242,6 +326,36 @@ fn play_out(steps: [Step]) -> List<Text> {
 test "the server accepts just what a plain model does, and writes the same book" (steps: Steps) {
   set_time_limit(5m)
   play(() => { _ = play_out(steps) })
+}
+
+// Among all those requests, a notice would seldom meet a second repair.
+type NoticeStep =
+  | raise
+  | raise_and_repair
+  | cancel(Age)
+  | repair
+  | take_back(is_first: Bool)
+  | put_on_duty(Who)
+  | hand_over(to: Who, outgoing: Condition, incoming: Condition?)  // They agree, if none.
+
+type NoticeSteps = List<NoticeStep> where 12 <= it.size <= 16
+
+test "notices and their repairs, in any order, end as the model says" (story: NoticeSteps) {
+  set_time_limit(5m)
+  steps = story.flat_map(step => steps_for(step))
+  play(() => { _ = play_out(steps) })
+}
+
+fn steps_for(step: NoticeStep) -> List<Step> {
+  match step {
+    :raise => [:ask(:raise(none))]
+    :raise_and_repair => [:ask(:raise(none)), :ask(:repair)]
+    :cancel(age) => [:ask(:cancel(none, age))]
+    :repair => [:ask(:repair)]
+    :take_back(is_first) => [:ask(if is_first { :take_back_first } else { :take_back })]
+    :put_on_duty(who) => [:ask(:put_on_duty(who))]
+    :hand_over(to, outgoing, incoming) => [:hand_over(to, outgoing, incoming else outgoing)]
+  }
 }
 
 test "a fault is followed through a relief, a call-off, a restart and a repair that's taken back" {
@@ -280,6 +394,7 @@ test "whatever someone's part in a shift, each request works for them as the mod
     who = each(Who.amr, Who.badr, Who.dina)
     requests: List<Request> = [
       :change_sign, :add_item, :repair, :take_back, :take_off(:amr), :post(:amr), :call_off(none),
+      :raise(who), :cancel(who, 0),
     ]
 
     tries: List<Step> = requests.map(request => :ask_promoted(who, request))

@@ -5,10 +5,11 @@ import server/scenarios { TestClient, anonymous }
 import server/two_worlds
 import ./account { joined, signed_in }
 import ./helpers {
-  Crew, begin_handover, hand_over, new_crossing, posted, put_on_duty, save_list, saving,
+  Crew, begin_handover, hand_over, new_crossing, posted, put_on_duty, raising, save_list, saving,
 }
 import ./lists { Entry }
 import ./main { play }
+import ./notices
 import ./people { invited }
 import ./handovers
 
@@ -60,6 +61,11 @@ test "nothing tells anyone what's in a sealed list" with scenarios {
       )
 
       send_refused_saves(id, earlier_id, other.client, [dina.client, inspector, stranger])
+      for call in [raising(id, helpers.red_lamp), Server.notices.cancel(id, 2, 1)] {
+        for client in [other.client, dina.client, inspector, stranger] {
+          expect client.post_call(call).status() is 400 | 403 | 404
+        }
+      }
     },
     except: ["POST /_calls/lists/save"],
   )
@@ -115,7 +121,16 @@ fn set_up_users(name: Str) -> Customer {
   (keeper, relief) = (posted(admin, id, name), posted(admin, id, "relief-{name}"))
   put_on_duty(admin, id, keeper)
   keeper.client.send(Server.handovers.call_off(id, begin_handover(id, relief)))
+  for _ in 0..2 {
+    keeper.client.send(raising(id, helpers.telephone, note: "Noticed by {name}"))
+  }
+
+  keeper.client.send(Server.notices.cancel(id, 1, 1))
   hand_over(id, keeper, "ffgggm", relief, "ffgggg", note: "Seen by {name}")
+  for item_id in [helpers.red_lamp, helpers.telephone] {
+    relief.client.send(raising(id, item_id, note: "Noticed by relief-{name}"))
+  }
+
   admin.send(helpers.repairing(id, 1, helpers.red_lamp, note: "Mended for {name}"))
   _ = begin_handover(id, keeper)
   save_list(id, keeper, "fggggg", note: "Sealed by {name}")

@@ -1,8 +1,9 @@
 import test_tabs { BrowserTab, css }
 import server/scenarios { TestClient, kill, start }
 import ./account { joined_as, signed_in }
-import ./helpers { Crew, Person, begin_handover, hand_over, put_on_duty, repairing }
+import ./helpers { Crew, Person, begin_handover, hand_over, put_on_duty, raising, repairing }
 import ./main { play }
+import ./notices
 import ./people
 import ./people { id_of }
 import ./roster
@@ -68,10 +69,14 @@ test "every screen that names a namesake adds their address, even on pages from 
     Crew { id, inspector, amr, badr, dina } = Crew()
     hand_over(id, amr, "gggggg", badr, "gggggg")
     for keeper in [dina, badr] { put_on_duty(inspector, id, keeper) }
-    hand_over(id, badr, "ffgggg", amr, "ffgggg")
+    for item_id in [1, 3] { badr.client.send(raising(id, item_id)) }
+    badr.client.send(Server.notices.cancel(id, 2, 2))
+    hand_over(id, badr, "ffgggg", amr, "fffggg")
     (nadia, _) = people.invited("nadia", :inspector)
     nadia.send(repairing(id, 2, 0))
     put_on_duty(inspector, id, badr)
+    for item_id in [4, 5] { badr.client.send(raising(id, item_id)) }
+    nadia.send(repairing(id, 2, 4))
     for name in ["Badr", "nadia"] { _ = joined_as(name, "other-{name.lower_ascii()}") }
     kill()
     start([])

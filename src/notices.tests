@@ -1,10 +1,13 @@
-import calls { ExportCall }
+import calls { Seen }
+import tasks
 import test_tabs { css }
 import server/scenarios { TestClient, kill, start, wait }
 import ./helpers {
   Crew, begin_handover, hand_over, new_crossing, posted, put_on_duty, raising, red_lamp, repairing,
   save_list, telephone, whistle,
 }
+import ./crossings
+import ./handovers
 import ./main { play }
 import ./setup
 
@@ -190,5 +193,42 @@ test "a page lists its own shift's notices in order, and the Faults screen all, 
     expect tab.is_visible("No handover has reported a fault here.")
     expect tab.texts(css(".noticed")) == (items + ["Telephone", "Red lamp"]).reversed()
     expect tab.texts(css(".fate")) == (fates + ["Repaired", "Open"]).reversed()
+  })
+}
+
+test "a notice that's cancelled, repaired and overtaken by a handover at once ends in one way" {
+  play(() => {
+    Crew { id, inspector, amr, badr, .. } = Crew()
+    amr.client.send(raising(id, red_lamp))
+    seen = Seen.of(amr.client.send(Server.handovers.status(id)).duty)
+    presses = [
+      (amr.client, Server.notices.cancel(id, 1, 1)),
+      (inspector, repairing(id, 0, red_lamp)),
+      (amr.client, raising(id, whistle)),
+      (badr.client, Server.handovers.begin(id, seen, badr.id)),
+    ]
+
+    first = each(0..4)
+    statuses = simulate(only: [], () => tasks.map_index(4, i => {
+      (client, call) = presses[(first + i) % 4]
+      client.post_call(call).status()
+    }))
+
+    expect statuses.all(status => status is 200 | 400)
+    [was_cancelled, was_repaired, was_raised, was_begun] =
+      List.filled_by(4, i => statuses[(i + 4 - first) % 4] == 200) else never
+    expect was_begun and not (was_cancelled and was_repaired)
+    fate = if was_cancelled {
+      "cancelled by Amr"
+    } else if was_repaired {
+      "repaired by Admin"
+    } else {
+      "open"
+    }
+
+    lines: List<Text> = ["1.2 whistle faulty Amr open", "1.1 red_lamp faulty Amr {fate}"]
+    expect listed(inspector, id) == lines[(if was_raised { 0 } else { 1 })..]
+    lamp = inspector.send(Server.crossings.standings(id))[red_lamp]
+    expect lamp.is_waiting == (fate == "open") and (lamp.repair is not none) == was_repaired
   })
 }

@@ -109,3 +109,4 @@ q { quotes: '"' '"'; color: var(--muted-foreground); font-size: 0.92em; overflow
 .stamp.is-good { background: color-mix(in srgb, var(--tone) 14%, transparent); color: var(--tone) }
 .badge.verdict { background: color-mix(in srgb, var(--tone) 10%, transparent); color: var(--tone) }
 .symptom { display: inline-flex; flex-wrap: wrap; gap: 0 0.4rem; align-items: center }
+.symptom .condition { vertical-align: top }

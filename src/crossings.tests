@@ -161,7 +161,8 @@ test "the hut shows open notices first, and an inspector repairs an item that ha
       tab.reload()
     }
 
-    for open_notices in [3, 5] {
+    for (remedy, open_notices) in [("Replaced", 3), ("Repaired", 5)] {
+      expect tab.texts(css(".mended")) == [remedy]
       tab.click("Take back the repair: Telephone")
       tab.click("Take it back")
       expect tab.count(css(".notice")) == open_notices

@@ -13,7 +13,6 @@ import ./main { play }
 import ./notices { listed }
 import ./people
 import ./repairs { Remedy }
-import ./reports
 import ./setup
 
 with scenarios, test_tabs

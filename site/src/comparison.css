@@ -18,3 +18,6 @@ li { display: flex; flex-wrap: wrap; gap: 0.5rem 1.5rem; align-items: start; mar
 .marks { display: grid; flex: 1 1 20rem; grid-template-columns: 1fr 1fr; gap: 1rem }
 .marks > div { display: block; overflow-wrap: anywhere }
 .marks dd { margin: 0 }
+
+/* A notice spans both columns, so that it isn't read as the mark of the keeper above it. */
+.marks > .left-open { display: flex; grid-column: 1 / -1; gap: 0.6rem }

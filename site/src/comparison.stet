@@ -70,7 +70,7 @@ view FindingRow(report: Report, finding: Finding) {
         <KeepersMark name={report.outgoing} mark={@line.outgoing}/>
         <KeepersMark name={report.incoming} mark={@line.incoming}/>
         for notice in @open_notices key notice.number {
-          <div><dt><NoticeBadge/></dt><dd><NoticeText notice={notice}/></dd></div>
+          <div class="left-open"><dt><NoticeBadge/></dt><dd><NoticeText notice={notice}/></dd></div>
         }
       </dl>
     }

@@ -2,6 +2,7 @@
 .item-tile > :global(button) { align-self: start }
 .title { display: flex; gap: 0.75rem; align-items: center }
 .title h3 { flex: 1; margin: 0; font-size: 1.1rem; overflow-wrap: anywhere }
+.badges { display: grid; gap: 0.25rem; justify-items: end }
 .summary { display: flex; gap: 1rem; justify-content: space-between }
 .open-notice {
   display: flex;

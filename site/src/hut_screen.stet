@@ -41,11 +41,16 @@ view ItemTile(id: Text, standing: Standing, may_cancel: Bool) {
     <div class="title">
       <Picture kind={standing.item.kind}/>
       <h3>{item_name(standing.item)}</h3>
-      <Badges standing={standing}/>
+      <div class="badges"><Badges standing={standing}/></div>
     </div>
     if open_fault(standing) is some(fault) { <FaultDetails fault={fault}/> }
     if standing.repair is some(repair) {
-      <RepairText repair={repair}/>
+      <div class="mark">
+        if standing.is_waiting {
+          <strong class="mended">{remedy_name(repair.remedy)}</strong>
+        }
+        <RepairText repair={repair}/>
+      </div>
       <TakeBackButton
         item={standing.item}
         sighting={standing.sighting}

@@ -88,5 +88,5 @@ pub view CancelButton(id: Text, notice: ShownNotice) {
     if is_sure { await Server.notices.cancel(id, seen.shift, seen.number) }
   }
 
-  <button class="ghost" aria-label={@title} on.click={cancel(notice)}>{translate("Cancel")}</button>
+  <button aria-label={@title} on.click={cancel(notice)}>{translate("Cancel")}</button>
 }

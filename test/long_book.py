@@ -1,5 +1,5 @@
 #!/usr/bin/env python3
-"""Writes a year of handovers through the built server, kills it, and reads the book back."""
+"""Writes a year of handovers and notices through the built server, kills it, and reads the book back."""
 import contextlib
 import http.client
 import json
@@ -17,6 +17,7 @@ HANDOVERS = 3 * 365
 PASSWORD = "a-long-test-password"
 WHISTLE, TELEPHONE = 4, 5
 LOST = 100
+FLOOD = 2000
 
 
 def wait_for(find):
@@ -96,6 +97,10 @@ def save_list(keeper, crossing, number):
     keeper.call("lists/save", id=crossing, handover_id=mine["handover_id"], change=change)
 
 
+def raise_notice(keeper, crossing):
+    keeper.call("notices/raise", id=crossing, item_id=WHISTLE, condition="missing", note="ع" * 200)
+
+
 def write_book():
     inspector = as_inspector()
     crossing = inspector.call("setup/open_crossing", sign={"name": "Mit Ghamr", "place": ""})
@@ -108,11 +113,16 @@ def write_book():
     inspector.call("roster/put_on_duty", id=crossing, seen=nobody, keeper_id=ids["amr"])
 
     for number in range(1, HANDOVERS + 1):
+        if number % 5 == 0:
+            raise_notice(keepers[(number - 1) % 2], crossing)
         duty = {"shift": number, "keeper_id": keeper_ids[(number - 1) % 2]}
         incoming_id = keeper_ids[number % 2]
         keepers[0].call("handovers/begin", id=crossing, seen=duty, incoming_id=incoming_id)
         for keeper in keepers:
             save_list(keeper, crossing, number)
+
+    for _ in range(FLOOD):
+        raise_notice(keepers[HANDOVERS % 2], crossing)
     return crossing
 
 
@@ -125,9 +135,26 @@ def read_book(crossing):
     assert (telephone["origin"]["number"], telephone["origin"]["keepers"]) == (2, ["badr"])
     assert telephone["origin"]["missing_since"] == LOST, telephone
     assert [whistle["shifts"] for whistle in whistles] == [1] * (HANDOVERS // 10)
+    assert all(whistle["origin"]["first_noticed"]["keeper"] == "badr" for whistle in whistles)
+    assert len(inspector.call("notices/history", id=crossing)) == HANDOVERS // 5 + FLOOD
+
+
+def mend_whistle(crossing):
+    """One repair closes all of the last shift's notices, and taking it back reopens them."""
+    inspector = as_inspector()
+
+    def whistle():
+        return inspector.call("crossings/standings", id=crossing)[WHISTLE]
+
+    sighting = whistle()["sighting"]
+    inspector.call("repairs/record", sighting=sighting, previous_id=None, remedy="replaced", note="")
+    assert whistle()["notices"] == []
+    inspector.call("repairs/take_back", sighting=sighting, repair_id=whistle()["repair"]["id"])
+    assert [notice["number"] for notice in whistle()["notices"]] == list(range(1, FLOOD + 1))
 
 
 with serving():
     crossing_id = write_book()
 with serving():
     read_book(crossing_id)
+    mend_whistle(crossing_id)

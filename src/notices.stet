@@ -85,7 +85,29 @@ export mutation cancel(
 
 // Closes or reopens an item's notices in the shift under way: all those whose ending is `from`.
 pub fn change_endings(edit db: State, id: Str, item_id: Int, from: Ending?, to: Ending?) {
-  for key in db.notices.all_with_key(it => it.item, (id, db.shift_at(id).number, item_id)).keys() {
+  claim identical(db, State { ..old db, notices: db.notices })
+  claim every key: (Text, Int, Int) {
+    if old db.notices.row(key) is some(notice)
+        and key.0 == id
+        and key.1 == db.shifts.row(id)?.number
+        and notice.item_id == item_id
+        and notice.ending == from {
+      db.notices.row(key) == Notice { ..notice, ending: to }
+    } else {
+      db.notices.row(key) == old db.notices.row(key)
+    }
+  }
+
+  keys = db.notices.all_with_key(it => it.item, (id, db.shift_at(id).number, item_id)).keys()
+  for done, key in keys {
+    invariant every other: (Text, Int, Int) {
+      if keys[..done].has(other) and old db.notices.row(other) is some(was) and was.ending == from {
+        db.notices.row(other) == Notice { ..was, ending: to }
+      } else {
+        db.notices.row(other) == old db.notices.row(other)
+      }
+    }
+
     notice = db.notices.get(key) else never
     if notice.ending == from { db.notices.put(key, Notice { ..notice, ending: to }) }
   }

@@ -315,6 +315,12 @@ pub fn is_in_use(crossing: Crossing?, item_id: Int) -> Bool {
 
 // None of the item's notices in that shift has this ending.
 pub fn has_no_ending(db: State, id: Str, shift: Int, item_id: Int, ending: Ending?) -> Bool {
+  claim result == every number: Int {
+    if db.notices.row((id, shift, number)) is some(notice) and notice.item_id == item_id {
+      notice.ending != ending
+    }
+  }
+
   raised = db.notices.all_with_key(it => it.item, (id, shift, item_id)).values()
   raised.all(notice => notice.ending != ending)
 }

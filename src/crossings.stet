@@ -29,7 +29,24 @@ pub data Overview { key id: Text, sign: Sign, status: Status, standings: List<St
 
 const recent_handovers = 12
 
+// Each item in use that has an open notice is there, and is waiting for repair.
+spec fn misses_no_notice(db: State, id: Str, crossing: Crossing, standings: [Standing]) -> Bool {
+  shift = db.shifts.row(id) else return true
+  every item in crossing.items {
+    if not item.is_withdrawn and notices.has_unended(db, id, shift.number, item.id) {
+      standings.any(it => it.item == item and it.is_waiting and not it.notices.is_empty())
+    }
+  }
+}
+
 export query list(user: User, db: State) -> List<Overview> {
+  claim if succeeds {
+    every overview in result {
+      db.crossings.row(overview.id) is some(hut)
+        and misses_no_notice(db, overview.id, hut, overview.standings)
+    }
+  }
+
   access.visible_crossings(db, user).map(((id, crossing)) => Overview {
     id,
     sign: crossing.sign,
@@ -48,6 +65,8 @@ export query standings(user: User, db: State, id: Text) -> List<Standing> {
 }
 
 fn standings_at(user: User, db: State, id: Str, crossing: Crossing) -> List<Standing> {
+  claim misses_no_notice(db, id, crossing, result)
+
   number = db.shift_at(id).number - 1
   pages = db.handovers.all().under(id).reversed().limit(recent_handovers).to_list().reversed()
   crossing.items_in_use().map(item => {

@@ -5,6 +5,7 @@ import ./account
 import ./blame
 import ./crossing { Crossing }
 import ./equipment { Item }
+import ./notices
 import ./repairs { Permission, Remedy, Repair, ShownRepair, Sighting }
 import ./sorting { Line, Verdict }
 import ./state { State }
@@ -91,10 +92,31 @@ spec fn dates_the_loss(db: State, id: Str, item_id: Int, shown: Int, origin: Ori
   }
 }
 
+spec fn is_left_open(db: State, id: Str, shift: Int, item_id: Int, number: Int) -> Bool {
+  db.notices.row((id, shift, number)) is some(notice)
+    and notice.item_id == item_id
+    and notice.ending is none
+}
+
+// "First noticed" is the earliest of the item's notices that were open at that shift's handover.
+spec fn is_first_notice(db: State, id: Str, shift: Int, item_id: Int, told: Noticed?) -> Bool {
+  first = told else return not notices.has_unended(db, id, shift, item_id)
+  any number: Int {
+    is_left_open(db, id, shift, item_id, number)
+      and db.notices.row((id, shift, number)) is some(notice)
+      and first.raised == notice.raised
+      and first.keeper == account.name_of(db, notice.keeper_id)
+      and every earlier: Int {
+        earlier >= number or not is_left_open(db, id, shift, item_id, earlier)
+      }
+  }
+}
+
 // How a fault began, as it's told beside its report at the handover `shown`.
 pub fn origin_of(db: State, id: Str, item_id: Int, since: Int, shown: Int) -> Origin {
   claim result.number == since and is_as_in_book(db, id, item_id, result)
   claim dates_the_loss(db, id, item_id, shown, result)
+  claim is_first_notice(db, id, since, item_id, result.first_noticed)
 
   first = db.handovers.get((id, since)) else panic("a finished handover stays in the book")
   verdict = first.lines.get(item_id)?.verdict else panic("that handover reported the item")
@@ -106,8 +128,11 @@ pub fn origin_of(db: State, id: Str, item_id: Int, since: Int, shown: Int) -> Or
 }
 
 fn earliest_notice(db: State, id: Str, shift: Int, item_id: Int) -> Noticed? {
-  raised = db.notices.all_with_key(it => it.item, (id, shift, item_id)).values()
-  first = try raised.first_where(notice => notice.ending is none)
+  claim is_first_notice(db, id, shift, item_id, result)
+
+  raised = db.notices.all_with_key(it => it.item, (id, shift, item_id)).to_list()
+  (key, first) = try raised.filter(((_, notice)) => notice.ending is none).min_by(((at, _)) => at.2)
+  prove is_left_open(db, id, shift, item_id, key.2)
   Noticed { keeper: account.name_of(db, first.keeper_id), raised: first.raised }
 }
 

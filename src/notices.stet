@@ -51,6 +51,17 @@ export mutation raise(
   condition: Trouble,
   note: Note,
 ) {
+  // It changes nothing that a handover is sorted by, and saves what the keeper sent.
+  claim identical(db, State { ..old db, notices: db.notices })
+  claim if succeeds {
+    any key: (Text, Int, Int) {
+      key.0 == id
+        and old db.notices.row(key) is none
+        and db.notices.row(key) is some(saved)
+        and (saved.item_id, saved.condition, saved.note) == (item_id, condition, note)
+    }
+  }
+
   crossing = access.visible_crossing(db, user, id)
   shift = db.shift_at(id)
   access.check_has_hut(tx.user_id, shift)
@@ -70,6 +81,8 @@ export mutation cancel(
   shift_number: Int,
   number: Int,
 ) {
+  claim identical(db, State { ..old db, notices: db.notices })
+
   _ = access.visible_crossing(db, user, id)
   shift = db.shift_at(id)
   access.check_has_hut(tx.user_id, shift)
@@ -119,8 +132,50 @@ export query history(user: User, db: State, id: Text) -> List<ShownNotice> {
   db.notices.all().under(id).reversed().map(row => shown(db, crossing, row.key(), row.value()))
 }
 
+spec fn is_as_saved(db: State, id: Str, crossing: Crossing, told: ShownNotice) -> Bool {
+  saved = db.notices.row((id, told.shift, told.number)) else return false
+  crossing.items.get(saved.item_id) == told.item
+    and (told.condition, told.note, told.raised) == (saved.condition, saved.note, saved.raised)
+    and told.keeper == account.name_of(db, saved.keeper_id)
+    and match told.fate {
+      :open => saved.ending is none and db.handovers.row((id, told.shift)) is none
+      :open_at_handover => saved.ending is none and db.handovers.row((id, told.shift)) is not none
+      :cancelled(keeper, at) => saved.ending is some(:cancelled(keeper_id, saved_at))
+        and keeper == account.name_of(db, keeper_id)
+        and at == saved_at
+      :repaired(repair) => saved.ending is some(:repaired(done))
+        and (repair.remedy, repair.recorded) == (done.remedy, done.recorded)
+        and repair.inspector == account.name_of(db, done.inspector_id)
+      :withdrawn => saved.ending == :withdrawn
+    }
+}
+
+// The list has all of that shift's notices and no others, each as it was raised and as it ended.
+pub spec fn lists_shift(
+  db: State,
+  id: Str,
+  crossing: Crossing,
+  shift: Int,
+  list: [ShownNotice],
+) -> Bool {
+  is_true = every told in list { told.shift == shift and is_as_saved(db, id, crossing, told) }
+  is_true and every number: Int {
+    if db.notices.row((id, shift, number)) is not none { list.any(told => told.number == number) }
+  }
+}
+
+pub spec fn has_unended(db: State, id: Str, shift: Int, item_id: Int) -> Bool {
+  any number: Int {
+    db.notices.row((id, shift, number)) is some(notice)
+      and notice.item_id == item_id
+      and notice.ending is none
+  }
+}
+
 // One shift's notices, in the order that they were raised.
 pub fn of_shift(db: State, id: Str, crossing: Crossing, shift: Int) -> List<ShownNotice> {
+  claim lists_shift(db, id, crossing, shift, result)
+
   db.notices.all()
     .under((id, shift))
     .to_list()
@@ -135,6 +190,8 @@ pub fn left_open(
   shift: Int,
   item_id: Int,
 ) -> List<ShownNotice> {
+  claim result.is_empty() != has_unended(db, id, shift, item_id)
+
   db.notices
     .all_with_key(it => it.item, (id, shift, item_id))
     .to_list()
@@ -143,6 +200,9 @@ pub fn left_open(
 }
 
 fn shown(db: State, crossing: Crossing, key: (Text, Int, Int), notice: Notice) -> ShownNotice {
+  claim (result.shift, result.number) == (key.1, key.2)
+  claim if db.notices.row(key) == notice { is_as_saved(db, key.0, crossing, result) }
+
   (id, shift, number) = key
   ShownNotice {
     shift,

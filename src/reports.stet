@@ -44,6 +44,10 @@ pub data ItemResult { item: Item, verdict: Verdict, remedy: Remedy? }
 
 // Returns none until both lists are saved.
 export query get(user: User, db: State, id: Text, number: Int) -> Report? {
+  claim if succeeds and result is some(page) {
+    db.crossings.row(id) is some(hut) and notices.lists_shift(db, id, hut, number, page.notices)
+  }
+
   crossing = access.visible_crossing(db, user, id)
   report(db, id, crossing, number, try db.handovers.get((id, number)))
 }

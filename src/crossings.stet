@@ -61,6 +61,10 @@ export query get(user: User, db: State, id: Text) -> Hut {
 }
 
 export query standings(user: User, db: State, id: Text) -> List<Standing> {
+  claim if succeeds {
+    db.crossings.row(id) is some(hut) and misses_no_notice(db, id, hut, result)
+  }
+
   standings_at(user, db, id, access.visible_crossing(db, user, id))
 }
 

@@ -156,6 +156,10 @@ pub fn fault_at(user: User, db: State, crossing: Crossing, latest: Sighting) -> 
       and dates_the_loss(db, latest.crossing_id, latest.item_id, latest.number, fault.origin)
   }
 
+  claim if result?.origin is some(origin) {
+    is_first_notice(db, latest.crossing_id, origin.number, latest.item_id, origin.first_noticed)
+  }
+
   // No report is left out, and a fault has lasted one shift for each handover that reported it.
   claim if blame.has_sound_book(db) {
     (result is not none) == blame.is_reported(db, latest.crossing_id, latest.number, latest.item_id)

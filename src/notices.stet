@@ -144,7 +144,7 @@ spec fn is_as_saved(db: State, id: Str, crossing: Crossing, told: ShownNotice) -
         and keeper == account.name_of(db, keeper_id)
         and at == saved_at
       :repaired(repair) => saved.ending is some(:repaired(done))
-        and (repair.remedy, repair.recorded) == (done.remedy, done.recorded)
+        and (repair.remedy, repair.note, repair.recorded) == (done.remedy, done.note, done.recorded)
         and repair.inspector == account.name_of(db, done.inspector_id)
       :withdrawn => saved.ending == :withdrawn
     }

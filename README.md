@@ -2,7 +2,9 @@
 
 The equipment book of an Egyptian level crossing, in English and Arabic. At each change of shift, the outgoing and incoming keepers separately mark every item as good, faulty or missing. The app compares the two lists and sorts each problem as new, inherited or disputed, so a fault is dated to one shift and never blamed on a later one. The inspector sees how many shifts each fault has lasted, and records its repair or replacement.
 
-NOTES.md has the rules, and the questions that the brief left open.
+Between handovers, the keeper on duty can report a fault at once by raising a notice. That puts the item at the head of the inspector's list, and changes nothing about how the next handover is sorted.
+
+NOTES.md has the rules.
 
 ## Starting it
 It needs Stet, and Node 22.15 or later.
@@ -28,7 +30,10 @@ An admin counts as an inspector here. At a crossing, an inspector who has had th
 - A shift ends only by a handover, whose incoming keeper has the next. Only an inspector can put someone on duty without one, and not while one is under way. Nobody can renumber a shift or drop a keeper from it.
 - The hut isn't given to anyone who's disabled or promoted.
 - Only an inspector sets up a crossing. An item is never renamed, deleted or brought back once withdrawn. A hut keeps at least one, and its equipment is fixed during a handover.
-- Only an inspector records or takes back a repair. It's of a reported fault, and says who recorded it and when. It's fixed once the next handover begins, unless that's called off or finds the item good.
+- Only an inspector records or takes back a repair. It's of a reported fault or an open notice, and says who recorded it and when. It's fixed once the next handover begins, unless that's called off, or finds the item good and the repair closed no notice.
+- A repair closes all its item's open notices, unless it's noted late, when it closes none. Of an item's repairs in one shift, only the latest can be taken back, and that reopens just the notices that it closed.
+- A notice is raised by the keeper on duty, with their account and the time, and is never altered or removed. Only an item that's in use has an open one.
+- A notice is cancelled only by the keeper on duty, and says that it was repaired or withdrawn only if it was. Its ending can't change during its shift's handover, or afterwards.
 - Only an inspector can set someone else's name.
 
 **Dates and blame** (src/blame.stet, src/faults.stet).
@@ -37,6 +42,13 @@ An admin counts as an inspector here. At a crossing, an inspector who has had th
 - A fault names the keepers of the shift in which it was new. If it was never new, it names nobody.
 - A later loss is dated to the start of the unbroken run of reports, ending with the one shown, in which either keeper marked the item missing. A fault that began with that run has no such date.
 - A person is shown by their own name, with either no address or the one in their own profile. Deciding when to add it is only tested.
+
+**Notices** (src/notices.stet, src/crossings.stet, src/reports.stet, src/faults.stet).
+- Raising or cancelling one changes nothing but notices. The rules above for sorting, dates and blame don't read those.
+- A notice is saved with the item, the condition and the note that the keeper sent.
+- In the replies for the first screen and the hut, an item with an open notice is marked as waiting for repair. Drawing the list from that, and its order, are only tested.
+- A handover's page has all of its shift's notices and no others, each as it was raised and as it ended. Their order is only tested.
+- "First noticed" is the earliest of the item's notices that were still open at the fault's first report, and is left out just when there was none.
 
 **Lists** (src/lists.stet, src/privacy.stet).
 - The marks and notes that are saved for a keeper are those that they sent.
@@ -50,7 +62,7 @@ An admin counts as an inspector here. At a crossing, an inspector who has had th
 - They're about the server, and trust Stet's store and its sign-in. They don't show that a fair request is accepted, or that it never ends in an error.
 - The book records keepers by their accounts, and shows today's names. That nothing renames a keeper is only tested.
 - The screens read roles and addresses from profiles, which are copies of the accounts (src/profiles.stet). A profile is proved to be true when it's written. That it's kept up to date is only tested.
-- What an inspector may do to accounts during their own shift is only tested, and NOTES.md has a question about it.
+- What an inspector may do to accounts during their own shift is only tested.
 - Times come from the server's clock.
 - A sealed list isn't hidden from whoever can read the server's files or backups. Those aren't encrypted, and can still hold a list that was thrown away.
 - The proof about a sealed list doesn't cover how long a reply takes, or new code that copies a list elsewhere or compares it with a guess.
@@ -58,19 +70,20 @@ An admin counts as an inspector here. At a crossing, an inspector who has had th
 - Pages that an earlier release saved aren't proved. A new release checks their dates, and that a fault is new only where it may be, and won't start if they're wrong.
 
 ## What's only tested
-- That the server accepts just what NOTES.md allows, and writes the same book as a plain model, when handovers, reliefs, postings, call-offs, repairs, promotions and restarts come in any order (src/book.tests).
+- That the server accepts just what NOTES.md allows, and writes the same book as a plain model, when handovers, reliefs, postings, call-offs, notices, repairs, promotions and restarts come in any order (src/book.tests).
 - That no reply from the whole server gives away a sealed list. A test plays the same handover with two different lists, and compares all that everyone else is sent, including their refused saves.
-- Finding each fault's latest report, how it ended and which note it shows, and copying the book's pages into replies.
+- Finding each fault's latest report, how it ended, which note it shows and who disputed it, and copying the book's pages into replies.
+- The Faults screen's list of notices, and the owner's seven cases for them (src/notice_cases.tests).
 - That only an admin gives roles, that only a keeper who can sign in is posted, and that two crossings or items can't share a name.
 - That the hut is offered to just those who can take it, and that every screen tells namesakes apart.
 - That each rule in src/state.stet refuses a bad change.
-- Races, screens that are out of date, lost replies and crashes, and a year's book in the built server.
+- Races, screens that are out of date, lost replies and crashes, and a year's book with 2,000 open notices in the built server.
 - Everything on the page. No native speaker has read the Arabic, and mail is in English only.
 
 Run it all with `stet prove --thorough` and `stet test --thorough --scripts`. One script needs Python 3.
 
 ## The code
-Start with src/sorting.stet, src/lists.stet and src/book.stet, which are a handover from end to end. src/access.stet says who may see what. The screens are in site/src/, and the Arabic is in site/catalogs/ar.json.
+Start with src/sorting.stet, src/lists.stet and src/book.stet, which are a handover from end to end. src/notices.stet and src/repairs.stet are what happens between two. src/access.stet says who may see what. The screens are in site/src/, and the Arabic is in site/catalogs/ar.json.
 
 The page uses Stet's look, data_table, dialog, toasts, tabs, menus, tooltips, combobox, avatar and icons. Two parts that might have fitted were left:
 - Keepers are posted with the plain combobox and not its MultiSelect, since each has a row with a duty and a menu of their own.

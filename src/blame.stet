@@ -29,8 +29,10 @@ pub spec fn is_sound(db: State, id: Str, number: Int, page: Handover) -> Bool {
     }
 }
 
-pub spec fn has_sound_book(db: State) -> Bool {
-  has_sound_pages(db) and every id: Text {
+pub spec fn has_sound_book(db: State) -> Bool { has_sound_pages(db) and counts_from_one(db) }
+
+pub spec fn counts_from_one(db: State) -> Bool {
+  every id: Text {
     if db.shifts.row(id) is some(shift) { shift.number >= 1 }
   }
 }

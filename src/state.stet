@@ -380,6 +380,7 @@ pub State is saved_state.Stored {
   fn invariants(before: State, after: State, edit checks: saved_state.Checks) {
     from_one = after.shifts.all_new_values(before.shifts, shift => shift.number, it => it >= 1)
     checks.guard_rule("shifts are numbered from 1", from_one)
+    prove if blame.counts_from_one(before) and checks.have_passed() { blame.counts_from_one(after) }
 
     // This reads the whole book only at a start, when `before` is empty. Changes are proved.
     sound_pages = before.handovers.size() > 0 or blame.are_all_pages_sound(after)

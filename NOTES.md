@@ -1,7 +1,7 @@
 # Notes
 
 ## Open questions
-There are none.
+- Should a corrected name also show on what's already in the book? A finished page and a notice must never change, so for now they and repairs keep the names that they were written with, and an old repair still says "Admin". No screen says that "Bdar" is now Badr Hassan, so a keeper who takes an odd name for one handover is hard to trace. Earlier names are saved, and could be listed under People.
 
 ## Rules that must always hold
 Who may see and do what:
@@ -9,6 +9,10 @@ Who may see and do what:
 - An inspector sees every crossing. Only an inspector opens a crossing, changes its equipment, posts keepers, puts one on duty without a handover, or records a repair.
 - An admin is an inspector who also gives out roles.
 - Nobody uses an inspector's powers on a shift or a handover while they're part of it. One who has had the hut in the shift under way, or is taking it over, can change no more at that crossing than a keeper in their place could. That covers call-offs, repairs, equipment, postings, duty and the sign.
+
+Names:
+- A name is changed only by its owner, or by someone who may manage that account.
+- Changing a name alters nobody's address, password, role, postings or duty, and neither opens nor loses a sealed list.
 
 Handovers:
 - A handover is between the keeper on duty and one other keeper of that crossing.
@@ -47,17 +51,23 @@ Notices:
 - A keeper may correct their own list until the other's is saved. A sealed list never expires.
 - A handover is dated by its second list. A page that was written before lists had times shows only that date.
 - An inspector who's part of a shift still sees everything, keeps their powers at other crossings, and is told that another inspector has to make the change. That lasts until the shift ends or, for one who was only taking over, until the handover is called off.
-- Under People, an inspector who's part of a shift can't disable, enable or change the role of either keeper of its handover while that's under way. They keep the rest, so they can disable a keeper before a handover begins, and an admin can invite a second address of their own.
+- Under People, an inspector who's part of a shift can't disable, enable, rename or change the role of either keeper of its handover while that's under way. They keep the rest, so they can disable a keeper before a handover begins, and an admin can invite a second address of their own.
 - An inspector may call off an unfinished handover, and so may either keeper until the other has saved a list. Its list is thrown away unread.
 - The keeper on duty, and one who is taking over, can't be taken off the crossing.
 - A repair counts from when it's recorded. One may also be noted later on a fault that the keepers have since found good. That closes no notice, and belongs to the shift after the fault's last report.
 - Only a keeper who can sign in can be posted, put on duty or handed over to. One who is disabled or promoted stays posted until the inspector takes them off. If that happens to the incoming keeper during a handover, no list can be saved until it's undone, or the handover is called off.
 - The hut is offered only to keepers who can take it. If there are none, the keeper on duty is told to ask the inspector.
 - Two crossings can't share a name, nor two items in one hut, in either language. Case, spacing and invisible marks don't make a name different. A hut keeps at least one item.
-- Where two accounts have the same name, compared in that way, every screen that names either adds that person's email address. Every account counts, even one that's only invited, disabled, or posted elsewhere or nowhere. Nobody can change a name once its owner has joined.
+- Where two accounts have the same name, compared in that way, every screen that names either adds that person's email address. Every account counts, even one that's only invited, disabled, or posted elsewhere or nowhere.
 - The data files aren't encrypted.
 - A list that hasn't been saved isn't stored on the device, so a reload clears it.
 - Times are Cairo's, whatever the device says.
+
+Names:
+- Anyone who's signed in can change their own name, at any time and any number of times. An inspector or admin can change someone else's just when they could disable or enable them, even if that person is disabled or only invited. No mail is sent.
+- A name has 1 to 100 characters, isn't blank, and may be the same as someone else's. A change is refused if the name has changed since its form was opened, until the person chooses which to keep.
+- A new name shows at once for who someone is today, and on whatever they do from then on. A page keeps the names that its keepers had when its second list was saved, and so do the faults that are read from it. A notice, its cancelling and a repair each keep the name of their own moment.
+- A name on such a record has its address if another account has that name today, or had it then. One that its owner has given up also has it if another account has ever had it. An account's first name counts from the start of the book, and a name that was corrected before an invitation was accepted doesn't count.
 
 Notices:
 - Only the keeper on duty, even one who has been promoted, raises or cancels a notice, and not during a handover. They may cancel any open one, whoever raised it. That's no repair.
@@ -70,3 +80,4 @@ Notices:
 - Of an item's repairs in one shift, only the latest can be taken back, which reopens just what it closed. One that closed a notice is fixed for good once its shift ends. The Book shows the first of them, which is the one that ends a fault.
 - A handover's page lists its shift's notices in order, each with how it ended, and shows those that were still open beside their item's marks. The Faults screen lists every notice, newest first.
 - If a fault is first reported while its item has open notices, "First noticed" follows its beginning, with the earliest one's time and keeper. That goes for a disputed or inherited fault too.
+- If no keeper has written a note on a fault at any handover, the Hut screen and the fault tables show the note of the notice that gives its "First noticed". If that notice has none, a later one's isn't used. A page's marks show only their own notes.

@@ -43,7 +43,7 @@ pub data Origin {
 }
 
 // The earliest notice that was still open when a fault was first reported.
-pub data Noticed { keeper: Text, raised: Moment }
+pub data Noticed { keeper: Text, raised: Moment, note: Text }
 
 // Every fault that the crossing has had, beginning with those that were reported last.
 export query history(user: User, db: State, id: Text) -> List<Fault> {
@@ -105,6 +105,7 @@ spec fn is_first_notice(db: State, id: Str, shift: Int, item_id: Int, told: Noti
     is_left_open(db, id, shift, item_id, number)
       and db.notices.row((id, shift, number)) is some(notice)
       and first.raised == notice.raised
+      and first.note == notice.note
       and first.keeper == account.name_of(db, notice.keeper_id)
       and every earlier: Int {
         earlier >= number or not is_left_open(db, id, shift, item_id, earlier)
@@ -133,7 +134,7 @@ fn earliest_notice(db: State, id: Str, shift: Int, item_id: Int) -> Noticed? {
   raised = db.notices.all_with_key(it => it.item, (id, shift, item_id)).to_list()
   (key, first) = try raised.filter(((_, notice)) => notice.ending is none).min_by(((at, _)) => at.2)
   prove is_left_open(db, id, shift, item_id, key.2)
-  Noticed { keeper: account.name_of(db, first.keeper_id), raised: first.raised }
+  Noticed { keeper: account.name_of(db, first.keeper_id), raised: first.raised, note: first.note }
 }
 
 fn later_loss(db: State, id: Str, item_id: Int, since: Int, shown: Int) -> Int? {
@@ -190,15 +191,16 @@ pub fn fault_at(user: User, db: State, crossing: Crossing, latest: Sighting) -> 
     repairs.refusal(db, crossing, latest)
   }
 
+  origin = origin_of(db, id, item_id, since, number)
   Fault {
     crossing: crossing.sign.name,
     item,
-    origin: origin_of(db, id, item_id, since, number),
+    origin,
     latest,
     line,
     dispute: if line.verdict == :disputed { dispute_at(db, id, number) } else { none },
     shifts: number - since + 1,
-    note: latest_note(db, latest, since),
+    note: latest_note(db, latest, origin),
     outcome: outcome_of(repair?.remedy, is_found_good, item.is_withdrawn),
     repair: repair.map(done => ShownRepair(db, done)),
     permission: Permission(user, db, id, refusal),
@@ -221,13 +223,14 @@ table outcome_of(remedy: Remedy?, is_found_good: Bool, is_withdrawn: Bool) -> Ou
   none            | false | false => :open
 }
 
-// Keepers seldom describe a fault again once it's in the book, so this looks back for a note.
-fn latest_note(db: State, latest: Sighting, since: Int) -> Text {
-  for number in reverse since..=latest.number {
+// Keepers seldom describe a fault again once it's in the book, so this looks back for a note, as
+// far as the notice that came before the fault's first report.
+fn latest_note(db: State, latest: Sighting, origin: Origin) -> Text {
+  for number in reverse origin.number..=latest.number {
     line = db.line_at(latest.crossing_id, number, latest.item_id) else continue
     if not line.incoming.note.is_blank() { return line.incoming.note }
     if not line.outgoing.note.is_blank() { return line.outgoing.note }
   }
 
-  ""
+  if origin.first_noticed is some(first) and not first.note.is_blank() { first.note } else { "" }
 }

@@ -297,3 +297,43 @@ test "a fault is first noticed by the earliest notice that was open at its first
     expect tab.has_text(css(".is-inherited"), "لوحظ أول مرة في")
   })
 }
+
+test "a fault has its first notice's note, until a keeper writes one at a handover" with test_tabs {
+  play(() => {
+    Crew { id, inspector, amr, badr, dina } = Crew()
+    for note in ["No dial tone", "Still dead"] {
+      amr.client.send(raising(id, helpers.telephone, note: note))
+    }
+
+    hand_over(id, amr, "gggggf", badr, "gggggf")
+    tab = inspector.open_tab("/crossings/{id}/handovers/1")
+    expect tab.texts(css(".marks > div:not(.left-open) dd")) == ["Faulty", "Faulty"]
+
+    for note in ["No dial tone", "Cable cut"] {
+      if note == "Cable cut" { hand_over(id, badr, "gggggf", dina, "gggggf", note: note) }
+      for address in ["/", "/crossings/{id}", "/crossings/{id}/faults"] {
+        tab.visit(address)
+        expect tab.texts(css(".symptom + q")) == [note]
+      }
+    }
+  })
+}
+
+test "a fault takes a note from no notice but the one that gives its First noticed" {
+  play(() => {
+    Crew { id, inspector, amr, badr, .. } = Crew()
+    for (item_id, note) in [(0, "Cancelled"), (0, "Smokes"), (1, each("", "  ")), (1, "Second")] {
+      amr.client.send(raising(id, item_id, note: note))
+    }
+
+    amr.client.send(Server.notices.cancel(id, 1, 1))
+    hand_over(id, amr, "fffggg", badr, "gffggg", note: " ")
+    badr.client.send(raising(id, 2, note: "Already in the book"))
+    hand_over(id, badr, "fffggg", amr, "fffggg")
+    inspector.send(repairing(id, 2, red_lamp))
+    hand_over(id, amr, "fffggg", badr, "fffggg")
+
+    expect inspector.send(Server.faults.history(id)).map(fault => (fault.item.id, fault.note))
+      == [(0, ""), (1, ""), (2, ""), (0, "Smokes")]
+  })
+}

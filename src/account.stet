@@ -14,7 +14,7 @@ pub type UserName = state.UserName
 // This is for an avatar's initials, or where the address is shown anyway.
 pub fn bare_name(db: State, user_id: Str) -> Text { db.names.get(user_id) else "" }
 
-// What the screens call someone. If another account has their name, this adds their address.
+// What the screens call someone today. If another account has their name, this adds their address.
 pub fn name_of(db: State, user_id: Str) -> Text {
   spec own_name = db.names.row(user_id) else ""
 
@@ -25,6 +25,10 @@ pub fn name_of(db: State, user_id: Str) -> Text {
 
   name = bare_name(db, user_id)
   if db.names.count_by(it => it.compared, name_key(name)) < 2 { return name }
+  with_address(db, user_id, name)
+}
+
+pub fn with_address(db: State, user_id: Str, name: Str) -> Text {
   profile = db.profiles.get(user_id) else panic("each account has a profile")
 
   // Amid Arabic, "2020.ali@example.com" would read "ali@example.com.2020" without this mark.

@@ -19,6 +19,7 @@ pub data Handover {
   outgoing_saved: Moment? = none,
   incoming_saved: Moment? = none,
   lines: Map<Int, Line>,
+  renames: Int = 0,  // This fixes the names on it, as renames.stet explains.
 }
 
 // Opens the sealed list, writes both lists into the book, and gives the incoming keeper the hut.
@@ -51,6 +52,7 @@ pub fn finish_handover(
     outgoing_saved: outgoing.saved,
     incoming_saved: incoming.saved,
     lines,
+    renames: db.renames,
   }
 
   db.handovers.insert((id, shift.number), handover)

@@ -1,11 +1,11 @@
 // Faults aren't saved. Each is read from the book, as a run of handovers that report one item.
 import server/backend { User }
 import ./access
-import ./account
 import ./blame
 import ./crossing { Crossing }
 import ./equipment { Item }
 import ./notices
+import ./renames { name_at }
 import ./repairs { Permission, Remedy, Repair, ShownRepair, Sighting }
 import ./sorting { Line, Verdict }
 import ./state { State }
@@ -68,7 +68,7 @@ spec fn is_as_in_book(db: State, id: Str, item_id: Int, origin: Origin) -> Bool 
   origin.reported == page.finished
     and origin.verdict == page.lines.get(item_id)?.verdict
     and if origin.verdict == :new {
-      origin.keepers == page.keeper_ids.map(keeper_id => account.name_of(db, keeper_id))
+      origin.keepers == page.keeper_ids.map(keeper_id => name_at(db, keeper_id, page.renames))
     } else {
       origin.keepers.is_empty()
     }
@@ -106,7 +106,7 @@ spec fn is_first_notice(db: State, id: Str, shift: Int, item_id: Int, told: Noti
       and db.notices.row((id, shift, number)) is some(notice)
       and first.raised == notice.raised
       and first.note == notice.note
-      and first.keeper == account.name_of(db, notice.keeper_id)
+      and first.keeper == name_at(db, notice.keeper_id, notice.renames)
       and every earlier: Int {
         earlier >= number or not is_left_open(db, id, shift, item_id, earlier)
       }
@@ -122,7 +122,7 @@ pub fn origin_of(db: State, id: Str, item_id: Int, since: Int, shown: Int) -> Or
   first = db.handovers.get((id, since)) else panic("a finished handover stays in the book")
   verdict = first.lines.get(item_id)?.verdict else panic("that handover reported the item")
   keeper_ids: List<Text> = if verdict == :new { first.keeper_ids } else { [] }
-  keepers = keeper_ids.map(keeper_id => account.name_of(db, keeper_id))
+  keepers = keeper_ids.map(keeper_id => name_at(db, keeper_id, first.renames))
   missing_since = later_loss(db, id, item_id, since, shown)
   first_noticed = earliest_notice(db, id, since, item_id)
   Origin { number: since, reported: first.finished, verdict, keepers, missing_since, first_noticed }
@@ -134,7 +134,11 @@ fn earliest_notice(db: State, id: Str, shift: Int, item_id: Int) -> Noticed? {
   raised = db.notices.all_with_key(it => it.item, (id, shift, item_id)).to_list()
   (key, first) = try raised.filter(((_, notice)) => notice.ending is none).min_by(((at, _)) => at.2)
   prove is_left_open(db, id, shift, item_id, key.2)
-  Noticed { keeper: account.name_of(db, first.keeper_id), raised: first.raised, note: first.note }
+  Noticed {
+    keeper: name_at(db, first.keeper_id, first.renames),
+    raised: first.raised,
+    note: first.note,
+  }
 }
 
 fn later_loss(db: State, id: Str, item_id: Int, since: Int, shown: Int) -> Int? {
@@ -208,10 +212,10 @@ pub fn fault_at(user: User, db: State, crossing: Crossing, latest: Sighting) -> 
 }
 
 fn dispute_at(db: State, id: Str, number: Int) -> Dispute? {
-  pair = try db.handovers.read((id, number), page => copy page.pair)
+  (pair, renames) = try db.handovers.read((id, number), page => (copy page.pair, page.renames))
   Dispute {
-    outgoing: account.name_of(db, pair.outgoing_id),
-    incoming: account.name_of(db, pair.incoming_id),
+    outgoing: name_at(db, pair.outgoing_id, renames),
+    incoming: name_at(db, pair.incoming_id, renames),
   }
 }
 

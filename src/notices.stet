@@ -2,9 +2,9 @@
 import calls
 import server/backend { Tx, User }
 import ./access
-import ./account
 import ./crossing { Crossing }
 import ./equipment { Item }
+import ./renames { name_at }
 import ./repairs { Repair, ShownRepair }
 import ./sorting { Condition, Note }
 import ./state { State }
@@ -19,6 +19,8 @@ pub data Notice {
   keeper_id: Text,
   raised: Moment,
   ending: Ending? = none,
+  renames: Int = 0,            // when it was raised
+  renames_at_cancel: Int = 0,  // if it has been cancelled
 }
 
 pub type Ending = cancelled(keeper_id: Text, at: Moment) | repaired(Repair) | withdrawn
@@ -70,7 +72,14 @@ export mutation raise(
   if item.is_withdrawn { fail calls.invalid("That item has been withdrawn.") }
 
   key = (id, shift.number, db.notices.count_under((id, shift.number)) + 1)
-  db.notices.insert(key, Notice { item_id, condition, note, keeper_id: tx.user_id, raised: tx.now })
+  db.notices.insert(key, Notice {
+    item_id,
+    condition,
+    note,
+    keeper_id: tx.user_id,
+    raised: tx.now,
+    renames: db.renames,
+  })
 }
 
 export mutation cancel(
@@ -93,7 +102,11 @@ export mutation cancel(
     fail calls.invalid("That notice is no longer open.")
   }
 
-  db.notices.put(key, Notice { ..notice, ending: :cancelled(tx.user_id, tx.now) })
+  db.notices.put(key, Notice {
+    ..notice,
+    ending: :cancelled(tx.user_id, tx.now),
+    renames_at_cancel: db.renames,
+  })
 }
 
 // Closes or reopens an item's notices in the shift under way: all those whose ending is `from`.
@@ -136,16 +149,16 @@ spec fn is_as_saved(db: State, id: Str, crossing: Crossing, told: ShownNotice) -
   saved = db.notices.row((id, told.shift, told.number)) else return false
   crossing.items.get(saved.item_id) == told.item
     and (told.condition, told.note, told.raised) == (saved.condition, saved.note, saved.raised)
-    and told.keeper == account.name_of(db, saved.keeper_id)
+    and told.keeper == name_at(db, saved.keeper_id, saved.renames)
     and match told.fate {
       :open => saved.ending is none and db.handovers.row((id, told.shift)) is none
       :open_at_handover => saved.ending is none and db.handovers.row((id, told.shift)) is not none
       :cancelled(keeper, at) => saved.ending is some(:cancelled(keeper_id, saved_at))
-        and keeper == account.name_of(db, keeper_id)
+        and keeper == name_at(db, keeper_id, saved.renames_at_cancel)
         and at == saved_at
       :repaired(repair) => saved.ending is some(:repaired(done))
         and (repair.remedy, repair.note, repair.recorded) == (done.remedy, done.note, done.recorded)
-        and repair.inspector == account.name_of(db, done.inspector_id)
+        and repair.inspector == name_at(db, done.inspector_id, done.renames)
       :withdrawn => saved.ending == :withdrawn
     }
 }
@@ -210,11 +223,12 @@ fn shown(db: State, crossing: Crossing, key: (Text, Int, Int), notice: Notice) -
     item: crossing.items[notice.item_id],
     condition: notice.condition,
     note: notice.note,
-    keeper: account.name_of(db, notice.keeper_id),
+    keeper: name_at(db, notice.keeper_id, notice.renames),
     raised: notice.raised,
     fate: match notice.ending {
       none => if db.handovers.has((id, shift)) { :open_at_handover } else { :open }
-      some(:cancelled(keeper_id, at)) => :cancelled(account.name_of(db, keeper_id), at)
+      some(:cancelled(keeper_id, at)) =>
+        :cancelled(name_at(db, keeper_id, notice.renames_at_cancel), at)
       some(:repaired(repair)) => :repaired(ShownRepair(db, repair))
       some(:withdrawn) => :withdrawn
     },

@@ -3,15 +3,22 @@ import calls { CallError }
 import server/backend { Staff, Tx, User }
 import server/store
 import ./access
-import ./account
 import ./crossing { Crossing }
 import ./notices { Notice }
+import ./renames { name_at }
 import ./sorting { Note }
 import ./state { State }
 
 pub type Remedy = repaired | replaced
 
-pub data Repair { id: Text, remedy: Remedy, note: Note, inspector_id: Text, recorded: Moment }
+pub data Repair {
+  id: Text,
+  remedy: Remedy,
+  note: Note,
+  inspector_id: Text,
+  recorded: Moment,
+  renames: Int = 0,
+}
 
 // An item's repairs in one shift, in order. The first ends any fault that it had in the book.
 pub data Repairs { done: List<Repair> } where not done.is_empty()
@@ -24,8 +31,8 @@ pub Repairs is store.Row {
 pub data ShownRepair { id: Text, remedy: Remedy, note: Text, inspector: Text, recorded: Moment }
 
 pub fn ShownRepair.new(db: State, repair: Repair) -> ShownRepair {
-  Repair { id, remedy, note, inspector_id, recorded } = repair
-  ShownRepair { id, remedy, note, inspector: account.name_of(db, inspector_id), recorded }
+  Repair { id, remedy, note, inspector_id, recorded, .. } = repair
+  ShownRepair { id, remedy, note, inspector: name_at(db, inspector_id, repair.renames), recorded }
 }
 
 // Whether the user may record a repair, or take one back.
@@ -76,7 +83,15 @@ export mutation record(
     fail calls.invalid("A repair has already been recorded for that fault.")
   }
 
-  repair = Repair { id: tx.new_id(), remedy, note, inspector_id: tx.user_id, recorded: tx.now }
+  repair = Repair {
+    id: tx.new_id(),
+    remedy,
+    note,
+    inspector_id: tx.user_id,
+    recorded: tx.now,
+    renames: db.renames,
+  }
+
   db.repairs.put(sighting.key(), Repairs { done: earlier + [repair] })
   if has_notice {
     notices.change_endings(edit db, id, item_id, from: none, to: :repaired(repair))

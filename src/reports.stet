@@ -3,12 +3,12 @@ import fields
 import extra/data_table { Query, ServerPage }
 import server/backend { User }
 import ./access
-import ./account
 import ./book { Handover }
 import ./crossing { Crossing }
 import ./equipment { Item }
 import ./faults { Origin }
 import ./notices { ShownNotice }
+import ./renames { name_at }
 import ./repairs { Remedy }
 import ./sorting { Line, Verdict }
 import ./state { State }
@@ -65,12 +65,12 @@ fn report(db: State, id: Str, crossing: Crossing, number: Int, handover: Handove
   Report {
     number,
     finished: handover.finished,
-    outgoing: account.name_of(db, handover.pair.outgoing_id),
-    incoming: account.name_of(db, handover.pair.incoming_id),
+    outgoing: name_at(db, handover.pair.outgoing_id, handover.renames),
+    incoming: name_at(db, handover.pair.incoming_id, handover.renames),
     outgoing_saved: handover.outgoing_saved,
     incoming_saved: handover.incoming_saved,
     shift_began: handover.shift_began,
-    shift_keepers: handover.keeper_ids.map(keeper_id => account.name_of(db, keeper_id)),
+    shift_keepers: handover.keeper_ids.map(keeper_id => name_at(db, keeper_id, handover.renames)),
     findings: crossing.items.filter_map(item => {
       line = try handover.lines.get(item.id)
       origin = line.since.map(since => faults.origin_of(db, id, item.id, since, number))
@@ -84,8 +84,8 @@ fn summary(db: State, id: Str, crossing: Crossing, number: Int, handover: Handov
   Summary {
     number,
     finished: handover.finished,
-    outgoing: account.name_of(db, handover.pair.outgoing_id),
-    incoming: account.name_of(db, handover.pair.incoming_id),
+    outgoing: name_at(db, handover.pair.outgoing_id, handover.renames),
+    incoming: name_at(db, handover.pair.incoming_id, handover.renames),
     results: crossing.items.filter_map(item => ItemResult {
       item,
       verdict: try handover.lines.get(item.id)?.verdict,

@@ -21,6 +21,13 @@ pub type UserName = Text
 pub type State {
   // By user id. Other people are shown these, with an email address only if two are the same.
   pub names: store.Table<Text, UserName, store.InMemory, NameIndexes> = store.Table(),
+
+  // How many names have been replaced. Each is kept, by user id and the last count at which it
+  // held.
+  pub renames: Int = 0,
+  pub former_names: store.Table<(Text, Int), UserName, store.InMemory, FormerIndexes> =
+    store.Table(),
+
   pub profiles: store.Table<Text, Profile> = store.Table(),    // by user id
   pub crossings: store.Table<Text, Crossing> = store.Table(),  // by id
   pub shifts: store.Table<Text, Shift> = store.Table(),        // each crossing's current one
@@ -42,6 +49,12 @@ pub data NameIndexes { compared: store.Index<Text> }
 
 pub NameIndexes is store.Indexes<Text, UserName> {
   fn add_keys(edit self, _id: Text, name: UserName) { @compared.add(name_key(name)) }
+}
+
+pub data FormerIndexes { bearer: store.Index<(Text, Text)> }  // the name as compared, and user id
+
+pub FormerIndexes is store.Indexes<(Text, Int), UserName> {
+  fn add_keys(edit self, key: (Text, Int), name: UserName) { @bearer.add((name_key(name), key.0)) }
 }
 
 pub data NoticeIndexes { item: store.Index<(Text, Int, Int)> }  // crossing, shift and item
@@ -78,7 +91,19 @@ pub State is saved_state.Stored {
 
   // This runs after every change. If a rule is broken, nothing is saved.
   fn rules(before: State, after: State, edit tx: saved_state.Tx) {
-    State { names, profiles, crossings, shifts, sealed_lists, handovers, repairs, notices } = after
+    State {
+      names,
+      renames: _,
+      former_names: _,
+      profiles,
+      crossings,
+      shifts,
+      sealed_lists,
+      handovers,
+      repairs,
+      notices,
+    } = after
+
     is_inspector = tx.role >= Role.inspector.rank()
 
     only_own_name = names.all_changes(before.names, (member_id, _, _) => member_id == tx.user_id)
@@ -346,7 +371,9 @@ pub State is saved_state.Stored {
       notice = new_notice else return false
       earlier =
         old_notice else return rules.is_raised_now(before, key.0, notice, tx.user_id, tx.now)
-      notice == Notice { ..earlier, ending: notice.ending }
+      is_cancelled_now = earlier.ending is none and notice.ending is some(:cancelled(_, _))
+      renames_at_cancel = if is_cancelled_now { before.renames } else { earlier.renames_at_cancel }
+      notice == Notice { ..earlier, ending: notice.ending, renames_at_cancel }
     })
 
     kept_raised = tx.keeps_rule(

@@ -1,11 +1,12 @@
 // Joining, signing in, and a user's own account.
-import calls
-import server/backend { Password, Session, User }
+import calls { Edit }
+import server/backend { Password, Session, Tx, User }
 import ../share/joining { anyone_may_join }
 import ./access
 import ./account_mail
 import ./names { name_key }
 import ./profiles
+import ./renames
 import ./roles { Role }
 import ./state { database, State }
 
@@ -37,6 +38,18 @@ pub fn with_address(db: State, user_id: Str, name: Str) -> Text {
 }
 
 export query my_name(user: User, db: State) -> Text { name_of(db, user.id) }
+
+export query my_bare_name(user: User, db: State) -> UserName { saved_name(db, user.id) }
+
+export mutation change_name(_: User, edit db: State, edit tx: Tx, change: Edit<UserName>) -> UserName {
+  name = change.over(saved_name(db, tx.user_id))
+  renames.set_name(edit db, tx, tx.user_id, name)
+  name
+}
+
+pub fn saved_name(db: State, user_id: Str) -> UserName {
+  db.names.get(user_id) else panic("each account has a name")
+}
 
 export query is_inspector(user: User) -> Bool { access.is_inspector(user) }
 export query is_admin(user: User) -> Bool { user.role >= Role.admin.rank() }

@@ -135,6 +135,9 @@
   "text: Keep the note to 200 characters.": "لا تتجاوز 200 حرف في الملاحظة.",
   "text: Enter a name of up to 100 characters.": "أدخل اسمًا لا يتجاوز 100 حرف.",
   "text: Your account": "حسابك",
+  "text: Change name": "تغيير الاسم",
+  "text: The name has been changed.": "تم تغيير الاسم.",
+  "text: What's already in the book keeps the name it was written with.": "ما سبق تسجيله في الدفتر يبقى بالاسم الذي سُجِّل به.",
   "text: Current password": "كلمة المرور الحالية",
   "text: New password": "كلمة المرور الجديدة",
   "text: Change password": "تغيير كلمة المرور",

@@ -1,14 +1,42 @@
 // A user's own account.
+import editing { Draft }
 import messages { translate }
-import ../../src/account
+import widgets/toasts
+import ../../src/account { UserName }
 import ./layout { Field }
 import ./shell { Shell }
 
 view AccountScreen() at "/account" in Shell {
-  var is_changed = false
+  live name = await Server.account.my_bare_name()
 
   <title>{translate("Your account")}</title>
   <h1>{translate("Your account")}</h1>
+  <NameForm name={@name}/>
+  <PasswordForm/>
+}
+
+view NameForm(name: UserName) {
+  var draft = Draft.of(name)
+
+  <form
+    class="card short-form"
+    edits={edit @draft}
+    key={1}
+    data-never-store=""
+    on.submit={
+      await Server.account.change_name(form)
+      toasts.show(translate("The name has been changed."), kind: :success)
+    }
+  >
+    <Field label={translate("Name")} value={edit @draft} dir="auto" autocomplete="name"/>
+    <p class="muted">{translate("What's already in the book keeps the name it was written with.")}</p>
+    <button class="primary">{translate("Change name")}</button>
+  </form>
+}
+
+view PasswordForm() {
+  var is_changed = false
+
   <form
     class="card short-form"
     on.submit={

@@ -2,6 +2,7 @@
 // test the user themselves. What only an inspector may do takes a `Staff` in place of a `User`.
 import calls { CallError }
 import server/backend { Staff, Tx, User }
+import server/members { Member }
 import server/private_rows
 import ./book { Marks }
 import ./crossing { Crossing, Pair, Shift }
@@ -55,12 +56,29 @@ pub fn crossing_to_change(db: State, staff: Staff, tx: Tx, id: Str) -> Crossing 
   crossing
 }
 
+// Whom someone of this rank may disable or enable. The accounts test that too, but not for a name.
+pub fn outranks(staff_id: Str, rank: Int, member: Member) -> Bool {
+  member.role < rank
+    or (member.role == rank and rank >= Role.admin.rank() and member.id != staff_id)
+}
+
+// Someone else's name can be changed just when their account could be disabled or enabled.
+pub fn check_may_rename(db: State, _: Staff, tx: Tx, member_id: Str) {
+  if member_id == tx.user_id { return }
+  member = tx.members.get(member_id) else fail calls.not_found("There's no such account.")
+  if not outranks(tx.user_id, tx.role, member) {
+    fail calls.forbidden("You aren't allowed to do that.")
+  }
+
+  check_may_change_account(db, tx.user_id, member_id)
+}
+
 // Disabling or promoting one of a handover's keepers would stop it, so nobody who's part of its
 // shift may change their accounts.
-pub fn check_may_change_account(db: State, staff: Staff, member_id: Str) {
+pub fn check_may_change_account(db: State, staff_id: Str, member_id: Str) {
   for row in db.shifts.all() {
     shift = row.value()
-    if shift.handover is some(open) and open.pair.has(member_id) and is_part_of(shift, staff.id) {
+    if shift.handover is some(open) and open.pair.has(member_id) and is_part_of(shift, staff_id) {
       fail calls.forbidden(
         "They're in a handover of your own shift, so another inspector has to do that."
       )

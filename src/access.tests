@@ -107,7 +107,7 @@ test "no request breaks a rule or panics" (seed: request_search.Seed) with scena
 // List what a lower role may use after `except`, so that a route that's added later is refused too.
 const only_for_admins = """
   /_calls/people/* except /_calls/people/list /_calls/people/invite /_calls/people/withdraw
-  /_calls/people/set_disabled
+  /_calls/people/set_disabled /_calls/people/rename
   """
 
 // This is called twice on one server, for two crews who each have a crossing of their own.
@@ -134,6 +134,8 @@ fn set_up_users(name: Str) -> Customer {
   admin.send(helpers.repairing(id, 1, helpers.red_lamp, note: "Mended for {name}"))
   _ = begin_handover(id, keeper)
   save_list(id, keeper, "fggggg", note: "Sealed by {name}")
+  admin.send(Server.people.invite("Emda", "emad-{name}@example.com", :keeper))
+  _ = admin.send(helpers.renaming(people.id_of(admin, "emad-{name}"), "Emda", "Emad"))
 
   Customer {
     people: [keeper.client, relief.client],

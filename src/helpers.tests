@@ -2,7 +2,7 @@
 import calls { Edit, ExportCall, Seen }
 import test_tabs { BrowserTab }
 import server/scenarios { TestClient }
-import ./account { joined, signed_in }
+import ./account { UserName, joined, signed_in }
 import ./crossing { Sign }
 import ./handovers
 import ./lists { Entry }
@@ -85,6 +85,15 @@ pub fn hand_over(
   _ = begin_handover(crossing_id, incoming)
   save_list(crossing_id, outgoing, outgoing_marks)
   save_list(crossing_id, incoming, incoming_marks, note)
+}
+
+// The call that an inspector makes under People.
+pub fn renaming(id: Str, from: UserName, to: UserName) -> ExportCall<UserName> {
+  Server.people.rename(id, Edit.of(from, to))
+}
+
+pub fn renaming_self(from: UserName, to: UserName) -> ExportCall<UserName> {
+  Server.account.change_name(Edit.of(from, to))
 }
 
 pub const red_lamp = 0

@@ -4,6 +4,7 @@
 //
 // Nothing here sets a password or an address, since whoever can do that can sign in as anyone, and
 // read what's private to them. People choose their own passwords, by a link that's mailed to them.
+import calls { Edit }
 import server/backend { After, Staff, Tx }
 import server/members
 import server/password_reset
@@ -12,6 +13,7 @@ import ./account
 import ./account { UserName }
 import ./account_mail
 import ./profiles
+import ./renames
 import ./roles
 import ./roles { Role }
 import ./state { database, State }
@@ -46,8 +48,7 @@ export query list(staff: Staff) -> List<Person> {
     role: roles.with_rank(member.role),
     is_invited: member.invited,
     is_disabled: member.disabled,
-    may_change: member.role < staff.role
-      or (member.role == staff.role and staff.role >= Role.admin.rank() and member.id != staff.id),
+    may_change: access.outranks(staff.id, staff.role, member),
   })
 }
 
@@ -78,9 +79,22 @@ export mutation withdraw(staff: Staff, edit db: State, edit tx: Tx, id: Text) {
   profiles.refresh(edit db, tx, id)
 }
 
+export mutation rename(
+  staff: Staff,
+  edit db: State,
+  edit tx: Tx,
+  id: Text,
+  change: Edit<UserName>,
+) -> UserName {
+  access.check_may_rename(db, staff, tx, id)
+  name = change.over(account.saved_name(db, id))
+  renames.set_name(edit db, tx, id, name)
+  name
+}
+
 export mutation set_role(staff: Staff, edit db: State, edit tx: Tx, id: Text, role: Role) {
   roles.check_at_least(staff.role, :admin)
-  access.check_may_change_account(db, staff, id)
+  access.check_may_change_account(db, staff.id, id)
   members.set_role(edit tx, id, role.rank(), members.as_staff(staff), database)
   profiles.refresh(edit db, tx, id)
 }
@@ -93,7 +107,7 @@ export mutation set_disabled(
   id: Text,
   is_disabled: Bool,
 ) {
-  access.check_may_change_account(db, staff, id)
+  access.check_may_change_account(db, staff.id, id)
   if is_disabled {
     members.disable(edit tx, id, members.as_staff(staff), database)
   } else {

@@ -1,10 +1,15 @@
 // Correcting a name from end to end, as the owner's cases tell it.
 import test_tabs { BrowserTab, css, open_tab }
-import server/scenarios { checkpoint, kill, start, wait }
-import ./account { joined, joined_as, sign_in_by_form }
-import ./helpers { Crew, put_on_duty }
+import server/scenarios { anonymous, checkpoint, kill, start, wait }
+import ./account { joined, joined_as, mailed_code, sign_in_by_form, signed_in }
+import ./helpers {
+  Crew, begin_handover, raising, renaming, renaming_self, repairing, save_list, whistle,
+}
+import ./lists
 import ./main { play }
-import ./people { id_of }
+import ./notices { listed }
+import ./people { id_of, invited }
+import ./reset
 import ./roster
 
 with scenarios, test_tabs
@@ -12,6 +17,14 @@ with scenarios, test_tabs
 fn change_own_name(tab: BrowserTab, name: Str) {
   tab.type("Name", name)
   tab.click("Change name")
+}
+
+fn change_name_of(office: BrowserTab, login: Str, from: Str, to: Str) {
+  for label in ["Change {login}@example.com", "Change name"] { office.click(label) }
+  expect office.value("Name") == from
+  office.type("Name", to)
+  office.click("Save")
+  expect office.count(css("dialog form")) == 0 and office.has_text(css("ul.list"), to)
 }
 
 test "Bdar corrects his own name, and signs in as before" {
@@ -84,5 +97,78 @@ test "Dina takes Badr's name, and they're told apart until she changes it again"
     change_own_name(hers, "Dina Ali")
     wait(3s)
     expect amrs.texts(css(".duty button")) == ["Hand over to Badr", "Hand over to Dina Ali"]
+  })
+}
+
+test "a new name is used for whatever someone does from then on" {
+  play(() => {
+    (Crew { id, inspector: admin, amr, .. }, (nadia, _)) = (Crew(), invited("nadia", :inspector))
+    office = nadia.open_tab("/people")
+    change_name_of(office, "Amr", from: "Amr", to: "عمرو سعيد")
+    office.visit("/")
+    expect office.is_visible("عمرو سعيد is on duty")
+
+    amr.client.send(raising(id, whistle))
+    change_own_name(admin.open_tab("/account"), "Samir Fahmy")
+    admin.send(repairing(id, 0, whistle))
+    expect listed(nadia, id) == ["1.1 whistle faulty عمرو سعيد repaired by Samir Fahmy"]
+  })
+}
+
+test "a name is changed only by its owner, or by someone who may manage them" {
+  play(() => {
+    Crew { inspector: admin, amr, dina, .. } = Crew()
+    ((nadia, _), (_, omar_id)) = (invited("nadia", :inspector), invited("omar", :inspector))
+    for (client, call) in [
+      (dina.client, renaming(amr.id, "Amr", "Sami")),
+      (nadia, renaming(id_of(admin, "admin"), "Admin", "Sami")),
+      (nadia, renaming(omar_id, "omar", "Sami")),
+    ] {
+      expect client.send(call) fails e and e.kind is :forbidden
+    }
+
+    for call in [renaming(amr.id, "Amr", "Sami"), renaming_self("Amr", "Sami")] {
+      expect anonymous().send(call) fails e and e.kind is :signed_out
+    }
+
+    change_name_of(admin.open_tab("/people"), "nadia", from: "nadia", to: "Nadia S")
+    change_own_name(nadia.open_tab("/account"), "Nadia Samir")
+    expect admin.send(Server.people.list()).map(person => person.name)
+      == ["Admin", "Amr", "Badr", "Dina", "Nadia Samir", "omar"]
+  })
+}
+
+test "a keeper who's renamed during a handover keeps their sealed list, and the page has the new name" {
+  play(() => {
+    (Crew { id, amr, badr, .. }, (nadia, _)) = (Crew(), invited("nadia", :inspector))
+    _ = begin_handover(id, badr)
+    save_list(id, badr, "fggggg", note: "Cracked lens")
+    sealed = badr.client.send(Server.lists.mine(id))
+    change_name_of(nadia.open_tab("/people"), "Badr", from: "Badr", to: "Badr Hassan")
+
+    expect sealed?.is_saved == true and badr.client.send(Server.lists.mine(id)) == sealed
+    for client in [amr.client, nadia] {
+      tab = client.open_tab("/crossings/{id}/handovers/1")
+      expect tab.is_visible("List sealed") and not tab.received_text().contains("Cracked lens")
+    }
+
+    save_list(id, amr, "fggggg")
+    page = nadia.open_tab("/crossings/{id}/handovers/1")
+    expect page.is_visible("Amr handed over to Badr Hassan on Mar 1, 2027, 11:00 AM")
+    expect page.texts(css(".group.is-inherited strong")) == ["Red lamp"]
+  })
+}
+
+test "an invitation's link still works after its name is corrected" {
+  play(() => {
+    ((nadia, _), since) = (invited("nadia", :inspector), checkpoint())
+    nadia.send(Server.people.invite("Emda", "emad@example.com", :keeper))
+    code = mailed_code("emad", since)
+    change_name_of(nadia.open_tab("/people"), "emad", from: "Emda", to: "Emad")
+    wait(1m)
+    expect since.outgoing_calls("MAIL emad@example.com").size == 1
+
+    anonymous().send(Server.reset.set_password(code, "a-password"))
+    expect signed_in("emad").send(Server.account.my_name()) == "Emad"
   })
 }

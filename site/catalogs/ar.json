@@ -378,6 +378,7 @@
   "text: The hut has changed hands since you saw this.": "انتقلت الوردية إلى خفير آخر منذ رأيت هذه الصفحة.",
   "text: Only the keeper on duty can do that.": "هذا متاح لخفير الوردية فقط.",
   "text: Say whether it's faulty or missing.": "حدّد هل الصنف معطّل أم مفقود.",
+  "text: There's no such account.": "لا يوجد هذا الحساب.",
   "text: There's no such notice.": "لا يوجد هذا الإخطار.",
   "text: That notice is no longer open.": "لم يعد هذا الإخطار قائمًا.",
   "text: Only the item's latest repair in that shift can be taken back.": "لا يمكن التراجع إلا عن آخر إصلاح للصنف في تلك الوردية.",

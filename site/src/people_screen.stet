@@ -1,12 +1,14 @@
 // The inspectors' list of accounts. For a keeper the query is refused, and they get the error page.
 import avatar { Avatar }
+import editing { Draft }
 import icons { Icon }
 import messages { translate }
 import widgets/menus { Menu, MenuItem }
 import widgets/toasts
-import ../../src/account
+import ../../src/account { UserName }
 import ../../src/people { Person }
 import ../../src/roles { Role }
+import ./form_dialog { FormButtons, FormDialog }
 import ./layout { Field }
 import ./shell { Shell }
 
@@ -80,8 +82,11 @@ view PersonRow(person: Person, is_admin: Bool) {
 }
 
 view PersonMenu(person: Person, is_admin: Bool) {
+  var is_renaming = false
+
   <Menu class="ghost icon" aria-label={say(:change(person.email))}>
     view label() { <Icon name={icons.ellipsis}/> }
+    <MenuItem on.click={@is_renaming = true}>{translate("Change name")}</MenuItem>
     for role in Role.all.filter(it => is_admin and it != person.role) key role {
       <MenuItem on.click={await Server.people.set_role(person.id, role)}>
         {say(:make(role_name(role)))}
@@ -96,4 +101,29 @@ view PersonMenu(person: Person, is_admin: Bool) {
       </MenuItem>
     }
   </Menu>
+  if @is_renaming and UserName.of(person.name) is some(name) {
+    <NameDialog person={person} name={name} on.close={@is_renaming = false}/>
+  }
+}
+
+view NameDialog(person: Person, name: UserName, on.close) {
+  var draft = Draft.of(name)
+
+  <FormDialog title={translate("Change name")} on.close={on.close()}>
+    <form
+      edits={edit @draft}
+      key={person.id}
+      data-never-store=""
+      on.submit={
+        await Server.people.rename(person.id, form)
+        toasts.show(translate("The name has been changed."), kind: :success)
+        on.close()
+      }
+    >
+      <p><bdi>{person.email}</bdi></p>
+      <Field label={translate("Name")} value={edit @draft} dir="auto" autocomplete="off"/>
+      <p class="muted">{translate("What's already in the book keeps the name it was written with.")}</p>
+      <FormButtons label={translate("Save")} on.cancel={on.close()}/>
+    </form>
+  </FormDialog>
 }

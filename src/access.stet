@@ -7,6 +7,7 @@ import server/private_rows
 import ./book { Marks }
 import ./crossing { Crossing, Pair, Shift }
 import ./roles { Role }
+import ./rules
 import ./state { State }
 
 pub fn is_inspector(user: User) -> Bool { user.role >= Role.inspector.rank() }
@@ -64,6 +65,11 @@ pub fn outranks(staff_id: Str, rank: Int, member: Member) -> Bool {
 
 // Someone else's name can be changed just when their account could be disabled or enabled.
 pub fn check_may_rename(db: State, _: Staff, tx: Tx, member_id: Str) {
+  spec account = tx.members.get(member_id)
+  claim succeeds
+    == (member_id == tx.user_id
+      or (account is not none and rules.may_manage(db, account, member_id, tx.user_id, tx.role)))
+
   if member_id == tx.user_id { return }
   member = tx.members.get(member_id) else fail calls.not_found("There's no such account.")
   if not outranks(tx.user_id, tx.role, member) {

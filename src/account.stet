@@ -41,7 +41,20 @@ export query my_name(user: User, db: State) -> Text { name_of(db, user.id) }
 
 export query my_bare_name(user: User, db: State) -> UserName { saved_name(db, user.id) }
 
-export mutation change_name(_: User, edit db: State, edit tx: Tx, change: Edit<UserName>) -> UserName {
+export mutation change_name(
+  _: User,
+  edit db: State,
+  edit tx: Tx,
+  change: Edit<UserName>,
+) -> UserName {
+  claim if succeeds {
+    renames.only_renames(old db, db, tx.user_id, result)
+  } else {
+    identical(db, old db)
+  }
+
+  claim identical(tx.members, old tx.members)
+
   name = change.over(saved_name(db, tx.user_id))
   renames.set_name(edit db, tx, tx.user_id, name)
   name

@@ -67,7 +67,10 @@ Invitation is backend.Change {
     if @role is not :keeper { roles.check_at_least(staff.role, :admin) }
     member = password_reset.invite(edit tx, @email, members.as_staff(staff), database)
     members.set_role(edit tx, member.id, @role.rank(), members.as_staff(staff), database)
-    db.names.put(member.id, @name)
+
+    // Inviting someone again may change their name.
+    access.check_may_rename(db, staff, tx, member.id)
+    renames.set_name(edit db, tx, member.id, @name)
     profiles.refresh(edit db, tx, member.id)
   }
 }
@@ -75,6 +78,7 @@ Invitation is backend.Change {
 // Removes someone who hasn't accepted, which ends their link and frees their address.
 export mutation withdraw(staff: Staff, edit db: State, edit tx: Tx, id: Text) {
   members.withdraw_invitation(edit tx, id, members.as_staff(staff), database)
+  if tx.members.get(id) is not none { panic("withdrawing an invitation removes its account") }
   db.names.remove(id)
   profiles.refresh(edit db, tx, id)
 }
@@ -86,6 +90,9 @@ export mutation rename(
   id: Text,
   change: Edit<UserName>,
 ) -> UserName {
+  claim if succeeds { renames.only_renames(old db, db, id, result) } else { identical(db, old db) }
+  claim identical(tx.members, old tx.members)
+
   access.check_may_rename(db, staff, tx, id)
   name = change.over(account.saved_name(db, id))
   renames.set_name(edit db, tx, id, name)

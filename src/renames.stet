@@ -6,7 +6,52 @@ import ./account
 import ./names { name_key }
 import ./state { State, UserName }
 
+pub spec fn are_all_counted(db: State) -> Bool {
+  every key: (Text, Int) {
+    if db.former_names.row(key) is not none { key.1 < db.renames }
+  }
+}
+
+pub proof fn new_book_has_all_counted() { claim are_all_counted(State {}) }
+
+// Only this person's name differs, so postings, duty, sealed lists and the book are as they were.
+pub spec fn only_renames(before: State, after: State, user_id: Str, name: UserName) -> Bool {
+  State { names, renames, former_names, .. } = after
+  identical(after, State { ..before, names, renames, former_names })
+    and names.row(user_id) == name
+    and names.differs_only_at(before.names, user_id)
+}
+
+// They had this name after that many renames, if it's the first that they've given up since, or
+// they've given up none and have it today.
+spec fn was_called(db: State, user_id: Str, renames: Int, name: Text) -> Bool {
+  if every later: Int {
+    later < renames or db.former_names.row((user_id, later)) is none
+  } {
+    return name == (db.names.row(user_id) else "")
+  }
+
+  any first: Int {
+    first >= renames
+      and db.former_names.row((user_id, first)) == name
+      and every earlier in renames..first { db.former_names.row((user_id, earlier)) is none }
+  }
+}
+
 pub fn set_name(edit db: State, tx: Tx, user_id: Str, name: UserName) {
+  claim only_renames(old db, db, user_id, name)
+
+  // Nobody sheds the blame for a fault, or takes another's, by a change of name.
+  claim if are_all_counted(old db)
+      and old db.names.row(user_id) is not none
+      and tx.members.get(user_id)?.invited != true {
+    every id: Text, written: Int, then: Text {
+      if written <= old db.renames {
+        was_called(db, id, written, then) == was_called(old db, id, written, then)
+      }
+    }
+  }
+
   // Someone who's only invited is on no record yet.
   is_invited = tx.members.get(user_id)?.invited == true
   if db.names.get(user_id) is some(present) and present != name and not is_invited {
@@ -20,6 +65,13 @@ pub fn set_name(edit db: State, tx: Tx, user_id: Str, name: UserName) {
 // What a record calls someone, if it was written after that many renames. This adds their address
 // if the name could be taken for someone else's.
 pub fn name_at(db: State, user_id: Str, renames: Int) -> Text {
+  claim any then: Text {
+    was_called(db, user_id, renames, then)
+      and (result == then
+        or (db.profiles.row(user_id) is some(own)
+          and (result == "{then} ({own.email})" or result == "{then} (\u{200e}{own.email})")))
+  }
+
   name = bare_name_at(db, user_id, renames)
   if could_be_another(db, user_id, name_key(name), renames) {
     account.with_address(db, user_id, name)
@@ -29,8 +81,13 @@ pub fn name_at(db: State, user_id: Str, renames: Int) -> Text {
 }
 
 fn bare_name_at(db: State, user_id: Str, renames: Int) -> Text {
+  claim was_called(db, user_id, renames, result)
+
   replaced_since = db.former_names.all().under(user_id).from((user_id, renames))
-  replaced_since.limit(1).values().first() else account.bare_name(db, user_id)
+  [(key, name), ..] = replaced_since.limit(1).to_list() else return account.bare_name(db, user_id)
+  prove key.0 == user_id and key.1 >= renames and db.former_names.row((user_id, key.1)) == name
+  prove every earlier in renames..key.1 { db.former_names.row((user_id, earlier)) is none }
+  name
 }
 
 // Another account has the name today, or had it then. If nobody has it today, it's enough that

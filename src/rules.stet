@@ -21,6 +21,28 @@ pub fn is_true_copy(profile: Profile?, account: Member?) -> Bool {
     and profile?.is_disabled == account?.disabled
 }
 
+// An inspector manages keepers, and an admin everyone, but not the two keepers of a handover that
+// ends their own shift. An account that's gone was an invitation, which has been withdrawn.
+pub fn may_manage(
+  before: State,
+  account: Member?,
+  member_id: Str,
+  user_id: Str,
+  rank: Int,
+) -> Bool {
+  member = account else return rank >= Role.inspector.rank()
+  is_above = member.role < rank or (member.role == rank and rank >= Role.admin.rank())
+  is_above and before.shifts.all().to_list().all(((id, shift)) => {
+    not (shift.handover is some(open) and takes_part(open.pair, member_id))
+      or may_inspect(before, id, user_id, true)
+  })
+}
+
+// They're only invited, or their invitation is being withdrawn along with their name.
+pub fn is_on_no_record(account: Member?, keeps_a_name: Bool) -> Bool {
+  if account is some(member) { member.invited } else { not keeps_a_name }
+}
+
 // An inspector's powers at a crossing stop while they've had its hut in the shift under way, or are
 // taking it over.
 pub fn may_inspect(before: State, id: Str, user_id: Str, is_inspector: Bool) -> Bool {
@@ -202,6 +224,7 @@ pub fn ends_its_shift(
     and handover.keeper_ids == ended.keeper_ids
     and handover.shift_began == ended.began
     and handover.finished == now
+    and handover.renames == before.renames
     and after.shifts.get(id) is some(next)
     and next.number == number + 1
     and next.began == now
@@ -282,6 +305,7 @@ pub fn is_raised_now(before: State, id: Str, notice: Notice, user_id: Str, now: 
   has_hut(before, id, user_id)
     and notice.keeper_id == user_id
     and notice.raised == now
+    and notice.renames == before.renames
     and notice.ending is none
 }
 

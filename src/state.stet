@@ -9,6 +9,7 @@ import ./crossing { Crossing, Shift }
 import ./names { name_key }
 import ./notices { Notice }
 import ./profiles { Profile }
+import ./renames { are_all_counted }
 import ./repairs { Repairs }
 import ./roles { Role }
 import ./rules
@@ -93,8 +94,8 @@ pub State is saved_state.Stored {
   fn rules(before: State, after: State, edit tx: saved_state.Tx) {
     State {
       names,
-      renames: _,
-      former_names: _,
+      renames,
+      former_names,
       profiles,
       crossings,
       shifts,
@@ -110,6 +111,32 @@ pub State is saved_state.Stored {
     kept_own_name =
       tx.keeps_rule("only an inspector can set someone else's name", only_own_name or is_inspector)
     proved require kept_own_name
+
+    by_manager = names.all_changes(before.names, (member_id, old_name, new_name) => {
+      old_name is none
+        or old_name == new_name
+        or member_id == tx.user_id
+        or rules.may_manage(before, tx.members.get(member_id), member_id, tx.user_id, tx.role)
+    })
+
+    kept_managed =
+      tx.keeps_rule("a name is changed only by its owner, or one who may manage them", by_manager)
+    proved require kept_managed
+
+    set_aside = names.all_changes(before.names, (member_id, old_name, new_name) => {
+      old_name is none
+        or old_name == new_name
+        or rules.is_on_no_record(tx.members.get(member_id), new_name is not none)
+        or (former_names.get((member_id, before.renames)) == old_name and renames > before.renames)
+    })
+      and former_names.all_changes(before.former_names, (key, old_name, new_name) => {
+        old_name is none and key.1 == before.renames and new_name == before.names.get(key.0)
+      })
+      and renames >= before.renames
+
+    kept_former =
+      tx.keeps_rule("a name that's replaced is kept for what was written with it", set_aside)
+    proved require kept_former
 
     true_copies = profiles.all_changes(before.profiles, (member_id, _, profile) => {
       rules.is_true_copy(profile, tx.members.get(member_id))
@@ -336,6 +363,7 @@ pub State is saved_state.Stored {
       repair = rules.added_repair(earlier, later) else return true
       repair.inspector_id == tx.user_id
         and repair.recorded == tx.now
+        and repair.renames == before.renames
         and rules.needs_repair(before, key.0, key.1, key.2)
     })
 
@@ -408,6 +436,11 @@ pub State is saved_state.Stored {
     from_one = after.shifts.all_new_values(before.shifts, shift => shift.number, it => it >= 1)
     checks.guard_rule("shifts are numbered from 1", from_one)
     prove if blame.counts_from_one(before) and checks.have_passed() { blame.counts_from_one(after) }
+
+    counted =
+      after.former_names.all_changes(before.former_names, (key, _, _) => key.1 < after.renames)
+    checks.guard_rule("every replaced name is counted", counted and after.renames >= before.renames)
+    proved require if are_all_counted(before) and checks.have_passed() { are_all_counted(after) }
 
     // This reads the whole book only at a start, when `before` is empty. Changes are proved.
     sound_pages = before.handovers.size() > 0 or blame.are_all_pages_sound(after)

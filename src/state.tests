@@ -126,6 +126,78 @@ test "only an inspector can set someone else's name" {
     == "only an inspector can set someone else's name"
 }
 
+// Has someone rename Sami, who has `samis_role`, and may be taking over from Amr.
+fn broken_by_rename(
+  user_id: Str,
+  role: Role,
+  samis_role: Role,
+  is_taking_over: Bool = false,
+) -> Text? {
+  var before = in_shift(), tx = saved_state.fake_tx(user_id, start_of(3), role.rank())
+  id = members.add_account(edit tx, "sami@example.com", members.no_password(), database).id
+  members.set_role(edit tx, id, samis_role.rank(), members.allowed_by_app(), database)
+  before.names.put(id, "Smai")
+  if is_taking_over { begin(edit before, "amr", id) }
+  var after = copy before
+  correct(edit after, id)
+  saved_state.run_rules(before, after, edit tx)
+  tx.broken_rule.map(rule => "{rule.text()}")
+}
+
+fn correct(edit db: State, id: Str, kept: UserName? = "Smai", renames: Int = 1) {
+  db.names.put(id, "Sami")
+  if kept is some(name) { db.former_names.put((id, 0), name) }
+  db.renames = renames
+}
+
+test "a name is changed only by its owner, or one who may manage them" {
+  rule = "a name is changed only by its owner, or one who may manage them"
+  for samis_role in Role.all {
+    expect broken_by_rename("omar", :admin, samis_role) is none
+    expect broken_by_rename("nadia", :inspector, samis_role)
+      == (if samis_role == :keeper { none } else { some(Text(rule)) })
+  }
+
+  for (user_id, broken) in [("nadia", none), ("amr", some(rule))] {
+    expect broken_by_rename(user_id, :admin, :keeper, is_taking_over: true) == broken
+  }
+}
+
+test "a name that's replaced is kept for what was written with it" {
+  rule = "a name that's replaced is kept for what was written with it"
+  var before = in_shift()
+  before.names.put("amr", "Smai")
+  expect broken_rule(before, "amr", db => correct(edit db, "amr")) is none
+  expect broken_rule(before, "amr", db => correct(edit db, "amr", kept: none)) == rule
+  expect broken_rule(before, "amr", db => correct(edit db, "amr", kept: "Dina")) == rule
+  expect broken_rule(before, "amr", db => correct(edit db, "amr", renames: 0)) == rule
+
+  correct(edit before, "amr")
+  expect broken_rule(before, "amr", db => db.former_names.put(("amr", each(0, 1)), "Dina")) == rule
+  expect broken_rule(before, "amr", db => db.former_names.remove(("amr", 0))) == rule
+  expect broken_rule(before, "amr", db => { db.renames = 0 }) == rule
+}
+
+test "nothing is written with the names of an earlier time" {
+  var (handing_over, faulty, noticed) = (in_handover(), in_shift("ff"), with_notice())
+  (handing_over.renames, faulty.renames, noticed.renames) = (1, 1, 1)
+  expect broken_rule(handing_over, "badr", db => finish(edit db, "ff", :new))
+    == "a page is of the handover and the shift that it ends"
+  expect broken_rule(faulty, "nadia", db => repair(edit db))
+    == "a repair is of a reported fault or an open notice, and says who recorded it and when"
+
+  rule = "a notice is raised by the keeper on duty, and never altered or lost"
+  expect broken_rule(faulty, "amr", db => raise(edit db)) == rule
+  expect broken_rule(noticed, "amr", db => end_notice(edit db, :cancelled("amr", start_of(3))))
+    == rule
+  for altered in [
+    Notice { ..notice_by("amr"), renames: 1 },
+    Notice { ..notice_by("amr"), renames_at_cancel: 1 },
+  ] {
+    expect broken_rule(noticed, "amr", db => raise(edit db, altered)) == rule
+  }
+}
+
 test "a profile is a true copy of its account" {
   (role, is_disabled) = (each(0, 1), each(false, true))
   email = each("sami@example.com", "amr@example.com")

@@ -29,7 +29,9 @@ view NameForm(name: UserName) {
     }
   >
     <Field label={translate("Name")} value={edit @draft} dir="auto" autocomplete="name"/>
-    <p class="muted">{translate("What's already in the book keeps the name it was written with.")}</p>
+    <p class="muted">
+      {translate("What's already in the book keeps the name it was written with.")}
+    </p>
     <button class="primary">{translate("Change name")}</button>
   </form>
 }

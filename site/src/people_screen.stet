@@ -122,7 +122,9 @@ view NameDialog(person: Person, name: UserName, on.close) {
     >
       <p><bdi>{person.email}</bdi></p>
       <Field label={translate("Name")} value={edit @draft} dir="auto" autocomplete="off"/>
-      <p class="muted">{translate("What's already in the book keeps the name it was written with.")}</p>
+      <p class="muted">
+        {translate("What's already in the book keeps the name it was written with.")}
+      </p>
       <FormButtons label={translate("Save")} on.cancel={on.close()}/>
     </form>
   </FormDialog>

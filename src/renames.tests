@@ -1,5 +1,15 @@
+import tasks
+import test_tabs { BrowserTab, css }
 import server/saved_state
+import server/scenarios { kill, move_clock, start, wait }
+import ./helpers {
+  Crew, begin_handover, hand_over, put_on_duty, raising, red_lamp, renaming, renaming_self,
+  repairing, save_list, saving, telephone, whistle,
+}
+import ./main { play }
+import ./notices { listed }
 import ./profiles { Profile }
+import ./reports
 
 type Who = amr | badr | dina
 type Spelling = ali | capital_ali | omar | sami
@@ -68,4 +78,115 @@ test "records keep their names, and no two people ever read the same" (changes: 
       expect meanings.get_or_insert(shown.lower_ascii(), who) == who
     }
   }
+}
+
+// All that the screens say of what has already happened.
+fn past_as_shown(tab: BrowserTab, id: Str) -> List<Text> {
+  var shown = List<Text>()
+  for screen in ["book", "faults", "handovers/1", "handovers/2"] {
+    tab.visit("/crossings/{id}/{screen}")
+    shown.append(tab.texts(css("main")))
+  }
+
+  for address in ["/", "/crossings/{id}"] {
+    tab.visit(address)
+    shown.append(tab.texts(css(".origin, main bdi")))
+  }
+
+  shown
+}
+
+test "no page, fault, notice or repair changes when everyone on it is renamed"
+    with scenarios, test_tabs {
+  set_time_limit(2m)
+  play(() => {
+    Crew { id, inspector, amr, badr, dina } = Crew()
+
+    // So that the records below aren't of anyone's first name.
+    _ = badr.client.send(renaming_self("Badr", "Bdar"))
+    _ = inspector.send(renaming_self("Admin", "Smair"))
+    hand_over(id, amr, "gggggg", badr, "gggggg")
+    for item_id in [red_lamp, whistle, telephone] { badr.client.send(raising(id, item_id)) }
+    badr.client.send(Server.notices.cancel(id, 2, 2))
+    inspector.send(repairing(id, 1, telephone))
+    for keeper in [dina, badr] { put_on_duty(inspector, id, keeper) }
+    hand_over(id, badr, "fgfggg", amr, "fffggg")
+    inspector.send(repairing(id, 2, 2))
+    amr.client.send(raising(id, whistle))
+    tab = inspector.open_tab("/")
+    before = past_as_shown(tab, id)
+    expect before.has("Began in shift 2, shared by Dina and Bdar") and before.has("Smair")
+
+    if each(false, true) { move_clock(-24h) }
+    _ = badr.client.send(renaming_self("Bdar", "Badr Hassan"))
+    _ = inspector.send(renaming_self("Smair", "Samir Fahmy"))
+    _ = inspector.send(renaming(amr.id, "Amr", "Amr Said"))
+    _ = inspector.send(renaming(dina.id, "Dina", "Dina Ali"))
+    expect past_as_shown(tab, id) == before
+    kill()
+    start([])
+    expect past_as_shown(tab, id) == before
+  })
+}
+
+test "two keepers who swap names don't swap the blame" with scenarios, test_tabs {
+  play(() => {
+    Crew { id, inspector, amr, badr, dina } = Crew()
+    hand_over(id, amr, "gggggg", badr, "gggggg")
+    hand_over(id, badr, "fggggg", dina, "fggggg")
+    _ = badr.client.send(renaming_self("Badr", "Dina"))
+    _ = dina.client.send(renaming_self("Dina", "Badr"))
+
+    tab = inspector.open_tab("/crossings/{id}")
+    expect tab.is_visible("Badr is on duty")
+    expect tab.texts(css(".origin")) == ["Began in shift 2, kept by Badr (Badr@example.com)"]
+  })
+}
+
+test "a notice and its cancelling each have the name of their own moment" with scenarios {
+  play(() => {
+    Crew { id, inspector, amr, .. } = Crew()
+    amr.client.send(raising(id, whistle))
+    _ = amr.client.send(renaming_self("Amr", "Amr S"))
+    amr.client.send(Server.notices.cancel(id, 1, 1))
+    _ = amr.client.send(renaming_self("Amr S", "Amr Said"))
+    expect listed(inspector, id) == ["1.1 whistle faulty Amr cancelled by Amr S"]
+  })
+}
+
+test "of two renames that race a handover, one is saved, and the page then stays as it is"
+    with scenarios {
+  play(() => {
+    Crew { id, inspector, amr, badr, .. } = Crew()
+    _ = begin_handover(id, badr)
+    save_list(id, badr, "fggggg")
+    (finishing, first) = (saving(id, amr, "fggggg"), each(0..3))
+    replies = simulate(only: [], () => tasks.map_index(3, i => match (first + i) % 3 {
+      0 => badr.client.post_call(renaming_self("Badr", "Badr H"))
+      1 => inspector.post_call(renaming(badr.id, "Badr", "B Hassan"))
+      else => amr.client.post_call(finishing)
+    }))
+
+    statuses = replies.map(reply => reply.status())
+    expect statuses.sorted() == [200, 200, 400]
+    expect replies.count(reply => reply.contains("changed_elsewhere")) == 1
+    name: UserName = if statuses[(3 - first) % 3] == 200 { "Badr H" } else { "B Hassan" }
+    page = inspector.send(Server.reports.get(id, 1))
+    expect page?.incoming == "Badr" or page?.incoming == name
+    _ = badr.client.send(renaming_self(name, "Badr Hassan"))
+    expect inspector.send(Server.reports.get(id, 1)) == page
+  })
+}
+
+test "a form that's out of date doesn't undo a correction unasked" with scenarios, test_tabs {
+  play(() => {
+    Crew { inspector, badr, .. } = Crew()
+    tab = badr.client.open_tab("/account")
+    tab.type("Name", "Badr H")
+    _ = inspector.send(renaming(badr.id, "Badr", "Badr Hassan"))
+    wait(3s)
+    tab.click("Change name")
+    expect tab.screen().contains("This changed to “Badr Hassan” while you were editing.")
+    expect badr.client.send(Server.account.my_name()) == "Badr Hassan"
+  })
 }

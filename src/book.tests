@@ -3,7 +3,8 @@
 // says.
 import calls { Edit, ExportCall, Seen }
 import server/scenarios { TestClient, kill, start }
-import ./helpers { Crew, Person, raising, red_lamp, repairing }
+import ./account { UserName }
+import ./helpers { Crew, Person, raising, red_lamp, renaming, renaming_self, repairing }
 import ./lists { Entry }
 import ./main { play }
 import ./crossing { Sign }
@@ -39,6 +40,7 @@ type Request =
   | take_back_first  // the shift's first repair, which may not be its latest
   | raise(by: Who?)  // by whoever is on duty, if none
   | cancel(by: Who?, age: Age)
+  | rename(by: Who?, who: Who)  // by the inspector, if none. It adds an x.
 
 // Single requests would seldom add up to a whole handover.
 type Step =
@@ -51,21 +53,24 @@ type Step =
 type Steps = List<Step> where it.size <= 24
 
 // `repair` says which of its shift's repairs closed it.
-data ModelNotice { keeper: Who, fate: Text = "open", repair: Int? = none }
+data ModelNotice { keeper: Text, fate: Text = "open", repair: Int? = none }
 
 data Model {
+  names: List<Text> = ["amr", "badr", "dina"],
   posted: List<Who> = [:amr, :badr, :dina],
   shift: List<Who> = [:amr],
   incoming: Who? = none,
   sealed: (Who, Condition)? = none,
   fault_since: Int? = none,
-  noticed_by: Who? = none,
+  noticed_by: Text? = none,
   repairs: Int = 0,
   notices: List<ModelNotice> = [],  // newest first
   pages: List<Text> = [],
 }
 
 fn Model.on_duty(self) -> Who { @shift[@shift.size - 1] }
+
+fn Model.name(self, who: Who) -> Text { @names[Int(who)] }
 
 fn Model.is_checking(self, who: Who) -> Bool {
   @incoming is not none and (who == @on_duty() or who == @incoming)
@@ -94,6 +99,7 @@ fn Model.allows(self, request: Request) -> Bool {
     :take_back_first => is_quiet and @repairs == 1
     :raise(by) => is_quiet and (by is none or by == @on_duty())
     :cancel(by, age) => @allows(:raise(by)) and @notices.get(age)?.fate == "open"
+    :rename(by, who) => by is none or by == who
   }
 }
 
@@ -105,6 +111,8 @@ fn Model.allows_promoted(self, promoted: Who, request: Request) -> Bool {
     :raise(_) | :cancel(_, _) => @allows(request)
     :call_off(by) if by is some(who) and who != promoted => @allows(request)
     :call_off(_) => @allows(:call_off(if is_own_shift { promoted } else { none }))
+    :rename(some(by), _) if by != promoted => @allows(request)
+    :rename(_, who) => who == promoted or not (is_own_shift and @is_checking(who))
     :put_on_duty(who) | :post(who) if who == promoted => false
     else => not is_own_shift and @allows(request)
   }
@@ -139,8 +147,9 @@ fn Model.apply(edit self, request: Request) {
 
       @repairs -= 1
     }
-    :raise(_) => @notices.insert(0, ModelNotice { keeper: @on_duty() })
-    :cancel(_, age) => @notices[age].fate = "cancelled by {@on_duty().name}"
+    :raise(_) => @notices.insert(0, ModelNotice { keeper: @name(@on_duty()) })
+    :cancel(_, age) => @notices[age].fate = "cancelled by {@name(@on_duty())}"
+    :rename(_, who) => @names[Int(who)].add("x")
   }
 }
 
@@ -159,13 +168,15 @@ fn Model.finish(edit self, outgoing: Condition, incoming: Condition) {
   }
 
   since: Int? = if is_good { none } else if is_fresh { @pages.size + 1 } else { @fault_since }
-  keepers = @shift.map(who => Text(who.name)).join(" ")
-  var page = "{keepers} to {relief.name}: {outgoing.name} {incoming.name} {verdict} {since else 0}"
+  keepers = @shift.map(who => @name(who)).join(" ")
+  var page =
+    "{keepers} to {@name(relief)}: {outgoing.name} {incoming.name} {verdict} {since else 0}"
   first_open = @notices.last_where(notice => notice.fate == "open")?.keeper
-  noticed_by: Who? = if is_good { none } else if is_fresh { first_open } else { @noticed_by }
-  if noticed_by is some(who) { page.add(" noticed by {who.name}") }
+  noticed_by: Text? = if is_good { none } else if is_fresh { first_open } else { @noticed_by }
+  if noticed_by is some(name) { page.add(" noticed by {name}") }
 
   self = Model {
+    names: @names,
     posted: @posted,
     shift: [relief],
     fault_since: since,
@@ -245,6 +256,12 @@ fn Crew.ask(self, request: Request) -> Bool {
         Server.notices.cancel(@id, raised.get(age)?.shift else 0, raised.get(age)?.number else 0)
       is_accepted(@keeper(by, status.duty), call)
     }
+    :rename(by, who) => {
+      from = @person(who).client.send(Server.account.my_bare_name())
+      to = UserName.of("{from}x") else panic("a story is short")
+      call = if by == who { renaming_self(from, to) } else { renaming(@person(who).id, from, to) }
+      is_accepted(if by is some(keeper) { @person(keeper).client } else { @inspector }, call)
+    }
   }
 }
 
@@ -259,7 +276,7 @@ fn Crew.check_notices(self, model: Model) {
     "{notice.keeper} {fate}".lower_ascii()
   })
 
-  expect shown == model.notices.map(notice => "{notice.keeper.name} {notice.fate}")
+  expect shown == model.notices.map(notice => "{notice.keeper} {notice.fate}")
   expect @inspector.send(Server.crossings.standings(@id))[red_lamp].is_waiting == model.is_waiting()
 }
 
@@ -336,6 +353,7 @@ type NoticeStep =
   | repair
   | take_back(is_first: Bool)
   | put_on_duty(Who)
+  | rename(Who)
   | hand_over(to: Who, outgoing: Condition, incoming: Condition?)  // They agree, if none.
 
 type NoticeSteps = List<NoticeStep> where 12 <= it.size <= 16
@@ -354,6 +372,7 @@ fn steps_for(step: NoticeStep) -> List<Step> {
     :repair => [:ask(:repair)]
     :take_back(is_first) => [:ask(if is_first { :take_back_first } else { :take_back })]
     :put_on_duty(who) => [:ask(:put_on_duty(who))]
+    :rename(who) => [:ask(:rename(who, who))]
     :hand_over(to, outgoing, incoming) => [:hand_over(to, outgoing, incoming else outgoing)]
   }
 }
@@ -394,7 +413,7 @@ test "whatever someone's part in a shift, each request works for them as the mod
     who = each(Who.amr, Who.badr, Who.dina)
     requests: List<Request> = [
       :change_sign, :add_item, :repair, :take_back, :take_off(:amr), :post(:amr), :call_off(none),
-      :raise(who), :cancel(who, 0),
+      :raise(who), :cancel(who, 0), :rename(none, :amr), :rename(none, :badr),
     ]
 
     tries: List<Step> = requests.map(request => :ask_promoted(who, request))

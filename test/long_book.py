@@ -101,6 +101,12 @@ def raise_notice(keeper, crossing):
     keeper.call("notices/raise", id=crossing, item_id=WHISTLE, condition="missing", note="ع" * 200)
 
 
+def change_name_often(keeper, name):
+    """He ends as "Badr Hassan", and the book has to go on calling him by his first name."""
+    for new_name in [name.upper(), name] * (FLOOD // 2) + ["Badr Hassan"]:
+        name = keeper.call("account/change_name", change={"was": name, "now": new_name})
+
+
 def write_book():
     inspector = as_inspector()
     crossing = inspector.call("setup/open_crossing", sign={"name": "Mit Ghamr", "place": ""})
@@ -123,6 +129,7 @@ def write_book():
 
     for _ in range(FLOOD):
         raise_notice(keepers[HANDOVERS % 2], crossing)
+    change_name_often(keepers[1], "badr")
     return crossing
 
 
@@ -136,7 +143,10 @@ def read_book(crossing):
     assert telephone["origin"]["missing_since"] == LOST, telephone
     assert [whistle["shifts"] for whistle in whistles] == [1] * (HANDOVERS // 10)
     assert all(whistle["origin"]["first_noticed"]["keeper"] == "badr" for whistle in whistles)
-    assert len(inspector.call("notices/history", id=crossing)) == HANDOVERS // 5 + FLOOD
+    notices = inspector.call("notices/history", id=crossing)
+    assert len(notices) == HANDOVERS // 5 + FLOOD
+    assert {notice["keeper"] for notice in notices} == {"amr", "badr"}
+    assert inspector.call("handovers/status", id=crossing)["on_duty"] == "Badr Hassan"
 
 
 def mend_whistle(crossing):

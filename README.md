@@ -17,6 +17,8 @@ It needs Stet, and Node 22.15 or later.
 
 The admin can make other people inspectors or admins. Any admin can demote or disable another.
 
+Anyone can change their own name under "Your account", and the first admin should, before recording a repair as "Admin". Under People, an inspector can correct the name of anyone whom they could disable. What's already in the book keeps the name that it was written with.
+
 ## What's proved
 An admin counts as an inspector here. At a crossing, an inspector who has had the hut in the shift under way, or is taking it over, counts only as a keeper.
 
@@ -34,13 +36,19 @@ An admin counts as an inspector here. At a crossing, an inspector who has had th
 - A repair closes all its item's open notices, unless it's noted late, when it closes none. Of an item's repairs in one shift, only the latest can be taken back, and that reopens just the notices that it closed.
 - A notice is raised by the keeper on duty, with their account and the time, and is never altered or removed. Only an item that's in use has an open one.
 - A notice is cancelled only by the keeper on duty, and says that it was repaired or withdrawn only if it was. Its ending can't change during its shift's handover, or afterwards.
-- Only an inspector can set someone else's name.
+- A name is changed only by its owner, by an admin, or by an inspector if it's a keeper's. Nobody who's part of a shift renames someone else who's in its handover.
+- A name that's replaced is kept for good, unless its owner was only invited. A page, a notice, a cancelling and a repair each save how many names had been replaced when they were written.
 
 **Dates and blame** (src/blame.stet, src/faults.stet).
 - However long the book grows, a fault keeps the date of its first report, and is blamed on no later shift.
 - A fault has lasted one shift for each handover from its first report to its latest. Finding the latest is only tested.
 - A fault names the keepers of the shift in which it was new. If it was never new, it names nobody.
 - A later loss is dated to the start of the unbroken run of reports, ending with the one shown, in which either keeper marked the item missing. A fault that began with that run has no such date.
+
+**Names** (src/account.stet, src/people.stet, src/renames.stet).
+- Changing a name changes that one name and the list of replaced ones. Accounts, postings, duty, sealed lists and the book stay as they were. A refused change alters nothing. That the name saved is the one typed is only tested.
+- No change of name alters what anyone was called at an earlier time.
+- A fault's keepers, "First noticed", and the notices on a page have the names of their own time. That a page's heading, the Book, a dispute and a fault's repair do too is only tested.
 - A person is shown by their own name, with either no address or the one in their own profile. Deciding when to add it is only tested.
 
 **Notices** (src/notices.stet, src/crossings.stet, src/reports.stet, src/faults.stet).
@@ -60,9 +68,9 @@ An admin counts as an inspector here. At a crossing, an inspector who has had th
 
 ### Where the proofs stop
 - They're about the server, and trust Stet's store and its sign-in. They don't show that a fair request is accepted, or that it never ends in an error.
-- The book records keepers by their accounts, and shows today's names. That nothing renames a keeper is only tested.
+- The rule for who may rename someone is proved. That it's the same as Stet's rule for who may disable them is only tested.
 - The screens read roles and addresses from profiles, which are copies of the accounts (src/profiles.stet). A profile is proved to be true when it's written. That it's kept up to date is only tested.
-- What an inspector may do to accounts during their own shift is only tested.
+- What else an inspector may do to accounts during their own shift is only tested.
 - Times come from the server's clock.
 - A sealed list isn't hidden from whoever can read the server's files or backups. Those aren't encrypted, and can still hold a list that was thrown away.
 - The proof about a sealed list doesn't cover how long a reply takes, or new code that copies a list elsewhere or compares it with a guess.
@@ -70,20 +78,21 @@ An admin counts as an inspector here. At a crossing, an inspector who has had th
 - Pages that an earlier release saved aren't proved. A new release checks their dates, and that a fault is new only where it may be, and won't start if they're wrong.
 
 ## What's only tested
-- That the server accepts just what NOTES.md allows, and writes the same book as a plain model, when handovers, reliefs, postings, call-offs, notices, repairs, promotions and restarts come in any order (src/book.tests).
+- That the server accepts just what NOTES.md allows, and writes the same book as a plain model, when handovers, reliefs, postings, call-offs, notices, repairs, renames, promotions and restarts come in any order (src/book.tests).
 - That no reply from the whole server gives away a sealed list. A test plays the same handover with two different lists, and compares all that everyone else is sent, including their refused saves.
 - Finding each fault's latest report, how it ended, which note it shows and who disputed it, and copying the book's pages into replies.
 - The Faults screen's list of notices, and the owner's seven cases for them (src/notice_cases.tests).
+- The owner's cases for names (src/rename_cases.tests), and that no two people read the same on any records, whatever names they take (src/renames.tests).
 - That only an admin gives roles, that only a keeper who can sign in is posted, and that two crossings or items can't share a name.
 - That the hut is offered to just those who can take it, and that every screen tells namesakes apart.
 - That each rule in src/state.stet refuses a bad change.
-- Races, screens that are out of date, lost replies and crashes, and a year's book with 2,000 open notices in the built server.
+- Races, screens that are out of date, lost replies and crashes, and a year's book with 2,000 open notices and 2,000 renames in the built server.
 - Everything on the page. No native speaker has read the Arabic, and mail is in English only.
 
 Run it all with `stet prove --thorough` and `stet test --thorough --scripts`. One script needs Python 3.
 
 ## The code
-Start with src/sorting.stet, src/lists.stet and src/book.stet, which are a handover from end to end. src/notices.stet and src/repairs.stet are what happens between two. src/access.stet says who may see what. The screens are in site/src/, and the Arabic is in site/catalogs/ar.json.
+Start with src/sorting.stet, src/lists.stet and src/book.stet, which are a handover from end to end. src/notices.stet and src/repairs.stet are what happens between two. src/access.stet says who may see what, and src/renames.stet how the book keeps its names. The screens are in site/src/, and the Arabic is in site/catalogs/ar.json.
 
 The page uses Stet's look, data_table, dialog, toasts, tabs, menus, tooltips, combobox, avatar and icons. Two parts that might have fitted were left:
 - Keepers are posted with the plain combobox and not its MultiSelect, since each has a row with a duty and a menu of their own.

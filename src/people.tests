@@ -75,7 +75,7 @@ test "an invitation that's withdrawn can't be accepted" with scenarios {
   })
 }
 
-// The book has only ids, so a change to a name would change who its old pages blame.
+// An invitation sets a name without keeping the old one, so it mustn't reach anyone who has joined.
 test "the name beside a fault outlasts whatever is done to its keeper's account" with scenarios {
   play(() => {
     Crew { id, inspector, amr, badr, .. } = Crew()

@@ -20,7 +20,7 @@ The admin can make other people inspectors or admins. Any admin can demote or di
 Anyone can change their own name under "Your account", and the first admin should, before recording a repair as "Admin". Under People, an inspector can correct the name of anyone whom they could disable. What's already in the book keeps the name that it was written with.
 
 ## What's proved
-An admin counts as an inspector here. At a crossing, an inspector who has had the hut in the shift under way, or is taking it over, counts only as a keeper.
+An admin counts as an inspector here. An inspector who has had a crossing's hut in the shift under way, or is taking it over, is *part of that shift*. They still see everything, but can change no more at that crossing than a keeper could.
 
 **Every change** keeps these rules, even one that's added to the app later (src/state.stet):
 - A fault that both keepers agree on is new if the item was agreed good at the previous handover, or has been repaired since. Otherwise it's inherited. Marks that differ are disputed.
@@ -32,35 +32,36 @@ An admin counts as an inspector here. At a crossing, an inspector who has had th
 - A shift ends only by a handover, whose incoming keeper has the next. Only an inspector can put someone on duty without one, and not while one is under way. Nobody can renumber a shift or drop a keeper from it.
 - The hut isn't given to anyone who's disabled or promoted.
 - Only an inspector sets up a crossing. An item is never renamed, deleted or brought back once withdrawn. A hut keeps at least one, and its equipment is fixed during a handover.
-- Only an inspector records or takes back a repair. It's of a reported fault or an open notice, and says who recorded it and when. It's fixed once the next handover begins, unless that's called off, or finds the item good and the repair closed no notice.
-- A repair closes all its item's open notices, unless it's noted late, when it closes none. Of an item's repairs in one shift, only the latest can be taken back, and that reopens just the notices that it closed.
+- Only an inspector records or takes back a repair. It's of a reported fault or an open notice, and says who recorded it and when.
+- Once the next handover begins, a repair can't be recorded or taken back, unless that handover is called off or finds the item good. One that closed a notice can't be taken back after its shift.
+- A repair closes all its item's open notices, unless it's noted late for an earlier shift, when it closes none. Of an item's repairs in one shift, only the latest can be taken back, and that reopens just the notices that it closed.
 - A notice is raised by the keeper on duty, with their account and the time, and is never altered or removed. Only an item that's in use has an open one.
 - A notice is cancelled only by the keeper on duty, and says that it was repaired or withdrawn only if it was. Its ending can't change during its shift's handover, or afterwards.
 - A name is changed only by its owner, by an admin, or by an inspector if it's a keeper's. Nobody who's part of a shift renames someone else who's in its handover.
-- A name that's replaced is kept for good, unless its owner was only invited. A page, a notice, a cancelling and a repair each save how many names had been replaced when they were written.
+- A name that's replaced is kept for good, unless its owner was only invited. A page, a notice, a cancelling and a repair each record which names were in use when they were written.
 
 **Dates and blame** (src/blame.stet, src/faults.stet).
 - However long the book grows, a fault keeps the date of its first report, and is blamed on no later shift.
-- A fault has lasted one shift for each handover from its first report to its latest. Finding the latest is only tested.
+- A fault has lasted one shift for each handover from its first report to its latest. Finding the latest, and whether the fault is still open, are only tested.
 - A fault names the keepers of the shift in which it was new. If it was never new, it names nobody.
-- A later loss is dated to the start of the unbroken run of reports, ending with the one shown, in which either keeper marked the item missing. A fault that began with that run has no such date.
+- If a faulty item goes missing, "Reported missing since" gives the handover from which one keeper or both have marked it missing without a break. It's left out if that's also the fault's first report.
 
 **Names** (src/account.stet, src/people.stet, src/renames.stet).
-- Changing a name changes that one name and the list of replaced ones. Accounts, postings, duty, sealed lists and the book stay as they were. A refused change alters nothing. That the name saved is the one typed is only tested.
-- No change of name alters what anyone was called at an earlier time.
+- "Change name" changes that one name, and keeps the old one. Addresses, passwords, roles, postings, duty, sealed lists and the book stay as they were. A refused change alters nothing. That the name saved is the one typed is only tested.
+- Once someone has joined, no change of name alters what they were called at an earlier time. An address may still appear beside the old name, or go.
 - A fault's keepers, "First noticed", and the notices on a page have the names of their own time. That a page's heading, the Book, a dispute and a fault's repair do too is only tested.
-- A person is shown by their own name, with either no address or the one in their own profile. Deciding when to add it is only tested.
+- An address that the app adds to a name is that person's own. Deciding when to add it is only tested.
 
 **Notices** (src/notices.stet, src/crossings.stet, src/reports.stet, src/faults.stet).
 - Raising or cancelling one changes nothing but notices. The rules above for sorting, dates and blame don't read those.
 - A notice is saved with the item, the condition and the note that the keeper sent.
-- In the replies for the first screen and the hut, an item with an open notice is marked as waiting for repair. Drawing the list from that, and its order, are only tested.
+- In the replies for the first screen and the hut, an item with an open notice is marked as waiting for repair. What else is on that list, its order and drawing it are only tested.
 - A handover's page has all of its shift's notices and no others, each as it was raised and as it ended. Their order is only tested.
 - "First noticed" is the earliest of the item's notices that were still open at the fault's first report, and is left out just when there was none.
 
 **Lists** (src/lists.stet, src/privacy.stet).
 - The marks and notes that are saved for a keeper are those that they sent.
-- Only two requests can open a sealed list: reading one's own list, and saving it. Neither's reply or refusal depends on what someone else has sealed.
+- Only two requests can open a sealed list: reading your own list, and saving it. What someone else has sealed makes no difference to the reply to either, or to whether it's refused.
 
 **Who sees a crossing** (src/privacy.stet).
 - The first screen lists just the crossings that a keeper is posted to, or all of them for an inspector.
@@ -68,6 +69,8 @@ An admin counts as an inspector here. At a crossing, an inspector who has had th
 
 ### Where the proofs stop
 - They're about the server, and trust Stet's store and its sign-in. They don't show that a fair request is accepted, or that it never ends in an error.
+- The proofs put a fault on the right account, but don't show that a reader can tell whose that is. The screens show the name that the keeper chose, and today that can be invisible, or read as a colleague's, even with the colleague's address typed into it. REVIEWS.md has the cases.
+- The proofs go by accounts, and one person can have two. An admin who's part of a shift can invite a second address of their own, and act as an inspector with that.
 - The rule for who may rename someone is proved. That it's the same as Stet's rule for who may disable them is only tested.
 - The screens read roles and addresses from profiles, which are copies of the accounts (src/profiles.stet). A profile is proved to be true when it's written. That it's kept up to date is only tested.
 - What else an inspector may do to accounts during their own shift is only tested.
@@ -82,9 +85,9 @@ An admin counts as an inspector here. At a crossing, an inspector who has had th
 - That no reply from the whole server gives away a sealed list. A test plays the same handover with two different lists, and compares all that everyone else is sent, including their refused saves.
 - Finding each fault's latest report, how it ended, which note it shows and who disputed it, and copying the book's pages into replies.
 - The Faults screen's list of notices, and the owner's seven cases for them (src/notice_cases.tests).
-- The owner's cases for names (src/rename_cases.tests), and that no two people read the same on any records, whatever names they take (src/renames.tests).
+- The owner's cases for names (src/rename_cases.tests), and that three people who take and swap a few plain names never read the same on any record (src/renames.tests).
 - That only an admin gives roles, that only a keeper who can sign in is posted, and that two crossings or items can't share a name.
-- That the hut is offered to just those who can take it, and that every screen tells namesakes apart.
+- That the hut is offered to just those who can take it, and that every screen adds the addresses of two people with the same name.
 - That each rule in src/state.stet refuses a bad change.
 - Races, screens that are out of date, lost replies and crashes, and a year's book with 2,000 open notices and 2,000 renames in the built server.
 - Everything on the page. No native speaker has read the Arabic, and mail is in English only.

@@ -47,3 +47,47 @@ I tried each of these. They follow README.md and NOTES.md, but could hurt someon
 - A ten-year book with 10,000 renames and 5,000 open notices. It starts in 0.4 s, and the first screen's and the Faults screen's replies took at most 0.12 s and 3 MB each.
 - A data folder behind a link, and a second server on it, which is refused. A data file that's cut short is refused, or opens at an earlier point with a warning in the log.
 - On the page: a rename under an open form or a half-marked list, a lost reply, a double press, equipment that changed while offline, a shared phone, and long and Arabic names on a phone. A 100-letter name is cut off in the bottom menu, which still shows its link.
+
+## 2027-01-08, at e546088
+This review looked where the one above didn't: at the keyboard, the browser's history, the tables, mail, upgrades and many crossings. It found three bugs, all on the page, and none on the server. The code hasn't changed, so the four bugs above are still open.
+
+### Bugs, worst first
+Each was seen in Chromium, against the built server. The crossing has the usual equipment, and Amr, Badr and Dina are posted.
+
+**1. An arrow key on the checklist changes the mark of another item.**
+- Input: everything was agreed good at handover 1. At handover 2, Dina saves everything as good. Badr, at a computer, clicks Good on all six items, ending with the telephone. He presses the Up arrow once, as if to scroll back, and clicks "Save my list".
+- Right: the whistle is still good. An arrow key should move only among one item's three choices, since each item is marked separately, and a finished page can never be corrected.
+- Seen: the key changed the whistle from Good to Missing, and the count still read "6 of 6 marked". Page 2 says for good that the whistle is disputed, and that Badr marked it missing. The changed mark does show on the form, if he looks before saving.
+- Left does the same. Right, on an item's Missing, marks the next item Good, though nobody has looked at it. It happens under "Correct my list" too, where a red lamp went from Faulty to Missing.
+
+**2. A keeper who leaves an unsaved list gets one mark back, and is told that the list was put back.**
+- Input: on a phone, Dina marks all six items, with the red lamp and telephone faulty and the whistle missing. She writes "No dial tone" on the telephone. She taps the crossing's name to look at the hut, and then "Check the hut".
+- Right: all of the list comes back, or none does, and any message is true. NOTES.md says only that a reload clears it.
+- Seen: the page says "What you had typed here has been put back", but only the red lamp is marked, and the count is "1 of 6 marked". A second message quotes her note as maybe not saved. She isn't asked before leaving.
+- With the browser's Back, or Back and then Forward, the same one mark returns. If she had written no note, there's no message at all.
+
+**3. Searching a fault table misses what its rows say.**
+- Input: the red lamp is an inherited fault, and the whistle is newly missing. The telephone is disputed, as "Amr: Faulty / Badr: Good". The inspector searches "Waiting for repair", or the Faults screen, for `Missing`, `Faulty`, `Inherited` or `Badr`.
+- Right: each finds the rows that show that word under "Last report".
+- Seen: each finds no row, and `مفقود` gives "لا توجد نتائج" in Arabic.
+- A partial answer is more misleading. With a lamp that went missing after an earlier fault, and a whistle with a notice that it's missing, `Missing` lists just the lamp.
+
+### For the owner to decide
+I tried each of these. No rule forbids them, but they could hurt someone.
+- **A mistaken repair blames the keeper on duty for good.** The lamp broke in Badr's shift, and a repair was recorded in Dina's. She at once raised the notice "Nobody came". After the handover it read "Began in shift 3, kept by Dina", and the repair could no longer be taken back.
+- **The incoming keeper's note hides the outgoing keeper's** in the fault tables and on the Hut screen. "Same" hid "Cable cut at the pole". That's so even if the note is on a Good mark: Badr wrote "Glass cracked" and Dina "Works fine", and after the next handover the lamp read Faulty, "Works fine". NOTES.md doesn't say whose note is shown.
+- **Enter in a note saves the whole list,** if every item is marked. When the other keeper had saved, that finished the handover with no question, before a second note could be written.
+- **Withdrawing an item and adding it again wipes its fault.** A faulty telephone left "Waiting for repair" with no repair. At the next handover it had lasted 1 shift, and nobody was named.
+- **Nobody is named for losing a faulty item.** The whistle went missing in Dina's shift, and the only name beside it is Badr's, for the earlier fault.
+- **A keeper who's made an inspector on duty can put off their own handover.** Amr disabled both the other keepers before it began, and then nobody could take over.
+- **An invitation can fail with no word to the inspector.** If the relay refuses the mail, the request succeeds, People says "invited", and only the server's log has the failure. Disabling and enabling someone who's invited also ends their link.
+- **"Waiting for repair" comes after every crossing's card.** With 50 crossings, it's over four screens down on a computer.
+
+### What else I tried, and found right
+- Upgrades from three earlier releases (7b96550, 5d4f225 and f1d852e), each with 60 random handovers, repairs and a sealed list. Pages and faults read the same afterwards, also after renames and a restart. The sealed list went into the book, and a mailed link still worked.
+- Mail through a local relay that refused, deferred or stalled on some addresses, which held up no others. A withdrawn or replaced link is refused, and a reset signs the person out.
+- 1,300 crossings with 12 handovers each. The server started in 0.3 s, the inspector's first screen showed in 4.7 s, and a new notice reached it in 0.5 s.
+- After signing out, neither Back nor a second tab showed a sealed list, and the next keeper got none of an unsaved one. An open screen is cleared when its keeper is disabled or taken off, or its inspector demoted.
+- Saving a list while offline, correcting one on two devices, cancelling a correction, a note of 201 characters, and changing language halfway through a list.
+- An open repair form while notices reorder the rows behind it, and odd page and handover numbers in the address.
+- Seven screens in both languages, at 360 and 1,200 pixels wide, with Arabic names and 200-letter notes. None made the page scroll sideways.

@@ -1,0 +1,44 @@
+// Names that could hide who wrote a record, as the owner's cases tell it.
+import test_tabs { css }
+import server/scenarios
+import ./helpers { Crew, hand_over, raising, renaming_self, repairing, whistle }
+import ./main { play }
+import ./notices { listed }
+
+with scenarios, test_tabs
+
+test "a name that was taken for one handover has its owner's address once it's given up" {
+  play(() => {
+    Crew { id, inspector, amr, dina, .. } = Crew()
+    hand_over(id, amr, "gggggg", dina, "gggggg")
+    _ = dina.client.send(renaming_self("Dina", "Night relief"))
+    hand_over(id, dina, "ggggfg", amr, "ggggfg")
+    tab = inspector.open_tab("/crossings/{id}")
+    expect tab.texts(css(".origin")) == ["Began in shift 2, kept by Night relief"]
+
+    _ = dina.client.send(renaming_self("Night relief", "Dina"))
+    (hut, shown) = ("/crossings/{id}", "Night relief (Dina@example.com)")
+    for address in ["/", hut, "{hut}/faults", "{hut}/handovers/2"] {
+      tab.visit(address)
+      expect tab.texts(css(".origin")) == ["Began in shift 2, kept by {shown}"]
+    }
+
+    expect tab.is_visible("{shown} handed over to Amr on Mar 1, 2027, 11:00 AM")
+    tab.visit("{hut}/book")
+    expect tab.texts(css(".outgoing")) == [shown, "Amr"]
+    tab.visit("{hut}/handovers/1")
+    expect tab.is_visible("Amr handed over to Dina on Mar 1, 2027, 11:00 AM")
+    expect not tab.screen().contains("@")
+  })
+}
+
+test "a corrected name has an address too, unless only its case has changed" {
+  play(() => {
+    Crew { id, inspector, amr, .. } = Crew()
+    amr.client.send(raising(id, whistle))
+    inspector.send(repairing(id, 0, whistle))
+    _ = inspector.send(renaming_self("Admin", "Samir Fahmy"))
+    _ = amr.client.send(renaming_self("Amr", "AMR"))
+    expect listed(inspector, id) == ["1.1 whistle faulty Amr repaired by Admin (admin@example.com)"]
+  })
+}

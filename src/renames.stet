@@ -65,9 +65,10 @@ pub fn set_name(edit db: State, tx: Tx, user_id: Str, name: UserName) {
 // What a record calls someone, if it was written after that many renames. This adds their address
 // if the name could be taken for someone else's.
 pub fn name_at(db: State, user_id: Str, renames: Int) -> Text {
+  // It's what they're called today, or it has their own address.
   claim any then: Text {
     was_called(db, user_id, renames, then)
-      and (result == then
+      and ((result == then and name_key(then) == name_key(db.names.row(user_id) else ""))
         or (db.profiles.row(user_id) is some(own)
           and (result == "{then} ({own.email})" or result == "{then} (\u{200e}{own.email})")))
   }

@@ -63,18 +63,12 @@ test "records keep their names, and no two people ever read the same" (changes: 
     for who in Who.all {
       name = then[Int(who)]
       is_given_up = name_key(names[Int(who)]) != name_key(name)
-      counted: List<List<UserName>> = if is_given_up {
-        records.map(it => it.1)
-      } else {
-        [then, names]
-      }
-
-      is_shared = counted.any(everyone => {
+      is_shared = [then, names].any(everyone => {
         Who.all.any(other => other != who and name_key(everyone[Int(other)]) == name_key(name))
       })
 
       shown = name_at(db, who.name, renames)
-      expect shown == (if is_shared { "{name} ({who.name}@x)" } else { name })
+      expect shown == (if is_given_up or is_shared { "{name} ({who.name}@x)" } else { name })
       expect meanings.get_or_insert(shown.lower_ascii(), who) == who
     }
   }

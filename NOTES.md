@@ -1,7 +1,7 @@
 # Notes
 
 ## Open questions
-- Should a corrected name also show on what's already in the book? A finished page and a notice must never change, so for now they and repairs keep the names that they were written with, and an old repair still says "Admin". No screen says that "Bdar" is now Badr Hassan, so a keeper who takes an odd name for one handover is hard to trace. Earlier names are saved, and could be listed under People.
+None.
 
 ## Rules that must always hold
 Who may see and do what:
@@ -12,6 +12,7 @@ Who may see and do what:
 
 Names:
 - A name is changed only by its owner, or by someone who may manage that account.
+- Whatever names people take, a name on a record is what its author is called today, or has that author's own address beside it.
 - Changing a name alters nobody's address, password, role, postings or duty, and neither opens nor loses a sealed list.
 
 Handovers:
@@ -57,7 +58,7 @@ Notices:
 - A repair counts from when it's recorded. One may also be noted later on a fault that the keepers have since found good. That closes no notice, and belongs to the shift after the fault's last report.
 - Only a keeper who can sign in can be posted, put on duty or handed over to. One who is disabled or promoted stays posted until the inspector takes them off. If that happens to the incoming keeper during a handover, no list can be saved until it's undone, or the handover is called off.
 - The hut is offered only to keepers who can take it. If there are none, the keeper on duty is told to ask the inspector.
-- Two crossings can't share a name, nor two items in one hut, in either language. Case, spacing and invisible marks don't make a name different. A hut keeps at least one item.
+- Two crossings can't share a name, nor two items in one hut, in either language. Case, extra spaces and invisible marks don't make a name different. Only extra spaces are ignored, so a space that one name has and the other lacks does, and so do lookalike letters. A hut keeps at least one item.
 - Where two accounts have the same name, compared in that way, every screen that names either adds that person's email address. Every account counts, even one that's only invited, disabled, or posted elsewhere or nowhere.
 - The data files aren't encrypted.
 - A list that hasn't been saved isn't stored on the device, so a reload clears it.
@@ -67,7 +68,7 @@ Names:
 - Anyone who's signed in can change their own name, at any time and any number of times. An inspector or admin can change someone else's just when they could disable or enable them, even if that person is disabled or only invited. No mail is sent.
 - A name has 1 to 100 characters, isn't blank, and may be the same as someone else's. A change is refused if the name has changed since its form was opened, until the person chooses which to keep.
 - A new name shows at once for who someone is today, and on whatever they do from then on. A page keeps the names that its keepers had when its second list was saved, and so do the faults that are read from it. A notice, its cancelling and a repair each keep the name of their own moment.
-- A name on such a record has its address if another account has that name today, or had it then. One that its owner has given up also has it if another account has ever had it. An account's first name counts from the start of the book, and a name that was corrected before an invitation was accepted doesn't count.
+- A name on such a record has its address if its owner doesn't have that name today, even after an honest correction. It also has it if another account has that name today, or had it then. An account's first name counts from the start of the book, and a name that was corrected before an invitation was accepted doesn't count.
 
 Notices:
 - Only the keeper on duty, even one who has been promoted, raises or cancels a notice, and not during a handover. They may cancel any open one, whoever raised it. That's no repair.

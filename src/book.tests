@@ -72,6 +72,19 @@ fn Model.on_duty(self) -> Who { @shift[@shift.size - 1] }
 
 fn Model.name(self, who: Who) -> Text { @names[Int(who)] }
 
+// How a record reads today. A name that has since been changed has its owner's address.
+fn Model.as_read(self, written: Str) -> Text {
+  written.words()
+    .list()
+    .map(word => {
+      name = word.cut(':').0
+      owner = Who.all.first_where(who => name.starts_with(who.name)) else return Text(word)
+      if name == @name(owner) { return Text(word) }
+      word.replace(name, "{name} ({owner.name}@example.com)")
+    })
+    .join(" ")
+}
+
 fn Model.is_checking(self, who: Who) -> Bool {
   @incoming is not none and (who == @on_duty() or who == @incoming)
 }
@@ -276,7 +289,7 @@ fn Crew.check_notices(self, model: Model) {
     "{notice.keeper} {fate}".lower_ascii()
   })
 
-  expect shown == model.notices.map(notice => "{notice.keeper} {notice.fate}")
+  expect shown == model.notices.map(notice => model.as_read("{notice.keeper} {notice.fate}"))
   expect @inspector.send(Server.crossings.standings(@id))[red_lamp].is_waiting == model.is_waiting()
 }
 
@@ -336,7 +349,7 @@ fn play_out(steps: [Step]) -> List<Text> {
     crew.check_notices(model)
   }
 
-  expect crew.pages() == model.pages
+  expect crew.pages() == model.pages.map(page => model.as_read(page))
   model.pages
 }
 

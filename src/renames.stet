@@ -63,7 +63,7 @@ pub fn set_name(edit db: State, tx: Tx, user_id: Str, name: UserName) {
 }
 
 // What a record calls someone, if it was written after that many renames. This adds their address
-// if the name could be taken for someone else's.
+// if they've given up that name, or it could be taken for someone else's.
 pub fn name_at(db: State, user_id: Str, renames: Int) -> Text {
   // It's what they're called today, or it has their own address.
   claim any then: Text {
@@ -74,7 +74,9 @@ pub fn name_at(db: State, user_id: Str, renames: Int) -> Text {
   }
 
   name = bare_name_at(db, user_id, renames)
-  if could_be_another(db, user_id, name_key(name), renames) {
+  key = name_key(name)
+  is_given_up = key != name_key(account.bare_name(db, user_id))
+  if is_given_up or could_be_another(db, user_id, key, renames) {
     account.with_address(db, user_id, name)
   } else {
     name
@@ -91,12 +93,11 @@ fn bare_name_at(db: State, user_id: Str, renames: Int) -> Text {
   name
 }
 
-// Another account has the name today, or had it then. If nobody has it today, it's enough that
-// another ever did, or two people could read the same on different pages.
+// Another account has the name today, or had it then.
 fn could_be_another(db: State, user_id: Str, key: Text, renames: Int) -> Bool {
   bearers = db.names.all_with_key(it => it.compared, key).limit(2).keys()
   bearers.any(other => other != user_id) or former_bearers(db, key).any(other => {
-    other != user_id and (bearers.is_empty() or name_key(bare_name_at(db, other, renames)) == key)
+    other != user_id and name_key(bare_name_at(db, other, renames)) == key
   })
 }
 

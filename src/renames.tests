@@ -37,15 +37,16 @@ fn everyone_at(db: State, renames: Int) -> List<Text> {
   Who.all.map(who => name_at(db, who.name, renames))
 }
 
-test "an old name has an address while it could be taken for someone else's" {
+test "an old name has an address while it's given up, or could be taken for someone else's" {
   var db = people_called(["Amr", "Badr", "Dina"])
   rename(edit db, :dina, "Badr")
-  expect everyone_at(db, 0) == ["Amr", "Badr (badr@x)", "Dina"]
+  expect everyone_at(db, 0) == ["Amr", "Badr (badr@x)", "Dina (dina@x)"]
   rename(edit db, :dina, "Dina Ali")
-  expect everyone_at(db, 0) == ["Amr", "Badr", "Dina"]
+  expect everyone_at(db, 0) == ["Amr", "Badr", "Dina (dina@x)"]
   expect everyone_at(db, 1) == ["Amr", "Badr (badr@x)", "Badr (dina@x)"]
   expect everyone_at(db, 2) == ["Amr", "Badr", "Dina Ali"]
   rename(edit db, :badr, "Badr Hassan")
+  rename(edit db, :dina, "Dina")
   expect everyone_at(db, 0) == ["Amr", "Badr (badr@x)", "Dina"]
 }
 
@@ -90,7 +91,7 @@ fn past_as_shown(tab: BrowserTab, id: Str) -> List<Text> {
   shown
 }
 
-test "no page, fault, notice or repair changes when everyone on it is renamed"
+test "a page, fault, notice or repair only gains addresses when everyone on it is renamed"
     with scenarios, test_tabs {
   set_time_limit(2m)
   play(() => {
@@ -116,10 +117,15 @@ test "no page, fault, notice or repair changes when everyone on it is renamed"
     _ = inspector.send(renaming_self("Smair", "Samir Fahmy"))
     _ = inspector.send(renaming(amr.id, "Amr", "Amr Said"))
     _ = inspector.send(renaming(dina.id, "Dina", "Dina Ali"))
-    expect past_as_shown(tab, id) == before
+    var expected = before
+    for (name, login) in [("Amr", "Amr"), ("Bdar", "Badr"), ("Dina", "Dina"), ("Smair", "admin")] {
+      expected = expected.map(text => text.replace(name, "{name} ({login}@example.com)"))
+    }
+
+    expect past_as_shown(tab, id) == expected
     kill()
     start([])
-    expect past_as_shown(tab, id) == before
+    expect past_as_shown(tab, id) == expected
   })
 }
 
@@ -144,11 +150,11 @@ test "a notice and its cancelling each have the name of their own moment" with s
     _ = amr.client.send(renaming_self("Amr", "Amr S"))
     amr.client.send(Server.notices.cancel(id, 1, 1))
     _ = amr.client.send(renaming_self("Amr S", "Amr Said"))
-    expect listed(inspector, id) == ["1.1 whistle faulty Amr cancelled by Amr S"]
+    expect listed(inspector, id) == ["1.1 whistle faulty Amr (Amr@example.com) cancelled by Amr S (Amr@example.com)"]
   })
 }
 
-test "of two renames that race a handover, one is saved, and the page then stays as it is"
+test "of two renames that race a handover, one is saved, and the page then keeps its name"
     with scenarios {
   play(() => {
     Crew { id, inspector, amr, badr, .. } = Crew()
@@ -165,8 +171,9 @@ test "of two renames that race a handover, one is saved, and the page then stays
     expect statuses.sorted() == [200, 200, 400]
     expect replies.count(reply => reply.contains("changed_elsewhere")) == 1
     name: UserName = if statuses[(3 - first) % 3] == 200 { "Badr H" } else { "B Hassan" }
-    page = inspector.send(Server.reports.get(id, 1))
-    expect page?.incoming == "Badr" or page?.incoming == name
+    var page = inspector.send(Server.reports.get(id, 1)) else panic("both lists are saved")
+    expect page.incoming == "Badr (Badr@example.com)" or page.incoming == name
+    if page.incoming == name { page.incoming = "{name} (Badr@example.com)" }
     _ = badr.client.send(renaming_self(name, "Badr Hassan"))
     expect inspector.send(Server.reports.get(id, 1)) == page
   })

@@ -18,6 +18,7 @@ PASSWORD = "a-long-test-password"
 WHISTLE, TELEPHONE = 4, 5
 LOST = 100
 FLOOD = 2000
+BADR_THEN = "badr (badr@example.com)"
 
 
 def wait_for(find):
@@ -102,7 +103,7 @@ def raise_notice(keeper, crossing):
 
 
 def change_name_often(keeper, name):
-    """He ends as "Badr Hassan", and the book has to go on calling him by his first name."""
+    """He ends as "Badr Hassan", and the book has to go on calling him by his first name, with his address."""
     for new_name in [name.upper(), name] * (FLOOD // 2) + ["Badr Hassan"]:
         name = keeper.call("account/change_name", change={"was": name, "now": new_name})
 
@@ -139,13 +140,13 @@ def read_book(crossing):
     telephone, *whistles = inspector.call("faults/history", id=crossing)
     print(f"A year's faults were read in {time.monotonic() - began:.3f} s.")
     assert telephone["shifts"] == HANDOVERS - 1, telephone
-    assert (telephone["origin"]["number"], telephone["origin"]["keepers"]) == (2, ["badr"])
+    assert (telephone["origin"]["number"], telephone["origin"]["keepers"]) == (2, [BADR_THEN])
     assert telephone["origin"]["missing_since"] == LOST, telephone
     assert [whistle["shifts"] for whistle in whistles] == [1] * (HANDOVERS // 10)
-    assert all(whistle["origin"]["first_noticed"]["keeper"] == "badr" for whistle in whistles)
+    assert all(whistle["origin"]["first_noticed"]["keeper"] == BADR_THEN for whistle in whistles)
     notices = inspector.call("notices/history", id=crossing)
     assert len(notices) == HANDOVERS // 5 + FLOOD
-    assert {notice["keeper"] for notice in notices} == {"amr", "badr"}
+    assert {notice["keeper"] for notice in notices} == {"amr", BADR_THEN}
     assert inspector.call("handovers/status", id=crossing)["on_duty"] == "Badr Hassan"
 
 

@@ -1,11 +1,49 @@
 // Names that could hide who wrote a record, as the owner's cases tell it.
-import test_tabs { css }
+import test_tabs { BrowserTab, css, open_tab }
 import server/scenarios
+import ./account { signed_in }
 import ./helpers { Crew, hand_over, raising, renaming_self, repairing, whistle }
 import ./main { play }
 import ./notices { listed }
+import ./people
 
 with scenarios, test_tabs
+
+fn check_refused(tab: BrowserTab, field: Str, name: Str, button: Str, reason: Str) {
+  tab.type(field, name)
+  tab.click(button)
+  expect tab.texts(css(".field-error")) == [reason]
+}
+
+test "a name with an address in it is refused, wherever it's given" {
+  play(() => {
+    Crew { inspector, dina, .. } = Crew()
+    (name, reason) = ("Badr (Badr@example.com)", "A name can't contain @.")
+    check_refused(dina.client.open_tab("/account"), "Name", name, "Change name", reason)
+    check_refused(
+      dina.client.open_tab("/account?lang=ar"),
+      "الاسم",
+      name,
+      "تغيير الاسم",
+      "لا يجوز أن يحتوي الاسم على الرمز @.",
+    )
+
+    visitor = open_tab("/", browser: "phone")
+    visitor.click("Create an account")
+    visitor.type("Email", "emad@example.com")
+    visitor.type("Password", "a-password")
+    check_refused(visitor, "Name", name, "Join", reason)
+
+    office = inspector.open_tab("/people")
+    office.type("Their email", "emad@example.com")
+    check_refused(office, "Their name", name, "Invite", reason)
+    office.reload()
+    for label in ["Change Dina@example.com", "Change name"] { office.click(label) }
+    check_refused(office, "Name", name, "Save", reason)
+    expect inspector.send(Server.people.list()).map(person => person.name)
+      == ["Admin", "Amr", "Badr", "Dina"]
+  })
+}
 
 test "a name that was taken for one handover has its owner's address once it's given up" {
   play(() => {

@@ -1,0 +1,1 @@
+ë‰ÏCq.)‡ˆºù“_Aí‰:áª[‹ÕVNæzåž¼

@@ -20,7 +20,7 @@ pub fn name_of(db: State, user_id: Str) -> Text {
   spec own_name = db.names.row(user_id) else ""
 
   // Nobody is shown under another's name, or with another's address.
-  claim result == own_name
+  claim (result == own_name and not result.has('@'))
     or (db.profiles.row(user_id) is some(own)
       and (result == "{own_name} ({own.email})" or result == "{own_name} (\u{200e}{own.email})"))
 

@@ -1,7 +1,6 @@
 // Names that could hide who wrote a record, as the owner's cases tell it.
 import test_tabs { BrowserTab, css, open_tab }
 import server/scenarios
-import ./account { signed_in }
 import ./helpers { Crew, hand_over, raising, renaming_self, repairing, whistle }
 import ./main { play }
 import ./notices { listed }

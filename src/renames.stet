@@ -68,7 +68,9 @@ pub fn name_at(db: State, user_id: Str, renames: Int) -> Text {
   // It's what they're called today, or it has their own address.
   claim any then: Text {
     was_called(db, user_id, renames, then)
-      and ((result == then and name_key(then) == name_key(db.names.row(user_id) else ""))
+      and ((result == then
+          and not then.has('@')
+          and name_key(then) == name_key(db.names.row(user_id) else ""))
         or (db.profiles.row(user_id) is some(own)
           and (result == "{then} ({own.email})" or result == "{then} (\u{200e}{own.email})")))
   }

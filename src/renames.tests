@@ -150,7 +150,8 @@ test "a notice and its cancelling each have the name of their own moment" with s
     _ = amr.client.send(renaming_self("Amr", "Amr S"))
     amr.client.send(Server.notices.cancel(id, 1, 1))
     _ = amr.client.send(renaming_self("Amr S", "Amr Said"))
-    expect listed(inspector, id) == ["1.1 whistle faulty Amr (Amr@example.com) cancelled by Amr S (Amr@example.com)"]
+    expect listed(inspector, id)
+      == ["1.1 whistle faulty Amr (Amr@example.com) cancelled by Amr S (Amr@example.com)"]
   })
 }
 

@@ -138,6 +138,15 @@ pub State is saved_state.Stored {
       tx.keeps_rule("a name that's replaced is kept for what was written with it", set_aside)
     proved require kept_former
 
+    // This isn't on the type, since an earlier release may have saved such a name.
+    no_address = names.all_changes(before.names, (_, old_name, new_name) => {
+      name = new_name else return true
+      old_name == name or not name.has('@')
+    })
+
+    kept_plain = tx.keeps_rule("a new name can't pass for an address", no_address)
+    proved require kept_plain
+
     true_copies = profiles.all_changes(before.profiles, (member_id, _, profile) => {
       rules.is_true_copy(profile, tx.members.get(member_id))
     })

@@ -178,6 +178,15 @@ test "a name that's replaced is kept for what was written with it" {
   expect broken_rule(before, "amr", db => { db.renames = 0 }) == rule
 }
 
+test "a new name can't pass for an address" {
+  expect broken_rule(in_shift(), each("amr", "nadia"), db => db.names.put("amr", "Amr@x"))
+    == "a new name can't pass for an address"
+
+  var before = in_shift()
+  before.names.put("amr", "Amr@x")
+  expect broken_rule(before, "amr", db => correct(edit db, "amr", kept: "Amr@x")) is none
+}
+
 test "nothing is written with the names of an earlier time" {
   var (handing_over, faulty, noticed) = (in_handover(), in_shift("ff"), with_notice())
   (handing_over.renames, faulty.renames, noticed.renames) = (1, 1, 1)

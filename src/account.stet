@@ -15,7 +15,8 @@ pub type UserName = state.UserName
 // This is for an avatar's initials, or where the address is shown anyway.
 pub fn bare_name(db: State, user_id: Str) -> Text { db.names.get(user_id) else "" }
 
-// What the screens call someone today. If another account has their name, this adds their address.
+// What the screens call someone today. This adds their address if another account has their name,
+// or it can't stand alone.
 pub fn name_of(db: State, user_id: Str) -> Text {
   spec own_name = db.names.row(user_id) else ""
 
@@ -25,8 +26,15 @@ pub fn name_of(db: State, user_id: Str) -> Text {
       and (result == "{own_name} ({own.email})" or result == "{own_name} (\u{200e}{own.email})"))
 
   name = bare_name(db, user_id)
-  if db.names.count_by(it => it.compared, name_key(name)) < 2 { return name }
-  with_address(db, user_id, name)
+  is_shared = db.names.count_by(it => it.compared, name_key(name)) > 1
+  if is_shared or not can_stand_alone(name) { with_address(db, user_id, name) } else { name }
+}
+
+// An address is how the screens say who's meant. An earlier release may have saved a name with one.
+pub fn can_stand_alone(name: Str) -> Bool { not name.has('@') }
+
+pub fn check_new_name(name: Str) {
+  if name.has('@') { fail calls.invalid("A name can't contain @.", field: "name") }
 }
 
 pub fn with_address(db: State, user_id: Str, name: Str) -> Text {
@@ -56,6 +64,7 @@ export mutation change_name(
   claim identical(tx.members, old tx.members)
 
   name = change.over(saved_name(db, tx.user_id))
+  check_new_name(name)
   renames.set_name(edit db, tx, tx.user_id, name)
   name
 }
@@ -81,6 +90,7 @@ export mutation join(
   safe to repeat
 
   if not anyone_may_join { fail calls.forbidden("You need an invitation to join.") }
+  check_new_name(name)
   account_mail.check_can_send()
   backend.sign_up_with_code(edit session, email, password, code, database, (draft, user) => {
     draft.state.names.insert(user.id, name)

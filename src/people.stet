@@ -65,6 +65,7 @@ data Invitation { name: UserName, email: Text, role: Role }
 Invitation is backend.Change {
   fn save(self, staff: Staff, edit db: State, edit tx: Tx) {
     if @role is not :keeper { roles.check_at_least(staff.role, :admin) }
+    account.check_new_name(@name)
     member = password_reset.invite(edit tx, @email, members.as_staff(staff), database)
     members.set_role(edit tx, member.id, @role.rank(), members.as_staff(staff), database)
 
@@ -95,6 +96,7 @@ export mutation rename(
 
   access.check_may_rename(db, staff, tx, id)
   name = change.over(account.saved_name(db, id))
+  account.check_new_name(name)
   renames.set_name(edit db, tx, id, name)
   name
 }

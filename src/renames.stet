@@ -63,7 +63,7 @@ pub fn set_name(edit db: State, tx: Tx, user_id: Str, name: UserName) {
 }
 
 // What a record calls someone, if it was written after that many renames. This adds their address
-// if they've given up that name, or it could be taken for someone else's.
+// if they've given up that name, or it can't stand alone, or it could be taken for someone else's.
 pub fn name_at(db: State, user_id: Str, renames: Int) -> Text {
   // It's what they're called today, or it has their own address.
   claim any then: Text {
@@ -78,7 +78,7 @@ pub fn name_at(db: State, user_id: Str, renames: Int) -> Text {
   name = bare_name_at(db, user_id, renames)
   key = name_key(name)
   is_given_up = key != name_key(account.bare_name(db, user_id))
-  if is_given_up or could_be_another(db, user_id, key, renames) {
+  if is_given_up or not account.can_stand_alone(name) or could_be_another(db, user_id, key, renames) {
     account.with_address(db, user_id, name)
   } else {
     name

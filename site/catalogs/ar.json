@@ -134,6 +134,7 @@
   "text: Keep the label to 40 characters.": "لا تتجاوز 40 حرفًا في الوصف.",
   "text: Keep the note to 200 characters.": "لا تتجاوز 200 حرف في الملاحظة.",
   "text: Enter a name of up to 100 characters.": "أدخل اسمًا لا يتجاوز 100 حرف.",
+  "text: A name can't contain @.": "لا يجوز أن يحتوي الاسم على الرمز @.",
   "text: Your account": "حسابك",
   "text: Change name": "تغيير الاسم",
   "text: The name has been changed.": "تم تغيير الاسم.",

@@ -3,7 +3,7 @@ import editing { Draft }
 import messages { translate }
 import widgets/toasts
 import ../../src/account { UserName }
-import ./layout { Field }
+import ./layout { Field, NameField }
 import ./shell { Shell }
 
 view AccountScreen() at "/account" in Shell {
@@ -28,7 +28,7 @@ view NameForm(name: UserName) {
       toasts.show(translate("The name has been changed."), kind: :success)
     }
   >
-    <Field label={translate("Name")} value={edit @draft} dir="auto" autocomplete="name"/>
+    <NameField value={edit @draft} autocomplete="name"/>
     <p class="muted">
       {translate("What's already in the book keeps the name it was written with.")}
     </p>

@@ -54,3 +54,9 @@ fn this_screen_in(language: Str) -> Href {
 // An input and its label. If what's typed is refused, Stet puts the reason after the label, inside
 // the div.
 pub view Field(label: Str, ...input) {<div><label>{label} <input .../></label></div>}
+
+// For a form that edits just a name. Its input is tied to the whole draft, so it takes a fieldset to
+// tell Stet where the server's reason for refusing "name" goes.
+pub view NameField(...input) {
+  <fieldset name="name"><Field label={translate("Name")} dir="auto" .../></fieldset>
+}

@@ -9,7 +9,7 @@ import ../../src/account { UserName }
 import ../../src/people { Person }
 import ../../src/roles { Role }
 import ./form_dialog { FormButtons, FormDialog }
-import ./layout { Field }
+import ./layout { Field, NameField }
 import ./shell { Shell }
 
 table Say             | text: Literal? {
@@ -121,7 +121,7 @@ view NameDialog(person: Person, name: UserName, on.close) {
       }
     >
       <p><bdi>{person.email}</bdi></p>
-      <Field label={translate("Name")} value={edit @draft} dir="auto" autocomplete="off"/>
+      <NameField value={edit @draft} autocomplete="off"/>
       <p class="muted">
         {translate("What's already in the book keeps the name it was written with.")}
       </p>

@@ -5,6 +5,7 @@ import ./helpers { Crew, hand_over, raising, renaming_self, repairing, whistle }
 import ./main { play }
 import ./notices { listed }
 import ./people
+import ./account
 
 with scenarios, test_tabs
 
@@ -77,5 +78,47 @@ test "a corrected name has an address too, unless only its case has changed" {
     _ = inspector.send(renaming_self("Admin", "Samir Fahmy"))
     _ = amr.client.send(renaming_self("Amr", "AMR"))
     expect listed(inspector, id) == ["1.1 whistle faulty Amr repaired by Admin (admin@example.com)"]
+  })
+}
+
+test "a mark that turns text round does nothing to a name, or to the line that it's in" {
+  play(() => {
+    Crew { id, inspector, amr, badr, dina } = Crew()
+    hand_over(id, amr, "gggggg", badr, "gggggg")
+    his = badr.client.open_tab("/account")
+    his.type("Name", "\u{202e}rmA")
+    his.click("Change name")
+    expect his.texts(css(".own-name")) == ["rmA"] and his.value("Name") == "rmA"
+    hand_over(id, badr, "fggggg", dina, "fggggg")
+
+    for language in ["en", "ar"] {
+      for screen in ["", "/handovers/2"] {
+        tab = inspector.open_tab("/crossings/{id}{screen}?lang={language}")
+        expect tab.has_text(css(".origin"), "rmA") and not tab.screen().contains("\u{202e}")
+      }
+    }
+
+    his.type("Name", "عمرو سعيد\u{200f}")
+    his.click("Change name")
+    expect his.texts(css(".own-name")) == ["عمرو سعيد"]
+  })
+}
+
+test "a name that shows as nothing is refused, for a person and for a crossing" {
+  play(() => {
+    Crew { id, inspector, dina, .. } = Crew()
+    (hers, home) = (dina.client.open_tab("/account"), inspector.open_tab("/"))
+    (office, arabic) =
+      (inspector.open_tab("/crossings/{id}/setup"), dina.client.open_tab("/account?lang=ar"))
+    home.click("Add a crossing")
+    reason = "A name needs a letter or digit that can be seen."
+    for name in ["\u{200f}", "\u{3164}", "\u{2800}", "\u{0}"] {
+      check_refused(hers, "Name", name, "Change name", reason)
+      check_refused(home, "Name", name, "Open its book", reason)
+      check_refused(office, "Name", name, "Save", reason)
+      check_refused(arabic, "الاسم", name, "تغيير الاسم", "يجب أن يحتوي الاسم على حرف أو رقم ظاهر.")
+    }
+
+    expect dina.client.send(Server.account.my_name()) == "Dina"
   })
 }

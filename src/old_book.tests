@@ -51,3 +51,39 @@ test "a saved name with an address in it is followed by its owner's, and can be 
     expect tab.is_visible("Began in shift 3, kept by {shown}")
   })
 }
+
+test "someone whose saved name shows as nothing is shown by his address, until it's changed" {
+  play_old_book(() => {
+    (amr, admin) = (returning("Amr"), returning("admin"))
+    (his, office) = (amr.open_tab("/"), admin.open_tab("/"))
+    expect his.texts(css(".own-name")) == ["Amr@example.com"]
+    expect office.is_visible("Amr@example.com is on duty")
+
+    if each(false, true) {
+      change_own_name(his, "Amr")
+    } else {
+      office.visit("/people")
+      for label in ["Change Amr@example.com", "Change name"] { office.click(label) }
+      office.type("Name", "Amr")
+      office.click("Save")
+    }
+
+    office.visit(hut_address(admin))
+    expect office.is_visible("Amr is on duty")
+    office.visit("{hut_address(admin)}/book")
+    expect office.texts(css(".outgoing"))
+      == ["Badr (Badr@example.com) (Dina@example.com)", "rmA", "Amr@example.com"]
+  })
+}
+
+test "a crossing whose saved name shows as nothing can still be set up, and renamed" {
+  play_old_book(() => {
+    admin = returning("admin")
+    tab = admin.open_tab("/crossings/{admin.send(Server.crossings.list())[1].id}/setup")
+    for label in ["Withdraw Green lamp", "Withdraw it"] { tab.click(label) }
+    expect not tab.is_visible("Withdraw Green lamp")
+    tab.type("Name", "Zifta")
+    tab.click("Save")
+    expect tab.texts(css("h1")) == ["Zifta"]
+  })
+}

@@ -4,7 +4,7 @@ import server/backend { Password, Session, Tx, User }
 import ../share/joining { anyone_may_join }
 import ./access
 import ./account_mail
-import ./names { name_key }
+import ./names { can_be_seen, name_key }
 import ./profiles
 import ./renames
 import ./roles { Role }
@@ -21,7 +21,7 @@ pub fn name_of(db: State, user_id: Str) -> Text {
   spec own_name = db.names.row(user_id) else ""
 
   // Nobody is shown under another's name, or with another's address.
-  claim (result == own_name and not result.has('@'))
+  claim (result == own_name and not result.has('@') and can_be_seen(result))
     or (db.profiles.row(user_id) is some(own)
       and (result == "{own_name} ({own.email})" or result == "{own_name} (\u{200e}{own.email})"))
 

@@ -10,3 +10,13 @@ pub fn name_key(name: Str) -> Text {
 
   unicode.name_key(unicode.words(visible).join(" "))
 }
+
+pub fn can_be_seen(name: Str) -> Bool {
+  for c in name.chars {
+    // Unicode counts some fillers as letters, and two blank hieroglyphs.
+    is_blank = unicode.is_default_ignorable(c) or c is '\u{13441}' | '\u{13442}'
+    if (unicode.is_letter(c) or unicode.is_digit(c)) and not is_blank { return true }
+  }
+
+  false
+}

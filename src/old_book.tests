@@ -6,6 +6,8 @@ import test_tabs { BrowserTab, css }
 import server/scenarios { TestClient, anonymous, checkpoint }
 import ./account { code_mailed_to, signed_in }
 import ./crossings
+import ./helpers { Person, begin_handover }
+import ./people { id_of }
 import ./main { play_on }
 import ./reset
 
@@ -28,9 +30,9 @@ fn returning(login: Str) -> TestClient {
   signed_in(login)
 }
 
-fn hut_address(client: TestClient) -> Text {
-  "/crossings/{client.send(Server.crossings.list())[0].id}"
-}
+fn mit_ghamr(client: TestClient) -> Text { client.send(Server.crossings.list())[0].id }
+
+fn hut_address(client: TestClient) -> Text { "/crossings/{mit_ghamr(client)}" }
 
 fn change_own_name(tab: BrowserTab, name: Str) {
   tab.visit("/account")
@@ -73,6 +75,25 @@ test "someone whose saved name shows as nothing is shown by his address, until i
     office.visit("{hut_address(admin)}/book")
     expect office.texts(css(".outgoing"))
       == ["Badr (Badr@example.com) (Dina@example.com)", "rmA", "Amr@example.com"]
+  })
+}
+
+test "no screen shows a direction mark that's in a saved name" {
+  play_old_book(() => {
+    (badr, admin) = (returning("Badr"), returning("admin"))
+    (office, hut) = (admin.open_tab("/people"), hut_address(admin))
+    for label in ["Change Badr@example.com", "Change name"] { office.click(label) }
+    expect office.value("Name") == "rmA" and badr.open_tab("/account").value("Name") == "rmA"
+
+    _ = begin_handover(mit_ghamr(admin), Person { id: id_of(admin, "Badr"), client: badr })
+    screens: List<Text> = ["", "/book", "/faults", "/setup", "/handovers/2", "/handovers/4"]
+    for address in screens.map(screen => "{hut}{screen}") + ["/people"] {
+      office.visit(address)
+      shown = office.screen()
+      expect shown.contains("rmA")
+        and not shown.contains("\u{202e}")
+        and not shown.contains("\u{200f}")
+    }
   })
 }
 

@@ -3,7 +3,7 @@
 // Times wouldn't do for this, since two changes can share one, and a clock can be set back.
 import server/backend { Tx }
 import ./account
-import ./names { name_key }
+import ./names { can_be_seen, name_key }
 import ./state { State, UserName }
 
 pub spec fn are_all_counted(db: State) -> Bool {
@@ -70,6 +70,7 @@ pub fn name_at(db: State, user_id: Str, renames: Int) -> Text {
     was_called(db, user_id, renames, then)
       and ((result == then
           and not then.has('@')
+          and can_be_seen(then)
           and name_key(then) == name_key(db.names.row(user_id) else ""))
         or (db.profiles.row(user_id) is some(own)
           and (result == "{then} ({own.email})" or result == "{then} (\u{200e}{own.email})")))
@@ -78,7 +79,9 @@ pub fn name_at(db: State, user_id: Str, renames: Int) -> Text {
   name = bare_name_at(db, user_id, renames)
   key = name_key(name)
   is_given_up = key != name_key(account.bare_name(db, user_id))
-  if is_given_up or not account.can_stand_alone(name) or could_be_another(db, user_id, key, renames) {
+  if is_given_up
+      or not account.can_stand_alone(name)
+      or could_be_another(db, user_id, key, renames) {
     account.with_address(db, user_id, name)
   } else {
     name

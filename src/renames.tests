@@ -1,5 +1,6 @@
 import tasks
 import test_tabs { BrowserTab, css }
+import unicode
 import server/saved_state
 import server/scenarios { kill, move_clock, start, wait }
 import ./helpers {
@@ -71,6 +72,37 @@ test "records keep their names, and no two people ever read the same" (changes: 
       shown = name_at(db, who.name, renames)
       expect shown == (if is_given_up or is_shared { "{name} ({who.name}@x)" } else { name })
       expect meanings.get_or_insert(shown.lower_ascii(), who) == who
+    }
+  }
+}
+
+// Each of the marks that Unicode lists as steering the direction of text.
+fn direction_marks() -> List<Char> {
+  bounds = unicode.property_ranges("Bidi_Control") else panic("Unicode has that property")
+  var marks = List<Char>()
+  for i in 0..bounds.size by 2 {
+    for code in bounds[i]..=bounds[i + 1] {
+      marks.push(Char.of(code) else panic("it's a character"))
+    }
+  }
+
+  marks
+}
+
+test "a direction mark anywhere in a saved name changes nothing that's shown" {
+  expect direction_marks().size == 12
+  for mark in direction_marks() {
+    for (start, end) in [
+      ("", "Amr"), ("A", "mr"), ("عمرو", " سعيد"), ("Badr", ""), ("a@", "x"), ("*", ""),
+    ] {
+      shown = ["{start}{mark}{end}", "{start}{end}"].map(name => {
+        var db = people_called([UserName.of(name) else panic("it's short"), "Badr", "Dina"])
+        today = [account.name_of(db, "amr"), account.bare_name(db, "amr"), name_at(db, "amr", 0)]
+        rename(edit db, :amr, "Sami")
+        today + everyone_at(db, 0)
+      })
+
+      expect shown[0] == shown[1]
     }
   }
 }

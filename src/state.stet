@@ -6,7 +6,7 @@ import server/store
 import ./blame
 import ./book { Handover, Marks }
 import ./crossing { Crossing, Shift }
-import ./names { name_key }
+import ./names { can_be_seen, name_key }
 import ./notices { Notice }
 import ./profiles { Profile }
 import ./renames { are_all_counted }
@@ -138,7 +138,7 @@ pub State is saved_state.Stored {
       tx.keeps_rule("a name that's replaced is kept for what was written with it", set_aside)
     proved require kept_former
 
-    // This isn't on the type, since an earlier release may have saved such a name.
+    // These two aren't on the types, since an earlier release may have saved names that break them.
     no_address = names.all_changes(before.names, (_, old_name, new_name) => {
       name = new_name else return true
       old_name == name or not name.has('@')
@@ -146,6 +146,18 @@ pub State is saved_state.Stored {
 
     kept_plain = tx.keeps_rule("a new name can't pass for an address", no_address)
     proved require kept_plain
+
+    all_seen = names.all_changes(before.names, (_, old_name, new_name) => {
+      name = new_name else return true
+      old_name == name or can_be_seen(name)
+    })
+      and crossings.all_changes(before.crossings, (_, old_crossing, new_crossing) => {
+        name = new_crossing?.sign.name else return true
+        old_crossing?.sign.name == name or can_be_seen(name)
+      })
+
+    kept_seen = tx.keeps_rule("a new name has a letter or digit that can be seen", all_seen)
+    proved require kept_seen
 
     true_copies = profiles.all_changes(before.profiles, (member_id, _, profile) => {
       rules.is_true_copy(profile, tx.members.get(member_id))

@@ -187,6 +187,16 @@ test "a new name can't pass for an address" {
   expect broken_rule(before, "amr", db => correct(edit db, "amr", kept: "Amr@x")) is none
 }
 
+test "a new name has a letter or digit that can be seen" {
+  rule = "a new name has a letter or digit that can be seen"
+  expect broken_rule(in_shift(), "amr", db => db.names.put("amr", "\u{200f}")) == rule
+  expect broken_by_inspector(in_shift(), hut => { hut.sign.name = "\u{200f}" }) == rule
+
+  var before = in_shift()
+  _ = before.crossings.update("x", hut => { hut.sign.name = "\u{200f}" })
+  expect broken_by_inspector(before, hut => add_flag(edit hut)) is none
+}
+
 test "nothing is written with the names of an earlier time" {
   var (handing_over, faulty, noticed) = (in_handover(), in_shift("ff"), with_notice())
   (handing_over.renames, faulty.renames, noticed.renames) = (1, 1, 1)

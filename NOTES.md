@@ -66,7 +66,10 @@ Notices:
 
 Names:
 - Anyone who's signed in can change their own name, at any time and any number of times. An inspector or admin can change someone else's just when they could disable or enable them, even if that person is disabled or only invited. No mail is sent.
-- A name has 1 to 100 characters, isn't blank, has no @, and may be the same as someone else's. One that was saved with an @ always has its owner's real address after it. A change is refused if the name has changed since its form was opened, until the person chooses which to keep.
+- A person's or a crossing's name needs a letter or digit that can be seen. A crossing that was saved without one has to be given one at the next change to its name or place.
+- Marks that steer the direction of text are accepted in a person's name, and are dropped. No screen shows those in a name that's already saved.
+- A name that was saved with an @, or with no letter or digit that can be seen, always has its owner's real address after it. If nothing else of it is left to show, the address stands alone.
+- A name has 1 to 100 characters, has no @, and may be the same as someone else's. A change is refused if the name has changed since its form was opened, until the person chooses which to keep.
 - A new name shows at once for who someone is today, and on whatever they do from then on. A page keeps the names that its keepers had when its second list was saved, and so do the faults that are read from it. A notice, its cancelling and a repair each keep the name of their own moment.
 - A name on such a record has its address if its owner doesn't have that name today, even after an honest correction. It also has it if another account has that name today, or had it then. An account's first name counts from the start of the book, and a name that was corrected before an invitation was accepted doesn't count.
 

@@ -4,7 +4,7 @@ import server/backend { Password, Session, Tx, User }
 import ../share/joining { anyone_may_join }
 import ./access
 import ./account_mail
-import ./names { can_be_seen, name_key }
+import ./names { can_be_seen, name_key, without_direction_marks }
 import ./profiles
 import ./renames
 import ./roles { Role }
@@ -12,29 +12,33 @@ import ./state { database, State }
 
 pub type UserName = state.UserName
 
-// This is for an avatar's initials, or where the address is shown anyway.
-pub fn bare_name(db: State, user_id: Str) -> Text { db.names.get(user_id) else "" }
+// This is for an avatar's initials, a form, or where the address is shown anyway.
+pub fn bare_name(db: State, user_id: Str) -> Text {
+  without_direction_marks(db.names.get(user_id) else "")
+}
 
 // What the screens call someone today. This adds their address if another account has their name,
 // or it can't stand alone.
 pub fn name_of(db: State, user_id: Str) -> Text {
-  spec own_name = db.names.row(user_id) else ""
+  spec own_name = without_direction_marks(db.names.row(user_id) else "")
 
-  // Nobody is shown under another's name, or with another's address.
+  // Nobody is shown under another's name, with another's address, or as nothing.
   claim (result == own_name and not result.has('@') and can_be_seen(result))
-    or (db.profiles.row(user_id) is some(own)
-      and (result == "{own_name} ({own.email})" or result == "{own_name} (\u{200e}{own.email})"))
+    or has_own_address(db, user_id, own_name, result)
 
   name = bare_name(db, user_id)
   is_shared = db.names.count_by(it => it.compared, name_key(name)) > 1
   if is_shared or not can_stand_alone(name) { with_address(db, user_id, name) } else { name }
 }
 
-// An address is how the screens say who's meant. An earlier release may have saved a name with one.
-pub fn can_stand_alone(name: Str) -> Bool { not name.has('@') }
+// Only a name that an earlier release saved can fail this.
+pub fn can_stand_alone(name: Str) -> Bool { not name.has('@') and can_be_seen(name) }
 
-pub fn check_new_name(name: Str) {
-  if name.has('@') { fail calls.invalid("A name can't contain @.", field: "name") }
+pub spec fn has_own_address(db: State, user_id: Str, name: Text, shown: Text) -> Bool {
+  own = db.profiles.row(user_id) else return false
+  shown == "{name} ({own.email})"
+    or shown == "{name} (\u{200e}{own.email})"
+    or (name.is_blank() and (shown == own.email or shown == "\u{200e}{own.email}"))
 }
 
 pub fn with_address(db: State, user_id: Str, name: Str) -> Text {
@@ -42,19 +46,32 @@ pub fn with_address(db: State, user_id: Str, name: Str) -> Text {
 
   // Amid Arabic, "2020.ali@example.com" would read "ali@example.com.2020" without this mark.
   left_to_right = if profile.email[0] is 'a'..='z' | 'A'..='Z' { "" } else { "\u{200e}" }
+  if name.is_blank() { return "{left_to_right}{profile.email}" }
   "{name} ({left_to_right}{profile.email})"
+}
+
+pub type NewName = UserName where can_stand_alone(it)
+
+// The name to save for one that was typed or pasted.
+pub fn new_name(typed: Str) -> NewName {
+  if UserName.of(typed) is none {
+    fail calls.invalid("Enter a name of up to 100 characters.", field: "name")
+  }
+
+  name = without_direction_marks(typed)
+
+  // An address is how the screens say who's meant.
+  if name.has('@') { fail calls.invalid("A name can't contain @.", field: "name") }
+  names.check_can_be_seen(name)
+  NewName.of(name) else panic("it has a letter or digit, and is no longer than it was")
 }
 
 export query my_name(user: User, db: State) -> Text { name_of(db, user.id) }
 
-export query my_bare_name(user: User, db: State) -> UserName { saved_name(db, user.id) }
+export query my_bare_name(user: User, db: State) -> Text { bare_name(db, user.id) }
 
-export mutation change_name(
-  _: User,
-  edit db: State,
-  edit tx: Tx,
-  change: Edit<UserName>,
-) -> UserName {
+// The edit is of plain text, since the name that it replaces may be one that's refused today.
+export mutation change_name(_: User, edit db: State, edit tx: Tx, change: Edit<Text>) -> Text {
   claim if succeeds {
     renames.only_renames(old db, db, tx.user_id, result)
   } else {
@@ -63,14 +80,9 @@ export mutation change_name(
 
   claim identical(tx.members, old tx.members)
 
-  name = change.over(saved_name(db, tx.user_id))
-  check_new_name(name)
+  name = new_name(change.over(bare_name(db, tx.user_id)))
   renames.set_name(edit db, tx, tx.user_id, name)
   name
-}
-
-pub fn saved_name(db: State, user_id: Str) -> UserName {
-  db.names.get(user_id) else panic("each account has a name")
 }
 
 export query is_inspector(user: User) -> Bool { access.is_inspector(user) }
@@ -90,10 +102,10 @@ export mutation join(
   safe to repeat
 
   if not anyone_may_join { fail calls.forbidden("You need an invitation to join.") }
-  check_new_name(name)
+  checked_name = new_name(name)
   account_mail.check_can_send()
   backend.sign_up_with_code(edit session, email, password, code, database, (draft, user) => {
-    draft.state.names.insert(user.id, name)
+    draft.state.names.insert(user.id, checked_name)
     profiles.refresh(edit draft.state, draft.tx, user.id)
   })
 }

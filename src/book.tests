@@ -271,7 +271,7 @@ fn Crew.ask(self, request: Request) -> Bool {
     }
     :rename(by, who) => {
       from = @person(who).client.send(Server.account.my_bare_name())
-      to = UserName.of("{from}x") else panic("a story is short")
+      to = "{from}x"
       call = if by == who { renaming_self(from, to) } else { renaming(@person(who).id, from, to) }
       is_accepted(if by is some(keeper) { @person(keeper).client } else { @inspector }, call)
     }

@@ -88,11 +88,11 @@ pub fn hand_over(
 }
 
 // The call that an inspector makes under People.
-pub fn renaming(id: Str, from: UserName, to: UserName) -> ExportCall<UserName> {
+pub fn renaming(id: Str, from: Text, to: Text) -> ExportCall<Text> {
   Server.people.rename(id, Edit.of(from, to))
 }
 
-pub fn renaming_self(from: UserName, to: UserName) -> ExportCall<UserName> {
+pub fn renaming_self(from: Text, to: Text) -> ExportCall<Text> {
   Server.account.change_name(Edit.of(from, to))
 }
 

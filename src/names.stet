@@ -1,4 +1,5 @@
-// When two names count as the same, whether they're items', crossings' or people's.
+// How names read, whether they're items', crossings' or people's.
+import calls
 import unicode
 
 // Names read the same if they differ only in their case, their spaces or marks that can't be seen.
@@ -19,4 +20,24 @@ pub fn can_be_seen(name: Str) -> Bool {
   }
 
   false
+}
+
+pub fn check_can_be_seen(name: Str) {
+  if not can_be_seen(name) {
+    fail calls.invalid("A name needs a letter or digit that can be seen.", field: "name")
+  }
+}
+
+// These can turn a name round, and the rest of its line too. Other invisible marks stay, since
+// some shape the letters beside them.
+pub fn without_direction_marks(name: Str) -> Text {
+  var kept = ""
+  for c in name.chars {
+    if c is not '\u{61c}' | '\u{200e}' | '\u{200f}' | '\u{202a}'..='\u{202e}'
+        | '\u{2066}'..='\u{2069}' {
+      kept.push_char(c)
+    }
+  }
+
+  kept
 }

@@ -65,13 +65,13 @@ data Invitation { name: UserName, email: Text, role: Role }
 Invitation is backend.Change {
   fn save(self, staff: Staff, edit db: State, edit tx: Tx) {
     if @role is not :keeper { roles.check_at_least(staff.role, :admin) }
-    account.check_new_name(@name)
+    name = account.new_name(@name)
     member = password_reset.invite(edit tx, @email, members.as_staff(staff), database)
     members.set_role(edit tx, member.id, @role.rank(), members.as_staff(staff), database)
 
     // Inviting someone again may change their name.
     access.check_may_rename(db, staff, tx, member.id)
-    renames.set_name(edit db, tx, member.id, @name)
+    renames.set_name(edit db, tx, member.id, name)
     profiles.refresh(edit db, tx, member.id)
   }
 }
@@ -89,14 +89,13 @@ export mutation rename(
   edit db: State,
   edit tx: Tx,
   id: Text,
-  change: Edit<UserName>,
-) -> UserName {
+  change: Edit<Text>,
+) -> Text {
   claim if succeeds { renames.only_renames(old db, db, id, result) } else { identical(db, old db) }
   claim identical(tx.members, old tx.members)
 
   access.check_may_rename(db, staff, tx, id)
-  name = change.over(account.saved_name(db, id))
-  account.check_new_name(name)
+  name = account.new_name(change.over(account.bare_name(db, id)))
   renames.set_name(edit db, tx, id, name)
   name
 }

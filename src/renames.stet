@@ -3,7 +3,7 @@
 // Times wouldn't do for this, since two changes can share one, and a clock can be set back.
 import server/backend { Tx }
 import ./account
-import ./names { can_be_seen, name_key }
+import ./names { can_be_seen, name_key, without_direction_marks }
 import ./state { State, UserName }
 
 pub spec fn are_all_counted(db: State) -> Bool {
@@ -15,7 +15,7 @@ pub spec fn are_all_counted(db: State) -> Bool {
 pub proof fn new_book_has_all_counted() { claim are_all_counted(State {}) }
 
 // Only this person's name differs, so postings, duty, sealed lists and the book are as they were.
-pub spec fn only_renames(before: State, after: State, user_id: Str, name: UserName) -> Bool {
+pub spec fn only_renames(before: State, after: State, user_id: Str, name: Text) -> Bool {
   State { names, renames, former_names, .. } = after
   identical(after, State { ..before, names, renames, former_names })
     and names.row(user_id) == name
@@ -66,17 +66,15 @@ pub fn set_name(edit db: State, tx: Tx, user_id: Str, name: UserName) {
 // if they've given up that name, or it can't stand alone, or it could be taken for someone else's.
 pub fn name_at(db: State, user_id: Str, renames: Int) -> Text {
   // It's what they're called today, or it has their own address.
-  claim any then: Text {
-    was_called(db, user_id, renames, then)
-      and ((result == then
-          and not then.has('@')
-          and can_be_seen(then)
-          and name_key(then) == name_key(db.names.row(user_id) else ""))
-        or (db.profiles.row(user_id) is some(own)
-          and (result == "{then} ({own.email})" or result == "{then} (\u{200e}{own.email})")))
+  claim any written: Text {
+    then = without_direction_marks(written)
+    is_todays = name_key(then) == name_key(without_direction_marks(db.names.row(user_id) else ""))
+    was_called(db, user_id, renames, written)
+      and ((result == then and is_todays and not then.has('@') and can_be_seen(then))
+        or account.has_own_address(db, user_id, then, result))
   }
 
-  name = bare_name_at(db, user_id, renames)
+  name = without_direction_marks(saved_name_at(db, user_id, renames))
   key = name_key(name)
   is_given_up = key != name_key(account.bare_name(db, user_id))
   if is_given_up
@@ -88,11 +86,11 @@ pub fn name_at(db: State, user_id: Str, renames: Int) -> Text {
   }
 }
 
-fn bare_name_at(db: State, user_id: Str, renames: Int) -> Text {
+fn saved_name_at(db: State, user_id: Str, renames: Int) -> Text {
   claim was_called(db, user_id, renames, result)
 
   replaced_since = db.former_names.all().under(user_id).from((user_id, renames))
-  [(key, name), ..] = replaced_since.limit(1).to_list() else return account.bare_name(db, user_id)
+  [(key, name), ..] = replaced_since.limit(1).to_list() else return db.names.get(user_id) else ""
   prove key.0 == user_id and key.1 >= renames and db.former_names.row((user_id, key.1)) == name
   prove every earlier in renames..key.1 { db.former_names.row((user_id, earlier)) is none }
   name
@@ -102,7 +100,7 @@ fn bare_name_at(db: State, user_id: Str, renames: Int) -> Text {
 fn could_be_another(db: State, user_id: Str, key: Text, renames: Int) -> Bool {
   bearers = db.names.all_with_key(it => it.compared, key).limit(2).keys()
   bearers.any(other => other != user_id) or former_bearers(db, key).any(other => {
-    other != user_id and name_key(bare_name_at(db, other, renames)) == key
+    other != user_id and name_key(saved_name_at(db, other, renames)) == key
   })
 }
 

@@ -10,7 +10,7 @@ import ./state { State }
 
 export mutation open_crossing(_: Staff, edit db: State, edit tx: Tx, sign: Sign) -> Text {
   id = tx.new_id()
-  check_name_is_free(db, id, sign.name)
+  check_name(db, id, sign.name)
   db.crossings.insert(id, Crossing { sign, items: equipment.usual_items() })
   db.shifts.insert(id, Shift { number: 1, began: tx.now })
   id
@@ -25,7 +25,7 @@ export mutation change_sign(
 ) -> Sign {
   crossing = access.crossing_to_change(db, staff, tx, id)
   sign = change.over(crossing.sign)
-  check_name_is_free(db, id, sign.name)
+  check_name(db, id, sign.name)
   db.crossings.put(id, Crossing { ..crossing, sign })
   sign
 }
@@ -66,7 +66,8 @@ export mutation withdraw_item(staff: Staff, edit db: State, edit tx: Tx, id: Tex
   notices.change_endings(edit db, id, item_id, from: none, to: :withdrawn)
 }
 
-fn check_name_is_free(db: State, id: Str, name: Str) {
+fn check_name(db: State, id: Str, name: Str) {
+  names.check_can_be_seen(name)
   for row in db.crossings.all() {
     if row.key() != id and name_key(row.value().sign.name) == name_key(name) {
       fail calls.invalid("Another crossing has that name.", field: "name")

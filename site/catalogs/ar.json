@@ -135,6 +135,7 @@
   "text: Keep the note to 200 characters.": "لا تتجاوز 200 حرف في الملاحظة.",
   "text: Enter a name of up to 100 characters.": "أدخل اسمًا لا يتجاوز 100 حرف.",
   "text: A name can't contain @.": "لا يجوز أن يحتوي الاسم على الرمز @.",
+  "text: A name needs a letter or digit that can be seen.": "يجب أن يحتوي الاسم على حرف أو رقم ظاهر.",
   "text: Your account": "حسابك",
   "text: Change name": "تغيير الاسم",
   "text: The name has been changed.": "تم تغيير الاسم.",

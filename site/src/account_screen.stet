@@ -2,7 +2,7 @@
 import editing { Draft }
 import messages { translate }
 import widgets/toasts
-import ../../src/account { UserName }
+import ../../src/account
 import ./layout { Field, NameField }
 import ./shell { Shell }
 
@@ -15,7 +15,7 @@ view AccountScreen() at "/account" in Shell {
   <PasswordForm/>
 }
 
-view NameForm(name: UserName) {
+view NameForm(name: Text) {
   var draft = Draft.of(name)
 
   <form

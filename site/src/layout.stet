@@ -55,8 +55,8 @@ fn this_screen_in(language: Str) -> Href {
 // the div.
 pub view Field(label: Str, ...input) {<div><label>{label} <input .../></label></div>}
 
-// For a form that edits just a name. Its input is tied to the whole draft, so it takes a fieldset to
-// tell Stet where the server's reason for refusing "name" goes.
+// For a form that edits just a name. Its input is tied to the whole draft, so it takes a fieldset
+// to tell Stet where the server's reason for refusing "name" goes.
 pub view NameField(...input) {
   <fieldset name="name"><Field label={translate("Name")} dir="auto" .../></fieldset>
 }

@@ -5,7 +5,7 @@ import icons { Icon }
 import messages { translate }
 import widgets/menus { Menu, MenuItem }
 import widgets/toasts
-import ../../src/account { UserName }
+import ../../src/account
 import ../../src/people { Person }
 import ../../src/roles { Role }
 import ./form_dialog { FormButtons, FormDialog }
@@ -101,13 +101,13 @@ view PersonMenu(person: Person, is_admin: Bool) {
       </MenuItem>
     }
   </Menu>
-  if @is_renaming and UserName.of(person.name) is some(name) {
-    <NameDialog person={person} name={name} on.close={@is_renaming = false}/>
+  if @is_renaming {
+    <NameDialog person={person} on.close={@is_renaming = false}/>
   }
 }
 
-view NameDialog(person: Person, name: UserName, on.close) {
-  var draft = Draft.of(name)
+view NameDialog(person: Person, on.close) {
+  var draft = Draft.of(person.name)
 
   <FormDialog title={translate("Change name")} on.close={on.close()}>
     <form

@@ -1,7 +1,7 @@
 // Filling in a list on the page.
 import test_tabs { BrowserTab, css }
 import server/scenarios
-import ./helpers { Crew, tick }
+import ./helpers { Crew, begin_handover, save_list, tick }
 import ./main { play }
 
 with scenarios, test_tabs
@@ -49,5 +49,35 @@ test "Right, on the red lamp's Missing, doesn't mark the green lamp" {
     tick(tab, "m")
     tab.press("right")
     expect marks_on(tab) == "g-----" and tab.is_visible("1 of 6 marked")
+  })
+}
+
+test "from any choice, each arrow key moves to another of that item's, and marks no other item" {
+  set_time_limit(3m)
+  play(() => {
+    (Crew { id, dina, .. }, language, is_correcting) = (Crew(), each("en", "ar"), each(false, true))
+    _ = begin_handover(id, dina)
+    if is_correcting { save_list(id, dina, "gfmgfm") }
+    tab = dina.client.open_tab("/crossings/{id}/handovers/1?lang={language}")
+    use_real_keys(tab)
+    if is_correcting {
+      tab.click(if language == "en" { "Correct my list" } else { "تصحيح كشفي" })
+    }
+
+    for item in [2, 0, 5] {
+      tab.click(choice(item, 'g'))
+      others = marks_on(tab)
+      for key in ["up", "down", "left", "right"] {
+        var visited = List<u8>()
+        for _ in 0..3 {
+          tab.press(key)
+          marks = marks_on(tab)
+          expect (marks[..item], marks[item + 1..]) == (others[..item], others[item + 1..])
+          visited.push(marks[item])
+        }
+
+        expect visited.sorted() == "fgm".bytes
+      }
+    }
   })
 }

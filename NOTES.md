@@ -18,6 +18,7 @@ Names:
 Handovers:
 - A handover is between the keeper on duty and one other keeper of that crossing.
 - Each of the two marks every item, and nobody can write a list for someone else.
+- Marking one item never changes another's mark. An arrow key moves only among the three choices of the item that has the focus.
 - Nobody sees a keeper's list until both are saved, not even an inspector.
 - Once both lists are saved, the handover goes into the book just as they were written, and nobody can change or remove it.
 - A finished page's two times are those at which each keeper last saved their list, and never change. No time is guessed for a list that was saved before times were kept.

@@ -58,6 +58,7 @@ view ListForm(id: Text, list: Checklist, items: List<Item>, on.close) {
   </form>
 }
 
+// Arrow keys move among the radio buttons that share a name, so each item's have their own.
 view CheckRow(item: Item, edit entry: Draft<Entry>) {
   live name = item_name(item)
 
@@ -72,6 +73,7 @@ view CheckRow(item: Item, edit entry: Draft<Entry>) {
         <label class="choice is-{condition.name}">
           <input
             type="radio"
+            name="mark-{item.id}"
             aria-label="{@name}: {condition_name(condition)}"
             value={condition}
             checked={edit @entry.condition}

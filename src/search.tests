@@ -1,8 +1,16 @@
 // Searching the tables of faults and notices.
 import test_tabs { BrowserTab, css }
-import server/scenarios
-import ./helpers { Crew, hand_over, raising }
+import text_search
+import server/scenarios { wait }
+import ./helpers {
+  Crew, begin_handover, hand_over, put_on_duty, raising, red_lamp, renaming_self, repairing,
+  telephone, whistle,
+}
 import ./main { play }
+import ./names { can_be_seen }
+import ./notices
+import ./people
+import ./setup
 
 with scenarios, test_tabs
 
@@ -10,7 +18,7 @@ const green_flag = 3
 
 // The table of faults, on either screen, and the Faults screen's table of notices.
 const faults = "main :not(.notices, .notices *)"
-const notices = ".notices"
+const raised = ".notices"
 
 // The items in the rows that a search leaves, in the order of their names.
 fn found(tab: BrowserTab, place: Str, words: Str) -> List<Text> {
@@ -40,6 +48,86 @@ test "a search finds a row by its condition, its verdict and the keepers in its 
     tab.visit("/")
     expect found(tab, faults, "Missing") == ["Green flag", "Whistle"]
     tab.visit("/crossings/{id}/faults")
-    expect found(tab, notices, "Missing") == ["Green flag"]
+    expect found(tab, raised, "Missing") == ["Green flag"]
+  })
+}
+
+// A book with every kind of row and cell, each written at a time of its own.
+fn write_varied_book(crew: Crew) {
+  Crew { id, inspector, amr, badr, dina } = crew
+  hand_over(id, amr, "fggggg", badr, "fggggg", note: "Cracked lens")
+  for item_id in [1, green_flag, whistle, telephone] {
+    wait(67m)
+    badr.client.send(
+      raising(id, item_id, if item_id == 1 { :missing } else { :faulty }, "Seen{item_id}")
+    )
+  }
+
+  put_on_duty(inspector, id, dina)
+  wait(67m)
+  dina.client.send(Server.notices.cancel(id, 2, 1))
+  wait(67m)
+  inspector.send(repairing(id, 1, telephone, :replaced, note: "Borrowed"))
+  inspector.send(Server.setup.add_item(id, :other, "Gate key"))
+  wait(24h)
+  hand_over(id, dina, "mfffmff", amr, "mffgmgf")
+  inspector.send(repairing(id, 2, 2, note: "Stitched"))
+  amr.client.send(raising(id, 6))
+  inspector.send(Server.setup.withdraw_item(id, 6))
+  wait(67m)
+  hand_over(id, amr, "mgggmf", badr, "mgggmg")
+  for item_id in [green_flag, red_lamp, green_flag] {
+    wait(67m)
+    badr.client.send(raising(id, item_id, :missing))
+  }
+
+  _ = dina.client.send(renaming_self("Dina", "دينا"))
+}
+
+// What each row says, apart from its buttons' labels.
+fn rows(tab: BrowserTab, place: Str) -> List<Text> {
+  var shown = tab.texts(css("{place} tbody tr:has(strong)"))
+  for label in Set.of(tab.texts(css("{place} tbody button"))) {
+    shown = shown.map(row => row.replace(label, ""))
+  }
+
+  shown
+}
+
+fn check_finds_every_word(tab: BrowserTab, place: Str) {
+  every_row = rows(tab, place)
+  expect every_row.size >= 3
+  for word in Set.of(every_row.flat_map(row => row.words().list().map(it => Text(it)))) {
+    if not can_be_seen(word) { continue }
+    tab.type(css("{place} input[type=search]"), word)
+    showing = every_row.filter(row => text_search.contains(row, word))
+    expect (word, rows(tab, place)) == (word, showing)
+  }
+}
+
+test "a search for any word in a table finds just the rows that show it" {
+  set_time_limit(3m)
+  play(() => {
+    (crew, language) = (Crew(), each("en", "ar"))
+    write_varied_book(crew)
+
+    // In place of a button, these two readers are told why they can't record a repair.
+    reader = match each("free", "in a handover", "on duty") {
+      "in a handover" => {
+        _ = begin_handover(crew.id, crew.amr)
+        crew.inspector
+      }
+      "on duty" => {
+        crew.inspector.send(repairing(crew.id, 3, telephone))
+        crew.inspector.send(Server.people.set_role(crew.badr.id, :inspector))
+        crew.badr.client
+      }
+      else => crew.inspector
+    }
+
+    tab = reader.open_tab("/?lang={language}")
+    check_finds_every_word(tab, faults)
+    tab.visit("/crossings/{crew.id}/faults?lang={language}")
+    for place in [faults, raised] { check_finds_every_word(tab, place) }
   })
 }

@@ -61,6 +61,7 @@ Notices:
 - The hut is offered only to keepers who can take it. If there are none, the keeper on duty is told to ask the inspector.
 - Two crossings can't share a name, nor two items in one hut, in either language. Case, extra spaces and invisible marks don't make a name different. Only extra spaces are ignored, so a space that one name has and the other lacks does, and so do lookalike letters. A hut keeps at least one item.
 - Where two accounts have the same name, compared in that way, every screen that names either adds that person's email address. Every account counts, even one that's only invited, disabled, or posted elsewhere or nowhere.
+- A search in a table of faults or notices finds the rows that show each of its words, or part of one, in the reader's language. That includes times, and the reason why a repair can't be recorded, but not buttons' labels.
 - The data files aren't encrypted.
 - A list that hasn't been saved isn't stored on the device, so a reload clears it.
 - Times are Cairo's, whatever the device says.

@@ -16,14 +16,14 @@ with scenarios, test_tabs
 
 const green_flag = 3
 
-// The table of faults, on either screen, and the Faults screen's table of notices.
-const faults = "main :not(.notices, .notices *)"
-const raised = ".notices"
+// These end a selector, to keep it to the table of faults or to the table of notices.
+const faults = ":not(.notices *)"
+const raised = ":is(.notices *)"
 
 // The items in the rows that a search leaves, in the order of their names.
 fn found(tab: BrowserTab, place: Str, words: Str) -> List<Text> {
-  tab.type(css("{place} input[type=search]"), words)
-  tab.texts(css("{place} tbody td:first-child strong")).sorted()
+  tab.type(css("input[type=search]{place}"), words)
+  tab.texts(css("tbody td:first-child strong{place}")).sorted()
 }
 
 test "a search finds a row by its condition, its verdict and the keepers in its dispute" {
@@ -86,8 +86,8 @@ fn write_varied_book(crew: Crew) {
 
 // What each row says, apart from its buttons' labels.
 fn rows(tab: BrowserTab, place: Str) -> List<Text> {
-  var shown = tab.texts(css("{place} tbody tr:has(strong)"))
-  for label in Set.of(tab.texts(css("{place} tbody button"))) {
+  var shown = tab.texts(css("tbody tr:has(strong){place}"))
+  for label in Set.of(tab.texts(css("tbody button{place}"))) {
     shown = shown.map(row => row.replace(label, ""))
   }
 
@@ -99,7 +99,7 @@ fn check_finds_every_word(tab: BrowserTab, place: Str) {
   expect every_row.size >= 3
   for word in Set.of(every_row.flat_map(row => row.words().list().map(it => Text(it)))) {
     if not can_be_seen(word) { continue }
-    tab.type(css("{place} input[type=search]"), word)
+    tab.type(css("input[type=search]{place}"), word)
     showing = every_row.filter(row => text_search.contains(row, word))
     expect (word, rows(tab, place)) == (word, showing)
   }

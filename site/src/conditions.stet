@@ -22,6 +22,8 @@ pub view ConditionText(condition: Condition) {
   </span>
 }
 
+pub fn mark_words(condition: Condition, note: Str) -> Text { "{condition_name(condition)} {note}" }
+
 pub view MarkText(condition: Condition, note: Str) {
   <div class="mark">
     <ConditionText condition={condition}/>

@@ -6,12 +6,16 @@ import ../../src/crossings { Standing }
 import ../../src/faults { Fault }
 import ../../src/notices { ShownNotice }
 import ../../src/repairs { Permission }
-import ./fault_parts { RepairText, Symptom, open_fault, outcome_name, shifts_text }
+import ./fault_parts {
+  RepairText, Symptom, open_fault, outcome_name, repair_words, shifts_text, symptom_words,
+}
 import ./items { Picture, item_name }
-import ./notice_parts { NoticeBadge, NoticeText }
-import ./repair_button { RepairButton, RepairJob, TakeBackButton, repair_job }
+import ./notice_parts { NoticeBadge, NoticeText, notice_words }
+import ./repair_button {
+  RepairButton, RepairJob, TakeBackButton, repair_job, why_no_repair, why_no_take_back,
+}
 import ./times { day_and_time }
-import ./verdicts { OriginText, VerdictBadge, origin_lines }
+import ./verdicts { OriginText, VerdictBadge, origin_lines, verdict_name }
 
 table Say                   | text: Literal? {
   waiting_since(time: Text) | `Waiting since {time}`
@@ -20,58 +24,74 @@ table Say                   | text: Literal? {
 Say is translated
 
 // A fault in the book, an item's open notices, or both. The fields before `fault` are what the
-// table sorts and searches, in the reader's language.
+// table sorts and searches, in the reader's language, so they have all the words that `Cell` shows.
 pub data Row {
   item: Text,
   crossing: Text,
-  note: Text,
-  shifts: Int?,
-  reported: Moment?,
-  origin: Text,
   outcome: Text,
+  repair: Text,
+  last_report: Text,
+  shifts: Int?,
+  lasted: Text,
+  reported: Moment?,
+  first_report: Text,
+  why_no_button: Text?,
   fault: Fault?,
-  notices: List<ShownNotice> = [],
+  notices: List<ShownNotice>,
   job: RepairJob,
   permission: Permission,
 }
 
 pub Row is fields.Fields
 
-pub fn fault_row(fault: Fault) -> Row {
+fn Row.new(
+  crossing: Str,
+  take fault: Fault?,
+  notices: List<ShownNotice>,
+  job: RepairJob,
+  permission: Permission,
+) -> Row {
   Row {
-    item: item_name(fault.item),
-    crossing: fault.crossing,
-    note: fault.note,
-    shifts: fault.shifts,
-    reported: fault.origin.reported,
-    origin: origin_lines(fault.origin).join(" "),
-    outcome: outcome_name(fault.outcome),
-    job: RepairJob { item: fault.item, sighting: fault.latest, is_waiting: fault.outcome == :open },
-    permission: fault.permission,
+    item: item_name(job.item),
+    crossing,
+    outcome: outcome_name(fault?.outcome else :open),
+    repair: fault?.repair.map(done => repair_words(done)) else "",
+    last_report: last_report_words(fault, notices),
+    shifts: fault?.shifts,
+    lasted: if fault is some(found) { shifts_text(found.shifts) } else { translate("This shift") },
+    reported: if fault is some(found) { found.origin.reported } else { notices.first()?.raised },
+    first_report: first_report_words(fault, notices),
+    why_no_button: if fault?.repair is none {
+      why_no_repair(job, permission)
+    } else {
+      why_no_take_back(permission)
+    },
     fault,
+    notices,
+    job,
+    permission,
   }
 }
 
+fn last_report_words(fault: Fault?, notices: [ShownNotice]) -> Text {
+  noticed = notices.last().map(notice => "{translate("Notice")} {notice_words(notice)}") else ""
+  found = fault else return noticed
+  "{noticed} {verdict_name(found.line.verdict)} {symptom_words(found)}"
+}
+
+fn first_report_words(fault: Fault?, notices: [ShownNotice]) -> Text {
+  waiting = notices.first().map(notice => say(:waiting_since(day_and_time(notice.raised)))) else ""
+  origin = fault?.origin else return waiting
+  "{waiting} {day_and_time(origin.reported)} {origin_lines(origin).join(" ")}"
+}
+
+pub fn fault_row(fault: Fault) -> Row {
+  job = RepairJob { item: fault.item, sighting: fault.latest, is_waiting: fault.outcome == :open }
+  Row(fault.crossing, fault, [], job, fault.permission)
+}
+
 pub fn waiting_row(crossing: Str, standing: Standing) -> Row {
-  fault = open_fault(standing)
-  notice = standing.notices.last()
-  Row {
-    item: item_name(standing.item),
-    crossing,
-    note: [notice?.note, notice?.keeper, fault?.note].filter_map(words => words).join(" "),
-    shifts: fault?.shifts,
-    reported: if fault is some(open) {
-      open.origin.reported
-    } else {
-      standing.notices.first()?.raised
-    },
-    origin: fault.map(open => origin_lines(open.origin).join(" ")) else "",
-    outcome: outcome_name(:open),
-    fault,
-    notices: standing.notices,
-    job: repair_job(standing),
-    permission: standing.permission,
-  }
+  Row(crossing, open_fault(standing), standing.notices, repair_job(standing), standing.permission)
 }
 
 fn row_id(row: Row) -> Text {
@@ -87,11 +107,17 @@ pub view FaultTable(
   has_toolbar: Bool = true,
 ) {
   live columns = [
-    column("item", translate("Item")),
+    column("item", translate("Item"), also_shows: ["why_no_button"]),
     filter_by,
-    column("note", translate("Last report"), sortable: false, cell_class: "wrap"),
-    column("shifts", translate("Lasted")),
-    column("reported", translate("First reported"), cell_class: "wrap", also_shows: ["origin"]),
+    column("last_report", translate("Last report"), sortable: false, cell_class: "wrap"),
+    column("shifts", translate("Lasted"), searchable: false, also_shows: ["lasted"]),
+    column(
+      "reported",
+      translate("First reported"),
+      cell_class: "wrap",
+      searchable: false,
+      also_shows: ["first_report"],
+    ),
     data_table.actions_column(translate("Record a repair"), width: 170),
   ]
   live table = data_table.table(rows, row_id, @columns)
@@ -116,7 +142,7 @@ view Cell(row: Row, field: Text) {
         if row.fault?.repair is some(repair) { <RepairText repair={repair}/> }
       </div>
     }
-    "note" => {
+    "last_report" => {
       <div>
         if row.notices.last() is some(notice) {
           <div class="last-report"><NoticeBadge/><NoticeText notice={notice}/></div>
@@ -129,11 +155,7 @@ view Cell(row: Row, field: Text) {
         }
       </div>
     }
-    "shifts" => {
-      <strong class="lasted">
-        {if row.shifts is some(count) { shifts_text(count) } else { translate("This shift") }}
-      </strong>
-    }
+    "shifts" => <strong class="lasted">{row.lasted}</strong>
     "reported" => {
       <div class="mark">
         if row.notices.first() is some(notice) {

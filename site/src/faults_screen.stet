@@ -13,7 +13,11 @@ view FaultsScreen(id: Text) at "/crossings/{id}/faults" in CrossingLayout {
 
   <FaultTable
     rows={@history.sorted_by(fault => fault.outcome != :open).map(fault => fault_row(fault))}
-    filter_by={column("outcome", translate("Outcome"), filter: true, cell_class: "wrap")}
+    filter_by={
+      column("outcome", translate("Outcome"), filter: true, cell_class: "wrap", also_shows: [
+        "repair",
+      ])
+    }
     label={translate("Faults")}
     empty={
       if @raised.is_empty() {

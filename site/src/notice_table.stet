@@ -3,26 +3,41 @@ import fields
 import messages { translate }
 import extra/data_table { column }
 import ../../src/notices { Fate, ShownNotice }
-import ./conditions { MarkText }
-import ./fault_parts { RepairText, Signature, outcome_name, remedy_name }
+import ./conditions { MarkText, mark_words }
+import ./fault_parts {
+  RepairText, Signature, outcome_name, remedy_name, repair_words, signature_words,
+}
 import ./items { Picture, item_name }
 
 // What the table sorts and searches, in the reader's language.
 data Row {
   item: Text,
   shift: Int,
-  note: Text,
-  keeper: Text,
+  mark: Text,
   raised: Moment,
+  signature: Text,
   fate: Text,
+  ending: Text,
   notice: ShownNotice,
 }
 
 Row is fields.Fields
 
 fn Row.new(notice: ShownNotice) -> Row {
-  ShownNotice { item, shift, note, keeper, raised, fate, .. } = notice
-  Row { item: item_name(item), shift, note, keeper, raised, fate: fate_name(fate), notice }
+  Row {
+    item: item_name(notice.item),
+    shift: notice.shift,
+    mark: mark_words(notice.condition, notice.note),
+    raised: notice.raised,
+    signature: signature_words(notice.keeper, notice.raised),
+    fate: fate_name(notice.fate),
+    ending: match notice.fate {
+      :cancelled(keeper, at) => signature_words(keeper, at)
+      :repaired(repair) => repair_words(repair)
+      else => ""
+    },
+    notice,
+  }
 }
 
 fn row_id(row: Row) -> Text { "{row.shift}/{row.notice.number}" }
@@ -41,9 +56,13 @@ pub view NoticeTable(list: List<ShownNotice>, title: Str, is_one_shift: Bool = f
   live columns = [
     column("item", translate("Item"), cell_class: "wrap"),
     column("shift", translate("Shift"), hidden: is_one_shift),
-    column("note", translate("Notice"), sortable: false, cell_class: "wrap"),
-    column("raised", translate("Raised"), cell_class: "wrap", also_shows: ["keeper"]),
-    column("fate", translate("How it ended"), filter: true, cell_class: "wrap"),
+    column("mark", translate("Notice"), sortable: false, cell_class: "wrap"),
+    column("raised", translate("Raised"), cell_class: "wrap", searchable: false, also_shows: [
+      "signature",
+    ]),
+    column("fate", translate("How it ended"), filter: true, cell_class: "wrap", also_shows: [
+      "ending",
+    ]),
   ]
   live rows = list.map(notice => Row(notice))
   live table = data_table.table(@rows, row_id, @columns)
@@ -67,8 +86,8 @@ view Cell(row: Row, field: Text) {
       <Picture kind={@notice.item.kind}/><strong>{row.item}</strong>
     </div>
     "shift" => "{row.shift}"
-    "note" => <MarkText condition={@notice.condition} note={row.note}/>
-    "raised" => <div class="mark"><Signature name={row.keeper} at={row.raised}/></div>
+    "mark" => <MarkText condition={@notice.condition} note={@notice.note}/>
+    "raised" => <div class="mark"><Signature name={@notice.keeper} at={row.raised}/></div>
     else => {
       <div class="mark">
         <span class="badge fate" class.danger={@notice.fate == :open}>{row.fate}</span>

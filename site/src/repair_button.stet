@@ -25,6 +25,25 @@ pub fn repair_job(standing: Standing) -> RepairJob {
   RepairJob { item, sighting, previous_id: repair?.id, is_waiting }
 }
 
+// What's said in place of each button, if anything.
+pub fn why_no_repair(job: RepairJob, permission: Permission) -> Text? {
+  if permission.is_given { return none }
+  if permission.needs_other_inspector {
+    return translate("Another inspector has to record its repair.")
+  }
+
+  if job.is_waiting and permission.why_not is not none {
+    translate("Handover under way")
+  } else {
+    none
+  }
+}
+
+pub fn why_no_take_back(permission: Permission) -> Text? {
+  if permission.is_given or not permission.needs_other_inspector { return none }
+  translate("Only another inspector can take this back.")
+}
+
 pub view RepairButton(job: RepairJob, permission: Permission) {
   // This is the job as it was when the dialog opened, so the server can tell if it has moved on.
   var chosen: RepairJob? = none
@@ -34,12 +53,12 @@ pub view RepairButton(job: RepairJob, permission: Permission) {
       <Icon name={icons.wrench}/>
       {translate("Record a repair")}
     </button>
-  } else if permission.needs_other_inspector {
-    <small class="muted other-inspector">
-      {translate("Another inspector has to record its repair.")}
-    </small>
-  } else if job.is_waiting and permission.why_not is some(reason) {
-    <small class="muted" data-tip={translate(reason)}>{translate("Handover under way")}</small>
+  } else if why_no_repair(job, permission) is some(why) {
+    if permission.needs_other_inspector {
+      <small class="muted other-inspector">{why}</small>
+    } else if permission.why_not is some(reason) {
+      <small class="muted" data-tip={translate(reason)}>{why}</small>
+    }
   }
   if @chosen is some(chosen) { <RepairDialog job={chosen} on.close={@chosen = none}/> }
 }
@@ -63,10 +82,8 @@ pub view TakeBackButton(item: Item, sighting: Sighting, repair_id: Text, permiss
       <Icon name={icons.undo_2}/>
       {translate("Take back")}
     </button>
-  } else if permission.needs_other_inspector {
-    <small class="muted other-inspector">
-      {translate("Only another inspector can take this back.")}
-    </small>
+  } else if why_no_take_back(permission) is some(why) {
+    <small class="muted other-inspector">{why}</small>
   }
 }
 

@@ -1,6 +1,7 @@
 // Filling in a list on the page.
 import test_tabs { BrowserTab, css }
 import server/scenarios
+import ./account { sign_in_by_form }
 import ./helpers { Crew, begin_handover, save_list, tick }
 import ./main { play }
 
@@ -79,5 +80,91 @@ test "from any choice, each arrow key moves to another of that item's, and marks
         expect visited.sorted() == "fgm".bytes
       }
     }
+  })
+}
+
+// ## Leaving a list unsaved
+
+// All that the form shows of the list, and any message about it.
+fn list_on(tab: BrowserTab) -> Text {
+  notes = [0, 1, 2, 3, 4, 5].filter_map(item => {
+    if tab.count(note_field(item)) == 0 or tab.value(note_field(item)).is_empty() { return none }
+    "{item}:{tab.value(note_field(item))}"
+  })
+
+  ([marks_on(tab)] + notes + tab.texts(css("#notices")).filter(text => not text.is_empty())).join(
+    " "
+  )
+}
+
+fn note_field(item: Int) -> Text { css(".check:nth-child({item + 1}) .note input") }
+
+fn fill_in(tab: BrowserTab) {
+  tick(tab, "fgggmf")
+  tab.type("Note on Telephone", "No dial tone")
+}
+
+fn look_at_hut(tab: BrowserTab) {
+  tab.click("Mit Ghamr")
+  tab.click(css(".duty a.button"))
+}
+
+test "an unsaved list is as it was left, after a link, Back and Forward" {
+  play(() => {
+    tab = taking_over(Crew())
+    fill_in(tab)
+    look_at_hut(tab)
+    expect list_on(tab) == "fgggmf 5:No dial tone"
+    tab.back()
+    tab.forward()
+    expect list_on(tab) == "fgggmf 5:No dial tone"
+    expect tab.stored_keys(each(:local, :session, :device, :tab, :unsent)).is_empty()
+
+    tab.click("Save my list")
+    expect tab.texts(css(".sealed .condition"))
+      == ["Faulty", "Good", "Good", "Good", "Missing", "Faulty"]
+    expect tab.is_visible("No dial tone")
+  })
+}
+
+test "a list with no note comes back, and so does a note on an item that's good" {
+  play(() => {
+    tab = taking_over(Crew())
+    tick(tab, "fgggmf")
+    look_at_hut(tab)
+    expect list_on(tab) == "fgggmf"
+
+    tab.type("Note on Telephone", "Crackles")
+    tab.click("Telephone: Good")
+    look_at_hut(tab)
+    expect list_on(tab) == "fgggmg 5:Crackles"
+  })
+}
+
+test "a reload or signing out clears an unsaved list, and the next keeper sees none of it" {
+  play(() => {
+    tab = taking_over(Crew())
+    fill_in(tab)
+    tab.reload()
+    expect tab.is_visible("0 of 6 marked") and not tab.screen().contains("No dial tone")
+
+    fill_in(tab)
+    look_at_hut(tab)
+    for name in ["Amr", "Dina"] {
+      tab.click("Sign out")
+      sign_in_by_form(tab, name, "a-password")
+      tab.click("Check the hut")
+      expect list_on(tab) == "------"
+    }
+  })
+}
+
+test "nothing of an unsaved list shows in the next handover" {
+  play(() => {
+    tab = taking_over(Crew())
+    fill_in(tab)
+    if each(false, true) { tab.click("Mit Ghamr") }
+    for label in ["Call off", "Call it off", "Take over from Amr"] { tab.click(label) }
+    expect list_on(tab) == "------"
   })
 }

@@ -4,6 +4,7 @@ import server/scenarios
 import ./account { sign_in_by_form }
 import ./helpers { Crew, begin_handover, save_list, tick }
 import ./main { play }
+import ./sorting { Condition }
 
 with scenarios, test_tabs
 
@@ -109,6 +110,12 @@ fn look_at_hut(tab: BrowserTab) {
   tab.click(css(".duty a.button"))
 }
 
+fn change_hands(tab: BrowserTab, to: Str) {
+  tab.click("Sign out")
+  sign_in_by_form(tab, to, "a-password")
+  tab.click(css(".duty a.button"))
+}
+
 test "an unsaved list is as it was left, after a link, Back and Forward" {
   play(() => {
     tab = taking_over(Crew())
@@ -151,9 +158,7 @@ test "a reload or signing out clears an unsaved list, and the next keeper sees n
     fill_in(tab)
     look_at_hut(tab)
     for name in ["Amr", "Dina"] {
-      tab.click("Sign out")
-      sign_in_by_form(tab, name, "a-password")
-      tab.click("Check the hut")
+      change_hands(tab, name)
       expect list_on(tab) == "------"
     }
   })
@@ -167,4 +172,125 @@ test "nothing of an unsaved list shows in the next handover" {
     for label in ["Call off", "Call it off", "Take over from Amr"] { tab.click(label) }
     expect list_on(tab) == "------"
   })
+}
+
+type Position = Int where 0 <= it <= 5
+type Wording = blank | short | too_long
+type Trip = by_links | by_back | back_and_forward | by_the_book | in_arabic
+
+type Step =
+  | mark(Position, Condition)
+  | write(Position, Wording)
+  | leave(Trip)
+  | save_and_correct
+  | cancel
+  | reload
+  | lend_phone
+  | call_off(from_hut: Bool)
+
+type Story = List<Step> where 6 <= it.size <= 10
+
+data Paper { marks: List<u8> = List.filled(6, u8('-')), notes: List<Text> = List.filled(6, "") }
+
+fn Paper.text(self) -> Text {
+  var text = @marks.utf8_lossy()
+  for item, note in @notes {
+    if not note.is_empty() { text.add(" {item}:{note}") }
+  }
+
+  text
+}
+
+fn go_and_return(tab: BrowserTab, trip: Trip) {
+  match trip {
+    :by_links => look_at_hut(tab)
+    :by_back => {
+      tab.click("Crossings")
+      tab.back()
+    }
+    :back_and_forward => {
+      tab.back()
+      tab.forward()
+    }
+    :by_the_book => {
+      for label in ["Mit Ghamr", "Book", "Hut", css(".duty a.button")] { tab.click(label) }
+    }
+    :in_arabic => {
+      for label in ["العربية", "Mit Ghamr", css(".duty a.button"), "English"] { tab.click(label) }
+    }
+  }
+}
+
+// The form has to show what she'd have on paper, after every step.
+fn play_out(story: [Step]) {
+  tab = taking_over(Crew())
+  var paper = Paper {}, saved: Paper? = none
+  for step in story {
+    match step {
+      :mark(item, condition) => {
+        paper.marks[item] = condition.name[0]
+        tab.click(choice(item, condition.name[0]))
+      }
+      :write(item, wording) => {
+        if tab.count(note_field(item)) == 0 {
+          paper.marks[item] = 'f'
+          tab.click(choice(item, 'f'))
+        }
+
+        paper.notes[item] = ["", "Bent", "x".repeat(201)][Int(wording)]
+        tab.type(note_field(item), paper.notes[item])
+      }
+      :leave(trip) => go_and_return(tab, trip)
+      :save_and_correct if paper.notes.all(note => note.size <= 200) => {
+        paper.marks = paper.marks.map(letter => if letter == '-' { 'g' } else { letter })
+        tick(tab, paper.marks.utf8_lossy())
+        tab.click("Save my list")
+        saved = paper
+      }
+      :cancel if saved is some(sealed) => {
+        tab.click("Cancel")
+        paper = sealed
+      }
+      :save_and_correct | :cancel => {}
+      :reload => {
+        tab.reload()
+        paper = saved else Paper {}
+      }
+      :lend_phone => {
+        change_hands(tab, "Amr")
+        expect list_on(tab) == "------"
+        change_hands(tab, "Dina")
+        paper = saved else Paper {}
+      }
+      :call_off(from_hut) => {
+        if from_hut { tab.click("Mit Ghamr") }
+        for label in ["Call off", "Call it off", "Take over from Amr"] { tab.click(label) }
+        (paper, saved) = (Paper {}, none)
+      }
+    }
+
+    if paper == saved and tab.is_visible("Correct my list") { tab.click("Correct my list") }
+    expect (step, list_on(tab)) == (step, paper.text())
+  }
+}
+
+test "whatever a keeper does, the form shows her own unsaved list, and nothing else" (
+  story: Story,
+) {
+  set_time_limit(5m)
+  play(() => play_out(story))
+}
+
+test "every way of leaving keeps a first list and a correction, until the handover ends" {
+  set_time_limit(2m)
+  leave = Step.leave(each(Trip.all))
+  play(() => play_out([
+    :mark(0, :missing), leave,
+    :write(1, :too_long), leave,
+    :write(1, :short), :mark(1, :good), leave,
+    :save_and_correct, :write(1, :blank), :mark(2, :faulty), leave, leave,
+    :save_and_correct, :write(5, :short), leave,
+    :cancel, leave,
+    :write(4, :short), :call_off(false), leave,
+  ]))
 }

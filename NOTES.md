@@ -20,6 +20,7 @@ Handovers:
 - Each of the two marks every item, and nobody can write a list for someone else.
 - Marking one item never changes another's mark. An arrow key moves only among the three choices of the item that has the focus.
 - Nobody sees a keeper's list until both are saved, not even an inspector.
+- An unsaved list never shows to anyone else, or in another handover.
 - Once both lists are saved, the handover goes into the book just as they were written, and nobody can change or remove it.
 - A finished page's two times are those at which each keeper last saved their list, and never change. No time is guessed for a list that was saved before times were kept.
 - A keeper can't throw away the other keeper's list.
@@ -63,7 +64,8 @@ Notices:
 - Where two accounts have the same name, compared in that way, every screen that names either adds that person's email address. Every account counts, even one that's only invited, disabled, or posted elsewhere or nowhere.
 - A search in a table of faults or notices finds the rows that show each of its words, or part of one, in the reader's language. That includes times, and the reason why a repair can't be recorded, but not buttons' labels.
 - The data files aren't encrypted.
-- A list that hasn't been saved isn't stored on the device, so a reload clears it.
+- A list that hasn't been saved is as its keeper left it when they come back to it in that tab, with no message. It isn't stored on the device, so a reload or signing out clears it, as does the end of its handover.
+- That goes for a correction too, until it's cancelled. If the list was corrected on another device meanwhile, the unsaved changes go on top of that. An unsaved first list is dropped once one has been sealed.
 - Times are Cairo's, whatever the device says.
 
 Names:

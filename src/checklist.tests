@@ -1,9 +1,10 @@
 // Filling in a list on the page.
 import test_tabs { BrowserTab, css }
-import server/scenarios
+import server/scenarios { becomes_true, wait }
 import ./account { sign_in_by_form }
 import ./helpers { Crew, begin_handover, save_list, tick }
 import ./main { play }
+import ./people
 import ./sorting { Condition }
 
 with scenarios, test_tabs
@@ -171,6 +172,70 @@ test "nothing of an unsaved list shows in the next handover" {
     if each(false, true) { tab.click("Mit Ghamr") }
     for label in ["Call off", "Call it off", "Take over from Amr"] { tab.click(label) }
     expect list_on(tab) == "------"
+  })
+}
+
+test "if her session ends, whoever signs in next sees none of her unsaved list" {
+  play(() => {
+    crew = Crew()
+    tab = taking_over(crew)
+    fill_in(tab)
+    for is_disabled in [true, false] {
+      crew.inspector.send(Server.people.set_disabled(crew.dina.id, is_disabled))
+      wait(30s)
+    }
+
+    sign_in_by_form(tab, "Amr", "a-password")
+    expect list_on(tab) == "------"
+  })
+}
+
+test "Back doesn't bring a list to whoever has the phone after a sign-out" {
+  play(() => {
+    tab = taking_over(Crew())
+    _ = tab.bounding_box(css("main"))  // for a real browser, which keeps pages for Back
+    fill_in(tab)
+    tab.click("Mit Ghamr")
+    change_hands(tab, "Amr")
+    for _ in 0..2 { tab.back() }
+    expect becomes_true(10s, () => tab.is_visible("0 of 6 marked"))
+    expect list_on(tab) == "------"
+  })
+}
+
+test "an unsaved list doesn't undo what was saved from another device meanwhile" {
+  play(() => {
+    crew = Crew()
+    tab = taking_over(crew)
+    fill_in(tab)
+    tab.click("Mit Ghamr")
+    save_list(crew.id, crew.dina, "gggggg")
+    wait(3s)
+    for label in ["See my list", "Correct my list"] { tab.click(label) }
+    expect list_on(tab) == "gggggg"
+
+    for label in ["Whistle: Missing", "Mit Ghamr"] { tab.click(label) }
+    save_list(crew.id, crew.dina, "fggggg", note: "Dim")
+    wait(3s)
+    tab.click("See my list")
+    expect list_on(tab) == "fgggmg 0:Dim"
+    tab.click("Save my list")
+    expect tab.texts(css(".sealed .condition"))
+      == ["Faulty", "Good", "Good", "Good", "Missing", "Good"]
+  })
+}
+
+test "a correction that's saved after she has left isn't offered again" {
+  play(() => {
+    tab = taking_over(Crew())
+    fill_in(tab)
+    for label in ["Save my list", "Correct my list", "Whistle: Good"] { tab.click(label) }
+    tab.set_network(:late_request(5s))
+    for label in ["Save my list", "Mit Ghamr"] { tab.click(label) }
+    wait(10s)
+    tab.click("See my list")
+    expect tab.texts(css(".sealed .condition"))
+      == ["Faulty", "Good", "Good", "Good", "Good", "Faulty"]
   })
 }
 

@@ -15,8 +15,30 @@ table Say                        | text: Literal? {
 
 Say is translated
 
+// What a keeper has entered over `saved`, which is blank unless they're correcting it.
+data Unsaved { saved: Checklist, draft: Draft<List<Entry>> }
+
+// By handover. These are only in memory, so they go when the page loads, as it does at a reload, at
+// a sign-out, and when someone else signs in.
+var unsaved_lists = Map<Text, Unsaved>()
+
+// A first list is out of date once one has been sealed, as from another device.
+fn left_unsaved(list: Checklist) -> Unsaved? {
+  left = try @unsaved_lists.get(list.handover_id)
+  if left.saved.is_saved == list.is_saved { left } else { none }
+}
+
+// Only what they changed goes back, so as not to undo a correction from another device.
+fn put_back(edit draft: Draft<List<Entry>>, left: Unsaved) {
+  for i, entry in left.draft {
+    saved = left.saved.entries[i]
+    if entry.condition.value() != saved.condition { draft[i].condition = entry.condition }
+    if entry.note.text() != saved.note { draft[i].note = entry.note }
+  }
+}
+
 pub view OwnList(id: Text, list: Checklist, items: List<Item>) {
-  var is_correcting = false
+  var is_correcting = list.is_saved and left_unsaved(list) is not none
 
   if list.is_saved and not @is_correcting {
     <SealedList list={list} items={items} on.correct={@is_correcting = true}/>
@@ -26,18 +48,36 @@ pub view OwnList(id: Text, list: Checklist, items: List<Item>) {
 }
 
 // Nothing starts out marked, so that each item has to be looked at. Nor is anything kept on the
-// device, which the other keeper may pick up next.
+// device, which the other keeper may pick up next, by Stet or by the browser.
 view ListForm(id: Text, list: Checklist, items: List<Item>, on.close) {
-  var draft = Draft.of(list.entries)
+  var left = left_unsaved(list)
+  var draft =
+    Draft.of(list.entries).preset((edit new) => if @left is some(left) { put_back(edit new, left) })
   live marked = @draft.count(entry => entry.condition.value() is not none)
 
+  task remember {
+    restart on @draft, list
+
+    if @draft.value() == list.entries {
+      @unsaved_lists.swap_remove(list.handover_id)
+    } else {
+      @unsaved_lists[list.handover_id] = Unsaved { saved: list, draft: @draft }
+    }
+  }
+
+  fn close() {
+    @unsaved_lists.swap_remove(list.handover_id)
+    on.close()
+  }
+
   <form
+    autocomplete="off"
     data-never-store=""
     edits={edit @draft}
     key={list.handover_id}
     on.submit={
       await Server.lists.save(id, list.handover_id, form)
-      on.close()
+      close()
     }
   >
     <p class="muted">
@@ -51,7 +91,7 @@ view ListForm(id: Text, list: Checklist, items: List<Item>, on.close) {
     <footer>
       <output>{say(:marked(@marked, @draft.size))}</output>
       if list.is_saved {
-        <button type="button" on.click={on.close()}>{translate("Cancel")}</button>
+        <button type="button" on.click={close()}>{translate("Cancel")}</button>
       }
       <button class="primary"><Icon name={icons.lock}/>{translate("Save my list")}</button>
     </footer>
@@ -83,11 +123,13 @@ view CheckRow(item: Item, edit entry: Draft<Entry>) {
       }
     </div>
     if @has_note {
+      // Stet keeps other typing by itself, and would say that a note was lost, or quote it in the
+      // next handover. It leaves a code's field alone.
       <div class="note">
         <input
           aria-label={say(:note_on(@name))}
           placeholder={translate("What did you find? (optional)")}
-          autocomplete="off"
+          autocomplete="one-time-code"
           value={edit @entry.note}
         />
       </div>

@@ -13,11 +13,20 @@ import ./profiles { Profile }
 import ./reports
 
 type Who = amr | badr | dina
-type Spelling = ali | capital_ali | omar | sami
+
+// Only an earlier release could have saved the last four.
+type Spelling = ali | capital_ali | omar | sami | marked_omar | unseen | address | omar_with_address
 type Changes = List<(Who, Spelling)> where it.size <= 8
 
-fn Spelling.text(self) -> UserName {
-  if self == :capital_ali { "ALI" } else { @name }
+table Spelling.text(self) -> UserName {
+  :ali               => "ali"
+  :capital_ali       => "ALI"
+  :omar              => "omar"
+  :sami              => "sami"
+  :marked_omar       => "\u{200f}omar"
+  :unseen            => "\u{200f}"
+  :address           => "badr@x"
+  :omar_with_address => "omar (badr@x)"
 }
 
 fn people_called(names: [UserName]) -> State {
@@ -63,14 +72,22 @@ test "records keep their names, and no two people ever read the same" (changes: 
   var meanings = Map<Text, Who>()
   for (renames, then) in records {
     for who in Who.all {
-      name = then[Int(who)]
+      name = then[Int(who)].replace("\u{200f}", "")
       is_given_up = name_key(names[Int(who)]) != name_key(name)
       is_shared = [then, names].any(everyone => {
         Who.all.any(other => other != who and name_key(everyone[Int(other)]) == name_key(name))
       })
 
       shown = name_at(db, who.name, renames)
-      expect shown == (if is_given_up or is_shared { "{name} ({who.name}@x)" } else { name })
+      expect shown
+        == if name.is_empty() {
+          "{who.name}@x"
+        } else if is_given_up or is_shared or name.has('@') {
+          "{name} ({who.name}@x)"
+        } else {
+          name
+        }
+
       expect meanings.get_or_insert(shown.lower_ascii(), who) == who
     }
   }

@@ -38,6 +38,7 @@
 fieldset[name=code] { display: contents }
 
 .list > li { align-items: center; column-gap: 0.75rem }
+.list .field-error { color: var(--destructive) }
 .short-form { max-width: 28rem }
 .tiles {
   display: grid;

@@ -1,7 +1,8 @@
 # Notes
 
 ## Open questions
-None.
+- Should a lookalike of @, such as the full-width ＠, be refused in a name too? For now it's treated as lookalike letters are, so such a name gets its owner's address only once it's given up.
+- Should direction marks be dropped from a crossing's name and an item's label too? For now they're dropped only from people's names.
 
 ## Rules that must always hold
 Who may see and do what:

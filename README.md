@@ -17,7 +17,9 @@ It needs Stet, and Node 22.15 or later.
 
 The admin can make other people inspectors or admins. Any admin can demote or disable another.
 
-Anyone can change their own name under "Your account", and the first admin should, before recording a repair as "Admin". Under People, an inspector can correct the name of anyone whom they could disable. What's already in the book keeps the name that it was written with.
+Anyone can change their own name under "Your account", and the first admin should, before recording a repair as "Admin". Under People, an inspector can correct the name of anyone whom they could disable. What's already in the book keeps the name that it was written with, and has its owner's address beside it once they're called something else.
+
+Two people with the same name are told apart by their addresses. That goes by how a name is spelled, apart from case, extra spaces and invisible marks. So lookalike letters, such as a Cyrillic а in "Bаdr", make a different name, and so does a space in one that the other lacks, as in "عبد الله" and "عبدالله". Neither has an address while its owner keeps it.
 
 ## What's proved
 An admin counts as an inspector here. An inspector who has had a crossing's hut in the shift under way, or is taking it over, is *part of that shift*. They still see everything, but can change no more at that crossing than a keeper could.
@@ -38,6 +40,7 @@ An admin counts as an inspector here. An inspector who has had a crossing's hut 
 - A notice is raised by the keeper on duty, with their account and the time, and is never altered or removed. Only an item that's in use has an open one.
 - A notice is cancelled only by the keeper on duty, and says that it was repaired or withdrawn only if it was. Its ending can't change during its shift's handover, or afterwards.
 - A name is changed only by its owner, by an admin, or by an inspector if it's a keeper's. Nobody who's part of a shift renames someone else who's in its handover.
+- A person's new name has no @. It has a letter or digit that can be seen, and so does a crossing's. Which characters count as seen is only tested.
 - A name that's replaced is kept for good, unless its owner was only invited. A page, a notice, a cancelling and a repair each record which names were in use when they were written.
 
 **Dates and blame** (src/blame.stet, src/faults.stet).
@@ -50,7 +53,9 @@ An admin counts as an inspector here. An inspector who has had a crossing's hut 
 - "Change name" changes that one name, and keeps the old one. Addresses, passwords, roles, postings, duty, sealed lists and the book stay as they were. A refused change alters nothing. That the name saved is the one typed is only tested.
 - Once someone has joined, no change of name alters what they were called at an earlier time. An address may still appear beside the old name, or go.
 - A fault's keepers, "First noticed", and the notices on a page have the names of their own time. That a page's heading, the Book, a dispute and a fault's repair do too is only tested.
-- An address that the app adds to a name is that person's own. Deciding when to add it is only tested.
+- Each of those names is what its author is called today, or has their own address beside it. When two names count as the same is only tested.
+- A name that was saved with an @, or with nothing that can be seen, has its owner's address, both on a record and as their name today. That every screen shows it that way is only tested.
+- An address that the app adds to a name is that person's own. That it's added for namesakes, and left out otherwise, is only tested. So is dropping the marks that steer the direction of text.
 
 **Notices** (src/notices.stet, src/crossings.stet, src/reports.stet, src/faults.stet).
 - Raising or cancelling one changes nothing but notices. The rules above for sorting, dates and blame don't read those.
@@ -69,7 +74,7 @@ An admin counts as an inspector here. An inspector who has had a crossing's hut 
 
 ### Where the proofs stop
 - They're about the server, and trust Stet's store and its sign-in. They don't show that a fair request is accepted, or that it never ends in an error.
-- The proofs put a fault on the right account, but don't show that a reader can tell whose that is. The screens show the name that the keeper chose, and today that can be invisible, or read as a colleague's, even with the colleague's address typed into it. REVIEWS.md has the cases.
+- The proofs put a fault on the right account, but don't show that a reader can tell whose that is. A name that only looks like a colleague's, or has a lookalike of @ in it, gets its address once its owner gives it up, and not before.
 - The proofs go by accounts, and one person can have two. An admin who's part of a shift can invite a second address of their own, and act as an inspector with that.
 - The rule for who may rename someone is proved. That it's the same as Stet's rule for who may disable them is only tested.
 - The screens read roles and addresses from profiles, which are copies of the accounts (src/profiles.stet). A profile is proved to be true when it's written. That it's kept up to date is only tested.
@@ -85,14 +90,17 @@ An admin counts as an inspector here. An inspector who has had a crossing's hut 
 - That no reply from the whole server gives away a sealed list. A test plays the same handover with two different lists, and compares all that everyone else is sent, including their refused saves.
 - Finding each fault's latest report, how it ended, which note it shows and who disputed it, and copying the book's pages into replies.
 - The Faults screen's list of notices, and the owner's seven cases for them (src/notice_cases.tests).
-- The owner's cases for names (src/rename_cases.tests), and that three people who take and swap a few plain names never read the same on any record (src/renames.tests).
+- The owner's cases for names (src/rename_cases.tests, src/disguise_cases.tests), and that three people who take and swap a few names, some of them disguises, never read the same on any record (src/renames.tests).
+- That a book which an earlier release saved with such names opens, and that they can be changed (src/old_book.tests).
+- That an arrow key stays within its item, and that an unsaved list comes back whole, and only to its keeper in its handover (src/checklist.tests).
+- That a search of faults or notices finds just the rows that show each word (src/search.tests).
 - That only an admin gives roles, that only a keeper who can sign in is posted, and that two crossings or items can't share a name.
 - That the hut is offered to just those who can take it, and that every screen adds the addresses of two people with the same name.
 - That each rule in src/state.stet refuses a bad change.
 - Races, screens that are out of date, lost replies and crashes, and a year's book with 2,000 open notices and 2,000 renames in the built server.
 - Everything on the page. No native speaker has read the Arabic, and mail is in English only.
 
-Run it all with `stet prove --thorough` and `stet test --thorough --scripts`. One script needs Python 3.
+Run it all with `stet prove --thorough` and `stet test --thorough --scripts`. One script needs Python 3, and the tests of arrow keys need Chromium.
 
 ## The code
 Start with src/sorting.stet, src/lists.stet and src/book.stet, which are a handover from end to end. src/notices.stet and src/repairs.stet are what happens between two. src/access.stet says who may see what, and src/renames.stet how the book keeps its names. The screens are in site/src/, and the Arabic is in site/catalogs/ar.json.

@@ -1,4 +1,5 @@
 # Reviews
+The seven numbered bugs in the two reviews of 2027-01-08 are closed. Six were fixed, and the owner chose to keep names that differ by a space apart.
 
 ## 2027-01-08, at 2ccba4b
 Four bugs, all in names. With the first three, a keeper can put a fault of their own shift on a colleague, or on nobody, and nothing can correct the page. I found none in sorting, dates, repairs, notices or sealed lists.

@@ -2,7 +2,7 @@
 import calls
 import unicode
 
-// Names read the same if they differ only in their case, their spaces or marks that can't be seen.
+// Names read the same if they differ only in their case, extra spaces or marks that can't be seen.
 pub fn name_key(name: Str) -> Text {
   var visible = ""
   for c in name.chars {

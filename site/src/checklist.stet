@@ -47,8 +47,8 @@ pub view OwnList(id: Text, list: Checklist, items: List<Item>) {
   }
 }
 
-// Nothing starts out marked, so that each item has to be looked at. Nor is anything kept on the
-// device, which the other keeper may pick up next, by Stet or by the browser.
+// Nothing starts out marked, so that each item has to be looked at. Neither Stet nor the browser
+// may store any of it on the device, which the other keeper may pick up next.
 view ListForm(id: Text, list: Checklist, items: List<Item>, on.close) {
   var left = left_unsaved(list)
   var draft =

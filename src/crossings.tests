@@ -219,3 +219,17 @@ fn taking_back(inspector: TestClient, id: Str) -> ExportCall<()> {
   fault = inspector.send(Server.crossings.standings(id))[red_lamp].fault else panic("it's faulty")
   Server.repairs.take_back(fault.latest, fault.repair?.id else panic("it has been repaired"))
 }
+
+test "a keeper's first screen lists what's waiting for repair, with no search box and no totals"
+    with test_tabs {
+  play(() => {
+    crew = Crew()
+    helpers.write_three_faults(crew)
+    for (client, count) in [(crew.dina.client, 0), (crew.inspector, 1)] {
+      tab = client.open_tab("/")
+      expect tab.is_visible("Waiting for repair")
+      expect tab.texts(css(".item strong")) == ["Telephone", "Red lamp"]
+      expect (tab.count(css("input[type=search]")), tab.count(css(".stats"))) == (count, count)
+    }
+  })
+}

@@ -337,3 +337,71 @@ test "a fault takes a note from no notice but the one that gives its First notic
       == [(0, ""), (1, ""), (2, ""), (0, "Smokes")]
   })
 }
+
+test "the Faults screen sorts by how long each fault lasted, and filters by its outcome"
+    with test_tabs {
+  play(() => {
+    crew = Crew()
+    helpers.write_three_faults(crew)
+    tab = crew.inspector.open_tab("/crossings/{crew.id}/faults")
+    expect tab.texts(css(".item strong")) == ["Red lamp", "Telephone", "Whistle"]
+
+    tab.click("Lasted")
+    expect tab.texts(css(".item strong")) == ["Whistle", "Red lamp", "Telephone"]
+    expect tab.texts(css(".lasted")) == ["1 shift", "2 shifts", "3 shifts"]
+    tab.click("Lasted")
+    expect tab.texts(css(".item strong")) == ["Telephone", "Red lamp", "Whistle"]
+
+    tab.click("Filter by Outcome")
+    expect tab.texts(css("label:has(input[type=checkbox])")) == ["Found good 1", "Open 2"]
+  })
+}
+
+test "a fault shows the incoming keeper's note if both wrote one, and is found only by that"
+    with test_tabs {
+  play(() => {
+    crew = Crew()
+    report_dead_telephone(crew)
+    tab = crew.inspector.open_tab("/crossings/{crew.id}/handovers/2")
+    expect tab.texts(css(".marks q")) == ["Cable cut", "No dial tone"]
+    tab.visit("/crossings/{crew.id}")
+    expect tab.texts(css("q")) == ["No dial tone"]
+
+    tab.visit("/")
+    tab.type(css("input[type=search]"), "dial")
+    expect tab.texts(css(".item strong")) == ["Telephone"]
+    tab.type(css("input[type=search]"), "Cable")
+    expect tab.texts(css(".item strong")).is_empty()
+  })
+}
+
+// The telephone fails in Badr's shift, and he and Dina each write a note on it.
+fn report_dead_telephone(crew: Crew) {
+  Crew { id, amr, badr, dina, .. } = crew
+  hand_over(id, amr, "gggggg", badr, "gggggg")
+  _ = begin_handover(id, dina)
+  save_list(id, badr, "gggggf", note: "Cable cut")
+  save_list(id, dina, "gggggf", note: "No dial tone")
+}
+
+test "an item that takes a withdrawn one's place has none of its fault" with test_tabs {
+  play(() => {
+    crew = Crew()
+    Crew { id, inspector, amr, dina, .. } = crew
+    report_dead_telephone(crew)
+    inspector.send(Server.setup.withdraw_item(id, helpers.telephone))
+    inspector.send(Server.setup.add_item(id, :telephone, ""))
+    hand_over(id, dina, "gggggf", amr, "gggggf")
+
+    tab = inspector.open_tab("/crossings/{id}/faults")
+    expect tab.texts(css(".item strong")) == ["Telephone", "Telephone"]
+    expect tab.texts(css(".outcome")) == ["Open", "Withdrawn"]
+    expect tab.texts(css(".verdict")) == ["Inherited", "New"]
+    expect tab.texts(css(".lasted")) == ["1 shift", "1 shift"]
+    expect tab.count(css("tbody tr:first-child q")) == 0 and tab.texts(css("q")) == ["No dial tone"]
+    expect tab.texts(css(".origin")) == [
+      "Found at its first check, handover 3, so no shift is blamed",
+      "Began in shift 2, kept by Badr",
+    ]
+  })
+}

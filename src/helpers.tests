@@ -129,3 +129,13 @@ pub fn tick(tab: BrowserTab, marks: Str) {
     tab.click("{names[i]}: {["Good", "Faulty", "Missing"][Int(mark(letter).condition)]}")
   }
 }
+
+// Four handovers, after which Badr is on duty. The telephone has been faulty at three and the red
+// lamp at two. The whistle was missing at the third, and was then found good.
+pub fn write_three_faults(crew: Crew) {
+  Crew { id, amr, badr, dina, .. } = crew
+  hand_over(id, amr, "gggggg", badr, "gggggg")
+  hand_over(id, badr, "gggggf", dina, "gggggf")
+  hand_over(id, dina, "fgggmf", amr, "fgggmf")
+  hand_over(id, amr, "fggggf", badr, "fggggf")
+}

@@ -131,3 +131,33 @@ test "an account that was added with no profile is told apart too" {
     expect signed_in("admin").send(Server.account.my_name()) == "Admin (admin@example.com)"
   })
 }
+
+test "a space that one name has and the other lacks makes them differ, but an extra one doesn't"
+    with test_tabs {
+  play(() => {
+    Crew { amr, badr, dina, .. } = Crew()
+    _ = badr.client.send(helpers.renaming_self("Badr", "عبد الله"))
+    _ = dina.client.send(helpers.renaming_self("Dina", "عبدالله"))
+    tab = amr.client.open_tab("/")
+    expect tab.texts(css(".duty button")) == ["Hand over to عبد الله", "Hand over to عبدالله"]
+
+    _ = dina.client.send(helpers.renaming_self("عبدالله", "عبد  الله"))
+    tab.reload()
+    expect tab.texts(css(".duty button"))
+      == ["Hand over to عبد الله (Badr@example.com)", "Hand over to عبد الله (Dina@example.com)"]
+  })
+}
+
+test "a name with a lookalike of @ has no address until it's given up" with test_tabs {
+  play(() => {
+    Crew { id, inspector, amr, .. } = Crew()
+    _ = amr.client.send(helpers.renaming_self("Amr", "Amr\u{ff20}hut"))
+    amr.client.send(raising(id, helpers.whistle))
+    tab = inspector.open_tab("/crossings/{id}")
+    expect tab.texts(css(".notice bdi")) == ["Amr\u{ff20}hut"]
+
+    _ = amr.client.send(helpers.renaming_self("Amr\u{ff20}hut", "Amr"))
+    tab.reload()
+    expect tab.texts(css(".notice bdi")) == ["Amr\u{ff20}hut (Amr@example.com)"]
+  })
+}

@@ -160,3 +160,23 @@ test "an inspector can't rename the keepers of their own shift's handover"
     expect inspector.send(renaming(badr.id, "Badr", "Badr Hassan")) == "Badr Hassan"
   })
 }
+
+test "inviting an address again replaces the invitation's name and its link" with scenarios {
+  play(() => {
+    admin = signed_in("admin")
+    var codes = List<Text>()
+    for name in ["Emda", "Emad"] {
+      since = checkpoint()
+      admin.send(Server.people.invite(name, "emad@example.com", :keeper))
+      codes.push(mailed_code("emad", since))
+      if name == "Emda" { scenarios.wait(10m) }
+    }
+
+    expect admin.send(Server.people.list()).map(person => "{person.name} {person.email}")
+      == ["Admin admin@example.com", "Emad emad@example.com"]
+    expect anonymous().send(Server.reset.set_password(codes[0], "a-password")) fails e
+      and e.kind is :invalid
+    anonymous().send(Server.reset.set_password(codes[1], "a-password"))
+    expect signed_in("emad").send(Server.account.my_name()) == "Emad"
+  })
+}

@@ -235,3 +235,29 @@ test "a repair that's noted late closes no notice, and can't be of a notice alon
     expect listed(inspector, id) == notices
   })
 }
+
+test "during a handover, only a fault that has been found good can have its repair changed"
+    with test_tabs {
+  play(() => {
+    crew = Crew()
+    Crew { id, inspector, dina, .. } = crew
+    helpers.write_three_faults(crew)
+    inspector.send(repairing(id, 4, red_lamp))
+    _ = begin_handover(id, dina)
+
+    (tab, last_cells) = (inspector.open_tab("/crossings/{id}/faults"), css("tbody td:last-child"))
+    expect tab.texts(css(".item strong")) == ["Telephone", "Red lamp", "Whistle"]
+    expect tab.texts(css(".outcome")) == ["Open", "Repaired", "Found good"]
+    expect tab.texts(last_cells) == ["Handover under way", "", "Record a repair"]
+    expect tab.attribute(css("small", text: "Handover under way"), "data-tip")
+      == "A handover is under way. Wait for it to finish, or call it off."
+    hers = dina.client.open_tab("/crossings/{id}/faults")
+    expect hers.texts(last_cells) == ["", "", ""]
+
+    for label in ["Record a repair: Whistle", "It was replaced", "Record it"] { tab.click(label) }
+    expect tab.texts(css(".outcome")) == ["Open", "Repaired", "Replaced"]
+    expect tab.texts(last_cells) == ["Handover under way", "", "Take back"]
+    hers.reload()
+    expect hers.texts(last_cells) == ["", "", ""]
+  })
+}

@@ -3,15 +3,15 @@ import server/access_test { Customer }
 import server/request_search
 import server/scenarios { TestClient, anonymous }
 import server/two_worlds
-import ./account { joined, signed_in }
+import ./handovers
 import ./helpers {
-  Crew, begin_handover, hand_over, new_crossing, posted, put_on_duty, raising, save_list, saving,
+  Crew, begin_handover, hand_over, id_of, invited, joined, new_crossing, posted, put_on_duty,
+  raising, red_lamp, renaming, repairing, save_list, saving, signed_in, telephone,
 }
 import ./lists { Entry }
 import ./main { play }
 import ./notices
-import ./people { invited }
-import ./handovers
+import ./people
 
 // This fails if a user can see or change what's another's, or use what's only for staff. It finds
 // each export by itself. What the app is meant to share is listed here.
@@ -61,7 +61,7 @@ test "nothing tells anyone what's in a sealed list" with scenarios {
       )
 
       send_refused_saves(id, earlier_id, other.client, [dina.client, inspector, stranger])
-      for call in [raising(id, helpers.red_lamp), Server.notices.cancel(id, 2, 1)] {
+      for call in [raising(id, red_lamp), Server.notices.cancel(id, 2, 1)] {
         for client in [other.client, dina.client, inspector, stranger] {
           expect client.post_call(call).status() is 400 | 403 | 404
         }
@@ -122,20 +122,20 @@ fn set_up_users(name: Str) -> Customer {
   put_on_duty(admin, id, keeper)
   keeper.client.send(Server.handovers.call_off(id, begin_handover(id, relief)))
   for _ in 0..2 {
-    keeper.client.send(raising(id, helpers.telephone, note: "Noticed by {name}"))
+    keeper.client.send(raising(id, telephone, note: "Noticed by {name}"))
   }
 
   keeper.client.send(Server.notices.cancel(id, 1, 1))
   hand_over(id, keeper, "ffgggm", relief, "ffgggg", note: "Seen by {name}")
-  for item_id in [helpers.red_lamp, helpers.telephone] {
+  for item_id in [red_lamp, telephone] {
     relief.client.send(raising(id, item_id, note: "Noticed by relief-{name}"))
   }
 
-  admin.send(helpers.repairing(id, 1, helpers.red_lamp, note: "Mended for {name}"))
+  admin.send(repairing(id, 1, red_lamp, note: "Mended for {name}"))
   _ = begin_handover(id, keeper)
   save_list(id, keeper, "fggggg", note: "Sealed by {name}")
   admin.send(Server.people.invite("Emda", "emad-{name}@example.com", :keeper))
-  _ = admin.send(helpers.renaming(people.id_of(admin, "emad-{name}"), "Emda", "Emad"))
+  _ = admin.send(renaming(id_of(admin, "emad-{name}"), "Emda", "Emad"))
 
   Customer {
     people: [keeper.client, relief.client],

@@ -4,12 +4,15 @@
 import calls { Edit, ExportCall, Seen }
 import server/scenarios { TestClient, kill, start }
 import ./account { UserName }
-import ./helpers { Crew, Person, raising, red_lamp, renaming, renaming_self, repairing }
-import ./lists { Entry }
-import ./main { play }
 import ./crossing { Sign }
 import ./crossings
 import ./handovers
+import ./helpers {
+  Crew, Person, fate_text, hand_over, put_on_duty, raising, red_lamp, renaming, renaming_self,
+  repairing,
+}
+import ./lists { Entry }
+import ./main { play }
 import ./notices
 import ./people
 import ./repairs { Sighting }
@@ -285,7 +288,7 @@ fn Crew.keeper(self, who: Who?, duty: Duty) -> TestClient {
 
 fn Crew.check_notices(self, model: Model) {
   shown = @inspector.send(Server.notices.history(@id)).map(notice => {
-    fate = if notice.fate is :repaired(_) { "repaired" } else { notices.told(notice.fate) }
+    fate = if notice.fate is :repaired(_) { "repaired" } else { fate_text(notice.fate) }
     "{notice.keeper} {fate}".lower_ascii()
   })
 

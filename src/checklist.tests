@@ -1,8 +1,7 @@
 // Filling in a list on the page.
 import test_tabs { BrowserTab, css }
 import server/scenarios { becomes_true, wait }
-import ./account { sign_in_by_form }
-import ./helpers { Crew, begin_handover, save_list, tick }
+import ./helpers { Crew, begin_handover, mark, save_list, sign_in_by_form, tick }
 import ./main { play }
 import ./people
 import ./sorting { Condition }
@@ -32,13 +31,14 @@ fn taking_over(crew: Crew) -> BrowserTab {
   tab
 }
 
-// The simulated browser ignores arrow keys on radio buttons. Measuring moves a test to Chromium.
-fn use_real_keys(tab: BrowserTab) { _ = tab.bounding_box(css("main")) }
+// The simulated browser ignores arrow keys on radio buttons, and keeps no pages for Back. Measuring
+// moves a test to Chromium.
+fn use_real_browser(tab: BrowserTab) { _ = tab.bounding_box(css("main")) }
 
 test "an arrow key on the telephone leaves the other five good" {
   play(() => {
     tab = taking_over(Crew())
-    use_real_keys(tab)
+    use_real_browser(tab)
     tick(tab, "gggggg")
     tab.press(each("up", "left", "down", "right"))
     expect marks_on(tab) is "gggggf" | "gggggm"
@@ -48,7 +48,7 @@ test "an arrow key on the telephone leaves the other five good" {
 test "Right, on the red lamp's Missing, doesn't mark the green lamp" {
   play(() => {
     tab = taking_over(Crew())
-    use_real_keys(tab)
+    use_real_browser(tab)
     tick(tab, "m")
     tab.press("right")
     expect marks_on(tab) == "g-----" and tab.is_visible("1 of 6 marked")
@@ -62,7 +62,7 @@ test "from any choice, each arrow key moves to another of that item's, and marks
     _ = begin_handover(id, dina)
     if is_correcting { save_list(id, dina, "gfmgfm") }
     tab = dina.client.open_tab("/crossings/{id}/handovers/1?lang={language}")
-    use_real_keys(tab)
+    use_real_browser(tab)
     if is_correcting {
       tab.click(if language == "en" { "Correct my list" } else { "تصحيح كشفي" })
     }
@@ -193,7 +193,7 @@ test "if her session ends, whoever signs in next sees none of her unsaved list" 
 test "Back doesn't bring a list to whoever has the phone after a sign-out" {
   play(() => {
     tab = taking_over(Crew())
-    _ = tab.bounding_box(css("main"))  // for a real browser, which keeps pages for Back
+    use_real_browser(tab)
     fill_in(tab)
     tab.click("Mit Ghamr")
     change_hands(tab, "Amr")

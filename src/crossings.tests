@@ -1,12 +1,10 @@
-import calls { ExportCall }
 import test_tabs { css }
 import server/scenarios { TestClient, wait }
 import ./helpers {
   Crew, begin_handover, hand_over, new_crossing, put_on_duty, raising, red_lamp, repairing,
-  telephone, whistle,
+  taking_back, telephone, whistle, write_three_faults,
 }
 import ./main { play }
-import ./repairs
 import ./roster
 
 with scenarios
@@ -75,12 +73,17 @@ test "an inspector whose dialog was open during a handover is told so" with test
   })
 }
 
+fn lamps_repair_id(inspector: TestClient, id: Str) -> Text {
+  fault = inspector.send(Server.crossings.standings(id))[red_lamp].fault else panic("it's faulty")
+  fault.repair?.id else panic("it has been repaired")
+}
+
 test "a repair isn't taken back by a keeper, by a late call, or once a handover has begun" {
   play(() => {
     Crew { id, inspector, amr, badr, .. } = Crew()
     hand_over(id, amr, "fggggg", badr, "fggggg")
     inspector.send(repairing(id, 1, red_lamp))
-    first = taking_back(inspector, id)
+    first = taking_back(id, 1, red_lamp, lamps_repair_id(inspector, id))
     expect badr.client.send(first) fails e and e.kind is :forbidden
     inspector.send(first)
 
@@ -90,7 +93,8 @@ test "a repair isn't taken back by a keeper, by a late call, or once a handover 
     _ = begin_handover(id, amr)
     expect inspector.send(Server.crossings.standings(id))[red_lamp].fault?.permission.is_given
       == false
-    expect inspector.send(taking_back(inspector, id)) fails e and e.message.contains("under way")
+    second = taking_back(id, 1, red_lamp, lamps_repair_id(inspector, id))
+    expect inspector.send(second) fails e and e.message.contains("under way")
   })
 }
 
@@ -215,16 +219,11 @@ test "items with open notices head the waiting list, each once, and the longest 
   })
 }
 
-fn taking_back(inspector: TestClient, id: Str) -> ExportCall<()> {
-  fault = inspector.send(Server.crossings.standings(id))[red_lamp].fault else panic("it's faulty")
-  Server.repairs.take_back(fault.latest, fault.repair?.id else panic("it has been repaired"))
-}
-
 test "a keeper's first screen lists what's waiting for repair, with no search box and no totals"
     with test_tabs {
   play(() => {
     crew = Crew()
-    helpers.write_three_faults(crew)
+    write_three_faults(crew)
     for (client, count) in [(crew.dina.client, 0), (crew.inspector, 1)] {
       tab = client.open_tab("/")
       expect tab.is_visible("Waiting for repair")

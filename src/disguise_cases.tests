@@ -1,11 +1,10 @@
 // Names that could hide who wrote a record, as the owner's cases tell it.
 import test_tabs { BrowserTab, css, open_tab }
 import server/scenarios
-import ./helpers { Crew, hand_over, raising, renaming_self, repairing, whistle }
-import ./main { play }
-import ./notices { listed }
-import ./people
 import ./account
+import ./helpers { Crew, hand_over, notice_lines, raising, renaming_self, repairing, whistle }
+import ./main { play }
+import ./people
 
 with scenarios, test_tabs
 
@@ -77,7 +76,8 @@ test "a corrected name has an address too, unless only its case has changed" {
     inspector.send(repairing(id, 0, whistle))
     _ = inspector.send(renaming_self("Admin", "Samir Fahmy"))
     _ = amr.client.send(renaming_self("Amr", "AMR"))
-    expect listed(inspector, id) == ["1.1 whistle faulty Amr repaired by Admin (admin@example.com)"]
+    expect notice_lines(inspector, id)
+      == ["1.1 whistle faulty Amr repaired by Admin (admin@example.com)"]
   })
 }
 

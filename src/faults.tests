@@ -1,7 +1,8 @@
 import test_tabs { css }
 import server/scenarios { wait }
 import ./helpers {
-  Crew, begin_handover, hand_over, put_on_duty, raising, red_lamp, repairing, save_list,
+  Crew, begin_handover, hand_over, put_on_duty, raising, red_lamp, repairing, save_list, telephone,
+  write_three_faults,
 }
 import ./main { play }
 import ./notices
@@ -302,7 +303,7 @@ test "a fault has its first notice's note, until a keeper writes one at a handov
   play(() => {
     Crew { id, inspector, amr, badr, dina } = Crew()
     for note in ["No dial tone", "Still dead"] {
-      amr.client.send(raising(id, helpers.telephone, note: note))
+      amr.client.send(raising(id, telephone, note: note))
     }
 
     hand_over(id, amr, "gggggf", badr, "gggggf")
@@ -342,7 +343,7 @@ test "the Faults screen sorts by how long each fault lasted, and filters by its 
     with test_tabs {
   play(() => {
     crew = Crew()
-    helpers.write_three_faults(crew)
+    write_three_faults(crew)
     tab = crew.inspector.open_tab("/crossings/{crew.id}/faults")
     expect tab.texts(css(".item strong")) == ["Red lamp", "Telephone", "Whistle"]
 
@@ -389,7 +390,7 @@ test "an item that takes a withdrawn one's place has none of its fault" with tes
     crew = Crew()
     Crew { id, inspector, amr, dina, .. } = crew
     report_dead_telephone(crew)
-    inspector.send(Server.setup.withdraw_item(id, helpers.telephone))
+    inspector.send(Server.setup.withdraw_item(id, telephone))
     inspector.send(Server.setup.add_item(id, :telephone, ""))
     hand_over(id, dina, "gggggf", amr, "gggggf")
 

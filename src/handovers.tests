@@ -1,8 +1,9 @@
 import tasks
 import test_tabs { css }
 import server/scenarios { start, wait }
-import ./helpers { Crew, begin_handover, hand_over, put_on_duty, red_lamp, repairing, save_list }
-import ./helpers
+import ./helpers {
+  Crew, begin_handover, hand_over, invited, put_on_duty, red_lamp, repairing, save_list, saving,
+}
 import ./lists
 import ./main { play }
 import ./people
@@ -94,7 +95,7 @@ test "the keeper on duty is offered only those who can take over, or is told to 
 test "a keeper who came by invitation is offered the hut too" {
   play(() => {
     Crew { id, inspector, amr, .. } = Crew()
-    inspector.send(Server.roster.post(id, people.invited("sami").1))
+    inspector.send(Server.roster.post(id, invited("sami").1))
     expect amr.client.send(Server.handovers.status(id)).may_begin_with.map(keeper => keeper.name)
       == ["Badr", "Dina", "sami"]
   })
@@ -206,7 +207,7 @@ test "a promotion that races with a call-off never costs the other keeper their 
   play(() => {
     Crew { id, inspector, amr, badr, .. } = Crew()
     calling_off = Server.handovers.call_off(id, begin_handover(id, badr))
-    saving = helpers.saving(id, badr, "fggggg")
+    saving = saving(id, badr, "fggggg")
     replies = simulate(only: [], () => tasks.map_index(3, i => match i {
       0 => inspector.post_call(Server.people.set_role(amr.id, :admin))
       1 => amr.client.post_call(calling_off)

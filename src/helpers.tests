@@ -1,17 +1,86 @@
-// What the scenes share.
+// All that the test files share, apart from `play`, which has to be beside main in main.tests.
 import calls { Edit, ExportCall, Seen }
 import test_tabs { BrowserTab }
-import server/scenarios { TestClient }
-import ./account { UserName, joined, signed_in }
+import time
+import unicode
+import server/scenarios {
+  Checkpoint, Reply, TestClient, anonymous, as_user, becomes_true, checkpoint, last_as_reply,
+  move_clock,
+}
+import ../share/joining { anyone_may_join }
+import ./account
 import ./crossing { Sign }
 import ./handovers
 import ./lists { Entry }
-import ./notices { Trouble }
-import ./people { id_of }
+import ./notices { Fate, Trouble }
+import ./people
 import ./repairs { Remedy, Sighting }
+import ./reset
+import ./roles { Role }
 import ./roster
 import ./setup
-import ./sorting { mark }
+import ./sorting { Condition, Mark }
+
+// ## Accounts
+
+// `Server.FILE.NAME(…)` makes the call that the page would. A client's `send` sends it and returns
+// the result, or fails as it would on the page. `post_call` returns the whole reply.
+pub fn joined(name: Str) -> TestClient {
+  if anyone_may_join { joined_as(name, name) } else { invited(name).0 }
+}
+
+// Their address is `login` at example.com.
+pub fn joined_as(name: Str, login: Str) -> TestClient {
+  since = checkpoint()
+  _ = post_join(name, login, none)
+  as_user(login).with_login(post_join(name, login, mailed_code(login, since)))
+}
+
+pub fn post_join(name: Str, login: Str, code: Text?) -> Reply {
+  anonymous().post_call(Server.account.join(name, "{login}@example.com", "a-password", code))
+}
+
+// The settings in `play` add an admin, who is `signed_in("admin")`.
+pub fn signed_in(name: Str) -> TestClient {
+  signing_in = Server.account.sign_in("{name}@example.com", "a-password")
+  as_user(name).with_login(anonymous().post_call(signing_in))
+}
+
+// Returns someone whom the admin has invited, and their account's id.
+pub fn invited(name: Str, role: Role = :keeper) -> (TestClient, Text) {
+  (admin, since) = (signed_in("admin"), checkpoint())
+  admin.send(Server.people.invite(name, "{name}@example.com", role))
+  anonymous().send(Server.reset.set_password(mailed_code(name, since), "a-password"))
+  (signed_in(name), id_of(admin, name))
+}
+
+pub fn id_of(staff: TestClient, name: Str) -> Text {
+  everyone = staff.send(Server.people.list())
+  copy (everyone.first_where(it => it.email == "{name}@example.com") else panic("not listed")).id
+}
+
+// Returns the code in the newest mail to them, which starts with that or with a link that ends in
+// it.
+pub fn mailed_code(name: Str, since: Checkpoint) -> Text {
+  code_mailed_to("{name.lower_ascii()}@example.com", since)
+}
+
+pub fn code_mailed_to(address: Str, since: Checkpoint) -> Text {
+  to_them: Text = "MAIL {address}"
+  expect becomes_true(20s, () => not since.outgoing_calls(to_them).is_empty())
+  line = copy last_as_reply(since.outgoing_calls(to_them)).body.lines()[0]
+  Text(line.cut('#').1 else line)
+}
+
+// ## Crossings
+
+// The ids of the usual equipment.
+pub const red_lamp = 0
+pub const green_lamp = 1
+pub const red_flag = 2
+pub const green_flag = 3
+pub const whistle = 4
+pub const telephone = 5
 
 pub fn new_crossing(inspector: TestClient, name: Str) -> Text {
   inspector.send(Server.setup.open_crossing(Sign { name, place: "Tanta to Zagazig, km 27" }))
@@ -19,10 +88,10 @@ pub fn new_crossing(inspector: TestClient, name: Str) -> Text {
 
 pub data Person { id: Text, client: TestClient }
 
-// Has someone join, and posts them to the crossing.
-pub fn posted(inspector: TestClient, crossing_id: Str, name: Str) -> Person {
-  client = joined(name)
-  id = id_of(inspector, name)
+// Has someone join, and posts them to the crossing. A namesake needs a `login` of their own.
+pub fn posted(inspector: TestClient, crossing_id: Str, name: Str, login: Str? = none) -> Person {
+  client = if login is some(own) { joined_as(name, own) } else { joined(name) }
+  id = id_of(inspector, login else name)
   inspector.send(Server.roster.post(crossing_id, id))
   Person { id, client }
 }
@@ -43,6 +112,21 @@ pub fn Crew.new() -> Crew {
 pub fn put_on_duty(inspector: TestClient, crossing_id: Str, keeper: Person) {
   duty = inspector.send(Server.roster.get(crossing_id)).duty
   inspector.send(Server.roster.put_on_duty(crossing_id, Seen.of(duty), keeper.id))
+}
+
+// Moves the clock to that time in Cairo, on 4 January 2027.
+pub fn set_time(clock: Str) {
+  moment = time.parse("2027-01-04T{clock}:00+02:00") else panic("that's a time")
+  move_clock(Duration.from_ms(moment.ms() - checkpoint().at))
+}
+
+// ## Handovers
+
+// A g, an f or an m stands for good, faulty or missing.
+pub fn mark(letter: u8) -> Mark {
+  Mark {
+    condition: Condition.all.first_where(it => it.name[0] == letter) else panic("no such mark"),
+  }
 }
 
 // Has `incoming` begin to take over from whoever is on duty, and returns the handover's id.
@@ -87,18 +171,17 @@ pub fn hand_over(
   save_list(crossing_id, incoming, incoming_marks, note)
 }
 
-// The call that an inspector makes under People.
-pub fn renaming(id: Str, from: Text, to: Text) -> ExportCall<Text> {
-  Server.people.rename(id, Edit.of(from, to))
+// Four handovers, after which Badr is on duty. The telephone has been faulty at three and the red
+// lamp at two. The whistle was missing at the third, and was then found good.
+pub fn write_three_faults(crew: Crew) {
+  Crew { id, amr, badr, dina, .. } = crew
+  hand_over(id, amr, "gggggg", badr, "gggggg")
+  hand_over(id, badr, "gggggf", dina, "gggggf")
+  hand_over(id, dina, "fgggmf", amr, "fgggmf")
+  hand_over(id, amr, "fggggf", badr, "fggggf")
 }
 
-pub fn renaming_self(from: Text, to: Text) -> ExportCall<Text> {
-  Server.account.change_name(Edit.of(from, to))
-}
-
-pub const red_lamp = 0
-pub const whistle = 4
-pub const telephone = 5
+// ## Notices and repairs
 
 pub fn raising(
   crossing_id: Str,
@@ -122,20 +205,80 @@ pub fn repairing(
   Server.repairs.record(Sighting { crossing_id, number, item_id }, previous_id, remedy, note)
 }
 
+pub fn taking_back(crossing_id: Str, number: Int, item_id: Int, repair_id: Str) -> ExportCall<()> {
+  Server.repairs.take_back(Sighting { crossing_id, number, item_id }, repair_id)
+}
+
+// Newest first, as in "2.1 telephone faulty Badr open".
+pub fn notice_lines(client: TestClient, id: Str) -> List<Text> {
+  client.send(Server.notices.history(id)).map(it => {
+    "{it.shift}.{it.number} {it.item.kind.name} {it.condition.name} {it.keeper} {fate_text(it.fate)}"
+  })
+}
+
+pub fn fate_text(fate: Fate) -> Text {
+  match fate {
+    :open => "open"
+    :cancelled(keeper, _) => "cancelled by {keeper}"
+    :repaired(repair) => "{repair.remedy.name} by {repair.inspector}"
+    :withdrawn => "withdrawn"
+    :open_at_handover => "open at the handover"
+  }
+}
+
+// ## Names
+
+// The call that an inspector makes under People.
+pub fn renaming(id: Str, from: Text, to: Text) -> ExportCall<Text> {
+  Server.people.rename(id, Edit.of(from, to))
+}
+
+pub fn renaming_self(from: Text, to: Text) -> ExportCall<Text> {
+  Server.account.change_name(Edit.of(from, to))
+}
+
+// Ways to type or paste a name that a reader would take for the same one.
+pub fn lookalikes(name: Str) -> List<Text> {
+  [
+    Text(name),
+    unicode.upper(name),
+    unicode.nfd(name),
+    " {name.replace(" ", "  ")} ",
+    name.replace(" ", "\u{a0}"),
+    "\u{200f}{name}",
+    "\u{202b} {name} \u{202c}",
+    name.replace(" ", "\u{200b} "),
+  ]
+}
+
+// ## Forms
+
+pub fn join_by_form(tab: BrowserTab, name: Str) {
+  if not anyone_may_join {
+    _ = invited(name)
+    return sign_in_by_form(tab, name, "a-password")
+  }
+
+  tab.click("Create an account")
+  tab.type("Email", "{name}@example.com")
+  tab.type("Name", name)
+  tab.type("Password", "a-password")
+  since = checkpoint()
+  tab.click("Join")
+  tab.type("Code", mailed_code(name, since))
+  tab.click("Join")
+}
+
+pub fn sign_in_by_form(tab: BrowserTab, name: Str, password: Str) {
+  tab.type("Email", "{name}@example.com")
+  tab.type("Password", password)
+  tab.click("Sign in")
+}
+
 // Fills in the form for the usual equipment, or for as much of it as `marks` covers.
 pub fn tick(tab: BrowserTab, marks: Str) {
   names = ["Red lamp", "Green lamp", "Red flag", "Green flag", "Whistle", "Telephone"]
   for i, letter in marks.bytes {
     tab.click("{names[i]}: {["Good", "Faulty", "Missing"][Int(mark(letter).condition)]}")
   }
-}
-
-// Four handovers, after which Badr is on duty. The telephone has been faulty at three and the red
-// lamp at two. The whistle was missing at the third, and was then found good.
-pub fn write_three_faults(crew: Crew) {
-  Crew { id, amr, badr, dina, .. } = crew
-  hand_over(id, amr, "gggggg", badr, "gggggg")
-  hand_over(id, badr, "gggggf", dina, "gggggf")
-  hand_over(id, dina, "fgggmf", amr, "fgggmf")
-  hand_over(id, amr, "fggggf", badr, "fggggf")
 }

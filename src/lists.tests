@@ -1,8 +1,7 @@
 import tasks
 import test_tabs { css }
 import server/scenarios { TestClient, becomes_true, kill, start, wait }
-import ./account { joined }
-import ./helpers { Crew, Person, begin_handover, save_list, saving, tick }
+import ./helpers { Crew, Person, begin_handover, joined, save_list, saving, tick }
 import ./main { play }
 import ./people
 

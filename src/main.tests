@@ -1,8 +1,7 @@
 // Scenes run the real main on a simulated network, disk and clock.
 import test_tabs
 import server/scenarios
-import ./account { joined, signed_in }  // `joined` is here so that stet eval has it.
-import ./helpers { new_crossing }
+import ./helpers { joined, new_crossing, signed_in }  // `joined` is for stet eval.
 
 // Starts the server and runs a scene.
 pub fn play(scene: fn()) { play_on([], scene) }

@@ -1,32 +1,26 @@
 import test_tabs { BrowserTab, css }
 import server/scenarios { TestClient, kill, start }
-import ./account { joined_as, signed_in }
-import ./helpers { Crew, Person, begin_handover, hand_over, put_on_duty, raising, repairing }
+import ./account
+import ./helpers {
+  Crew, begin_handover, hand_over, id_of, invited, joined_as, lookalikes, posted, put_on_duty,
+  raising, renaming_self, repairing, signed_in, whistle,
+}
 import ./main { play }
 import ./notices
 import ./people
-import ./people { id_of }
 import ./roster
-import ./setup { lookalikes }
 
 with scenarios
 
 expect ["Amr", "ع", "7", "٧", "\u{200f}م.", "(x)"].all(name => can_be_seen(name))
 expect not can_be_seen(" .-_\u{0}\u{301}\u{64e}\u{115f}\u{200f}\u{2800}\u{3164}\u{ffa0}\u{13441}")
 
-fn posted_as(inspector: TestClient, crossing_id: Str, name: Str, login: Str) -> Person {
-  client = joined_as(name, login)
-  id = id_of(inspector, login)
-  inspector.send(Server.roster.post(crossing_id, id))
-  Person { id, client }
-}
-
 test "two keepers with one name are told apart by their addresses" with test_tabs {
   play(() => {
     Crew { id, inspector, amr, badr, dina } = Crew()
     for keeper in [badr, dina] { inspector.send(Server.roster.take_off(id, keeper.id)) }
-    _ = posted_as(inspector, id, "Mohamed Ali", "m.ali")
-    second = posted_as(inspector, id, "mohamed  ali", "ali2")
+    _ = posted(inspector, id, "Mohamed Ali", login: "m.ali")
+    second = posted(inspector, id, "mohamed  ali", login: "ali2")
     shown = "mohamed ali (ali2@example.com)"
 
     tab = amr.client.open_tab("/crossings/{id}")
@@ -75,7 +69,7 @@ test "every screen that names a namesake adds their address, even on pages from 
     for item_id in [1, 3] { badr.client.send(raising(id, item_id)) }
     badr.client.send(Server.notices.cancel(id, 2, 2))
     hand_over(id, badr, "ffgggg", amr, "fffggg")
-    (nadia, _) = people.invited("nadia", :inspector)
+    (nadia, _) = invited("nadia", :inspector)
     nadia.send(repairing(id, 2, 0))
     put_on_duty(inspector, id, badr)
     for item_id in [4, 5] { badr.client.send(raising(id, item_id)) }
@@ -136,12 +130,12 @@ test "a space that one name has and the other lacks makes them differ, but an ex
     with test_tabs {
   play(() => {
     Crew { amr, badr, dina, .. } = Crew()
-    _ = badr.client.send(helpers.renaming_self("Badr", "عبد الله"))
-    _ = dina.client.send(helpers.renaming_self("Dina", "عبدالله"))
+    _ = badr.client.send(renaming_self("Badr", "عبد الله"))
+    _ = dina.client.send(renaming_self("Dina", "عبدالله"))
     tab = amr.client.open_tab("/")
     expect tab.texts(css(".duty button")) == ["Hand over to عبد الله", "Hand over to عبدالله"]
 
-    _ = dina.client.send(helpers.renaming_self("عبدالله", "عبد  الله"))
+    _ = dina.client.send(renaming_self("عبدالله", "عبد  الله"))
     tab.reload()
     expect tab.texts(css(".duty button"))
       == ["Hand over to عبد الله (Badr@example.com)", "Hand over to عبد الله (Dina@example.com)"]
@@ -151,12 +145,12 @@ test "a space that one name has and the other lacks makes them differ, but an ex
 test "a name with a lookalike of @ has no address until it's given up" with test_tabs {
   play(() => {
     Crew { id, inspector, amr, .. } = Crew()
-    _ = amr.client.send(helpers.renaming_self("Amr", "Amr\u{ff20}hut"))
-    amr.client.send(raising(id, helpers.whistle))
+    _ = amr.client.send(renaming_self("Amr", "Amr\u{ff20}hut"))
+    amr.client.send(raising(id, whistle))
     tab = inspector.open_tab("/crossings/{id}")
     expect tab.texts(css(".notice bdi")) == ["Amr\u{ff20}hut"]
 
-    _ = amr.client.send(helpers.renaming_self("Amr\u{ff20}hut", "Amr"))
+    _ = amr.client.send(renaming_self("Amr\u{ff20}hut", "Amr"))
     tab.reload()
     expect tab.texts(css(".notice bdi")) == ["Amr\u{ff20}hut (Amr@example.com)"]
   })

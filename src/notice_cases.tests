@@ -1,35 +1,26 @@
 // Notices from end to end, as the owner's seven cases tell them. All times are on 4 January 2027.
 import calls { ExportCall }
 import test_tabs { BrowserTab, css }
-import time
-import server/scenarios { TestClient, checkpoint, kill, move_clock, start }
-import ./account { joined, signed_in }
+import server/scenarios { kill, start }
 import ./crossings
 import ./helpers {
-  Crew, begin_handover, hand_over, new_crossing, posted, put_on_duty, raising, red_lamp, repairing,
-  save_list, telephone, whistle,
+  Crew, begin_handover, green_flag, hand_over, id_of, joined, new_crossing, notice_lines, posted,
+  put_on_duty, raising, red_flag, red_lamp, repairing, save_list, set_time, signed_in, telephone,
+  whistle,
 }
 import ./main { play }
-import ./notices { listed }
+import ./notices
 import ./people
 import ./repairs { Remedy }
 import ./setup
 
 with scenarios, test_tabs
 
-const red_flag = 2
-const green_flag = 3
-
-fn set_time(clock: Str) {
-  moment = time.parse("2027-01-04T{clock}:00+02:00") else panic("that's a time")
-  move_clock(Duration.from_ms(moment.ms() - checkpoint().at))
-}
-
 fn first_shift() -> Crew {
   set_time("00:00")
   crew = Crew()
   nadia = joined("Nadia")
-  crew.inspector.send(Server.people.set_role(people.id_of(crew.inspector, "Nadia"), :inspector))
+  crew.inspector.send(Server.people.set_role(id_of(crew.inspector, "Nadia"), :inspector))
   Crew { ..crew, inspector: nadia }
 }
 
@@ -99,7 +90,7 @@ test "a telephone that's mended before the handover is still in the book" {
     crew = dead_telephone()
     Crew { id, inspector, badr, dina, .. } = crew
     set_time("03:00")
-    taking_back = crew.mend("Telephone", telephone)
+    undo_repair = crew.mend("Telephone", telephone)
     tab = inspector.open_tab("/")
     expect waiting(tab).is_empty()
     hand_over(id, badr, "gggggg", dina, "gggggg")
@@ -112,7 +103,7 @@ test "a telephone that's mended before the handover is still in the book" {
       expect tab.is_visible("Nadia · Jan 4, 2027, 3:00 AM")
     }
 
-    expect inspector.send(taking_back) fails e and e.message.contains("so it's fixed")
+    expect inspector.send(undo_repair) fails e and e.message.contains("so it's fixed")
   })
 }
 
@@ -164,10 +155,10 @@ test "a notice doesn't make an inherited fault new, though a repair that stands 
   play(() => {
     crew = dinas_shift()
     Crew { id, inspector, amr, dina, .. } = crew
-    taking_back = crew.mend("Red lamp", red_lamp)
+    undo_repair = crew.mend("Red lamp", red_lamp)
     dina.client.send(raising(id, red_lamp))
     is_taken_back = each(true, false)
-    if is_taken_back { inspector.send(taking_back) }
+    if is_taken_back { inspector.send(undo_repair) }
     tab = inspector.open_tab("/")
     expect waiting(tab) == ["Red lamp"]
 
@@ -200,7 +191,7 @@ test "taking back the second repair in a shift reopens only what that one closed
 
     expect inspector.send(undo_repair) fails e and e.message.contains("latest repair")
     inspector.send(undo_replacement)
-    expect listed(inspector, id)
+    expect notice_lines(inspector, id)
       == ["3.2 red_lamp faulty Dina open", "3.1 red_lamp faulty Dina repaired by Nadia"]
 
     hand_over(id, dina, "fggggg", amr, "fggggg")

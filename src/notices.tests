@@ -2,33 +2,16 @@ import calls { Seen }
 import tasks
 import test_tabs { css }
 import server/scenarios { TestClient, kill, start, wait }
-import ./helpers {
-  Crew, begin_handover, hand_over, new_crossing, posted, put_on_duty, raising, red_lamp, repairing,
-  save_list, telephone, whistle,
-}
 import ./crossings
 import ./handovers
+import ./helpers {
+  Crew, begin_handover, hand_over, new_crossing, notice_lines, posted, raising, red_lamp, repairing,
+  save_list, telephone, whistle,
+}
 import ./main { play }
 import ./setup
 
 with scenarios
-
-// Newest first, as in "2.1 telephone faulty Badr open".
-pub fn listed(client: TestClient, id: Str) -> List<Text> {
-  client.send(Server.notices.history(id)).map(it => {
-    "{it.shift}.{it.number} {it.item.kind.name} {it.condition.name} {it.keeper} {told(it.fate)}"
-  })
-}
-
-pub fn told(fate: Fate) -> Text {
-  match fate {
-    :open => "open"
-    :cancelled(keeper, _) => "cancelled by {keeper}"
-    :repaired(repair) => "{repair.remedy.name} by {repair.inspector}"
-    :withdrawn => "withdrawn"
-    :open_at_handover => "open at the handover"
-  }
-}
 
 test "only the keeper on duty raises or cancels a notice, and it outlasts a restart" {
   play(() => {
@@ -48,7 +31,7 @@ test "only the keeper on duty raises or cancels a notice, and it outlasts a rest
     expect stranger.send(Server.notices.history(id)) fails e and e.kind is :not_found
     kill()
     start([])
-    expect listed(dina.client, id) == ["2.1 telephone faulty Badr open"]
+    expect notice_lines(dina.client, id) == ["2.1 telephone faulty Badr open"]
     expect dina.client.send(Server.notices.history(id))[0].note == "No dial tone"
   })
 }
@@ -80,7 +63,7 @@ test "a notice is of an item in use, and only an open one can be cancelled" {
       and e.message == "That notice is no longer open."
 
     inspector.send(Server.setup.withdraw_item(id, telephone))
-    expect listed(inspector, id) == [
+    expect notice_lines(inspector, id) == [
       "1.3 telephone faulty Amr open at the handover",
       "1.2 whistle faulty Amr withdrawn",
       "1.1 red_lamp faulty Amr cancelled by Amr",
@@ -101,7 +84,7 @@ test "a notice can't say that an item is good, or have a note of over 200 charac
       expect amr.client.post("/_calls/notices/raise", body).status() == status
     }
 
-    expect listed(amr.client, id) == ["1.1 red_lamp missing Amr open"]
+    expect notice_lines(amr.client, id) == ["1.1 red_lamp missing Amr open"]
   })
 }
 
@@ -111,7 +94,7 @@ test "the keeper on duty raises a notice from their first screen or the hut, and
     Crew { id, inspector, amr, badr, .. } = Crew()
     tab = amr.client.open_tab(each("/", "/crossings/{id}"))
     for label in ["Report a fault", "Whistle", "Raise the notice"] { tab.click(label) }
-    expect listed(inspector, id).is_empty()
+    expect notice_lines(inspector, id).is_empty()
     tab.click("Missing")
     tab.type("Note (optional)", "Not on its hook")
     tab.click("Raise the notice")
@@ -129,7 +112,7 @@ test "the keeper on duty raises a notice from their first screen or the hut, and
     tab.visit("/crossings/{id}")
     for label in [cancel, "Keep it", cancel, "Cancel it"] { tab.click(label) }
     expect tab.texts(css(".notice .condition")) == ["Faulty"]
-    expect listed(inspector, id)
+    expect notice_lines(inspector, id)
       == ["1.2 whistle faulty Amr open", "1.1 whistle missing Amr cancelled by Amr"]
   })
 }
@@ -156,7 +139,7 @@ test "a notice whose reply is lost is raised just once" with test_tabs {
     tab.set_network(:lost_reply(1))
     tab.click("Raise the notice")
     wait(1m)
-    expect listed(amr.client, id) == ["1.1 telephone faulty Amr open"]
+    expect notice_lines(amr.client, id) == ["1.1 telephone faulty Amr open"]
   })
 }
 
@@ -227,7 +210,7 @@ test "a notice that's cancelled, repaired and overtaken by a handover at once en
     }
 
     lines: List<Text> = ["1.2 whistle faulty Amr open", "1.1 red_lamp faulty Amr {fate}"]
-    expect listed(inspector, id) == lines[(if was_raised { 0 } else { 1 })..]
+    expect notice_lines(inspector, id) == lines[(if was_raised { 0 } else { 1 })..]
     lamp = inspector.send(Server.crossings.standings(id))[red_lamp]
     expect lamp.is_waiting == (fate == "open") and (lamp.repair is not none) == was_repaired
   })

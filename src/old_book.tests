@@ -4,10 +4,8 @@
 // crossing is called U+200F.
 import test_tabs { BrowserTab, css }
 import server/scenarios { TestClient, anonymous, checkpoint }
-import ./account { code_mailed_to, signed_in }
 import ./crossings
-import ./helpers { Person, begin_handover }
-import ./people { id_of }
+import ./helpers { Person, begin_handover, code_mailed_to, id_of, signed_in }
 import ./main { play_on }
 import ./reset
 

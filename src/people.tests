@@ -1,26 +1,16 @@
 import test_tabs { css, open_tab }
-import server/scenarios { TestClient, anonymous, checkpoint }
-import ./account { mailed_code, signed_in }
-import ./helpers { Crew, begin_handover, hand_over, put_on_duty, renaming, save_list }
+import server/scenarios { anonymous, checkpoint, wait }
+import ./account
 import ./faults
+import ./helpers {
+  Crew, begin_handover, hand_over, id_of, invited, mailed_code, put_on_duty, renaming,
+  renaming_self, save_list, signed_in,
+}
 import ./main { play }
 import ./people
 import ./reset
 import ./roles { Role }
 import ./roster
-
-// Returns someone whom the admin has invited, and their account's id.
-pub fn invited(name: Str, role: Role = :keeper) -> (TestClient, Text) {
-  (admin, since) = (signed_in("admin"), checkpoint())
-  admin.send(Server.people.invite(name, "{name}@example.com", role))
-  anonymous().send(Server.reset.set_password(mailed_code(name, since), "a-password"))
-  (signed_in(name), id_of(admin, name))
-}
-
-pub fn id_of(staff: TestClient, name: Str) -> Text {
-  everyone = staff.send(Server.people.list())
-  copy (everyone.first_where(it => it.email == "{name}@example.com") else panic("not listed")).id
-}
 
 test "an admin invites an inspector, demotes them, and disables them" with scenarios, test_tabs {
   play(() => {
@@ -156,7 +146,7 @@ test "an inspector can't rename the keepers of their own shift's handover"
     expect badr.client.send(Server.account.my_name()) == "Badr"
 
     expect amr.client.send(renaming(dina.id, "Dina", "Dina Ali")) == "Dina Ali"
-    expect amr.client.send(helpers.renaming_self("Amr", "Amr Said")) == "Amr Said"
+    expect amr.client.send(renaming_self("Amr", "Amr Said")) == "Amr Said"
     expect inspector.send(renaming(badr.id, "Badr", "Badr Hassan")) == "Badr Hassan"
   })
 }
@@ -169,7 +159,7 @@ test "inviting an address again replaces the invitation's name and its link" wit
       since = checkpoint()
       admin.send(Server.people.invite(name, "emad@example.com", :keeper))
       codes.push(mailed_code("emad", since))
-      if name == "Emda" { scenarios.wait(10m) }
+      if name == "Emda" { wait(10m) }
     }
 
     expect admin.send(Server.people.list()).map(person => "{person.name} {person.email}")

@@ -1,14 +1,14 @@
 // Correcting a name from end to end, as the owner's cases tell it.
 import test_tabs { BrowserTab, css, open_tab }
 import server/scenarios { anonymous, checkpoint, kill, start, wait }
-import ./account { joined, joined_as, mailed_code, sign_in_by_form, signed_in }
+import ./account
 import ./helpers {
-  Crew, begin_handover, raising, renaming, renaming_self, repairing, save_list, whistle,
+  Crew, begin_handover, id_of, invited, joined, joined_as, mailed_code, notice_lines, raising,
+  renaming, renaming_self, repairing, save_list, sign_in_by_form, signed_in, whistle,
 }
 import ./lists
 import ./main { play }
-import ./notices { listed }
-import ./people { id_of, invited }
+import ./people
 import ./reset
 import ./roster
 
@@ -111,7 +111,7 @@ test "a new name is used for whatever someone does from then on" {
     amr.client.send(raising(id, whistle))
     change_own_name(admin.open_tab("/account"), "Samir Fahmy")
     admin.send(repairing(id, 0, whistle))
-    expect listed(nadia, id) == ["1.1 whistle faulty عمرو سعيد repaired by Samir Fahmy"]
+    expect notice_lines(nadia, id) == ["1.1 whistle faulty عمرو سعيد repaired by Samir Fahmy"]
   })
 }
 

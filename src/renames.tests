@@ -4,11 +4,11 @@ import unicode
 import server/saved_state
 import server/scenarios { kill, move_clock, start, wait }
 import ./helpers {
-  Crew, begin_handover, hand_over, put_on_duty, raising, red_lamp, renaming, renaming_self,
-  repairing, save_list, saving, telephone, whistle,
+  Crew, begin_handover, hand_over, notice_lines, put_on_duty, raising, red_lamp, renaming,
+  renaming_self, repairing, save_list, saving, telephone, whistle,
 }
 import ./main { play }
-import ./notices { listed }
+import ./notices
 import ./profiles { Profile }
 import ./reports
 
@@ -199,7 +199,7 @@ test "a notice and its cancelling each have the name of their own moment" with s
     _ = amr.client.send(renaming_self("Amr", "Amr S"))
     amr.client.send(Server.notices.cancel(id, 1, 1))
     _ = amr.client.send(renaming_self("Amr S", "Amr Said"))
-    expect listed(inspector, id)
+    expect notice_lines(inspector, id)
       == ["1.1 whistle faulty Amr (Amr@example.com) cancelled by Amr S (Amr@example.com)"]
   })
 }

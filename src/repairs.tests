@@ -2,15 +2,15 @@ import calls { ExportCall, Seen }
 import tasks
 import test_tabs { css }
 import server/scenarios { TestClient }
+import ./crossings
+import ./faults
 import ./helpers {
-  Crew, begin_handover, hand_over, new_crossing, posted, put_on_duty, raising, red_lamp, repairing,
-  save_list, whistle,
+  Crew, begin_handover, hand_over, new_crossing, notice_lines, posted, put_on_duty, raising,
+  red_lamp, repairing, save_list, taking_back, whistle, write_three_faults,
 }
 import ./main { play }
-import ./crossings
-import ./notices { listed }
+import ./notices
 import ./people
-import ./faults
 import ./reports
 import ./roster
 import ./setup
@@ -159,10 +159,6 @@ fn closing_id(inspector: TestClient, id: Str) -> Text {
   if fate is :repaired(repair) { repair.id } else { panic("it was repaired") }
 }
 
-fn taking_back(crossing_id: Str, number: Int, repair_id: Str) -> ExportCall<()> {
-  Server.repairs.take_back(Sighting { crossing_id, number, item_id: red_lamp }, repair_id)
-}
-
 test "an item that fails again is repaired again, and only its latest repair is taken back" {
   play(() => {
     Crew { id, inspector, amr, badr, dina } = Crew()
@@ -180,12 +176,13 @@ test "an item that fails again is repaired again, and only its latest repair is 
       and e.message.contains("already been recorded")
 
     inspector.send(repairing(id, 2, red_lamp, :replaced, previous_id: first_id))
-    expect listed(inspector, id)[0] == "3.4 red_lamp missing Dina replaced by Admin"
-    expect inspector.send(taking_back(id, 2, first_id)) fails e and e.message.contains("latest")
+    expect notice_lines(inspector, id)[0] == "3.4 red_lamp missing Dina replaced by Admin"
+    expect inspector.send(taking_back(id, 2, red_lamp, first_id)) fails e
+      and e.message.contains("latest")
     expect not inspector.send(Server.faults.history(id))[0].permission.is_given
 
-    inspector.send(taking_back(id, 2, closing_id(inspector, id)))
-    expect listed(inspector, id) == [
+    inspector.send(taking_back(id, 2, red_lamp, closing_id(inspector, id)))
+    expect notice_lines(inspector, id) == [
       "3.4 red_lamp missing Dina open",
       "3.3 red_lamp faulty Dina repaired by Admin",
       "3.2 red_lamp faulty Dina repaired by Admin",
@@ -193,8 +190,8 @@ test "an item that fails again is repaired again, and only its latest repair is 
     ]
     expect inspector.send(Server.faults.history(id))[0].outcome == :repaired
 
-    inspector.send(taking_back(id, 2, first_id))
-    expect listed(inspector, id).all(line => line.ends_with("open"))
+    inspector.send(taking_back(id, 2, red_lamp, first_id))
+    expect notice_lines(inspector, id).all(line => line.ends_with("open"))
     expect inspector.send(Server.faults.history(id))[0].outcome == :open
   })
 }
@@ -208,7 +205,7 @@ test "a repair that closed a notice is fixed once its shift ends, even if the it
     inspector.send(repairing(id, 1, red_lamp))
     hand_over(id, badr, "gggggg", dina, "gggggg")
 
-    expect inspector.send(taking_back(id, 1, closing_id(inspector, id))) fails e
+    expect inspector.send(taking_back(id, 1, red_lamp, closing_id(inspector, id))) fails e
       and e.message.contains("so it's fixed")
     expect inspector.send(Server.faults.history(id)).all(fault => not fault.permission.is_given)
   })
@@ -221,18 +218,18 @@ test "a repair that's noted late closes no notice, and can't be of a notice alon
     for item_id in [red_lamp, whistle] { badr.client.send(raising(id, item_id)) }
     hand_over(id, badr, "gggggg", dina, "gggggg")
     dina.client.send(raising(id, red_lamp))
-    notices = listed(inspector, id)
+    notices = notice_lines(inspector, id)
 
     expect inspector.send(repairing(id, 1, whistle)) fails e
       and e.message == "That notice is no longer open."
     inspector.send(repairing(id, 1, red_lamp))
-    expect listed(inspector, id) == notices
+    expect notice_lines(inspector, id) == notices
     late = inspector.send(Server.faults.history(id))[0].repair else panic("it was just noted")
     expect inspector.send(repairing(id, 1, red_lamp, previous_id: late.id)) fails e
       and e.message.contains("already been recorded")
 
-    inspector.send(taking_back(id, 1, late.id))
-    expect listed(inspector, id) == notices
+    inspector.send(taking_back(id, 1, red_lamp, late.id))
+    expect notice_lines(inspector, id) == notices
   })
 }
 
@@ -241,7 +238,7 @@ test "during a handover, only a fault that has been found good can have its repa
   play(() => {
     crew = Crew()
     Crew { id, inspector, dina, .. } = crew
-    helpers.write_three_faults(crew)
+    write_three_faults(crew)
     inspector.send(repairing(id, 4, red_lamp))
     _ = begin_handover(id, dina)
 

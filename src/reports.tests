@@ -1,8 +1,7 @@
 import test_tabs { css }
-import time
-import server/scenarios { becomes_true, checkpoint, kill, move_clock, start, wait }
+import server/scenarios { becomes_true, kill, start, wait }
 import ./helpers {
-  Crew, begin_handover, hand_over, put_on_duty, red_lamp, repairing, save_list, tick,
+  Crew, begin_handover, hand_over, put_on_duty, red_lamp, repairing, save_list, set_time, tick,
 }
 import ./main { play }
 import ./setup
@@ -38,8 +37,7 @@ test "both keepers are shown the two lists as soon as the second is saved" with 
 
 test "a page shows when each keeper last saved their list" with test_tabs {
   play(() => {
-    morning = time.parse("2027-01-04T06:00:00+02:00") else panic("that's a time")
-    move_clock(Duration.from_ms(morning.ms() - checkpoint().at))
+    set_time("06:00")
     Crew { id, amr, badr, .. } = Crew()
     is_badr_first = each(true, false)
     (first, second) = if is_badr_first { (badr, amr) } else { (amr, badr) }

@@ -1,11 +1,9 @@
 import test_tabs { css, in_row }
 import server/scenarios
-import ./account { joined, signed_in }
 import ./crossings
-import ./helpers
-import ./helpers { Crew, new_crossing }
+import ./helpers { Crew, id_of, joined, new_crossing, posted, put_on_duty, signed_in }
 import ./main { play }
-import ./people { id_of }
+import ./people
 
 with scenarios
 
@@ -38,7 +36,7 @@ test "a crossing's first shift is offered only to a keeper who can work" with te
   play(() => {
     admin = signed_in("admin")
     id = new_crossing(admin, "Zifta")
-    keepers = ["Amr", "Badr", "Dina"].map(name => helpers.posted(admin, id, name))
+    keepers = ["Amr", "Badr", "Dina"].map(name => posted(admin, id, name))
     admin.send(Server.people.set_disabled(keepers[0].id, true))
     admin.send(Server.people.set_role(keepers[1].id, :inspector))
     tab = admin.open_tab("/crossings/{id}/setup")
@@ -81,11 +79,10 @@ test "the hut is only given to a posted keeper who can sign in, who then stays p
       and e.message.contains("is on duty")
 
     inspector.send(Server.roster.take_off(id, badr.id))
-    expect helpers.put_on_duty(inspector, id, badr) fails e and e.message.contains("isn't posted")
+    expect put_on_duty(inspector, id, badr) fails e and e.message.contains("isn't posted")
 
     inspector.send(Server.people.set_disabled(dina.id, true))
-    expect helpers.put_on_duty(inspector, id, dina) fails e
-      and e.message.contains("no keeper's account")
+    expect put_on_duty(inspector, id, dina) fails e and e.message.contains("no keeper's account")
     for other_id in [id_of(inspector, "admin"), "nobody"] {
       expect inspector.send(Server.roster.post(id, other_id)) fails e
         and e.message.contains("no keeper's account")
@@ -97,7 +94,7 @@ test "nobody is put on duty from a screen that's out of date" {
   play(() => {
     Crew { id, inspector, badr, dina, .. } = Crew()
     seen = Seen.of(inspector.send(Server.roster.get(id)).duty)
-    helpers.put_on_duty(inspector, id, badr)
+    put_on_duty(inspector, id, badr)
     expect inspector.send(Server.roster.put_on_duty(id, seen, dina.id)) fails e
       and e.code == "changed_elsewhere"
   })

@@ -3,8 +3,8 @@ import test_tabs { BrowserTab, css }
 import text_search
 import server/scenarios { wait }
 import ./helpers {
-  Crew, begin_handover, hand_over, put_on_duty, raising, red_lamp, renaming_self, repairing,
-  telephone, whistle,
+  Crew, begin_handover, green_flag, hand_over, put_on_duty, raising, red_lamp, renaming_self,
+  repairing, telephone, whistle,
 }
 import ./main { play }
 import ./names { can_be_seen }
@@ -13,8 +13,6 @@ import ./people
 import ./setup
 
 with scenarios, test_tabs
-
-const green_flag = 3
 
 // These end a selector, to keep it to the table of faults or to the table of notices.
 const faults = ":not(.notices *)"

@@ -1,10 +1,8 @@
 import test_tabs { css }
-import unicode
 import server/scenarios
-import ./account { joined, signed_in }
-import ./helpers { new_crossing }
-import ./main { play }
 import ./crossings
+import ./helpers { joined, lookalikes, new_crossing, signed_in }
+import ./main { play }
 
 test "an inspector opens a crossing, whose name can't be used twice" with scenarios, test_tabs {
   play(() => {
@@ -82,20 +80,6 @@ test "a crossing's name isn't made new by a direction mark that's pasted with it
     expect new_crossing(admin, "\u{200f}ميت غمر") fails e
       and e.message == "Another crossing has that name."
   })
-}
-
-// Ways to type or paste a name that a reader would take for the same one.
-pub fn lookalikes(name: Str) -> List<Text> {
-  [
-    Text(name),
-    unicode.upper(name),
-    unicode.nfd(name),
-    " {name.replace(" ", "  ")} ",
-    name.replace(" ", "\u{a0}"),
-    "\u{200f}{name}",
-    "\u{202b} {name} \u{202c}",
-    name.replace(" ", "\u{200b} "),
-  ]
 }
 
 // The names are read from the page, so this also fails if the server's idea of them is out of date.

@@ -1,3 +1,5 @@
+import ./helpers { mark }
+
 // Sorts one item through a run of handovers, and returns each verdict with its date. A word such
 // as "gf" is a handover at which the outgoing keeper said good and the incoming one faulty, and
 // "repair" is a repair between two handovers.
@@ -17,12 +19,6 @@ fn sorted(story: Str) -> Text {
   }
 
   verdicts.join(", ")
-}
-
-pub fn mark(letter: u8) -> Mark {
-  Mark {
-    condition: Condition.all.first_where(it => it.name[0] == letter) else panic("no such mark"),
-  }
 }
 
 test "a fault is new once, and every later shift inherits it" {

@@ -3,9 +3,10 @@
 import ./book
 import ./crossing { OpenHandover, Pair, Sign }
 import ./equipment { Item }
+import ./helpers { mark }
 import ./notices { Ending }
 import ./repairs { Repair }
-import ./sorting { Line, Mark, Past, Verdict, mark }
+import ./sorting { Line, Mark, Past, Verdict }
 
 // Each shift lasts eight hours, and the changes here are made as the second ends.
 fn start_of(shift: Int) -> Moment { Moment.epoch() + 8h * shift }

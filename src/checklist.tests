@@ -1,7 +1,10 @@
 // Filling in a list on the page.
 import test_tabs { BrowserTab, css }
 import server/scenarios { becomes_true, wait }
-import ./helpers { Crew, begin_handover, mark, save_list, sign_in_by_form, tick }
+import ./helpers {
+  Crew, begin_handover, green_flag, green_lamp, mark, red_flag, red_lamp, save_list,
+  sign_in_by_form, telephone, tick, whistle,
+}
 import ./main { play }
 import ./people
 import ./sorting { Condition }
@@ -16,7 +19,7 @@ fn choice(item: Int, letter: u8) -> Text {
 // A g, an f, an m or a dash for each item, in either language.
 fn marks_on(tab: BrowserTab) -> Text {
   var marks = ""
-  for item in 0..6 {
+  for item in red_lamp..=telephone {
     chosen = "gfm".bytes.filter(letter => tab.is_checked(choice(item, letter)))
     expect chosen.size <= 1
     marks.push(chosen.first() else '-')
@@ -67,7 +70,7 @@ test "from any choice, each arrow key moves to another of that item's, and marks
       tab.click(if language == "en" { "Correct my list" } else { "تصحيح كشفي" })
     }
 
-    for item in [2, 0, 5] {
+    for item in [red_flag, red_lamp, telephone] {
       tab.click(choice(item, 'g'))
       others = marks_on(tab)
       for key in ["up", "down", "left", "right"] {
@@ -89,7 +92,7 @@ test "from any choice, each arrow key moves to another of that item's, and marks
 
 // All that the form shows of the list, and any message about it.
 fn list_on(tab: BrowserTab) -> Text {
-  notes = [0, 1, 2, 3, 4, 5].filter_map(item => {
+  notes = [red_lamp, green_lamp, red_flag, green_flag, whistle, telephone].filter_map(item => {
     if tab.count(note_field(item)) == 0 or tab.value(note_field(item)).is_empty() { return none }
     "{item}:{tab.value(note_field(item))}"
   })
@@ -122,10 +125,10 @@ test "an unsaved list is as it was left, after a link, Back and Forward" {
     tab = taking_over(Crew())
     fill_in(tab)
     look_at_hut(tab)
-    expect list_on(tab) == "fgggmf 5:No dial tone"
+    expect list_on(tab) == "fgggmf {telephone}:No dial tone"
     tab.back()
     tab.forward()
-    expect list_on(tab) == "fgggmf 5:No dial tone"
+    expect list_on(tab) == "fgggmf {telephone}:No dial tone"
     expect tab.stored_keys(each(:local, :session, :device, :tab, :unsent)).is_empty()
 
     tab.click("Save my list")
@@ -145,7 +148,7 @@ test "a list with no note comes back, and so does a note on an item that's good"
     tab.type("Note on Telephone", "Crackles")
     tab.click("Telephone: Good")
     look_at_hut(tab)
-    expect list_on(tab) == "fgggmg 5:Crackles"
+    expect list_on(tab) == "fgggmg {telephone}:Crackles"
   })
 }
 
@@ -218,7 +221,7 @@ test "an unsaved list doesn't undo what was saved from another device meanwhile"
     save_list(crew.id, crew.dina, "fggggg", note: "Dim")
     wait(3s)
     tab.click("See my list")
-    expect list_on(tab) == "fgggmg 0:Dim"
+    expect list_on(tab) == "fgggmg {red_lamp}:Dim"
     tab.click("Save my list")
     expect tab.texts(css(".sealed .condition"))
       == ["Faulty", "Good", "Good", "Good", "Missing", "Good"]
@@ -239,7 +242,7 @@ test "a correction that's saved after she has left isn't offered again" {
   })
 }
 
-type Position = Int where 0 <= it <= 5
+type Position = Int where red_lamp <= it <= telephone
 type Wording = blank | short | too_long
 type Trip = by_links | by_back | back_and_forward | by_the_book | in_arabic
 
@@ -350,12 +353,12 @@ test "every way of leaving keeps a first list and a correction, until the handov
   set_time_limit(2m)
   leave = Step.leave(each(Trip.all))
   play(() => play_out([
-    :mark(0, :missing), leave,
-    :write(1, :too_long), leave,
-    :write(1, :short), :mark(1, :good), leave,
-    :save_and_correct, :write(1, :blank), :mark(2, :faulty), leave, leave,
-    :save_and_correct, :write(5, :short), leave,
+    :mark(red_lamp, :missing), leave,
+    :write(green_lamp, :too_long), leave,
+    :write(green_lamp, :short), :mark(green_lamp, :good), leave,
+    :save_and_correct, :write(green_lamp, :blank), :mark(red_flag, :faulty), leave, leave,
+    :save_and_correct, :write(telephone, :short), leave,
     :cancel, leave,
-    :write(4, :short), :call_off(false), leave,
+    :write(whistle, :short), :call_off(false), leave,
   ]))
 }

@@ -1,8 +1,8 @@
 import test_tabs { css }
 import server/scenarios { wait }
 import ./helpers {
-  Crew, begin_handover, hand_over, put_on_duty, raising, red_lamp, repairing, save_list, telephone,
-  write_three_faults,
+  Crew, begin_handover, green_lamp, hand_over, put_on_duty, raising, red_flag, red_lamp, repairing,
+  save_list, telephone, write_three_faults,
 }
 import ./main { play }
 import ./notices
@@ -22,7 +22,7 @@ test "each fault is listed once, with how long it lasted and how it ended" with 
     inspector.send(repairing(id, 2, red_lamp))
     hand_over(id, dina, "fgfggg", amr, "fgfggg")
     hand_over(id, amr, "fgfggg", badr, "fgfggg")
-    inspector.send(Server.setup.withdraw_item(id, 2))
+    inspector.send(Server.setup.withdraw_item(id, red_flag))
     hand_over(id, badr, "fgggg", dina, "fgggg")
     hand_over(id, dina, "ggggg", amr, "fgggg")
 
@@ -269,7 +269,7 @@ test "a fault is first noticed by the earliest notice that was open at its first
     Crew { id, inspector, amr, badr, dina } = Crew()
     amr.client.send(raising(id, red_lamp))
     hand_over(id, amr, "gggggg", badr, "gggggg")
-    for item_id in [1, red_lamp, red_lamp] {
+    for item_id in [green_lamp, red_lamp, red_lamp] {
       badr.client.send(raising(id, item_id, :missing))
       wait(1h)
     }
@@ -323,19 +323,24 @@ test "a fault has its first notice's note, until a keeper writes one at a handov
 test "a fault takes a note from no notice but the one that gives its First noticed" {
   play(() => {
     Crew { id, inspector, amr, badr, .. } = Crew()
-    for (item_id, note) in [(0, "Cancelled"), (0, "Smokes"), (1, each("", "  ")), (1, "Second")] {
+    for (item_id, note) in [
+      (red_lamp, "Cancelled"),
+      (red_lamp, "Smokes"),
+      (green_lamp, each("", "  ")),
+      (green_lamp, "Second"),
+    ] {
       amr.client.send(raising(id, item_id, note: note))
     }
 
     amr.client.send(Server.notices.cancel(id, 1, 1))
     hand_over(id, amr, "fffggg", badr, "gffggg", note: " ")
-    badr.client.send(raising(id, 2, note: "Already in the book"))
+    badr.client.send(raising(id, red_flag, note: "Already in the book"))
     hand_over(id, badr, "fffggg", amr, "fffggg")
     inspector.send(repairing(id, 2, red_lamp))
     hand_over(id, amr, "fffggg", badr, "fffggg")
 
     expect inspector.send(Server.faults.history(id)).map(fault => (fault.item.id, fault.note))
-      == [(0, ""), (1, ""), (2, ""), (0, "Smokes")]
+      == [(red_lamp, ""), (green_lamp, ""), (red_flag, ""), (red_lamp, "Smokes")]
   })
 }
 

@@ -157,7 +157,10 @@ test "the hut can't be changed during a handover" {
   play(() => {
     Crew { id, inspector, badr, dina, .. } = Crew()
     _ = begin_handover(id, badr)
-    for change in [Server.setup.add_item(id, :other, "Key"), Server.setup.withdraw_item(id, 0)] {
+    for change in [
+      Server.setup.add_item(id, :other, "Key"),
+      Server.setup.withdraw_item(id, red_lamp),
+    ] {
       expect inspector.send(change) fails e and e.message.contains("A handover is under way")
     }
 

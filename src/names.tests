@@ -2,8 +2,8 @@ import test_tabs { BrowserTab, css }
 import server/scenarios { TestClient, kill, start }
 import ./account
 import ./helpers {
-  Crew, begin_handover, hand_over, id_of, invited, joined_as, lookalikes, posted, put_on_duty,
-  raising, renaming_self, repairing, signed_in, whistle,
+  Crew, begin_handover, green_flag, green_lamp, hand_over, id_of, invited, joined_as, lookalikes,
+  posted, put_on_duty, raising, red_lamp, renaming_self, repairing, signed_in, telephone, whistle,
 }
 import ./main { play }
 import ./notices
@@ -66,14 +66,14 @@ test "every screen that names a namesake adds their address, even on pages from 
     Crew { id, inspector, amr, badr, dina } = Crew()
     hand_over(id, amr, "gggggg", badr, "gggggg")
     for keeper in [dina, badr] { put_on_duty(inspector, id, keeper) }
-    for item_id in [1, 3] { badr.client.send(raising(id, item_id)) }
+    for item_id in [green_lamp, green_flag] { badr.client.send(raising(id, item_id)) }
     badr.client.send(Server.notices.cancel(id, 2, 2))
     hand_over(id, badr, "ffgggg", amr, "fffggg")
     (nadia, _) = invited("nadia", :inspector)
-    nadia.send(repairing(id, 2, 0))
+    nadia.send(repairing(id, 2, red_lamp))
     put_on_duty(inspector, id, badr)
-    for item_id in [4, 5] { badr.client.send(raising(id, item_id)) }
-    nadia.send(repairing(id, 2, 4))
+    for item_id in [whistle, telephone] { badr.client.send(raising(id, item_id)) }
+    nadia.send(repairing(id, 2, whistle))
     for name in ["Badr", "nadia"] { _ = joined_as(name, "other-{name.lower_ascii()}") }
     kill()
     start([])

@@ -5,8 +5,8 @@ import server/scenarios { TestClient, kill, start, wait }
 import ./crossings
 import ./handovers
 import ./helpers {
-  Crew, begin_handover, hand_over, new_crossing, notice_lines, posted, raising, red_lamp, repairing,
-  save_list, telephone, whistle,
+  Crew, begin_handover, green_lamp, hand_over, new_crossing, notice_lines, posted, raising,
+  red_lamp, repairing, save_list, telephone, whistle,
 }
 import ./main { play }
 import ./setup
@@ -42,7 +42,7 @@ test "a notice is of an item in use, and only an open one can be cancelled" {
     for item_id in [red_lamp, whistle, telephone] { amr.client.send(raising(id, item_id)) }
     amr.client.send(Server.notices.cancel(id, 1, 1))
     inspector.send(Server.setup.withdraw_item(id, whistle))
-    for item_id in [-1, 6] {
+    for item_id in [-1, telephone + 1] {
       expect amr.client.send(raising(id, item_id)) fails e and e.kind is :not_found
     }
 
@@ -77,8 +77,9 @@ test "a notice can't say that an item is good, or have a note of over 200 charac
     for (condition, size, status) in [
       ("good", 0, 400), ("faulty", 201, 400), ("missing", 200, 200),
     ] {
-      body = `{"id":"ID","item_id":0,"condition":"CONDITION","note":"NOTE"}`
+      body = `{"id":"ID","item_id":ITEM,"condition":"CONDITION","note":"NOTE"}`
         .replace("ID", id)
+        .replace("ITEM", "{red_lamp}")
         .replace("CONDITION", condition)
         .replace("NOTE", "ع".repeat(size))
       expect amr.client.post("/_calls/notices/raise", body).status() == status
@@ -147,7 +148,7 @@ test "a page lists its own shift's notices in order, and the Faults screen all, 
     with test_tabs {
   play(() => {
     Crew { id, inspector, amr, badr, .. } = Crew()
-    for item_id in [telephone, red_lamp, whistle, 1, telephone] {
+    for item_id in [telephone, red_lamp, whistle, green_lamp, telephone] {
       amr.client.send(raising(id, item_id, note: "Item {item_id}"))
     }
 
@@ -160,7 +161,7 @@ test "a page lists its own shift's notices in order, and the Faults screen all, 
     badr.client.send(raising(id, telephone))
     inspector.send(repairing(id, 1, telephone))
     badr.client.send(raising(id, red_lamp))
-    inspector.send(Server.setup.withdraw_item(id, 1))
+    inspector.send(Server.setup.withdraw_item(id, green_lamp))
 
     items: List<Text> = ["Telephone", "Red lamp", "Whistle", "Green lamp", "Telephone"]
     left_open = "Still open at the handover"
@@ -170,7 +171,7 @@ test "a page lists its own shift's notices in order, and the Faults screen all, 
     expect tab.texts(css(".fate ~ *"))
       == ["Amr · Mar 1, 2027, 12:00 PM", "Admin · Mar 1, 2027, 1:00 PM"]
     expect tab.texts(css(".detailed strong")) == ["Green lamp", "Telephone"]
-    expect tab.texts(css(".marks .notice q")) == ["Item 1", "Item 5"]
+    expect tab.texts(css(".marks .notice q")) == ["Item {green_lamp}", "Item {telephone}"]
 
     tab.visit("/crossings/{id}/faults")
     expect tab.is_visible("No handover has reported a fault here.")

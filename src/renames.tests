@@ -4,7 +4,7 @@ import unicode
 import server/saved_state
 import server/scenarios { kill, move_clock, start, wait }
 import ./helpers {
-  Crew, begin_handover, hand_over, notice_lines, put_on_duty, raising, red_lamp, renaming,
+  Crew, begin_handover, hand_over, notice_lines, put_on_duty, raising, red_flag, red_lamp, renaming,
   renaming_self, repairing, save_list, saving, telephone, whistle,
 }
 import ./main { play }
@@ -155,7 +155,7 @@ test "a page, fault, notice or repair only gains addresses when everyone on it i
     inspector.send(repairing(id, 1, telephone))
     for keeper in [dina, badr] { put_on_duty(inspector, id, keeper) }
     hand_over(id, badr, "fgfggg", amr, "fffggg")
-    inspector.send(repairing(id, 2, 2))
+    inspector.send(repairing(id, 2, red_flag))
     amr.client.send(raising(id, whistle))
     tab = inspector.open_tab("/")
     before = past_as_shown(tab, id)

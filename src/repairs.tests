@@ -5,8 +5,8 @@ import server/scenarios { TestClient }
 import ./crossings
 import ./faults
 import ./helpers {
-  Crew, begin_handover, hand_over, new_crossing, notice_lines, posted, put_on_duty, raising,
-  red_lamp, repairing, save_list, taking_back, whistle, write_three_faults,
+  Crew, begin_handover, green_lamp, hand_over, new_crossing, notice_lines, posted, put_on_duty,
+  raising, red_lamp, repairing, save_list, taking_back, whistle, write_three_faults,
 }
 import ./main { play }
 import ./notices
@@ -39,7 +39,13 @@ test "a repair is refused for a keeper, a good item, an old report, or during a 
     Crew { id, inspector, amr, badr, .. } = Crew()
     hand_over(id, amr, "fgggmg", badr, "fgggmg")
     expect badr.client.send(repairing(id, 1, red_lamp)) fails e and e.kind is :forbidden
-    for (number, item_id) in [(1, 1), (1, -1), (1, 99), (2, 0), (Int.max_value(), 0)] {
+    for (number, item_id) in [
+      (1, green_lamp),
+      (1, -1),
+      (1, 99),
+      (2, red_lamp),
+      (Int.max_value(), red_lamp),
+    ] {
       expect inspector.send(repairing(id, number, item_id)) fails e
         and e.message == "The book has no such fault."
     }
@@ -78,7 +84,7 @@ fn changes_at(id: Str, inspector: TestClient, keeper_id: Str) -> List<ExportCall
     repairing(id, mended.latest.number, red_lamp),
     Server.repairs.take_back(mended.latest, mended.repair?.id else panic("it was replaced")),
     Server.setup.add_item(id, :other, "Key"),
-    Server.setup.withdraw_item(id, 1),
+    Server.setup.withdraw_item(id, green_lamp),
     Server.roster.put_on_duty(id, Seen.of(duty), keeper_id),
   ]
 }

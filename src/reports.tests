@@ -1,7 +1,8 @@
 import test_tabs { css }
 import server/scenarios { becomes_true, kill, start, wait }
 import ./helpers {
-  Crew, begin_handover, hand_over, put_on_duty, red_lamp, repairing, save_list, set_time, tick,
+  Crew, begin_handover, green_lamp, hand_over, put_on_duty, red_lamp, repairing, save_list,
+  set_time, tick, whistle,
 }
 import ./main { play }
 import ./setup
@@ -115,7 +116,7 @@ test "the book has a row for each handover, with a stamp under each item" with t
 
     hand_over(id, amr, "fggggm", badr, "fggggg")
     inspector.send(repairing(id, 1, red_lamp))
-    for item_id in 1..5 { inspector.send(Server.setup.withdraw_item(id, item_id)) }
+    for item_id in green_lamp..=whistle { inspector.send(Server.setup.withdraw_item(id, item_id)) }
     hand_over(id, badr, "fm", dina, "fm")
 
     tab.reload()

@@ -3,8 +3,8 @@ import test_tabs { BrowserTab, css }
 import text_search
 import server/scenarios { wait }
 import ./helpers {
-  Crew, begin_handover, green_flag, hand_over, put_on_duty, raising, red_lamp, renaming_self,
-  repairing, telephone, whistle,
+  Crew, begin_handover, green_flag, green_lamp, hand_over, put_on_duty, raising, red_flag, red_lamp,
+  renaming_self, repairing, telephone, whistle,
 }
 import ./main { play }
 import ./names { can_be_seen }
@@ -54,10 +54,10 @@ test "a search finds a row by its condition, its verdict and the keepers in its 
 fn write_varied_book(crew: Crew) {
   Crew { id, inspector, amr, badr, dina } = crew
   hand_over(id, amr, "fggggg", badr, "fggggg", note: "Cracked lens")
-  for item_id in [1, green_flag, whistle, telephone] {
+  for item_id in [green_lamp, green_flag, whistle, telephone] {
     wait(67m)
     badr.client.send(
-      raising(id, item_id, if item_id == 1 { :missing } else { :faulty }, "Seen{item_id}")
+      raising(id, item_id, if item_id == green_lamp { :missing } else { :faulty }, "Seen{item_id}")
     )
   }
 
@@ -67,11 +67,12 @@ fn write_varied_book(crew: Crew) {
   wait(67m)
   inspector.send(repairing(id, 1, telephone, :replaced, note: "Borrowed"))
   inspector.send(Server.setup.add_item(id, :other, "Gate key"))
+  gate_key = telephone + 1
   wait(24h)
   hand_over(id, dina, "mfffmff", amr, "mffgmgf")
-  inspector.send(repairing(id, 2, 2, note: "Stitched"))
-  amr.client.send(raising(id, 6))
-  inspector.send(Server.setup.withdraw_item(id, 6))
+  inspector.send(repairing(id, 2, red_flag, note: "Stitched"))
+  amr.client.send(raising(id, gate_key))
+  inspector.send(Server.setup.withdraw_item(id, gate_key))
   wait(67m)
   hand_over(id, amr, "mgggmf", badr, "mgggmg")
   for item_id in [green_flag, red_lamp, green_flag] {

@@ -1,7 +1,7 @@
 import test_tabs { css }
 import server/scenarios
 import ./crossings
-import ./helpers { joined, lookalikes, new_crossing, signed_in }
+import ./helpers { joined, lookalikes, new_crossing, red_lamp, signed_in, telephone, whistle }
 import ./main { play }
 
 test "an inspector opens a crossing, whose name can't be used twice" with scenarios, test_tabs {
@@ -127,10 +127,10 @@ test "a hut's last item can't be withdrawn, nor one that it never had" with scen
   play(() => {
     admin = signed_in("admin")
     id = new_crossing(admin, "Zifta")
-    for item_id in 0..5 { admin.send(Server.setup.withdraw_item(id, item_id)) }
-    expect admin.send(Server.setup.withdraw_item(id, 5)) fails e
+    for item_id in red_lamp..=whistle { admin.send(Server.setup.withdraw_item(id, item_id)) }
+    expect admin.send(Server.setup.withdraw_item(id, telephone)) fails e
       and e.message == "The hut needs at least one item to check."
-    for item_id in [-1, 6] {
+    for item_id in [-1, telephone + 1] {
       expect admin.send(Server.setup.withdraw_item(id, item_id)) fails e and e.kind is :not_found
     }
   })

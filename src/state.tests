@@ -8,6 +8,11 @@ import ./notices { Ending }
 import ./repairs { Repair }
 import ./sorting { Line, Mark, Past, Verdict }
 
+// The hut has a red lamp, and used to have a whistle. Some tests add a flag.
+const lamp = 0
+const old_whistle = 1
+const flag = 2
+
 // Each shift lasts eight hours, and the changes here are made as the second ends.
 fn start_of(shift: Int) -> Moment { Moment.epoch() + 8h * shift }
 
@@ -45,17 +50,19 @@ fn handover_of(number: Int, outgoing_id: Str, incoming_id: Str, line: Line) -> H
     finished: start_of(number + 1),
     outgoing_saved: start_of(number + 1),
     incoming_saved: start_of(number + 1),
-    lines: Map.of([0], item_id => (item_id, copy line)),
+    lines: Map.of([lamp], item_id => (item_id, copy line)),
   }
 }
 
-// The hut has a red lamp, and used to have a whistle.
 fn open(edit db: State, take first: Shift, id: Str = "x") {
   db.shifts.insert(id, first)
   db.crossings.insert(id, Crossing {
     sign: Sign { name: "Crossing {id}", place: "" },
     keeper_ids: ["amr", "badr", "dina"],
-    items: [Item { id: 0, kind: :red_lamp }, Item { id: 1, kind: :whistle, is_withdrawn: true }],
+    items: [
+      Item { id: lamp, kind: :red_lamp },
+      Item { id: old_whistle, kind: :whistle, is_withdrawn: true },
+    ],
   })
 }
 
@@ -72,7 +79,7 @@ fn seal(
   edit db: State,
   owner: Str,
   letter: u8,
-  item_ids: [Int] = [0],
+  item_ids: [Int] = [lamp],
   saved: Moment? = start_of(3),
 ) {
   db.sealed_lists.put("x", Private(owner, Marks {
@@ -101,7 +108,7 @@ fn call_off(edit db: State) {
 fn repair(
   edit db: State,
   number: Int = 1,
-  item_id: Int = 0,
+  item_id: Int = lamp,
   inspector_id: Str = "nadia",
   recorded: Moment = start_of(3),
 ) {
@@ -250,27 +257,29 @@ fn broken_by_inspector(before: State, set_up: fn(edit Crossing)) -> Text? {
   broken_rule(before, "nadia", db => { _ = db.crossings.update("x", hut => set_up(edit hut)) })
 }
 
-fn add_flag(edit hut: Crossing, id: Int = 2) { hut.items.push(Item { id, kind: :red_flag }) }
+fn add_flag(edit hut: Crossing, id: Int = flag) { hut.items.push(Item { id, kind: :red_flag }) }
 
 test "an item is never renamed, removed or brought back" {
   rule = "an item is never renamed, removed or brought back"
   expect broken_by_inspector(in_shift(), hut => add_flag(edit hut)) is none
-  expect broken_by_inspector(in_shift(), hut => add_flag(edit hut, id: each(0, 3))) == rule
+  expect broken_by_inspector(in_shift(), hut => add_flag(edit hut, id: each(lamp, flag + 1)))
+    == rule
 
-  item_id = each(0, 1)
+  item_id = each(lamp, old_whistle)
   expect broken_by_inspector(in_shift(), hut => { hut.items[item_id].label = "spare" }) == rule
   expect broken_by_inspector(in_shift(), hut => { hut.items[item_id].kind = :telephone }) == rule
   expect broken_by_inspector(in_shift(), hut => { _ = hut.items.remove(item_id) }) == rule
   expect broken_by_inspector(in_shift(), hut => hut.items.reverse()) == rule
-  expect broken_by_inspector(in_shift(), hut => { hut.items[1].is_withdrawn = false }) == rule
+  expect broken_by_inspector(in_shift(), hut => { hut.items[old_whistle].is_withdrawn = false })
+    == rule
   expect broken_rule(in_shift(), "nadia", db => db.crossings.remove("x")) == rule
 }
 
 test "a hut keeps at least one item" {
-  expect broken_by_inspector(in_shift(), hut => { hut.items[0].is_withdrawn = true })
+  expect broken_by_inspector(in_shift(), hut => { hut.items[lamp].is_withdrawn = true })
     == "a hut keeps at least one item"
   expect broken_by_inspector(in_shift(), hut => {
-    hut.items[0].is_withdrawn = true
+    hut.items[lamp].is_withdrawn = true
     add_flag(edit hut)
   }) is none
 }
@@ -282,7 +291,7 @@ test "the equipment is fixed during a handover" {
 
   var with_flag = in_handover()
   _ = with_flag.crossings.update("x", hut => add_flag(edit hut))
-  expect broken_by_inspector(with_flag, hut => { hut.items[2].is_withdrawn = true }) == rule
+  expect broken_by_inspector(with_flag, hut => { hut.items[flag].is_withdrawn = true }) == rule
 }
 
 test "a keeper who's on duty or taking over stays posted" {
@@ -459,9 +468,10 @@ test "whichever keeper sealed a list, their marks and notes are copied, and noth
     outgoing: Mark { condition: :faulty, note: "I broke it" },
   }
 
-  expect broken_by_page(in_handover(), page => { page.lines[0] = noted }) == rule
-  expect broken_by_page(in_handover(), page => { page.lines[1] = line_of("gg", :good, none) })
-    == rule
+  expect broken_by_page(in_handover(), page => { page.lines[lamp] = noted }) == rule
+  expect broken_by_page(in_handover(), page => {
+    page.lines[old_whistle] = line_of("gg", :good, none)
+  }) == rule
 }
 
 test "a page is of the handover and the shift that it ends" {
@@ -513,7 +523,7 @@ test "a page's number is checked even if its shift has only just begun" {
 
 test "each keeper marks every item that's in use" {
   rule = "each keeper marks every item that's in use"
-  wrong_lists: List<List<Int>> = [[], [1], [0, 1], [0, 2]]
+  wrong_lists: List<List<Int>> = [[], [old_whistle], [lamp, old_whistle], [lamp, flag]]
   for item_ids in wrong_lists {
     expect broken_rule(in_handover(), "amr", db => seal(edit db, "amr", 'g', item_ids)) == rule
   }
@@ -554,7 +564,7 @@ test "a list that an older release sealed goes into the book with no time" {
   var db = in_handover()
   seal(edit db, "amr", 'f', saved: none)
   sealed = db.sealed_lists.get("x") else panic("it was just sealed")
-  second = Marks { by_item: Map.of([0], item_id => (item_id, mark('f'))), saved: start_of(3) }
+  second = Marks { by_item: Map.of([lamp], item_id => (item_id, mark('f'))), saved: start_of(3) }
   pair = Pair { outgoing_id: "amr", incoming_id: "badr" }
   book.finish_handover(edit db, "x", pair, sealed, second, start_of(3))
   page = db.handovers.get(("x", 2)) else panic("it's finished")
@@ -565,7 +575,7 @@ test "a fault is new only if the item was agreed good or repaired" {
   expect broken_rule(in_handover("gg"), "badr", db => finish(edit db, "ff", :new)) is none
   var before = in_handover(each("ff", "gf", "mg"))
   repair(edit before, number: 0)
-  repair(edit before, item_id: 1)
+  repair(edit before, item_id: old_whistle)
   expect broken_rule(before, "badr", db => finish(edit db, "ff", :new))
     == "a fault is new only if the item was agreed good or repaired"
   repair(edit before)
@@ -625,13 +635,13 @@ test "only an inspector changes repairs, and none that a verdict rests on" {
   var blamed = in_handover("ff")
   repair(edit blamed)
   finish(edit blamed, "ff", :new)
-  expect broken_rule(blamed, "nadia", db => db.repairs.remove(("x", 1, 0))) == rule
+  expect broken_rule(blamed, "nadia", db => db.repairs.remove(("x", 1, lamp))) == rule
 }
 
 test "a repair is of a reported fault or an open notice, and says who recorded it and when" {
   rule = "a repair is of a reported fault or an open notice, and says who recorded it and when"
   expect broken_rule(in_shift("gg"), "nadia", db => repair(edit db)) == rule
-  expect broken_rule(in_shift("ff"), "nadia", db => repair(edit db, item_id: 1)) == rule
+  expect broken_rule(in_shift("ff"), "nadia", db => repair(edit db, item_id: old_whistle)) == rule
   expect broken_rule(in_shift("ff"), "nadia", db => repair(edit db, inspector_id: "omar")) == rule
   expect broken_rule(in_shift("ff"), "nadia", db => repair(edit db, recorded: start_of(2))) == rule
 
@@ -640,7 +650,7 @@ test "a repair is of a reported fault or an open notice, and says who recorded i
   expect broken_rule(mended, "nadia", db => set_repairs(edit db, ["a", "b"])) == rule
 
   var noticed = with_notice()
-  expect broken_rule(noticed, "nadia", db => repair(edit db, item_id: 2)) == rule
+  expect broken_rule(noticed, "nadia", db => repair(edit db, item_id: flag)) == rule
   if each(true, false) {
     end_notice(edit noticed, :cancelled("amr", start_of(3)))
   } else {
@@ -692,7 +702,7 @@ test "saved pages have to agree with each other, and with the repairs" {
   expect blame.are_all_pages_sound(db)
 
   match each(0..4) {
-    0 => db.repairs.remove(("x", 1, 0))
+    0 => db.repairs.remove(("x", 1, lamp))
     1 => db.shifts.put("x", shift_of("amr", 2))
     2 => finish(edit db, "ff", :inherited, since: 1)
     else => finish(edit db, "ff", :good, since: none)
@@ -701,7 +711,7 @@ test "saved pages have to agree with each other, and with the repairs" {
   expect not blame.are_all_pages_sound(db)
 }
 
-fn notice_by(keeper_id: Str, item_id: Int = 0) -> Notice {
+fn notice_by(keeper_id: Str, item_id: Int = lamp) -> Notice {
   Notice { item_id, condition: :faulty, note: "", keeper_id, raised: start_of(3) }
 }
 
@@ -752,7 +762,7 @@ test "a notice is raised by the keeper on duty, and never altered or lost" {
   }
 
   altered = [
-    notice_by("amr", item_id: 2),
+    notice_by("amr", item_id: flag),
     Notice { ..true_one, condition: :missing },
     Notice { ..true_one, note: "It was like that" },
   ]
@@ -785,13 +795,13 @@ test "a notice's ending says what happened to it" {
 
 test "only an item that's in use has an open notice" {
   rule = "only an item that's in use has an open notice"
-  for item_id in [-1, 1, 2] {
+  for item_id in [-1, old_whistle, flag] {
     expect broken_rule(in_shift(), "amr", db => raise(edit db, notice_by("amr", item_id))) == rule
   }
 
-  expect broken_by_inspector(with_notice(), hut => { hut.items[0].is_withdrawn = true }) == rule
+  expect broken_by_inspector(with_notice(), hut => { hut.items[lamp].is_withdrawn = true }) == rule
   expect broken_rule(with_notice(), "nadia", db => {
-    _ = db.crossings.update("x", hut => { hut.items[0].is_withdrawn = true })
+    _ = db.crossings.update("x", hut => { hut.items[lamp].is_withdrawn = true })
     end_notice(edit db, :withdrawn)
   }) is none
 }
@@ -803,9 +813,9 @@ fn repair_called(id: Str) -> Repair {
 // Sets the red lamp's repairs in shift 2.
 fn set_repairs(edit db: State, ids: [Str]) {
   if ids.is_empty() {
-    db.repairs.remove(("x", 1, 0))
+    db.repairs.remove(("x", 1, lamp))
   } else {
-    db.repairs.put(("x", 1, 0), Repairs { done: ids.map(id => repair_called(id)) })
+    db.repairs.put(("x", 1, lamp), Repairs { done: ids.map(id => repair_called(id)) })
   }
 }
 

@@ -1,8 +1,8 @@
 import test_tabs { css }
-import server/scenarios { TestClient, wait }
+import server/scenarios { wait }
 import ./helpers {
-  Crew, begin_handover, hand_over, new_crossing, put_on_duty, raising, red_lamp, repairing,
-  taking_back, telephone, whistle, write_three_faults,
+  Crew, hand_over, new_crossing, put_on_duty, raising, red_lamp, repairing, telephone, whistle,
+  write_three_faults,
 }
 import ./main { play }
 import ./roster
@@ -35,66 +35,6 @@ test "the hut shows each item's state, problems first, and how long each has las
       "Handover 4: Inherited",
     ]
     expect not tab.is_visible("Record a repair: Telephone")
-  })
-}
-
-test "an inspector records a replacement by mistake, and takes it back" with test_tabs {
-  play(() => {
-    Crew { id, inspector, amr, badr, .. } = Crew()
-    hand_over(id, amr, "fggggg", badr, "fggggg")
-    wait(2h)
-    tab = inspector.open_tab("/crossings/{id}")
-    tab.click("Record a repair: Red lamp")
-    tab.click("It was replaced")
-    tab.type("Note (optional)", "From the Tanta store")
-    tab.click("Record it")
-    expect tab.is_visible("Replaced") and tab.is_visible("From the Tanta store")
-    expect tab.is_visible("Admin · Mar 1, 2027, 1:00 PM")
-
-    tab.click("Take back the repair: Red lamp")
-    tab.click("Take it back")
-    hand_over(id, badr, "fggggg", amr, "fggggg")
-    tab.reload()
-    expect tab.is_visible("Inherited") and tab.is_visible("2 shifts")
-  })
-}
-
-test "an inspector whose dialog was open during a handover is told so" with test_tabs {
-  play(() => {
-    Crew { id, inspector, amr, badr, .. } = Crew()
-    hand_over(id, amr, "fggggg", badr, "fggggg")
-    tab = inspector.open_tab("/crossings/{id}")
-    tab.click("Record a repair: Red lamp")
-    tab.click("It was repaired")
-    hand_over(id, badr, "mggggg", amr, "mggggg")
-    wait(15s)
-    tab.click("Record it")
-    expect tab.has_text(css("dialog"), "The keepers have reported that item again since.")
-  })
-}
-
-fn lamps_repair_id(inspector: TestClient, id: Str) -> Text {
-  fault = inspector.send(Server.crossings.standings(id))[red_lamp].fault else panic("it's faulty")
-  fault.repair?.id else panic("it has been repaired")
-}
-
-test "a repair isn't taken back by a keeper, by a late call, or once a handover has begun" {
-  play(() => {
-    Crew { id, inspector, amr, badr, .. } = Crew()
-    hand_over(id, amr, "fggggg", badr, "fggggg")
-    inspector.send(repairing(id, 1, red_lamp))
-    first = taking_back(id, 1, red_lamp, lamps_repair_id(inspector, id))
-    expect badr.client.send(first) fails e and e.kind is :forbidden
-    inspector.send(first)
-
-    inspector.send(repairing(id, 1, red_lamp))
-    expect inspector.send(first) fails e and e.message.contains("already been taken back")
-
-    _ = begin_handover(id, amr)
-    expect inspector.send(Server.crossings.standings(id))[red_lamp].fault?.permission.is_given
-      == false
-    second = taking_back(id, 1, red_lamp, lamps_repair_id(inspector, id))
-    expect inspector.send(second) fails e and e.message.contains("under way")
   })
 }
 
@@ -137,42 +77,6 @@ test "the first screen lists the open faults of one's own crossings, longest fir
     office.click("Record it")
     expect office.is_visible("The repair is in the book.")
     expect office.texts(css(".stats dd")) == ["2", "1", "2 shifts"]
-  })
-}
-
-test "the hut shows open notices first, and an inspector repairs an item that has only those"
-    with test_tabs {
-  play(() => {
-    Crew { id, inspector, amr, badr, .. } = Crew()
-    hand_over(id, amr, "fgggmg", badr, "fgggmg")
-    badr.client.send(raising(id, telephone, note: "No dial tone"))
-    wait(30m)
-    for item_id in [telephone, whistle] { badr.client.send(raising(id, item_id, :missing)) }
-
-    tab = inspector.open_tab("/crossings/{id}")
-    expect tab.texts(css(".item-tile h3"))[..3] == ["Whistle", "Telephone", "Red lamp"]
-    expect tab.texts(css(".item-tile .badge"))[..5]
-      == ["Notice", "Inherited", "Notice", "Inherited", "Agreed good"]
-    expect tab.texts(css(".notice .condition")) == ["Missing", "Faulty", "Missing"]
-    expect tab.is_visible("No dial tone") and tab.is_visible("Badr · Mar 1, 2027, 11:00 AM")
-
-    for remedy in ["It was repaired", "It was replaced"] {
-      tab.click("Record a repair: Telephone")
-      tab.click(remedy)
-      tab.click("Record it")
-      expect tab.count(css(".notice")) == 1 and not tab.is_visible("Record a repair: Telephone")
-      badr.client.send(raising(id, telephone))
-      tab.reload()
-    }
-
-    for (remedy, open_notices) in [("Replaced", 3), ("Repaired", 5)] {
-      expect tab.texts(css(".mended")) == [remedy]
-      tab.click("Take back the repair: Telephone")
-      tab.click("Take it back")
-      expect tab.count(css(".notice")) == open_notices
-    }
-
-    expect not tab.is_visible("Take back the repair: Telephone")
   })
 }
 

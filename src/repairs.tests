@@ -1,12 +1,12 @@
 import calls { ExportCall, Seen }
 import tasks
 import test_tabs { css }
-import server/scenarios { TestClient }
+import server/scenarios { TestClient, wait }
 import ./crossings
 import ./faults
 import ./helpers {
   Crew, begin_handover, green_lamp, hand_over, new_crossing, notice_lines, posted, put_on_duty,
-  raising, red_lamp, repairing, save_list, taking_back, whistle, write_three_faults,
+  raising, red_lamp, repairing, save_list, taking_back, telephone, whistle, write_three_faults,
 }
 import ./main { play }
 import ./notices
@@ -16,6 +16,8 @@ import ./roster
 import ./setup
 
 with scenarios
+
+// ## Recording and taking back
 
 test "a repair makes that item's next fault new, and only the once" {
   play(() => {
@@ -75,6 +77,94 @@ test "of two repairs that are recorded at once, the second is refused" {
     expect replies.count(reply => reply.contains("already been recorded")) == 1
   })
 }
+
+test "an inspector records a replacement by mistake, and takes it back" with test_tabs {
+  play(() => {
+    Crew { id, inspector, amr, badr, .. } = Crew()
+    hand_over(id, amr, "fggggg", badr, "fggggg")
+    wait(2h)
+    tab = inspector.open_tab("/crossings/{id}")
+    tab.click("Record a repair: Red lamp")
+    tab.click("It was replaced")
+    tab.type("Note (optional)", "From the Tanta store")
+    tab.click("Record it")
+    expect tab.is_visible("Replaced") and tab.is_visible("From the Tanta store")
+    expect tab.is_visible("Admin · Mar 1, 2027, 1:00 PM")
+
+    tab.click("Take back the repair: Red lamp")
+    tab.click("Take it back")
+    hand_over(id, badr, "fggggg", amr, "fggggg")
+    tab.reload()
+    expect tab.is_visible("Inherited") and tab.is_visible("2 shifts")
+  })
+}
+
+test "an inspector whose dialog was open during a handover is told so" with test_tabs {
+  play(() => {
+    Crew { id, inspector, amr, badr, .. } = Crew()
+    hand_over(id, amr, "fggggg", badr, "fggggg")
+    tab = inspector.open_tab("/crossings/{id}")
+    tab.click("Record a repair: Red lamp")
+    tab.click("It was repaired")
+    hand_over(id, badr, "mggggg", amr, "mggggg")
+    wait(15s)
+    tab.click("Record it")
+    expect tab.has_text(css("dialog"), "The keepers have reported that item again since.")
+  })
+}
+
+fn lamps_repair_id(inspector: TestClient, id: Str) -> Text {
+  fault = inspector.send(Server.crossings.standings(id))[red_lamp].fault else panic("it's faulty")
+  fault.repair?.id else panic("it has been repaired")
+}
+
+test "a repair isn't taken back by a keeper, by a late call, or once a handover has begun" {
+  play(() => {
+    Crew { id, inspector, amr, badr, .. } = Crew()
+    hand_over(id, amr, "fggggg", badr, "fggggg")
+    inspector.send(repairing(id, 1, red_lamp))
+    first = taking_back(id, 1, red_lamp, lamps_repair_id(inspector, id))
+    expect badr.client.send(first) fails e and e.kind is :forbidden
+    inspector.send(first)
+
+    inspector.send(repairing(id, 1, red_lamp))
+    expect inspector.send(first) fails e and e.message.contains("already been taken back")
+
+    _ = begin_handover(id, amr)
+    expect inspector.send(Server.crossings.standings(id))[red_lamp].fault?.permission.is_given
+      == false
+    second = taking_back(id, 1, red_lamp, lamps_repair_id(inspector, id))
+    expect inspector.send(second) fails e and e.message.contains("under way")
+  })
+}
+
+test "during a handover, only a fault that has been found good can have its repair changed"
+    with test_tabs {
+  play(() => {
+    crew = Crew()
+    Crew { id, inspector, dina, .. } = crew
+    write_three_faults(crew)
+    inspector.send(repairing(id, 4, red_lamp))
+    _ = begin_handover(id, dina)
+
+    (tab, last_cells) = (inspector.open_tab("/crossings/{id}/faults"), css("tbody td:last-child"))
+    expect tab.texts(css(".item strong")) == ["Telephone", "Red lamp", "Whistle"]
+    expect tab.texts(css(".outcome")) == ["Open", "Repaired", "Found good"]
+    expect tab.texts(last_cells) == ["Handover under way", "", "Record a repair"]
+    expect tab.attribute(css("small", text: "Handover under way"), "data-tip")
+      == "A handover is under way. Wait for it to finish, or call it off."
+    hers = dina.client.open_tab("/crossings/{id}/faults")
+    expect hers.texts(last_cells) == ["", "", ""]
+
+    for label in ["Record a repair: Whistle", "It was replaced", "Record it"] { tab.click(label) }
+    expect tab.texts(css(".outcome")) == ["Open", "Repaired", "Replaced"]
+    expect tab.texts(last_cells) == ["Handover under way", "", "Take back"]
+    hers.reload()
+    expect hers.texts(last_cells) == ["", "", ""]
+  })
+}
+
+// ## An inspector's own shift
 
 // An inspector's changes to a hut whose red lamp is still faulty, and whose whistle was repaired.
 fn changes_at(id: Str, inspector: TestClient, keeper_id: Str) -> List<ExportCall<()>> {
@@ -159,6 +249,44 @@ test "an inspector sees all of his own shift, and is told that another has to ch
   })
 }
 
+// ## Repairs that close notices
+
+test "the hut shows open notices first, and an inspector repairs an item that has only those"
+    with test_tabs {
+  play(() => {
+    Crew { id, inspector, amr, badr, .. } = Crew()
+    hand_over(id, amr, "fgggmg", badr, "fgggmg")
+    badr.client.send(raising(id, telephone, note: "No dial tone"))
+    wait(30m)
+    for item_id in [telephone, whistle] { badr.client.send(raising(id, item_id, :missing)) }
+
+    tab = inspector.open_tab("/crossings/{id}")
+    expect tab.texts(css(".item-tile h3"))[..3] == ["Whistle", "Telephone", "Red lamp"]
+    expect tab.texts(css(".item-tile .badge"))[..5]
+      == ["Notice", "Inherited", "Notice", "Inherited", "Agreed good"]
+    expect tab.texts(css(".notice .condition")) == ["Missing", "Faulty", "Missing"]
+    expect tab.is_visible("No dial tone") and tab.is_visible("Badr · Mar 1, 2027, 11:00 AM")
+
+    for remedy in ["It was repaired", "It was replaced"] {
+      tab.click("Record a repair: Telephone")
+      tab.click(remedy)
+      tab.click("Record it")
+      expect tab.count(css(".notice")) == 1 and not tab.is_visible("Record a repair: Telephone")
+      badr.client.send(raising(id, telephone))
+      tab.reload()
+    }
+
+    for (remedy, open_notices) in [("Replaced", 3), ("Repaired", 5)] {
+      expect tab.texts(css(".mended")) == [remedy]
+      tab.click("Take back the repair: Telephone")
+      tab.click("Take it back")
+      expect tab.count(css(".notice")) == open_notices
+    }
+
+    expect not tab.is_visible("Take back the repair: Telephone")
+  })
+}
+
 // The repair that closed the crossing's newest notice.
 fn closing_id(inspector: TestClient, id: Str) -> Text {
   fate = inspector.send(Server.notices.history(id))[0].fate
@@ -236,31 +364,5 @@ test "a repair that's noted late closes no notice, and can't be of a notice alon
 
     inspector.send(taking_back(id, 1, red_lamp, late.id))
     expect notice_lines(inspector, id) == notices
-  })
-}
-
-test "during a handover, only a fault that has been found good can have its repair changed"
-    with test_tabs {
-  play(() => {
-    crew = Crew()
-    Crew { id, inspector, dina, .. } = crew
-    write_three_faults(crew)
-    inspector.send(repairing(id, 4, red_lamp))
-    _ = begin_handover(id, dina)
-
-    (tab, last_cells) = (inspector.open_tab("/crossings/{id}/faults"), css("tbody td:last-child"))
-    expect tab.texts(css(".item strong")) == ["Telephone", "Red lamp", "Whistle"]
-    expect tab.texts(css(".outcome")) == ["Open", "Repaired", "Found good"]
-    expect tab.texts(last_cells) == ["Handover under way", "", "Record a repair"]
-    expect tab.attribute(css("small", text: "Handover under way"), "data-tip")
-      == "A handover is under way. Wait for it to finish, or call it off."
-    hers = dina.client.open_tab("/crossings/{id}/faults")
-    expect hers.texts(last_cells) == ["", "", ""]
-
-    for label in ["Record a repair: Whistle", "It was replaced", "Record it"] { tab.click(label) }
-    expect tab.texts(css(".outcome")) == ["Open", "Repaired", "Replaced"]
-    expect tab.texts(last_cells) == ["Handover under way", "", "Take back"]
-    hers.reload()
-    expect hers.texts(last_cells) == ["", "", ""]
   })
 }

@@ -3,7 +3,7 @@ import test_tabs { BrowserTab, css }
 import server/scenarios { becomes_true, wait }
 import ./helpers {
   Crew, begin_handover, green_flag, green_lamp, mark, red_flag, red_lamp, save_list,
-  sign_in_by_form, telephone, tick, whistle,
+  sign_in_by_form, sign_in_instead, telephone, tick, whistle,
 }
 import ./main { play }
 import ./people
@@ -115,8 +115,7 @@ fn look_at_hut(tab: BrowserTab) {
 }
 
 fn change_hands(tab: BrowserTab, to: Str) {
-  tab.click("Sign out")
-  sign_in_by_form(tab, to, "a-password")
+  sign_in_instead(tab, to)
   tab.click(css(".duty a.button"))
 }
 

@@ -275,6 +275,12 @@ pub fn sign_in_by_form(tab: BrowserTab, name: Str, password: Str) {
   tab.click("Sign in")
 }
 
+// Signs out whoever has the browser, and signs in someone else.
+pub fn sign_in_instead(tab: BrowserTab, name: Str) {
+  tab.click("Sign out")
+  sign_in_by_form(tab, name, "a-password")
+}
+
 // Fills in the form for the usual equipment, or for as much of it as `marks` covers.
 pub fn tick(tab: BrowserTab, marks: Str) {
   names = ["Red lamp", "Green lamp", "Red flag", "Green flag", "Whistle", "Telephone"]

@@ -5,8 +5,9 @@ import messages { translate }
 import ../../src/equipment { Item }
 import ../../src/lists { Checklist, Entry }
 import ../../src/sorting { Condition }
-import ./conditions { ConditionText, MarkText, condition_name }
+import ./conditions { condition_name, condition_phrase, mark_phrase }
 import ./items { Picture, item_name }
+import ./phrases { PhraseText }
 
 table Say                        | text: Literal? {
   marked(count: Int, total: Int) | `{count} of {total} marked`
@@ -118,7 +119,7 @@ view CheckRow(item: Item, edit entry: Draft<Entry>) {
             value={condition}
             checked={edit @entry.condition}
           />
-          <ConditionText condition={condition}/>
+          <PhraseText phrase={condition_phrase(condition)}/>
         </label>
       }
     </div>
@@ -154,7 +155,7 @@ view SealedList(list: Checklist, items: List<Item>, on.correct) {
         <li>
           <Picture kind={item.kind}/>
           <div>{item_name(item)}</div>
-          <MarkText condition={condition} note={entry.note}/>
+          <PhraseText phrase={mark_phrase(condition, entry.note)}/>
         </li>
       }
     </ul>

@@ -2,10 +2,11 @@
 import messages { translate }
 import ../../src/reports { Finding, Report }
 import ../../src/sorting { Mark, Verdict }
-import ./conditions { MarkText }
+import ./conditions { mark_phrase }
 import ./items { Picture, item_name }
-import ./notice_parts { NoticeBadge, NoticeText }
-import ./verdicts { OriginText, Stamp, display_order, verdict_name }
+import ./notice_parts { notice_badge, notice_phrase }
+import ./phrases { PhraseText }
+import ./verdicts { Stamp, display_order, origin_phrase, verdict_name }
 
 fn meaning(verdict: Verdict) -> Text {
   match verdict {
@@ -62,7 +63,7 @@ view FindingRow(report: Report, finding: Finding) {
       <Picture kind={finding.item.kind}/>
       <div>
         <strong>{item_name(finding.item)}</strong>
-        if finding.origin is some(origin) { <OriginText origin={origin}/> }
+        if finding.origin is some(origin) { <PhraseText phrase={origin_phrase(origin)}/> }
       </div>
     </div>
     if @has_more_to_say {
@@ -70,7 +71,10 @@ view FindingRow(report: Report, finding: Finding) {
         <KeepersMark name={report.outgoing} mark={@line.outgoing}/>
         <KeepersMark name={report.incoming} mark={@line.incoming}/>
         for notice in @open_notices key notice.number {
-          <div class="left-open"><dt><NoticeBadge/></dt><dd><NoticeText notice={notice}/></dd></div>
+          <div class="left-open">
+            <dt><PhraseText phrase={notice_badge()}/></dt>
+            <dd><PhraseText phrase={notice_phrase(notice)}/></dd>
+          </div>
         }
       </dl>
     }
@@ -80,6 +84,6 @@ view FindingRow(report: Report, finding: Finding) {
 view KeepersMark(name: Str, mark: Mark) {
   <div>
     <dt><small class="muted">{name}</small></dt>
-    <dd><MarkText condition={mark.condition} note={mark.note}/></dd>
+    <dd><PhraseText phrase={mark_phrase(mark.condition, mark.note)}/></dd>
   </div>
 }

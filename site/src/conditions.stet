@@ -1,7 +1,8 @@
 // The words and signs for what a keeper says of an item.
-import icons { Icon }
+import icons
 import messages { translate }
 import ../../src/sorting { Condition }
+import ./phrases { Phrase, quoted }
 
 pub fn condition_name(condition: Condition) -> Text {
   match condition {
@@ -11,22 +12,15 @@ pub fn condition_name(condition: Condition) -> Text {
   }
 }
 
-pub view ConditionText(condition: Condition) {
-  <span class="condition is-{condition.name}">
-    match condition {
-      :good => <Icon name={icons.check}/>
-      :faulty => <Icon name={icons.triangle_alert}/>
-      :missing => <Icon name={icons.circle_dashed}/>
-    }
-    {condition_name(condition)}
-  </span>
+pub fn condition_phrase(condition: Condition) -> Phrase {
+  name = condition_name(condition)
+  match condition {
+    :good => :label("condition is-good", name, icons.check)
+    :faulty => :label("condition is-faulty", name, icons.triangle_alert)
+    :missing => :label("condition is-missing", name, icons.circle_dashed)
+  }
 }
 
-pub fn mark_words(condition: Condition, note: Str) -> Text { "{condition_name(condition)} {note}" }
-
-pub view MarkText(condition: Condition, note: Str) {
-  <div class="mark">
-    <ConditionText condition={condition}/>
-    if not note.is_blank() { <q dir="auto">{note}</q> }
-  </div>
+pub fn mark_phrase(condition: Condition, note: Str) -> Phrase {
+  :div("mark", [condition_phrase(condition), quoted(note)])
 }

@@ -1,11 +1,11 @@
-// What's said of a fault, wherever it's shown. A function that ends in `_words` gives a table's
-// search the text of the view that follows it.
+// What's said of a fault, wherever it's shown.
 import messages { translate }
 import ../../src/crossings { Standing }
 import ../../src/faults { Fault, Outcome }
 import ../../src/repairs { Remedy, ShownRepair }
 import ../../src/sorting { Condition }
-import ./conditions { ConditionText, condition_name }
+import ./conditions { condition_phrase }
+import ./phrases { Phrase, quoted }
 import ./times { day_and_time }
 
 table Say            | text: Literal? {
@@ -34,46 +34,24 @@ pub fn open_fault(standing: Standing) -> Fault? {
   if standing.fault?.outcome == :open { standing.fault } else { none }
 }
 
-pub fn symptom_words(fault: Fault) -> Text {
-  outgoing = condition_name(fault.line.outgoing.condition)
-  dispute = fault.dispute else return "{outgoing} {fault.note}"
-  incoming = condition_name(fault.line.incoming.condition)
-  "{dispute.outgoing}: {outgoing} / {dispute.incoming}: {incoming} {fault.note}"
-}
-
 // What the keepers last said, which is two things if they disagreed.
-pub view Symptom(fault: Fault) {
-  <div class="mark">
-    <span class="symptom">
-      if fault.dispute is some(dispute) {
-        <Said keeper={dispute.outgoing} condition={fault.line.outgoing.condition}/>
-        " / "
-        <Said keeper={dispute.incoming} condition={fault.line.incoming.condition}/>
-      } else {
-        <ConditionText condition={fault.line.outgoing.condition}/>
-      }
-    </span>
-    if not fault.note.is_empty() { <q dir="auto">{fault.note}</q> }
-  </div>
+pub fn symptom_phrase(fault: Fault) -> Phrase {
+  (outgoing, incoming) = (fault.line.outgoing.condition, fault.line.incoming.condition)
+  marks: List<Phrase> = if fault.dispute is some(dispute) {
+    [said(dispute.outgoing, outgoing), :words(" / "), said(dispute.incoming, incoming)]
+  } else {
+    [condition_phrase(outgoing)]
+  }
+
+  :div("mark", [:span("symptom", marks), quoted(fault.note)])
 }
 
-view Said(keeper: Str, condition: Condition) {
-  <span><bdi>{keeper}</bdi>": "<ConditionText condition={condition}/></span>
+fn said(keeper: Str, condition: Condition) -> Phrase {
+  :span(none, [:name(keeper), :words(": "), condition_phrase(condition)])
 }
 
-pub fn repair_words(repair: ShownRepair) -> Text {
-  "{repair.note} {signature_words(repair.inspector, repair.recorded)}"
+pub fn repair_phrase(repair: ShownRepair) -> Phrase {
+  :div("mark", [quoted(repair.note), signature(repair.inspector, repair.recorded)])
 }
 
-pub view RepairText(repair: ShownRepair) {
-  <div class="mark">
-    if not repair.note.is_blank() { <q dir="auto">{repair.note}</q> }
-    <Signature name={repair.inspector} at={repair.recorded}/>
-  </div>
-}
-
-pub fn signature_words(name: Str, at: Moment) -> Text { "{name} · {day_and_time(at)}" }
-
-pub view Signature(name: Str, at: Moment) {
-  <small class="muted"><bdi>{name}</bdi>" · {day_and_time(at)}"</small>
-}
+pub fn signature(name: Str, at: Moment) -> Phrase { :signed(name, " · {day_and_time(at)}") }

@@ -6,16 +6,15 @@ import ../../src/crossings { Standing }
 import ../../src/faults { Fault }
 import ../../src/notices { ShownNotice }
 import ../../src/repairs { Permission }
-import ./fault_parts {
-  RepairText, Symptom, open_fault, outcome_name, repair_words, shifts_text, symptom_words,
-}
-import ./items { Picture, item_name }
-import ./notice_parts { NoticeBadge, NoticeText, notice_words }
+import ./fault_parts { open_fault, outcome_name, repair_phrase, shifts_text, symptom_phrase }
+import ./items { item_name }
+import ./notice_parts { notice_badge, notice_phrase }
+import ./phrases { Phrase, PhraseText }
 import ./repair_button {
   RepairButton, RepairJob, TakeBackButton, repair_job, why_no_repair, why_no_take_back,
 }
 import ./times { day_and_time }
-import ./verdicts { OriginText, VerdictBadge, origin_lines, verdict_name }
+import ./verdicts { origin_phrase, verdict_badge }
 
 table Say                   | text: Literal? {
   waiting_since(time: Text) | `Waiting since {time}`
@@ -23,161 +22,197 @@ table Say                   | text: Literal? {
 
 Say is translated
 
-// A fault in the book, an item's open notices, or both. The fields before `fault` are what the
-// table sorts and searches, in the reader's language, so they have all the words that `Cell` shows.
-pub data Row {
-  item: Text,
+// What one row is about: a fault in the book, an item's open notices, or both.
+pub data Problem {
   crossing: Text,
-  outcome: Text,
-  repair: Text,
-  last_report: Text,
-  shifts: Int?,
-  lasted: Text,
-  reported: Moment?,
-  first_report: Text,
-  why_no_button: Text?,
   fault: Fault?,
   notices: List<ShownNotice>,
   job: RepairJob,
   permission: Permission,
 }
 
-pub Row is fields.Fields
+pub fn Problem.of_fault(fault: Fault) -> Problem {
+  job = RepairJob { item: fault.item, sighting: fault.latest, is_waiting: fault.outcome == :open }
+  Problem { crossing: fault.crossing, fault, notices: [], job, permission: fault.permission }
+}
 
-fn Row.new(
-  crossing: Str,
-  take fault: Fault?,
-  notices: List<ShownNotice>,
-  job: RepairJob,
-  permission: Permission,
-) -> Row {
-  Row {
-    item: item_name(job.item),
+pub fn Problem.of_waiting(crossing: Str, standing: Standing) -> Problem {
+  Problem {
     crossing,
-    outcome: outcome_name(fault?.outcome else :open),
-    repair: fault?.repair.map(done => repair_words(done)) else "",
-    last_report: last_report_words(fault, notices),
-    shifts: fault?.shifts,
-    lasted: if fault is some(found) { shifts_text(found.shifts) } else { translate("This shift") },
-    reported: if fault is some(found) { found.origin.reported } else { notices.first()?.raised },
-    first_report: first_report_words(fault, notices),
-    why_no_button: if fault?.repair is none {
-      why_no_repair(job, permission)
-    } else {
-      why_no_take_back(permission)
-    },
-    fault,
-    notices,
-    job,
-    permission,
+    fault: open_fault(standing),
+    notices: standing.notices,
+    job: repair_job(standing),
+    permission: standing.permission,
   }
 }
 
-fn last_report_words(fault: Fault?, notices: [ShownNotice]) -> Text {
-  noticed = notices.last().map(notice => "{translate("Notice")} {notice_words(notice)}") else ""
-  found = fault else return noticed
-  "{noticed} {verdict_name(found.line.verdict)} {symptom_words(found)}"
+fn Problem.outcome_name(self) -> Text { outcome_name(@fault?.outcome else :open) }
+fn Problem.crossing_id(self) -> Text { @job.sighting.crossing_id }
+
+// ## The cells
+
+type Heading = item | crossing | outcome | last_report | shifts | reported | actions
+
+// This is all that a cell shows apart from a button, and all that a search finds in it.
+fn cell_phrase(problem: Problem, heading: Heading) -> Phrase {
+  Problem { crossing, fault, job, permission, .. } = problem
+  match heading {
+    :item => :div("item", [:picture(job.item.kind), :strong(none, item_name(job.item))])
+    :crossing => :link("crossing", crossing, "/crossings/{problem.crossing_id()}")
+    :outcome => outcome_cell(problem)
+    :last_report => last_report_cell(problem)
+    :shifts =>
+      :strong("lasted", fault.map(it => shifts_text(it.shifts)) else translate("This shift"))
+    :reported => first_report_cell(problem)
+    :actions if fault?.repair is none => why_no_repair(job, permission)
+    :actions => why_no_take_back(permission)
+  }
 }
 
-fn first_report_words(fault: Fault?, notices: [ShownNotice]) -> Text {
-  waiting = notices.first().map(notice => say(:waiting_since(day_and_time(notice.raised)))) else ""
-  origin = fault?.origin else return waiting
-  "{waiting} {day_and_time(origin.reported)} {origin_lines(origin).join(" ")}"
+fn outcome_cell(problem: Problem) -> Phrase {
+  class: HtmlName = if problem.job.is_waiting { "badge outcome danger" } else { "badge outcome" }
+  repair = problem.fault?.repair.map(done => repair_phrase(done)) else :blank
+  :div(none, [:label(class, problem.outcome_name(), none), repair])
 }
 
-pub fn fault_row(fault: Fault) -> Row {
-  job = RepairJob { item: fault.item, sighting: fault.latest, is_waiting: fault.outcome == :open }
-  Row(fault.crossing, fault, [], job, fault.permission)
+fn last_report_cell(problem: Problem) -> Phrase {
+  var reports = List<Phrase>()
+  if problem.notices.last() is some(notice) {
+    reports.push(:div("last-report", [notice_badge(), notice_phrase(notice)]))
+  }
+
+  if problem.fault is some(fault) {
+    reports.push(:div("last-report", [verdict_badge(fault.line.verdict), symptom_phrase(fault)]))
+  }
+
+  :div(none, reports)
 }
 
-pub fn waiting_row(crossing: Str, standing: Standing) -> Row {
-  Row(crossing, open_fault(standing), standing.notices, repair_job(standing), standing.permission)
+fn first_report_cell(problem: Problem) -> Phrase {
+  var lines = List<Phrase>()
+  if problem.notices.first() is some(notice) {
+    lines.push(:label("waiting", say(:waiting_since(day_and_time(notice.raised))), none))
+  }
+
+  if problem.fault?.origin is some(origin) {
+    page: Href = "/crossings/{problem.crossing_id()}/handovers/{origin.number}"
+    lines.push(:link(none, day_and_time(origin.reported), page))
+    lines.push(origin_phrase(origin))
+  }
+
+  :div("mark", lines)
+}
+
+view Cell(problem: Problem, heading: Heading) {
+  live job = problem.job
+
+  <PhraseText phrase={cell_phrase(problem, heading)}/>
+  if heading != :actions { return }
+  if problem.fault?.repair is some(repair) {
+    <TakeBackButton
+      item={@job.item}
+      sighting={@job.sighting}
+      repair_id={repair.id}
+      permission={problem.permission}
+    />
+  } else {
+    <RepairButton job={@job} permission={problem.permission}/>
+  }
+}
+
+// ## The table
+
+// What a search reads. The table needs a field for each heading.
+data Words {
+  item: Text,
+  crossing: Text,
+  outcome: Text,
+  last_report: Text,
+  shifts: Text,
+  reported: Text,
+  actions: Text,
+}
+
+fn Words.new(problem: Problem) -> Words {
+  Words {
+    item: cell_phrase(problem, :item).text(),
+    crossing: cell_phrase(problem, :crossing).text(),
+    outcome: cell_phrase(problem, :outcome).text(),
+    last_report: cell_phrase(problem, :last_report).text(),
+    shifts: cell_phrase(problem, :shifts).text(),
+    reported: cell_phrase(problem, :reported).text(),
+    actions: cell_phrase(problem, :actions).text(),
+  }
+}
+
+// A column sorts and filters by the field that has its heading's name.
+data Row {
+  problem: Problem,
+  item: Text,
+  crossing: Text,
+  outcome: Text,
+  shifts: Int?,
+  reported: Moment?,
+  words: Words,
+}
+
+Row is fields.Fields
+
+fn Row.new(problem: Problem) -> Row {
+  Problem { crossing, fault, notices, .. } = problem
+  words = Words(problem)
+  Row {
+    problem,
+    item: words.item,
+    crossing,
+    outcome: problem.outcome_name(),
+    shifts: fault?.shifts,
+    reported: if fault is some(found) { found.origin.reported } else { notices.first()?.raised },
+    words,
+  }
 }
 
 fn row_id(row: Row) -> Text {
-  "{row.job.sighting.crossing_id}/{row.job.item.id}/{row.fault?.origin.number else 0}"
+  Problem { fault, job, .. } = row.problem
+  "{row.problem.crossing_id()}/{job.item.id}/{fault?.origin.number else 0}"
 }
 
-// `filter_by` is a column for the crossing or the outcome, whichever differs between the rows.
+fn column_for(heading: Heading) -> Column {
+  shown = match heading {
+    :item => column("item", translate("Item"))
+    :crossing => column("crossing", translate("Crossing"), filter: true)
+    :outcome => column("outcome", translate("Outcome"), filter: true, cell_class: "wrap")
+    :last_report =>
+      column("last_report", translate("Last report"), cell_class: "wrap", has_data: false)
+    :shifts => column("shifts", translate("Lasted"))
+    :reported => column("reported", translate("First reported"), cell_class: "wrap")
+    :actions => data_table.actions_column(translate("Record a repair"), width: 170)
+  }
+
+  Column { ..shown, searchable: false, also_shows: ["words.{heading.name}"] }
+}
+
+// What differs between the rows, and so has a column and a filter.
+pub type Filter = crossing | outcome
+
 pub view FaultTable(
-  rows: List<Row>,
-  filter_by: Column,
+  problems: List<Problem>,
+  filter_by: Filter,
   label: Str,
   empty: Str = "",
   has_toolbar: Bool = true,
 ) {
-  live columns = [
-    column("item", translate("Item"), also_shows: ["why_no_button"]),
-    filter_by,
-    column("last_report", translate("Last report"), sortable: false, cell_class: "wrap"),
-    column("shifts", translate("Lasted"), searchable: false, also_shows: ["lasted"]),
-    column(
-      "reported",
-      translate("First reported"),
-      cell_class: "wrap",
-      searchable: false,
-      also_shows: ["first_report"],
-    ),
-    data_table.actions_column(translate("Record a repair"), width: 170),
-  ]
-  live table = data_table.table(rows, row_id, @columns)
+  live left_out: Heading = if filter_by == :crossing { :outcome } else { :crossing }
+  live columns = Heading.all.filter(it => it != @left_out).map(heading => column_for(heading))
+  live rows = problems.map(problem => Row(problem))
+  live table = data_table.table(@rows, row_id, @columns)
 
   if has_toolbar { <data_table.Toolbar table={@table}/> }
   <data_table.Table table={@table} label={label} empty={empty} class="small-pictures">
-    view cell(row, field) { <Cell row={row} field={field}/> }
+    view cell(row, field) {
+      heading = Heading.from_name(field) else panic("each column has a heading")
+      <Cell problem={row.problem} heading={heading}/>
+    }
   </data_table.Table>
   if has_toolbar or @table.page_count > 1 { <data_table.Footer table={@table}/> }
-}
-
-view Cell(row: Row, field: Text) {
-  live job = row.job
-  live id = @job.sighting.crossing_id
-
-  match field {
-    "item" => <div class="item"><Picture kind={@job.item.kind}/><strong>{row.item}</strong></div>
-    "crossing" => <a class="crossing" href="/crossings/{@id}">{row.crossing}</a>
-    "outcome" => {
-      <div>
-        <span class="badge outcome" class.danger={@job.is_waiting}>{row.outcome}</span>
-        if row.fault?.repair is some(repair) { <RepairText repair={repair}/> }
-      </div>
-    }
-    "last_report" => {
-      <div>
-        if row.notices.last() is some(notice) {
-          <div class="last-report"><NoticeBadge/><NoticeText notice={notice}/></div>
-        }
-        if row.fault is some(fault) {
-          <div class="last-report">
-            <VerdictBadge verdict={fault.line.verdict}/>
-            <Symptom fault={fault}/>
-          </div>
-        }
-      </div>
-    }
-    "shifts" => <strong class="lasted">{row.lasted}</strong>
-    "reported" => {
-      <div class="mark">
-        if row.notices.first() is some(notice) {
-          <span class="waiting">{say(:waiting_since(day_and_time(notice.raised)))}</span>
-        }
-        if row.fault?.origin is some(origin) {
-          <a href="/crossings/{@id}/handovers/{origin.number}">{day_and_time(origin.reported)}</a>
-          <OriginText origin={origin}/>
-        }
-      </div>
-    }
-    else => {
-      if row.fault?.repair is some(repair) {
-        <TakeBackButton
-          item={@job.item}
-          sighting={@job.sighting}
-          repair_id={repair.id}
-          permission={row.permission}
-        />
-      } else {
-        <RepairButton job={@job} permission={row.permission}/>
-      }
-    }
-  }
 }

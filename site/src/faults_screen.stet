@@ -1,10 +1,9 @@
 // Every fault that one crossing has had, with the open ones first, and every notice.
 import messages { translate }
-import extra/data_table { column }
 import ../../src/faults
 import ../../src/notices
 import ./crossing_layout { CrossingLayout }
-import ./fault_table { FaultTable, fault_row }
+import ./fault_table { FaultTable, Problem }
 import ./notice_table { NoticeTable }
 
 view FaultsScreen(id: Text) at "/crossings/{id}/faults" in CrossingLayout {
@@ -12,12 +11,8 @@ view FaultsScreen(id: Text) at "/crossings/{id}/faults" in CrossingLayout {
   live raised = await Server.notices.history(id)
 
   <FaultTable
-    rows={@history.sorted_by(fault => fault.outcome != :open).map(fault => fault_row(fault))}
-    filter_by={
-      column("outcome", translate("Outcome"), filter: true, cell_class: "wrap", also_shows: [
-        "repair",
-      ])
-    }
+    problems={@history.sorted_by(it => it.outcome != :open).map(it => Problem.of_fault(it))}
+    filter_by={:outcome}
     label={translate("Faults")}
     empty={
       if @raised.is_empty() {

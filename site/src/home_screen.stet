@@ -2,13 +2,12 @@
 import icons { Icon }
 import messages { translate }
 import router
-import extra/data_table { column }
 import ../../src/account
 import ../../src/crossings { Overview }
 import ../../src/setup
 import ./crossing_card { CrossingCard }
 import ./fault_parts { shifts_text }
-import ./fault_table { FaultTable, Row, waiting_row }
+import ./fault_table { FaultTable, Problem }
 import ./form_dialog { FormButtons, FormDialog }
 import ./layout { Field }
 import ./shell { Shell }
@@ -42,8 +41,8 @@ view HomeScreen() at "/" in Shell {
         <p class="empty">{translate("No fault is open.")}</p>
       } else {
         <FaultTable
-          rows={@open_faults}
-          filter_by={column("crossing", translate("Crossing"), filter: true)}
+          problems={@open_faults}
+          filter_by={:crossing}
           label={translate("Waiting for repair")}
           has_toolbar={@is_inspector}
         />
@@ -54,27 +53,29 @@ view HomeScreen() at "/" in Shell {
 }
 
 // Items with open notices come first, and in each group the longest wait does.
-fn waiting_at(overviews: [Overview]) -> List<Row> {
-  rows = overviews.flat_map(overview => {
-    overview.standings.filter(it => it.is_waiting).map(it => waiting_row(overview.sign.name, it))
+fn waiting_at(overviews: [Overview]) -> List<Problem> {
+  problems = overviews.flat_map(overview => {
+    overview.standings
+      .filter(it => it.is_waiting)
+      .map(it => Problem.of_waiting(overview.sign.name, it))
   })
 
-  rows.sorted_by(row => {
-    if row.notices.first() is some(notice) {
+  problems.sorted_by(problem => {
+    if problem.notices.first() is some(notice) {
       (0, notice.raised.ms())
     } else {
-      (1, -(row.shifts else 0))
+      (1, -(problem.fault?.shifts else 0))
     }
   })
 }
 
-view Totals(faults: List<Row>) {
-  live disputed = faults.count(row => row.fault?.line.verdict == :disputed)
+view Totals(faults: List<Problem>) {
+  live disputed = faults.count(it => it.fault?.line.verdict == :disputed)
 
   <dl class="stats">
     <div><dt>{translate("Open faults")}</dt><dd>"{faults.size}"</dd></div>
     <div><dt>{translate("In dispute")}</dt><dd>"{@disputed}"</dd></div>
-    if faults.filter_map(row => row.shifts).max() is some(longest) {
+    if faults.filter_map(it => it.fault?.shifts).max() is some(longest) {
       <div><dt>{translate("Longest wait")}</dt><dd>{shifts_text(longest)}</dd></div>
     }
   </dl>

@@ -5,12 +5,13 @@ import ../../src/faults { Fault }
 import ../../src/handovers
 import ./crossing_layout { CrossingLayout }
 import ./duty_panel { DutyPanel }
-import ./fault_parts { RepairText, Symptom, open_fault, remedy_name, shifts_text }
+import ./fault_parts { open_fault, remedy_name, repair_phrase, shifts_text, symptom_phrase }
 import ./items { Picture, item_name }
 import ./notice_buttons { CancelButton, RaiseButton }
-import ./notice_parts { NoticeBadge, NoticeText }
-import ./repair_button { RepairButton, TakeBackButton, repair_job }
-import ./verdicts { OriginText, VerdictBadge, verdict_name }
+import ./notice_parts { notice_badge, notice_phrase }
+import ./phrases { PhraseText }
+import ./repair_button { RepairButton, TakeBackButton, repair_job, why_no_repair, why_no_take_back }
+import ./verdicts { origin_phrase, verdict_badge, verdict_name }
 
 table Say                                | text: Literal? {
   verdict_at(number: Int, verdict: Text) | `Handover {number}: {verdict}`
@@ -49,7 +50,7 @@ view ItemTile(id: Text, standing: Standing, may_cancel: Bool) {
         if standing.is_waiting {
           <strong class="mended">{remedy_name(repair.remedy)}</strong>
         }
-        <RepairText repair={repair}/>
+        <PhraseText phrase={repair_phrase(repair)}/>
       </div>
       <TakeBackButton
         item={standing.item}
@@ -57,39 +58,43 @@ view ItemTile(id: Text, standing: Standing, may_cancel: Bool) {
         repair_id={repair.id}
         permission={standing.permission}
       />
+      <PhraseText phrase={why_no_take_back(standing.permission)}/>
     }
     for notice in standing.notices key notice.number {
       <div class="open-notice is-noticed">
-        <NoticeText notice={notice}/>
+        <PhraseText phrase={notice_phrase(notice)}/>
         if may_cancel { <CancelButton id={id} notice={notice}/> }
       </div>
     }
     if standing.is_waiting {
       <RepairButton job={repair_job(standing)} permission={standing.permission}/>
+      <PhraseText phrase={why_no_repair(repair_job(standing), standing.permission)}/>
     }
     if not standing.recent.is_empty() { <Sleepers id={id} checks={standing.recent}/> }
   </li>
 }
 
 view Badges(standing: Standing) {
-  if not standing.notices.is_empty() { <NoticeBadge/> }
-  if open_fault(standing) is some(fault) { <VerdictBadge verdict={fault.line.verdict}/> }
+  if not standing.notices.is_empty() { <PhraseText phrase={notice_badge()}/> }
+  if open_fault(standing) is some(fault) {
+    <PhraseText phrase={verdict_badge(fault.line.verdict)}/>
+  }
   if standing.is_waiting { return }
   if standing.repair is some(repair) {
     <span class="badge primary">{remedy_name(repair.remedy)}</span>
   } else if standing.recent.is_empty() {
     <span class="badge">{translate("Not checked yet")}</span>
   } else {
-    <VerdictBadge verdict={:good}/>
+    <PhraseText phrase={verdict_badge(:good)}/>
   }
 }
 
 view FaultDetails(fault: Fault) {
   <div class="summary">
-    <Symptom fault={fault}/>
+    <PhraseText phrase={symptom_phrase(fault)}/>
     <strong class="lasted">{shifts_text(fault.shifts)}</strong>
   </div>
-  <OriginText origin={fault.origin}/>
+  <PhraseText phrase={origin_phrase(fault.origin)}/>
 }
 
 // The latest handovers, drawn as the sleepers of a track. Each leads to its page in the book.

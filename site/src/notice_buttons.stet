@@ -7,10 +7,11 @@ import ../../src/crossings { Standing }
 import ../../src/handovers { Status }
 import ../../src/notices { ShownNotice }
 import ../../src/sorting { Condition }
-import ./conditions { ConditionText }
+import ./conditions { condition_phrase }
 import ./form_dialog { FormButtons, FormDialog }
 import ./items { Picture, item_name }
 import ./layout { Field }
+import ./phrases { PhraseText }
 import ./times { day_and_time }
 
 table Say                        | text: Literal? {
@@ -62,7 +63,7 @@ view RaiseDialog(id: Text, standings: List<Standing>, on.close) {
           for condition in Condition.all if condition != :good {
             <label class="choice is-{condition.name}">
               <input type="radio" name="condition" value={condition.name} required/>
-              <ConditionText condition={condition}/>
+              <PhraseText phrase={condition_phrase(condition)}/>
             </label>
           }
         </div>

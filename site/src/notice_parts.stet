@@ -1,21 +1,19 @@
 // What's said of a notice, wherever it's shown.
-import icons { Icon }
+import icons
 import messages { translate }
 import ../../src/notices { ShownNotice }
-import ./conditions { MarkText, mark_words }
-import ./fault_parts { Signature, signature_words }
+import ./conditions { condition_phrase }
+import ./fault_parts { signature }
+import ./phrases { Phrase, quoted }
 
-pub view NoticeBadge() {
-  <span class="badge verdict is-noticed"><Icon name={icons.bell}/>{translate("Notice")}</span>
+pub fn notice_badge() -> Phrase {
+  :label("badge verdict is-noticed", translate("Notice"), icons.bell)
 }
 
-pub fn notice_words(notice: ShownNotice) -> Text {
-  "{mark_words(notice.condition, notice.note)} {signature_words(notice.keeper, notice.raised)}"
-}
-
-pub view NoticeText(notice: ShownNotice) {
-  <div class="mark notice">
-    <MarkText condition={notice.condition} note={notice.note}/>
-    <Signature name={notice.keeper} at={notice.raised}/>
-  </div>
+pub fn notice_phrase(notice: ShownNotice) -> Phrase {
+  :div("mark notice", [
+    condition_phrase(notice.condition),
+    quoted(notice.note),
+    signature(notice.keeper, notice.raised),
+  ])
 }

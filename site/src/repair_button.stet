@@ -9,6 +9,7 @@ import ../../src/repairs { Permission, Sighting }
 import ./form_dialog { FormButtons, FormDialog }
 import ./items { item_name }
 import ./layout { Field }
+import ./phrases { Phrase }
 
 table Say               | text: Literal? {
   record(item: Text)    | `Record a repair: {item}`
@@ -26,22 +27,25 @@ pub fn repair_job(standing: Standing) -> RepairJob {
 }
 
 // What's said in place of each button, if anything.
-pub fn why_no_repair(job: RepairJob, permission: Permission) -> Text? {
-  if permission.is_given { return none }
+pub fn why_no_repair(job: RepairJob, permission: Permission) -> Phrase {
   if permission.needs_other_inspector {
-    return translate("Another inspector has to record its repair.")
+    return :small(
+      "muted other-inspector",
+      translate("Another inspector has to record its repair."),
+      none,
+    )
   }
 
-  if job.is_waiting and permission.why_not is not none {
-    translate("Handover under way")
+  if job.is_waiting and permission.why_not is some(reason) {
+    :small("muted", translate("Handover under way"), translate(reason))
   } else {
-    none
+    :blank
   }
 }
 
-pub fn why_no_take_back(permission: Permission) -> Text? {
-  if permission.is_given or not permission.needs_other_inspector { return none }
-  translate("Only another inspector can take this back.")
+pub fn why_no_take_back(permission: Permission) -> Phrase {
+  if not permission.needs_other_inspector { return :blank }
+  :small("muted other-inspector", translate("Only another inspector can take this back."), none)
 }
 
 pub view RepairButton(job: RepairJob, permission: Permission) {
@@ -53,12 +57,6 @@ pub view RepairButton(job: RepairJob, permission: Permission) {
       <Icon name={icons.wrench}/>
       {translate("Record a repair")}
     </button>
-  } else if why_no_repair(job, permission) is some(why) {
-    if permission.needs_other_inspector {
-      <small class="muted other-inspector">{why}</small>
-    } else if permission.why_not is some(reason) {
-      <small class="muted" data-tip={translate(reason)}>{why}</small>
-    }
   }
   if @chosen is some(chosen) { <RepairDialog job={chosen} on.close={@chosen = none}/> }
 }
@@ -82,8 +80,6 @@ pub view TakeBackButton(item: Item, sighting: Sighting, repair_id: Text, permiss
       <Icon name={icons.undo_2}/>
       {translate("Take back")}
     </button>
-  } else if why_no_take_back(permission) is some(why) {
-    <small class="muted other-inspector">{why}</small>
   }
 }
 

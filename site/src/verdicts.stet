@@ -4,6 +4,7 @@ import locale
 import messages { translate }
 import ../../src/faults { Origin }
 import ../../src/sorting { Verdict }
+import ./phrases { Phrase }
 import ./times { day_and_time }
 
 table Say                                   | text: Literal? {
@@ -33,7 +34,7 @@ pub fn verdict_name(verdict: Verdict) -> Text {
 }
 
 // A later loss has a line of its own, so that it isn't read as the doing of whoever is named.
-pub fn origin_lines(origin: Origin) -> List<Text> {
+fn origin_lines(origin: Origin) -> List<Text> {
   lines: List<Text> = if origin.missing_since is some(lost) {
     [say(:missing_since(lost)), earlier_beginning(origin)]
   } else {
@@ -62,10 +63,8 @@ fn earlier_beginning(origin: Origin) -> Text {
   }
 }
 
-pub view OriginText(origin: Origin) {
-  <div class="mark">
-    for line in origin_lines(origin) { <small class="origin muted">{line}</small> }
-  </div>
+pub fn origin_phrase(origin: Origin) -> Phrase {
+  :div("mark", origin_lines(origin).map(line => Phrase.small("origin muted", line, none)))
 }
 
 pub view Stamp(verdict: Verdict) {
@@ -79,6 +78,6 @@ pub view Stamp(verdict: Verdict) {
   </span>
 }
 
-pub view VerdictBadge(verdict: Verdict) {
-  <span class="badge verdict is-{verdict.name}">{verdict_name(verdict)}</span>
+pub fn verdict_badge(verdict: Verdict) -> Phrase {
+  :label("badge verdict is-{verdict.name}", verdict_name(verdict), none)
 }

@@ -131,7 +131,7 @@ fn set_up_users(name: Str) -> Customer {
     relief.client.send(raising(id, item_id, note: "Noticed by relief-{name}"))
   }
 
-  admin.send(repairing(id, 1, red_lamp, note: "Mended for {name}"))
+  admin.send(repairing(id, 2, red_lamp, note: "Mended for {name}"))
   _ = begin_handover(id, keeper)
   save_list(id, keeper, "fggggg", note: "Sealed by {name}")
   admin.send(Server.people.invite("Emda", "emad-{name}@example.com", :keeper))

@@ -15,7 +15,7 @@ import ./lists { Entry }
 import ./main { play }
 import ./notices
 import ./people
-import ./repairs { Sighting }
+import ./repairs { ItemInShift }
 import ./reports
 import ./roster { Duty }
 import ./setup
@@ -219,7 +219,7 @@ fn Crew.ask(self, request: Request) -> Bool {
   (seen, handover_id) = (Seen.of(status.duty), status.handover?.id else "none")
   standings = @inspector.send(Server.crossings.standings(@id))
   lamp = standings[red_lamp]
-  latest = Sighting { crossing_id: @id, number: status.duty.shift - 1, item_id: red_lamp }
+  target = ItemInShift { crossing_id: @id, shift: status.duty.shift, item_id: red_lamp }
 
   match request {
     :begin(by, incoming) =>
@@ -250,9 +250,9 @@ fn Crew.ask(self, request: Request) -> Bool {
       is_accepted(@inspector, Server.setup.change_sign(@id, change))
     }
     :repair =>
-      is_accepted(@inspector, repairing(@id, latest.number, red_lamp, previous_id: lamp.repair?.id))
+      is_accepted(@inspector, repairing(@id, target.shift, red_lamp, previous_id: lamp.repair?.id))
     :take_back =>
-      is_accepted(@inspector, Server.repairs.take_back(latest, lamp.repair?.id else "none"))
+      is_accepted(@inspector, Server.repairs.take_back(target, lamp.repair?.id else "none"))
     :take_back_first => {
       closing = @inspector.send(Server.notices.history(@id)).filter_map(notice => {
         if notice.shift == status.duty.shift and notice.fate is :repaired(done) {
@@ -263,7 +263,7 @@ fn Crew.ask(self, request: Request) -> Bool {
       })
 
       first_id = lamp.fault?.repair?.id else closing.last() else "none"
-      is_accepted(@inspector, Server.repairs.take_back(latest, first_id))
+      is_accepted(@inspector, Server.repairs.take_back(target, first_id))
     }
     :raise(by) => is_accepted(@keeper(by, status.duty), raising(@id, red_lamp))
     :cancel(by, age) => {

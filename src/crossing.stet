@@ -1,5 +1,5 @@
 // A level crossing, as the inspector sets it up, and the shift that's under way there.
-import calls
+import calls { CallError }
 import ./equipment { Item }
 
 pub type CrossingName = Text
@@ -39,7 +39,9 @@ pub data OpenHandover { id: Text, pair: Pair }
 
 // Both keepers have to check the same hut, so nothing there may change between their two lists.
 pub fn Shift.check_no_handover(self) {
-  if @handover is not none {
-    fail calls.invalid("A handover is under way. Wait for it to finish, or call it off.")
-  }
+  if @handover is not none { fail handover_refusal() }
+}
+
+pub fn handover_refusal() -> CallError {
+  calls.invalid("A handover is under way. Wait for it to finish, or call it off.")
 }

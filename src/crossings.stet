@@ -3,10 +3,10 @@ import server/backend { User }
 import ./access
 import ./crossing { Crossing, Sign }
 import ./equipment { Item }
-import ./faults { Fault }
+import ./faults { Fault, Sighting }
 import ./handovers { Status }
 import ./notices { ShownNotice }
-import ./repairs { Permission, ShownRepair, Sighting }
+import ./repairs { ItemInShift, Permission, Repair, ShownRepair }
 import ./sorting { Verdict }
 import ./state { State }
 
@@ -17,10 +17,11 @@ pub data Standing {
   is_waiting: Bool,            // for repair
   fault: Fault?,               // what the last handover found in it
   notices: List<ShownNotice>,  // those that are open, oldest first
-  sighting: Sighting,
-  repair: ShownRepair?,    // its latest in this shift
-  permission: Permission,  // to record a repair, or to take that one back
-  recent: List<Check>,     // its latest verdicts, oldest first
+  target: ItemInShift,         // with the shift under way
+  repair: ShownRepair?,        // its latest in this shift
+  may_record: Permission,
+  may_take_back: Permission,
+  recent: List<Check>,  // its latest verdicts, oldest first
 }
 
 pub data Check { key number: Int, verdict: Verdict }
@@ -71,20 +72,38 @@ export query standings(user: User, db: State, id: Text) -> List<Standing> {
 fn standings_at(user: User, db: State, id: Str, crossing: Crossing) -> List<Standing> {
   claim misses_no_notice(db, id, crossing, result)
 
-  number = db.shift_at(id).number - 1
+  shift = db.shift_at(id).number
   pages = db.handovers.all().under(id).reversed().limit(recent_handovers).to_list().reversed()
   crossing.items_in_use().map(item => {
-    sighting = Sighting { crossing_id: id, number, item_id: item.id }
-    fault = faults.fault_at(user, db, crossing, sighting)
-    open_notices = notices.left_open(db, id, crossing, number + 1, item.id)
+    fault: Fault? = if pages.last() is some((key, _)) {
+      faults.fault_at(user, db, crossing, Sighting {
+        crossing_id: id,
+        number: key.1,
+        item_id: item.id,
+      })
+    } else {
+      none
+    }
+
+    open_notices = notices.left_open(db, id, crossing, shift, item.id)
+    is_waiting = fault?.outcome == :open or not open_notices.is_empty()
+    target = ItemInShift { crossing_id: id, shift, item_id: item.id }
+    repair: Repair? = repairs.made(db, target).last()
     Standing {
       item,
-      is_waiting: fault?.outcome == :open or not open_notices.is_empty(),
+      is_waiting,
       fault,
       notices: open_notices,
-      sighting,
-      repair: repairs.since(db, sighting).last().map(latest => ShownRepair(db, latest)),
-      permission: Permission(user, db, id, repairs.refusal(db, crossing, sighting)),
+      target,
+      repair: repair.map(latest => ShownRepair(db, latest)),
+      may_record: if is_waiting {
+        repairs.may_record(user, db, crossing, target, repair?.id)
+      } else {
+        :denied
+      },
+      may_take_back: repair.map(
+        latest => repairs.may_take_back(user, db, crossing, target, latest.id)
+      ) else :denied,
       recent: pages.filter_map(((key, handover)) => {
         Check { number: key.1, verdict: try handover.lines.get(item.id)?.verdict }
       }),

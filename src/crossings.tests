@@ -44,7 +44,7 @@ test "the first screen lists the open faults of one's own crossings, longest fir
     hand_over(id, amr, "fggggg", badr, "fggggg")
     hand_over(id, badr, "fgggmg", amr, "fgggmg")
     hand_over(id, amr, "fgggmg", badr, "fgfgmg")
-    inspector.send(repairing(id, 3, red_lamp))
+    inspector.send(repairing(id, 4, red_lamp))
 
     zifta = new_crossing(inspector, "Zifta")
     for keeper in [amr, badr] { inspector.send(Server.roster.post(zifta, keeper.id)) }

@@ -6,25 +6,30 @@ import ./crossing { Crossing }
 import ./equipment { Item }
 import ./notices
 import ./renames { name_at }
-import ./repairs { Permission, Remedy, Repair, ShownRepair, Sighting }
+import ./repairs { ItemInShift, Permission, Remedy, Repair, ShownRepair }
 import ./sorting { Line, Verdict }
 import ./state { State }
 
 pub type Outcome = open | repaired | replaced | found_good | withdrawn
 
-// `latest` is the last handover that reported the fault, and `line` is what was said there.
+// A handover that reported a problem with an item.
+pub data Sighting { crossing_id: Text, number: Int, item_id: Int }
+
+// `line` is what was said at the last handover that reported the fault. Its repair belongs to the
+// shift after that one, which is in `target`.
 pub data Fault {
   crossing: Text,
   item: Item,
   origin: Origin,
-  latest: Sighting,
   line: Line,
   dispute: Dispute?,
   shifts: Int,
   note: Text,
   outcome: Outcome,
+  target: ItemInShift,
   repair: ShownRepair?,
-  permission: Permission,  // to take back that repair, or else to record one
+  may_record: Permission,
+  may_take_back: Permission,
 }
 
 // The names of the two keepers whose marks differed.
@@ -187,27 +192,28 @@ pub fn fault_at(user: User, db: State, crossing: Crossing, latest: Sighting) -> 
   since = try line.since
   proof if blame.has_sound_book(db) { blame.dates_are_true(db, id, item_id, since, number) }
   item = crossing.items[item_id]
-  repair: Repair? = repairs.since(db, latest).first()
-  is_found_good = db.line_at(id, number + 1, item_id)?.verdict == :good
-  refusal = if repair is some(done) {
-    repairs.take_back_refusal(db, crossing, latest, done.id)
-  } else {
-    repairs.refusal(db, crossing, latest)
-  }
-
+  target = ItemInShift { crossing_id: id, shift: number + 1, item_id }
+  repair: Repair? = repairs.made(db, target).first()
+  is_found_good = db.line_at(id, target.shift, item_id)?.verdict == :good
   origin = origin_of(db, id, item_id, since, number)
   Fault {
     crossing: crossing.sign.name,
     item,
     origin,
-    latest,
     line,
     dispute: if line.verdict == :disputed { dispute_at(db, id, number) } else { none },
     shifts: number - since + 1,
     note: latest_note(db, latest, origin),
     outcome: outcome_of(repair?.remedy, is_found_good, item.is_withdrawn),
+    target,
     repair: repair.map(done => ShownRepair(db, done)),
-    permission: Permission(user, db, id, refusal),
+    may_record: if repair is none {
+      repairs.may_record(user, db, crossing, target, none)
+    } else {
+      :denied
+    },
+    may_take_back: repair.map(done => repairs.may_take_back(user, db, crossing, target, done.id))
+      else :denied,
   }
 }
 

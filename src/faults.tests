@@ -19,7 +19,7 @@ test "each fault is listed once, with how long it lasted and how it ended" with 
 
     hand_over(id, amr, "fggggg", badr, "fggggg")
     hand_over(id, badr, "fgfgmg", dina, "fgfgmg")
-    inspector.send(repairing(id, 2, red_lamp))
+    inspector.send(repairing(id, 3, red_lamp))
     hand_over(id, dina, "fgfggg", amr, "fgfggg")
     hand_over(id, amr, "fgfggg", badr, "fgfggg")
     inspector.send(Server.setup.withdraw_item(id, red_flag))
@@ -49,7 +49,7 @@ test "a fault shows its own latest note, and leads to the handover that first re
     _ = begin_handover(id, amr)
     save_list(id, badr, "fggggg", note: "Won't light")
     save_list(id, amr, "fggggg")
-    inspector.send(repairing(id, 2, red_lamp))
+    inspector.send(repairing(id, 3, red_lamp))
     wait(14h)
     hand_over(id, amr, "mggggg", badr, "mggggg")
     wait(8h)
@@ -97,7 +97,7 @@ test "whatever happens to an item, its faults match a running count" (story: Sto
       edit tally = tallies[tallies.size - 1]
       tally.shifts += 1
       if event.is_repaired {
-        inspector.send(repairing(id, i + 1, red_lamp))
+        inspector.send(repairing(id, i + 2, red_lamp))
         tally.outcome = :repaired
       }
     }
@@ -232,7 +232,7 @@ test "whatever happens to an item, a later loss is dated apart from its fault, a
 
       pages.push(faults[0])
       if event.is_repaired {
-        inspector.send(repairing(id, number, red_lamp))
+        inspector.send(repairing(id, number + 1, red_lamp))
         first = none
       }
     }
@@ -336,7 +336,7 @@ test "a fault takes a note from no notice but the one that gives its First notic
     hand_over(id, amr, "fffggg", badr, "gffggg", note: " ")
     badr.client.send(raising(id, red_flag, note: "Already in the book"))
     hand_over(id, badr, "fffggg", amr, "fffggg")
-    inspector.send(repairing(id, 2, red_lamp))
+    inspector.send(repairing(id, 3, red_lamp))
     hand_over(id, amr, "fffggg", badr, "fffggg")
 
     expect inspector.send(Server.faults.history(id)).map(fault => (fault.item.id, fault.note))

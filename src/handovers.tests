@@ -176,7 +176,7 @@ test "a keeper who's promoted on duty can't throw away the list that his shift i
     Crew { id, inspector, amr, badr, dina } = Crew()
     put_on_duty(inspector, id, dina)
     hand_over(id, dina, "fggggg", amr, "fggggg")
-    inspector.send(repairing(id, 1, red_lamp))
+    inspector.send(repairing(id, 2, red_lamp))
     calling_off = Server.handovers.call_off(id, begin_handover(id, badr))
     save_list(id, badr, "fggggg")
     inspector.send(Server.people.set_role(amr.id, :inspector))
@@ -187,7 +187,7 @@ test "a keeper who's promoted on duty can't throw away the list that his shift i
     save_list(id, amr, "fggggg")
     origin = amr.client.send(Server.reports.get(id, 2))?.findings[red_lamp].origin
     expect origin?.verdict == :new and origin?.keepers.join(" ") == "Amr"
-    amr.client.send(repairing(id, 2, red_lamp))
+    amr.client.send(repairing(id, 3, red_lamp))
   })
 }
 

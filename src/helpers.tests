@@ -14,7 +14,7 @@ import ./handovers
 import ./lists { Entry }
 import ./notices { Fate, Trouble }
 import ./people
-import ./repairs { Remedy, Sighting }
+import ./repairs { ItemInShift, Remedy }
 import ./reset
 import ./roles { Role }
 import ./roster
@@ -192,21 +192,21 @@ pub fn raising(
   Server.notices.raise(crossing_id, item_id, condition, note)
 }
 
-// The call that records an item's repair since handover `number`. For a fault in the book, that's
-// the last handover that reported it.
+// The call that records an item's repair in a shift. For a fault in the book, that's the shift
+// after the last handover that reported it.
 pub fn repairing(
   crossing_id: Str,
-  number: Int,
+  shift: Int,
   item_id: Int,
   remedy: Remedy = :repaired,
   note: Str = "",
   previous_id: Text? = none,
 ) -> ExportCall<()> {
-  Server.repairs.record(Sighting { crossing_id, number, item_id }, previous_id, remedy, note)
+  Server.repairs.record(ItemInShift { crossing_id, shift, item_id }, previous_id, remedy, note)
 }
 
-pub fn taking_back(crossing_id: Str, number: Int, item_id: Int, repair_id: Str) -> ExportCall<()> {
-  Server.repairs.take_back(Sighting { crossing_id, number, item_id }, repair_id)
+pub fn taking_back(crossing_id: Str, shift: Int, item_id: Int, repair_id: Str) -> ExportCall<()> {
+  Server.repairs.take_back(ItemInShift { crossing_id, shift, item_id }, repair_id)
 }
 
 // Newest first, as in "2.1 telephone faulty Badr open".

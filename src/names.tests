@@ -334,10 +334,10 @@ test "every screen that names a namesake adds their address, even on pages from 
     badr.client.send(Server.notices.cancel(id, 2, 2))
     hand_over(id, badr, "ffgggg", amr, "fffggg")
     (nadia, _) = invited("nadia", :inspector)
-    nadia.send(repairing(id, 2, red_lamp))
+    nadia.send(repairing(id, 3, red_lamp))
     put_on_duty(inspector, id, badr)
     for item_id in [whistle, telephone] { badr.client.send(raising(id, item_id)) }
-    nadia.send(repairing(id, 2, whistle))
+    nadia.send(repairing(id, 3, whistle))
     for name in ["Badr", "nadia"] { _ = joined_as(name, "other-{name.lower_ascii()}") }
     kill()
     start([])
@@ -517,7 +517,7 @@ test "a new name is used for whatever someone does from then on" with scenarios,
 
     amr.client.send(raising(id, whistle))
     change_own_name(admin.open_tab("/account"), "Samir Fahmy")
-    admin.send(repairing(id, 0, whistle))
+    admin.send(repairing(id, 1, whistle))
     expect notice_lines(nadia, id) == ["1.1 whistle faulty عمرو سعيد repaired by Samir Fahmy"]
   })
 }
@@ -572,10 +572,10 @@ test "a page, fault, notice or repair only gains addresses when everyone on it i
     hand_over(id, amr, "gggggg", badr, "gggggg")
     for item_id in [red_lamp, whistle, telephone] { badr.client.send(raising(id, item_id)) }
     badr.client.send(Server.notices.cancel(id, 2, 2))
-    inspector.send(repairing(id, 1, telephone))
+    inspector.send(repairing(id, 2, telephone))
     for keeper in [dina, badr] { put_on_duty(inspector, id, keeper) }
     hand_over(id, badr, "fgfggg", amr, "fffggg")
-    inspector.send(repairing(id, 2, red_flag))
+    inspector.send(repairing(id, 3, red_flag))
     amr.client.send(raising(id, whistle))
     tab = inspector.open_tab("/")
     before = past_as_shown(tab, id)
@@ -628,7 +628,7 @@ test "a corrected name has an address too, unless only its case has changed" wit
   play(() => {
     Crew { id, inspector, amr, .. } = Crew()
     amr.client.send(raising(id, whistle))
-    inspector.send(repairing(id, 0, whistle))
+    inspector.send(repairing(id, 1, whistle))
     _ = inspector.send(renaming_self("Admin", "Samir Fahmy"))
     _ = amr.client.send(renaming_self("Amr", "AMR"))
     expect notice_lines(inspector, id)

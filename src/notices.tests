@@ -157,7 +157,7 @@ test "a notice that's cancelled, repaired and overtaken by a handover at once en
     seen = Seen.of(amr.client.send(Server.handovers.status(id)).duty)
     presses = [
       (amr.client, Server.notices.cancel(id, 1, 1)),
-      (inspector, repairing(id, 0, red_lamp)),
+      (inspector, repairing(id, 1, red_lamp)),
       (amr.client, raising(id, whistle)),
       (badr.client, Server.handovers.begin(id, seen, badr.id)),
     ]
@@ -200,11 +200,11 @@ test "a page lists its own shift's notices in order, and the Faults screen all, 
     wait(1h)
     amr.client.send(Server.notices.cancel(id, 1, 1))
     wait(1h)
-    inspector.send(repairing(id, 0, red_lamp, :replaced))
+    inspector.send(repairing(id, 1, red_lamp, :replaced))
     inspector.send(Server.setup.withdraw_item(id, whistle))
     hand_over(id, amr, "ggggg", badr, "ggggg")
     badr.client.send(raising(id, telephone))
-    inspector.send(repairing(id, 1, telephone))
+    inspector.send(repairing(id, 2, telephone))
     badr.client.send(raising(id, red_lamp))
     inspector.send(Server.setup.withdraw_item(id, green_lamp))
 
@@ -260,7 +260,7 @@ fn Crew.mend(self, name: Str, item_id: Int, remedy: Remedy = :repaired) -> Expor
   for label in ["Record a repair: {name}", "It was {remedy.name}", "Record it"] { tab.click(label) }
   tab.close()
   standing = @inspector.send(Server.crossings.standings(@id))[item_id]
-  Server.repairs.take_back(standing.sighting, standing.repair?.id else panic("it was recorded"))
+  Server.repairs.take_back(standing.target, standing.repair?.id else panic("it was recorded"))
 }
 
 fn waiting(tab: BrowserTab) -> List<Text> {
@@ -367,7 +367,7 @@ test "notices go with the hut when it changes hands, even to a keeper who's then
     expect waiting(tab) == ["Red flag"]
 
     signed_in("admin").send(Server.people.set_role(dina.id, :inspector))
-    expect dina.client.send(repairing(id, 1, red_flag)) fails e
+    expect dina.client.send(repairing(id, 2, red_flag)) fails e
       and e.message.contains("another inspector")
     expect dina.client.open_tab("/").is_visible("Another inspector has to record its repair.")
     dina.client.send(cancelling)
@@ -395,7 +395,7 @@ test "notices that are open at a handover don't change how it's sorted" with tes
     for (client, call) in [
       (badr.client, raising(id, whistle)),
       (badr.client, Server.notices.cancel(id, 2, 1)),
-      (inspector, repairing(id, 1, telephone)),
+      (inspector, repairing(id, 2, telephone)),
     ] {
       expect client.send(call) fails e and e.message.contains("A handover is under way")
     }
@@ -457,7 +457,7 @@ test "in a crossing's first shift, a repair counts and a cancelled notice doesn'
     for item_id in [whistle, green_flag] { amr.client.send(raising(id, item_id)) }
     _ = crew.mend("Whistle", whistle, :replaced)
     amr.client.send(Server.notices.cancel(id, 1, 2))
-    expect inspector.send(repairing(id, 0, green_flag)) fails e
+    expect inspector.send(repairing(id, 1, green_flag)) fails e
       and e.message == "That notice is no longer open."
 
     hand_over(id, amr, "gggffg", badr, "gggffg")

@@ -3,7 +3,7 @@ import calls { CallError }
 import server/backend { Staff, Tx, User }
 import server/store
 import ./access
-import ./crossing { Crossing }
+import ./crossing { Crossing, handover_refusal }
 import ./notices { Notice }
 import ./renames { name_at }
 import ./sorting { Note }
@@ -35,32 +35,19 @@ pub fn ShownRepair.new(db: State, repair: Repair) -> ShownRepair {
   ShownRepair { id, remedy, note, inspector: name_at(db, inspector_id, repair.renames), recorded }
 }
 
-// Whether the user may record a repair, or take one back.
-pub data Permission {
-  is_given: Bool,
-  needs_other_inspector: Bool,  // Only the user's own part in the shift stops them.
-  why_not: Text?,               // An inspector is told why they may not.
+// What a repair is of: one item, during one shift.
+pub data ItemInShift { crossing_id: Text, shift: Int, item_id: Int }
+
+// Repairs are saved under the handover that began their shift, and a first shift's under 0.
+fn ItemInShift.key(self) -> (Text, Int, Int) { (@crossing_id, @shift - 1, @item_id) }
+
+// The item's repairs in that shift, in order.
+pub fn made(db: State, target: ItemInShift) -> List<Repair> {
+  if target.shift < 1 { return [] }
+  db.repairs.get(target.key())?.done else []
 }
 
-pub fn Permission.new(user: User, db: State, id: Str, refused: CallError?) -> Permission {
-  is_changeable = access.is_inspector(user) and refused is none
-  needs_other_inspector = is_changeable and access.needs_other_inspector(db, user, id)
-  Permission {
-    is_given: is_changeable and not needs_other_inspector,
-    needs_other_inspector,
-    why_not: if access.is_inspector(user) { refused?.message } else { none },
-  }
-}
-
-// An item at a handover, which for a fault is the last that reported it. Its repairs in the next
-// shift are saved under this, so those of a crossing's first shift have the number 0.
-pub data Sighting { crossing_id: Text, number: Int, item_id: Int }
-
-pub fn Sighting.key(self) -> (Text, Int, Int) { (@crossing_id, @number, @item_id) }
-
-pub fn since(db: State, sighting: Sighting) -> List<Repair> {
-  db.repairs.get(sighting.key())?.done else []
-}
+// ## Recording and taking back
 
 // `previous_id` is the item's latest repair in that shift, as the inspector saw it. Without it, a
 // repair that two inspectors both recorded could close a notice that was raised in between.
@@ -68,19 +55,15 @@ export mutation record(
   staff: Staff,
   edit db: State,
   edit tx: Tx,
-  sighting: Sighting,
+  target: ItemInShift,
   previous_id: Text?,
   remedy: Remedy,
   note: Note,
 ) {
-  Sighting { crossing_id: id, item_id, .. } = sighting
+  ItemInShift { crossing_id: id, item_id, .. } = target
   crossing = access.crossing_to_change(db, staff, tx, id)
-  if refusal(db, crossing, sighting) is some(reason) { fail reason }
-
-  earlier = since(db, sighting)
-  has_notice = has_open_notice(db, sighting)
-  if earlier.last() is some(previous) and (previous.id != previous_id or not has_notice) {
-    fail calls.invalid("A repair has already been recorded for that fault.")
+  if obstacle_to_recording(db, crossing, target, previous_id) is some(obstacle) {
+    fail obstacle.refusal()
   }
 
   repair = Repair {
@@ -92,8 +75,8 @@ export mutation record(
     renames: db.renames,
   }
 
-  db.repairs.put(sighting.key(), Repairs { done: earlier + [repair] })
-  if has_notice {
+  db.repairs.put(target.key(), Repairs { done: made(db, target) + [repair] })
+  if is_this_shift(db, target) {
     notices.change_endings(edit db, id, item_id, from: none, to: :repaired(repair))
   }
 }
@@ -104,87 +87,174 @@ export mutation take_back(
   staff: Staff,
   edit db: State,
   edit tx: Tx,
-  sighting: Sighting,
+  target: ItemInShift,
   repair_id: Text,
 ) {
-  Sighting { crossing_id: id, item_id, .. } = sighting
+  ItemInShift { crossing_id: id, item_id, .. } = target
   crossing = access.crossing_to_change(db, staff, tx, id)
-  var done = since(db, sighting)
-  if not done.any(repair => repair.id == repair_id) {
-    fail calls.invalid("That repair has already been taken back.")
+  if obstacle_to_taking_back(db, crossing, target, repair_id) is some(obstacle) {
+    fail obstacle.refusal()
   }
 
-  if take_back_refusal(db, crossing, sighting, repair_id) is some(reason) { fail reason }
+  var done = made(db, target)
   latest = done.pop() else never
   if done.is_empty() {
-    db.repairs.remove(sighting.key())
+    db.repairs.remove(target.key())
   } else {
-    db.repairs.put(sighting.key(), Repairs { done })
+    db.repairs.put(target.key(), Repairs { done })
   }
 
-  if is_this_shift(db, sighting) {
+  if is_this_shift(db, target) {
     notices.change_endings(edit db, id, item_id, from: :repaired(latest), to: none)
   }
 }
 
-fn is_this_shift(db: State, sighting: Sighting) -> Bool {
-  sighting.number == db.shift_at(sighting.crossing_id).number - 1
-}
+// ## What stands in the way
 
-fn notices_since(db: State, sighting: Sighting) -> List<Notice> {
-  shift = sighting.number.checked_add(1) else return []
-  db.notices.all_with_key(it => it.item, (sighting.crossing_id, shift, sighting.item_id)).values()
-}
+type Obstacle =
+  | no_such_fault
+  | notice_not_open
+  | already_recorded
+  | already_taken_back
+  | not_the_latest
+  | closed_an_old_notice
+  | withdrawn
+  | handover_under_way
+  | reported_again
 
-fn has_open_notice(db: State, sighting: Sighting) -> Bool {
-  is_this_shift(db, sighting) and notices_since(db, sighting).any(notice => notice.ending is none)
-}
-
-// Says why a repair can't be recorded or taken back. The next handover is sorted by it, so it's
-// fixed once that begins, unless both keepers then found the item good.
-pub fn refusal(db: State, crossing: Crossing, sighting: Sighting) -> CallError? {
-  Sighting { crossing_id, number, item_id } = sighting
-  is_known = db.line_at(crossing_id, number, item_id)?.since is not none
-    or db.repairs.has(sighting.key())
-    or has_open_notice(db, sighting)
-  if not is_known {
-    if notices_since(db, sighting).is_empty() {
-      return calls.not_found("The book has no such fault.")
-    }
-
-    return calls.invalid("That notice is no longer open.")
+fn obstacle_to_recording(
+  db: State,
+  crossing: Crossing,
+  target: ItemInShift,
+  previous_id: Text?,
+) -> Obstacle? {
+  if target.shift < 1 { return :no_such_fault }
+  previous = made(db, target).last()
+  if previous is none and not began_with_fault(db, target) and not has_open_notice(db, target) {
+    return if notices_of(db, target).is_empty() { :no_such_fault } else { :notice_not_open }
   }
 
-  if crossing.items[item_id].is_withdrawn { return calls.invalid("That item has been withdrawn.") }
+  if obstacle_to_any_change(db, crossing, target) is some(obstacle) { return obstacle }
 
-  shift = db.shift_at(crossing_id)
-  if shift.number == number + 1 {
-    shift.check_no_handover() catch reason { return reason }
-  } else if db.line_at(crossing_id, number + 1, item_id)?.verdict != :good {
-    return calls.invalid(
+  // The first repair ended any fault in the book, so another has to be of a notice.
+  if previous is some(repair) and (repair.id != previous_id or not has_open_notice(db, target)) {
+    return :already_recorded
+  }
+
+  none
+}
+
+fn obstacle_to_taking_back(
+  db: State,
+  crossing: Crossing,
+  target: ItemInShift,
+  repair_id: Str,
+) -> Obstacle? {
+  done = made(db, target)
+  if not done.any(repair => repair.id == repair_id) { return :already_taken_back }
+  if obstacle_to_any_change(db, crossing, target) is some(obstacle) { return obstacle }
+
+  latest = done.last() else never
+  if latest.id != repair_id { return :not_the_latest }
+  if not is_this_shift(db, target)
+      and notices_of(db, target).any(notice => notice.ending == :repaired(latest)) {
+    return :closed_an_old_notice
+  }
+
+  none
+}
+
+// The handover that ends a shift is sorted by its repairs. So they're fixed once that begins,
+// unless both keepers then found the item good.
+fn obstacle_to_any_change(db: State, crossing: Crossing, target: ItemInShift) -> Obstacle? {
+  ItemInShift { crossing_id: id, shift, item_id } = target
+  if crossing.items[item_id].is_withdrawn { return :withdrawn }
+  if is_this_shift(db, target) {
+    if db.shift_at(id).handover is not none { return :handover_under_way }
+  } else if db.line_at(id, shift, item_id)?.verdict != :good {
+    return :reported_again
+  }
+
+  none
+}
+
+fn Obstacle.refusal(self) -> CallError {
+  match self {
+    :no_such_fault => calls.not_found("The book has no such fault.")
+    :notice_not_open => calls.invalid("That notice is no longer open.")
+    :already_recorded => calls.invalid("A repair has already been recorded for that fault.")
+    :already_taken_back => calls.invalid("That repair has already been taken back.")
+    :not_the_latest =>
+      calls.invalid("Only the item's latest repair in that shift can be taken back.")
+    :closed_an_old_notice =>
+      calls.invalid("That repair closed a notice in a shift that has ended, so it's fixed.")
+    :withdrawn => calls.invalid("That item has been withdrawn.")
+    :handover_under_way => handover_refusal()
+    :reported_again => calls.invalid(
       "The keepers have reported that item again since. Look at their latest handover first."
     )
   }
-
-  none
 }
 
-pub fn take_back_refusal(
+fn is_this_shift(db: State, target: ItemInShift) -> Bool {
+  target.shift == db.shift_at(target.crossing_id).number
+}
+
+fn began_with_fault(db: State, target: ItemInShift) -> Bool {
+  (id, handover, item_id) = target.key()
+  db.line_at(id, handover, item_id)?.since is not none
+}
+
+fn notices_of(db: State, target: ItemInShift) -> List<Notice> {
+  ItemInShift { crossing_id, shift, item_id } = target
+  db.notices.all_with_key(it => it.item, (crossing_id, shift, item_id)).values()
+}
+
+fn has_open_notice(db: State, target: ItemInShift) -> Bool {
+  is_this_shift(db, target) and notices_of(db, target).any(notice => notice.ending is none)
+}
+
+// ## What the page offers
+
+// Whether the user may do one thing, which is either to record a repair or to take one back.
+pub type Permission =
+  | given
+  | needs_other_inspector  // Only the user's own part in the shift stops them.
+  | handover_under_way(advice: Text)
+  | denied
+
+pub fn may_record(
+  user: User,
   db: State,
   crossing: Crossing,
-  sighting: Sighting,
+  target: ItemInShift,
+  previous_id: Text?,
+) -> Permission {
+  if not access.is_inspector(user) { return :denied }
+  inspectors_permission(user, db, target, obstacle_to_recording(db, crossing, target, previous_id))
+}
+
+pub fn may_take_back(
+  user: User,
+  db: State,
+  crossing: Crossing,
+  target: ItemInShift,
   repair_id: Str,
-) -> CallError? {
-  if refusal(db, crossing, sighting) is some(reason) { return reason }
-  latest = try since(db, sighting).last()
-  if latest.id != repair_id {
-    return calls.invalid("Only the item's latest repair in that shift can be taken back.")
-  }
+) -> Permission {
+  if not access.is_inspector(user) { return :denied }
+  inspectors_permission(user, db, target, obstacle_to_taking_back(db, crossing, target, repair_id))
+}
 
-  if not is_this_shift(db, sighting)
-      and notices_since(db, sighting).any(notice => notice.ending == :repaired(latest)) {
-    return calls.invalid("That repair closed a notice in a shift that has ended, so it's fixed.")
+fn inspectors_permission(
+  user: User,
+  db: State,
+  target: ItemInShift,
+  obstacle: Obstacle?,
+) -> Permission {
+  match obstacle {
+    some(:handover_under_way) => :handover_under_way(handover_refusal().message)
+    some(_) => :denied
+    none if access.needs_other_inspector(db, user, target.crossing_id) => :needs_other_inspector
+    none => :given
   }
-
-  none
 }

@@ -23,7 +23,7 @@ test "a repair makes that item's next fault new, and only the once" {
   play(() => {
     Crew { id, inspector, amr, badr, .. } = Crew()
     hand_over(id, amr, "fgggmg", badr, "fgggmg")
-    inspector.send(repairing(id, 1, whistle, each(Remedy.repaired, Remedy.replaced)))
+    inspector.send(repairing(id, 2, whistle, each(Remedy.repaired, Remedy.replaced)))
     hand_over(id, badr, "fgggmg", amr, "fgggmg")
     hand_over(id, amr, "fgggmg", badr, "fgggmg")
 
@@ -40,27 +40,30 @@ test "a repair is refused for a keeper, a good item, an old report, or during a 
   play(() => {
     Crew { id, inspector, amr, badr, .. } = Crew()
     hand_over(id, amr, "fgggmg", badr, "fgggmg")
-    expect badr.client.send(repairing(id, 1, red_lamp)) fails e and e.kind is :forbidden
-    for (number, item_id) in [
-      (1, green_lamp),
-      (1, -1),
-      (1, 99),
-      (2, red_lamp),
+    expect badr.client.send(repairing(id, 2, red_lamp)) fails e and e.kind is :forbidden
+    for (shift, item_id) in [
+      (2, green_lamp),
+      (2, -1),
+      (2, 99),
+      (3, red_lamp),
       (Int.max_value(), red_lamp),
+      (1, red_lamp),
+      (0, red_lamp),
+      (Int.min_value(), red_lamp),
     ] {
-      expect inspector.send(repairing(id, number, item_id)) fails e
+      expect inspector.send(repairing(id, shift, item_id)) fails e
         and e.message == "The book has no such fault."
     }
 
     hand_over(id, badr, "fgggmg", amr, "ggggmg")
-    expect inspector.send(repairing(id, 1, red_lamp)) fails e
+    expect inspector.send(repairing(id, 2, red_lamp)) fails e
       and e.message.contains("reported that item again")
 
     inspector.send(Server.setup.withdraw_item(id, whistle))
-    expect inspector.send(repairing(id, 2, whistle)) fails e and e.message.contains("withdrawn")
+    expect inspector.send(repairing(id, 3, whistle)) fails e and e.message.contains("withdrawn")
 
     _ = begin_handover(id, badr)
-    expect inspector.send(repairing(id, 2, red_lamp)) fails e
+    expect inspector.send(repairing(id, 3, red_lamp)) fails e
       and e.message.contains("A handover is under way")
   })
 }
@@ -71,7 +74,7 @@ test "of two repairs that are recorded at once, the second is refused" {
     hand_over(id, amr, "fggggg", badr, "fggggg")
     replies = simulate(
       only: [],
-      () => tasks.map_index(2, i => inspector.post_call(repairing(id, 1, red_lamp, Remedy.all[i]))),
+      () => tasks.map_index(2, i => inspector.post_call(repairing(id, 2, red_lamp, Remedy.all[i]))),
     )
     expect replies.count(reply => reply.status() == 200) == 1
     expect replies.count(reply => reply.contains("already been recorded")) == 1
@@ -122,18 +125,18 @@ test "a repair isn't taken back by a keeper, by a late call, or once a handover 
   play(() => {
     Crew { id, inspector, amr, badr, .. } = Crew()
     hand_over(id, amr, "fggggg", badr, "fggggg")
-    inspector.send(repairing(id, 1, red_lamp))
-    first = taking_back(id, 1, red_lamp, lamps_repair_id(inspector, id))
+    inspector.send(repairing(id, 2, red_lamp))
+    first = taking_back(id, 2, red_lamp, lamps_repair_id(inspector, id))
     expect badr.client.send(first) fails e and e.kind is :forbidden
     inspector.send(first)
 
-    inspector.send(repairing(id, 1, red_lamp))
+    inspector.send(repairing(id, 2, red_lamp))
     expect inspector.send(first) fails e and e.message.contains("already been taken back")
 
     _ = begin_handover(id, amr)
-    expect inspector.send(Server.crossings.standings(id))[red_lamp].fault?.permission.is_given
-      == false
-    second = taking_back(id, 1, red_lamp, lamps_repair_id(inspector, id))
+    expect inspector.send(Server.crossings.standings(id))[red_lamp].fault?.may_take_back
+      is some(:handover_under_way(_))
+    second = taking_back(id, 2, red_lamp, lamps_repair_id(inspector, id))
     expect inspector.send(second) fails e and e.message.contains("under way")
   })
 }
@@ -144,7 +147,7 @@ test "during a handover, only a fault that has been found good can have its repa
     crew = Crew()
     Crew { id, inspector, dina, .. } = crew
     write_three_faults(crew)
-    inspector.send(repairing(id, 4, red_lamp))
+    inspector.send(repairing(id, 5, red_lamp))
     _ = begin_handover(id, dina)
 
     (tab, last_cells) = (inspector.open_tab("/crossings/{id}/faults"), css("tbody td:last-child"))
@@ -171,8 +174,8 @@ fn changes_at(id: Str, inspector: TestClient, keeper_id: Str) -> List<ExportCall
   mended = inspector.send(Server.crossings.standings(id))[whistle].fault else panic("it was lost")
   duty = inspector.send(Server.roster.get(id)).duty
   [
-    repairing(id, mended.latest.number, red_lamp),
-    Server.repairs.take_back(mended.latest, mended.repair?.id else panic("it was replaced")),
+    repairing(id, mended.target.shift, red_lamp),
+    Server.repairs.take_back(mended.target, mended.repair?.id else panic("it was replaced")),
     Server.setup.add_item(id, :other, "Key"),
     Server.setup.withdraw_item(id, green_lamp),
     Server.roster.put_on_duty(id, Seen.of(duty), keeper_id),
@@ -189,7 +192,7 @@ test "a keeper who's made an admin has no powers at his own crossing until his s
     inspector.send(Server.roster.post(zifta, dina.id))
     put_on_duty(inspector, zifta, dina)
     hand_over(zifta, dina, "fgggmg", sami, "fgggmg")
-    for crossing_id in [id, zifta] { inspector.send(repairing(crossing_id, 1, whistle)) }
+    for crossing_id in [id, zifta] { inspector.send(repairing(crossing_id, 2, whistle)) }
     inspector.send(Server.people.set_role(amr.id, :admin))
 
     for call in changes_at(zifta, amr.client, dina.id) { amr.client.send(call) }
@@ -202,7 +205,7 @@ test "a keeper who's made an admin has no powers at his own crossing until his s
     }
 
     hand_over(id, dina, "fgggmg", badr, "fgggmg")
-    inspector.send(repairing(id, 2, whistle))
+    inspector.send(repairing(id, 3, whistle))
     for call in changes_at(id, amr.client, dina.id) { amr.client.send(call) }
   })
 }
@@ -212,7 +215,7 @@ test "an inspector sees all of his own shift, and is told that another has to ch
   play(() => {
     Crew { id, inspector, amr, badr, dina } = Crew()
     hand_over(id, amr, "fgggmg", badr, "fgggmg")
-    inspector.send(repairing(id, 1, whistle))
+    inspector.send(repairing(id, 2, whistle))
     inspector.send(Server.people.set_role(badr.id, :inspector))
 
     tab = badr.client.open_tab("/")
@@ -299,23 +302,23 @@ test "an item that fails again is repaired again, and only its latest repair is 
     hand_over(id, amr, "gggggg", badr, "gggggg")
     hand_over(id, badr, "fggggg", dina, "fggggg")
     for item_id in [whistle, red_lamp, red_lamp] { dina.client.send(raising(id, item_id)) }
-    inspector.send(repairing(id, 2, red_lamp))
+    inspector.send(repairing(id, 3, red_lamp))
     first_id = closing_id(inspector, id)
-    expect inspector.send(repairing(id, 2, red_lamp, previous_id: first_id)) fails e
+    expect inspector.send(repairing(id, 3, red_lamp, previous_id: first_id)) fails e
       and e.message.contains("already been recorded")
 
     // This comes from a form that was opened before the first repair.
     dina.client.send(raising(id, red_lamp, :missing))
-    expect inspector.send(repairing(id, 2, red_lamp)) fails e
+    expect inspector.send(repairing(id, 3, red_lamp)) fails e
       and e.message.contains("already been recorded")
 
-    inspector.send(repairing(id, 2, red_lamp, :replaced, previous_id: first_id))
+    inspector.send(repairing(id, 3, red_lamp, :replaced, previous_id: first_id))
     expect notice_lines(inspector, id)[0] == "3.4 red_lamp missing Dina replaced by Admin"
-    expect inspector.send(taking_back(id, 2, red_lamp, first_id)) fails e
+    expect inspector.send(taking_back(id, 3, red_lamp, first_id)) fails e
       and e.message.contains("latest")
-    expect not inspector.send(Server.faults.history(id))[0].permission.is_given
+    expect inspector.send(Server.faults.history(id))[0].may_take_back == :denied
 
-    inspector.send(taking_back(id, 2, red_lamp, closing_id(inspector, id)))
+    inspector.send(taking_back(id, 3, red_lamp, closing_id(inspector, id)))
     expect notice_lines(inspector, id) == [
       "3.4 red_lamp missing Dina open",
       "3.3 red_lamp faulty Dina repaired by Admin",
@@ -324,7 +327,7 @@ test "an item that fails again is repaired again, and only its latest repair is 
     ]
     expect inspector.send(Server.faults.history(id))[0].outcome == :repaired
 
-    inspector.send(taking_back(id, 2, red_lamp, first_id))
+    inspector.send(taking_back(id, 3, red_lamp, first_id))
     expect notice_lines(inspector, id).all(line => line.ends_with("open"))
     expect inspector.send(Server.faults.history(id))[0].outcome == :open
   })
@@ -336,12 +339,12 @@ test "a repair that closed a notice is fixed once its shift ends, even if the it
     marks = each("gggggg", "fggggg")
     hand_over(id, amr, marks, badr, marks)
     badr.client.send(raising(id, red_lamp))
-    inspector.send(repairing(id, 1, red_lamp))
+    inspector.send(repairing(id, 2, red_lamp))
     hand_over(id, badr, "gggggg", dina, "gggggg")
 
-    expect inspector.send(taking_back(id, 1, red_lamp, closing_id(inspector, id))) fails e
+    expect inspector.send(taking_back(id, 2, red_lamp, closing_id(inspector, id))) fails e
       and e.message.contains("so it's fixed")
-    expect inspector.send(Server.faults.history(id)).all(fault => not fault.permission.is_given)
+    expect inspector.send(Server.faults.history(id)).all(fault => fault.may_take_back == :denied)
   })
 }
 
@@ -354,15 +357,15 @@ test "a repair that's noted late closes no notice, and can't be of a notice alon
     dina.client.send(raising(id, red_lamp))
     notices = notice_lines(inspector, id)
 
-    expect inspector.send(repairing(id, 1, whistle)) fails e
+    expect inspector.send(repairing(id, 2, whistle)) fails e
       and e.message == "That notice is no longer open."
-    inspector.send(repairing(id, 1, red_lamp))
+    inspector.send(repairing(id, 2, red_lamp))
     expect notice_lines(inspector, id) == notices
     late = inspector.send(Server.faults.history(id))[0].repair else panic("it was just noted")
-    expect inspector.send(repairing(id, 1, red_lamp, previous_id: late.id)) fails e
+    expect inspector.send(repairing(id, 2, red_lamp, previous_id: late.id)) fails e
       and e.message.contains("already been recorded")
 
-    inspector.send(taking_back(id, 1, red_lamp, late.id))
+    inspector.send(taking_back(id, 2, red_lamp, late.id))
     expect notice_lines(inspector, id) == notices
   })
 }

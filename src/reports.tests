@@ -115,7 +115,7 @@ test "the book has a row for each handover, with a stamp under each item" with t
     expect tab.is_visible("The first handover will be written here.")
 
     hand_over(id, amr, "fggggm", badr, "fggggg")
-    inspector.send(repairing(id, 1, red_lamp))
+    inspector.send(repairing(id, 2, red_lamp))
     for item_id in green_lamp..=whistle { inspector.send(Server.setup.withdraw_item(id, item_id)) }
     hand_over(id, badr, "fm", dina, "fm")
 

@@ -65,12 +65,12 @@ fn write_varied_book(crew: Crew) {
   wait(67m)
   dina.client.send(Server.notices.cancel(id, 2, 1))
   wait(67m)
-  inspector.send(repairing(id, 1, telephone, :replaced, note: "Borrowed"))
+  inspector.send(repairing(id, 2, telephone, :replaced, note: "Borrowed"))
   inspector.send(Server.setup.add_item(id, :other, "Gate key"))
   gate_key = telephone + 1
   wait(24h)
   hand_over(id, dina, "mfffmff", amr, "mffgmgf")
-  inspector.send(repairing(id, 2, red_flag, note: "Stitched"))
+  inspector.send(repairing(id, 3, red_flag, note: "Stitched"))
   amr.client.send(raising(id, gate_key))
   inspector.send(Server.setup.withdraw_item(id, gate_key))
   wait(67m)
@@ -117,7 +117,7 @@ test "a search for any word in a table finds just the rows that show it" {
         crew.inspector
       }
       "on duty" => {
-        crew.inspector.send(repairing(crew.id, 3, telephone))
+        crew.inspector.send(repairing(crew.id, 4, telephone))
         crew.inspector.send(Server.people.set_role(crew.badr.id, :inspector))
         crew.badr.client
       }

@@ -157,10 +157,10 @@ def mend_whistle(crossing):
     def whistle():
         return inspector.call("crossings/standings", id=crossing)[WHISTLE]
 
-    sighting = whistle()["sighting"]
-    inspector.call("repairs/record", sighting=sighting, previous_id=None, remedy="replaced", note="")
+    target = whistle()["target"]
+    inspector.call("repairs/record", target=target, previous_id=None, remedy="replaced", note="")
     assert whistle()["notices"] == []
-    inspector.call("repairs/take_back", sighting=sighting, repair_id=whistle()["repair"]["id"])
+    inspector.call("repairs/take_back", target=target, repair_id=whistle()["repair"]["id"])
     assert [notice["number"] for notice in whistle()["notices"]] == list(range(1, FLOOD + 1))
 
 

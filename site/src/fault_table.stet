@@ -28,12 +28,12 @@ pub data Problem {
   fault: Fault?,
   notices: List<ShownNotice>,
   job: RepairJob,
-  permission: Permission,
+  may_record: Permission,
 }
 
 pub fn Problem.of_fault(fault: Fault) -> Problem {
-  job = RepairJob { item: fault.item, sighting: fault.latest, is_waiting: fault.outcome == :open }
-  Problem { crossing: fault.crossing, fault, notices: [], job, permission: fault.permission }
+  job = RepairJob { item: fault.item, target: fault.target, is_waiting: fault.outcome == :open }
+  Problem { crossing: fault.crossing, fault, notices: [], job, may_record: fault.may_record }
 }
 
 pub fn Problem.of_waiting(crossing: Str, standing: Standing) -> Problem {
@@ -42,12 +42,12 @@ pub fn Problem.of_waiting(crossing: Str, standing: Standing) -> Problem {
     fault: open_fault(standing),
     notices: standing.notices,
     job: repair_job(standing),
-    permission: standing.permission,
+    may_record: standing.may_record,
   }
 }
 
 fn Problem.outcome_name(self) -> Text { outcome_name(@fault?.outcome else :open) }
-fn Problem.crossing_id(self) -> Text { @job.sighting.crossing_id }
+fn Problem.crossing_id(self) -> Text { @job.target.crossing_id }
 
 // ## The cells
 
@@ -55,7 +55,7 @@ type Heading = item | crossing | outcome | last_report | shifts | reported | act
 
 // This is all that a cell shows apart from a button, and all that a search finds in it.
 fn cell_phrase(problem: Problem, heading: Heading) -> Phrase {
-  Problem { crossing, fault, job, permission, .. } = problem
+  Problem { crossing, fault, job, may_record, .. } = problem
   match heading {
     :item => :div("item", [:picture(job.item.kind), :strong(none, item_name(job.item))])
     :crossing => :link("crossing", crossing, "/crossings/{problem.crossing_id()}")
@@ -64,8 +64,9 @@ fn cell_phrase(problem: Problem, heading: Heading) -> Phrase {
     :shifts =>
       :strong("lasted", fault.map(it => shifts_text(it.shifts)) else translate("This shift"))
     :reported => first_report_cell(problem)
-    :actions if fault?.repair is none => why_no_repair(job, permission)
-    :actions => why_no_take_back(permission)
+    :actions if fault is some(mended) and mended.repair is not none =>
+      why_no_take_back(mended.may_take_back)
+    :actions => why_no_repair(may_record)
   }
 }
 
@@ -108,15 +109,15 @@ view Cell(problem: Problem, heading: Heading) {
 
   <PhraseText phrase={cell_phrase(problem, heading)}/>
   if heading != :actions { return }
-  if problem.fault?.repair is some(repair) {
+  if problem.fault is some(mended) and mended.repair is some(repair) {
     <TakeBackButton
       item={@job.item}
-      sighting={@job.sighting}
+      target={@job.target}
       repair_id={repair.id}
-      permission={problem.permission}
+      permission={mended.may_take_back}
     />
   } else {
-    <RepairButton job={@job} permission={problem.permission}/>
+    <RepairButton job={@job} permission={problem.may_record}/>
   }
 }
 

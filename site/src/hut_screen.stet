@@ -54,11 +54,11 @@ view ItemTile(id: Text, standing: Standing, may_cancel: Bool) {
       </div>
       <TakeBackButton
         item={standing.item}
-        sighting={standing.sighting}
+        target={standing.target}
         repair_id={repair.id}
-        permission={standing.permission}
+        permission={standing.may_take_back}
       />
-      <PhraseText phrase={why_no_take_back(standing.permission)}/>
+      <PhraseText phrase={why_no_take_back(standing.may_take_back)}/>
     }
     for notice in standing.notices key notice.number {
       <div class="open-notice is-noticed">
@@ -67,8 +67,8 @@ view ItemTile(id: Text, standing: Standing, may_cancel: Bool) {
       </div>
     }
     if standing.is_waiting {
-      <RepairButton job={repair_job(standing)} permission={standing.permission}/>
-      <PhraseText phrase={why_no_repair(repair_job(standing), standing.permission)}/>
+      <RepairButton job={repair_job(standing)} permission={standing.may_record}/>
+      <PhraseText phrase={why_no_repair(standing.may_record)}/>
     }
     if not standing.recent.is_empty() { <Sleepers id={id} checks={standing.recent}/> }
   </li>

@@ -5,7 +5,7 @@ import widgets/dialog
 import widgets/toasts
 import ../../src/crossings { Standing }
 import ../../src/equipment { Item }
-import ../../src/repairs { Permission, Sighting }
+import ../../src/repairs { ItemInShift, Permission }
 import ./form_dialog { FormButtons, FormDialog }
 import ./items { item_name }
 import ./layout { Field }
@@ -19,40 +19,41 @@ table Say               | text: Literal? {
 Say is translated
 
 // What a repair would be of. One that's noted late isn't of anything that's waiting.
-pub data RepairJob { item: Item, sighting: Sighting, previous_id: Text? = none, is_waiting: Bool }
+pub data RepairJob { item: Item, target: ItemInShift, previous_id: Text? = none, is_waiting: Bool }
 
 pub fn repair_job(standing: Standing) -> RepairJob {
-  Standing { item, sighting, repair, is_waiting, .. } = standing
-  RepairJob { item, sighting, previous_id: repair?.id, is_waiting }
+  Standing { item, target, repair, is_waiting, .. } = standing
+  RepairJob { item, target, previous_id: repair?.id, is_waiting }
 }
 
 // What's said in place of each button, if anything.
-pub fn why_no_repair(job: RepairJob, permission: Permission) -> Phrase {
-  if permission.needs_other_inspector {
-    return :small(
-      "muted other-inspector",
-      translate("Another inspector has to record its repair."),
-      none,
-    )
-  }
-
-  if job.is_waiting and permission.why_not is some(reason) {
-    :small("muted", translate("Handover under way"), translate(reason))
-  } else {
-    :blank
+pub fn why_no_repair(permission: Permission) -> Phrase {
+  match permission {
+    :needs_other_inspector =>
+      other_inspector(translate("Another inspector has to record its repair."))
+    :handover_under_way(advice) =>
+      :small("muted", translate("Handover under way"), translate(advice))
+    :given | :denied => :blank
   }
 }
 
 pub fn why_no_take_back(permission: Permission) -> Phrase {
-  if not permission.needs_other_inspector { return :blank }
-  :small("muted other-inspector", translate("Only another inspector can take this back."), none)
+  match permission {
+    :needs_other_inspector =>
+      other_inspector(translate("Only another inspector can take this back."))
+    :given | :handover_under_way(_) | :denied => :blank
+  }
+}
+
+fn other_inspector(take sentence: Text) -> Phrase {
+  :small("muted other-inspector", sentence, none)
 }
 
 pub view RepairButton(job: RepairJob, permission: Permission) {
   // This is the job as it was when the dialog opened, so the server can tell if it has moved on.
   var chosen: RepairJob? = none
 
-  if permission.is_given {
+  if permission == :given {
     <button class="small" aria-label={say(:record(item_name(job.item)))} on.click={@chosen = job}>
       <Icon name={icons.wrench}/>
       {translate("Record a repair")}
@@ -61,10 +62,10 @@ pub view RepairButton(job: RepairJob, permission: Permission) {
   if @chosen is some(chosen) { <RepairDialog job={chosen} on.close={@chosen = none}/> }
 }
 
-pub view TakeBackButton(item: Item, sighting: Sighting, repair_id: Text, permission: Permission) {
+pub view TakeBackButton(item: Item, target: ItemInShift, repair_id: Text, permission: Permission) {
   live title = say(:take_back(item_name(item)))
 
-  action take_back(seen: Sighting, seen_id: Text) {
+  action take_back(seen: ItemInShift, seen_id: Text) {
     skip if running
 
     is_sure = await dialog.confirm(
@@ -75,8 +76,8 @@ pub view TakeBackButton(item: Item, sighting: Sighting, repair_id: Text, permiss
     if is_sure { await Server.repairs.take_back(seen, seen_id) }
   }
 
-  if permission.is_given {
-    <button class="ghost small" aria-label={@title} on.click={take_back(sighting, repair_id)}>
+  if permission == :given {
+    <button class="ghost small" aria-label={@title} on.click={take_back(target, repair_id)}>
       <Icon name={icons.undo_2}/>
       {translate("Take back")}
     </button>
@@ -87,7 +88,7 @@ view RepairDialog(job: RepairJob, on.close) {
   <FormDialog title={say(:record(item_name(job.item)))} on.close={on.close()}>
     <form
       on.submit={
-        await Server.repairs.record(job.sighting, job.previous_id, form)
+        await Server.repairs.record(job.target, job.previous_id, form)
         toasts.show(translate("The repair is in the book."), kind: :success)
         on.close()
       }

@@ -19,7 +19,7 @@ pub data Handover {
   outgoing_saved: Moment? = none,
   incoming_saved: Moment? = none,
   lines: Map<Int, Line>,
-  renames: Int = 0,  // This fixes the names on it, as renames.stet explains.
+  renames: Int = 0,  // This fixes the names on it, as names.stet explains.
 }
 
 // Opens the sealed list, writes both lists into the book, and gives the incoming keeper the hut.

@@ -3,7 +3,7 @@
 // says.
 import calls { Edit, ExportCall, Seen }
 import server/scenarios { TestClient, kill, start }
-import ./account { UserName }
+import ./account
 import ./crossing { Sign }
 import ./crossings
 import ./handovers

@@ -4,8 +4,8 @@ import ./access
 import ./blame
 import ./crossing { Crossing }
 import ./equipment { Item }
+import ./names { name_at }
 import ./notices
-import ./renames { name_at }
 import ./repairs { ItemInShift, Permission, Remedy, Repair, ShownRepair }
 import ./sorting { Line, Verdict }
 import ./state { State }

@@ -2,8 +2,8 @@
 import calls { Seen }
 import server/backend { Tx, User }
 import ./access
-import ./account
 import ./crossing { Crossing, OpenHandover, Pair, Shift }
+import ./names
 import ./roster { Duty, Keeper }
 import ./state { State }
 
@@ -32,7 +32,7 @@ pub fn status_at(user: User, db: State, id: Str, crossing: Crossing) -> Status {
   Status {
     duty: Duty(shift),
     began: shift.began,
-    on_duty: shift.on_duty().map(keeper_id => account.name_of(db, keeper_id)),
+    on_duty: shift.on_duty().map(keeper_id => names.name_of(db, keeper_id)),
     is_my_shift: shift.on_duty() == user.id,
     may_raise_notice: shift.on_duty() == user.id and shift.handover is none,
     may_begin_with: incoming_choices(user, db, crossing, shift)
@@ -63,8 +63,8 @@ fn progress(user: User, db: State, id: Str, open: OpenHandover) -> Progress {
 
 fn side(user: User, db: State, id: Str, keeper_id: Str) -> Side {
   Side {
-    name: account.name_of(db, keeper_id),
-    bare_name: account.bare_name(db, keeper_id),
+    name: names.name_of(db, keeper_id),
+    bare_name: names.bare_name(db, keeper_id),
     is_me: keeper_id == user.id,
     has_saved: db.sealed_lists.get(id)?.owner == keeper_id,
   }

@@ -18,17 +18,12 @@ import ./main { play, play_on }
 import ./notices
 import ./people
 import ./profiles { Profile }
-import ./renames { name_at, set_name }
 import ./reports
 import ./reset
 import ./roles { Role }
 import ./roster
-import ./state { State, UserName }
 
 // ## Choosing a name
-
-expect ["Amr", "ع", "7", "٧", "\u{200f}م.", "(x)"].all(name => can_be_seen(name))
-expect not can_be_seen(" .-_\u{0}\u{301}\u{64e}\u{115f}\u{200f}\u{2800}\u{3164}\u{ffa0}\u{13441}")
 
 fn change_own_name(tab: BrowserTab, name: Str) {
   tab.type("Name", name)
@@ -453,8 +448,11 @@ fn people_called(names: [UserName]) -> State {
   db
 }
 
+// A name that can't be given today is saved over a stand-in, as an earlier release would have.
 fn rename(edit db: State, who: Who, name: UserName) {
-  set_name(edit db, saved_state.fake_tx(who.name, Moment.epoch()), who.name, name)
+  checked = new_name(name) catch _ { new_name("stand-in") }
+  set_name(edit db, saved_state.fake_tx(who.name, Moment.epoch()), who.name, checked)
+  if checked.text != name { db.names.put(who.name, name) }
 }
 
 fn everyone_at(db: State, renames: Int) -> List<Text> {
@@ -740,7 +738,7 @@ test "a direction mark anywhere in a saved name changes nothing that's shown" {
     ] {
       shown = ["{start}{mark}{end}", "{start}{end}"].map(name => {
         var db = people_called([UserName.of(name) else panic("it's short"), "Badr", "Dina"])
-        today = [account.name_of(db, "amr"), account.bare_name(db, "amr"), name_at(db, "amr", 0)]
+        today = [name_of(db, "amr"), bare_name(db, "amr"), name_at(db, "amr", 0)]
         rename(edit db, :amr, "Sami")
         today + everyone_at(db, 0)
       })

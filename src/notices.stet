@@ -4,7 +4,7 @@ import server/backend { Tx, User }
 import ./access
 import ./crossing { Crossing }
 import ./equipment { Item }
-import ./renames { name_at }
+import ./names { name_at }
 import ./repairs { Repair, ShownRepair }
 import ./sorting { Condition, Note }
 import ./state { State }

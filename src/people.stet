@@ -9,11 +9,9 @@ import server/backend { After, Staff, Tx }
 import server/members
 import server/password_reset
 import ./access
-import ./account
-import ./account { UserName }
 import ./account_mail
+import ./names { UserName }
 import ./profiles
-import ./renames
 import ./roles
 import ./roles { Role }
 import ./state { database, State }
@@ -43,7 +41,7 @@ pub data Person {
 export query list(staff: Staff) -> List<Person> {
   database.members().list().items.map(member => Person {
     id: member.id,
-    name: account.bare_name(database.state(), member.id),
+    name: names.bare_name(database.state(), member.id),
     email: member.name,
     role: roles.with_rank(member.role),
     is_invited: member.invited,
@@ -65,13 +63,13 @@ data Invitation { name: UserName, email: Text, role: Role }
 Invitation is backend.Change {
   fn save(self, staff: Staff, edit db: State, edit tx: Tx) {
     if @role is not :keeper { roles.check_at_least(staff.role, :admin) }
-    name = account.new_name(@name)
+    name = names.new_name(@name)
     member = password_reset.invite(edit tx, @email, members.as_staff(staff), database)
     members.set_role(edit tx, member.id, @role.rank(), members.as_staff(staff), database)
 
     // Inviting someone again may change their name.
     access.check_may_rename(db, staff, tx, member.id)
-    renames.set_name(edit db, tx, member.id, name)
+    names.set_name(edit db, tx, member.id, name)
     profiles.refresh(edit db, tx, member.id)
   }
 }
@@ -91,13 +89,13 @@ export mutation rename(
   id: Text,
   change: Edit<Text>,
 ) -> Text {
-  claim if succeeds { renames.only_renames(old db, db, id, result) } else { identical(db, old db) }
+  claim if succeeds { names.only_renames(old db, db, id, result) } else { identical(db, old db) }
   claim identical(tx.members, old tx.members)
 
   access.check_may_rename(db, staff, tx, id)
-  name = account.new_name(change.over(account.bare_name(db, id)))
-  renames.set_name(edit db, tx, id, name)
-  name
+  name = names.new_name(change.over(names.bare_name(db, id)))
+  names.set_name(edit db, tx, id, name)
+  name.text
 }
 
 export mutation set_role(staff: Staff, edit db: State, edit tx: Tx, id: Text, role: Role) {

@@ -4,8 +4,8 @@ import server/backend { Staff, Tx, User }
 import server/store
 import ./access
 import ./crossing { Crossing, handover_refusal }
+import ./names { name_at }
 import ./notices { Notice }
-import ./renames { name_at }
 import ./sorting { Note }
 import ./state { State }
 

@@ -7,8 +7,8 @@ import ./book { Handover }
 import ./crossing { Crossing }
 import ./equipment { Item }
 import ./faults { Origin }
+import ./names { name_at }
 import ./notices { ShownNotice }
-import ./renames { name_at }
 import ./repairs { Remedy }
 import ./sorting { Line, Verdict }
 import ./state { State }

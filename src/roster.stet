@@ -3,8 +3,8 @@
 import calls { Seen }
 import server/backend { Staff, Tx }
 import ./access
-import ./account
 import ./crossing { Crossing, Shift }
+import ./names
 import ./roles { Role }
 import ./state { State }
 
@@ -16,7 +16,7 @@ pub data Duty { shift: Int, keeper_id: Text? }
 pub data Roster { keepers: List<Keeper>, duty: Duty }
 
 pub fn Keeper.new(db: State, id: Str) -> Keeper {
-  Keeper { id, name: account.name_of(db, id), bare_name: account.bare_name(db, id) }
+  Keeper { id, name: names.name_of(db, id), bare_name: names.bare_name(db, id) }
 }
 
 pub fn Duty.new(shift: Shift) -> Duty { Duty { shift: shift.number, keeper_id: shift.on_duty() } }

@@ -7,10 +7,10 @@ import ./helpers {
   renaming_self, repairing, telephone, whistle,
 }
 import ./main { play }
-import ./names { can_be_seen }
 import ./notices
 import ./people
 import ./setup
+import ./spelling { can_be_seen }
 
 with scenarios, test_tabs
 

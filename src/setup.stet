@@ -4,8 +4,8 @@ import server/backend { Staff, Tx }
 import ./access
 import ./crossing { Crossing, Shift, Sign }
 import ./equipment { Item, Kind, Label }
-import ./names { name_key }
 import ./notices
+import ./spelling { check_can_be_seen, name_key }
 import ./state { State }
 
 export mutation open_crossing(_: Staff, edit db: State, edit tx: Tx, sign: Sign) -> Text {
@@ -67,7 +67,7 @@ export mutation withdraw_item(staff: Staff, edit db: State, edit tx: Tx, id: Tex
 }
 
 fn check_name(db: State, id: Str, name: Str) {
-  names.check_can_be_seen(name)
+  check_can_be_seen(name)
   for row in db.crossings.all() {
     if row.key() != id and name_key(row.value().sign.name) == name_key(name) {
       fail calls.invalid("Another crossing has that name.", field: "name")

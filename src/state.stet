@@ -6,18 +6,14 @@ import server/store
 import ./blame
 import ./book { Handover, Marks }
 import ./crossing { Crossing, Shift }
-import ./names { can_be_seen, name_key }
+import ./names { UserName, are_all_counted }
 import ./notices { Notice }
 import ./profiles { Profile }
-import ./renames { are_all_counted }
 import ./repairs { Repairs }
 import ./roles { Role }
 import ./rules
 import ./sorting { Line }
-
-// A form shows the message that follows each `where`.
-pub type UserName = Text
-  where not it.is_blank() and it.char_count() <= 100, "Enter a name of up to 100 characters."
+import ./spelling { can_be_seen, name_key }
 
 pub type State {
   // By user id. Other people are shown these, with an email address only if two are the same.

@@ -116,6 +116,41 @@ fn repair(
   db.repairs.put(("x", number, item_id), Repairs { done: [done] })
 }
 
+fn add_flag(edit hut: Crossing, id: Int = flag) { hut.items.push(Item { id, kind: :red_flag }) }
+
+fn notice_by(keeper_id: Str, item_id: Int = lamp) -> Notice {
+  Notice { item_id, condition: :faulty, note: "", keeper_id, raised: start_of(3) }
+}
+
+fn raise(edit db: State, take notice: Notice = notice_by("amr"), shift: Int = 2, number: Int = 1) {
+  db.notices.put(("x", shift, number), notice)
+}
+
+fn end_notice(edit db: State, take ending: Ending?, number: Int = 1) {
+  _ = db.notices.update(("x", 2, number), notice => { notice.ending = ending })
+}
+
+// Amr has raised a notice on the red lamp, and the hut has a flag too.
+fn with_notice(first_marks: Str = "gg") -> State {
+  var db = in_shift(first_marks)
+  _ = db.crossings.update("x", hut => add_flag(edit hut))
+  raise(edit db)
+  db
+}
+
+fn repair_called(id: Str) -> Repair {
+  Repair { id, remedy: :repaired, note: "", inspector_id: "nadia", recorded: start_of(3) }
+}
+
+// Sets the red lamp's repairs in shift 2.
+fn set_repairs(edit db: State, ids: [Str]) {
+  if ids.is_empty() {
+    db.repairs.remove(("x", 1, lamp))
+  } else {
+    db.repairs.put(("x", 1, lamp), Repairs { done: ids.map(id => repair_called(id)) })
+  }
+}
+
 // Returns the name of the rule that this edit breaks, if any. Nadia is the inspector.
 fn broken_rule(before: State, user_id: Str, make_edit: fn(edit State)) -> Text? {
   broken_as(before, user_id, if user_id == "nadia" { :inspector } else { :keeper }, make_edit)
@@ -127,6 +162,12 @@ fn broken_as(before: State, user_id: Str, role: Role, make_edit: fn(edit State))
   saved_state.run_rules(before, after, edit tx)
   tx.broken_rule.map(rule => "{rule.text()}")
 }
+
+fn broken_by_inspector(before: State, set_up: fn(edit Crossing)) -> Text? {
+  broken_rule(before, "nadia", db => { _ = db.crossings.update("x", hut => set_up(edit hut)) })
+}
+
+// ## Names
 
 test "only an inspector can set someone else's name" {
   expect broken_rule(in_shift(), each("amr", "nadia"), db => db.names.put("amr", "Amr")) is none
@@ -240,6 +281,8 @@ test "a profile is a true copy of its account" {
   }
 }
 
+// ## Crossings
+
 test "only an inspector sets up a crossing" {
   for (user_id, broken) in [
     ("nadia", none),
@@ -252,12 +295,6 @@ test "only an inspector sets up a crossing" {
     }) == broken
   }
 }
-
-fn broken_by_inspector(before: State, set_up: fn(edit Crossing)) -> Text? {
-  broken_rule(before, "nadia", db => { _ = db.crossings.update("x", hut => set_up(edit hut)) })
-}
-
-fn add_flag(edit hut: Crossing, id: Int = flag) { hut.items.push(Item { id, kind: :red_flag }) }
 
 test "an item is never renamed, removed or brought back" {
   rule = "an item is never renamed, removed or brought back"
@@ -301,6 +338,8 @@ test "a keeper who's on duty or taking over stays posted" {
   expect broken_by_inspector(in_handover(), hut => { hut.keeper_ids = ["amr", "badr"] }) is none
   expect broken_by_inspector(in_handover(), hut => { hut.keeper_ids = ["amr", "dina"] }) == rule
 }
+
+// ## Shifts
 
 test "the keeper on duty hands over to one who's posted there" {
   rule = "the keeper on duty hands over to one who's posted there"
@@ -409,6 +448,8 @@ test "a sealed list doesn't outlast its handover" {
     == "a sealed list doesn't outlast its handover"
 }
 
+// ## Lists
+
 test "only the two keepers save lists, and each saves their own" {
   rule = "only the two keepers save lists, and each saves their own"
   expect broken_rule(in_handover(), "amr", db => seal(edit db, "amr", 'g')) is none
@@ -424,6 +465,8 @@ test "a keeper can't throw away the other's list" {
   expect broken_rule(in_handover(), "badr", db => seal(edit db, "badr", 'g')) == rule
   expect broken_rule(in_handover(), "badr", db => call_off(edit db)) == rule
 }
+
+// ## The book
 
 test "a finished handover never changes" {
   (rule, user_id) = ("a finished handover never changes", each("amr", "nadia"))
@@ -626,6 +669,24 @@ test "a problem keeps the date of its first report" {
     == "a problem keeps the date of its first report"
 }
 
+test "saved pages have to agree with each other, and with the repairs" {
+  var db = in_handover("ff")
+  repair(edit db)
+  finish(edit db, "ff", :new)
+  expect blame.are_all_pages_sound(db)
+
+  match each(0..4) {
+    0 => db.repairs.remove(("x", 1, lamp))
+    1 => db.shifts.put("x", shift_of("amr", 2))
+    2 => finish(edit db, "ff", :inherited, since: 1)
+    else => finish(edit db, "ff", :good, since: none)
+  }
+
+  expect not blame.are_all_pages_sound(db)
+}
+
+// ## Repairs
+
 test "only an inspector changes repairs, and none that a verdict rests on" {
   rule = "only an inspector changes repairs, and none that a verdict rests on"
   expect broken_rule(in_shift("ff"), "nadia", db => repair(edit db)) is none
@@ -660,76 +721,65 @@ test "a repair is of a reported fault or an open notice, and says who recorded i
   expect broken_rule(noticed, "nadia", db => repair(edit db)) == rule
 }
 
-// Each of an inspector's powers, used on a shift that Dina shared with Amr.
-fn use_power(edit db: State, power: Int, user_id: Str) {
-  match power {
-    0 => {
-      _ = db.crossings.update("x", hut => { hut.sign.name = "Zifta" })
-    }
-    1 => { _ = db.crossings.update("x", hut => add_flag(edit hut)) }
-    2 => {
-      _ = db.crossings.update("x", hut => hut.keeper_ids.push("sami"))
-    }
-    3 => set_keepers(edit db, ["dina", "amr", "badr"])
-    4 => repair(edit db, inspector_id: user_id)
-    else => call_off(edit db)
-  }
-}
-
-test "an inspector who's part of a shift is held to a keeper's rules there" {
-  (role, power) = (each(Role.inspector, Role.admin), each(0..6))
-  var before = in_shift("ff")
-  set_keepers(edit before, ["dina", "amr"])
-  var involved: List<Text> = ["dina", "amr"]
-  if power is 0 | 2 | 5 {
-    begin(edit before, "amr", "badr")
-    if each(false, true) { seal(edit before, each("amr", "badr"), 'f') }
-    involved.push("badr")
+// The red lamp has had two notices, and each was closed by a repair of its own.
+fn twice_repaired() -> State {
+  var db = with_notice()
+  raise(edit db, number: 2)
+  set_repairs(edit db, ["a", "b"])
+  for i, id in ["a", "b"] {
+    end_notice(edit db, :repaired(repair_called(id)), number: i + 1)
   }
 
-  for user_id in ["dina", "amr", "badr", "nadia"] {
-    as_keeper = broken_as(before, user_id, :keeper, db => use_power(edit db, power, user_id))
-    as_staff = broken_as(before, user_id, role, db => use_power(edit db, power, user_id))
-    expect as_keeper is not none or (power == 5 and user_id is "amr" | "badr")
-    expect as_staff == (if involved.has(user_id) { as_keeper } else { none })
-  }
-}
-
-test "saved pages have to agree with each other, and with the repairs" {
-  var db = in_handover("ff")
-  repair(edit db)
-  finish(edit db, "ff", :new)
-  expect blame.are_all_pages_sound(db)
-
-  match each(0..4) {
-    0 => db.repairs.remove(("x", 1, lamp))
-    1 => db.shifts.put("x", shift_of("amr", 2))
-    2 => finish(edit db, "ff", :inherited, since: 1)
-    else => finish(edit db, "ff", :good, since: none)
-  }
-
-  expect not blame.are_all_pages_sound(db)
-}
-
-fn notice_by(keeper_id: Str, item_id: Int = lamp) -> Notice {
-  Notice { item_id, condition: :faulty, note: "", keeper_id, raised: start_of(3) }
-}
-
-fn raise(edit db: State, take notice: Notice = notice_by("amr"), shift: Int = 2, number: Int = 1) {
-  db.notices.put(("x", shift, number), notice)
-}
-
-fn end_notice(edit db: State, take ending: Ending?, number: Int = 1) {
-  _ = db.notices.update(("x", 2, number), notice => { notice.ending = ending })
-}
-
-// Amr has raised a notice on the red lamp, and the hut has a flag too.
-fn with_notice(first_marks: Str = "gg") -> State {
-  var db = in_shift(first_marks)
-  _ = db.crossings.update("x", hut => add_flag(edit hut))
-  raise(edit db)
   db
 }
+
+test "no repair is altered, and only the latest is taken back" {
+  wrong_lists: List<List<Str>> = [[], ["b"], ["b", "a"], ["a", "c"], ["c", "b", "d"]]
+  for ids in wrong_lists {
+    expect broken_rule(twice_repaired(), "nadia", db => set_repairs(edit db, ids))
+      == "no repair is altered, and only the latest is taken back"
+  }
+}
+
+// Has Nadia set the red lamp's repairs, and give these of its notices an ending.
+fn broken_by_repairs(before: State, ids: [Str], numbers: [Int], closed_by: Str?) -> Text? {
+  broken_rule(before, "nadia", db => {
+    set_repairs(edit db, ids)
+    for number in numbers {
+      end_notice(edit db, closed_by.map(id => Ending.repaired(repair_called(id))), number)
+    }
+  })
+}
+
+test "a repair closes all its item's open notices, until it's taken back" {
+  rule = "a repair closes all its item's open notices, until it's taken back"
+  var before = with_notice(each("gg", "ff"))
+  raise(edit before, number: 2)
+  expect broken_by_repairs(before, ["a"], [1, 2], "a") is none
+  expect broken_by_repairs(before, ["a"], [each(1, 2)], "a") == rule
+  expect broken_by_repairs(twice_repaired(), ["a"], [2], none) is none
+  expect broken_by_repairs(twice_repaired(), ["a"], [], none) == rule
+}
+
+test "a notice is closed only by a repair that's being recorded, and reopened only with it" {
+  rule = "a notice's ending says what happened to it"
+  expect broken_by_repairs(with_notice(), [], [1], "a") == rule
+  expect broken_by_repairs(with_notice(), ["a"], [1], "b") == rule
+  expect broken_by_repairs(twice_repaired(), ["a", "b"], [2], none) == rule
+  expect broken_by_repairs(twice_repaired(), ["a"], [1, 2], none) == rule
+  expect broken_by_repairs(twice_repaired(), ["a"], [2], "a") == rule
+}
+
+test "a repair that closed a notice is fixed once its shift ends" {
+  var before = twice_repaired()
+  finish(edit before, "gg", :good, since: none)
+  expect broken_by_repairs(before, ["a"], [], none)
+    == "a repair closes all its item's open notices, until it's taken back"
+  expect broken_by_repairs(before, ["a"], [2], none)
+    == "a notice changes only in its own shift, before the handover"
+}
+
+// ## Notices
 
 test "a notice changes only in its own shift, before the handover" {
   rule = "a notice changes only in its own shift, before the handover"
@@ -806,73 +856,39 @@ test "only an item that's in use has an open notice" {
   }) is none
 }
 
-fn repair_called(id: Str) -> Repair {
-  Repair { id, remedy: :repaired, note: "", inspector_id: "nadia", recorded: start_of(3) }
-}
+// ## An inspector's own shift
 
-// Sets the red lamp's repairs in shift 2.
-fn set_repairs(edit db: State, ids: [Str]) {
-  if ids.is_empty() {
-    db.repairs.remove(("x", 1, lamp))
-  } else {
-    db.repairs.put(("x", 1, lamp), Repairs { done: ids.map(id => repair_called(id)) })
-  }
-}
-
-// The red lamp has had two notices, and each was closed by a repair of its own.
-fn twice_repaired() -> State {
-  var db = with_notice()
-  raise(edit db, number: 2)
-  set_repairs(edit db, ["a", "b"])
-  for i, id in ["a", "b"] {
-    end_notice(edit db, :repaired(repair_called(id)), number: i + 1)
-  }
-
-  db
-}
-
-test "no repair is altered, and only the latest is taken back" {
-  wrong_lists: List<List<Str>> = [[], ["b"], ["b", "a"], ["a", "c"], ["c", "b", "d"]]
-  for ids in wrong_lists {
-    expect broken_rule(twice_repaired(), "nadia", db => set_repairs(edit db, ids))
-      == "no repair is altered, and only the latest is taken back"
-  }
-}
-
-// Has Nadia set the red lamp's repairs, and give these of its notices an ending.
-fn broken_by_repairs(before: State, ids: [Str], numbers: [Int], closed_by: Str?) -> Text? {
-  broken_rule(before, "nadia", db => {
-    set_repairs(edit db, ids)
-    for number in numbers {
-      end_notice(edit db, closed_by.map(id => Ending.repaired(repair_called(id))), number)
+// Each of an inspector's powers, used on a shift that Dina shared with Amr.
+fn use_power(edit db: State, power: Int, user_id: Str) {
+  match power {
+    0 => {
+      _ = db.crossings.update("x", hut => { hut.sign.name = "Zifta" })
     }
-  })
+    1 => { _ = db.crossings.update("x", hut => add_flag(edit hut)) }
+    2 => {
+      _ = db.crossings.update("x", hut => hut.keeper_ids.push("sami"))
+    }
+    3 => set_keepers(edit db, ["dina", "amr", "badr"])
+    4 => repair(edit db, inspector_id: user_id)
+    else => call_off(edit db)
+  }
 }
 
-test "a repair closes all its item's open notices, until it's taken back" {
-  rule = "a repair closes all its item's open notices, until it's taken back"
-  var before = with_notice(each("gg", "ff"))
-  raise(edit before, number: 2)
-  expect broken_by_repairs(before, ["a"], [1, 2], "a") is none
-  expect broken_by_repairs(before, ["a"], [each(1, 2)], "a") == rule
-  expect broken_by_repairs(twice_repaired(), ["a"], [2], none) is none
-  expect broken_by_repairs(twice_repaired(), ["a"], [], none) == rule
-}
+test "an inspector who's part of a shift is held to a keeper's rules there" {
+  (role, power) = (each(Role.inspector, Role.admin), each(0..6))
+  var before = in_shift("ff")
+  set_keepers(edit before, ["dina", "amr"])
+  var involved: List<Text> = ["dina", "amr"]
+  if power is 0 | 2 | 5 {
+    begin(edit before, "amr", "badr")
+    if each(false, true) { seal(edit before, each("amr", "badr"), 'f') }
+    involved.push("badr")
+  }
 
-test "a notice is closed only by a repair that's being recorded, and reopened only with it" {
-  rule = "a notice's ending says what happened to it"
-  expect broken_by_repairs(with_notice(), [], [1], "a") == rule
-  expect broken_by_repairs(with_notice(), ["a"], [1], "b") == rule
-  expect broken_by_repairs(twice_repaired(), ["a", "b"], [2], none) == rule
-  expect broken_by_repairs(twice_repaired(), ["a"], [1, 2], none) == rule
-  expect broken_by_repairs(twice_repaired(), ["a"], [2], "a") == rule
-}
-
-test "a repair that closed a notice is fixed once its shift ends" {
-  var before = twice_repaired()
-  finish(edit before, "gg", :good, since: none)
-  expect broken_by_repairs(before, ["a"], [], none)
-    == "a repair closes all its item's open notices, until it's taken back"
-  expect broken_by_repairs(before, ["a"], [2], none)
-    == "a notice changes only in its own shift, before the handover"
+  for user_id in ["dina", "amr", "badr", "nadia"] {
+    as_keeper = broken_as(before, user_id, :keeper, db => use_power(edit db, power, user_id))
+    as_staff = broken_as(before, user_id, role, db => use_power(edit db, power, user_id))
+    expect as_keeper is not none or (power == 5 and user_id is "amr" | "badr")
+    expect as_staff == (if involved.has(user_id) { as_keeper } else { none })
+  }
 }

@@ -37,7 +37,7 @@ These are proved of today's requests.
 - **Sealed lists.** The marks that are saved are those that the keeper sent. Only two requests can open a sealed list, which are reading your own and saving it. What someone else has sealed makes no difference to the reply to either.
 - **Strangers.** The first screen lists just a keeper's own crossings. A keeper's request about any other is answered as if that crossing didn't exist.
 - **Faults.** A fault has lasted one shift for each handover from its first report to its latest. It names the keepers of the shift in which it was new, or nobody if it never was. "Reported missing since" and "First noticed" are as NOTES.md defines them.
-- **Notices.** Raising or cancelling one changes nothing else. An item with an open notice is marked as waiting for repair, and a page has all of its shift's notices and no others.
+- **Notices.** Raising or cancelling one changes nothing but notices. An item with an open notice is marked as waiting for repair, and a page has all of its shift's notices and no others.
 - **Names.** "Change name" changes nothing but that name. A fault's keepers, "First noticed" and the notices on a page have the names of their own time. Each of those is what its owner is called today, or has their own address beside it.
 
 ### Where the proofs stop

@@ -57,7 +57,7 @@ type Heading = item | crossing | outcome | last_report | shifts | reported | act
 fn cell_phrase(problem: Problem, heading: Heading) -> Phrase {
   Problem { crossing, fault, job, may_record, .. } = problem
   match heading {
-    :item => :div("item", [:picture(job.item.kind), :strong(none, item_name(job.item))])
+    :item => :pictured("item", item_name(job.item), job.item.kind)
     :crossing => :link("crossing", crossing, "/crossings/{problem.crossing_id()}")
     :outcome => outcome_cell(problem)
     :last_report => last_report_cell(problem)
@@ -104,11 +104,9 @@ fn first_report_cell(problem: Problem) -> Phrase {
   :div("mark", lines)
 }
 
-view Cell(problem: Problem, heading: Heading) {
+view Button(problem: Problem) {
   live job = problem.job
 
-  <PhraseText phrase={cell_phrase(problem, heading)}/>
-  if heading != :actions { return }
   if problem.fault is some(mended) and mended.repair is some(repair) {
     <TakeBackButton
       item={@job.item}
@@ -212,7 +210,8 @@ pub view FaultTable(
   <data_table.Table table={@table} label={label} empty={empty} class="small-pictures">
     view cell(row, field) {
       heading = Heading.from_name(field) else panic("each column has a heading")
-      <Cell problem={row.problem} heading={heading}/>
+      <PhraseText phrase={cell_phrase(row.problem, heading)}/>
+      if heading == :actions { <Button problem={row.problem}/> }
     }
   </data_table.Table>
   if has_toolbar or @table.page_count > 1 { <data_table.Footer table={@table}/> }

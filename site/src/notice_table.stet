@@ -13,7 +13,7 @@ type Heading = item | shift | mark | raised | fate
 // This is all that a cell shows, and all that a search finds in it.
 fn cell_phrase(notice: ShownNotice, heading: Heading) -> Phrase {
   match heading {
-    :item => :div("noticed", [:picture(notice.item.kind), :strong(none, item_name(notice.item))])
+    :item => :pictured("noticed", item_name(notice.item), notice.item.kind)
     :shift => :words("{notice.shift}")
     :mark => mark_phrase(notice.condition, notice.note)
     :raised => :div("mark", [signature(notice.keeper, notice.raised)])

@@ -11,10 +11,10 @@ pub type Phrase =
   | note(Text)  // what someone typed, in quotes
   | signed(name: Text, after_name: Text)
   | label(class: HtmlName, Text, icon: Drawing?)
-  | strong(class: HtmlName?, Text)
+  | strong(class: HtmlName, Text)
   | small(class: HtmlName, Text, tip: Text?)
   | link(class: HtmlName?, Text, Href)
-  | picture(Kind)
+  | pictured(class: HtmlName, Text, Kind)
   | span(class: HtmlName?, List<Phrase>)
   | div(class: HtmlName?, List<Phrase>)
 
@@ -33,12 +33,14 @@ pub view PhraseText(phrase: Phrase) {
     :strong(class, text) => <strong class={class}>{text}</strong>
     :small(class, text, tip) => <small class={class} data-tip={tip}>{text}</small>
     :link(class, text, address) => <a class={class} href={address}>{text}</a>
-    :picture(kind) => <Picture kind={kind}/>
+    :pictured(class, text, kind) => <div class={class}>
+      <Picture kind={kind}/><strong>{text}</strong>
+    </div>
     :span(class, parts) => <span class={class}>
-      for i, part in parts key i { <PhraseText phrase={part}/> }
+      for i, part in parts if part is not :blank key i { <PhraseText phrase={part}/> }
     </span>
     :div(class, parts) => <div class={class}>
-      for i, part in parts key i { <PhraseText phrase={part}/> }
+      for i, part in parts if part is not :blank key i { <PhraseText phrase={part}/> }
     </div>
   }
 }
@@ -46,10 +48,10 @@ pub view PhraseText(phrase: Phrase) {
 // All that it shows. Each element begins a new word, but plain words run on, as in "Badr: ".
 pub fn Phrase.text(self) -> Text {
   match self {
-    :blank | :picture(_) => ""
+    :blank => ""
     :words(text) => text
     :signed(name, text) => " {name}{text}"
-    :name(text) | :note(text) | :strong(_, text) => " {text}"
+    :name(text) | :note(text) | :strong(_, text) | :pictured(_, text, _) => " {text}"
     :label(_, text, _) | :small(_, text, _) | :link(_, text, _) => " {text}"
     :span(_, parts) | :div(_, parts) => {
       var all = ""
